@@ -1,0 +1,37 @@
+// The messages that nodes exchange, and the ballots that put their rounds in order.
+import ./quote { Number, Quote }
+
+// Nodes are numbered from 0.
+pub type NodeId = Size
+
+// A ballot names one round. Each node uses only its own, and 0 comes before them all.
+pub type Ballot = Int where it >= 0
+
+// A value that one round asks the nodes to store.
+pub data Proposal {
+  number: Number,
+  ballot: Ballot,
+  quote: Quote,
+  // For each node, the ballot in which it last changed this quote. A node that has to retry reads
+  // its own stamp to learn whether its edit is already part of the value.
+  stamps: List<Ballot> = [],
+}
+
+pub fn Proposal.stamp_of(self, node: NodeId) -> Ballot { @stamps.get(node) else 0 }
+
+pub type Order = prepare(Number, Ballot) | write(Proposal) | forget(Number, Ballot)
+
+pub fn Order.subject(self) -> (Number, Ballot) {
+  match self {
+    :prepare(number, ballot) | :forget(number, ballot) => (number, ballot)
+    :write(proposal) => (proposal.number, proposal.ballot)
+  }
+}
+
+// If the number is retired, then having no vote may mean that the quote was erased.
+pub data Promise { last_vote: Proposal?, is_retired: Bool }
+
+pub type Answer = promised(Promise) | voted | forgot | outranked(Ballot)
+
+// `number` and `ballot` are those of the order that this answers.
+pub data Reply { from: NodeId, number: Number, ballot: Ballot, answer: Answer }
