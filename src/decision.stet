@@ -1,0 +1,86 @@
+// What a round writes back, and what it may then report, given what a majority told it.
+import ./protocol { Ballot, NodeId, Promise, Proposal }
+import ./quote { Edit, Number, Objection, Quote, Revision }
+
+pub type Goal = change(Edit) | show
+
+pub type Refusal = objection(Objection) | retired | no_majority | node_down
+
+pub type Doubt = no_majority | no_trace | node_crashed
+
+pub type Outcome =
+  | accepted(Revision, Quote)  // the revision that the edit made, and the quote as it now stands
+  | shown(Quote)
+  | refused(Refusal)
+  | uncertain(Doubt)
+
+// A round in which the edit was applied and sent out. From then on it may land, even if that round
+// fails, since another node can find it and carry it forward.
+pub data Attempt { ballot: Ballot, revision: Revision }
+
+// A request, as it's carried from one round to the next.
+pub data Job { node: NodeId, number: Number, goal: Goal, attempts: List<Attempt> = [] }
+
+// The outcome only holds once the proposal, if there is one, has been stored by a majority. That
+// goes for a refusal too, since the value that it rests on might otherwise still be replaced.
+pub data Decision { proposal: Proposal?, outcome: Outcome, attempt: Attempt? = none }
+
+pub fn decide(job: Job, ballot: Ballot, found: Promise) -> Decision {
+  newest = found.last_vote else return decide_on_nothing(job, ballot, found.is_retired)
+  unchanged = Proposal { ..newest, ballot }
+  :change(request) = job.goal
+    else return Decision { proposal: unchanged, outcome: :shown(newest.quote) }
+
+  stamp = newest.stamp_of(job.node)
+  if job.attempts.first_where(attempt => attempt.ballot == stamp) is some(landed) {
+    return Decision { proposal: unchanged, outcome: :accepted(landed.revision, newest.quote) }
+  }
+
+  // A later stamp would have replaced the one that this job is looking for.
+  if job.attempts.any(attempt => attempt.ballot < stamp) {
+    return Decision { proposal: none, outcome: :uncertain(:no_trace) }
+  }
+
+  match quote.apply(newest.quote, request) {
+    :allowed(edited) => attempt_edit(job, ballot, edited, newest.stamps)
+    :denied(objection) => Decision { proposal: unchanged, outcome: :refused(:objection(objection)) }
+  }
+}
+
+fn decide_on_nothing(job: Job, ballot: Ballot, is_retired: Bool) -> Decision {
+  refusal: Refusal = match job.goal {
+    :show => :objection(:missing)
+    :change(request) => match quote.apply(none, request) {
+      :allowed(created) => if is_retired {
+        :retired
+      } else {
+        return attempt_edit(job, ballot, created, [])
+      }
+      :denied(objection) => :objection(objection)
+    }
+  }
+
+  // An earlier attempt may have landed, and then been erased along with its stamp.
+  outcome: Outcome = if job.attempts.is_empty() { :refused(refusal) } else { :uncertain(:no_trace) }
+  Decision { proposal: none, outcome }
+}
+
+fn attempt_edit(job: Job, ballot: Ballot, edited: Quote, earlier_stamps: [Ballot]) -> Decision {
+  var stamps = copy earlier_stamps
+  stamps.grow_to(job.node + 1, 0)
+  stamps[job.node] = ballot
+  Decision {
+    proposal: Proposal { number: job.number, ballot, quote: edited, stamps },
+    outcome: :accepted(edited.revision, edited),
+    attempt: Attempt { ballot, revision: edited.revision },
+  }
+}
+
+// What to report when a job runs out of time.
+pub fn Job.timed_out(self) -> Outcome {
+  // It's only a refusal if the edit was never sent out.
+  claim result
+    == if @attempts.is_empty() { :refused(:no_majority) } else { :uncertain(:no_majority) }
+
+  if @attempts.is_empty() { :refused(:no_majority) } else { :uncertain(:no_majority) }
+}

@@ -1,0 +1,65 @@
+import ./quote { Change, Terms }
+
+const terms = Terms { panels: 12, price: 9800 }
+const reprice = Goal.change(:revise(Change { price: 9500 }))
+
+fn open_at(revision: Revision) -> Quote { Quote { revision, status: :open(terms) } }
+
+fn job_for(goal: Goal, attempts: [Attempt] = []) -> Job {
+  Job { node: 1, number: 7, goal, attempts: copy attempts }
+}
+
+fn stored(ballot: Ballot, revision: Revision, stamps: [Ballot]) -> Proposal {
+  Proposal { number: 7, ballot, quote: open_at(revision), stamps: copy stamps }
+}
+
+fn finding(last_vote: Proposal?, is_retired: Bool = false) -> Promise {
+  Promise { last_vote, is_retired }
+}
+
+test "an edit applies to the newest value, and is stamped" {
+  edited = Quote { revision: 4, status: :open(Terms { ..terms, price: 9500 }) }
+  expect decide(job_for(reprice), 40, finding(stored(30, 3, [30]))) == Decision {
+    proposal: Proposal { number: 7, ballot: 40, quote: edited, stamps: [30, 40] },
+    outcome: :accepted(4, edited),
+    attempt: Attempt { ballot: 40, revision: 4 },
+  }
+}
+
+test "a read and a refusal write back what they found" {
+  found = finding(stored(30, 3, [30]))
+  expect decide(job_for(:show), 40, found)
+    == Decision { proposal: stored(40, 3, [30]), outcome: :shown(open_at(3)) }
+  expect decide(job_for(:change(:accept(2))), 40, found)
+    == Decision { proposal: stored(40, 3, [30]), outcome: :refused(:objection(:stale(3))) }
+}
+
+test "an edit that another node carried forward is accepted, and not applied again" {
+  job = job_for(reprice, [Attempt { ballot: 10, revision: 2 }, Attempt { ballot: 22, revision: 3 }])
+  expect decide(job, 40, finding(stored(30, 5, [30, 10])))
+    == Decision { proposal: stored(40, 5, [30, 10]), outcome: :accepted(2, open_at(5)) }
+}
+
+test "an attempt that lost its race is refused once the winner is written back" {
+  job = job_for(:change(:accept(2)), [Attempt { ballot: 22, revision: 3 }])
+  expect decide(job, 40, finding(stored(30, 3, [30, 10])))
+    == Decision { proposal: stored(40, 3, [30, 10]), outcome: :refused(:objection(:stale(3))) }
+}
+
+test "an attempt whose stamp is gone is uncertain" {
+  job = job_for(each(reprice, :change(:create(terms))), [Attempt { ballot: 22, revision: 3 }])
+  found = each(finding(none, is_retired: true), finding(stored(30, 5, [30, 25])))
+  expect decide(job, 40, found) == Decision { proposal: none, outcome: :uncertain(:no_trace) }
+}
+
+test "a retired number can't be created" {
+  job = job_for(:change(:create(terms)))
+  expect decide(job, 40, finding(none)).outcome == :accepted(1, open_at(1))
+  expect decide(job, 40, finding(none, is_retired: true))
+    == Decision { proposal: none, outcome: :refused(:retired) }
+}
+
+test "a quote that no one has is missing" {
+  expect decide(job_for(each(Goal.show, reprice)), 40, finding(none, each(true, false)))
+    == Decision { proposal: none, outcome: :refused(:objection(:missing)) }
+}
