@@ -1,0 +1,87 @@
+import ./acceptor { Acceptor }
+import ./quote { Change, Quote, Terms }
+
+const terms = Terms { panels: 12, price: 9800 }
+const reprice = Goal.change(:revise(Change { price: 9500 }))
+const resize = Goal.change(:revise(Change { panels: 14 }))
+
+// Three acceptors, with every message about quote 7 carried by hand.
+type Bench { acceptors: List<Acceptor> }
+
+// Carries one phase's orders to these nodes, and their replies back.
+fn Bench.exchange(edit self, edit proposer: Proposer, nodes: [NodeId]) -> Progress {
+  orders = nodes.map(node => proposer.order_for(7, node) else panic("the node has answered"))
+  var progress = Progress.unchanged
+  for at, order in orders {
+    (number, ballot) = order.subject()
+    answer = @acceptors[nodes[at]].answer(order)
+    latest = proposer.hear(Reply { from: nodes[at], number, ballot, answer })
+    if latest is not :unchanged { progress = latest }
+  }
+
+  progress
+}
+
+fn Bench.complete(edit self, edit proposer: Proposer, nodes: [NodeId]) -> Outcome {
+  loop {
+    match @exchange(edit proposer, nodes) {
+      :finished(outcome) => return outcome
+      :unchanged => proposer.retry_if_outranked(7)
+      :advanced => {}
+    }
+  }
+}
+
+fn bench_with_quote() -> Bench {
+  var bench = Bench { acceptors: List.filled(3, Acceptor()) }, creator = Proposer(0, 3)
+  creator.start(7, :change(:create(terms)))
+  expect bench.complete(edit creator, [0, 1]) is :accepted(1, _)
+  bench
+}
+
+// Node 1's edit reaches only its own acceptor.
+fn Bench.half_write(edit self, goal: Goal) -> Proposer {
+  var proposer = Proposer(1, 3)
+  proposer.start(7, goal)
+  expect @exchange(edit proposer, [0, 1]) == :advanced
+  expect @exchange(edit proposer, [1]) == :unchanged
+  proposer
+}
+
+test "a node's ballots are its own, and rise even after a crash" (id: u8, others: u8, seen: u32) {
+  node_count = Int(id) + others + 1
+  var proposer = Proposer(id, node_count), previous = Int(seen)
+  proposer.note_ballot(seen)
+  for _ in 0..2 {
+    proposer.start(7, :show)
+    (_, ballot) = (proposer.order_for(7, 0) else panic("the round has begun")).subject()
+    expect ballot > previous and owner(ballot, node_count) == id
+    previous = ballot
+    proposer.crash()
+  }
+}
+
+test "a half-written edit that a rival builds on is accepted once" {
+  var bench = bench_with_quote(), first = bench.half_write(reprice), rival = Proposer(2, 3)
+  both = Quote { revision: 3, status: :open(Terms { panels: 14, price: 9500 }) }
+  rival.start(7, resize)
+
+  // The rival reaches every node, so the first round can't finish and has to be tried again.
+  expect bench.complete(edit rival, [0, 1, 2]) == :accepted(3, both)
+  expect bench.complete(edit first, [0, 2]) == :accepted(2, both)
+}
+
+test "a half-written acceptance that a rival overtakes is refused" {
+  var bench = bench_with_quote(), first = bench.half_write(:change(:accept(1)))
+  var rival = Proposer(2, 3)
+  rival.start(7, resize)
+  expect bench.complete(edit rival, [0, 2]) is :accepted(2, _)
+  expect bench.complete(edit first, [0, 2]) == :refused(:objection(:stale(2)))
+}
+
+test "a half-written edit that's given up is uncertain, and can still land" {
+  var bench = bench_with_quote(), first = bench.half_write(reprice), reader = Proposer(2, 3)
+  expect first.give_up(7) == :uncertain(:no_majority)
+  reader.start(7, :show)
+  expect bench.complete(edit reader, [1, 2]) is :shown(Quote { revision: 2, .. })
+}
