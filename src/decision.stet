@@ -2,7 +2,7 @@
 import ./protocol { Ballot, NodeId, Promise, Proposal }
 import ./quote { Edit, Number, Objection, Quote, Revision }
 
-pub type Goal = change(Edit) | show
+pub type Goal = change(Edit) | show | erase
 
 pub type Refusal = objection(Objection) | retired | no_majority | node_down
 
@@ -13,6 +13,7 @@ pub type Outcome =
   | shown(Quote)
   | refused(Refusal)
   | uncertain(Doubt)
+  | erased
 
 // A round in which the edit was applied and sent out. From then on it may land, even if that round
 // fails, since another node can find it and carry it forward.
@@ -28,8 +29,12 @@ pub data Decision { proposal: Proposal?, outcome: Outcome, attempt: Attempt? = n
 pub fn decide(job: Job, ballot: Ballot, found: Promise) -> Decision {
   newest = found.last_vote else return decide_on_nothing(job, ballot, found.is_retired)
   unchanged = Proposal { ..newest, ballot }
-  :change(request) = job.goal
-    else return Decision { proposal: unchanged, outcome: :shown(newest.quote) }
+  :change(request) = job.goal else {
+    // A node may hold a marker that lost its race. Writing the live quote back replaces that.
+    is_erasable = job.goal is :erase and newest.quote.is_marker()
+    outcome: Outcome = if is_erasable { :erased } else { :shown(newest.quote) }
+    return Decision { proposal: unchanged, outcome }
+  }
 
   stamp = newest.stamp_of(job.node)
   if job.attempts.first_where(attempt => attempt.ballot == stamp) is some(landed) {
@@ -49,7 +54,7 @@ pub fn decide(job: Job, ballot: Ballot, found: Promise) -> Decision {
 
 fn decide_on_nothing(job: Job, ballot: Ballot, is_retired: Bool) -> Decision {
   refusal: Refusal = match job.goal {
-    :show => :objection(:missing)
+    :show | :erase => :objection(:missing)
     :change(request) => match quote.apply(none, request) {
       :allowed(created) => if is_retired {
         :retired

@@ -36,7 +36,7 @@ pub fn Proposer.start(edit self, number: Number, goal: Goal) {
 
 pub fn Proposer.retry_if_outranked(edit self, number: Number) {
   running = @rounds.get(number) else return
-  if running.is_outranked { @begin_round(running.job) }
+  if running.needs_retry() { @begin_round(running.job) }
 }
 
 fn Proposer.begin_round(edit self, job: Job) {

@@ -85,3 +85,44 @@ test "a half-written edit that's given up is uncertain, and can still land" {
   reader.start(7, :show)
   expect bench.complete(edit reader, [1, 2]) is :shown(Quote { revision: 2, .. })
 }
+
+// Node 2 has the live quote, and missed its withdrawal.
+fn bench_with_marker() -> Bench {
+  var bench = bench_with_quote(), proposer = Proposer(1, 3)
+  proposer.start(7, :show)
+  expect bench.complete(edit proposer, [1, 2]) is :shown(_)
+  proposer.start(7, :change(:withdraw))
+  expect bench.complete(edit proposer, [0, 1]) is :accepted(2, _)
+  bench
+}
+
+test "erasure waits for the marker to reach every node, and then leaves nothing" {
+  var bench = bench_with_marker(), eraser = Proposer(0, 3)
+  eraser.note_ballot(100)
+  eraser.start(7, :erase)
+  expect bench.exchange(edit eraser, [0, 1]) == :advanced
+  expect bench.exchange(edit eraser, [0, 1]) == :unchanged
+  expect eraser.order_for(7, 0) is none and eraser.order_for(7, 2) is some(:write(_))
+  expect bench.exchange(edit eraser, [2]) == :advanced
+  expect bench.exchange(edit eraser, [0, 1]) == :unchanged
+  expect bench.exchange(edit eraser, [2]) == :finished(:erased)
+  expect bench.acceptors.all(acceptor => acceptor.numbers().is_empty())
+}
+
+test "a request to create an erased quote is refused" {
+  var bench = bench_with_marker(), proposer = Proposer(0, 3)
+  proposer.start(7, :erase)
+  expect bench.complete(edit proposer, [0, 1, 2]) == :erased
+  proposer.start(7, :change(:create(terms)))
+  expect bench.complete(edit proposer, [1, 2]) == :refused(:retired)
+}
+
+test "a marker that lost its race erases nothing" {
+  var bench = bench_with_quote(), first = bench.half_write(:change(:withdraw))
+  var rival = Proposer(2, 3)
+  rival.start(7, :change(:accept(1)))
+  expect bench.complete(edit rival, [0, 2]) is :accepted(2, _)
+  first.start(7, :erase)
+  expect bench.complete(edit first, [0, 1]) == :shown(Quote { revision: 2, status: :frozen(terms) })
+  expect bench.acceptors[1].vote(7) is some(vote) and not vote.quote.is_marker()
+}

@@ -1,4 +1,8 @@
 // One compare-and-swap round: gather promises from a majority, decide, and gather votes.
+//
+// A round that erases needs a vote for the marker from every node, and then has them all forget it.
+// With only a majority, a node that missed the marker would still hold the quote, and that would be
+// the newest value once the others had forgotten theirs.
 import ./decision { Decision, Job, Outcome, decide }
 import ./protocol { Ballot, NodeId, Order, Promise, Proposal, Reply }
 
@@ -6,13 +10,14 @@ import ./protocol { Ballot, NodeId, Order, Promise, Proposal, Reply }
 pub type Round {
   pub readonly job: Job,
   pub readonly ballot: Ballot,
-  pub readonly is_outranked: Bool = false,
+  is_outranked: Bool = false,
   promises: List<Promise?>,
   decision: Decision? = none,
   votes: List<Bool>,
+  forgotten: List<Bool>,
 }
 
-pub type Phase = preparing | writing(Proposal) | finished(Outcome)
+pub type Phase = preparing | writing(Proposal) | forgetting | finished(Outcome)
 
 pub fn Round.new(job: Job, ballot: Ballot, node_count: Size) -> Round {
   Round {
@@ -20,6 +25,7 @@ pub fn Round.new(job: Job, ballot: Ballot, node_count: Size) -> Round {
     ballot,
     promises: List.filled(node_count, none),
     votes: List.filled(node_count, false),
+    forgotten: List.filled(node_count, false),
   }
 }
 
@@ -28,7 +34,13 @@ fn is_majority(count: Size, node_count: Size) -> Bool { 2 * count > node_count }
 pub fn Round.phase(self) -> Phase {
   decided = @decision else return :preparing
   proposal = decided.proposal else return :finished(decided.outcome)
-  if not is_majority(@votes.count(voted => voted), @votes.size) { return :writing(proposal) }
+  if decided.outcome is :erased {
+    if @votes.has(false) { return :writing(proposal) }
+    if @forgotten.has(false) { return :forgetting }
+  } else if not is_majority(@votes.count(voted => voted), @votes.size) {
+    return :writing(proposal)
+  }
+
   :finished(decided.outcome)
 }
 
@@ -37,9 +49,13 @@ pub fn Round.order_for(self, node: NodeId) -> Order? {
   match @phase() {
     :preparing => if @promises[node] is none { :prepare(@job.number, @ballot) } else { none }
     :writing(proposal) => if @votes[node] { none } else { :write(proposal) }
+    :forgetting => if @forgotten[node] { none } else { :forget(@job.number, @ballot) }
     :finished(_) => none
   }
 }
+
+// No ballot can stop a node from forgetting, so that phase never has to start again.
+pub fn Round.needs_retry(self) -> Bool { @is_outranked and @phase() is not :forgetting }
 
 // Takes in a reply, and returns whether that began the next phase.
 pub fn Round.hear(edit self, reply: Reply) -> Bool {
@@ -48,7 +64,7 @@ pub fn Round.hear(edit self, reply: Reply) -> Bool {
   match reply.answer {
     :promised(promise) => if before is :preparing { @count_promise(reply.from, promise) }
     :voted => if before is :writing(_) { @votes[reply.from] = true }
-    :forgot => {}
+    :forgot => if before is :forgetting { @forgotten[reply.from] = true }
     :outranked(promised) => if promised > @ballot { @is_outranked = true }
   }
 

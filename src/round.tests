@@ -56,7 +56,7 @@ test "an edit may land from the moment that it's sent out" {
 test "only a higher ballot outranks a round" {
   var round = round_for(:show)
   _ = round.told(0, :outranked(30))
-  expect not round.is_outranked
+  expect not round.needs_retry()
   _ = round.told(0, :outranked(31))
-  expect round.is_outranked
+  expect round.needs_retry()
 }
