@@ -35,3 +35,7 @@ pub type Answer = promised(Promise) | voted | forgot | outranked(Ballot)
 
 // `number` and `ballot` are those of the order that this answers.
 pub data Reply { from: NodeId, number: Number, ballot: Ballot, answer: Answer }
+
+pub type Message = order(Order) | reply(Reply)
+
+pub data Envelope { from: NodeId, to: NodeId, message: Message }

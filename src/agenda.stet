@@ -1,0 +1,85 @@
+// What a node is working on, what's waiting, and which markers it's watching. A crash loses it all.
+import ./decision { Goal }
+import ./quote { Number }
+
+// Tells a client's request from all others.
+pub type Ticket = Size
+
+pub data Request { ticket: Ticket, number: Number, goal: Goal }
+
+// A retry names its task, so that it does nothing once that has ended.
+pub type Alarm = retry(Number, task_id: Int) | sweep(Number)
+
+// The alarm should ring after a random time between `min_ms` and twice that. The randomness is what
+// stops two nodes from outranking each other forever.
+pub data Timer { min_ms: Int, alarm: Alarm }
+
+// A sweep has no ticket, since no client asked for it.
+data Task { id: Int, ticket: Ticket?, retries: Int = 0 }
+
+pub type Retry = too_late | again(Timer) | give_up
+
+const retry_step_ms = 40
+const max_retries = 12
+
+// The node that wrote a marker erases it soon. The others only step in if it hasn't.
+const own_sweep_ms = 50
+const backup_sweep_ms = 1000
+
+pub type Agenda {
+  tasks: Map<Number, Task> = Map(),
+  waiting: Map<Number, Deque<Request>> = Map(),
+  watched: Set<Number> = Set(),
+  tasks_started: Int = 0,
+}
+
+pub fn Agenda.new() -> Agenda { Agenda {} }
+
+pub fn Agenda.is_idle(self, number: Number) -> Bool { not @tasks.has(number) }
+
+pub fn Agenda.enqueue(edit self, request: Request) {
+  @waiting.get_or_insert(request.number, Deque()).push_back(request)
+}
+
+// A node serves one request for a quote at a time, since it has just one stamp on it. A sweep
+// doesn't hold a request up, because it can wait for as long as any node is down.
+pub fn Agenda.next_request(edit self, number: Number) -> Request? {
+  if @tasks.get(number) is some(task) and task.ticket is not none { return none }
+  edit queue = @waiting.get(number) else return none
+  request = queue.pop_front()
+  if queue.is_empty() { _ = @waiting.swap_remove(number) }
+  request
+}
+
+pub fn Agenda.begin(edit self, number: Number, ticket: Ticket?) -> Timer {
+  @tasks_started += 1
+  task = Task { id: @tasks_started, ticket }
+  @tasks[number] = task
+  retry_timer(number, task)
+}
+
+// Returns the ticket of the task that ended.
+pub fn Agenda.end(edit self, number: Number) -> Ticket? {
+  (@tasks.swap_remove(number) else panic("only a task that's running can end")).ticket
+}
+
+pub fn Agenda.retry(edit self, number: Number, task_id: Int) -> Retry {
+  edit task = @tasks.get(number) else return :too_late
+  if task.id != task_id { return :too_late }
+  if task.retries == max_retries { return :give_up }
+  task.retries += 1
+  :again(retry_timer(number, task))
+}
+
+fn retry_timer(number: Number, task: Task) -> Timer {
+  Timer { min_ms: retry_step_ms * (task.retries + 1), alarm: :retry(number, task.id) }
+}
+
+// Returns none if a sweep's timer is already set.
+pub fn Agenda.watch(edit self, number: Number, is_own: Bool) -> Timer? {
+  if @watched.has(number) { return none }
+  @watched.add(number)
+  Timer { min_ms: if is_own { own_sweep_ms } else { backup_sweep_ms }, alarm: :sweep(number) }
+}
+
+pub fn Agenda.unwatch(edit self, number: Number) { _ = @watched.swap_remove(number) }

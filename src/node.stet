@@ -1,0 +1,116 @@
+// The rules that each node follows. A node has no clock and no network of its own: it's given one
+// input at a time, and returns what to send, what to report and when to wake it.
+import ./acceptor { Acceptor }
+import ./agenda { Agenda, Alarm, Request, Ticket, Timer }
+import ./decision { Goal, Outcome }
+import ./proposer { Proposer }
+import ./protocol { Envelope, NodeId, Order, Reply }
+import ./quote { Number }
+
+// A restart also stands for the crash before it, which should cancel the node's timers.
+pub type Input = request(Request) | message(Envelope) | alarm(Alarm) | restart
+
+pub type Report = answered(Ticket, Outcome) | erased(Number)
+
+pub data Output { sent: List<Envelope> = [], timers: List<Timer> = [], reports: List<Report> = [] }
+
+pub type Node { pub readonly acceptor: Acceptor, pub readonly proposer: Proposer, agenda: Agenda }
+
+pub fn Node.new(id: NodeId, node_count: Size) -> Node {
+  Node { acceptor: Acceptor(), proposer: Proposer(id, node_count), agenda: Agenda() }
+}
+
+pub fn Node.handle(edit self, input: Input) -> Output {
+  var output = Output {}
+  match input {
+    :request(request) => {
+      @agenda.enqueue(request)
+      @serve_next(request.number, edit output)
+    }
+    :message(envelope) => match envelope.message {
+      :order(order) => @obey(envelope.from, order, edit output)
+      :reply(reply) => @hear(reply, edit output)
+    }
+    :alarm(:retry(number, task_id)) => @retry(number, task_id, edit output)
+    :alarm(:sweep(number)) => @sweep(number, edit output)
+    :restart => @restart(edit output)
+  }
+
+  output
+}
+
+fn Node.serve_next(edit self, number: Number, edit output: Output) {
+  request = @agenda.next_request(number) else return
+  @start(number, request.goal, request.ticket, edit output)
+}
+
+fn Node.start(edit self, number: Number, goal: Goal, ticket: Ticket?, edit output: Output) {
+  output.timers.push(@agenda.begin(number, ticket))
+  @proposer.note_ballot(@acceptor.promised(number))
+  @proposer.start(number, goal)
+  @send_orders(number, edit output)
+}
+
+fn Node.send_orders(self, number: Number, edit output: Output) {
+  for to in 0..@proposer.node_count {
+    order = @proposer.order_for(number, to) else continue
+    output.sent.push(Envelope { from: @proposer.id, to, message: :order(order) })
+  }
+}
+
+fn Node.obey(edit self, sender: NodeId, order: Order, edit output: Output) {
+  (number, ballot) = order.subject()
+  reply = Reply { from: @proposer.id, number, ballot, answer: @acceptor.answer(order) }
+  output.sent.push(Envelope { from: @proposer.id, to: sender, message: :reply(reply) })
+  @watch_marker(number, sender == @proposer.id, edit output)
+}
+
+fn Node.hear(edit self, reply: Reply, edit output: Output) {
+  match @proposer.hear(reply) {
+    :unchanged => {}
+    :advanced => @send_orders(reply.number, edit output)
+    :finished(outcome) => @finish(reply.number, outcome, edit output)
+  }
+}
+
+fn Node.retry(edit self, number: Number, task_id: Int, edit output: Output) {
+  match @agenda.retry(number, task_id) {
+    :too_late => {}
+    :again(timer) => {
+      output.timers.push(timer)
+      @proposer.note_ballot(@acceptor.promised(number))
+      @proposer.retry_if_outranked(number)
+      @send_orders(number, edit output)
+    }
+    :give_up => @finish(number, @proposer.give_up(number), edit output)
+  }
+}
+
+fn Node.finish(edit self, number: Number, outcome: Outcome, edit output: Output) {
+  if @agenda.end(number) is some(ticket) { output.reports.push(:answered(ticket, outcome)) }
+  if outcome is :erased { output.reports.push(:erased(number)) }
+  @serve_next(number, edit output)
+}
+
+fn Node.holds_marker(self, number: Number) -> Bool {
+  @acceptor.vote(number) is some(vote) and vote.quote.is_marker()
+}
+
+// A node keeps trying to erase a quote for as long as it holds the marker. So the marker is the
+// only record that's needed, and any node can finish an erasure that another one began.
+fn Node.watch_marker(edit self, number: Number, is_own: Bool, edit output: Output) {
+  if not @holds_marker(number) { return }
+  if @agenda.watch(number, is_own) is some(timer) { output.timers.push(timer) }
+}
+
+fn Node.sweep(edit self, number: Number, edit output: Output) {
+  @agenda.unwatch(number)
+  @watch_marker(number, false, edit output)
+  if @holds_marker(number) and @agenda.is_idle(number) { @start(number, :erase, none, edit output) }
+}
+
+fn Node.restart(edit self, edit output: Output) {
+  @proposer.crash()
+  @agenda = Agenda()
+  for number in @acceptor.numbers() { @watch_marker(number, false, edit output) }
+}

@@ -1,0 +1,66 @@
+import ./quote { Change, Quote, Terms }
+
+const create = Goal.change(:create(Terms { panels: 12, price: 9800 }))
+
+fn asking(ticket: Ticket, goal: Goal) -> Input { :request(Request { ticket, number: 7, goal }) }
+
+// Handles the inputs, and then each message that node 0 sends to itself. The rest are lost.
+fn Node.run(edit self, inputs: [Input]) -> Output {
+  var queue = copy inputs, all = Output {}
+  while not queue.is_empty() {
+    output = @handle(queue.remove(0))
+    for envelope in output.sent {
+      if envelope.to == 0 { queue.push(:message(envelope)) }
+    }
+
+    all.timers.extend(output.timers)
+    all.reports.extend(output.reports)
+  }
+
+  all
+}
+
+fn Node.ring(edit self, timers: [Timer]) -> Output {
+  @run(timers.map(timer => :alarm(timer.alarm)))
+}
+
+test "requests for one quote take turns" {
+  var node = Node(0, 1)
+  resize = Goal.change(:revise(Change { panels: 14 }))
+  output = node.run([asking(1, create), asking(2, resize), asking(3, :change(:accept(1)))])
+  expect output.reports is [
+    :answered(1, :accepted(1, _)),
+    :answered(2, :accepted(2, _)),
+    :answered(3, :refused(:objection(:stale(2)))),
+  ]
+
+  expect node.ring(output.timers) == Output {}
+}
+
+test "a node that's cut off gives up on each request in turn" {
+  var node = Node(0, 3), reports = List<Report>()
+  var output = node.run([asking(1, create), asking(2, :show)])
+  while not output.timers.is_empty() {
+    output = node.ring(output.timers)
+    reports.extend(output.reports)
+  }
+
+  expect reports == [:answered(1, :refused(:no_majority)), :answered(2, :refused(:no_majority))]
+}
+
+test "a marker is erased by a timer, even after a crash" {
+  var node = Node(0, 1)
+  var output = node.run([asking(1, create), asking(2, :change(:withdraw))])
+  if each(true, false) { output = node.run([:restart]) }
+  expect node.holds_marker(7)
+  expect node.ring(output.timers).reports == [:erased(7)]
+  expect node.acceptor.numbers().is_empty()
+}
+
+test "a request doesn't wait for a sweep" {
+  var node = Node(0, 1)
+  _ = node.run([asking(1, create), asking(2, :change(:withdraw))])
+  _ = node.handle(:alarm(:sweep(7)))
+  expect node.run([asking(3, :show)]).reports
+    == [:answered(3, :shown(Quote { revision: 2, status: :withdrawn }))]
+}
