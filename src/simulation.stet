@@ -1,0 +1,194 @@
+// Runs a cluster on a simulated clock and an unreliable network. A seed repeats a run exactly.
+import random
+import ./agenda { Alarm, Request, Ticket }
+import ./cluster { Cluster, MessageId, Step }
+import ./decision { Goal, Outcome }
+import ./protocol { NodeId }
+import ./quote { Number }
+
+pub type Percent = Int where 0 <= it <= 100
+
+// The share of messages between nodes that are lost, and that arrive a second time much later.
+pub data Faults { loss: Percent = 0, echo: Percent = 0 }
+
+const max_delay_ms = 10
+const max_echo_ms = 5000
+
+// Erasure never ends while a node is out of reach, so the end of a run only waits this long for it.
+const max_settling_ms = 60_000
+
+pub type Action =
+  | ask(NodeId, Number, Goal)
+  | wait(u32)  // in milliseconds
+  | wait_for_answers
+  | crash(NodeId)
+  | restart(NodeId)
+  | split(List<NodeId>)  // these nodes from the rest, in place of any earlier split
+  | heal
+
+pub type Event =
+  | asked(NodeId, Request)
+  | answered(NodeId, Request, Outcome)
+  | erased(Number)
+  | crashed(NodeId)
+  | restarted(NodeId)
+  | split(List<NodeId>)
+  | healed
+
+pub data Entry { at_ms: Int, event: Event }
+
+type Happening = arrival(MessageId, is_last: Bool) | alarm(NodeId, Alarm, crashes: Int)
+
+data Scheduled { at_ms: Int, serial: Int, happening: Happening }
+
+fn comes_first(a: Scheduled, b: Scheduled) -> Bool { (a.at_ms, a.serial) < (b.at_ms, b.serial) }
+
+data Host {
+  is_up: Bool = true,
+  crashes: Int = 0,
+  is_split_off: Bool = false,
+  unanswered: Map<Ticket, Request> = Map(),
+}
+
+pub type Simulation {
+  pub readonly cluster: Cluster,
+  pub readonly log: List<Entry> = [],
+  hosts: List<Host>,
+  faults: Faults,
+  rng: random.Rng,
+  now_ms: Int = 0,
+  queue: Heap<Scheduled> = Heap(),
+  scheduled_count: Int = 0,
+  last_ticket: Ticket = 0,
+  // Several nodes may each finish erasing one quote, and only the first is logged.
+  erased: Set<Number> = Set(),
+}
+
+pub fn Simulation.new(node_count: Size, faults: Faults, seed: Int) -> Simulation {
+  hosts = List.filled(node_count, Host {})
+  Simulation { cluster: Cluster(node_count), hosts, faults, rng: random.new(seed) }
+}
+
+pub fn Simulation.perform(edit self, action: Action) {
+  match action {
+    :ask(node, number, goal) => @ask(node, number, goal)
+    :wait(ms) => {
+      end_ms = @now_ms + ms
+      @run_until(end_ms)
+      @now_ms = end_ms
+    }
+    :wait_for_answers => while @hosts.any(host => not host.unanswered.is_empty()) { @run_next() }
+    :crash(node) => @crash(node)
+    :restart(node) => {
+      @crash(node)
+      @hosts[node].is_up = true
+      @record(:restarted(node))
+      @step(:restart(node))
+    }
+    :split(side) => {
+      for node in 0..@hosts.size { @hosts[node].is_split_off = side.has(node) }
+      @record(:split(side))
+    }
+    :heal => {
+      for edit host in @hosts { host.is_split_off = false }
+      @record(:healed)
+    }
+  }
+}
+
+// Waits for every answer, and then for erasures and late messages.
+pub fn Simulation.settle(edit self) {
+  @perform(:wait_for_answers)
+  @run_until(@now_ms + max_settling_ms)
+}
+
+fn Simulation.record(edit self, event: Event) { @log.push(Entry { at_ms: @now_ms, event }) }
+
+fn Simulation.ask(edit self, node: NodeId, number: Number, goal: Goal) {
+  @last_ticket += 1
+  request = Request { ticket: @last_ticket, number, goal }
+  @record(:asked(node, request))
+  if not @hosts[node].is_up {
+    return @record(:answered(node, request, :refused(:node_down)))
+  }
+
+  @hosts[node].unanswered[request.ticket] = request
+  @step(:ask(node, request))
+}
+
+// A client only sees its connection break, and can't know how far its request got.
+fn Simulation.crash(edit self, node: NodeId) {
+  if not @hosts[node].is_up { return }
+  @hosts[node].is_up = false
+  @hosts[node].crashes += 1
+  @record(:crashed(node))
+  broken = replace(edit @hosts[node].unanswered, Map())
+  for request in broken.values().sorted_by(request => request.ticket) {
+    @record(:answered(node, request, :uncertain(:node_crashed)))
+  }
+}
+
+fn Simulation.run_until(edit self, end_ms: Int) {
+  while @queue.peek() is some(next) and next.at_ms <= end_ms { @run_next() }
+}
+
+fn Simulation.run_next(edit self) {
+  next = @queue.pop(comes_first) else panic("a node with a request to answer has a timer set")
+  @now_ms = next.at_ms
+  match next.happening {
+    :arrival(id, is_last) => {
+      if @gets_through(id) { @step(:deliver(id)) }
+      if is_last { @cluster.discard(id) }
+    }
+    :alarm(node, alarm, crashes) => if @hosts[node].crashes == crashes { @step(:ring(node, alarm)) }
+  }
+}
+
+fn Simulation.gets_through(edit self, id: MessageId) -> Bool {
+  envelope = @cluster.envelope(id)
+  if not @hosts[envelope.to].is_up { return false }
+  if envelope.from == envelope.to { return true }
+  @hosts[envelope.from].is_split_off == @hosts[envelope.to].is_split_off
+    and @rng.below(100) >= @faults.loss
+}
+
+fn Simulation.step(edit self, step: Step) {
+  effects = @cluster.step(step)
+  node = effects.node
+  for id in effects.sent { @post(id) }
+  for timer in effects.timers {
+    delay_ms = timer.min_ms + @rng.below(timer.min_ms + 1)
+    @schedule(delay_ms, :alarm(node, timer.alarm, @hosts[node].crashes))
+  }
+
+  for report in effects.reports {
+    match report {
+      :answered(ticket, outcome) => {
+        request =
+          @hosts[node].unanswered.swap_remove(ticket) else panic("a request is answered once")
+        @record(:answered(node, request, outcome))
+      }
+      :erased(number) => if not @erased.has(number) {
+        @erased.add(number)
+        @record(:erased(number))
+      }
+    }
+  }
+}
+
+fn Simulation.post(edit self, id: MessageId) {
+  envelope = @cluster.envelope(id)
+  if envelope.from == envelope.to { return @schedule(0, :arrival(id, true)) }
+  delay_ms = 1 + @rng.below(max_delay_ms)
+  has_echo = @rng.below(100) < @faults.echo
+  @schedule(delay_ms, :arrival(id, not has_echo))
+  if has_echo {
+    @schedule(delay_ms + @rng.below(max_echo_ms), :arrival(id, true))
+  }
+}
+
+fn Simulation.schedule(edit self, delay_ms: Int, happening: Happening) {
+  @scheduled_count += 1
+  next = Scheduled { at_ms: @now_ms + delay_ms, serial: @scheduled_count, happening }
+  @queue.push(next, comes_first)
+}

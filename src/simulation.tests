@@ -1,0 +1,75 @@
+import ./quote { Change, Quote, Terms }
+
+const create = Goal.change(:create(Terms { panels: 12, price: 9800 }))
+const resize = Goal.change(:revise(Change { panels: 14 }))
+
+// Three nodes, which begin with quote 7 at revision 1.
+fn run(actions: [Action], seed: Int, faults: Faults = Faults {}) -> Simulation {
+  var simulation = Simulation(3, faults, seed)
+  for action in [Action.ask(0, 7, create), :wait_for_answers] { simulation.perform(action) }
+  for action in actions { simulation.perform(action) }
+  simulation.settle()
+  simulation
+}
+
+// In the order that they were asked, without the first.
+fn Simulation.outcomes(self) -> List<Outcome> {
+  var answers = List<(Ticket, Outcome)>()
+  for entry in @log {
+    if entry.event is :answered(_, request, outcome) { answers.push((request.ticket, outcome)) }
+  }
+
+  answers.sorted_by(answer => answer.0)[1..].map(answer => answer.1)
+}
+
+fn Simulation.is_empty(self) -> Bool {
+  @cluster.nodes.all(node => node.acceptor.numbers().is_empty())
+}
+
+test "on a sound network, every competing edit lands exactly once" (seed: Int) {
+  outcomes = run(List.filled_by(12, at => Action.ask(at % 3, 7, resize)), seed).outcomes()
+  revisions = outcomes.map(outcome => if outcome is :accepted(made, _) { Int(made) } else { 0 })
+  expect revisions.sorted() == List.filled_by(12, at => at + 2)
+}
+
+test "an acceptance that races a revision gets its own terms or nothing" (seed: Int) {
+  outcomes = run([:ask(0, 7, :change(:accept(1))), :ask(1, 7, resize)], seed).outcomes()
+  if outcomes[0] is :accepted(_, quote) {
+    expect quote.status == :frozen(Terms { panels: 12, price: 9800 })
+    expect outcomes[1] == :refused(:objection(:frozen))
+  } else {
+    expect outcomes is [:refused(:objection(:stale(2))), :accepted(2, _)]
+  }
+}
+
+test "only the larger side of a split can edit" (seed: Int) {
+  expect run([:split([0]), :ask(0, 7, resize), :ask(1, 7, resize)], seed).outcomes()
+    is [:refused(:no_majority), :accepted(2, _)]
+}
+
+test "a crash leaves a request uncertain, and a node that's down refuses" (seed: Int) {
+  expect run([:ask(0, 7, resize), :crash(0), :ask(0, 7, resize)], seed).outcomes()
+    == [:uncertain(:node_crashed), :refused(:node_down)]
+}
+
+test "erasure waits for a node that's down, and ends when it's back" (seed: Int) {
+  withdrawal: List<Action> = [:crash(2), :ask(0, 7, :change(:withdraw)), :wait(20_000)]
+  expect run(withdrawal, seed).cluster.nodes[0].acceptor.vote(7) is some(vote)
+    and vote.quote.is_marker()
+  finished = run(withdrawal + [Action.restart(0), :restart(2)], seed)
+  expect finished.is_empty() and finished.log.count(entry => entry.event == :erased(7)) == 1
+}
+
+test "an erased quote stays erased when every message comes again" (seed: Int) {
+  actions: List<Action> = [
+    :ask(1, 7, :change(:withdraw)),
+    :wait(8000),
+    :ask(2, 7, create),
+    :ask(0, 7, :show),
+  ]
+
+  finished = run(actions, seed, Faults { echo: 100 })
+  expect finished.outcomes()
+    is [:accepted(2, _), :refused(:retired), :refused(:objection(:missing))]
+  expect finished.is_empty()
+}
