@@ -1,0 +1,127 @@
+// Reads a script of requests and faults. README.md has the format.
+import ./decision { Goal }
+import ./protocol { NodeId }
+import ./quote { Change, Money, Number, Panels, Price, Revision, Terms }
+import ./simulation { Action }
+
+pub data Script { names: List<Text>, actions: List<Action> }
+
+pub table Mistake | message: Str {
+  no_nodes        | "a script begins with `nodes` and their names"
+  bad_name        | "a node's name can't hold a colon or a control character"
+  repeated_name   | "a node is named twice"
+  unknown_node    | "there's no node with that name"
+  unknown_action  | "expected `NODE: REQUEST`, `wait [MS]`, `crash NODE`, `restart NODE`, `split NODE...` or `heal`"
+  unknown_request | "expected create, revise, accept, withdraw or show, and a quote's number"
+  bad_create      | "expected `create NUMBER panels COUNT price AMOUNT`"
+  bad_revise      | "expected `revise NUMBER [panels COUNT] [price AMOUNT] [revision REVISION]`, with panels or a price"
+  bad_accept      | "expected `accept NUMBER revision REVISION`"
+  extra_words     | "expected nothing after the quote's number"
+  bad_count       | "a quote's number, a revision or a panel count is a whole number from 1 up"
+  bad_price       | "a price is an amount from 0 up, with at most two decimal places"
+  bad_wait        | "a wait is a whole number of milliseconds, from 0 to 4294967295"
+}
+
+pub data BadLine { line_number: Int, mistake: Mistake }
+
+pub fn parse(text: Str) -> Script {
+  var names = List<Text>(), actions = List<Action>()
+  for index, line in text.lines() {
+    words = line.cut('#').0.words().list()
+    if words.is_empty() { continue }
+    {
+      if names.is_empty() {
+        names = parse_names(words)
+      } else {
+        actions.push(parse_action(words, names))
+      }
+    } catch mistake {
+      fail BadLine { line_number: index + 1, mistake }
+    }
+  }
+
+  if names.is_empty() { fail BadLine { line_number: 1, mistake: :no_nodes } }
+  Script { names, actions }
+}
+
+fn parse_names(words: [Str]) -> List<Text> {
+  ["nodes", _, ..] = words else fail Mistake.no_nodes
+  var names = List<Text>()
+  for name in words[1..] {
+    if name.has(':') or name.char_list().any(c => c.is_unsafe_to_print()) { fail Mistake.bad_name }
+    if names.has(name) { fail Mistake.repeated_name }
+    names.push(name)
+  }
+
+  names
+}
+
+fn parse_action(words: [Str], names: [Text]) -> Action {
+  if words[0].strip_suffix(":") is some(name) {
+    node = find_node(name, names)
+    [_, verb, number, ..] = words else fail Mistake.unknown_request
+    goal = parse_goal(verb, words[3..])
+    return :ask(node, parse_count(number), goal)
+  }
+
+  match words {
+    ["wait"] => :wait_for_answers
+    ["wait", ms] => :wait(u32.of(ms.to_int() else fail Mistake.bad_wait) else fail Mistake.bad_wait)
+    ["crash", name] => :crash(find_node(name, names))
+    ["restart", name] => :restart(find_node(name, names))
+    ["split", _, ..] => :split(words[1..].map(name => find_node(name, names)))
+    ["heal"] => :heal
+    else => fail Mistake.unknown_action
+  }
+}
+
+fn find_node(name: Str, names: [Text]) -> NodeId {
+  names.find_where(each => each == name) else fail Mistake.unknown_node
+}
+
+fn parse_goal(verb: Str, details: [Str]) -> Goal {
+  match verb {
+    "create" => {
+      Change { panels: some(panels), price: some(price), only_at: none } =
+        parse_details(details, :bad_create) else fail Mistake.bad_create
+      :change(:create(Terms { panels, price }))
+    }
+    "revise" => {
+      change = parse_details(details, :bad_revise)
+      if change.panels is none and change.price is none { fail Mistake.bad_revise }
+      :change(:revise(change))
+    }
+    "accept" => {
+      ["revision", shown] = details else fail Mistake.bad_accept
+      :change(:accept(parse_count(shown)))
+    }
+    "withdraw" => if details.is_empty() { :change(:withdraw) } else { fail Mistake.extra_words }
+    "show" => if details.is_empty() { :show } else { fail Mistake.extra_words }
+    else => fail Mistake.unknown_request
+  }
+}
+
+// Reads labeled values, in any order, each at most once.
+fn parse_details(words: [Str], otherwise: Mistake) -> Change {
+  var change = Change {}
+  for pair in words.chunks(2) {
+    match pair {
+      ["panels", count] if change.panels is none => change.panels = parse_count(count)
+      ["price", amount] if change.price is none => change.price = parse_price(amount)
+      ["revision", shown] if change.only_at is none => change.only_at = parse_count(shown)
+      else => fail otherwise
+    }
+  }
+
+  change
+}
+
+fn parse_count(word: Str) -> Int {
+  claim if succeeds { result >= 1 }
+
+  if word.to_int() is some(count) and count >= 1 { count } else { fail Mistake.bad_count }
+}
+
+fn parse_price(word: Str) -> Price {
+  Price.of(Money.read(word) else fail Mistake.bad_price) else fail Mistake.bad_price
+}

@@ -1,0 +1,70 @@
+fn mistake_in(line: Str) -> Mistake? {
+  _ = parse("nodes north south\n{line}") catch bad { return bad.mistake }
+  none
+}
+
+test "every kind of line is read" {
+  script = parse("""
+    # Two branches.
+    nodes north south
+
+    north: create 7 price 9800.50 panels 12  # in any order
+    wait
+    south: revise 7 panels 14
+    north: revise 7 price 0 revision 1
+    south: accept 7 revision 2
+    north: withdraw 7
+    north: show 7
+    wait 25
+    crash south
+    restart south
+    split south north
+    heal
+    """)
+
+  expect script.names == ["north", "south"]
+  expect script.actions == [
+    :ask(0, 7, :change(:create(Terms { panels: 12, price: 9800.50 }))),
+    :wait_for_answers,
+    :ask(1, 7, :change(:revise(Change { panels: 14 }))),
+    :ask(0, 7, :change(:revise(Change { price: 0, only_at: 1 }))),
+    :ask(1, 7, :change(:accept(2))),
+    :ask(0, 7, :change(:withdraw)),
+    :ask(0, 7, :show),
+    :wait(25),
+    :crash(1),
+    :restart(1),
+    :split([1, 0]),
+    :heal,
+  ]
+}
+
+test "a script begins by naming its nodes" {
+  expect parse(each("", "nodes", "wait")) fails BadLine { line_number: 1, mistake: :no_nodes }
+  expect parse("\nnodes a b a") fails BadLine { line_number: 2, mistake: :repeated_name }
+  expect parse(each("nodes a:", "nodes a\u{1b}")) fails BadLine { mistake: :bad_name, .. }
+}
+
+test mistake_in {
+  "east: show 7"                                 => :unknown_node
+  "split north east"                             => :unknown_node
+  "north show 7"                                 => :unknown_action
+  "split"                                        => :unknown_action
+  "north: show"                                  => :unknown_request
+  "north: erase 7"                               => :unknown_request
+  "north: show 0"                                => :bad_count
+  "north: show 9223372036854775808"              => :bad_count
+  "north: withdraw 7 revision 2"                 => :extra_words
+  "north: create 7 panels 12"                    => :bad_create
+  "north: create 7 panels 12 price 1 revision 1" => :bad_create
+  "north: create 7 panels 0 price 1"             => :bad_count
+  "north: revise 7 revision 2"                   => :bad_revise
+  "north: revise 7 price 1 price 2"              => :bad_revise
+  "north: revise 7 price"                        => :bad_revise
+  "north: revise 7 price -1"                     => :bad_price
+  "north: revise 7 price 1.005"                  => :bad_price
+  "north: revise 7 price 99999999999999999999"   => :bad_price
+  "north: accept 7"                              => :bad_accept
+  "wait -1"                                      => :bad_wait
+  "wait 4294967296"                              => :bad_wait
+}
