@@ -7,6 +7,7 @@ import ./simulation { Action }
 pub data Script { names: List<Text>, actions: List<Action> }
 
 pub table Mistake | message: Str {
+  not_utf8        | "the line isn't UTF-8"
   no_nodes        | "a script begins with `nodes` and their names"
   bad_name        | "a node's name can't hold a colon or a control character"
   repeated_name   | "a node is named twice"
@@ -24,10 +25,11 @@ pub table Mistake | message: Str {
 
 pub data BadLine { line_number: Int, mistake: Mistake }
 
-pub fn parse(text: Str) -> Script {
+pub fn parse(source: [u8]) -> Script {
   var names = List<Text>(), actions = List<Action>()
-  for index, line in text.lines() {
-    words = line.cut('#').0.words().list()
+  for index, line in source.split('\n').list() {
+    text = line.utf8() else fail BadLine { line_number: index + 1, mistake: :not_utf8 }
+    words = text.cut('#').0.words().list()
     if words.is_empty() { continue }
     {
       if names.is_empty() {

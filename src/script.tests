@@ -68,3 +68,9 @@ test mistake_in {
   "wait -1"                                      => :bad_wait
   "wait 4294967296"                              => :bad_wait
 }
+
+test "lines are UTF-8, and may end with CR LF" {
+  expect parse("nodes Malmö\r\nMalmö: show 7\r\n")
+    == Script { names: ["Malmö"], actions: [:ask(0, 7, :show)] }
+  expect parse(concat(["nodes a\n", [0xff]])) fails BadLine { line_number: 2, mistake: :not_utf8 }
+}

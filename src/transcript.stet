@@ -1,0 +1,126 @@
+// Puts a run into words.
+import ./decision { Doubt, Goal, Outcome, Refusal }
+import ./node { Node }
+import ./quote { Number, Quote, Terms }
+import ./simulation { Entry, Event, Simulation }
+
+// `names` has each node's name.
+pub fn transcript(run: Simulation, names: [Text]) -> Text {
+  var text = ""
+  for entry in run.log {
+    time = "{entry.at_ms}".pad_start(6)
+    text.add("{time} ms  {describe_event(entry.event, names)}\n")
+  }
+
+  "{text}\n{count_edits(run.log)}\n{list_holdings(run.cluster.nodes, names)}"
+}
+
+fn describe_event(event: Event, names: [Text]) -> Text {
+  match event {
+    :asked(node, request) =>
+      "#{request.ticket} {names[node]}: {describe_request(request.number, request.goal)}"
+    :answered(_, request, outcome) => "#{request.ticket} {describe_outcome(outcome)}"
+    :erased(number) => "quote {number} is erased"
+    :crashed(node) => "{names[node]} crashes"
+    :restarted(node) => "{names[node]} restarts"
+    :split(side) => "the network splits off {side.map(node => names[node]).join(", ")}"
+    :healed => "the network heals"
+  }
+}
+
+// In the words that a script would use.
+fn describe_request(number: Number, goal: Goal) -> Text {
+  match goal {
+    :change(:create(terms)) => "create {number} panels {terms.panels} price {terms.price}"
+    :change(:revise(change)) => {
+      var text = "revise {number}"
+      if change.panels is some(panels) { text.add(" panels {panels}") }
+      if change.price is some(price) { text.add(" price {price}") }
+      if change.only_at is some(revision) { text.add(" revision {revision}") }
+      text
+    }
+    :change(:accept(revision)) => "accept {number} revision {revision}"
+    :change(:withdraw) => "withdraw {number}"
+    :show => "show {number}"
+    :erase => "erase {number}"
+  }
+}
+
+fn describe_outcome(outcome: Outcome) -> Text {
+  match outcome {
+    :accepted(made, quote) if made == quote.revision => "accepted: {describe_quote(quote)}"
+    :accepted(made, quote) => "accepted: revision {made}, since followed by {describe_quote(quote)}"
+    :shown(quote) => "shown: {describe_quote(quote)}"
+    :refused(refusal) => "refused: {describe_refusal(refusal)}"
+    :uncertain(doubt) => "uncertain: {describe_doubt(doubt)}"
+    :erased => "erased"
+  }
+}
+
+fn describe_refusal(refusal: Refusal) -> Text {
+  match refusal {
+    :objection(:missing) => "there's no such quote"
+    :objection(:exists) => "the quote already exists"
+    :objection(:stale(revision)) => "the quote is at revision {revision}"
+    :objection(:frozen) => "the customer has accepted the quote"
+    :objection(:withdrawn) => "the quote has been withdrawn"
+    :retired => "numbers up to that of an erased quote are retired"
+    :no_majority => "no majority agreed in time, and the request changed nothing"
+    :node_down => "the node is down"
+  }
+}
+
+table describe_doubt(doubt: Doubt) -> Str {
+  :no_majority  => "the edit was sent out, but no majority confirmed it in time"
+  :no_trace     => "the edit was sent out, but the quote no longer shows whether it landed"
+  :node_crashed => "the node crashed before it answered"
+}
+
+fn describe_quote(quote: Quote) -> Text {
+  status = match quote.status {
+    :open(terms) => describe_terms(terms)
+    :frozen(terms) => "{describe_terms(terms)}, frozen"
+    :withdrawn => "withdrawn"
+  }
+
+  "revision {quote.revision}, {status}"
+}
+
+fn describe_terms(terms: Terms) -> Text {
+  "{terms.panels.with_noun("panel", "panels")} for {terms.price}"
+}
+
+fn count_edits(log: [Entry]) -> Text {
+  var accepted = 0, refused = 0, uncertain = 0
+  for entry in log {
+    :answered(_, request, outcome) = entry.event else continue
+    if request.goal is not :change(_) { continue }
+    match outcome {
+      :accepted(_, _) => accepted += 1
+      :refused(_) => refused += 1
+      :uncertain(_) => uncertain += 1
+      :shown(_) | :erased => panic("an edit is accepted, refused or uncertain")
+    }
+  }
+
+  "Edits: {accepted} accepted, {refused} refused, {uncertain} uncertain"
+}
+
+// Each node's own copy, which may be behind the others or hold an edit that never landed.
+fn list_holdings(nodes: [Node], names: [Text]) -> Text {
+  var holders = Map<(Number, Quote), List<Text>>()
+  for id, node in nodes {
+    for number in node.acceptor.numbers() {
+      vote = node.acceptor.vote(number) else continue
+      holders.get_or_insert((number, vote.quote), []).push(names[id])
+    }
+  }
+
+  if holders.is_empty() { return "No node holds any quote.\n" }
+  var text = ""
+  for (number, quote) in holders.keys().sorted_by(key => (key.0, -key.1.revision)) {
+    text.add("Quote {number} on {holders[(number, quote)].join(", ")}: {describe_quote(quote)}\n")
+  }
+
+  text
+}
