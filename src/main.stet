@@ -5,6 +5,7 @@ import system
 import ./script
 import ./simulation { Faults, Percent, Simulation }
 import ./transcript { transcript }
+import ./workload { NodeCount, Workload }
 
 // Simulates nodes that agree on solar quotes, and reports each edit as accepted, refused or
 // uncertain.
@@ -17,6 +18,13 @@ data Options {
 
 type Command =
   | run(script: cli.FileOrDash)  // follow a script, or standard input if it's -
+  | random(RandomOptions)        // make up competing requests
+
+data RandomOptions {
+  nodes: NodeCount = 3,  // how many nodes there are
+  requests: Size = 30,   // how many requests are made
+  outages: Percent = 0,  // the percentage of requests that follow a crash or a split
+}
 
 Options is cli.Cli { command as "COMMAND" }
 
@@ -26,6 +34,13 @@ fn run_script(file: cli.FileOrDash, faults: Faults, seed: Int) -> Text {
   for action in plan.actions { run.perform(action) }
   run.settle()
   transcript(run, plan.names)
+}
+
+fn run_random(options: RandomOptions, faults: Faults, seed: Int) -> Text {
+  plan = Workload { nodes: options.nodes, requests: options.requests, outages: options.outages }
+  var run = workload.play(plan, faults, seed)
+  run.settle()
+  transcript(run, List.filled_by(plan.nodes, id => if id == 0 { "design" } else { "branch{id}" }))
 }
 
 fn complain(exit_code: u8, message: Str) -> u8 {
@@ -42,6 +57,7 @@ fn main() -> u8 {
         io.Error(reason) => complain(2, "{reason}")
       }
     }
+    :random(sizes) => run_random(sizes, faults, options.seed)
   }
 
   io.with_stdout(add => add(output)) catch e { return complain(3, "the output is incomplete: {e}") }

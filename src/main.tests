@@ -42,3 +42,13 @@ test "each mistake has its message and its exit code" with scenarios {
     expect run_command("run race --loss 101").exit_code == 2
   })
 }
+
+test "a random run answers every request, and its seed repeats it" with scenarios {
+  with_tool(() => {
+    command = "random --nodes 5 --requests 40 --loss 20 --echo 20 --outages 10 --seed 9"
+    result = run_command(command)
+    expect result.exit_code == 0 and result == run_command(command)
+    for ticket in 1..=40 { expect result.stdout.count("#{ticket} ") == 2 }
+    expect run_command("random --nodes 0").exit_code == 2
+  })
+}
