@@ -1,0 +1,189 @@
+// Checks random runs against one plain quote on one desk. The model is written from the spec's
+// words, and sees only what the clients were told.
+import ./agenda { Request }
+import ./quote { Edit, Objection, Quote }
+
+type Stage = absent | open | frozen | withdrawn
+
+data Desk { stage: Stage = :absent, revision: Int = 0, panels: Int = 0, cents: Int = 0 }
+
+fn Desk.objection(self, request: Edit) -> Objection? {
+  match @stage {
+    :absent => if request is :create(_) { none } else { :missing }
+    :frozen => :frozen
+    :withdrawn => :withdrawn
+    :open => match request {
+      :create(_) => :exists
+      :accept(shown) | :revise(Change { only_at: some(shown), .. }) if shown != @revision =>
+        :stale(@revision)
+      else => none
+    }
+  }
+}
+
+fn Desk.edited(self, request: Edit) -> Desk {
+  var next = Desk { ..self, revision: @revision + 1 }
+  match request {
+    :create(terms) =>
+      (next.stage, next.panels, next.cents) = (:open, terms.panels, terms.price.units)
+    :revise(change) => {
+      if change.panels is some(panels) { next.panels = panels }
+      if change.price is some(price) { next.cents = price.units }
+    }
+    :accept(_) => next.stage = :frozen
+    :withdraw => next.stage = :withdrawn
+  }
+
+  next
+}
+
+fn Desk.shows(self, quote: Quote) -> Bool {
+  quote.revision == @revision and match quote.status {
+    :open(terms) => @stage is :open and (terms.panels, terms.price.units) == (@panels, @cents)
+    :frozen(terms) => @stage is :frozen and (terms.panels, terms.price.units) == (@panels, @cents)
+    :withdrawn => @stage is :withdrawn
+  }
+}
+
+// What a client was told, which has to be true at some moment from `from` to `to` in the log. An
+// uncertain edit has no `to`, since it may land at any later time or never.
+type Fact = landed(Edit, revision: Int?) | saw(Quote) | objected(Edit, Objection) | no_live_quote
+data Told { fact: Fact, from: Int, to: Int? }
+
+fn Desk.after(self, fact: Fact) -> Desk? {
+  is_true = match fact {
+    :landed(request, revision) => {
+      if @objection(request) is not none { return none }
+      if revision is some(made) and made != @revision + 1 { return none }
+      return @edited(request)
+    }
+    :saw(quote) => @shows(quote)
+    :objected(request, objection) => @objection(request) == objection
+    :no_live_quote => @stage is :absent | :withdrawn
+  }
+
+  if is_true { self } else { none }
+}
+
+// An edit that's refused for want of a node or a majority gives no fact, so it had better not land.
+fn facts_of(goal: Goal, outcome: Outcome) -> List<Fact> {
+  match (goal, outcome) {
+    (:change(request), :accepted(made, quote)) => [:landed(request, made), :saw(quote)]
+    (:change(request), :uncertain(_)) => [:landed(request, none)]
+    (:show, :shown(quote)) => [:saw(quote)]
+    (:change(:create(_)), :refused(:retired)) | (_, :refused(:objection(:missing))) => [
+      :no_live_quote,
+    ]
+    (:change(request), :refused(:objection(objection))) => [:objected(request, objection)]
+    (_, :refused(:no_majority | :node_down)) | (:show, :uncertain(:node_crashed)) => []
+    else => panic("{goal} can't end as {outcome}")
+  }
+}
+
+fn told_about(number: Number, log: [Entry]) -> List<Told> {
+  var told = List<Told>()
+  for at, entry in log {
+    if entry.event == :erased(number) { told.push(Told { fact: :no_live_quote, from: at, to: at }) }
+    :answered(node, request, outcome) = entry.event else continue
+    if request.number != number { continue }
+    from = log.find_where(each => each.event == :asked(node, request)) else panic("it was asked")
+    for fact in facts_of(request.goal, outcome) {
+      told.push(Told { fact, from, to: if outcome is :uncertain(_) { none } else { at } })
+    }
+  }
+
+  told
+}
+
+// The revision that the desk has to be at for a fact to be placed, if the fact says.
+fn revision_needed(fact: Fact) -> Int? {
+  match fact {
+    :landed(_, made) => (try made) - 1
+    :saw(Quote { revision, .. }) | :objected(_, :stale(revision)) => revision
+    else => none
+  }
+}
+
+// Searches for an order in which all that's left is true of the desk.
+fn has_order(desk: Desk, left: [Told], edit tried: Set<(Desk, List<Told>)>) -> Bool {
+  deadline = left.filter_map(each => each.to).min() else return true
+  needed = left.filter_map(each => revision_needed(each.fact)).min()
+  if needed is some(revision) and revision < desk.revision { return false }
+  if tried.has((desk, copy left)) { return false }
+  tried.add((desk, copy left))
+  for at, told in left {
+    if told.from > deadline { continue }
+
+    // Trying every choice of uncertain revisions takes too long, so only fill gaps with them.
+    if told.fact is :landed(:revise(_), none) and needed is none { continue }
+    next = desk.after(told.fact) else continue
+    if has_order(next, left[..at] + left[at + 1..], edit tried) { return true }
+
+    // It never hurts to place a fact early if it changes nothing.
+    if next == desk { return false }
+  }
+
+  false
+}
+
+fn is_explained(told: [Told]) -> Bool {
+  var tried = Set<(Desk, List<Told>)>()
+  has_order(Desk {}, told, edit tried)
+}
+
+test "the model notices a refused edit that landed, a stale read and a revival" {
+  terms = Terms { panels: 12, price: 9800 }
+  created = Told { fact: :landed(:create(terms), 1), from: 0, to: 1 }
+  withdrawn = Told { fact: :landed(:withdraw, 2), from: 2, to: 3 }
+  first = Told { fact: :saw(Quote { revision: 1, status: :open(terms) }), from: 4, to: 5 }
+  expect is_explained([created, first])
+  expect is_explained([created, Told { ..withdrawn, to: none }, first])
+  expect not is_explained([first])
+  expect not is_explained([created, withdrawn, first])
+  expect not is_explained([created, withdrawn, Told { ..created, from: 4, to: 5 }])
+}
+
+type Weather = calm | lossy | stormy
+type FewNodes = Int where 1 <= it <= 5
+
+test "all that clients are told could have happened at one desk" (seed: Int, nodes: FewNodes) {
+  set_time_limit(120s)
+  check_run(seed, nodes, each(Weather.all))
+}
+
+test "a run with many uncertain edits is checked in good time" {
+  check_run(34818, each(2..=5), :stormy)
+}
+
+fn check_run(seed: Int, nodes: FewNodes, weather: Weather) {
+  (faults, outages) = match weather {
+    :calm => (Faults {}, 0)
+    :lossy => (Faults { loss: 30, echo: 50 }, 0)
+    :stormy => (Faults { loss: 15, echo: 30 }, 25)
+  }
+
+  var run = play(Workload { nodes, requests: 60, outages }, faults, seed)
+  run.settle()
+
+  // Reading each quote at every node brings out any edit that's still waiting to land.
+  numbers = Set.of(run.log.filter_map(entry => number_asked(entry))).keys()
+  for node in 0..nodes {
+    for number in numbers { run.perform(:ask(node, number, :show)) }
+    run.perform(:wait_for_answers)
+  }
+
+  run.settle()
+  for number in numbers { expect is_explained(told_about(number, run.log)) }
+  expect run.log.count(entry => entry.event is :answered(_, _, _)) == 60 + nodes * numbers.size
+
+  // Every erasure has finished.
+  for node in run.cluster.nodes {
+    for number in numbers {
+      expect not (node.acceptor.vote(number) is some(vote) and vote.quote.is_marker())
+    }
+  }
+}
+
+fn number_asked(entry: Entry) -> Number? {
+  if entry.event is :asked(_, Request { number, .. }) { number } else { none }
+}
