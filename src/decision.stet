@@ -1,5 +1,5 @@
 // What a round writes back, and what it may then report, given what a majority told it.
-import ./protocol { Ballot, NodeId, Promise, Proposal }
+import ./protocol { Ballot, NodeId, Promise, Proposal, follows }
 import ./quote { Edit, Number, Objection, Quote, Revision }
 
 pub type Goal = change(Edit) | show | erase
@@ -26,9 +26,55 @@ pub data Job { node: NodeId, number: Number, goal: Goal, attempts: List<Attempt>
 // goes for a refusal too, since the value that it rests on might otherwise still be replaced.
 pub data Decision { proposal: Proposal?, outcome: Outcome, attempt: Attempt? = none }
 
+// A proposal comes from the newest value, or else from nothing under a number that isn't retired.
+pub spec fn builds_on(proposal: Proposal, found: Promise) -> Bool {
+  newest = found.last_vote else return not found.is_retired
+  newest.ballot >= proposal.ballot or follows(newest, proposal)
+}
+
+// Whether an outcome is true of a job, once the proposal has been stored.
+pub spec fn is_justified(outcome: Outcome, job: Job, proposal: Proposal?) -> Bool {
+  match outcome {
+    :accepted(_, quote) | :shown(quote) => proposal is some(stored) and stored.quote == quote
+    :refused(_) => every attempt in job.attempts {
+      proposal is some(stored) and stored.stamp_of(job.node) < attempt.ballot < stored.ballot
+    }
+    :uncertain(_) => true
+    :erased => proposal is some(stored) and stored.quote.is_marker()
+  }
+}
+
 pub fn decide(job: Job, ballot: Ballot, found: Promise) -> Decision {
+  claim if result.proposal is some(proposal) {
+    proposal.number == job.number and proposal.ballot == ballot and builds_on(proposal, found)
+  }
+
+  claim if every attempt in job.attempts { attempt.ballot < ballot } {
+    is_justified(result.outcome, job, result.proposal)
+  }
+
+  // Whenever a round changes the quote, that's the job's edit, and it counts as an attempt.
+  claim if result.attempt is some(attempt) {
+    attempt.ballot == ballot
+      and result.outcome is :accepted(_, edited)
+      and job.goal is :change(request)
+      and quote.apply(found.last_vote?.quote, request) == :allowed(edited)
+      and result.proposal is some(proposal)
+      and proposal.stamp_of(job.node) == ballot
+  } else if result.proposal is some(proposal) {
+    found.last_vote is some(newest)
+      and proposal.quote == newest.quote
+      and proposal.stamps == newest.stamps
+  }
+
+  // An edit is only accepted if this round makes it, or finds an earlier attempt's stamp.
+  claim if result.outcome is :accepted(_, _) and result.attempt is none {
+    result.proposal is some(proposal)
+      and any attempt in job.attempts { attempt.ballot == proposal.stamp_of(job.node) }
+  }
+
   newest = found.last_vote else return decide_on_nothing(job, ballot, found.is_retired)
-  unchanged = Proposal { ..newest, ballot }
+  unchanged = Proposal { ..newest, number: job.number, ballot }
   :change(request) = job.goal else {
     // A node may hold a marker that lost its race. Writing the live quote back replaces that.
     is_erasable = job.goal is :erase and newest.quote.is_marker()
@@ -84,8 +130,7 @@ fn attempt_edit(job: Job, ballot: Ballot, edited: Quote, earlier_stamps: [Ballot
 // What to report when a job runs out of time.
 pub fn Job.timed_out(self) -> Outcome {
   // It's only a refusal if the edit was never sent out.
-  claim result
-    == if @attempts.is_empty() { :refused(:no_majority) } else { :uncertain(:no_majority) }
+  claim result is :uncertain(_) or (result is :refused(_) and @attempts.is_empty())
 
   if @attempts.is_empty() { :refused(:no_majority) } else { :uncertain(:no_majority) }
 }

@@ -1,5 +1,5 @@
 // The messages that nodes exchange, and the ballots that put their rounds in order.
-import ./quote { Number, Quote }
+import ./quote { Number, Quote, may_become }
 
 // Nodes are numbered from 0.
 pub type NodeId = Size
@@ -15,9 +15,19 @@ pub data Proposal {
   // For each node, the ballot in which it last changed this quote. A node that has to retry reads
   // its own stamp to learn whether its edit is already part of the value.
   stamps: List<Ballot> = [],
-}
+} where every stamp in stamps { stamp <= ballot }
 
 pub fn Proposal.stamp_of(self, node: NodeId) -> Ballot { @stamps.get(node) else 0 }
+
+// Whether `later` could be `earlier` with the edits of later rounds applied, and no others.
+pub spec fn follows(earlier: Proposal, later: Proposal) -> Bool {
+  earlier.ballot <= later.ballot
+    and may_become(earlier.quote, later.quote)
+    and (earlier.quote != later.quote or earlier.stamps == later.stamps)
+    and every node: NodeId {
+      later.stamp_of(node) == earlier.stamp_of(node) or later.stamp_of(node) > earlier.ballot
+    }
+}
 
 pub type Order = prepare(Number, Ballot) | write(Proposal) | forget(Number, Ballot)
 
