@@ -4,6 +4,35 @@ import ./quote { Number }
 
 data Register { promised: Ballot, vote: Proposal? }
 
+pub data Pledge { number: Number, ballot: Ballot, promise: Promise }
+
+// All that an acceptor has ever done. Only proofs keep it.
+pub spec data Record {
+  orders: SpecSet<Order>,
+  pledges: SpecSet<Pledge>,
+  votes: SpecSet<(Number, Ballot)>,
+  // The marker's ballot, for the first time that each quote was forgotten.
+  erasures: SpecMap<Number, Ballot>,
+}
+
+pub spec fn Record.erased_before(self, number: Number, ballot: Ballot) -> Bool {
+  @erasures.get(number) is some(marked) and marked < ballot
+}
+
+pub spec fn Record.backs(self, number: Number, ballot: Ballot, answer: Answer) -> Bool {
+  match answer {
+    :promised(promise) => @pledges.has(Pledge { number, ballot, promise })
+    :voted => @votes.has((number, ballot))
+    :forgot | :outranked(_) => true
+  }
+}
+
+pub spec fn Record.extends(self, earlier: Record) -> Bool {
+  (every pledge in earlier.pledges.keys() { @pledges.has(pledge) })
+    and (every vote in earlier.votes.keys() { @votes.has(vote) })
+    and every number: Number { not earlier.erasures.has(number) or @erasures.has(number) }
+}
+
 // Two numbers stand in for everything that has been erased, so an erased quote takes no room.
 pub type Acceptor {
   registers: Map<Number, Register> = Map(),
@@ -11,9 +40,56 @@ pub type Acceptor {
   highest_erased: Int = 0,
   // The promise that's kept for every retired number that has no register.
   cutoff: Ballot = 0,
+  pub readonly record: ProofOnly<Record> = proof_only(
+    Record { orders: SpecSet(), pledges: SpecSet(), votes: SpecSet(), erasures: SpecMap() }
+  ),
 }
+  // No promise, vote or erasure is ever above what the node now promises.
+  claim every pledge in @record.pledges.keys() { pledge.ballot <= @promised(pledge.number) }
+  claim every vote in @record.votes.keys() { vote.1 <= @promised(vote.0) }
+  claim every number: Number {
+    if @record.erasures.get(number) is some(marked) {
+      marked < @promised(number)
+        and @is_retired(number)
+        and @record.orders.has(:forget(number, marked))
+    }
+  }
+  // It holds its latest vote, unless it was told to forget the quote.
+  claim every number, register in @registers {
+    if register.vote is some(held) {
+      held.number == number
+        and held.ballot <= register.promised
+        and @record.orders.has(:write(held))
+    }
+  }
+  claim every vote in @record.votes.keys() {
+    if @vote(vote.0) is some(held) { vote.1 <= held.ballot } else { @record.erasures.has(vote.0) }
+  }
+  // A promise reports a real vote, and hides none that's cast in an earlier round, even afterward.
+  claim every pledge in @record.pledges.keys() {
+    if pledge.promise.last_vote is some(last) {
+      last.number == pledge.number
+        and last.ballot < pledge.ballot
+        and @record.orders.has(:write(last))
+    }
+  }
+  claim every pledge in @record.pledges.keys() {
+    every vote in @record.votes.keys() {
+      if vote.0 == pledge.number and vote.1 < pledge.ballot {
+        if pledge.promise.last_vote is some(last) {
+          vote.1 <= last.ballot
+        } else {
+          pledge.promise.is_retired and @record.erased_before(pledge.number, pledge.ballot)
+        }
+      }
+    }
+  }
 
-pub fn Acceptor.new() -> Acceptor { Acceptor {} }
+pub fn Acceptor.new() -> Acceptor {
+  claim result.record.orders.is_empty()
+
+  Acceptor {}
+}
 
 // The lowest ballot that this node may still vote for.
 pub fn Acceptor.promised(self, number: Number) -> Ballot {
@@ -29,6 +105,11 @@ pub fn Acceptor.is_retired(self, number: Number) -> Bool { number <= @highest_er
 pub fn Acceptor.numbers(self) -> List<Number> { @registers.keys() }
 
 pub fn Acceptor.answer(edit self, order: Order) -> Answer {
+  claim @record.backs(order.subject().0, order.subject().1, result)
+  claim @record.extends(old @record)
+  claim every each in @record.orders.keys() { each == order or (old @record).orders.has(each) }
+
+  @record = proof_only(Record { ..@record, orders: @record.orders.with_key(order) })
   match order {
     :prepare(number, ballot) => @prepare(number, ballot)
     :write(proposal) => @write(proposal)
@@ -51,21 +132,32 @@ fn Acceptor.prepare(edit self, number: Number, ballot: Ballot) -> Answer {
     @registers[number] = Register { promised: ballot, vote: last_vote }
   }
 
-  :promised(Promise { last_vote, is_retired })
+  promise = Promise { last_vote, is_retired }
+  spec pledges = @record.pledges.with_key(Pledge { number, ballot, promise })
+  @record = proof_only(Record { ..@record, pledges })
+  :promised(promise)
 }
 
 fn Acceptor.write(edit self, proposal: Proposal) -> Answer {
+  proved require @record.orders.has(:write(proposal))
+
   promised = @promised(proposal.number)
   if proposal.ballot < promised { return :outranked(promised) }
   @registers[proposal.number] = Register { promised: proposal.ballot, vote: proposal }
+  spec votes = @record.votes.with_key((proposal.number, proposal.ballot))
+  @record = proof_only(Record { ..@record, votes })
   :voted
 }
 
 // Every node has voted for the marker in `ballot`. The cutoff shuts out that round and all before
 // it, and takes over any later promise that the register held.
 fn Acceptor.forget(edit self, number: Number, ballot: Ballot) -> Answer {
+  proved require @record.orders.has(:forget(number, ballot))
+
   @cutoff = max(@cutoff, max(@promised(number), ballot + 1))
   @highest_erased = max(@highest_erased, number)
   _ = @registers.swap_remove(number)
+  spec erasures = @record.erasures.with_entry(number, @record.erasures.get(number) else ballot)
+  @record = proof_only(Record { ..@record, erasures })
   :forgot
 }
