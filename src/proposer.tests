@@ -55,7 +55,7 @@ test "a node's ballots are its own, and rise even after a crash" (id: u8, others
   for _ in 0..2 {
     proposer.start(7, :show)
     (_, ballot) = (proposer.order_for(7, 0) else panic("the round has begun")).subject()
-    expect ballot > previous and owner(ballot, node_count) == id
+    expect ballot > previous and ballot % node_count == id
     previous = ballot
     proposer.crash()
   }
