@@ -2,7 +2,7 @@
 // a message late, many times or never. But it can't forge one.
 import ./agenda { Alarm, Request, Timer }
 import ./node { Input, Node, Report }
-import ./protocol { Envelope, NodeId }
+import ./protocol { Envelope, Message, NodeId }
 
 pub type MessageId = Int
 
@@ -15,6 +15,32 @@ pub type Cluster {
   pub readonly nodes: List<Node>,
   in_flight: Map<MessageId, Envelope> = Map(),
   messages_sent: Int = 0,
+}
+  claim every id, node in @nodes {
+    node.proposer.id == id and node.proposer.node_count == @nodes.size
+  }
+  // Whatever is in flight or has been heard, some node really did.
+  claim every _, envelope in @in_flight { is_genuine(@nodes, envelope.message) }
+  claim every id in 0..@nodes.size {
+    every message: Message {
+      if @nodes[id].has_heard(message) { is_genuine(@nodes, message) }
+    }
+  }
+
+pub spec fn is_genuine(nodes: [Node], message: Message) -> Bool {
+  any id in 0..nodes.size { nodes[id].backs(message) }
+}
+
+// `after` is the same nodes at a later time.
+pub spec fn is_later(after: [Node], before: [Node]) -> Bool {
+  after.size == before.size and every id in 0..after.size { after[id].extends(before[id]) }
+}
+
+proof fn stays_genuine(after: [Node], before: [Node]) {
+  require is_later(after, before)
+  claim every message: Message {
+    if is_genuine(before, message) { is_genuine(after, message) }
+  }
 }
 
 pub fn Cluster.new(node_count: Size) -> Cluster {
@@ -29,6 +55,8 @@ pub fn Cluster.envelope(self, id: MessageId) -> Envelope {
 pub fn Cluster.discard(edit self, id: MessageId) { _ = @in_flight.swap_remove(id) }
 
 pub fn Cluster.step(edit self, step: Step) -> Effects {
+  claim is_later(@nodes, old @nodes)
+
   match step {
     :ask(node, request) => @give(node, :request(request))
     :deliver(id) => {
@@ -41,7 +69,12 @@ pub fn Cluster.step(edit self, step: Step) -> Effects {
 }
 
 fn Cluster.give(edit self, node: NodeId, input: Input) -> Effects {
+  proved require if input is :message(envelope) { is_genuine(@nodes, envelope.message) }
+  claim is_later(@nodes, old @nodes)
+
   output = @nodes[node].handle(input)
+  proof stays_genuine(@nodes, old @nodes)
+  prove every envelope in output.sent { is_genuine(@nodes, envelope.message) }
   var sent = List<MessageId>()
   for envelope in output.sent {
     @messages_sent += 1

@@ -4,7 +4,7 @@ import ./acceptor { Acceptor }
 import ./agenda { Agenda, Alarm, Request, Ticket, Timer }
 import ./decision { Goal, Outcome }
 import ./proposer { Proposer }
-import ./protocol { Envelope, NodeId, Order, Reply }
+import ./protocol { Envelope, Message, NodeId, Order, Reply }
 import ./quote { Number }
 
 // A restart also stands for the crash before it, which should cancel the node's timers.
@@ -16,11 +16,46 @@ pub data Output { sent: List<Envelope> = [], timers: List<Timer> = [], reports: 
 
 pub type Node { pub readonly acceptor: Acceptor, pub readonly proposer: Proposer, agenda: Agenda }
 
+// The node has done what this message says.
+pub spec fn Node.backs(self, message: Message) -> Bool {
+  match message {
+    :order(order) => @proposer.history.backs(order)
+    :reply(reply) => reply.from == @proposer.id
+      and @acceptor.record.backs(reply.number, reply.ballot, reply.answer)
+  }
+}
+
+pub spec fn Node.has_heard(self, message: Message) -> Bool {
+  match message {
+    :order(order) => @acceptor.record.orders.has(order)
+    :reply(reply) => @proposer.history.replies.has(reply)
+  }
+}
+
+// It's the same node at a later time.
+pub spec fn Node.extends(self, earlier: Node) -> Bool {
+  @proposer.id == earlier.proposer.id
+    and @proposer.node_count == earlier.proposer.node_count
+    and @proposer.history.extends(earlier.proposer.history)
+    and @acceptor.record.extends(earlier.acceptor.record)
+}
+
 pub fn Node.new(id: NodeId, node_count: Size) -> Node {
+  claim result.proposer.id == id and result.proposer.node_count == node_count
+  claim every message: Message { not result.has_heard(message) }
+
   Node { acceptor: Acceptor(), proposer: Proposer(id, node_count), agenda: Agenda() }
 }
 
 pub fn Node.handle(edit self, input: Input) -> Output {
+  claim @extends(old self)
+  claim every envelope in result.sent { @backs(envelope.message) }
+  claim every message: Message {
+    if @has_heard(message) and not (old self).has_heard(message) {
+      input is :message(envelope) and envelope.message == message
+    }
+  }
+
   var output = Output {}
   match input {
     :request(request) => {
@@ -52,6 +87,10 @@ fn Node.start(edit self, number: Number, goal: Goal, ticket: Ticket?, edit outpu
 }
 
 fn Node.send_orders(self, number: Number, edit output: Output) {
+  claim every envelope in output.sent {
+    (old output.sent).has(envelope) or @backs(envelope.message)
+  }
+
   for to in 0..@proposer.node_count {
     order = @proposer.order_for(number, to) else continue
     output.sent.push(Envelope { from: @proposer.id, to, message: :order(order) })
