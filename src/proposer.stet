@@ -80,12 +80,18 @@ pub fn Proposer.start(edit self, number: Number, goal: Goal) {
   @begin_round(Job { node: @id, number, goal })
 }
 
+// A retry skips this many of the node's ballots. The very next one would often be out of date by
+// the time it arrived, so a rival that runs one round after another could starve it.
+const head_start = 4
+
 pub fn Proposer.retry_if_outranked(edit self, number: Number) {
   // A retry is the same job, so it remembers every attempt.
   claim @rounds.get(number)?.job == (old @rounds).get(number)?.job
 
   running = @rounds.get(number) else return
-  if running.needs_retry() { @begin_round(running.job) }
+  if not running.needs_retry() { return }
+  @note_ballot(@highest_ballot + head_start * @node_count)
+  @begin_round(running.job)
 }
 
 fn Proposer.begin_round(edit self, job: Job) {

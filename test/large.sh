@@ -1,0 +1,29 @@
+#!/bin/sh
+# Runs the built program, $PROGRAM, on large inputs. It runs in an empty folder.
+set -e
+
+# Three branches each make 10,000 edits to one quote at once, and each lands exactly once.
+awk 'BEGIN {
+  print "nodes a b c\na: create 1 panels 1 price 1\nwait"
+  for (i = 0; i < 10000; i++) print "a: revise 1 panels 2\nb: revise 1 price 3\nc: revise 1 price 3"
+}' | "$PROGRAM" run - > out
+grep -qx 'Edits: 30001 accepted, 0 refused, 0 uncertain' out
+grep -qx 'Quote 1 on a, b, c: revision 30001, 2 panels for 3.00' out
+
+# 20,000 quotes are created at once, and then withdrawn at once, and old messages revive none.
+awk 'BEGIN {
+  print "nodes a b c"
+  for (i = 1; i <= 20000; i++) print "a: create " i " panels 1 price 1"
+  print "wait"
+  for (i = 1; i <= 20000; i++) print (i % 2 ? "b" : "c") ": withdraw " i
+}' | "$PROGRAM" run - --echo 30 > out
+grep -qx 'Edits: 40000 accepted, 0 refused, 0 uncertain' out
+grep -qx 'No node holds any quote.' out
+
+# Every request of a long and stormy run is answered.
+"$PROGRAM" random --nodes 5 --requests 100000 --loss 10 --echo 10 --outages 5 > out
+[ "$(grep -cE '#[0-9]+ (accepted|refused|uncertain|shown):' out)" = 100000 ]
+
+# A large cluster answers too.
+"$PROGRAM" random --nodes 101 --requests 100 > out
+[ "$(grep -cE '#[0-9]+ (accepted|refused|uncertain|shown):' out)" = 100 ]
