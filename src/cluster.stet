@@ -74,7 +74,6 @@ fn Cluster.give(edit self, node: NodeId, input: Input) -> Effects {
 
   output = @nodes[node].handle(input)
   proof stays_genuine(@nodes, old @nodes)
-  prove every envelope in output.sent { is_genuine(@nodes, envelope.message) }
   var sent = List<MessageId>()
   for envelope in output.sent {
     @messages_sent += 1

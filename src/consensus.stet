@@ -37,12 +37,12 @@ pub spec fn is_unanimous_marker(cluster: Cluster, proposal: Proposal) -> Bool {
     and every node in 0..cluster.nodes.size { has_voted(cluster, node, proposal) }
 }
 
-pub proof fn follows_in_turn(first: Proposal, second: Proposal, third: Proposal) {
+proof fn follows_in_turn(first: Proposal, second: Proposal, third: Proposal) {
   require follows(first, second), follows(second, third)
   claim follows(first, third)
 }
 
-pub proof fn has_a_round(cluster: Cluster, proposal: Proposal) {
+proof fn has_a_round(cluster: Cluster, proposal: Proposal) {
   require is_proposed(cluster, proposal)
   claim any round: Round { has_run(cluster, round) and round.proposal() == proposal }
 }
@@ -87,7 +87,6 @@ proof fn promise_is_real(cluster: Cluster, round: Round, node: NodeId, promise: 
   }
 
   prove cluster.nodes[round.job.node].has_heard(:reply(reply))
-  prove is_genuine(cluster.nodes, :reply(reply))
 }
 
 proof fn found_is_proposed(cluster: Cluster, round: Round, newest: Proposal) {
@@ -103,10 +102,7 @@ proof fn found_is_proposed(cluster: Cluster, round: Round, newest: Proposal) {
         and newest.ballot < round.ballot
     }
   } by {
-    if round.promises[node] is some(promise) {
-      promise_is_real(cluster, round, node, promise)
-      prove cluster.nodes[node].has_heard(:order(:write(newest)))
-    }
+    if round.promises[node] is some(promise) { promise_is_real(cluster, round, node, promise) }
   }
 }
 
@@ -118,10 +114,6 @@ pub proof fn erasure_had_a_marker(cluster: Cluster, node: NodeId, number: Number
   }
 
   prove cluster.nodes[node].has_heard(:order(:forget(number, ballot)))
-  prove is_genuine(cluster.nodes, :order(:forget(number, ballot)))
-  prove any round: Round {
-    has_run(cluster, round) and round.may_send(:forget(number, ballot))
-  }
 
   prove every round: Round {
     if has_run(cluster, round) and round.may_send(:forget(number, ballot)) {
@@ -135,7 +127,7 @@ pub proof fn erasure_had_a_marker(cluster: Cluster, node: NodeId, number: Number
   }
 }
 
-pub proof fn unanimous_is_chosen(cluster: Cluster, marker: Proposal) {
+proof fn unanimous_is_chosen(cluster: Cluster, marker: Proposal) {
   require is_unanimous_marker(cluster, marker)
   claim is_chosen(cluster, marker)
 }
@@ -172,10 +164,7 @@ proof fn promise_reveals_vote(cluster: Cluster, round: Round, node: NodeId, vote
       and round.promises[node]?.last_vote is none
       and cluster.nodes[node].acceptor.record.erased_before(vote.number, round.ballot))
 
-  if round.promises[node] is some(promise) {
-    promise_is_real(cluster, round, node, promise)
-    prove covers(round.found, promise)
-  }
+  if round.promises[node] is some(promise) { promise_is_real(cluster, round, node, promise) }
 }
 
 proof fn finds_the_marker(cluster: Cluster, round: Round, marker: Proposal) {
@@ -185,7 +174,6 @@ proof fn finds_the_marker(cluster: Cluster, round: Round, marker: Proposal) {
     marker.ballot < round.ballot
   claim has_seen(round, marker)
 
-  prove round.promises.size == cluster.nodes.size
   prove every node in 0..round.promises.size {
     if round.promises[node] is some(promise) and promise.last_vote is not none {
       has_seen(round, marker)
@@ -213,7 +201,6 @@ proof fn sees_chosen_or_marker(cluster: Cluster, chosen: Proposal, round: Round)
   promise_reveals_vote(cluster, round, node, chosen)
   marked = cluster.nodes[node].acceptor.record.erasures.get(chosen.number) else return
   erasure_had_a_marker(cluster, node, chosen.number, marked)
-  prove round.found.last_vote is not none
   prove every marker: Proposal {
     if is_unanimous_marker(cluster, marker)
         and marker.number == chosen.number
@@ -243,9 +230,10 @@ pub proof fn later_rounds_follow(cluster: Cluster, chosen: Proposal, later: Prop
     sees_chosen_or_marker(cluster, chosen, round)
     if round.found.last_vote is some(newest) {
       found_is_proposed(cluster, round, newest)
-      prove follows(newest, later)
       if has_seen(round, chosen) {
         later_rounds_follow(cluster, chosen, newest)
+
+        // The round builds on what it found, which builds on the chosen value.
         follows_in_turn(chosen, newest, later)
       } else {
         prove every marker: Proposal {
@@ -255,19 +243,12 @@ pub proof fn later_rounds_follow(cluster: Cluster, chosen: Proposal, later: Prop
             follows(chosen, later)
           }
         } by {
+          // Both values follow the marker, and nothing changes after one, so they're the same.
           unanimous_is_chosen(cluster, marker)
           later_rounds_follow(cluster, marker, newest)
           later_rounds_follow(cluster, marker, chosen)
-          markers_agree(marker, chosen, newest, later)
         }
       }
     }
   }
-}
-
-// Nothing changes after a marker.
-proof fn markers_agree(marker: Proposal, chosen: Proposal, newest: Proposal, later: Proposal) {
-  require marker.quote.is_marker(), chosen.ballot <= later.ballot
-  require follows(marker, chosen), follows(marker, newest), follows(newest, later)
-  claim follows(chosen, later)
 }

@@ -41,7 +41,6 @@ proof fn confirmed_is_chosen(cluster: Cluster, round: Round, proposal: Proposal)
 
   consensus.votes_are_real(cluster, round, proposal)
   nodes = range_list(0, cluster.nodes.size)
-  prove round.votes.count(voted => voted) == nodes.count(node => round.votes[node])
   prove nodes.count(node => round.votes[node])
     <= nodes.count(node => consensus.has_voted(cluster, node, proposal))
 }
@@ -135,7 +134,6 @@ pub proof fn erased_never_returns(cluster: Cluster, eraser: NodeId, number: Numb
   prove every marker: Proposal {
     if is_unanimous_marker(cluster, marker) and marker.number == number { held.quote.is_marker() }
   } by {
-    consensus.unanimous_is_chosen(cluster, marker)
     prove consensus.has_voted(cluster, node, marker)
     consensus.later_rounds_follow(cluster, marker, held)
   }
@@ -153,7 +151,6 @@ pub proof fn frozen_is_never_erased(cluster: Cluster, round: Round, quote: Quote
   prove every marker: Proposal {
     if is_unanimous_marker(cluster, marker) { marker.number != round.job.number }
   } by {
-    consensus.unanimous_is_chosen(cluster, marker)
     if marker.number == frozen.number {
       if frozen.ballot <= marker.ballot {
         consensus.later_rounds_follow(cluster, frozen, marker)
