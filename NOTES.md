@@ -16,3 +16,18 @@
 5. If I'm told that my edit was accepted, it landed exactly once, and later edits build on it.
 6. An erased quote never returns, whatever old messages or requests turn up.
 7. Nothing is erased unless it was withdrawn, and every node has taken the marker.
+
+## Other rules
+- Every edit that lands makes the next revision, including an acceptance and a withdrawal.
+- A second acceptance is refused, like any other edit of a frozen quote.
+- Quote numbers and panel counts start at 1. A price is 0 or more, with up to two decimal places.
+- A node serves its requests for one quote in order, one at a time.
+- A node gives up on a request after 12 retries, some 4 to 7 seconds after it begins to serve it.
+- A request to a node that's down is refused. A crash makes all of a node's open requests uncertain.
+- An edit that was sent out is uncertain if its quote is erased before the node learns its fate.
+- A withdrawn quote reads as withdrawn until it's erased, and then as missing. A late round may write
+  its marker again, which is then erased again.
+- Erasure waits for as long as any node is out of reach. The end of a run waits 60 simulated seconds
+  for it, and lists any markers that are left.
+- A message between nodes takes 1 to 10 ms. One that a node sends to itself is never lost.
+- The totals at the end of a run count edits, and not reads.
