@@ -50,5 +50,6 @@ test "a random run answers every request, and its seed repeats it" with scenario
     expect result.exit_code == 0 and result == run_command(command)
     for ticket in 1..=40 { expect result.stdout.count("#{ticket} ") == 2 }
     expect run_command("random --nodes 0").exit_code == 2
+    expect run_command("random --nodes 555555555555555555").exit_code == 2
   })
 }

@@ -5,7 +5,7 @@ import ./protocol { NodeId }
 import ./quote { Change, Money, Number, Panels, Price, Revision, Terms }
 import ./simulation { Action, Entry, Faults, Percent, Simulation }
 
-pub type NodeCount = Int where it >= 1
+pub type NodeCount = Int where 1 <= it <= 1 << 56  // The most that a Size can be.
 
 // `outages` is the chance that a crash or a split comes before each request.
 pub data Workload { nodes: NodeCount, requests: Size, outages: Percent }
