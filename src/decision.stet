@@ -1,6 +1,6 @@
 // What a round writes back, and what it may then report, given what a majority told it.
 import ./protocol { Ballot, NodeId, Promise, Proposal, follows }
-import ./quote { Edit, Number, Objection, Quote, Revision }
+import ./quote { Edit, Number, Objection, Quote, Revision, is_result_of }
 
 pub type Goal = change(Edit) | show | erase
 
@@ -58,7 +58,7 @@ pub fn decide(job: Job, ballot: Ballot, found: Promise) -> Decision {
     attempt.ballot == ballot
       and result.outcome is :accepted(_, edited)
       and job.goal is :change(request)
-      and quote.apply(found.last_vote?.quote, request) == :allowed(edited)
+      and is_result_of(edited, request, found.last_vote?.quote)
       and result.proposal is some(proposal)
       and proposal.stamp_of(job.node) == ballot
   } else if result.proposal is some(proposal) {

@@ -33,10 +33,48 @@ pub spec fn may_become(earlier: Quote, later: Quote) -> Bool {
   earlier.revision < later.revision
 }
 
+// Whether `now` is just what the edit asks for, if it's made on `current`.
+pub spec fn is_result_of(now: Quote, request: Edit, current: Quote?) -> Bool {
+  was = current
+    else return request is :create(asked) and now.revision == 1 and now.status == :open(asked)
+
+  :open(terms) = was.status else return false
+  now.revision == was.revision + 1 and match request {
+    :create(_) => false
+    :revise(change) => (change.only_at is none or change.only_at == was.revision)
+      and now.status is :open(revised)
+      and revised.panels == (change.panels else terms.panels)
+      and revised.price == (change.price else terms.price)
+    :accept(shown) => shown == was.revision and now.status == :frozen(terms)
+    :withdraw => now.status is :withdrawn
+  }
+}
+
+// Whether an objection is true of the quote, and is a reason to refuse this edit.
+pub spec fn is_fair(objection: Objection, request: Edit, current: Quote?) -> Bool {
+  was = current else return objection is :missing and request is not :create(_)
+  match objection {
+    :missing => false
+    :exists => was.status is :open(_) and request is :create(_)
+    :stale(revision) => was.status is :open(_)
+      and revision == was.revision
+      and request is :accept(named) | :revise(Change { only_at: some(named), .. })
+      and named != revision
+    :frozen => was.status is :frozen(_)
+    :withdrawn => was.status is :withdrawn
+  }
+}
+
 pub fn Quote.is_marker(self) -> Bool { @status is :withdrawn }
 
 // Decides what an edit makes of the newest value, which is none if there's no such quote.
 pub fn apply(current: Quote?, request: Edit) -> Ruling {
+  // An edit does just what was asked, or else there's a true reason why it can't.
+  claim match result {
+    :allowed(now) => is_result_of(now, request, current)
+    :denied(objection) => is_fair(objection, request, current)
+  }
+
   // Only `create` makes a quote from nothing.
   claim if current is none { (result is :allowed(_)) == (request is :create(_)) }
 
@@ -51,6 +89,17 @@ pub fn apply(current: Quote?, request: Edit) -> Ruling {
       result is :allowed(now) and now.status == :frozen(terms)
     } else {
       result == :denied(:stale(was.revision))
+    }
+  }
+
+  // No edit brings in a panel count or a price that nobody asked for.
+  claim if result is :allowed(Quote { status: :open(terms) | :frozen(terms), .. }) {
+    if current is some(Quote { status: :open(had), .. }) {
+      (terms.panels == had.panels or (request is :revise(change) and change.panels == terms.panels))
+        and (terms.price == had.price
+          or (request is :revise(change) and change.price == terms.price))
+    } else {
+      request == :create(terms)
     }
   }
 
