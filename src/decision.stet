@@ -1,6 +1,6 @@
 // What a round writes back, and what it may then report, given what a majority told it.
 import ./protocol { Ballot, NodeId, Promise, Proposal, follows }
-import ./quote { Edit, Number, Objection, Quote, Revision, is_result_of }
+import ./quote { Edit, Number, Objection, Quote, Revision, is_fair, is_result_of }
 
 pub type Goal = change(Edit) | show | erase
 
@@ -44,6 +44,62 @@ pub spec fn is_justified(outcome: Outcome, job: Job, proposal: Proposal?) -> Boo
   }
 }
 
+// Whenever a round changes the quote, that's the job's edit, and it counts as an attempt.
+pub spec fn is_faithful(decided: Decision, job: Job, ballot: Ballot, found: Promise) -> Bool {
+  attempt = decided.attempt
+    else return is_unchanged(decided.proposal, found) and fits(decided.outcome, job, found)
+
+  proposal = decided.proposal else return false
+  attempt == Attempt { ballot, revision: proposal.quote.revision }
+    and decided.outcome == :accepted(attempt.revision, proposal.quote)
+    and job.goal is :change(request)
+    and is_result_of(proposal.quote, request, found.last_vote?.quote)
+    and adds_stamp(proposal, job.node, found)
+    and is_still_needed(job, ballot, found)
+}
+
+pub spec fn is_unchanged(proposal: Proposal?, found: Promise) -> Bool {
+  written = proposal else return true
+  found.last_vote is some(newest)
+    and written.quote == newest.quote
+    and written.stamps == newest.stamps
+}
+
+// The proposal has this node's new stamp, and keeps all the others.
+pub spec fn adds_stamp(proposal: Proposal, editor: NodeId, found: Promise) -> Bool {
+  proposal.stamp_of(editor) == proposal.ballot and every node: NodeId {
+    node == editor or proposal.stamp_of(node) == (found.last_vote?.stamp_of(node) else 0)
+  }
+}
+
+// The value that was found is older than all of the job's earlier attempts, by its stamp.
+pub spec fn is_still_needed(job: Job, ballot: Ballot, found: Promise) -> Bool {
+  newest = found.last_vote else return true
+  every attempt in job.attempts {
+    attempt.ballot >= ballot or newest.stamp_of(job.node) < attempt.ballot
+  }
+}
+
+// Whether a round that makes no edit may end this way, given what it found.
+pub spec fn fits(outcome: Outcome, job: Job, found: Promise) -> Bool {
+  match outcome {
+    :accepted(revision, _) => job.goal is :change(_)
+      and found.last_vote is some(newest)
+      and job.attempts.has(Attempt { ballot: newest.stamp_of(job.node), revision })
+    :shown(_) => job.goal is not :change(_)
+    :refused(:objection(objection)) => if job.goal is :change(request) {
+      is_fair(objection, request, found.last_vote?.quote)
+    } else {
+      objection is :missing and found.last_vote is none
+    }
+    :refused(:retired) =>
+      job.goal is :change(:create(_)) and found.last_vote is none and found.is_retired
+    :refused(:no_majority | :node_down) => false
+    :uncertain(doubt) => doubt is :no_trace and not job.attempts.is_empty()
+    :erased => job.goal is :erase
+  }
+}
+
 pub fn decide(job: Job, ballot: Ballot, found: Promise) -> Decision {
   claim if result.proposal is some(proposal) {
     proposal.number == job.number and proposal.ballot == ballot and builds_on(proposal, found)
@@ -53,25 +109,7 @@ pub fn decide(job: Job, ballot: Ballot, found: Promise) -> Decision {
     is_justified(result.outcome, job, result.proposal)
   }
 
-  // Whenever a round changes the quote, that's the job's edit, and it counts as an attempt.
-  claim if result.attempt is some(attempt) {
-    attempt.ballot == ballot
-      and result.outcome is :accepted(_, edited)
-      and job.goal is :change(request)
-      and is_result_of(edited, request, found.last_vote?.quote)
-      and result.proposal is some(proposal)
-      and proposal.stamp_of(job.node) == ballot
-  } else if result.proposal is some(proposal) {
-    found.last_vote is some(newest)
-      and proposal.quote == newest.quote
-      and proposal.stamps == newest.stamps
-  }
-
-  // An edit is only accepted if this round makes it, or finds an earlier attempt's stamp.
-  claim if result.outcome is :accepted(_, _) and result.attempt is none {
-    result.proposal is some(proposal)
-      and any attempt in job.attempts { attempt.ballot == proposal.stamp_of(job.node) }
-  }
+  claim is_faithful(result, job, ballot, found)
 
   newest = found.last_vote else return decide_on_nothing(job, ballot, found.is_retired)
   unchanged = Proposal { ..newest, number: job.number, ballot }

@@ -3,7 +3,7 @@
 // A round that erases needs a vote for the marker from every node, and then has them all forget it.
 // With only a majority, a node that missed the marker would still hold the quote, and that would be
 // the newest value once the others had forgotten theirs.
-import ./decision { Decision, Job, Outcome, builds_on, decide, is_justified }
+import ./decision { Decision, Job, Outcome, builds_on, decide, is_faithful, is_justified }
 import ./protocol { Ballot, NodeId, Order, Promise, Proposal, Reply }
 
 // Each list has an item for each node, so a repeated reply can't count twice.
@@ -31,6 +31,7 @@ pub type Round {
   claim if @proposal() is some(proposal) {
     proposal.number == @job.number and proposal.ballot == @ballot and builds_on(proposal, @found)
   }
+  claim if @decision is some(decided) { is_faithful(decided, @job, @ballot, @found) }
   // An edit that's sent out is never left out of the job's attempts.
   claim if @decision is some(decided) and decided.attempt is some(attempt) {
     @job.attempts.has(attempt)
