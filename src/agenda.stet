@@ -1,9 +1,6 @@
 // What a node is working on, what's waiting, and which markers it's watching. A crash loses it all.
-import ./decision { Goal }
+import ./decision { Goal, Ticket }
 import ./quote { Number }
-
-// Tells a client's request from all others.
-pub type Ticket = Size
 
 pub data Request { ticket: Ticket, number: Number, goal: Goal }
 
@@ -14,8 +11,7 @@ pub type Alarm = retry(Number, task_id: Int) | sweep(Number)
 // stops two nodes from outranking each other forever.
 pub data Timer { min_ms: Int, alarm: Alarm }
 
-// A sweep has no ticket, since no client asked for it.
-data Task { id: Int, ticket: Ticket?, retries: Int = 0 }
+data Task { id: Int, retries: Int = 0 }
 
 pub type Retry = too_late | again(Timer) | give_up
 
@@ -35,32 +31,26 @@ pub type Agenda {
 
 pub fn Agenda.new() -> Agenda { Agenda {} }
 
-pub fn Agenda.is_idle(self, number: Number) -> Bool { not @tasks.has(number) }
-
 pub fn Agenda.enqueue(edit self, request: Request) {
   @waiting.get_or_insert(request.number, Deque()).push_back(request)
 }
 
-// A node serves one request for a quote at a time, since it has just one stamp on it. A sweep
-// doesn't hold a request up, because it can wait for as long as any node is down.
 pub fn Agenda.next_request(edit self, number: Number) -> Request? {
-  if @tasks.get(number) is some(task) and task.ticket is not none { return none }
   edit queue = @waiting.get(number) else return none
   request = queue.pop_front()
   if queue.is_empty() { _ = @waiting.swap_remove(number) }
   request
 }
 
-pub fn Agenda.begin(edit self, number: Number, ticket: Ticket?) -> Timer {
+pub fn Agenda.begin(edit self, number: Number) -> Timer {
   @tasks_started += 1
-  task = Task { id: @tasks_started, ticket }
+  task = Task { id: @tasks_started }
   @tasks[number] = task
   retry_timer(number, task)
 }
 
-// Returns the ticket of the task that ended.
-pub fn Agenda.end(edit self, number: Number) -> Ticket? {
-  (@tasks.swap_remove(number) else panic("only a task that's running can end")).ticket
+pub fn Agenda.end(edit self, number: Number) {
+  _ = @tasks.swap_remove(number) else panic("only a task that's running can end")
 }
 
 pub fn Agenda.retry(edit self, number: Number, task_id: Int) -> Retry {

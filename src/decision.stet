@@ -4,6 +4,9 @@ import ./quote { Edit, Number, Objection, Quote, Revision, is_fair, is_result_of
 
 pub type Goal = change(Edit) | show | erase
 
+// Tells a client's request from all others.
+pub type Ticket = Size
+
 pub type Refusal = objection(Objection) | retired | no_majority | node_down
 
 pub type Doubt = no_majority | no_trace | node_crashed
@@ -20,7 +23,13 @@ pub type Outcome =
 pub data Attempt { ballot: Ballot, revision: Revision }
 
 // A request, as it's carried from one round to the next.
-pub data Job { node: NodeId, number: Number, goal: Goal, attempts: List<Attempt> = [] }
+pub data Job {
+  node: NodeId,
+  number: Number,
+  goal: Goal,
+  ticket: Ticket? = none,  // A sweep has none, since no client asked for it.
+  attempts: List<Attempt> = [],
+}
 
 // The outcome only holds once the proposal, if there is one, has been stored by a majority. That
 // goes for a refusal too, since the value that it rests on might otherwise still be replaced.

@@ -1,9 +1,9 @@
 // The rules that each node follows. A node has no clock and no network of its own: it's given one
 // input at a time, and returns what to send, what to report and when to wake it.
 import ./acceptor { Acceptor }
-import ./agenda { Agenda, Alarm, Request, Ticket, Timer }
-import ./decision { Goal, Outcome }
-import ./proposer { Proposer }
+import ./agenda { Agenda, Alarm, Request, Timer }
+import ./decision { Goal, Outcome, Ticket }
+import ./proposer { Ending, Proposer }
 import ./protocol { Envelope, Message, NodeId, Order, Reply }
 import ./quote { Number }
 
@@ -74,15 +74,20 @@ pub fn Node.handle(edit self, input: Input) -> Output {
   output
 }
 
+// A node serves one request for a quote at a time, since it has just one stamp on it. A sweep
+// doesn't hold a request up, because it can wait for as long as any node is down.
 fn Node.serve_next(edit self, number: Number, edit output: Output) {
+  if @proposer.is_serving(number) { return }
   request = @agenda.next_request(number) else return
   @start(number, request.goal, request.ticket, edit output)
 }
 
 fn Node.start(edit self, number: Number, goal: Goal, ticket: Ticket?, edit output: Output) {
-  output.timers.push(@agenda.begin(number, ticket))
+  proved require not @proposer.is_serving(number)
+
+  output.timers.push(@agenda.begin(number))
   @proposer.note_ballot(@acceptor.promised(number))
-  @proposer.start(number, goal)
+  @proposer.start(number, goal, ticket)
   @send_orders(number, edit output)
 }
 
@@ -108,7 +113,7 @@ fn Node.hear(edit self, reply: Reply, edit output: Output) {
   match @proposer.hear(reply) {
     :unchanged => {}
     :advanced => @send_orders(reply.number, edit output)
-    :finished(outcome) => @finish(reply.number, outcome, edit output)
+    :finished(ending) => @finish(reply.number, ending, edit output)
   }
 }
 
@@ -125,9 +130,10 @@ fn Node.retry(edit self, number: Number, task_id: Int, edit output: Output) {
   }
 }
 
-fn Node.finish(edit self, number: Number, outcome: Outcome, edit output: Output) {
-  if @agenda.end(number) is some(ticket) { output.reports.push(:answered(ticket, outcome)) }
-  if outcome is :erased { output.reports.push(:erased(number)) }
+fn Node.finish(edit self, number: Number, ending: Ending, edit output: Output) {
+  @agenda.end(number)
+  if ending.ticket is some(ticket) { output.reports.push(:answered(ticket, ending.outcome)) }
+  if ending.outcome is :erased { output.reports.push(:erased(number)) }
   @serve_next(number, edit output)
 }
 
@@ -145,7 +151,9 @@ fn Node.watch_marker(edit self, number: Number, is_own: Bool, edit output: Outpu
 fn Node.sweep(edit self, number: Number, edit output: Output) {
   @agenda.unwatch(number)
   @watch_marker(number, false, edit output)
-  if @holds_marker(number) and @agenda.is_idle(number) { @start(number, :erase, none, edit output) }
+  if @holds_marker(number) and @proposer.is_idle(number) {
+    @start(number, :erase, none, edit output)
+  }
 }
 
 fn Node.restart(edit self, edit output: Output) {

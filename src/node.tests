@@ -57,6 +57,13 @@ test "a marker is erased by a timer, even after a crash" {
   expect node.acceptor.numbers().is_empty()
 }
 
+test "a sweep doesn't replace a request that's being served" {
+  var node = Node(0, 1)
+  _ = node.run([asking(1, create), asking(2, :change(:withdraw))])
+  expect node.run([asking(3, :show), :alarm(:sweep(7))]).reports
+    == [:answered(3, :shown(Quote { revision: 2, status: :withdrawn }))]
+}
+
 test "a request doesn't wait for a sweep" {
   var node = Node(0, 1)
   _ = node.run([asking(1, create), asking(2, :change(:withdraw))])

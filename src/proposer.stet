@@ -1,6 +1,6 @@
 // The half of a node that runs rounds, at most one for each quote. It's safe whenever its methods
 // are called, so it knows nothing of time.
-import ./decision { Goal, Job, Outcome }
+import ./decision { Goal, Job, Outcome, Ticket }
 import ./protocol { Ballot, NodeId, Order, Reply }
 import ./quote { Number }
 import ./round { Round }
@@ -54,7 +54,10 @@ pub spec fn History.extends(self, earlier: History) -> Bool {
   every past in earlier.rounds.keys() { @rounds.has(past) }
 }
 
-pub type Progress = unchanged | advanced | finished(Outcome)
+// How a job ended, and whose it was.
+pub data Ending { ticket: Ticket?, outcome: Outcome }
+
+pub type Progress = unchanged | advanced | finished(Ending)
 
 pub fn Proposer.new(id: NodeId, node_count: Size) -> Proposer { Proposer { id, node_count } }
 
@@ -75,9 +78,18 @@ pub fn Proposer.note_ballot(edit self, ballot: Ballot) {
   @highest_ballot = max(@highest_ballot, ballot)
 }
 
-// Replaces any job that's running for this quote.
-pub fn Proposer.start(edit self, number: Number, goal: Goal) {
-  @begin_round(Job { node: @id, number, goal })
+pub fn Proposer.is_idle(self, number: Number) -> Bool { not @rounds.has(number) }
+
+// Whether a client is waiting for the job that's running for this quote.
+pub fn Proposer.is_serving(self, number: Number) -> Bool {
+  @rounds.get(number) is some(running) and running.job.ticket is not none
+}
+
+// This may replace a sweep, but never a client's job, whose edit may have been sent out.
+pub fn Proposer.start(edit self, number: Number, goal: Goal, ticket: Ticket? = none) {
+  proved require not @is_serving(number)
+
+  @begin_round(Job { node: @id, number, goal, ticket })
 }
 
 // A retry skips this many of the node's ballots. The very next one would often be out of date by
@@ -112,9 +124,11 @@ pub fn Proposer.order_for(self, number: Number, node: NodeId) -> Order? {
 pub fn Proposer.hear(edit self, reply: Reply) -> Progress {
   claim @history.extends(old @history)
   claim @history.replies == (old @history).replies.with_key(reply)
-  claim if result is :finished(outcome) {
+  claim if result is :finished(ending) {
     any past in @history.rounds.keys() {
-      past.job.number == reply.number and past.may_report(outcome)
+      past.job.number == reply.number
+        and past.job.ticket == ending.ticket
+        and past.may_report(ending.outcome)
     }
   }
 
@@ -125,18 +139,19 @@ pub fn Proposer.hear(edit self, reply: Reply) -> Progress {
   @history = proof_only(History { ..@history, rounds: @history.rounds.with_key(running) })
   if not has_advanced { return :unchanged }
   :finished(outcome) = running.phase() else return :advanced
+  ending = Ending { ticket: running.job.ticket, outcome }
   _ = @rounds.swap_remove(reply.number)
-  :finished(outcome)
+  :finished(ending)
 }
 
-pub fn Proposer.give_up(edit self, number: Number) -> Outcome {
-  claim result is :uncertain(_)
-    or (result is :refused(_)
+pub fn Proposer.give_up(edit self, number: Number) -> Ending {
+  claim result.outcome is :uncertain(_)
+    or (result.outcome is :refused(_)
       and (old @rounds).get(number) is some(last)
       and last.job.attempts.is_empty())
 
   running = @rounds.swap_remove(number) else panic("only a job that's running is given up")
-  running.job.timed_out()
+  Ending { ticket: running.job.ticket, outcome: running.job.timed_out() }
 }
 
 pub fn Proposer.crash(edit self) { @rounds.clear() }

@@ -25,7 +25,7 @@ fn Bench.exchange(edit self, edit proposer: Proposer, nodes: [NodeId]) -> Progre
 fn Bench.complete(edit self, edit proposer: Proposer, nodes: [NodeId]) -> Outcome {
   loop {
     match @exchange(edit proposer, nodes) {
-      :finished(outcome) => return outcome
+      :finished(ending) => return ending.outcome
       :unchanged => proposer.retry_if_outranked(7)
       :advanced => {}
     }
@@ -81,7 +81,7 @@ test "a half-written acceptance that a rival overtakes is refused" {
 
 test "a half-written edit that's given up is uncertain, and can still land" {
   var bench = bench_with_quote(), first = bench.half_write(reprice), reader = Proposer(2, 3)
-  expect first.give_up(7) == :uncertain(:no_majority)
+  expect first.give_up(7).outcome == :uncertain(:no_majority)
   reader.start(7, :show)
   expect bench.complete(edit reader, [1, 2]) is :shown(Quote { revision: 2, .. })
 }
@@ -105,7 +105,7 @@ test "erasure waits for the marker to reach every node, and then leaves nothing"
   expect eraser.order_for(7, 0) is none and eraser.order_for(7, 2) is some(:write(_))
   expect bench.exchange(edit eraser, [2]) == :advanced
   expect bench.exchange(edit eraser, [0, 1]) == :unchanged
-  expect bench.exchange(edit eraser, [2]) == :finished(:erased)
+  expect bench.exchange(edit eraser, [2]) == :finished(Ending { ticket: none, outcome: :erased })
   expect bench.acceptors.all(acceptor => acceptor.numbers().is_empty())
 }
 

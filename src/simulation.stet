@@ -1,8 +1,8 @@
 // Runs a cluster on a simulated clock and an unreliable network. A seed repeats a run exactly.
 import random
-import ./agenda { Alarm, Request, Ticket }
+import ./agenda { Alarm, Request }
 import ./cluster { Cluster, MessageId, Step }
-import ./decision { Goal, Outcome }
+import ./decision { Goal, Outcome, Ticket }
 import ./protocol { NodeId }
 import ./quote { Number }
 
