@@ -22,22 +22,55 @@ const max_retries = 12
 const own_sweep_ms = 50
 const backup_sweep_ms = 1000
 
+// Every request that was queued, and those that were taken from a queue. Only proofs keep it.
+pub spec data Inbox { asked: SpecMap<Ticket, Request>, served: SpecSet<Ticket> }
+
 pub type Agenda {
   tasks: Map<Number, Task> = Map(),
   waiting: Map<Number, Deque<Request>> = Map(),
   watched: Set<Number> = Set(),
   tasks_started: Int = 0,
+  pub readonly inbox: ProofOnly<Inbox> = proof_only(Inbox { asked: SpecMap(), served: SpecSet() }),
+}
+  claim every ticket in @inbox.served.keys() { @inbox.asked.has(ticket) }
+  claim every number, queue in @waiting { @inbox.is_queue_for(number, queue.items()) }
+
+// Each of these was asked about this quote, hasn't been served, and is only here once.
+spec fn Inbox.is_queue_for(self, number: Number, queue: [Request]) -> Bool {
+  every at in 0..queue.size {
+    queue[at].number == number
+      and @asked.get(queue[at].ticket) == queue[at]
+      and not @served.has(queue[at].ticket)
+      and every before in 0..at { queue[before].ticket != queue[at].ticket }
+  }
 }
 
 pub fn Agenda.new() -> Agenda { Agenda {} }
 
+pub fn Agenda.crash(edit self) { self = Agenda { inbox: @inbox } }
+
 pub fn Agenda.enqueue(edit self, request: Request) {
+  proved require not @inbox.asked.has(request.ticket)
+
+  @inbox = proof_only(Inbox { ..@inbox, asked: @inbox.asked.with_entry(request.ticket, request) })
   @waiting.get_or_insert(request.number, Deque()).push_back(request)
 }
 
 pub fn Agenda.next_request(edit self, number: Number) -> Request? {
+  // A request is served as it was asked, and only once.
+  claim if result is some(request) {
+    request.number == number
+      and @inbox.asked.get(request.ticket) == request
+      and not (old @inbox).served.has(request.ticket)
+      and @inbox.served.has(request.ticket)
+  }
+
+  claim identical(@inbox.asked, (old @inbox).asked)
+  claim every ticket in (old @inbox).served.keys() { @inbox.served.has(ticket) }
+
   edit queue = @waiting.get(number) else return none
-  request = queue.pop_front()
+  request = try queue.pop_front()
+  @inbox = proof_only(Inbox { ..@inbox, served: @inbox.served.with_key(request.ticket) })
   if queue.is_empty() { _ = @waiting.swap_remove(number) }
   request
 }

@@ -1,12 +1,17 @@
 // The nodes, and the messages between them. The caller decides what happens next, so it can deliver
 // a message late, many times or never. But it can't forge one.
 import ./agenda { Alarm, Request, Timer }
+import ./decision { Ticket }
 import ./node { Input, Node, Report }
 import ./protocol { Envelope, Message, NodeId }
 
 pub type MessageId = Int
 
 pub type Step = ask(NodeId, Request) | deliver(MessageId) | ring(NodeId, Alarm) | restart(NodeId)
+
+pub spec fn Step.request_with(self, node: NodeId, ticket: Ticket) -> Request? {
+  if self is :ask(to, request) and to == node and request.ticket == ticket { request } else { none }
+}
 
 // What one node did in a step.
 pub data Effects { node: NodeId, sent: List<MessageId>, timers: List<Timer>, reports: List<Report> }
@@ -43,7 +48,20 @@ proof fn stays_genuine(after: [Node], before: [Node]) {
   }
 }
 
+// The request that a node was given with this ticket, if any.
+pub spec fn Cluster.asked(self, node: NodeId, ticket: Ticket) -> Request? {
+  if node < @nodes.size { @nodes[node].asked(ticket) } else { none }
+}
+
+pub spec fn Cluster.stands_by(self, node: NodeId, report: Report) -> Bool {
+  node < @nodes.size and @nodes[node].stands_by(report)
+}
+
 pub fn Cluster.new(node_count: Size) -> Cluster {
+  claim every node: NodeId {
+    every ticket: Ticket { result.asked(node, ticket) is none }
+  }
+
   Cluster { nodes: List.filled_by(node_count, id => Node(id, node_count)) }
 }
 
@@ -55,7 +73,14 @@ pub fn Cluster.envelope(self, id: MessageId) -> Envelope {
 pub fn Cluster.discard(edit self, id: MessageId) { _ = @in_flight.swap_remove(id) }
 
 pub fn Cluster.step(edit self, step: Step) -> Effects {
+  proved require if step is :ask(node, request) { @asked(node, request.ticket) is none }
   claim is_later(@nodes, old @nodes)
+  claim every report in result.reports { @stands_by(result.node, report) }
+  claim every node: NodeId {
+    every ticket: Ticket {
+      @asked(node, ticket) == (step.request_with(node, ticket) else (old self).asked(node, ticket))
+    }
+  }
 
   match step {
     :ask(node, request) => @give(node, :request(request))
@@ -70,7 +95,19 @@ pub fn Cluster.step(edit self, step: Step) -> Effects {
 
 fn Cluster.give(edit self, node: NodeId, input: Input) -> Effects {
   proved require if input is :message(envelope) { is_genuine(@nodes, envelope.message) }
+  proved require if input is :request(request) { @asked(node, request.ticket) is none }
   claim is_later(@nodes, old @nodes)
+  claim every report in result.reports { @stands_by(result.node, report) }
+  claim every each: NodeId {
+    every ticket: Ticket {
+      @asked(each, ticket)
+        == if each == node and input.request_with(ticket) is some(request) {
+          request
+        } else {
+          (old self).asked(each, ticket)
+        }
+    }
+  }
 
   output = @nodes[node].handle(input)
   proof stays_genuine(@nodes, old @nodes)

@@ -10,11 +10,30 @@ import ./quote { Number }
 // A restart also stands for the crash before it, which should cancel the node's timers.
 pub type Input = request(Request) | message(Envelope) | alarm(Alarm) | restart
 
+pub spec fn Input.request_with(self, ticket: Ticket) -> Request? {
+  if self is :request(request) and request.ticket == ticket { request } else { none }
+}
+
 pub type Report = answered(Ticket, Outcome) | erased(Number)
 
 pub data Output { sent: List<Envelope> = [], timers: List<Timer> = [], reports: List<Report> = [] }
 
 pub type Node { pub readonly acceptor: Acceptor, pub readonly proposer: Proposer, agenda: Agenda }
+  // Each ticket's job is for the request that was made with that ticket.
+  claim every ticket: Ticket {
+    if @proposer.history.subject(ticket) is some((number, goal)) {
+      @agenda.inbox.served.has(ticket) and @asked(ticket) == Request { ticket, number, goal }
+    }
+  }
+
+// The request that the node was given with this ticket, if any.
+pub spec fn Node.asked(self, ticket: Ticket) -> Request? { @agenda.inbox.asked.get(ticket) }
+
+// The ticket's own job ended this way.
+pub spec fn Node.stands_by(self, report: Report) -> Bool {
+  :answered(ticket, outcome) = report else return true
+  @proposer.history.has_ended(ticket, outcome)
+}
 
 // The node has done what this message says.
 pub spec fn Node.backs(self, message: Message) -> Bool {
@@ -38,18 +57,41 @@ pub spec fn Node.extends(self, earlier: Node) -> Bool {
     and @proposer.node_count == earlier.proposer.node_count
     and @proposer.history.extends(earlier.proposer.history)
     and @acceptor.record.extends(earlier.acceptor.record)
+    and every ticket: Ticket {
+      earlier.asked(ticket) is none or @asked(ticket) == earlier.asked(ticket)
+    }
+}
+
+// It's the same node at a later time, and it has been given no request or message since.
+spec fn Node.is_later_alone(self, earlier: Node) -> Bool {
+  @extends(earlier)
+    and identical(@agenda.inbox.asked, earlier.agenda.inbox.asked)
+    and identical(@acceptor.record, earlier.acceptor.record)
+    and identical(@proposer.history.replies, earlier.proposer.history.replies)
+}
+
+// All that the output sends and reports, the node really did.
+pub spec fn Node.vouches_for(self, output: Output) -> Bool {
+  (every envelope in output.sent { @backs(envelope.message) })
+    and every report in output.reports { @stands_by(report) }
 }
 
 pub fn Node.new(id: NodeId, node_count: Size) -> Node {
   claim result.proposer.id == id and result.proposer.node_count == node_count
   claim every message: Message { not result.has_heard(message) }
+  claim every ticket: Ticket { result.asked(ticket) is none }
 
   Node { acceptor: Acceptor(), proposer: Proposer(id, node_count), agenda: Agenda() }
 }
 
 pub fn Node.handle(edit self, input: Input) -> Output {
+  proved require if input is :request(request) { @asked(request.ticket) is none }
   claim @extends(old self)
-  claim every envelope in result.sent { @backs(envelope.message) }
+  claim @vouches_for(result)
+  claim every ticket: Ticket {
+    @asked(ticket) == (input.request_with(ticket) else (old self).asked(ticket))
+  }
+
   claim every message: Message {
     if @has_heard(message) and not (old self).has_heard(message) {
       input is :message(envelope) and envelope.message == message
@@ -77,6 +119,9 @@ pub fn Node.handle(edit self, input: Input) -> Output {
 // A node serves one request for a quote at a time, since it has just one stamp on it. A sweep
 // doesn't hold a request up, because it can wait for as long as any node is down.
 fn Node.serve_next(edit self, number: Number, edit output: Output) {
+  proved require @vouches_for(output)
+  claim @vouches_for(output) and @is_later_alone(old self)
+
   if @proposer.is_serving(number) { return }
   request = @agenda.next_request(number) else return
   @start(number, request.goal, request.ticket, edit output)
@@ -84,6 +129,14 @@ fn Node.serve_next(edit self, number: Number, edit output: Output) {
 
 fn Node.start(edit self, number: Number, goal: Goal, ticket: Ticket?, edit output: Output) {
   proved require not @proposer.is_serving(number)
+  proved require if ticket is some(fresh) {
+    not @proposer.history.cases.has(fresh)
+      and @agenda.inbox.served.has(fresh)
+      and @asked(fresh) == Request { ticket: fresh, number, goal }
+  }
+
+  proved require @vouches_for(output)
+  claim @vouches_for(output) and @is_later_alone(old self)
 
   output.timers.push(@agenda.begin(number))
   @proposer.note_ballot(@acceptor.promised(number))
@@ -92,9 +145,8 @@ fn Node.start(edit self, number: Number, goal: Goal, ticket: Ticket?, edit outpu
 }
 
 fn Node.send_orders(self, number: Number, edit output: Output) {
-  claim every envelope in output.sent {
-    (old output.sent).has(envelope) or @backs(envelope.message)
-  }
+  proved require @vouches_for(output)
+  claim @vouches_for(output)
 
   for to in 0..@proposer.node_count {
     order = @proposer.order_for(number, to) else continue
@@ -110,6 +162,9 @@ fn Node.obey(edit self, sender: NodeId, order: Order, edit output: Output) {
 }
 
 fn Node.hear(edit self, reply: Reply, edit output: Output) {
+  proved require @vouches_for(output)
+  claim @vouches_for(output)
+
   match @proposer.hear(reply) {
     :unchanged => {}
     :advanced => @send_orders(reply.number, edit output)
@@ -118,6 +173,9 @@ fn Node.hear(edit self, reply: Reply, edit output: Output) {
 }
 
 fn Node.retry(edit self, number: Number, task_id: Int, edit output: Output) {
+  proved require @vouches_for(output)
+  claim @vouches_for(output) and @is_later_alone(old self)
+
   match @agenda.retry(number, task_id) {
     :too_late => {}
     :again(timer) => {
@@ -131,6 +189,10 @@ fn Node.retry(edit self, number: Number, task_id: Int, edit output: Output) {
 }
 
 fn Node.finish(edit self, number: Number, ending: Ending, edit output: Output) {
+  proved require if ending.ticket is some(ticket) { @stands_by(:answered(ticket, ending.outcome)) }
+  proved require @vouches_for(output)
+  claim @vouches_for(output) and @is_later_alone(old self)
+
   @agenda.end(number)
   if ending.ticket is some(ticket) { output.reports.push(:answered(ticket, ending.outcome)) }
   if ending.outcome is :erased { output.reports.push(:erased(number)) }
@@ -149,6 +211,9 @@ fn Node.watch_marker(edit self, number: Number, is_own: Bool, edit output: Outpu
 }
 
 fn Node.sweep(edit self, number: Number, edit output: Output) {
+  proved require @vouches_for(output)
+  claim @vouches_for(output) and @is_later_alone(old self)
+
   @agenda.unwatch(number)
   @watch_marker(number, false, edit output)
   if @holds_marker(number) and @proposer.is_idle(number) {
@@ -157,7 +222,10 @@ fn Node.sweep(edit self, number: Number, edit output: Output) {
 }
 
 fn Node.restart(edit self, edit output: Output) {
+  proved require @vouches_for(output)
+  claim @vouches_for(output) and @is_later_alone(old self)
+
   @proposer.crash()
-  @agenda = Agenda()
+  @agenda.crash()
   for number in @acceptor.numbers() { @watch_marker(number, false, edit output) }
 }

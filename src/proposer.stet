@@ -1,13 +1,10 @@
 // The half of a node that runs rounds, at most one for each quote. It's safe whenever its methods
 // are called, so it knows nothing of time.
 import ./decision { Goal, Job, Outcome, Ticket }
+import ./history { History, is_latest, stays_filed, still_decides_once }
 import ./protocol { Ballot, NodeId, Order, Reply }
 import ./quote { Number }
 import ./round { Round }
-
-// Every reply that a proposer has heard, and the state that each left its round in. Only proofs
-// keep it.
-pub spec data History { replies: SpecSet<Reply>, rounds: SpecSet<Round> }
 
 pub type Proposer {
   pub readonly id: NodeId,
@@ -16,25 +13,30 @@ pub type Proposer {
   highest_ballot: Ballot = 0,
   rounds: Map<Number, Round> = Map(),
   pub readonly history: ProofOnly<History> =
-    proof_only(History { replies: SpecSet(), rounds: SpecSet() }),
+    proof_only(History { replies: SpecSet(), rounds: SpecSet(), cases: SpecMap() }),
 } where id < node_count
   claim every number, running in @rounds {
     running.job.number == number
       and @owns(running)
       and (running.decision is none or @history.rounds.has(running))
+      and @history.is_working_on(running.job)
   }
-  claim every past in @history.rounds.keys() { @owns(past) }
+  claim every past in @history.rounds.keys() { @owns(past) and @history.has_filed(past) }
   // One ballot never has two decisions, even if the node crashes.
   claim every past in @history.rounds.keys() {
-    if @rounds.get(past.job.number) is some(running) and running.ballot == past.ballot {
-      past.decision is none or past.decision == running.decision
+    if @rounds.get(past.job.number) is some(running) { is_latest(running, past) }
+  }
+  claim @history.decides_once()
+  // A case's attempts and its outcome come from its own rounds.
+  claim every ticket: Ticket {
+    if @history.cases.get(ticket) is some(case) {
+      case.job.ticket == ticket
+        and every attempt in case.job.attempts { @history.has_made(ticket, attempt) }
     }
   }
-  claim every one in @history.rounds.keys() {
-    every other in @history.rounds.keys() {
-      if one.job.number == other.job.number and one.ballot == other.ballot {
-        one.decision is none or other.decision is none or one.decision == other.decision
-      }
+  claim every ticket: Ticket {
+    if @history.cases.get(ticket) is some(case) and case.outcome is some(outcome) {
+      @history.explains(case.job, outcome)
     }
   }
 
@@ -44,14 +46,6 @@ pub spec fn Proposer.owns(self, round: Round) -> Bool {
     and round.ballot <= @highest_ballot
     and owner(round.ballot, @node_count) == @id
     and round.rests_on(@history.replies)
-}
-
-pub spec fn History.backs(self, order: Order) -> Bool {
-  order is :prepare(_, _) or any past in @rounds.keys() { past.may_send(order) }
-}
-
-pub spec fn History.extends(self, earlier: History) -> Bool {
-  every past in earlier.rounds.keys() { @rounds.has(past) }
 }
 
 // How a job ended, and whose it was.
@@ -88,8 +82,11 @@ pub fn Proposer.is_serving(self, number: Number) -> Bool {
 // This may replace a sweep, but never a client's job, whose edit may have been sent out.
 pub fn Proposer.start(edit self, number: Number, goal: Goal, ticket: Ticket? = none) {
   proved require not @is_serving(number)
+  proved require if ticket is some(fresh) { not @history.cases.has(fresh) }
 
-  @begin_round(Job { node: @id, number, goal, ticket })
+  job = Job { node: @id, number, goal, ticket }
+  @history = proof_only(@history.with_case(job, none))
+  @begin_round(job)
 }
 
 // A retry skips this many of the node's ballots. The very next one would often be out of date by
@@ -108,6 +105,7 @@ pub fn Proposer.retry_if_outranked(edit self, number: Number) {
 
 fn Proposer.begin_round(edit self, job: Job) {
   proved require job.node == @id
+    and @history.is_working_on(job)
     and every attempt in job.attempts { attempt.ballot <= @highest_ballot }
 
   @highest_ballot = ballot_after(@highest_ballot, @id, @node_count)
@@ -124,6 +122,11 @@ pub fn Proposer.order_for(self, number: Number, node: NodeId) -> Order? {
 pub fn Proposer.hear(edit self, reply: Reply) -> Progress {
   claim @history.extends(old @history)
   claim @history.replies == (old @history).replies.with_key(reply)
+  claim every ticket: Ticket { @history.subject(ticket) == (old @history).subject(ticket) }
+  claim if result is :finished(ending) and ending.ticket is some(ticket) {
+    @history.has_ended(ticket, ending.outcome)
+  }
+
   claim if result is :finished(ending) {
     any past in @history.rounds.keys() {
       past.job.number == reply.number
@@ -133,15 +136,41 @@ pub fn Proposer.hear(edit self, reply: Reply) -> Progress {
   }
 
   if reply.answer is :outranked(ballot) { @note_ballot(ballot) }
+  if not @pass_on(reply) { return :unchanged }
+  :finished(outcome) = @rounds[reply.number].phase() else return :advanced
+  :finished(@end(reply.number, outcome))
+}
+
+// Gives a reply to its quote's round, and returns whether that began the next phase.
+fn Proposer.pass_on(edit self, reply: Reply) -> Bool {
+  claim @history.extends(old @history)
+  claim @history.replies == (old @history).replies.with_key(reply)
+  claim every ticket: Ticket { @history.subject(ticket) == (old @history).subject(ticket) }
+
   @history = proof_only(History { ..@history, replies: @history.replies.with_key(reply) })
-  edit running = @rounds.get(reply.number) else return :unchanged
+  edit running = @rounds.get(reply.number) else return false
+  spec was = running
+  spec before = @history
   has_advanced = running.hear(reply)
   @history = proof_only(History { ..@history, rounds: @history.rounds.with_key(running) })
-  if not has_advanced { return :unchanged }
-  :finished(outcome) = running.phase() else return :advanced
-  ending = Ending { ticket: running.job.ticket, outcome }
-  _ = @rounds.swap_remove(reply.number)
-  :finished(ending)
+  @history = proof_only(@history.with_case(running.job, none))
+  prove every past in @history.rounds.keys() { @history.has_filed(past) } by {
+    stays_filed(before, was, running, past)
+  }
+
+  proof still_decides_once(before, @history, was, running)
+  has_advanced
+}
+
+fn Proposer.end(edit self, number: Number, outcome: Outcome) -> Ending {
+  proved require @rounds.get(number) is some(last) and @history.explains(last.job, outcome)
+  claim (old @rounds).get(number) is some(last)
+    and result == Ending { ticket: last.job.ticket, outcome }
+    and identical(@history, (old @history).with_case(last.job, outcome))
+
+  running = @rounds.swap_remove(number) else panic("only a job that's running can end")
+  @history = proof_only(@history.with_case(running.job, outcome))
+  Ending { ticket: running.job.ticket, outcome }
 }
 
 pub fn Proposer.give_up(edit self, number: Number) -> Ending {
@@ -149,9 +178,13 @@ pub fn Proposer.give_up(edit self, number: Number) -> Ending {
     or (result.outcome is :refused(_)
       and (old @rounds).get(number) is some(last)
       and last.job.attempts.is_empty())
+  claim @history.extends(old @history)
+  claim every ticket: Ticket { @history.subject(ticket) == (old @history).subject(ticket) }
+  claim identical(@history.replies, (old @history).replies)
+  claim if result.ticket is some(ticket) { @history.has_ended(ticket, result.outcome) }
 
-  running = @rounds.swap_remove(number) else panic("only a job that's running is given up")
-  Ending { ticket: running.job.ticket, outcome: running.job.timed_out() }
+  running = @rounds.get(number) else panic("only a job that's running is given up")
+  @end(number, running.job.timed_out())
 }
 
 pub fn Proposer.crash(edit self) { @rounds.clear() }

@@ -3,7 +3,7 @@
 // A round that erases needs a vote for the marker from every node, and then has them all forget it.
 // With only a majority, a node that missed the marker would still hold the quote, and that would be
 // the newest value once the others had forgotten theirs.
-import ./decision { Decision, Job, Outcome, builds_on, decide, is_faithful, is_justified }
+import ./decision { Attempt, Decision, Job, Outcome, builds_on, decide, is_faithful, is_justified }
 import ./protocol { Ballot, NodeId, Order, Promise, Proposal, Reply }
 
 // Each list has an item for each node, so a repeated reply can't count twice.
@@ -56,6 +56,8 @@ pub spec fn covers(found: Promise, promise: Promise) -> Bool {
 
 pub spec fn Round.proposal(self) -> Proposal? { (try @decision).proposal }
 
+pub spec fn Round.attempt(self) -> Attempt? { (try @decision).attempt }
+
 // A majority has stored the proposal.
 pub spec fn Round.is_confirmed(self) -> Bool {
   @proposal() is not none and 2 * @votes.count(voted => voted) > @votes.size
@@ -82,6 +84,17 @@ pub spec fn Round.may_report(self, outcome: Outcome) -> Bool {
     and decided.outcome == outcome
     and (decided.proposal is none or @is_confirmed())
     and (outcome is not :erased or @is_marked_everywhere())
+}
+
+// It's the same round at a later time. Its job only gains the attempt that the round itself makes.
+pub spec fn Round.continues(self, earlier: Round) -> Bool {
+  @ballot == earlier.ballot
+    and @job == Job { ..earlier.job, attempts: @job.attempts }
+    and (every attempt in earlier.job.attempts { @job.attempts.has(attempt) })
+    and (every attempt in @job.attempts {
+      earlier.job.attempts.has(attempt) or (@attempt() == attempt and attempt.ballot == @ballot)
+    })
+    and (earlier.decision is none or (@decision == earlier.decision and @job == earlier.job))
 }
 
 // Every promise and vote that it has counted is one of these replies.
@@ -149,10 +162,7 @@ pub fn Round.needs_retry(self) -> Bool { @is_outranked and @phase() is not :forg
 
 // Takes in a reply, and returns whether that began the next phase.
 pub fn Round.hear(edit self, reply: Reply) -> Bool {
-  claim @ballot == old @ballot and @promises.size == old @promises.size
-  claim @job == Job { ..old @job, attempts: @job.attempts }
-  claim (old @job.attempts).is_prefix_of(@job.attempts)
-  claim old @decision is none or @decision == old @decision
+  claim @continues(old self) and @promises.size == old @promises.size
   claim every from in 0..@promises.size {
     @promises[from] == (old @promises)[from]
       or (@promises[from] is some(promise)

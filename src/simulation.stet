@@ -63,6 +63,11 @@ pub type Simulation {
   // Several nodes may each finish erasing one quote, and only the first is logged.
   erased: Set<Number> = Set(),
 }
+  claim every node: NodeId {
+    every ticket: Ticket {
+      ticket <= @last_ticket or @cluster.asked(node, ticket) is none
+    }
+  }
 
 pub fn Simulation.new(node_count: Size, faults: Faults, seed: Int) -> Simulation {
   hosts = List.filled(node_count, Host {})
@@ -153,6 +158,10 @@ fn Simulation.gets_through(edit self, id: MessageId) -> Bool {
 }
 
 fn Simulation.step(edit self, step: Step) {
+  proved require if step is :ask(to, request) {
+    request.ticket <= @last_ticket and @cluster.asked(to, request.ticket) is none
+  }
+
   effects = @cluster.step(step)
   node = effects.node
   for id in effects.sent { @post(id) }

@@ -1,0 +1,116 @@
+// What a proposer has done, which only proofs keep. It follows each client's request from its first
+// round to its answer, across any number of retries.
+import ./decision { Attempt, Goal, Job, Outcome, Ticket }
+import ./protocol { Order, Reply }
+import ./quote { Number }
+import ./round { Round }
+
+// A client's job as it last stood, and how it ended. One that was lost in a crash has no outcome.
+pub data Case { job: Job, outcome: Outcome? = none }
+
+// Every reply that was heard, the state that each left its round in, and every job of a client's.
+pub spec data History {
+  replies: SpecSet<Reply>,
+  rounds: SpecSet<Round>,
+  cases: SpecMap<Ticket, Case>,
+}
+
+pub spec fn History.backs(self, order: Order) -> Bool {
+  order is :prepare(_, _) or any past in @rounds.keys() { past.may_send(order) }
+}
+
+// What a ticket's job set out to do, if it has begun.
+pub spec fn History.subject(self, ticket: Ticket) -> (Number, Goal)? {
+  case = try @cases.get(ticket)
+  (case.job.number, case.job.goal)
+}
+
+pub spec fn History.has_ended(self, ticket: Ticket, outcome: Outcome) -> Bool {
+  @cases.get(ticket) is some(case) and case.outcome == outcome
+}
+
+// Nothing is forgotten, and a case that has ended never changes.
+pub spec fn History.extends(self, earlier: History) -> Bool {
+  (every past in earlier.rounds.keys() { @rounds.has(past) }) and every ticket: Ticket {
+    if earlier.cases.get(ticket) is some(was) {
+      @cases.get(ticket) is some(now) and (was.outcome is none or now == was)
+    }
+  }
+}
+
+// Two states of one round never have different decisions, or make them for different jobs.
+pub spec fn History.decides_once(self) -> Bool {
+  every one in @rounds.keys() {
+    every other in @rounds.keys() {
+      if one.job.number == other.job.number and one.ballot == other.ballot {
+        one.decision is none or other.decision is none or agree(one, other)
+      }
+    }
+  }
+}
+
+spec fn agree(one: Round, other: Round) -> Bool {
+  one.decision == other.decision and one.job == other.job
+}
+
+// `past` is an earlier round, or an earlier state of this one.
+pub spec fn is_latest(running: Round, past: Round) -> Bool {
+  past.ballot < running.ballot
+    or (past.ballot == running.ballot and (past.decision is none or agree(past, running)))
+}
+
+// If it's a client's job, then its case is up to date and hasn't ended.
+pub spec fn History.is_working_on(self, job: Job) -> Bool {
+  ticket = job.ticket else return true
+  @cases.get(ticket) is some(case) and case.job == job and case.outcome is none
+}
+
+// The round's case has every attempt that the round knew of, and the round knew of all before it.
+pub spec fn History.has_filed(self, round: Round) -> Bool {
+  ticket = round.job.ticket else return true
+  case = @cases.get(ticket) else return false
+  case.job.number == round.job.number
+    and case.job.goal == round.job.goal
+    and (every attempt in round.job.attempts { case.job.attempts.has(attempt) })
+    and every attempt in case.job.attempts {
+      attempt.ballot >= round.ballot or round.job.attempts.has(attempt)
+    }
+}
+
+// One of this ticket's rounds made the attempt.
+pub spec fn History.has_made(self, ticket: Ticket, attempt: Attempt) -> Bool {
+  any past in @rounds.keys() { past.job.ticket == ticket and past.attempt() == attempt }
+}
+
+// Either the job ran out of time, or a round that knew all of its attempts gave this outcome.
+pub spec fn History.explains(self, job: Job, outcome: Outcome) -> Bool {
+  match outcome {
+    :refused(:no_majority) => job.attempts.is_empty()
+    :uncertain(:no_majority) => not job.attempts.is_empty()
+    else => any past in @rounds.keys() { past.job == job and past.may_report(outcome) }
+  }
+}
+
+pub proof fn still_decides_once(before: History, after: History, was: Round, now: Round) {
+  require before.decides_once(), now.continues(was)
+  require every past in before.rounds.keys() {
+    past.job.number != was.job.number or is_latest(was, past)
+  }
+
+  require every past in after.rounds.keys() { past == now or before.rounds.has(past) }
+  claim after.decides_once()
+}
+
+// A round that moves on keeps its own place in its case, and that of every round before it.
+pub proof fn stays_filed(before: History, was: Round, now: Round, past: Round) {
+  require before.is_working_on(was.job), now.continues(was)
+  require past == now or before.has_filed(past)
+  require past.job.number != was.job.number or past.ballot <= was.ballot
+  claim before.with_case(now.job, none).has_filed(past)
+}
+
+// Brings a job's case up to date. A sweep has none.
+pub spec fn History.with_case(self, job: Job, outcome: Outcome?) -> History {
+  ticket = job.ticket else return self
+  History { ..self, cases: @cases.with_entry(ticket, Case { job, outcome }) }
+}
