@@ -1,9 +1,10 @@
 // The nodes, and the messages between them. The caller decides what happens next, so it can deliver
 // a message late, many times or never. But it can't forge one.
 import ./agenda { Alarm, Request, Timer }
-import ./decision { Ticket }
+import ./decision { Outcome, Ticket }
 import ./node { Input, Node, Report }
 import ./protocol { Envelope, Message, NodeId }
+import ./quote { Number }
 
 pub type MessageId = Int
 
@@ -55,6 +56,36 @@ pub spec fn Cluster.asked(self, node: NodeId, ticket: Ticket) -> Request? {
 
 pub spec fn Cluster.stands_by(self, node: NodeId, report: Report) -> Bool {
   node < @nodes.size and @nodes[node].stands_by(report)
+}
+
+// The node was given this request, and its job for it ended this way.
+pub spec fn Cluster.has_answered(self, node: NodeId, request: Request, outcome: Outcome) -> Bool {
+  @asked(node, request.ticket) == request and @stands_by(node, :answered(request.ticket, outcome))
+}
+
+// A client is told the node's own answer, unless the node never had the request, or crashed.
+pub spec fn Cluster.may_tell(self, node: NodeId, request: Request, outcome: Outcome) -> Bool {
+  @has_answered(node, request, outcome)
+    or (outcome is :refused(:node_down) and @asked(node, request.ticket) is none)
+    or outcome is :uncertain(:node_crashed)
+}
+
+pub spec fn Cluster.has_erased(self, number: Number) -> Bool {
+  any node in 0..@nodes.size { @nodes[node].stands_by(:erased(number)) }
+}
+
+// What the nodes stand by, they always will.
+pub proof fn reports_stay(after: Cluster, before: Cluster) {
+  require is_later(after.nodes, before.nodes)
+  claim every node: NodeId {
+    every report: Report {
+      if before.stands_by(node, report) { after.stands_by(node, report) }
+    }
+  }
+
+  claim every number: Number {
+    if before.has_erased(number) { after.has_erased(number) }
+  }
 }
 
 pub fn Cluster.new(node_count: Size) -> Cluster {

@@ -29,10 +29,12 @@ pub type Node { pub readonly acceptor: Acceptor, pub readonly proposer: Proposer
 // The request that the node was given with this ticket, if any.
 pub spec fn Node.asked(self, ticket: Ticket) -> Request? { @agenda.inbox.asked.get(ticket) }
 
-// The ticket's own job ended this way.
+// The ticket's own job ended this way, or a round finished erasing the quote.
 pub spec fn Node.stands_by(self, report: Report) -> Bool {
-  :answered(ticket, outcome) = report else return true
-  @proposer.history.has_ended(ticket, outcome)
+  match report {
+    :answered(ticket, outcome) => @proposer.history.has_ended(ticket, outcome)
+    :erased(number) => @proposer.history.has_erased(number)
+  }
 }
 
 // The node has done what this message says.
@@ -189,6 +191,7 @@ fn Node.retry(edit self, number: Number, task_id: Int, edit output: Output) {
 }
 
 fn Node.finish(edit self, number: Number, ending: Ending, edit output: Output) {
+  proved require if ending.outcome is :erased { @stands_by(:erased(number)) }
   proved require if ending.ticket is some(ticket) { @stands_by(:answered(ticket, ending.outcome)) }
   proved require @vouches_for(output)
   claim @vouches_for(output) and @is_later_alone(old self)

@@ -1,7 +1,7 @@
 // Runs a cluster on a simulated clock and an unreliable network. A seed repeats a run exactly.
 import random
 import ./agenda { Alarm, Request }
-import ./cluster { Cluster, MessageId, Step }
+import ./cluster { Cluster, MessageId, Step, reports_stay }
 import ./decision { Goal, Outcome, Ticket }
 import ./protocol { NodeId }
 import ./quote { Number }
@@ -68,6 +68,24 @@ pub type Simulation {
       ticket <= @last_ticket or @cluster.asked(node, ticket) is none
     }
   }
+  claim every node, host in @hosts {
+    every ticket, request in host.unanswered {
+      ticket == request.ticket
+        and ticket <= @last_ticket
+        and (@cluster.asked(node, ticket) else request) == request
+    }
+  }
+  // Every answer and erasure in the log is one that the nodes stand by, now and at all later times.
+  claim every entry in @log { is_backed(entry.event, @cluster, @last_ticket) }
+
+pub spec fn is_backed(event: Event, cluster: Cluster, last_ticket: Ticket) -> Bool {
+  match event {
+    :answered(node, request, outcome) =>
+      request.ticket <= last_ticket and cluster.may_tell(node, request, outcome)
+    :erased(number) => cluster.has_erased(number)
+    :asked(_, _) | :crashed(_) | :restarted(_) | :split(_) | :healed => true
+  }
+}
 
 pub fn Simulation.new(node_count: Size, faults: Faults, seed: Int) -> Simulation {
   hosts = List.filled(node_count, Host {})
@@ -107,7 +125,11 @@ pub fn Simulation.settle(edit self) {
   @run_until(@now_ms + max_settling_ms)
 }
 
-fn Simulation.record(edit self, event: Event) { @log.push(Entry { at_ms: @now_ms, event }) }
+fn Simulation.record(edit self, event: Event) {
+  proved require is_backed(event, @cluster, @last_ticket)
+
+  @log.push(Entry { at_ms: @now_ms, event })
+}
 
 fn Simulation.ask(edit self, node: NodeId, number: Number, goal: Goal) {
   @last_ticket += 1
@@ -159,10 +181,16 @@ fn Simulation.gets_through(edit self, id: MessageId) -> Bool {
 
 fn Simulation.step(edit self, step: Step) {
   proved require if step is :ask(to, request) {
-    request.ticket <= @last_ticket and @cluster.asked(to, request.ticket) is none
+    to < @hosts.size
+      and @hosts[to].unanswered.get(request.ticket) == request
+      and @cluster.asked(to, request.ticket) is none
+      and every entry in @log {
+        entry.event is not :answered(_, earlier, _) or earlier.ticket < request.ticket
+      }
   }
 
   effects = @cluster.step(step)
+  proof reports_stay(@cluster, old @cluster)
   node = effects.node
   for id in effects.sent { @post(id) }
   for timer in effects.timers {
