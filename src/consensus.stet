@@ -42,12 +42,12 @@ proof fn follows_in_turn(first: Proposal, second: Proposal, third: Proposal) {
   claim follows(first, third)
 }
 
-proof fn has_a_round(cluster: Cluster, proposal: Proposal) {
+pub proof fn has_a_round(cluster: Cluster, proposal: Proposal) {
   require is_proposed(cluster, proposal)
   claim any round: Round { has_run(cluster, round) and round.proposal() == proposal }
 }
 
-proof fn one_proposal_per_ballot(cluster: Cluster, one: Proposal, other: Proposal) {
+pub proof fn one_proposal_per_ballot(cluster: Cluster, one: Proposal, other: Proposal) {
   require is_proposed(cluster, one), is_proposed(cluster, other)
   require one.number == other.number, one.ballot == other.ballot
   claim one == other
@@ -89,7 +89,7 @@ proof fn promise_is_real(cluster: Cluster, round: Round, node: NodeId, promise: 
   prove cluster.nodes[round.job.node].has_heard(:reply(reply))
 }
 
-proof fn found_is_proposed(cluster: Cluster, round: Round, newest: Proposal) {
+pub proof fn found_is_proposed(cluster: Cluster, round: Round, newest: Proposal) {
   require has_run(cluster, round), round.found.last_vote == newest
   claim is_proposed(cluster, newest)
     and newest.number == round.job.number
@@ -127,7 +127,7 @@ pub proof fn erasure_had_a_marker(cluster: Cluster, node: NodeId, number: Number
   }
 }
 
-proof fn unanimous_is_chosen(cluster: Cluster, marker: Proposal) {
+pub proof fn unanimous_is_chosen(cluster: Cluster, marker: Proposal) {
   require is_unanimous_marker(cluster, marker)
   claim is_chosen(cluster, marker)
 }
@@ -150,7 +150,7 @@ proof fn majorities_overlap(cluster: Cluster, chosen: Proposal, round: Round) {
 }
 
 // A round that made a proposal found this vote or a later one, unless the quote had been erased.
-spec fn has_seen(round: Round, vote: Proposal) -> Bool {
+pub spec fn has_seen(round: Round, vote: Proposal) -> Bool {
   round.found.last_vote is some(newest) and vote.ballot <= newest.ballot
 }
 
@@ -184,7 +184,7 @@ proof fn finds_the_marker(cluster: Cluster, round: Round, marker: Proposal) {
 }
 
 // Either the round saw the chosen value, or it saw a marker that every node had taken.
-proof fn sees_chosen_or_marker(cluster: Cluster, chosen: Proposal, round: Round) {
+pub proof fn sees_chosen_or_marker(cluster: Cluster, chosen: Proposal, round: Round) {
   require is_chosen(cluster, chosen), has_run(cluster, round), round.proposal() is not none
   require chosen.number == round.job.number, chosen.ballot < round.ballot
   claim has_seen(round, chosen) or any marker: Proposal {
