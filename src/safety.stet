@@ -35,7 +35,7 @@ pub proof fn the_past_stays(before: Cluster, after: Cluster) {
   }
 }
 
-proof fn confirmed_is_chosen(cluster: Cluster, round: Round, proposal: Proposal) {
+pub proof fn confirmed_is_chosen(cluster: Cluster, round: Round, proposal: Proposal) {
   require has_run(cluster, round), round.proposal() == proposal, round.is_confirmed()
   claim is_chosen(cluster, proposal)
 
