@@ -9,6 +9,7 @@ import ./decision { Attempt, Outcome, Refusal }
 import ./lineage
 import ./lineage { maker, quote_at }
 import ./protocol { NodeId, Proposal }
+import ./quote { Quote, Revision, is_result_of }
 import ./round { Round }
 import ./safety
 
@@ -141,5 +142,164 @@ pub proof fn refused_has_not_landed(
     if is_chosen(cluster, stored) { not has_edit(cluster, stored, revision, node, request) }
   } by {
     refused_is_not_in(cluster, node, request, refusal, stored, revision)
+  }
+}
+
+// Whatever its client is told, an edit never lands twice, and no two edits make the same revision.
+pub proof fn lands_once(
+  cluster: Cluster,
+  node: NodeId,
+  request: Request,
+  revision: Int,
+  other_node: NodeId,
+  other: Request,
+  other_revision: Int,
+) {
+  require cluster.asked(node, request.ticket) == request,
+    has_landed(cluster, node, request, revision)
+  require cluster.asked(other_node, other.ticket) == other,
+    has_landed(cluster, other_node, other, other_revision)
+  require request.number == other.number
+  claim (revision == other_revision) == (node == other_node and request == other)
+
+  prove every one: Proposal {
+    every two: Proposal {
+      if is_chosen(cluster, one)
+          and has_edit(cluster, one, revision, node, request)
+          and is_chosen(cluster, two)
+          and has_edit(cluster, two, other_revision, other_node, other) {
+        (revision == other_revision) == (node == other_node and request.ticket == other.ticket)
+      }
+    }
+  } by {
+    // The later of the two values has both edits.
+    latest = if one.ballot < two.ballot { two } else { one }
+    edit_is_as_asked(cluster, one, revision, node, request)
+    edit_is_as_asked(cluster, two, other_revision, other_node, other)
+    lineage.edits_last(cluster, one, latest, revision)
+    lineage.edits_last(cluster, two, latest, other_revision)
+    if revision < other_revision {
+      lineage.no_edit_twice(cluster, latest, revision, other_revision)
+    }
+
+    if other_revision < revision {
+      lineage.no_edit_twice(cluster, latest, other_revision, revision)
+    }
+  }
+}
+
+// Wherever a request's edit is found, it's in the right quote and it did what was asked.
+pub proof fn edit_is_as_asked(
+  cluster: Cluster,
+  value: Proposal,
+  revision: Int,
+  node: NodeId,
+  request: Request,
+) {
+  require is_proposed(cluster, value), has_edit(cluster, value, revision, node, request)
+  require cluster.asked(node, request.ticket) == request
+  claim value.number == request.number and 1 <= revision <= value.quote.revision
+  claim request.goal is :change(asked)
+    and quote_at(cluster, value, revision) is some(quote)
+    and quote.revision == revision
+    and is_result_of(quote, asked, quote_at(cluster, value, revision - 1))
+
+  lineage.has_a_maker(cluster, value, revision)
+  lineage.is_made_of_its_edits(cluster, value, revision)
+  made = maker(cluster, value, revision) else return
+  serves_its_request(cluster, made, node, request)
+}
+
+// The value that a majority stored before the node gave this answer.
+pub spec fn basis(cluster: Cluster, node: NodeId, request: Request, outcome: Outcome) -> Proposal? {
+  (try last_round(cluster, node, request, outcome)).proposal()
+}
+
+// A retry that finds one of its attempts' stamps has found that attempt's edit.
+proof fn stamp_tells_the_truth(
+  cluster: Cluster,
+  node: NodeId,
+  request: Request,
+  value: Proposal,
+  attempt: Attempt,
+) {
+  require is_proposed(cluster, value), value.number == request.number, node < cluster.nodes.size
+  require cluster.asked(node, request.ticket) == request
+  require cluster.nodes[node].proposer.history.has_made(request.ticket, attempt)
+  require value.stamp_of(node) == attempt.ballot
+  claim has_edit(cluster, value, attempt.revision, node, request)
+
+  history = cluster.nodes[node].proposer.history
+  sender = history.rounds.keys()
+      .first_where(past => past.job.ticket == request.ticket and past.attempt() == attempt)
+    else return
+  prove has_run(cluster, sender)
+    and is_for(sender, node, request)
+    and sender.ballot == attempt.ballot > 0
+  serves_its_request(cluster, sender, node, request)
+  lineage.stamp_has_a_maker(cluster, value, node)
+  prove every revision: Int {
+    if maker(cluster, value, revision) is some(made)
+        and made.job.node == node
+        and made.ballot == attempt.ballot {
+      revision == attempt.revision and is_for(made, node, request)
+    }
+  } by {
+    lineage.has_a_maker(cluster, value, revision)
+  }
+}
+
+// If I'm told that my edit was accepted, it landed as the revision that I was told.
+pub proof fn accepted_has_landed(
+  cluster: Cluster,
+  node: NodeId,
+  request: Request,
+  revision: Revision,
+  quote: Quote,
+) {
+  require cluster.may_tell(node, request, :accepted(revision, quote))
+  claim has_landed(cluster, node, request, revision)
+  claim basis(cluster, node, request, :accepted(revision, quote)) is some(stored)
+    and is_chosen(cluster, stored)
+    and stored.quote == quote
+    and has_edit(cluster, stored, revision, node, request)
+
+  has_a_last_round(cluster, node, request, :accepted(revision, quote))
+  last = last_round(cluster, node, request, :accepted(revision, quote)) else return
+  stored = last.proposal() else return
+  safety.confirmed_is_chosen(cluster, last, stored)
+  attempt = Attempt { ballot: stored.stamp_of(node), revision }
+  prove last.job.attempts.has(attempt)
+  prove cluster.nodes[node].proposer.history.has_filed(last)
+  stamp_tells_the_truth(cluster, node, request, stored, attempt)
+  prove has_edit(cluster, stored, revision, node, request)
+}
+
+// Every later revision that lands is built on an edit that has landed.
+pub proof fn later_edits_build_on_it(
+  cluster: Cluster,
+  node: NodeId,
+  request: Request,
+  revision: Int,
+  later: Proposal,
+) {
+  require cluster.asked(node, request.ticket) == request,
+    has_landed(cluster, node, request, revision)
+  require is_chosen(cluster, later),
+    later.number == request.number,
+    later.quote.revision >= revision
+  claim has_edit(cluster, later, revision, node, request)
+
+  prove every stored: Proposal {
+    if is_chosen(cluster, stored) and has_edit(cluster, stored, revision, node, request) {
+      has_edit(cluster, later, revision, node, request)
+    }
+  } by {
+    edit_is_as_asked(cluster, stored, revision, node, request)
+    if stored.ballot <= later.ballot {
+      lineage.edits_last(cluster, stored, later, revision)
+    } else {
+      lineage.edits_last(cluster, later, stored, revision)
+    }
   }
 }

@@ -43,7 +43,7 @@ pub type Proposer {
 pub spec fn Proposer.owns(self, round: Round) -> Bool {
   round.job.node == @id
     and round.promises.size == @node_count
-    and round.ballot <= @highest_ballot
+    and 0 < round.ballot <= @highest_ballot
     and owner(round.ballot, @node_count) == @id
     and round.rests_on(@history.replies)
 }
