@@ -30,7 +30,13 @@ pub spec fn Record.backs(self, number: Number, ballot: Ballot, answer: Answer) -
 pub spec fn Record.extends(self, earlier: Record) -> Bool {
   (every pledge in earlier.pledges.keys() { @pledges.has(pledge) })
     and (every vote in earlier.votes.keys() { @votes.has(vote) })
-    and every number: Number { not earlier.erasures.has(number) or @erasures.has(number) }
+    and (every number: Number { not earlier.erasures.has(number) or @erasures.has(number) })
+    and every pledge in @pledges.keys() { earlier.pledges.has(pledge) or earlier.permits(pledge) }
+}
+
+// A node promises nothing to a round that's older than one it has voted in.
+pub spec fn Record.permits(self, pledge: Pledge) -> Bool {
+  every vote in @votes.keys() { vote.0 != pledge.number or vote.1 <= pledge.ballot }
 }
 
 // Two numbers stand in for everything that has been erased, so an erased quote takes no room.
@@ -64,6 +70,9 @@ pub type Acceptor {
   }
   claim every vote in @record.votes.keys() {
     if @vote(vote.0) is some(held) { vote.1 <= held.ballot } else { @record.erasures.has(vote.0) }
+  }
+  claim every pledge in @record.pledges.keys() {
+    @record.orders.has(:prepare(pledge.number, pledge.ballot))
   }
   // A promise reports a real vote, and hides none that's cast in an earlier round, even afterward.
   claim every pledge in @record.pledges.keys() {
@@ -119,6 +128,8 @@ pub fn Acceptor.answer(edit self, order: Order) -> Answer {
 
 // A repeated order gets the same promise, until the node has voted in that round.
 fn Acceptor.prepare(edit self, number: Number, ballot: Ballot) -> Answer {
+  proved require @record.orders.has(:prepare(number, ballot))
+
   promised = @promised(number)
   last_vote = @vote(number)
   if ballot < promised or (last_vote is some(vote) and vote.ballot == ballot) {

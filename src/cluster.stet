@@ -42,7 +42,13 @@ pub spec fn is_later(after: [Node], before: [Node]) -> Bool {
   after.size == before.size and every id in 0..after.size { after[id].extends(before[id]) }
 }
 
-proof fn stays_genuine(after: [Node], before: [Node]) {
+// So what one step leaves true, any number of steps do.
+pub proof fn later_in_turn(third: [Node], second: [Node], first: [Node]) {
+  require is_later(third, second), is_later(second, first)
+  claim is_later(third, first)
+}
+
+pub proof fn stays_genuine(after: [Node], before: [Node]) {
   require is_later(after, before)
   claim every message: Message {
     if is_genuine(before, message) { is_genuine(after, message) }

@@ -71,7 +71,7 @@ pub proof fn votes_are_real(cluster: Cluster, round: Round, proposal: Proposal) 
   }
 }
 
-proof fn promise_is_real(cluster: Cluster, round: Round, node: NodeId, promise: Promise) {
+pub proof fn promise_is_real(cluster: Cluster, round: Round, node: NodeId, promise: Promise) {
   require has_run(cluster, round), node < round.promises.size, round.promises[node] == promise
   claim node < cluster.nodes.size and cluster.nodes[node].acceptor.record.pledges.has(Pledge {
     number: round.job.number,
@@ -132,7 +132,7 @@ pub proof fn unanimous_is_chosen(cluster: Cluster, marker: Proposal) {
   claim is_chosen(cluster, marker)
 }
 
-proof fn majorities_overlap(cluster: Cluster, chosen: Proposal, round: Round) {
+pub proof fn majorities_overlap(cluster: Cluster, chosen: Proposal, round: Round) {
   require is_chosen(cluster, chosen), has_run(cluster, round), round.decision is not none
   claim any node in 0..round.promises.size {
     has_voted(cluster, node, chosen) and round.promises[node] is not none
@@ -154,7 +154,7 @@ pub spec fn has_seen(round: Round, vote: Proposal) -> Bool {
   round.found.last_vote is some(newest) and vote.ballot <= newest.ballot
 }
 
-proof fn promise_reveals_vote(cluster: Cluster, round: Round, node: NodeId, vote: Proposal) {
+pub proof fn promise_reveals_vote(cluster: Cluster, round: Round, node: NodeId, vote: Proposal) {
   require has_run(cluster, round), node < round.promises.size, round.promises[node] is not none
   require has_voted(cluster, node, vote),
     vote.number == round.job.number,
@@ -185,7 +185,8 @@ proof fn finds_the_marker(cluster: Cluster, round: Round, marker: Proposal) {
 
 // Either the round saw the chosen value, or it saw a marker that every node had taken.
 pub proof fn sees_chosen_or_marker(cluster: Cluster, chosen: Proposal, round: Round) {
-  require is_chosen(cluster, chosen), has_run(cluster, round), round.proposal() is not none
+  require is_chosen(cluster, chosen), has_run(cluster, round), round.decision is not none
+  require round.proposal() is not none or round.found.last_vote is not none
   require chosen.number == round.job.number, chosen.ballot < round.ballot
   claim has_seen(round, chosen) or any marker: Proposal {
     is_unanimous_marker(cluster, marker)

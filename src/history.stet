@@ -1,7 +1,7 @@
 // What a proposer has done, which only proofs keep. It follows each client's request from its first
 // round to its answer, across any number of retries.
 import ./decision { Attempt, Goal, Job, Outcome, Ticket }
-import ./protocol { Order, Reply }
+import ./protocol { Ballot, Order, Reply }
 import ./quote { Number }
 import ./round { Round }
 
@@ -13,10 +13,8 @@ pub spec data History {
   replies: SpecSet<Reply>,
   rounds: SpecSet<Round>,
   cases: SpecMap<Ticket, Case>,
-}
-
-pub spec fn History.backs(self, order: Order) -> Bool {
-  order is :prepare(_, _) or any past in @rounds.keys() { past.may_send(order) }
+  // The node's highest ballot just before each ticket's job began.
+  floors: SpecMap<Ticket, Ballot>,
 }
 
 // What a ticket's job set out to do, if it has begun.
@@ -79,6 +77,11 @@ pub spec fn History.has_filed(self, round: Round) -> Bool {
     and every attempt in case.job.attempts {
       attempt.ballot >= round.ballot or round.job.attempts.has(attempt)
     }
+}
+
+pub spec fn History.is_above_floor(self, round: Round) -> Bool {
+  ticket = round.job.ticket else return true
+  @floors.get(ticket) is some(floor) and floor < round.ballot
 }
 
 // One of this ticket's rounds made the attempt.

@@ -40,7 +40,7 @@ pub spec fn Node.stands_by(self, report: Report) -> Bool {
 // The node has done what this message says.
 pub spec fn Node.backs(self, message: Message) -> Bool {
   match message {
-    :order(order) => @proposer.history.backs(order)
+    :order(order) => @proposer.backs(order)
     :reply(reply) => reply.from == @proposer.id
       and @acceptor.record.backs(reply.number, reply.ballot, reply.answer)
   }
@@ -55,9 +55,9 @@ pub spec fn Node.has_heard(self, message: Message) -> Bool {
 
 // It's the same node at a later time.
 pub spec fn Node.extends(self, earlier: Node) -> Bool {
-  @proposer.id == earlier.proposer.id
-    and @proposer.node_count == earlier.proposer.node_count
-    and @proposer.history.extends(earlier.proposer.history)
+  opaque
+
+  @proposer.extends(earlier.proposer)
     and @acceptor.record.extends(earlier.acceptor.record)
     and every ticket: Ticket {
       earlier.asked(ticket) is none or @asked(ticket) == earlier.asked(ticket)
@@ -68,8 +68,21 @@ pub spec fn Node.extends(self, earlier: Node) -> Bool {
 spec fn Node.is_later_alone(self, earlier: Node) -> Bool {
   @extends(earlier)
     and identical(@agenda.inbox.asked, earlier.agenda.inbox.asked)
-    and identical(@acceptor.record, earlier.acceptor.record)
+    and @has_same_messages(earlier)
+}
+
+spec fn Node.has_same_messages(self, earlier: Node) -> Bool {
+  identical(@acceptor.record, earlier.acceptor.record)
     and identical(@proposer.history.replies, earlier.proposer.history.replies)
+}
+
+// It's the same node at a later time, and it has been given just this message since.
+spec fn Node.is_later_by(self, message: Message, earlier: Node) -> Bool {
+  @extends(earlier)
+    and identical(@agenda.inbox.asked, earlier.agenda.inbox.asked)
+    and every each: Message {
+      not @has_heard(each) or earlier.has_heard(each) or each == message
+    }
 }
 
 // All that the output sends and reports, the node really did.
@@ -102,10 +115,7 @@ pub fn Node.handle(edit self, input: Input) -> Output {
 
   var output = Output {}
   match input {
-    :request(request) => {
-      @agenda.enqueue(request)
-      @serve_next(request.number, edit output)
-    }
+    :request(request) => @admit(request, edit output)
     :message(envelope) => match envelope.message {
       :order(order) => @obey(envelope.from, order, edit output)
       :reply(reply) => @hear(reply, edit output)
@@ -116,6 +126,18 @@ pub fn Node.handle(edit self, input: Input) -> Output {
   }
 
   output
+}
+
+fn Node.admit(edit self, request: Request, edit output: Output) {
+  proved require @vouches_for(output) and @asked(request.ticket) is none
+  claim @vouches_for(output) and @extends(old self) and @has_same_messages(old self)
+  claim identical(
+    @agenda.inbox.asked,
+    (old @agenda).inbox.asked.with_entry(request.ticket, request),
+  )
+
+  @agenda.enqueue(request)
+  @serve_next(request.number, edit output)
 }
 
 // A node serves one request for a quote at a time, since it has just one stamp on it. A sweep
@@ -157,6 +179,9 @@ fn Node.send_orders(self, number: Number, edit output: Output) {
 }
 
 fn Node.obey(edit self, sender: NodeId, order: Order, edit output: Output) {
+  proved require output.sent.is_empty() and output.reports.is_empty()
+  claim @vouches_for(output) and @is_later_by(:order(order), old self)
+
   (number, ballot) = order.subject()
   reply = Reply { from: @proposer.id, number, ballot, answer: @acceptor.answer(order) }
   output.sent.push(Envelope { from: @proposer.id, to: sender, message: :reply(reply) })
@@ -165,7 +190,7 @@ fn Node.obey(edit self, sender: NodeId, order: Order, edit output: Output) {
 
 fn Node.hear(edit self, reply: Reply, edit output: Output) {
   proved require @vouches_for(output)
-  claim @vouches_for(output)
+  claim @vouches_for(output) and @is_later_by(:reply(reply), old self)
 
   match @proposer.hear(reply) {
     :unchanged => {}

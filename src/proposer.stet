@@ -10,10 +10,11 @@ pub type Proposer {
   pub readonly id: NodeId,
   pub readonly node_count: Size,
   // The highest ballot used or heard of. It survives a crash, so that none is used twice.
-  highest_ballot: Ballot = 0,
+  pub readonly highest_ballot: Ballot = 0,
   rounds: Map<Number, Round> = Map(),
-  pub readonly history: ProofOnly<History> =
-    proof_only(History { replies: SpecSet(), rounds: SpecSet(), cases: SpecMap() }),
+  pub readonly history: ProofOnly<History> = proof_only(
+    History { replies: SpecSet(), rounds: SpecSet(), cases: SpecMap(), floors: SpecMap() }
+  ),
 } where id < node_count
   claim every number, running in @rounds {
     running.job.number == number
@@ -27,6 +28,7 @@ pub type Proposer {
     if @rounds.get(past.job.number) is some(running) { is_latest(running, past) }
   }
   claim @history.decides_once()
+  claim every ticket: Ticket { @history.floors.has(ticket) == @history.cases.has(ticket) }
   // A case's attempts and its outcome come from its own rounds.
   claim every ticket: Ticket {
     if @history.cases.get(ticket) is some(case) {
@@ -43,9 +45,32 @@ pub type Proposer {
 pub spec fn Proposer.owns(self, round: Round) -> Bool {
   round.job.node == @id
     and round.promises.size == @node_count
-    and 0 < round.ballot <= @highest_ballot
-    and owner(round.ballot, @node_count) == @id
+    and @has_reached(round.ballot)
     and round.rests_on(@history.replies)
+    and @history.is_above_floor(round)
+}
+
+// It's one of this node's ballots, and no new round will have it.
+pub spec fn Proposer.has_reached(self, ballot: Ballot) -> Bool {
+  0 < ballot <= @highest_ballot and owner(ballot, @node_count) == @id
+}
+
+pub spec fn Proposer.backs(self, order: Order) -> Bool {
+  if order is :prepare(_, ballot) { return @has_reached(ballot) }
+  any past in @history.rounds.keys() { past.may_send(order) }
+}
+
+// It's the same proposer at a later time, and any job that has begun since has only new ballots.
+pub spec fn Proposer.extends(self, earlier: Proposer) -> Bool {
+  @id == earlier.id
+    and @node_count == earlier.node_count
+    and @highest_ballot >= earlier.highest_ballot
+    and @history.extends(earlier.history)
+    and every ticket: Ticket {
+      if @history.floors.get(ticket) is some(floor) {
+        earlier.history.floors.get(ticket) == floor or floor >= earlier.highest_ballot
+      }
+    }
 }
 
 // How a job ended, and whose it was.
@@ -85,7 +110,13 @@ pub fn Proposer.start(edit self, number: Number, goal: Goal, ticket: Ticket? = n
   proved require if ticket is some(fresh) { not @history.cases.has(fresh) }
 
   job = Job { node: @id, number, goal, ticket }
-  @history = proof_only(@history.with_case(job, none))
+  spec floors = if ticket is some(fresh) {
+    @history.floors.with_entry(fresh, @highest_ballot)
+  } else {
+    @history.floors
+  }
+
+  @history = proof_only(History { ..@history.with_case(job, none), floors })
   @begin_round(job)
 }
 
@@ -106,6 +137,7 @@ pub fn Proposer.retry_if_outranked(edit self, number: Number) {
 fn Proposer.begin_round(edit self, job: Job) {
   proved require job.node == @id
     and @history.is_working_on(job)
+    and (job.ticket is not some(ticket) or (@history.floors.get(ticket) else 0) <= @highest_ballot)
     and every attempt in job.attempts { attempt.ballot <= @highest_ballot }
 
   @highest_ballot = ballot_after(@highest_ballot, @id, @node_count)
@@ -114,13 +146,13 @@ fn Proposer.begin_round(edit self, job: Job) {
 
 // The order about this quote that a node has yet to answer, if any.
 pub fn Proposer.order_for(self, number: Number, node: NodeId) -> Order? {
-  claim if result is some(order) { @history.backs(order) }
+  claim if result is some(order) { @backs(order) }
 
   (try @rounds.get(number)).order_for(node)
 }
 
 pub fn Proposer.hear(edit self, reply: Reply) -> Progress {
-  claim @history.extends(old @history)
+  claim @extends(old self)
   claim @history.replies == (old @history).replies.with_key(reply)
   claim every ticket: Ticket { @history.subject(ticket) == (old @history).subject(ticket) }
   claim if result is :finished(ending) and ending.ticket is some(ticket) {
@@ -143,7 +175,7 @@ pub fn Proposer.hear(edit self, reply: Reply) -> Progress {
 
 // Gives a reply to its quote's round, and returns whether that began the next phase.
 fn Proposer.pass_on(edit self, reply: Reply) -> Bool {
-  claim @history.extends(old @history)
+  claim @extends(old self)
   claim @history.replies == (old @history).replies.with_key(reply)
   claim every ticket: Ticket { @history.subject(ticket) == (old @history).subject(ticket) }
 
@@ -164,6 +196,7 @@ fn Proposer.pass_on(edit self, reply: Reply) -> Bool {
 
 fn Proposer.end(edit self, number: Number, outcome: Outcome) -> Ending {
   proved require @rounds.get(number) is some(last) and @history.explains(last.job, outcome)
+  claim @extends(old self)
   claim (old @rounds).get(number) is some(last)
     and result == Ending { ticket: last.job.ticket, outcome }
     and identical(@history, (old @history).with_case(last.job, outcome))
@@ -178,7 +211,7 @@ pub fn Proposer.give_up(edit self, number: Number) -> Ending {
     or (result.outcome is :refused(_)
       and (old @rounds).get(number) is some(last)
       and last.job.attempts.is_empty())
-  claim @history.extends(old @history)
+  claim @extends(old self)
   claim every ticket: Ticket { @history.subject(ticket) == (old @history).subject(ticket) }
   claim identical(@history.replies, (old @history).replies)
   claim if result.ticket is some(ticket) { @history.has_ended(ticket, result.outcome) }

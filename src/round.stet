@@ -72,7 +72,7 @@ pub spec fn Round.is_marked_everywhere(self) -> Bool {
 
 pub spec fn Round.may_send(self, order: Order) -> Bool {
   match order {
-    :prepare(_, _) => true
+    :prepare(_, ballot) => ballot == @ballot
     :write(proposal) => @proposal() == proposal
     :forget(number, ballot) =>
       number == @job.number and ballot == @ballot and @is_marked_everywhere()

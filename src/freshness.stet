@@ -1,0 +1,192 @@
+// What a request is told about all that happened before it was made. Each rule compares the cluster
+// at two times: `before` the request reaches its node, and any time `after` that.
+import ./acceptor { Pledge, Record }
+import ./agenda { Request }
+import ./answers
+import ./answers { is_for, last_round }
+import ./cluster { Cluster, is_genuine, is_later, stays_genuine }
+import ./consensus
+import ./consensus { has_run, has_seen, has_voted, is_chosen, is_unanimous_marker }
+import ./decision { Outcome }
+import ./protocol { Ballot, NodeId, Proposal }
+import ./quote { Quote, may_become }
+import ./round { Round }
+import ./safety { has_forgotten }
+
+pub spec fn is_made_between(
+  before: Cluster,
+  after: Cluster,
+  node: NodeId,
+  request: Request,
+) -> Bool {
+  is_later(after.nodes, before.nodes) and before.asked(node, request.ticket) is none
+}
+
+proof fn stays_chosen(before: Cluster, after: Cluster, chosen: Proposal) {
+  require is_later(after.nodes, before.nodes), is_chosen(before, chosen)
+  claim is_chosen(after, chosen)
+
+  stays_genuine(after.nodes, before.nodes)
+  prove every node in 0..before.nodes.size {
+    if has_voted(before, node, chosen) { has_voted(after, node, chosen) }
+  } by {
+    prove after.nodes[node].acceptor.record.extends(before.nodes[node].acceptor.record)
+  }
+
+  nodes = range_list(0, before.nodes.size)
+  prove nodes.count(node => has_voted(before, node, chosen))
+    <= nodes.count(node => has_voted(after, node, chosen))
+}
+
+// No node had used the round's ballot before the request was made.
+proof fn has_a_new_ballot(
+  before: Cluster,
+  after: Cluster,
+  node: NodeId,
+  request: Request,
+  round: Round,
+) {
+  require is_made_between(before, after, node, request),
+    has_run(after, round),
+    is_for(round, node, request)
+  claim every id in 0..before.nodes.size { not before.nodes[id].proposer.has_reached(round.ballot) }
+
+  prove before.nodes[node].proposer.history.subject(request.ticket) is none
+  prove after.nodes[node].proposer.owns(round)
+  prove before.nodes[node].proposer.highest_ballot < round.ballot
+}
+
+proof fn promises_respect_votes(after: Record, before: Record, pledge: Pledge, voted: Ballot) {
+  require after.extends(before), after.pledges.has(pledge), not before.pledges.has(pledge)
+  require before.votes.has((pledge.number, voted))
+  claim voted <= pledge.ballot
+}
+
+// Some node that had voted for the chosen value has since made the round a promise.
+proof fn outranks_chosen(
+  before: Cluster,
+  after: Cluster,
+  node: NodeId,
+  request: Request,
+  round: Round,
+  chosen: Proposal,
+) {
+  require is_made_between(before, after, node, request),
+    has_run(after, round),
+    is_for(round, node, request)
+  require round.decision is not none, is_chosen(before, chosen), chosen.number == round.job.number
+  claim chosen.ballot < round.ballot
+
+  has_a_new_ballot(before, after, node, request, round)
+  prove chosen.ballot != round.ballot
+  nodes = range_list(0, before.nodes.size)
+  prove round.promises.size == before.nodes.size
+  prove nodes.count(each => round.promises[each] is not none)
+    == round.promises.count(each => each is not none)
+  counts_overlap(
+    nodes,
+    each => has_voted(before, each, chosen),
+    each => round.promises[each] is not none,
+  )
+  voter = nodes.first_where(
+    each => has_voted(before, each, chosen) and round.promises[each] is not none
+  ) else return
+  promise = round.promises[voter] else return
+  consensus.promise_is_real(after, round, voter, promise)
+  pledge = Pledge { number: chosen.number, ballot: round.ballot, promise }
+  prove not is_genuine(before.nodes, :order(:prepare(chosen.number, round.ballot)))
+  prove not before.nodes[voter].has_heard(:order(:prepare(chosen.number, round.ballot)))
+  prove not before.nodes[voter].acceptor.record.pledges.has(pledge)
+  promises_respect_votes(
+    after.nodes[voter].acceptor.record,
+    before.nodes[voter].acceptor.record,
+    pledge,
+    chosen.ballot,
+  )
+}
+
+// The round found this quote or what became of it, unless that has been erased.
+spec fn is_up_to_date(cluster: Cluster, round: Round, quote: Quote) -> Bool {
+  if round.found.last_vote is some(newest) { return may_become(quote, newest.quote) }
+  round.found.is_retired and any node: NodeId { has_forgotten(cluster, node, round.job.number) }
+}
+
+proof fn finds_chosen(cluster: Cluster, chosen: Proposal, round: Round) {
+  require is_chosen(cluster, chosen), has_run(cluster, round), round.decision is not none
+  require chosen.number == round.job.number, chosen.ballot < round.ballot
+  claim is_up_to_date(cluster, round, chosen.quote)
+
+  newest = round.found.last_vote else {
+    consensus.majorities_overlap(cluster, chosen, round)
+    voter = range_list(0, round.promises.size)
+        .first_where(each => has_voted(cluster, each, chosen) and round.promises[each] is not none)
+      else return
+    consensus.promise_reveals_vote(cluster, round, voter, chosen)
+    prove has_forgotten(cluster, voter, round.job.number)
+    return
+  }
+
+  consensus.found_is_proposed(cluster, round, newest)
+  consensus.sees_chosen_or_marker(cluster, chosen, round)
+  if has_seen(round, chosen) {
+    consensus.later_rounds_follow(cluster, chosen, newest)
+    return
+  }
+
+  prove every marker: Proposal {
+    if is_unanimous_marker(cluster, marker)
+        and marker.number == chosen.number
+        and has_seen(round, marker) {
+      newest.quote == chosen.quote
+    }
+  } by {
+    consensus.unanimous_is_chosen(cluster, marker)
+    consensus.later_rounds_follow(cluster, marker, newest)
+    consensus.later_rounds_follow(cluster, marker, chosen)
+  }
+}
+
+proof fn round_is_fresh(
+  before: Cluster,
+  after: Cluster,
+  node: NodeId,
+  request: Request,
+  round: Round,
+  chosen: Proposal,
+) {
+  require is_made_between(before, after, node, request),
+    has_run(after, round),
+    is_for(round, node, request)
+  require round.decision is not none, is_chosen(before, chosen), chosen.number == round.job.number
+  claim is_up_to_date(after, round, chosen.quote)
+
+  outranks_chosen(before, after, node, request, round, chosen)
+  stays_chosen(before, after, chosen)
+  finds_chosen(after, chosen, round)
+}
+
+// An answer is never older than what a majority had stored when the request was made.
+pub proof fn answers_are_fresh(
+  before: Cluster,
+  after: Cluster,
+  node: NodeId,
+  request: Request,
+  outcome: Outcome,
+  stored: Proposal,
+) {
+  require is_made_between(before, after, node, request), after.may_tell(node, request, outcome)
+  require is_chosen(before, stored), stored.number == request.number
+  claim if outcome is :accepted(_, quote) | :shown(quote) { may_become(stored.quote, quote) }
+  claim if outcome is :refused(:objection(:stale(revision))) { revision >= stored.quote.revision }
+
+  // A quote that had been stored is only ever missing because it has been erased.
+  claim if outcome is :refused(:objection(:missing) | :retired) {
+    any eraser: NodeId { has_forgotten(after, eraser, request.number) }
+  }
+
+  if outcome is :refused(:no_majority | :node_down) | :uncertain(_) { return }
+  answers.has_a_last_round(after, node, request, outcome)
+  last = last_round(after, node, request, outcome) else return
+  round_is_fresh(before, after, node, request, last, stored)
+  if last.found.last_vote is some(newest) { consensus.found_is_proposed(after, last, newest) }
+}
