@@ -106,7 +106,7 @@ proof fn outranks_chosen(
 }
 
 // The round found this quote or what became of it, unless that has been erased.
-spec fn is_up_to_date(cluster: Cluster, round: Round, quote: Quote) -> Bool {
+pub spec fn is_up_to_date(cluster: Cluster, round: Round, quote: Quote) -> Bool {
   if round.found.last_vote is some(newest) { return may_become(quote, newest.quote) }
   round.found.is_retired and any node: NodeId { has_forgotten(cluster, node, round.job.number) }
 }
@@ -146,7 +146,7 @@ proof fn finds_chosen(cluster: Cluster, chosen: Proposal, round: Round) {
   }
 }
 
-proof fn round_is_fresh(
+pub proof fn round_is_fresh(
   before: Cluster,
   after: Cluster,
   node: NodeId,

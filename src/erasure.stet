@@ -1,0 +1,158 @@
+// What clients are told about a quote that has been withdrawn, and perhaps erased.
+import ./agenda { Request }
+import ./answers
+import ./answers { has_landed, is_for, last_round }
+import ./cluster { Cluster }
+import ./consensus
+import ./consensus { has_run, is_chosen, is_unanimous_marker }
+import ./decision { Attempt, Outcome }
+import ./freshness
+import ./freshness { is_made_between }
+import ./lineage
+import ./protocol { NodeId, Proposal }
+import ./quote { Number, Quote, Revision }
+import ./round { Round }
+import ./safety
+import ./safety { has_forgotten }
+
+// A majority has stored the quote's marker.
+pub spec fn is_withdrawn(cluster: Cluster, number: Number) -> Bool {
+  any marker: Proposal {
+    is_chosen(cluster, marker) and marker.number == number and marker.quote.status is :withdrawn
+  }
+}
+
+// That's so before any node forgets the quote, or a run says that it's erased.
+pub proof fn erased_is_withdrawn(cluster: Cluster, node: NodeId, number: Number) {
+  require has_forgotten(cluster, node, number) or cluster.has_erased(number)
+  claim is_withdrawn(cluster, number)
+
+  if has_forgotten(cluster, node, number) {
+    safety.erased_never_returns(cluster, node, number, node)
+    prove every marker: Proposal {
+      if is_unanimous_marker(cluster, marker) { is_chosen(cluster, marker) }
+    } by {
+      consensus.unanimous_is_chosen(cluster, marker)
+    }
+
+    return
+  }
+
+  prove any round: Round {
+    has_run(cluster, round) and round.job.number == number and round.may_report(:erased)
+  }
+
+  prove every round: Round {
+    if has_run(cluster, round) and round.job.number == number and round.may_report(:erased) {
+      is_withdrawn(cluster, number)
+    }
+  } by {
+    if round.proposal() is some(marker) { safety.confirmed_is_chosen(cluster, round, marker) }
+  }
+}
+
+// It's also so before a client is told that its withdrawal was accepted.
+pub proof fn accepted_is_withdrawn(
+  cluster: Cluster,
+  node: NodeId,
+  request: Request,
+  revision: Revision,
+  quote: Quote,
+) {
+  require request.goal is :change(:withdraw),
+    cluster.may_tell(node, request, :accepted(revision, quote))
+  claim is_withdrawn(cluster, request.number)
+
+  answers.accepted_has_landed(cluster, node, request, revision, quote)
+  stored = answers.basis(cluster, node, request, :accepted(revision, quote)) else return
+  answers.edit_is_as_asked(cluster, stored, revision, node, request)
+  lineage.has_a_maker(cluster, stored, revision + 1)
+  lineage.is_made_of_its_edits(cluster, stored, revision + 1)
+  prove stored.quote.status is :withdrawn
+}
+
+proof fn makes_no_attempt(
+  before: Cluster,
+  after: Cluster,
+  node: NodeId,
+  request: Request,
+  marker: Proposal,
+  attempt: Attempt,
+) {
+  require is_made_between(before, after, node, request),
+    after.asked(node, request.ticket) == request
+  require is_chosen(before, marker),
+    marker.number == request.number,
+    marker.quote.status is :withdrawn
+  claim not after.nodes[node].proposer.history.has_made(request.ticket, attempt)
+
+  history = after.nodes[node].proposer.history
+  round = history.rounds.keys()
+      .first_where(past => past.job.ticket == request.ticket and past.attempt() == attempt)
+    else return
+  prove has_run(after, round) and is_for(round, node, request)
+  answers.serves_its_request(after, round, node, request)
+  freshness.round_is_fresh(before, after, node, request, round, marker)
+}
+
+// All that can be said of a quote that's gone. No edit is accepted, and no terms are shown.
+pub spec fn says_it_is_gone(outcome: Outcome) -> Bool {
+  match outcome {
+    :shown(quote) => quote.status is :withdrawn
+    :refused(:objection(objection)) => objection is :withdrawn | :missing
+    :refused(:retired | :no_majority | :node_down) | :erased => true
+    :uncertain(doubt) => doubt is :node_crashed
+    :accepted(_, _) => false
+  }
+}
+
+proof fn finds_it_gone(
+  before: Cluster,
+  after: Cluster,
+  node: NodeId,
+  request: Request,
+  outcome: Outcome,
+  marker: Proposal,
+) {
+  require is_made_between(before, after, node, request), after.has_answered(node, request, outcome)
+  require is_chosen(before, marker),
+    marker.number == request.number,
+    marker.quote.status is :withdrawn
+  claim says_it_is_gone(outcome)
+
+  case = after.nodes[node].proposer.history.cases.get(request.ticket) else return
+  if case.job.attempts.first() is some(attempt) {
+    makes_no_attempt(before, after, node, request, marker, attempt)
+  }
+
+  prove case.job.attempts.is_empty()
+  if outcome is :refused(:no_majority) | :uncertain(:no_majority) { return }
+  answers.has_a_last_round(after, node, request, outcome)
+  last = last_round(after, node, request, outcome) else return
+  prove last.job.attempts.is_empty() and last.attempt() is none
+  freshness.round_is_fresh(before, after, node, request, last, marker)
+}
+
+// Once a quote is withdrawn, every new request about it is told so, at any node and ever after.
+pub proof fn stays_gone(
+  before: Cluster,
+  after: Cluster,
+  node: NodeId,
+  request: Request,
+  outcome: Outcome,
+) {
+  require is_withdrawn(before, request.number), is_made_between(before, after, node, request)
+  require after.may_tell(node, request, outcome)
+  claim says_it_is_gone(outcome)
+
+  if not after.has_answered(node, request, outcome) { return }
+  prove every marker: Proposal {
+    if is_chosen(before, marker)
+        and marker.number == request.number
+        and marker.quote.status is :withdrawn {
+      says_it_is_gone(outcome)
+    }
+  } by {
+    finds_it_gone(before, after, node, request, outcome, marker)
+  }
+}
