@@ -9,9 +9,10 @@ import ./decision { Attempt, Outcome, Refusal }
 import ./lineage
 import ./lineage { maker, quote_at }
 import ./protocol { NodeId, Proposal }
-import ./quote { Quote, Revision, is_result_of }
+import ./quote { Number, Quote, Revision, is_result_of }
 import ./round { Round }
 import ./safety
+import ./safety { has_shown }
 
 pub spec fn is_for(round: Round, node: NodeId, request: Request) -> Bool {
   round.job.node == node and round.job.ticket == request.ticket
@@ -50,9 +51,8 @@ pub spec fn last_round(
 // All of a ticket's rounds work on the request that was made with it.
 pub proof fn serves_its_request(cluster: Cluster, round: Round, node: NodeId, request: Request) {
   require has_run(cluster, round), is_for(round, node, request)
-  claim cluster.asked(node, request.ticket) is some(asked)
-    and asked.number == round.job.number
-    and asked.goal == round.job.goal
+  claim cluster.asked(node, request.ticket)
+    == Request { ticket: request.ticket, number: round.job.number, goal: round.job.goal }
 
   history = cluster.nodes[node].proposer.history
   prove history.has_filed(round)
@@ -210,6 +210,26 @@ pub proof fn edit_is_as_asked(
   serves_its_request(cluster, made, node, request)
 }
 
+// Every revision of a stored quote was made by a request that a client really made.
+pub proof fn every_revision_was_asked(cluster: Cluster, stored: Proposal, revision: Int) {
+  require is_chosen(cluster, stored), 1 <= revision <= stored.quote.revision
+  claim maker(cluster, stored, revision) is some(made)
+    and made.job.ticket is some(ticket)
+    and cluster.asked(made.job.node, ticket) is some(request)
+    and request.ticket == ticket
+    and has_edit(cluster, stored, revision, made.job.node, request)
+
+  lineage.has_a_maker(cluster, stored, revision)
+  made = maker(cluster, stored, revision) else return
+  prove cluster.nodes[made.job.node].proposer.owns(made)
+  ticket = made.job.ticket else return
+  serves_its_request(cluster, made, made.job.node, Request {
+    ticket,
+    number: made.job.number,
+    goal: made.job.goal,
+  })
+}
+
 // The value that a majority stored before the node gave this answer.
 pub spec fn basis(cluster: Cluster, node: NodeId, request: Request, outcome: Outcome) -> Proposal? {
   (try last_round(cluster, node, request, outcome)).proposal()
@@ -301,5 +321,68 @@ pub proof fn later_edits_build_on_it(
     } else {
       lineage.edits_last(cluster, later, stored, revision)
     }
+  }
+}
+
+// Some client was given this as the quote, in the answer to a read or an edit.
+pub spec fn was_given(cluster: Cluster, number: Number, quote: Quote) -> Bool {
+  any round: Round {
+    round.job.number == number and has_shown(cluster, round, quote)
+  }
+}
+
+// So the rules in safety.stet hold of every quote that a client sees.
+pub proof fn told_was_given(
+  cluster: Cluster,
+  node: NodeId,
+  request: Request,
+  outcome: Outcome,
+  quote: Quote,
+) {
+  require cluster.may_tell(node, request, outcome)
+  require outcome is :accepted(_, told) | :shown(told) and told == quote
+  claim was_given(cluster, request.number, quote)
+
+  has_a_last_round(cluster, node, request, outcome)
+  last = last_round(cluster, node, request, outcome) else return
+  prove has_shown(cluster, last, quote)
+}
+
+// A customer whose acceptance succeeds gets the terms that anyone was given for the revision named.
+pub proof fn acceptance_is_exact(
+  cluster: Cluster,
+  node: NodeId,
+  request: Request,
+  named: Revision,
+  revision: Revision,
+  quote: Quote,
+) {
+  require request.goal == :change(:accept(named)),
+    cluster.may_tell(node, request, :accepted(revision, quote))
+  claim revision == named + 1 and quote.revision == revision and quote.status is :frozen(_)
+  claim every seen: Quote {
+    if was_given(cluster, request.number, seen) and seen.revision == named {
+      quote.status is :frozen(agreed) and seen.status == :open(agreed)
+    }
+  }
+
+  accepted_has_landed(cluster, node, request, revision, quote)
+  stored = basis(cluster, node, request, :accepted(revision, quote)) else return
+  edit_is_as_asked(cluster, stored, revision, node, request)
+  lineage.has_a_maker(cluster, stored, revision + 1)
+  lineage.is_made_of_its_edits(cluster, stored, revision + 1)
+  prove revision == named + 1 and quote.revision == revision and quote.status is :frozen(_)
+  has_a_last_round(cluster, node, request, :accepted(revision, quote))
+  last = last_round(cluster, node, request, :accepted(revision, quote)) else return
+  prove every seen: Quote {
+    every round: Round {
+      if round.job.number == request.number
+          and has_shown(cluster, round, seen)
+          and seen.revision == named {
+        quote.status is :frozen(agreed) and seen.status == :open(agreed)
+      }
+    }
+  } by {
+    safety.answers_agree(cluster, round, seen, last, quote)
   }
 }

@@ -31,6 +31,9 @@ pub data Job {
   attempts: List<Attempt> = [],
 }
 
+// All that a node does unasked is to sweep.
+pub spec fn Job.is_authorized(self) -> Bool { @ticket is not none or @goal is :erase }
+
 // The outcome only holds once the proposal, if there is one, has been stored by a majority. That
 // goes for a refusal too, since the value that it rests on might otherwise still be replaced.
 pub data Decision { proposal: Proposal?, outcome: Outcome, attempt: Attempt? = none }

@@ -71,6 +71,46 @@ pub proof fn accepted_is_withdrawn(
   prove stored.quote.status is :withdrawn
 }
 
+// A client asked to withdraw the quote, and that landed.
+pub spec fn has_a_withdrawal(cluster: Cluster, number: Number) -> Bool {
+  any node: NodeId {
+    any request: Request {
+      cluster.asked(node, request.ticket) == request
+        and request.number == number
+        and request.goal is :change(:withdraw)
+        and any revision: Int { has_landed(cluster, node, request, revision) }
+    }
+  }
+}
+
+proof fn marker_was_asked(cluster: Cluster, marker: Proposal) {
+  require is_chosen(cluster, marker), marker.quote.status is :withdrawn
+  claim has_a_withdrawal(cluster, marker.number)
+
+  revision = marker.quote.revision
+  answers.every_revision_was_asked(cluster, marker, revision)
+  lineage.is_made_of_its_edits(cluster, marker, revision)
+  made = lineage.maker(cluster, marker, revision) else return
+  ticket = made.job.ticket else return
+  request = cluster.asked(made.job.node, ticket) else return
+  answers.edit_is_as_asked(cluster, marker, revision, made.job.node, request)
+  prove request.goal is :change(:withdraw) and has_landed(cluster, made.job.node, request, revision)
+}
+
+// So nothing is erased unless a client asked for it to be withdrawn.
+pub proof fn withdrawn_was_asked(cluster: Cluster, number: Number) {
+  require is_withdrawn(cluster, number)
+  claim has_a_withdrawal(cluster, number)
+
+  prove every marker: Proposal {
+    if is_chosen(cluster, marker) and marker.quote.status is :withdrawn {
+      has_a_withdrawal(cluster, marker.number)
+    }
+  } by {
+    marker_was_asked(cluster, marker)
+  }
+}
+
 proof fn makes_no_attempt(
   before: Cluster,
   after: Cluster,

@@ -157,6 +157,8 @@ fn Node.start(edit self, number: Number, goal: Goal, ticket: Ticket?, edit outpu
     not @proposer.history.cases.has(fresh)
       and @agenda.inbox.served.has(fresh)
       and @asked(fresh) == Request { ticket: fresh, number, goal }
+  } else {
+    goal is :erase
   }
 
   proved require @vouches_for(output)

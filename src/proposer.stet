@@ -44,6 +44,7 @@ pub type Proposer {
 
 pub spec fn Proposer.owns(self, round: Round) -> Bool {
   round.job.node == @id
+    and round.job.is_authorized()
     and round.promises.size == @node_count
     and @has_reached(round.ballot)
     and round.rests_on(@history.replies)
@@ -105,9 +106,9 @@ pub fn Proposer.is_serving(self, number: Number) -> Bool {
 }
 
 // This may replace a sweep, but never a client's job, whose edit may have been sent out.
-pub fn Proposer.start(edit self, number: Number, goal: Goal, ticket: Ticket? = none) {
+pub fn Proposer.start(edit self, number: Number, goal: Goal, ticket: Ticket?) {
   proved require not @is_serving(number)
-  proved require if ticket is some(fresh) { not @history.cases.has(fresh) }
+  proved require if ticket is some(fresh) { not @history.cases.has(fresh) } else { goal is :erase }
 
   job = Job { node: @id, number, goal, ticket }
   spec floors = if ticket is some(fresh) {
@@ -136,6 +137,7 @@ pub fn Proposer.retry_if_outranked(edit self, number: Number) {
 
 fn Proposer.begin_round(edit self, job: Job) {
   proved require job.node == @id
+    and job.is_authorized()
     and @history.is_working_on(job)
     and (job.ticket is not some(ticket) or (@history.floors.get(ticket) else 0) <= @highest_ballot)
     and every attempt in job.attempts { attempt.ballot <= @highest_ballot }

@@ -34,7 +34,7 @@ fn Bench.complete(edit self, edit proposer: Proposer, nodes: [NodeId]) -> Outcom
 
 fn bench_with_quote() -> Bench {
   var bench = Bench { acceptors: List.filled(3, Acceptor()) }, creator = Proposer(0, 3)
-  creator.start(7, :change(:create(terms)))
+  creator.start(7, :change(:create(terms)), ticket: 1)
   expect bench.complete(edit creator, [0, 1]) is :accepted(1, _)
   bench
 }
@@ -42,7 +42,7 @@ fn bench_with_quote() -> Bench {
 // Node 1's edit reaches only its own acceptor.
 fn Bench.half_write(edit self, goal: Goal) -> Proposer {
   var proposer = Proposer(1, 3)
-  proposer.start(7, goal)
+  proposer.start(7, goal, ticket: 1)
   expect @exchange(edit proposer, [0, 1]) == :advanced
   expect @exchange(edit proposer, [1]) == :unchanged
   proposer
@@ -52,8 +52,8 @@ test "a node's ballots are its own, and rise even after a crash" (id: u8, others
   node_count = Int(id) + others + 1
   var proposer = Proposer(id, node_count), previous = Int(seen)
   proposer.note_ballot(seen)
-  for _ in 0..2 {
-    proposer.start(7, :show)
+  for ticket in 1..=2 {
+    proposer.start(7, :show, ticket)
     (_, ballot) = (proposer.order_for(7, 0) else panic("the round has begun")).subject()
     expect ballot > previous and ballot % node_count == id
     previous = ballot
@@ -64,7 +64,7 @@ test "a node's ballots are its own, and rise even after a crash" (id: u8, others
 test "a half-written edit that a rival builds on is accepted once" {
   var bench = bench_with_quote(), first = bench.half_write(reprice), rival = Proposer(2, 3)
   both = Quote { revision: 3, status: :open(Terms { panels: 14, price: 9500 }) }
-  rival.start(7, resize)
+  rival.start(7, resize, ticket: 1)
 
   // The rival reaches every node, so the first round can't finish and has to be tried again.
   expect bench.complete(edit rival, [0, 1, 2]) == :accepted(3, both)
@@ -74,7 +74,7 @@ test "a half-written edit that a rival builds on is accepted once" {
 test "a half-written acceptance that a rival overtakes is refused" {
   var bench = bench_with_quote(), first = bench.half_write(:change(:accept(1)))
   var rival = Proposer(2, 3)
-  rival.start(7, resize)
+  rival.start(7, resize, ticket: 1)
   expect bench.complete(edit rival, [0, 2]) is :accepted(2, _)
   expect bench.complete(edit first, [0, 2]) == :refused(:objection(:stale(2)))
 }
@@ -82,16 +82,16 @@ test "a half-written acceptance that a rival overtakes is refused" {
 test "a half-written edit that's given up is uncertain, and can still land" {
   var bench = bench_with_quote(), first = bench.half_write(reprice), reader = Proposer(2, 3)
   expect first.give_up(7).outcome == :uncertain(:no_majority)
-  reader.start(7, :show)
+  reader.start(7, :show, ticket: 1)
   expect bench.complete(edit reader, [1, 2]) is :shown(Quote { revision: 2, .. })
 }
 
 // Node 2 has the live quote, and missed its withdrawal.
 fn bench_with_marker() -> Bench {
   var bench = bench_with_quote(), proposer = Proposer(1, 3)
-  proposer.start(7, :show)
+  proposer.start(7, :show, ticket: 1)
   expect bench.complete(edit proposer, [1, 2]) is :shown(_)
-  proposer.start(7, :change(:withdraw))
+  proposer.start(7, :change(:withdraw), ticket: 2)
   expect bench.complete(edit proposer, [0, 1]) is :accepted(2, _)
   bench
 }
@@ -99,7 +99,7 @@ fn bench_with_marker() -> Bench {
 test "erasure waits for the marker to reach every node, and then leaves nothing" {
   var bench = bench_with_marker(), eraser = Proposer(0, 3)
   eraser.note_ballot(100)
-  eraser.start(7, :erase)
+  eraser.start(7, :erase, none)
   expect bench.exchange(edit eraser, [0, 1]) == :advanced
   expect bench.exchange(edit eraser, [0, 1]) == :unchanged
   expect eraser.order_for(7, 0) is none and eraser.order_for(7, 2) is some(:write(_))
@@ -111,18 +111,19 @@ test "erasure waits for the marker to reach every node, and then leaves nothing"
 
 test "a request to create an erased quote is refused" {
   var bench = bench_with_marker(), proposer = Proposer(0, 3)
-  proposer.start(7, :erase)
+  proposer.start(7, :erase, none)
   expect bench.complete(edit proposer, [0, 1, 2]) == :erased
-  proposer.start(7, :change(:create(terms)))
+  proposer.start(7, :change(:create(terms)), ticket: 1)
   expect bench.complete(edit proposer, [1, 2]) == :refused(:retired)
 }
 
 test "a marker that lost its race erases nothing" {
   var bench = bench_with_quote(), first = bench.half_write(:change(:withdraw))
   var rival = Proposer(2, 3)
-  rival.start(7, :change(:accept(1)))
+  rival.start(7, :change(:accept(1)), ticket: 1)
   expect bench.complete(edit rival, [0, 2]) is :accepted(2, _)
-  first.start(7, :erase)
+  first.crash()
+  first.start(7, :erase, none)
   expect bench.complete(edit first, [0, 1]) == :shown(Quote { revision: 2, status: :frozen(terms) })
   expect bench.acceptors[1].vote(7) is some(vote) and not vote.quote.is_marker()
 }
