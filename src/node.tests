@@ -48,6 +48,25 @@ test "a node that's cut off gives up on each request in turn" {
   expect reports == [:answered(1, :refused(:no_majority)), :answered(2, :refused(:no_majority))]
 }
 
+test "a request is given up after 12 retries, which wait at least 3.6 s in all" {
+  var node = Node(0, 3), waits = List<Int>()
+  var output = node.run([asking(1, create)])
+  while output.reports.is_empty() {
+    waits.extend(output.timers.map(timer => timer.min_ms))
+    output = node.ring(output.timers)
+  }
+
+  // One more wait follows the last retry.
+  expect waits.size == 13 and waits.sum() == 3640
+}
+
+test "a timer that's left from one request does nothing to the next" {
+  var node = Node(0, 1)
+  stale = node.run([asking(1, create)]).timers
+  _ = node.handle(asking(2, :show))
+  expect node.ring(stale) == Output {}
+}
+
 test "a marker is erased by a timer, even after a crash" {
   var node = Node(0, 1)
   var output = node.run([asking(1, create), asking(2, :change(:withdraw))])

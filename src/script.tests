@@ -54,6 +54,7 @@ test mistake_in {
   "north: erase 7"                               => :unknown_request
   "north: show 0"                                => :bad_count
   "north: show 9223372036854775808"              => :bad_count
+  "north: show 7 revision 2"                     => :extra_words
   "north: withdraw 7 revision 2"                 => :extra_words
   "north: create 7 panels 12"                    => :bad_create
   "north: create 7 panels 12 price 1 revision 1" => :bad_create

@@ -73,3 +73,49 @@ test "an erased quote stays erased when every message comes again" (seed: Int) {
     is [:accepted(2, _), :refused(:retired), :refused(:objection(:missing))]
   expect finished.is_empty()
 }
+
+// When each message that's on its way to a node is due.
+fn Simulation.arrivals_at(self, node: NodeId) -> List<Int> {
+  var times = List<Int>()
+  for next in @queue.unordered() {
+    if next.happening is :arrival(id, _) and @cluster.envelope(id).to == node {
+      times.push(next.at_ms)
+    }
+  }
+
+  times.sorted()
+}
+
+// The tests of old messages would pass on a network that repeated none.
+test "a message takes 1 to 10 ms, and its echo up to 5 s more" (seed: Int) {
+  has_echo = each(false, true)
+  var simulation = Simulation(50, Faults { echo: if has_echo { 100 } else { 0 } }, seed)
+  simulation.perform(:ask(0, 7, :show))
+  expect simulation.arrivals_at(0) == [0]
+  times = List.filled_by(49, other => simulation.arrivals_at(other + 1))
+  for due in times {
+    expect due.size == if has_echo { 2 } else { 1 }
+    expect 1 <= due[0] <= 10 and due.all(at_ms => at_ms <= due[0] + 5000)
+  }
+
+  expect times.any(due => due.any(at_ms => at_ms > 1000)) == has_echo
+}
+
+test "an echo reaches a node that missed the first copy" (seed: Int) {
+  // Node 1 is down when the first copy of the order comes, and node 0 before it can send another.
+  var simulation = Simulation(2, Faults { echo: 100 }, seed)
+  for action in [Action.crash(1), :ask(0, 7, :show), :crash(0)] { simulation.perform(action) }
+  due = simulation.arrivals_at(1)
+  simulation.perform(:wait(u32(due[0])))
+  simulation.perform(:restart(1))
+  expect simulation.cluster.nodes[1].acceptor.promised(7) == 0
+  simulation.settle()
+  expect (simulation.cluster.nodes[1].acceptor.promised(7) > 0) == (due[1] > due[0])
+}
+
+test "a node's messages to itself are never lost" (seed: Int) {
+  var simulation = Simulation(1, Faults { loss: 100 }, seed)
+  for goal in [create, resize] { simulation.perform(:ask(0, 7, goal)) }
+  simulation.settle()
+  expect simulation.outcomes() is [:accepted(2, _)]
+}

@@ -1,0 +1,43 @@
+import ./agenda { Request }
+import ./quote { Change }
+import ./script
+
+const terms = Terms { panels: 12, price: 9800 }
+const third = Quote { revision: 3, status: :open(terms) }
+
+test describe_outcome {
+  :accepted(3, third)              => "accepted: revision 3, 12 panels for 9800.00"
+  :accepted(2, third)              => "accepted: revision 2, since followed by revision 3, 12 panels for 9800.00"
+  :shown(third)                    => "shown: revision 3, 12 panels for 9800.00"
+  :refused(:objection(:missing))   => "refused: there's no such quote"
+  :refused(:objection(:exists))    => "refused: the quote already exists"
+  :refused(:objection(:stale(4)))  => "refused: the quote is at revision 4"
+  :refused(:objection(:frozen))    => "refused: the customer has accepted the quote"
+  :refused(:objection(:withdrawn)) => "refused: the quote has been withdrawn"
+  :refused(:node_down)             => "refused: the node is down"
+  :uncertain(:node_crashed)        => "uncertain: the node crashed before it answered"
+}
+
+test "a refusal and a doubt are never worded as each other" (refusal: Refusal, doubt: Doubt) {
+  expect describe_outcome(:refused(refusal)).starts_with("refused: ")
+  expect describe_outcome(:uncertain(doubt)).starts_with("uncertain: ")
+}
+
+test "a request is printed as a script would make it" (number: Number, goal: Goal) {
+  // No script can ask for these.
+  if goal is :erase | :change(:revise(Change { panels: none, price: none, .. })) { return }
+  text = "nodes north\nnorth: {describe_request(number, goal)}"
+  expect script.parse(text).actions == [:ask(0, number, goal)]
+}
+
+fn answered(goal: Goal, outcome: Outcome) -> Entry {
+  Entry { at_ms: 0, event: :answered(0, Request { ticket: 1, number: 7, goal }, outcome) }
+}
+
+test "the totals count edits, and no read however it ends" {
+  endings = [Outcome.refused(:node_down), :refused(:no_majority), :uncertain(:node_crashed)]
+  edits = endings.map(outcome => answered(:change(:withdraw), outcome))
+  reads = endings.map(outcome => answered(:show, outcome))
+  expect count_edits(edits + reads + [answered(:show, :shown(third))])
+    == "Edits: 0 accepted, 2 refused, 1 uncertain"
+}
