@@ -1,7 +1,7 @@
 // Runs a cluster on a simulated clock and an unreliable network. A seed repeats a run exactly.
 import random
 import ./agenda { Alarm, Request }
-import ./cluster { Cluster, MessageId, Step, reports_stay }
+import ./cluster { Cluster, MessageId, Step, is_later, reports_stay }
 import ./decision { Goal, Outcome, Ticket }
 import ./protocol { NodeId }
 import ./quote { Number }
@@ -77,6 +77,10 @@ pub type Simulation {
   }
   // Every answer and erasure in the log is one that the nodes stand by, now and at all later times.
   claim every entry in @log { is_backed(entry.event, @cluster, @last_ticket) }
+  // An answer is never taken back, and the nodes only change by their own steps.
+  claim every method {
+    (old @log).is_prefix_of(@log) and is_later(@cluster.nodes, (old @cluster).nodes)
+  }
 
 pub spec fn is_backed(event: Event, cluster: Cluster, last_ticket: Ticket) -> Bool {
   match event {
