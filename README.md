@@ -55,27 +55,54 @@ A withdrawal replaces the quote with a marker. Once every node has the marker, e
 keeps just two numbers for all erased quotes: a cutoff, below which it ignores their old rounds, and
 the highest erased number, up to which no quote can be created.
 
-In src/, start with quote.stet for the edits, node.stet for a node's rules, and safety.stet for the
+In src/, start with quote.stet for the edits, node.stet for a node's rules, and answers.stet for the
 guarantees. [NOTES.md](NOTES.md) has what was decided where the spec is silent.
 
 ## What's proved
 
 These hold for any number of nodes, however messages are lost, delayed or repeated, and whenever
 nodes crash. They take it that a node's stored state survives a crash, and that no message is forged.
+An edit has *landed* once a majority has stored a value that was built on it, whichever node carried
+it there. That's defined by what each round found, and not by the stamps (lineage.stet).
 
-- No two rounds give different terms for one revision, and every later round builds on a quote that
-  has been shown or whose edit was accepted.
-- An acceptance is only applied to the revision that it names. The terms that it freezes are those
-  that any round gave for that revision. No later revision is ever shown, and the quote isn't erased.
-- A request that runs out of time is only refused if its edit was never sent out. If a round refuses
-  an edit that was sent out, no value that a majority ever stores has that edit's stamp.
-- No node forgets a quote until every node has voted for its marker. From then on, no node ever
-  holds more of that quote than a marker.
+**Your request** (answers.stet)
+- Each answer that a run logs is how that request's own job ended, with all of its retries. The only
+  others are "refused" for a request that its node never had, and "uncertain" for a crash.
+- If your edit is refused, for any reason, it hasn't landed and it never will.
+- If it's accepted, it has landed as the revision that you were told, and every later revision is
+  built on it.
+- Whatever you're told, it never lands twice, and no other edit makes the same revision.
+- An edit that lands does just what was asked to the revision before it. What it leaves out stays,
+  and if it names a revision, it applies to that one alone.
+- Every revision of a stored quote was made by a request that some client made.
+
+**The quote** (safety.stet, freshness.stet)
+- No two answers give different terms for one revision.
+- An acceptance freezes the terms that anyone was given for the revision that it names. No later
+  revision is ever shown, and the quote isn't erased.
+- No answer gives an older quote than a majority had stored when the request was made. A quote that
+  had been stored by then is only reported missing if it has been erased.
+- A round only objects to an edit for a reason that's true of the value it found (decision.stet).
+
+**Erasure** (safety.stet, erasure.stet)
+- No node forgets a quote until a client's withdrawal has landed, and every node has voted for the
+  marker. From then on, no node ever holds more of that quote than a marker.
+- Once a withdrawal has landed, a new request about that quote is never accepted and never shown any
+  terms, before erasure or after it. It's refused or shown "withdrawn", unless its node crashes.
+
+The proofs begin at a parsed request, and stop at the entries of the run's log. A node that never
+answered, or always ran out of time, would satisfy them.
 
 ## What's only tested
 
-- That an accepted edit lands exactly once, with the values that were asked for, and that a read is
-  never out of date. Random runs with faults are checked against a plain model of a single desk.
-- That requests are answered and erasures finish. Nothing is proved about progress.
-- Passing a round's outcome to the client who asked, the answers for a node that's down or crashes,
-  the simulated network, reading scripts and printing.
+- That requests are answered, that a valid edit on a sound network is accepted, and that erasures
+  finish. Random runs with faults are also checked against a plain model of a single desk.
+- That a node serves a quote's requests in order, and when it gives up.
+- That an erased quote takes no room, and that numbers above the highest erased one stay free.
+- The simulated network's delays, losses, echoes and splits.
+- Reading scripts and options, and printing the log and its totals.
+
+## What's checked as it runs
+
+The program panics if a node answers a request twice, or if an open request has no timer left. It
+also panics if a ballot or a revision overflows, or if a stamp is later than its value's ballot.
