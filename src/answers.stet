@@ -53,10 +53,6 @@ pub proof fn serves_its_request(cluster: Cluster, round: Round, node: NodeId, re
   require has_run(cluster, round), is_for(round, node, request)
   claim cluster.asked(node, request.ticket)
     == Request { ticket: request.ticket, number: round.job.number, goal: round.job.goal }
-
-  history = cluster.nodes[node].proposer.history
-  prove history.has_filed(round)
-  prove history.subject(request.ticket) == (round.job.number, round.job.goal)
 }
 
 pub proof fn has_a_last_round(cluster: Cluster, node: NodeId, request: Request, outcome: Outcome) {
@@ -70,7 +66,6 @@ pub proof fn has_a_last_round(cluster: Cluster, node: NodeId, request: Request, 
     and last.may_report(outcome)
 
   last = last_round(cluster, node, request, outcome) else return
-  prove has_run(cluster, last)
   serves_its_request(cluster, last, node, request)
 }
 
@@ -90,7 +85,6 @@ proof fn refusal_knows_attempt(
     last.job.attempts.has(attempt)
   }
 
-  serves_its_request(cluster, made, node, request)
   prove cluster.nodes[node].proposer.history.has_filed(made)
   prove made.job.attempts.has(attempt)
 }
@@ -115,9 +109,10 @@ proof fn refused_is_not_in(
   has_a_last_round(cluster, node, request, :refused(refusal))
   last = last_round(cluster, node, request, :refused(refusal)) else return
 
-  // The last round stored a rival value, which is later than the attempt and doesn't have it.
   rival = last.proposal() else return
-  prove rival.stamp_of(node) < made.ballot < rival.ballot and rival.number == stored.number
+
+  // The last round stored a rival value, which is later than the attempt and doesn't have it.
+  prove rival.stamp_of(node) < made.ballot < rival.ballot
   safety.confirmed_is_chosen(cluster, last, rival)
   lineage.has_a_maker(cluster, rival, revision)
   if rival.ballot <= stored.ballot {
@@ -222,12 +217,6 @@ pub proof fn every_revision_was_asked(cluster: Cluster, stored: Proposal, revisi
   lineage.has_a_maker(cluster, stored, revision)
   made = maker(cluster, stored, revision) else return
   prove cluster.nodes[made.job.node].proposer.owns(made)
-  ticket = made.job.ticket else return
-  serves_its_request(cluster, made, made.job.node, Request {
-    ticket,
-    number: made.job.number,
-    goal: made.job.goal,
-  })
 }
 
 // The value that a majority stored before the node gave this answer.
@@ -289,10 +278,7 @@ pub proof fn accepted_has_landed(
   stored = last.proposal() else return
   safety.confirmed_is_chosen(cluster, last, stored)
   attempt = Attempt { ballot: stored.stamp_of(node), revision }
-  prove last.job.attempts.has(attempt)
-  prove cluster.nodes[node].proposer.history.has_filed(last)
   stamp_tells_the_truth(cluster, node, request, stored, attempt)
-  prove has_edit(cluster, stored, revision, node, request)
 }
 
 // Every later revision that lands is built on an edit that has landed.
@@ -342,10 +328,6 @@ pub proof fn told_was_given(
   require cluster.may_tell(node, request, outcome)
   require outcome is :accepted(_, told) | :shown(told) and told == quote
   claim was_given(cluster, request.number, quote)
-
-  has_a_last_round(cluster, node, request, outcome)
-  last = last_round(cluster, node, request, outcome) else return
-  prove has_shown(cluster, last, quote)
 }
 
 // A customer whose acceptance succeeds gets the terms that anyone was given for the revision named.
@@ -371,7 +353,6 @@ pub proof fn acceptance_is_exact(
   edit_is_as_asked(cluster, stored, revision, node, request)
   lineage.has_a_maker(cluster, stored, revision + 1)
   lineage.is_made_of_its_edits(cluster, stored, revision + 1)
-  prove revision == named + 1 and quote.revision == revision and quote.status is :frozen(_)
   has_a_last_round(cluster, node, request, :accepted(revision, quote))
   last = last_round(cluster, node, request, :accepted(revision, quote)) else return
   prove every seen: Quote {

@@ -29,17 +29,8 @@ pub proof fn erased_is_withdrawn(cluster: Cluster, node: NodeId, number: Number)
 
   if has_forgotten(cluster, node, number) {
     safety.erased_never_returns(cluster, node, number, node)
-    prove every marker: Proposal {
-      if is_unanimous_marker(cluster, marker) { is_chosen(cluster, marker) }
-    } by {
-      consensus.unanimous_is_chosen(cluster, marker)
-    }
 
     return
-  }
-
-  prove any round: Round {
-    has_run(cluster, round) and round.job.number == number and round.may_report(:erased)
   }
 
   prove every round: Round {
@@ -68,7 +59,6 @@ pub proof fn accepted_is_withdrawn(
   answers.edit_is_as_asked(cluster, stored, revision, node, request)
   lineage.has_a_maker(cluster, stored, revision + 1)
   lineage.is_made_of_its_edits(cluster, stored, revision + 1)
-  prove stored.quote.status is :withdrawn
 }
 
 // A client asked to withdraw the quote, and that landed.
@@ -94,7 +84,6 @@ proof fn marker_was_asked(cluster: Cluster, marker: Proposal) {
   ticket = made.job.ticket else return
   request = cluster.asked(made.job.node, ticket) else return
   answers.edit_is_as_asked(cluster, marker, revision, made.job.node, request)
-  prove request.goal is :change(:withdraw) and has_landed(cluster, made.job.node, request, revision)
 }
 
 // So nothing is erased unless a client asked for it to be withdrawn.
@@ -130,8 +119,6 @@ proof fn makes_no_attempt(
   round = history.rounds.keys()
       .first_where(past => past.job.ticket == request.ticket and past.attempt() == attempt)
     else return
-  prove has_run(after, round) and is_for(round, node, request)
-  answers.serves_its_request(after, round, node, request)
   freshness.round_is_fresh(before, after, node, request, round, marker)
 }
 

@@ -32,10 +32,6 @@ proof fn stays_chosen(before: Cluster, after: Cluster, chosen: Proposal) {
   } by {
     prove after.nodes[node].acceptor.record.extends(before.nodes[node].acceptor.record)
   }
-
-  nodes = range_list(0, before.nodes.size)
-  prove nodes.count(node => has_voted(before, node, chosen))
-    <= nodes.count(node => has_voted(after, node, chosen))
 }
 
 // No node had used the round's ballot before the request was made.
@@ -51,8 +47,9 @@ proof fn has_a_new_ballot(
     is_for(round, node, request)
   claim every id in 0..before.nodes.size { not before.nodes[id].proposer.has_reached(round.ballot) }
 
-  prove before.nodes[node].proposer.history.subject(request.ticket) is none
   prove after.nodes[node].proposer.owns(round)
+
+  // The job began later, so its floor is at least the node's highest ballot at that time.
   prove before.nodes[node].proposer.highest_ballot < round.ballot
 }
 
@@ -140,7 +137,6 @@ proof fn finds_chosen(cluster: Cluster, chosen: Proposal, round: Round) {
       newest.quote == chosen.quote
     }
   } by {
-    consensus.unanimous_is_chosen(cluster, marker)
     consensus.later_rounds_follow(cluster, marker, newest)
     consensus.later_rounds_follow(cluster, marker, chosen)
   }
@@ -188,5 +184,4 @@ pub proof fn answers_are_fresh(
   answers.has_a_last_round(after, node, request, outcome)
   last = last_round(after, node, request, outcome) else return
   round_is_fresh(before, after, node, request, last, stored)
-  if last.found.last_vote is some(newest) { consensus.found_is_proposed(after, last, newest) }
 }

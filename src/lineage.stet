@@ -163,7 +163,6 @@ pub proof fn edits_last(cluster: Cluster, chosen: Proposal, later: Proposal, rev
     edits_last(cluster, marker, found, revision)
     edits_last(cluster, marker, chosen, revision)
     has_a_maker(cluster, found, revision)
-    prove found.quote == chosen.quote and round.attempt() is none
   }
 }
 
@@ -175,7 +174,6 @@ proof fn retry_knows_attempt(cluster: Cluster, earlier: Round, retry: Round, att
 
   history = cluster.nodes[retry.job.node].proposer.history
   prove history.has_filed(earlier) and history.has_filed(retry)
-  prove earlier.job.attempts.has(attempt)
 }
 
 // However often a job is retried, no value has its edit twice.
@@ -199,6 +197,8 @@ pub proof fn no_edit_twice(cluster: Cluster, value: Proposal, first: Int, second
       and one.job.ticket is not none
       and one.job.ticket == round.job.ticket {
     retry_knows_attempt(cluster, one, round, attempt)
+
+    // The stamp that this round found is no older than that attempt, so it didn't edit again.
     prove round.attempt() is none
   }
 }
