@@ -81,14 +81,15 @@ it there. That's defined by what each round found, and not by the stamps (lineag
 - An acceptance freezes the terms that anyone was given for the revision that it names. No later
   revision is ever shown, and the quote isn't erased.
 - No answer gives an older quote than a majority had stored when the request was made. A quote that
-  had been stored by then is only reported missing if it has been erased.
+  had been stored by then is only reported missing once a node has erased it.
 - A round only objects to an edit for a reason that's true of the value it found (decision.stet).
 
 **Erasure** (safety.stet, erasure.stet)
 - No node forgets a quote until a client's withdrawal has landed, and every node has voted for the
   marker. From then on, no node ever holds more of that quote than a marker.
 - Once a withdrawal has landed, a new request about that quote is never accepted and never shown any
-  terms, before erasure or after it. It's refused or shown "withdrawn", unless its node crashes.
+  terms, before erasure or after it. Unless its node crashes, an edit is refused, and a read is
+  refused or shown "withdrawn".
 
 The proofs begin at a parsed request, and stop at the entries of the run's log. A node that never
 answered, or always ran out of time, would satisfy them.

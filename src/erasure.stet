@@ -5,7 +5,7 @@ import ./answers { has_landed, is_for, last_round }
 import ./cluster { Cluster }
 import ./consensus
 import ./consensus { has_run, is_chosen, is_unanimous_marker }
-import ./decision { Attempt, Outcome }
+import ./decision { Attempt, Goal, Outcome }
 import ./freshness
 import ./freshness { is_made_between }
 import ./lineage
@@ -42,23 +42,23 @@ pub proof fn erased_is_withdrawn(cluster: Cluster, node: NodeId, number: Number)
   }
 }
 
-// It's also so before a client is told that its withdrawal was accepted.
-pub proof fn accepted_is_withdrawn(
-  cluster: Cluster,
-  node: NodeId,
-  request: Request,
-  revision: Revision,
-  quote: Quote,
-) {
-  require request.goal is :change(:withdraw),
-    cluster.may_tell(node, request, :accepted(revision, quote))
+// It's also so once a withdrawal has landed, as one has if its client is told that it was accepted.
+pub proof fn landed_is_withdrawn(cluster: Cluster, node: NodeId, request: Request, revision: Int) {
+  require cluster.asked(node, request.ticket) == request, request.goal is :change(:withdraw)
+  require has_landed(cluster, node, request, revision)
   claim is_withdrawn(cluster, request.number)
 
-  answers.accepted_has_landed(cluster, node, request, revision, quote)
-  stored = answers.basis(cluster, node, request, :accepted(revision, quote)) else return
-  answers.edit_is_as_asked(cluster, stored, revision, node, request)
-  lineage.has_a_maker(cluster, stored, revision + 1)
-  lineage.is_made_of_its_edits(cluster, stored, revision + 1)
+  prove every stored: Proposal {
+    if is_chosen(cluster, stored) and answers.has_edit(cluster, stored, revision, node, request) {
+      stored.number == request.number and stored.quote.status is :withdrawn
+    }
+  } by {
+    answers.edit_is_as_asked(cluster, stored, revision, node, request)
+
+    // No edit can follow a withdrawal, so it made the value's last revision.
+    lineage.has_a_maker(cluster, stored, revision + 1)
+    lineage.is_made_of_its_edits(cluster, stored, revision + 1)
+  }
 }
 
 // A client asked to withdraw the quote, and that landed.
@@ -123,11 +123,12 @@ proof fn makes_no_attempt(
 }
 
 // All that can be said of a quote that's gone. No edit is accepted, and no terms are shown.
-pub spec fn says_it_is_gone(outcome: Outcome) -> Bool {
+pub spec fn says_it_is_gone(outcome: Outcome, goal: Goal) -> Bool {
   match outcome {
-    :shown(quote) => quote.status is :withdrawn
+    :shown(quote) => goal is not :change(_) and quote.status is :withdrawn
     :refused(:objection(objection)) => objection is :withdrawn | :missing
-    :refused(:retired | :no_majority | :node_down) | :erased => true
+    :refused(:retired | :no_majority | :node_down) => true
+    :erased => goal is :erase
     :uncertain(doubt) => doubt is :node_crashed
     :accepted(_, _) => false
   }
@@ -145,7 +146,7 @@ proof fn finds_it_gone(
   require is_chosen(before, marker),
     marker.number == request.number,
     marker.quote.status is :withdrawn
-  claim says_it_is_gone(outcome)
+  claim says_it_is_gone(outcome, request.goal)
 
   case = after.nodes[node].proposer.history.cases.get(request.ticket) else return
   if case.job.attempts.first() is some(attempt) {
@@ -170,14 +171,14 @@ pub proof fn stays_gone(
 ) {
   require is_withdrawn(before, request.number), is_made_between(before, after, node, request)
   require after.may_tell(node, request, outcome)
-  claim says_it_is_gone(outcome)
+  claim says_it_is_gone(outcome, request.goal)
 
   if not after.has_answered(node, request, outcome) { return }
   prove every marker: Proposal {
     if is_chosen(before, marker)
         and marker.number == request.number
         and marker.quote.status is :withdrawn {
-      says_it_is_gone(outcome)
+      says_it_is_gone(outcome, request.goal)
     }
   } by {
     finds_it_gone(before, after, node, request, outcome, marker)
