@@ -119,3 +119,27 @@ test "a node's messages to itself are never lost" (seed: Int) {
   simulation.settle()
   expect simulation.outcomes() is [:accepted(2, _)]
 }
+
+test "looking up an erased quote doesn't hold up the edit of a live one" {
+  var simulation = Simulation(3, Faults {}, 1)
+
+  // Node 2 misses quote 7, and is needed for a majority once node 1 is down.
+  before: List<Action> = [
+    :crash(2),
+    :ask(0, 7, create),
+    :ask(0, 8, create),
+    :wait(100),
+    :restart(2),
+    :ask(0, 8, :change(:withdraw)),
+    :wait(5000),
+    :crash(1),
+    :ask(0, 7, resize),
+  ]
+
+  for action in before { simulation.perform(action) }
+  for _ in 0..800 {
+    for action in [Action.ask(2, 8, :show), :wait(10)] { simulation.perform(action) }
+  }
+
+  expect simulation.outcomes()[2] is :accepted(2, _)
+}
