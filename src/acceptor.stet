@@ -118,6 +118,13 @@ pub fn Acceptor.answer(edit self, order: Order) -> Answer {
   claim @record.extends(old @record)
   claim every each in @record.orders.keys() { each == order or (old @record).orders.has(each) }
 
+  // A round for one quote never shuts out a round for another, until it comes to forgetting.
+  claim every other: Number {
+    order is :forget(_, _)
+      or other == order.subject().0
+      or @promised(other) == (old self).promised(other)
+  }
+
   @record = proof_only(Record { ..@record, orders: @record.orders.with_key(order) })
   match order {
     :prepare(number, ballot) => @prepare(number, ballot)
