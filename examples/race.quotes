@@ -27,7 +27,7 @@ wait
 north: create 9 panels 20 price 15000
 wait
 north: revise 9 price 14500
-wait 20
+wait 10
 split north
 wait
 south: show 9

@@ -133,6 +133,19 @@ pub fn Acceptor.answer(edit self, order: Order) -> Answer {
   }
 }
 
+// The register holds only a promise that the cutoff could keep, as after a read of an erased quote.
+pub fn Acceptor.is_spare(self, number: Number) -> Bool {
+  @is_retired(number) and @registers.has(number) and @vote(number) is none
+}
+
+// Drops a spare register, unless a round after `ballot` has used it. This is left until that round
+// is old, since the cutoff also covers any live quote that this node has missed.
+pub fn Acceptor.tidy(edit self, number: Number, ballot: Ballot) {
+  if not @is_spare(number) or @promised(number) != ballot { return }
+  @cutoff = max(@cutoff, ballot)
+  _ = @registers.swap_remove(number)
+}
+
 // A repeated order gets the same promise, until the node has voted in that round.
 fn Acceptor.prepare(edit self, number: Number, ballot: Ballot) -> Answer {
   proved require @record.orders.has(:prepare(number, ballot))
@@ -143,14 +156,8 @@ fn Acceptor.prepare(edit self, number: Number, ballot: Ballot) -> Answer {
     return :outranked(promised)
   }
 
-  is_retired = @is_retired(number)
-  if is_retired and not @registers.has(number) {
-    @cutoff = ballot  // Asking after an erased quote mustn't leave a register behind.
-  } else {
-    @registers[number] = Register { promised: ballot, vote: last_vote }
-  }
-
-  promise = Promise { last_vote, is_retired }
+  @registers[number] = Register { promised: ballot, vote: last_vote }
+  promise = Promise { last_vote, is_retired: @is_retired(number) }
   spec pledges = @record.pledges.with_key(Pledge { number, ballot, promise })
   @record = proof_only(Record { ..@record, pledges })
   :promised(promise)

@@ -46,11 +46,22 @@ test "old messages can't revive an erased quote, or its marker" {
   expect acceptor.numbers().is_empty()
 }
 
-test "asking after an erased quote is a promise, but leaves no register" {
+test "asking after an erased quote is a promise, but leaves no register once it's tidied" {
   var acceptor = after_erasure()
   expect acceptor.answer(:prepare(7, 30)) == promise(none, is_retired: true)
+  acceptor.tidy(7, 30)
   expect acceptor.answer(:write(marker(7, 29))) == :outranked(30)
   expect acceptor.numbers().is_empty()
+}
+
+test "tidying keeps a vote, a newer promise and a number that isn't retired" {
+  var acceptor = after_erasure()
+  for order in [Order.write(live(3, 30)), :prepare(4, 31), :prepare(8, 30)] {
+    _ = acceptor.answer(order)
+    acceptor.tidy(order.subject().0, 30)
+  }
+
+  expect acceptor.numbers() == [3, 4, 8]
 }
 
 test "erasing keeps a promise that was made after the marker" {

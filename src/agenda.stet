@@ -1,11 +1,12 @@
 // What a node is working on, what's waiting, and which markers it's watching. A crash loses it all.
 import ./decision { Goal, Ticket }
+import ./protocol { Ballot }
 import ./quote { Number }
 
 pub data Request { ticket: Ticket, number: Number, goal: Goal }
 
 // A retry names its task, so that it does nothing once that has ended.
-pub type Alarm = retry(Number, task_id: Int) | sweep(Number)
+pub type Alarm = retry(Number, task_id: Int) | sweep(Number) | tidy(Number, Ballot)
 
 // The alarm should ring after a random time between `min_ms` and twice that. The randomness is what
 // stops two nodes from outranking each other forever.
@@ -21,6 +22,8 @@ const max_retries = 12
 // The node that wrote a marker erases it soon. The others only step in if it hasn't.
 const own_sweep_ms = 50
 const backup_sweep_ms = 1000
+
+const tidy_ms = 1000
 
 // Every request that was queued, and those that were taken from a queue. Only proofs keep it.
 pub spec data Inbox { asked: SpecMap<Ticket, Request>, served: SpecSet<Ticket> }
@@ -96,6 +99,10 @@ pub fn Agenda.retry(edit self, number: Number, task_id: Int) -> Retry {
 
 fn retry_timer(number: Number, task: Task) -> Timer {
   Timer { min_ms: retry_step_ms * (task.retries + 1), alarm: :retry(number, task.id) }
+}
+
+pub fn tidy_timer(number: Number, ballot: Ballot) -> Timer {
+  Timer { min_ms: tidy_ms, alarm: :tidy(number, ballot) }
 }
 
 // Returns none if a sweep's timer is already set.

@@ -1,7 +1,7 @@
 // The rules that each node follows. A node has no clock and no network of its own: it's given one
 // input at a time, and returns what to send, what to report and when to wake it.
 import ./acceptor { Acceptor }
-import ./agenda { Agenda, Alarm, Request, Timer }
+import ./agenda { Agenda, Alarm, Request, Timer, tidy_timer }
 import ./decision { Goal, Outcome, Ticket }
 import ./proposer { Ending, Proposer }
 import ./protocol { Envelope, Message, NodeId, Order, Reply }
@@ -122,6 +122,7 @@ pub fn Node.handle(edit self, input: Input) -> Output {
     }
     :alarm(:retry(number, task_id)) => @retry(number, task_id, edit output)
     :alarm(:sweep(number)) => @sweep(number, edit output)
+    :alarm(:tidy(number, ballot)) => @acceptor.tidy(number, ballot)
     :restart => @restart(edit output)
   }
 
@@ -188,6 +189,10 @@ fn Node.obey(edit self, sender: NodeId, order: Order, edit output: Output) {
   reply = Reply { from: @proposer.id, number, ballot, answer: @acceptor.answer(order) }
   output.sent.push(Envelope { from: @proposer.id, to: sender, message: :reply(reply) })
   @watch_marker(number, sender == @proposer.id, edit output)
+  @watch_spare(number, edit output)
+
+  // A busy node's cutoff keeps rising, and would stay ahead of a quiet node's ballots.
+  @proposer.note_ballot(ballot)
 }
 
 fn Node.hear(edit self, reply: Reply, edit output: Output) {
@@ -240,6 +245,11 @@ fn Node.watch_marker(edit self, number: Number, is_own: Bool, edit output: Outpu
   if @agenda.watch(number, is_own) is some(timer) { output.timers.push(timer) }
 }
 
+fn Node.watch_spare(self, number: Number, edit output: Output) {
+  if not @acceptor.is_spare(number) { return }
+  output.timers.push(tidy_timer(number, @acceptor.promised(number)))
+}
+
 fn Node.sweep(edit self, number: Number, edit output: Output) {
   proved require @vouches_for(output)
   claim @vouches_for(output) and @is_later_alone(old self)
@@ -257,5 +267,8 @@ fn Node.restart(edit self, edit output: Output) {
 
   @proposer.crash()
   @agenda.crash()
-  for number in @acceptor.numbers() { @watch_marker(number, false, edit output) }
+  for number in @acceptor.numbers() {
+    @watch_marker(number, false, edit output)
+    @watch_spare(number, edit output)
+  }
 }

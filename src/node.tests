@@ -90,3 +90,12 @@ test "a request doesn't wait for a sweep" {
   expect node.run([asking(3, :show)]).reports
     == [:answered(3, :shown(Quote { revision: 2, status: :withdrawn }))]
 }
+
+test "a read of an erased quote leaves no register, even after a crash" {
+  var node = Node(0, 1)
+  _ = node.ring(node.run([asking(1, create), asking(2, :change(:withdraw))]).timers)
+  var output = node.run([asking(3, :show)])
+  if each(true, false) { output = node.run([:restart]) }
+  _ = node.ring(output.timers)
+  expect node.acceptor.numbers().is_empty()
+}

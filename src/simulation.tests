@@ -144,13 +144,16 @@ test "looking up an erased quote doesn't hold up the edit of a live one" {
   expect simulation.outcomes()[2] is :accepted(2, _)
 }
 
-// Quotes up to 200 are live, but node 2 missed them. The next 200 are erased, and node 1 is down.
+// Quotes up to 200 are live, but node 2 missed them. Some up to 4000 are erased, and node 1 is
+// down.
 fn with_retired_numbers(seed: Int) -> Simulation {
   var simulation = Simulation(3, Faults {}, seed)
   simulation.perform(:crash(2))
-  for number in 1..=400 { simulation.perform(:ask(0, number, create)) }
+  erased: List<Number> = List.filled_by(200, at => 201 + at) + [4000]
+  for number in 1..=200 { simulation.perform(:ask(0, number, create)) }
+  for number in erased { simulation.perform(:ask(0, number, create)) }
   for action in [Action.wait(100), :restart(2)] { simulation.perform(action) }
-  for number in 201..=400 { simulation.perform(:ask(0, number, :change(:withdraw))) }
+  for number in erased { simulation.perform(:ask(0, number, :change(:withdraw))) }
   simulation.settle()
   simulation.perform(:crash(1))
   simulation
@@ -161,11 +164,11 @@ type Spread = Int where 1 <= it <= 199
 test "work on other quotes never makes a request run out of time" (seed: Int, spread: Spread) {
   set_time_limit(120s)
   var simulation = with_retired_numbers(seed)
-  (first, goal) = each((2, resize), (201, Goal.show))
+  (first, count, goal) = each((2, spread, resize), (201, spread, Goal.show), (201, 2000, Goal.show))
 
-  // Node 2 keeps busy with live quotes or erased ones. Now and then, node 0 edits quote 1.
+  // Node 2 keeps busy with live quotes or retired ones. Now and then, node 0 edits quote 1.
   for turn in 0..2000 {
-    simulation.perform(:ask(2, first + turn % spread, goal))
+    simulation.perform(:ask(2, first + turn % count, goal))
     if turn % 500 == 499 { simulation.perform(:ask(0, 1, resize)) }
     simulation.perform(:wait(5))
   }
