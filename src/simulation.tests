@@ -181,3 +181,10 @@ test "work on other quotes never makes a request run out of time" (seed: Int, sp
   // The erased quotes take no room, however often they were looked up.
   for node in simulation.cluster.nodes { expect node.acceptor.numbers().all(each => each <= 200) }
 }
+
+test "an erasure is logged even if a read interrupts the node that began it" {
+  for ms in 50..200 {
+    finished = run([:ask(0, 7, :change(:withdraw)), :wait(u32(ms)), :ask(0, 7, :show)], 1)
+    expect finished.is_empty() and finished.log.count(entry => entry.event == :erased(7)) == 1
+  }
+}
