@@ -176,6 +176,14 @@ fn check_run(seed: Int, nodes: FewNodes, weather: Weather) {
   for number in numbers { expect is_explained(told_about(number, run.log)) }
   expect run.log.count(entry => entry.event is :answered(_, _, _)) == 60 + nodes * numbers.size
 
+  // A quote that anyone was told is withdrawn is logged as erased, once.
+  for entry in run.log {
+    :answered(_, request, :accepted(_, quote) | :shown(quote)) = entry.event else continue
+    if quote.is_marker() {
+      expect run.log.count(each => each.event == :erased(request.number)) == 1
+    }
+  }
+
   // Every erasure has finished.
   for node in run.cluster.nodes {
     for number in numbers {
