@@ -14,7 +14,7 @@
    164 ms  #7 north: withdraw 8
    189 ms  #7 accepted: revision 2, withdrawn
   3164 ms  design restarts
-  3237 ms  quote 8 is erased
+  3234 ms  quote 8 is erased
   6164 ms  #8 south: create 8 panels 6 price 5400.00
   6177 ms  #8 refused: numbers up to that of an erased quote are retired
   6177 ms  #9 north: create 9 panels 20 price 15000.00

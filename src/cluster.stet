@@ -77,7 +77,7 @@ pub spec fn Cluster.may_tell(self, node: NodeId, request: Request, outcome: Outc
 }
 
 pub spec fn Cluster.has_erased(self, number: Number) -> Bool {
-  any node in 0..@nodes.size { @nodes[node].stands_by(:erased(number)) }
+  any node in 0..@nodes.size { @nodes[node].stands_by(:forgot(number)) }
 }
 
 // What the nodes stand by, they always will.
@@ -100,6 +100,10 @@ pub fn Cluster.new(node_count: Size) -> Cluster {
   }
 
   Cluster { nodes: List.filled_by(node_count, id => Node(id, node_count)) }
+}
+
+pub fn Cluster.has_copy(self, number: Number) -> Bool {
+  @nodes.any(node => node.acceptor.vote(number) is not none)
 }
 
 pub fn Cluster.envelope(self, id: MessageId) -> Envelope {

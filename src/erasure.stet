@@ -11,7 +11,6 @@ import ./freshness { is_made_between }
 import ./lineage
 import ./protocol { NodeId, Proposal }
 import ./quote { Number, Quote, Revision }
-import ./round { Round }
 import ./safety
 import ./safety { has_forgotten }
 
@@ -27,18 +26,10 @@ pub proof fn erased_is_withdrawn(cluster: Cluster, node: NodeId, number: Number)
   require has_forgotten(cluster, node, number) or cluster.has_erased(number)
   claim is_withdrawn(cluster, number)
 
-  if has_forgotten(cluster, node, number) {
-    safety.erased_never_returns(cluster, node, number, node)
-
-    return
-  }
-
-  prove every round: Round {
-    if has_run(cluster, round) and round.job.number == number and round.may_report(:erased) {
-      is_withdrawn(cluster, number)
-    }
+  prove every eraser: NodeId {
+    if has_forgotten(cluster, eraser, number) { is_withdrawn(cluster, number) }
   } by {
-    if round.proposal() is some(marker) { safety.confirmed_is_chosen(cluster, round, marker) }
+    safety.erased_never_returns(cluster, eraser, number, eraser)
   }
 }
 

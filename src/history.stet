@@ -27,10 +27,6 @@ pub spec fn History.has_ended(self, ticket: Ticket, outcome: Outcome) -> Bool {
   @cases.get(ticket) is some(case) and case.outcome == outcome
 }
 
-pub spec fn History.has_erased(self, number: Number) -> Bool {
-  any past in @rounds.keys() { past.job.number == number and past.may_report(:erased) }
-}
-
 // Nothing is forgotten, and a case that has ended never changes.
 pub spec fn History.extends(self, earlier: History) -> Bool {
   (every past in earlier.rounds.keys() { @rounds.has(past) }) and every ticket: Ticket {

@@ -14,7 +14,7 @@ pub spec fn Input.request_with(self, ticket: Ticket) -> Request? {
   if self is :request(request) and request.ticket == ticket { request } else { none }
 }
 
-pub type Report = answered(Ticket, Outcome) | erased(Number)
+pub type Report = answered(Ticket, Outcome) | forgot(Number)
 
 pub data Output { sent: List<Envelope> = [], timers: List<Timer> = [], reports: List<Report> = [] }
 
@@ -29,11 +29,11 @@ pub type Node { pub readonly acceptor: Acceptor, pub readonly proposer: Proposer
 // The request that the node was given with this ticket, if any.
 pub spec fn Node.asked(self, ticket: Ticket) -> Request? { @agenda.inbox.asked.get(ticket) }
 
-// The ticket's own job ended this way, or a round finished erasing the quote.
+// The ticket's own job ended this way, or the node has dropped its copy of the quote.
 pub spec fn Node.stands_by(self, report: Report) -> Bool {
   match report {
     :answered(ticket, outcome) => @proposer.history.has_ended(ticket, outcome)
-    :erased(number) => @proposer.history.has_erased(number)
+    :forgot(number) => @acceptor.record.erasures.has(number)
   }
 }
 
@@ -188,6 +188,7 @@ fn Node.obey(edit self, sender: NodeId, order: Order, edit output: Output) {
   (number, ballot) = order.subject()
   reply = Reply { from: @proposer.id, number, ballot, answer: @acceptor.answer(order) }
   output.sent.push(Envelope { from: @proposer.id, to: sender, message: :reply(reply) })
+  if order is :forget(_, _) { output.reports.push(:forgot(number)) }
   @watch_marker(number, sender == @proposer.id, edit output)
   @watch_spare(number, edit output)
 
@@ -223,14 +224,12 @@ fn Node.retry(edit self, number: Number, task_id: Int, edit output: Output) {
 }
 
 fn Node.finish(edit self, number: Number, ending: Ending, edit output: Output) {
-  proved require if ending.outcome is :erased { @stands_by(:erased(number)) }
   proved require if ending.ticket is some(ticket) { @stands_by(:answered(ticket, ending.outcome)) }
   proved require @vouches_for(output)
   claim @vouches_for(output) and @is_later_alone(old self)
 
   @agenda.end(number)
   if ending.ticket is some(ticket) { output.reports.push(:answered(ticket, ending.outcome)) }
-  if ending.outcome is :erased { output.reports.push(:erased(number)) }
   @serve_next(number, edit output)
 }
 

@@ -72,7 +72,7 @@ test "a marker is erased by a timer, even after a crash" {
   var output = node.run([asking(1, create), asking(2, :change(:withdraw))])
   if each(true, false) { output = node.run([:restart]) }
   expect node.holds_marker(7)
-  expect node.ring(output.timers).reports == [:erased(7)]
+  expect node.ring(output.timers).reports == [:forgot(7)]
   expect node.acceptor.numbers().is_empty()
 }
 

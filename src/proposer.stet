@@ -161,14 +161,6 @@ pub fn Proposer.hear(edit self, reply: Reply) -> Progress {
     @history.has_ended(ticket, ending.outcome)
   }
 
-  claim if result is :finished(ending) {
-    any past in @history.rounds.keys() {
-      past.job.number == reply.number
-        and past.job.ticket == ending.ticket
-        and past.may_report(ending.outcome)
-    }
-  }
-
   if reply.answer is :outranked(ballot) { @note_ballot(ballot) }
   if not @pass_on(reply) { return :unchanged }
   :finished(outcome) = @rounds[reply.number].phase() else return :advanced

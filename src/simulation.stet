@@ -60,7 +60,7 @@ pub type Simulation {
   queue: Heap<Scheduled> = Heap(),
   scheduled_count: Int = 0,
   last_ticket: Ticket = 0,
-  // Several nodes may each finish erasing one quote, and only the first is logged.
+  // A quote is logged as erased when its last copy goes, and not again if a marker comes back.
   erased: Set<Number> = Set(),
 }
   claim every node: NodeId {
@@ -209,7 +209,7 @@ fn Simulation.step(edit self, step: Step) {
           @hosts[node].unanswered.swap_remove(ticket) else panic("a request is answered once")
         @record(:answered(node, request, outcome))
       }
-      :erased(number) => if not @erased.has(number) {
+      :forgot(number) => if not @erased.has(number) and not @cluster.has_copy(number) {
         @erased.add(number)
         @record(:erased(number))
       }
