@@ -188,3 +188,19 @@ test "an erasure is logged even if a read interrupts the node that began it" {
     expect finished.is_empty() and finished.log.count(entry => entry.event == :erased(7)) == 1
   }
 }
+
+test "25 nodes finish an erasure on a network that loses a fifth of its messages" {
+  var simulation = Simulation(25, Faults { loss: 20 }, 1)
+  actions: List<Action> = [
+    :ask(0, 7, create),
+    :wait_for_answers,
+    :crash(24),
+    :ask(0, 7, :change(:withdraw)),
+    :wait(10_000),
+    :restart(24),
+    :wait(120_000),
+  ]
+
+  for action in actions { simulation.perform(action) }
+  expect simulation.is_empty()
+}
