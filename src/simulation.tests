@@ -204,3 +204,26 @@ test "25 nodes finish an erasure on a network that loses a fifth of its messages
   for action in actions { simulation.perform(action) }
   expect simulation.is_empty()
 }
+
+type ManyNodes = Int where 3 <= it <= 25
+type MildLoss = Int where 0 <= it <= 20
+data Outage { nodes: ManyNodes, loss: MildLoss, ms: u16, stops_withdrawer: Bool }
+
+test "once every node is back, an erasure ends and all fall quiet" (seed: Int, outage: Outage) {
+  set_time_limit(120s)
+  var simulation = Simulation(outage.nodes, Faults { loss: outage.loss }, seed)
+  var actions: List<Action> = [
+    :crash(1),
+    :ask(0, 7, create),
+    :wait_for_answers,
+    :ask(0, 7, :change(:withdraw)),
+    :wait_for_answers,
+  ]
+
+  if outage.stops_withdrawer { actions.push(:crash(0)) }
+  actions.extend([Action.wait(outage.ms), :restart(1)])
+  if outage.stops_withdrawer { actions.push(:restart(0)) }
+  for action in actions { simulation.perform(action) }
+  simulation.perform(:wait(120_000))
+  expect simulation.is_empty() and simulation.queue.peek() is none
+}
