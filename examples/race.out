@@ -14,16 +14,16 @@
    164 ms  #7 north: withdraw 8
    189 ms  #7 accepted: revision 2, withdrawn
   3164 ms  design restarts
-  3234 ms  quote 8 is erased
+  3487 ms  quote 8 is erased
   6164 ms  #8 south: create 8 panels 6 price 5400.00
-  6177 ms  #8 refused: numbers up to that of an erased quote are retired
-  6177 ms  #9 north: create 9 panels 20 price 15000.00
-  6196 ms  #9 accepted: revision 1, 20 panels for 15000.00
-  6196 ms  #10 north: revise 9 price 14500.00
-  6206 ms  the network splits off north
- 11828 ms  #10 uncertain: the edit was sent out, but no majority confirmed it in time
- 11828 ms  #11 south: show 9
- 11858 ms  #11 shown: revision 1, 20 panels for 15000.00
+  6168 ms  #8 refused: numbers up to that of an erased quote are retired
+  6168 ms  #9 north: create 9 panels 20 price 15000.00
+  6188 ms  #9 accepted: revision 1, 20 panels for 15000.00
+  6188 ms  #10 north: revise 9 price 14500.00
+  6198 ms  the network splits off north
+ 11949 ms  #10 uncertain: the edit was sent out, but no majority confirmed it in time
+ 11949 ms  #11 south: show 9
+ 11961 ms  #11 shown: revision 1, 20 panels for 15000.00
 
 Edits: 6 accepted, 3 refused, 1 uncertain
 Quote 7 on north, south, design: revision 3, 14 panels for 11200.00, frozen

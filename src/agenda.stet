@@ -1,12 +1,13 @@
-// What a node is working on, what's waiting, and which markers it's watching. A crash loses it all.
+// What a node is working on, what's waiting, and how long its timers are. A crash loses it all.
 import ./decision { Goal, Ticket }
 import ./protocol { Ballot }
 import ./quote { Number }
 
 pub data Request { ticket: Ticket, number: Number, goal: Goal }
 
-// A retry names its task, so that it does nothing once that has ended.
-pub type Alarm = retry(Number, task_id: Int) | sweep(Number) | tidy(Number, Ballot)
+// A retry names its task, so that it does nothing once that has ended. The others name the latest
+// ballot for their quote, so that they do nothing if there has been a round since.
+pub type Alarm = retry(Number, task_id: Int) | sweep(Number, Ballot) | tidy(Number, Ballot)
 
 // The alarm should ring after a random time between `min_ms` and twice that. The randomness is what
 // stops two nodes from outranking each other forever.
@@ -19,9 +20,10 @@ pub type Retry = too_late | again(Timer) | give_up
 const retry_step_ms = 40
 const max_retries = 12
 
-// The node that wrote a marker erases it soon. The others only step in if it hasn't.
+// The node that ran a marker's latest round erases it soon. The others wait for longer than a task
+// can last, since a sweep needs every node's vote, and each new sweep would outrank it.
 const own_sweep_ms = 50
-const backup_sweep_ms = 1000
+const backup_sweep_ms = 8000
 
 const tidy_ms = 1000
 
@@ -31,7 +33,6 @@ pub spec data Inbox { asked: SpecMap<Ticket, Request>, served: SpecSet<Ticket> }
 pub type Agenda {
   tasks: Map<Number, Task> = Map(),
   waiting: Map<Number, Deque<Request>> = Map(),
-  watched: Set<Number> = Set(),
   tasks_started: Int = 0,
   pub readonly inbox: ProofOnly<Inbox> = proof_only(Inbox { asked: SpecMap(), served: SpecSet() }),
 }
@@ -105,11 +106,9 @@ pub fn tidy_timer(number: Number, ballot: Ballot) -> Timer {
   Timer { min_ms: tidy_ms, alarm: :tidy(number, ballot) }
 }
 
-// Returns none if a sweep's timer is already set.
-pub fn Agenda.watch(edit self, number: Number, is_own: Bool) -> Timer? {
-  if @watched.has(number) { return none }
-  @watched.add(number)
-  Timer { min_ms: if is_own { own_sweep_ms } else { backup_sweep_ms }, alarm: :sweep(number) }
+pub fn sweep_timer(number: Number, ballot: Ballot, is_own: Bool) -> Timer {
+  Timer {
+    min_ms: if is_own { own_sweep_ms } else { backup_sweep_ms },
+    alarm: :sweep(number, ballot),
+  }
 }
-
-pub fn Agenda.unwatch(edit self, number: Number) { _ = @watched.swap_remove(number) }

@@ -1,10 +1,10 @@
 // The rules that each node follows. A node has no clock and no network of its own: it's given one
 // input at a time, and returns what to send, what to report and when to wake it.
 import ./acceptor { Acceptor }
-import ./agenda { Agenda, Alarm, Request, Timer, tidy_timer }
+import ./agenda { Agenda, Alarm, Request, Timer, sweep_timer, tidy_timer }
 import ./decision { Goal, Outcome, Ticket }
 import ./proposer { Ending, Proposer }
-import ./protocol { Envelope, Message, NodeId, Order, Reply }
+import ./protocol { Ballot, Envelope, Message, NodeId, Order, Reply }
 import ./quote { Number }
 
 // A restart also stands for the crash before it, which should cancel the node's timers.
@@ -121,7 +121,7 @@ pub fn Node.handle(edit self, input: Input) -> Output {
       :reply(reply) => @hear(reply, edit output)
     }
     :alarm(:retry(number, task_id)) => @retry(number, task_id, edit output)
-    :alarm(:sweep(number)) => @sweep(number, edit output)
+    :alarm(:sweep(number, ballot)) => @sweep(number, ballot, edit output)
     :alarm(:tidy(number, ballot)) => @acceptor.tidy(number, ballot)
     :restart => @restart(edit output)
   }
@@ -189,8 +189,7 @@ fn Node.obey(edit self, sender: NodeId, order: Order, edit output: Output) {
   reply = Reply { from: @proposer.id, number, ballot, answer: @acceptor.answer(order) }
   output.sent.push(Envelope { from: @proposer.id, to: sender, message: :reply(reply) })
   if order is :forget(_, _) { output.reports.push(:forgot(number)) }
-  @watch_marker(number, sender == @proposer.id, edit output)
-  @watch_spare(number, edit output)
+  @watch(number, edit output)
 
   // A busy node's cutoff keeps rising, and would stay ahead of a quiet node's ballots.
   @proposer.note_ballot(ballot)
@@ -230,6 +229,7 @@ fn Node.finish(edit self, number: Number, ending: Ending, edit output: Output) {
 
   @agenda.end(number)
   if ending.ticket is some(ticket) { output.reports.push(:answered(ticket, ending.outcome)) }
+  @watch(number, edit output)  // A sweep's timer may have rung while the node was busy.
   @serve_next(number, edit output)
 }
 
@@ -239,23 +239,20 @@ fn Node.holds_marker(self, number: Number) -> Bool {
 
 // A node keeps trying to erase a quote for as long as it holds the marker. So the marker is the
 // only record that's needed, and any node can finish an erasure that another one began.
-fn Node.watch_marker(edit self, number: Number, is_own: Bool, edit output: Output) {
-  if not @holds_marker(number) { return }
-  if @agenda.watch(number, is_own) is some(timer) { output.timers.push(timer) }
+fn Node.watch(self, number: Number, edit output: Output) {
+  latest = @acceptor.promised(number)
+  if @holds_marker(number) {
+    output.timers.push(sweep_timer(number, latest, @proposer.is_own(latest)))
+  } else if @acceptor.is_spare(number) {
+    output.timers.push(tidy_timer(number, latest))
+  }
 }
 
-fn Node.watch_spare(self, number: Number, edit output: Output) {
-  if not @acceptor.is_spare(number) { return }
-  output.timers.push(tidy_timer(number, @acceptor.promised(number)))
-}
-
-fn Node.sweep(edit self, number: Number, edit output: Output) {
+fn Node.sweep(edit self, number: Number, ballot: Ballot, edit output: Output) {
   proved require @vouches_for(output)
   claim @vouches_for(output) and @is_later_alone(old self)
 
-  @agenda.unwatch(number)
-  @watch_marker(number, false, edit output)
-  if @holds_marker(number) and @proposer.is_idle(number) {
+  if @holds_marker(number) and @acceptor.promised(number) == ballot and @proposer.is_idle(number) {
     @start(number, :erase, none, edit output)
   }
 }
@@ -266,8 +263,5 @@ fn Node.restart(edit self, edit output: Output) {
 
   @proposer.crash()
   @agenda.crash()
-  for number in @acceptor.numbers() {
-    @watch_marker(number, false, edit output)
-    @watch_spare(number, edit output)
-  }
+  for number in @acceptor.numbers() { @watch(number, edit output) }
 }

@@ -1,3 +1,4 @@
+import ./protocol { Proposal }
 import ./quote { Change, Quote, Terms }
 
 const create = Goal.change(:create(Terms { panels: 12, price: 9800 }))
@@ -76,17 +77,19 @@ test "a marker is erased by a timer, even after a crash" {
   expect node.acceptor.numbers().is_empty()
 }
 
+fn Node.sweep_alarm(self) -> Input { :alarm(:sweep(7, @acceptor.promised(7))) }
+
 test "a sweep doesn't replace a request that's being served" {
   var node = Node(0, 1)
   _ = node.run([asking(1, create), asking(2, :change(:withdraw))])
-  expect node.run([asking(3, :show), :alarm(:sweep(7))]).reports
+  expect node.run([asking(3, :show), node.sweep_alarm()]).reports
     == [:answered(3, :shown(Quote { revision: 2, status: :withdrawn }))]
 }
 
 test "a request doesn't wait for a sweep" {
   var node = Node(0, 1)
   _ = node.run([asking(1, create), asking(2, :change(:withdraw))])
-  _ = node.handle(:alarm(:sweep(7)))
+  _ = node.handle(node.sweep_alarm())
   expect node.run([asking(3, :show)]).reports
     == [:answered(3, :shown(Quote { revision: 2, status: :withdrawn }))]
 }
@@ -98,4 +101,19 @@ test "a read of an erased quote leaves no register, even after a crash" {
   if each(true, false) { output = node.run([:restart]) }
   _ = node.ring(output.timers)
   expect node.acceptor.numbers().is_empty()
+}
+
+test "a node leaves a marker to the node that wrote it, for longer than that one's task can last" {
+  var node = Node(0, 3)
+  marker = Proposal { number: 7, ballot: 4, quote: Quote { revision: 2, status: :withdrawn } }
+  timers = node.run([:message(Envelope { from: 1, to: 0, message: :order(:write(marker)) })]).timers
+  expect timers is [timer] and timer.min_ms > 2 * 3640
+
+  has_later_round = each(false, true)
+  if has_later_round {
+    _ = node.run([:message(Envelope { from: 2, to: 0, message: :order(:prepare(7, 5)) })])
+  }
+
+  _ = node.ring(timers)
+  expect node.proposer.is_idle(7) == has_later_round
 }

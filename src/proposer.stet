@@ -98,6 +98,8 @@ pub fn Proposer.note_ballot(edit self, ballot: Ballot) {
   @highest_ballot = max(@highest_ballot, ballot)
 }
 
+pub fn Proposer.is_own(self, ballot: Ballot) -> Bool { ballot % @node_count == @id }
+
 pub fn Proposer.is_idle(self, number: Number) -> Bool { not @rounds.has(number) }
 
 // Whether a client is waiting for the job that's running for this quote.
