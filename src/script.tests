@@ -75,3 +75,8 @@ test "lines are UTF-8, and may end with CR LF" {
     == Script { names: ["Malmö"], actions: [:ask(0, 7, :show)] }
   expect parse(concat(["nodes a\n", [0xff]])) fails BadLine { line_number: 2, mistake: :not_utf8 }
 }
+
+test "a script may begin with a byte-order mark" {
+  expect parse("\u{feff}nodes a\na: show 7")
+    == Script { names: ["a"], actions: [:ask(0, 7, :show)] }
+}
