@@ -80,3 +80,11 @@ test "a script may begin with a byte-order mark" {
   expect parse("\u{feff}nodes a\na: show 7")
     == Script { names: ["a"], actions: [:ask(0, 7, :show)] }
 }
+
+test "a script means the same however an editor saves it" {
+  lines =
+    each(["nodes a", "a: show 7"], ["# Note", "nodes a", "a: show 7"], ["", "nodes a", "wait"])
+  line_end = each("\n", "\r\n")
+  saved = "{each("", "\u{feff}")}{lines.join(line_end)}{each("", line_end)}"
+  expect parse(saved.replace(" ", each(" ", "\t"))) == parse(lines.join("\n"))
+}
