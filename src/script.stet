@@ -25,9 +25,12 @@ pub table Mistake | message: Str {
 
 pub data BadLine { line_number: Int, mistake: Mistake }
 
+const byte_order_mark = "\u{feff}"
+
 pub fn parse(source: [u8]) -> Script {
   var names = List<Text>(), actions = List<Action>()
-  for index, line in source.split('\n').list() {
+  unmarked = source.strip_prefix(byte_order_mark) else source
+  for index, line in unmarked.split('\n').list() {
     text = line.utf8() else fail BadLine { line_number: index + 1, mistake: :not_utf8 }
     words = text.cut('#').0.words().list()
     if words.is_empty() { continue }
