@@ -6,7 +6,16 @@
 - **May an erased quote's number be used again?** No, since a repeated request to create it would
   bring it back. To refuse that without a record of each erased quote, a node remembers only the
   highest number that it has erased. The cost is that an unused number below that one is refused
-  too, so numbers should be given out in rising order.
+  too, so numbers should be given out in rising order. Even then, a create that's late or has to be
+  repeated can lose its number. Worse, if someone mistypes 1001 as 9001001 and withdraws it, no quote
+  below 9001001 can ever be created. The alternative is to keep every erased number for good.
+- **May a quote read as "withdrawn" again after it's erased?** It can, briefly, if a round that was
+  under way writes its marker back. Its terms never return. The alternative is a further phase of
+  erasure, in which every node first stops its own rounds for that quote.
+- **May an edit be uncertain when nothing has failed?** It can be, if it races a withdrawal and the
+  quote is erased before its node learns its fate, or if many branches keep editing one quote. With
+  20 edits each at once, none of 9 branches' were, 2% of 25's and 40% of 100's. The alternatives are
+  to keep markers for longer, and to retry for longer.
 
 ## Rules that must always hold
 1. Every branch sees the same quote: one revision never has two different sets of terms.
@@ -27,7 +36,10 @@
 - An edit that was sent out is uncertain if its quote is erased before the node learns its fate.
 - A withdrawn quote reads as withdrawn until it's erased, and then as missing. A late round may write
   its marker again, which is then erased again.
+- If the node that's erasing a quote goes down or is cut off, another takes over in 8 to 16 seconds.
+- A run logs a quote as erased once, when its last copy goes.
 - Erasure waits for as long as any node is out of reach. The end of a run waits 60 simulated seconds
   for it, and lists any markers that are left.
+- A new split replaces the one before it. Restarting a node that's up crashes it first.
 - A message between nodes takes 1 to 10 ms. One that a node sends to itself is never lost.
 - The totals at the end of a run count edits, and not reads.

@@ -92,15 +92,20 @@ it there. That's defined by what each round found, and not by the stamps (lineag
   refused or shown "withdrawn".
 
 The proofs begin at a parsed request, and stop at the entries of the run's log. A node that never
-answered, or always ran out of time, would satisfy them.
+answered, always ran out of time or called every new number retired would satisfy them. So would a
+run that blamed a crash, or a node that's down, when there was none.
 
 ## What's only tested
 
-- That requests are answered, that a valid edit on a sound network is accepted, and that erasures
-  finish. Random runs with faults are also checked against a plain model of a single desk.
+- That requests are answered. Random runs with faults are also checked against a plain model of a
+  single desk.
+- That three branches' competing revisions are all accepted on a sound network, and that work on
+  other quotes doesn't make a request run out of time. With many more rivals, some do (NOTES.md).
+- That erasures finish, with up to 25 nodes and 20% of messages lost, and that each is logged.
 - That a node serves a quote's requests in order, and when it gives up.
-- That an erased quote takes no room, and that numbers above the highest erased one stay free.
-- The simulated network's delays, losses, echoes and splits.
+- That an erased quote takes no room, apart from a second or two after it's asked about, and that
+  numbers above the highest erased one stay free.
+- The simulated network's delays, losses, echoes, crashes and splits.
 - Reading scripts and options, and printing the log and its totals.
 
 ## What's checked as it runs
