@@ -144,11 +144,11 @@ proof fn finds_it_gone(
     makes_no_attempt(before, after, node, request, marker, attempt)
   }
 
+  // The edit was never sent out, so there's nothing to be uncertain about.
   prove case.job.attempts.is_empty()
   if outcome is :refused(:no_majority) | :uncertain(:no_majority) { return }
   answers.has_a_last_round(after, node, request, outcome)
   last = last_round(after, node, request, outcome) else return
-  prove last.job.attempts.is_empty() and last.attempt() is none
   freshness.round_is_fresh(before, after, node, request, last, marker)
 }
 

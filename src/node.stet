@@ -238,7 +238,8 @@ fn Node.holds_marker(self, number: Number) -> Bool {
 }
 
 // A node keeps trying to erase a quote for as long as it holds the marker. So the marker is the
-// only record that's needed, and any node can finish an erasure that another one began.
+// only record that's needed, and any node can finish an erasure that another one began. A spare
+// register is watched in the same way, until it's tidied.
 fn Node.watch(self, number: Number, edit output: Output) {
   latest = @acceptor.promised(number)
   if @holds_marker(number) {
