@@ -53,3 +53,108 @@ test "a random run answers every request, and its seed repeats it" with scenario
     expect run_command("random --nodes 555555555555555555").exit_code == 2
   })
 }
+
+const created = "accepted: revision 1, 12 panels for 9800.00"
+const retired = "refused: the number belongs to an erased quote"
+const missing = "refused: there's no such quote"
+
+fn asking(node: Str, request: Str) -> Text { "{node}: {request}\nwait\n" }
+
+fn creating(node: Str, number: Int) -> Text { asking(node, "create {number} panels 12 price 9800") }
+
+fn erasing(number: Int) -> Text {
+  creating("north", number) + asking("north", "withdraw {number}") + "wait 3000\n"
+}
+
+// What three branches print for a script.
+fn output_of(lines: Str, command: Str = "run -") -> Text {
+  result = run_command(command, input: "nodes north south design\n{lines}")
+  expect result.exit_code == 0
+  result.stdout
+}
+
+// In the order that they were printed, without their times and tickets.
+fn answers_in(output: Str) -> List<Text> {
+  output.lines().filter_map(line => {
+    words = line.words().list()
+    [_, "ms", _, "accepted:" | "refused:" | "uncertain:" | "shown:", ..] = words else return none
+    words[3..].join(" ")
+  })
+}
+
+test "erasing a mistyped number leaves the right one free" with scenarios {
+  with_tool(() => {
+    output = output_of(erasing(9001001) + creating("south", 1001) + creating("design", 9001001))
+    expect answers_in(output)[2..] == [created, retired]
+    expect output.ends_with(
+      "Edits: 3 accepted, 1 refused, 0 uncertain\n"
+        + "Quote 1001 on north, south, design: revision 1, 12 panels for 9800.00\n"
+    )
+  })
+}
+
+test "the numbers below, between and above erased ones are free" with scenarios {
+  var lines = erasing(5) + erasing(7) + asking("south", "show 6")
+  for number in 4..=8 { lines += creating("south", number) }
+  with_tool(() => {
+    expect answers_in(output_of(lines))[4..]
+      == [missing, created, retired, created, retired, created]
+  })
+}
+
+test "an erased number, and no other, is still retired after every node crashes" with scenarios {
+  var lines = erasing(7)
+  for action in ["crash", "restart"] {
+    for node in ["north", "south", "design"] { lines += "{action} {node}\n" }
+  }
+
+  lines += creating("design", 7) + creating("design", 3)
+  for request in ["show 7", "revise 7 price 1", "accept 7 revision 1", "withdraw 7"] {
+    lines += asking("design", request)
+  }
+
+  with_tool(() => {
+    for command in ["run -", "run - --echo 90"] {
+      expect answers_in(output_of(lines, command))[2..]
+        == [retired, created, missing, missing, missing, missing]
+    }
+  })
+}
+
+test "branches that number their own quotes don't block each other" with scenarios {
+  branches = [("north", 1000), ("south", 2000), ("design", 3000)]
+  var lines = ""
+  for turn in 1..=100 {
+    for (node, base) in branches { lines += creating(node, base + turn) }
+    if turn % 5 != 0 { continue }
+    for (node, base) in branches { lines += asking(node, "withdraw {base + turn}") }
+    lines += "wait 3000\n"
+  }
+
+  with_tool(() => {
+    output = output_of(lines)
+    expect output.lines().first_where(line => line.starts_with("Edits:"))
+      == "Edits: 360 accepted, 0 refused, 0 uncertain"
+    expect output.count(" is erased\n") == 60 and output.count("\nQuote ") == 240
+  })
+}
+
+test "a number isn't retired until every node has its marker" with scenarios {
+  lines = creating("north", 7)
+    + "crash design\n"
+    + asking("north", "withdraw 7")
+    + "wait 3000\n"
+    + asking("south", "show 7")
+    + creating("south", 7)
+    + "restart design\nwait 30000\n"
+    + creating("design", 7)
+    + creating("design", 6)
+  with_tool(() => {
+    (outage, some(rest)) = output_of(lines).cut_text("design restarts") else panic("it's logged")
+    expect answers_in(outage)[2..]
+      == ["shown: revision 2, withdrawn", "refused: the quote has been withdrawn"]
+    expect not outage.contains("is erased")
+    expect rest.cut_text("quote 7 is erased").1 is some(later)
+      and answers_in(later) == [retired, created]
+  })
+}
