@@ -50,14 +50,14 @@ pub type Acceptor {
     Record { orders: SpecSet(), pledges: SpecSet(), votes: SpecSet(), erasures: SpecMap() }
   ),
 }
+  // A number is retired if that very quote was forgotten, and not otherwise.
+  claim every number: Number { @is_retired(number) == @record.erasures.has(number) }
   // No promise, vote or erasure is ever above what the node now promises.
   claim every pledge in @record.pledges.keys() { pledge.ballot <= @promised(pledge.number) }
   claim every vote in @record.votes.keys() { vote.1 <= @promised(vote.0) }
   claim every number: Number {
     if @record.erasures.get(number) is some(marked) {
-      marked < @promised(number)
-        and @is_retired(number)
-        and @record.orders.has(:forget(number, marked))
+      marked < @promised(number) and @record.orders.has(:forget(number, marked))
     }
   }
   // It holds its latest vote, unless it was told to forget the quote.
@@ -118,11 +118,13 @@ pub fn Acceptor.answer(edit self, order: Order) -> Answer {
   claim @record.extends(old @record)
   claim every each in @record.orders.keys() { each == order or (old @record).orders.has(each) }
 
-  // A round for one quote never shuts out a round for another, until it comes to forgetting.
+  // No order about one quote changes anything about another.
   claim every other: Number {
-    order is :forget(_, _)
-      or other == order.subject().0
-      or @promised(other) == (old self).promised(other)
+    if other != order.subject().0 {
+      @promised(other) == (old self).promised(other)
+        and @vote(other) == (old self).vote(other)
+        and @is_retired(other) == (old self).is_retired(other)
+    }
   }
 
   @record = proof_only(Record { ..@record, orders: @record.orders.with_key(order) })

@@ -47,7 +47,13 @@ fn Desk.shows(self, quote: Quote) -> Bool {
 
 // What a client was told, which has to be true at some moment from `from` to `to` in the log. An
 // uncertain edit has no `to`, since it may land at any later time or never.
-type Fact = landed(Edit, revision: Int?) | saw(Quote) | objected(Edit, Objection) | no_live_quote
+type Fact =
+  | landed(Edit, revision: Int?)
+  | saw(Quote)
+  | objected(Edit, Objection)
+  | no_live_quote
+  | was_withdrawn
+
 data Told { fact: Fact, from: Int, to: Int? }
 
 fn Desk.after(self, fact: Fact) -> Desk? {
@@ -60,6 +66,7 @@ fn Desk.after(self, fact: Fact) -> Desk? {
     :saw(quote) => @shows(quote)
     :objected(request, objection) => @objection(request) == objection
     :no_live_quote => @stage is :absent | :withdrawn
+    :was_withdrawn => @stage is :withdrawn
   }
 
   if is_true { self } else { none }
@@ -71,9 +78,8 @@ fn facts_of(goal: Goal, outcome: Outcome) -> List<Fact> {
     (:change(request), :accepted(made, quote)) => [:landed(request, made), :saw(quote)]
     (:change(request), :uncertain(_)) => [:landed(request, none)]
     (:show, :shown(quote)) => [:saw(quote)]
-    (:change(:create(_)), :refused(:retired)) | (_, :refused(:objection(:missing))) => [
-      :no_live_quote,
-    ]
+    (:change(:create(_)), :refused(:retired)) => [:was_withdrawn]
+    (_, :refused(:objection(:missing))) => [:no_live_quote]
     (:change(request), :refused(:objection(objection))) => [:objected(request, objection)]
     (_, :refused(:no_majority | :node_down)) | (:show, :uncertain(:node_crashed)) => []
     else => panic("{goal} can't end as {outcome}")
@@ -83,7 +89,7 @@ fn facts_of(goal: Goal, outcome: Outcome) -> List<Fact> {
 fn told_about(number: Number, log: [Entry]) -> List<Told> {
   var told = List<Told>()
   for at, entry in log {
-    if entry.event == :erased(number) { told.push(Told { fact: :no_live_quote, from: at, to: at }) }
+    if entry.event == :erased(number) { told.push(Told { fact: :was_withdrawn, from: at, to: at }) }
     :answered(node, request, outcome) = entry.event else continue
     if request.number != number { continue }
     from = log.find_where(each => each.event == :asked(node, request)) else panic("it was asked")
