@@ -3,12 +3,6 @@
 ## Open questions
 - **May a quote be withdrawn after the customer has accepted it?** The spec doesn't say. It's
   refused, since erasing it would destroy the terms that the acceptance froze.
-- **May an erased quote's number be used again?** No, since a repeated request to create it would
-  bring it back. To refuse that without a record of each erased quote, a node remembers only the
-  highest number that it has erased. The cost is that an unused number below that one is refused
-  too, so numbers should be given out in rising order. Even then, a create that's late or has to be
-  repeated can lose its number. Worse, if someone mistypes 1001 as 9001001 and withdraws it, no quote
-  below 9001001 can ever be created. The alternative is to keep every erased number for good.
 - **May a quote read as "withdrawn" again after it's erased?** It can, briefly, if a round that was
   under way writes its marker back. Its terms never return. The alternative is a further phase of
   erasure, in which every node first stops its own rounds for that quote.
@@ -25,11 +19,15 @@
 5. If I'm told that my edit was accepted, it landed exactly once, and later edits build on it.
 6. An erased quote never returns, whatever old messages or requests turn up.
 7. Nothing is erased unless it was withdrawn, and every node has taken the marker.
+8. Erasing one quote never stops me from creating another. A create is refused for its number only
+   if that very quote was withdrawn and marked on every node.
 
 ## Other rules
 - Every edit that lands makes the next revision, including an acceptance and a withdrawal.
 - A second acceptance is refused, like any other edit of a frozen quote.
 - Quote numbers and panel counts start at 1. A price is 0 or more, with up to two decimal places.
+- Only an erased quote's own number is retired, for good. Other numbers may be used in any order.
+- Asking about a number that nobody has used leaves a promise for it on each node, which is kept.
 - A node serves its requests for one quote in order, one at a time.
 - A node gives up on a request after 12 retries, some 4 to 7 seconds after it begins to serve it.
 - A request to a node that's down is refused. A crash makes all of a node's open requests uncertain.

@@ -52,8 +52,8 @@ it back. It stamps the value with its ballot, so that if it has to retry, it can
 has already carried its edit forward.
 
 A withdrawal replaces the quote with a marker. Once every node has the marker, each drops it, and
-keeps just two numbers for all erased quotes: a cutoff, below which it ignores their old rounds, and
-the highest erased number, up to which no quote can be created.
+keeps just the quote's number, which can never be created again, and a cutoff, below which it ignores
+that quote's old rounds.
 
 In src/, start with quote.stet for the edits, node.stet for a node's rules, and answers.stet for the
 guarantees. [NOTES.md](NOTES.md) has what was decided where the spec is silent.

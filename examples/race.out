@@ -16,7 +16,7 @@
   3164 ms  design restarts
   3487 ms  quote 8 is erased
   6164 ms  #8 south: create 8 panels 6 price 5400.00
-  6168 ms  #8 refused: numbers up to that of an erased quote are retired
+  6168 ms  #8 refused: the number belongs to an erased quote
   6168 ms  #9 north: create 9 panels 20 price 15000.00
   6188 ms  #9 accepted: revision 1, 20 panels for 15000.00
   6188 ms  #10 north: revise 9 price 14500.00

@@ -39,13 +39,10 @@ pub spec fn Record.permits(self, pledge: Pledge) -> Bool {
   every vote in @votes.keys() { vote.0 != pledge.number or vote.1 <= pledge.ballot }
 }
 
-// Two numbers stand in for everything that has been erased, so an erased quote takes no room.
 pub type Acceptor {
   registers: Map<Number, Register> = Map(),
-  // The highest number that has been erased. It and all below it are retired.
-  highest_erased: Int = 0,
-  // The promise that's kept for every retired number that has no register.
-  cutoff: Ballot = 0,
+  // All that's kept of an erased quote: its number, and the cutoff that shuts out its old rounds.
+  cutoffs: Map<Number, Ballot> = Map(),
   pub readonly record: ProofOnly<Record> = proof_only(
     Record { orders: SpecSet(), pledges: SpecSet(), votes: SpecSet(), erasures: SpecMap() }
   ),
@@ -103,12 +100,12 @@ pub fn Acceptor.new() -> Acceptor {
 // The lowest ballot that this node may still vote for.
 pub fn Acceptor.promised(self, number: Number) -> Ballot {
   if @registers.get(number) is some(register) { return register.promised }
-  if @is_retired(number) { @cutoff } else { 0 }
+  @cutoffs.get(number) else 0
 }
 
 pub fn Acceptor.vote(self, number: Number) -> Proposal? { (try @registers.get(number)).vote }
 
-pub fn Acceptor.is_retired(self, number: Number) -> Bool { number <= @highest_erased }
+pub fn Acceptor.is_retired(self, number: Number) -> Bool { @cutoffs.has(number) }
 
 // The numbers that this node keeps a register for.
 pub fn Acceptor.numbers(self) -> List<Number> { @registers.keys() }
@@ -140,11 +137,10 @@ pub fn Acceptor.is_spare(self, number: Number) -> Bool {
   @is_retired(number) and @registers.has(number) and @vote(number) is none
 }
 
-// Drops a spare register, unless a round after `ballot` has used it. This is left until that round
-// is old, since the cutoff also covers any live quote that this node has missed.
+// Drops a spare register, unless a round after `ballot` has used it.
 pub fn Acceptor.tidy(edit self, number: Number, ballot: Ballot) {
   if not @is_spare(number) or @promised(number) != ballot { return }
-  @cutoff = max(@cutoff, ballot)
+  @cutoffs[number] = ballot
   _ = @registers.swap_remove(number)
 }
 
@@ -181,8 +177,7 @@ fn Acceptor.write(edit self, proposal: Proposal) -> Answer {
 fn Acceptor.forget(edit self, number: Number, ballot: Ballot) -> Answer {
   proved require @record.orders.has(:forget(number, ballot))
 
-  @cutoff = max(@cutoff, max(@promised(number), ballot + 1))
-  @highest_erased = max(@highest_erased, number)
+  @cutoffs[number] = max(@promised(number), ballot + 1)
   _ = @registers.swap_remove(number)
   spec erasures = @record.erasures.with_entry(number, @record.erasures.get(number) else ballot)
   @record = proof_only(Record { ..@record, erasures })

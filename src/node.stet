@@ -191,7 +191,7 @@ fn Node.obey(edit self, sender: NodeId, order: Order, edit output: Output) {
   if order is :forget(_, _) { output.reports.push(:forgot(number)) }
   @watch(number, edit output)
 
-  // A busy node's cutoff keeps rising, and would stay ahead of a quiet node's ballots.
+  // A busy node's ballots keep rising, and would otherwise stay ahead of a quiet node's.
   @proposer.note_ballot(ballot)
 }
 

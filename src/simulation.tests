@@ -166,7 +166,7 @@ test "work on other quotes never makes a request run out of time" (seed: Int, sp
   var simulation = with_retired_numbers(seed)
   (first, count, goal) = each((2, spread, resize), (201, spread, Goal.show), (201, 2000, Goal.show))
 
-  // Node 2 keeps busy with live quotes or retired ones. Now and then, node 0 edits quote 1.
+  // Node 2 keeps busy with live, erased or unused numbers. Now and then, node 0 edits quote 1.
   for turn in 0..2000 {
     simulation.perform(:ask(2, first + turn % count, goal))
     if turn % 500 == 499 { simulation.perform(:ask(0, 1, resize)) }
@@ -178,8 +178,10 @@ test "work on other quotes never makes a request run out of time" (seed: Int, sp
     expect outcome is :accepted(_, _) | :refused(:objection(:missing))
   }
 
-  // The erased quotes take no room, however often they were looked up.
-  for node in simulation.cluster.nodes { expect node.acceptor.numbers().all(each => each <= 200) }
+  // The erased quotes take no room, however often they were looked up. Unused numbers may.
+  for node in simulation.cluster.nodes {
+    expect node.acceptor.numbers().all(each => each <= 200 or 400 < each < first + count)
+  }
 }
 
 test "an erasure is logged even if a read interrupts the node that began it" {

@@ -64,7 +64,7 @@ fn describe_refusal(refusal: Refusal) -> Text {
     :objection(:stale(revision)) => "the quote is at revision {revision}"
     :objection(:frozen) => "the customer has accepted the quote"
     :objection(:withdrawn) => "the quote has been withdrawn"
-    :retired => "numbers up to that of an erased quote are retired"
+    :retired => "the number belongs to an erased quote"
     :no_majority => "no majority agreed in time, and the request changed nothing"
     :node_down => "the node is down"
   }

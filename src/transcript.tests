@@ -14,6 +14,7 @@ test describe_outcome {
   :refused(:objection(:stale(4)))  => "refused: the quote is at revision 4"
   :refused(:objection(:frozen))    => "refused: the customer has accepted the quote"
   :refused(:objection(:withdrawn)) => "refused: the quote has been withdrawn"
+  :refused(:retired)               => "refused: the number belongs to an erased quote"
   :refused(:node_down)             => "refused: the node is down"
   :uncertain(:node_crashed)        => "uncertain: the node crashed before it answered"
 }
