@@ -158,3 +158,25 @@ test "a number isn't retired until every node has its marker" with scenarios {
       and answers_in(later) == [retired, created]
   })
 }
+
+// Reads race the erasure of quote 7. Each that's asked once it's logged has to find no such quote.
+fn check_reads_around_erasure(seed: Int, wait_ms: Int) {
+  lines = creating("north", 7)
+    + asking("north", "withdraw 7")
+    + "wait {wait_ms}\nsouth: show 7\n"
+    + asking("design", "show 7")
+    + asking("north", "show 7")
+    + asking("south", "show 7")
+    + "wait 500\n"
+    + asking("design", "show 7")
+  output = output_of(lines, "run - --seed {seed}")
+  expect output.count("quote 7 is erased") == 1 and output.ends_with("\nNo node holds any quote.\n")
+  (before, some(after)) = output.cut_text("quote 7 is erased") else panic("it's logged")
+  for ticket in 3..=7 {
+    expect before.contains("#{ticket} ") or after.contains("#{ticket} {missing}\n")
+  }
+}
+
+test "a quote isn't shown as withdrawn once the run has said that it's erased" with scenarios {
+  with_tool(() => check_reads_around_erasure(4, 78))
+}
