@@ -180,3 +180,11 @@ fn check_reads_around_erasure(seed: Int, wait_ms: Int) {
 test "a quote isn't shown as withdrawn once the run has said that it's erased" with scenarios {
   with_tool(() => check_reads_around_erasure(4, 78))
 }
+
+test "no read brings an erased quote back, whenever it begins" with scenarios {
+  set_time_limit(120s)
+  seed = each(1..=20)
+  with_tool(() => {
+    for wait_ms in 0..200 by 2 { check_reads_around_erasure(seed, wait_ms) }
+  })
+}

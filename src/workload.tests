@@ -190,10 +190,29 @@ fn check_run(seed: Int, nodes: FewNodes, weather: Weather) {
     }
   }
 
+  check_erased_stay_gone(run.log)
+
   // Every erasure has finished.
   for node in run.cluster.nodes {
     for number in numbers {
       expect not (node.acceptor.vote(number) is some(vote) and vote.quote.is_marker())
+    }
+  }
+}
+
+// No request that's made after a quote is logged as erased finds it, or creates it again.
+fn check_erased_stay_gone(log: [Entry]) {
+  var erased = Set<Number>(), too_late = Set<Int>()
+  for entry in log {
+    match entry.event {
+      :erased(number) => erased.add(number)
+      :asked(_, request) if erased.has(request.number) => too_late.add(request.ticket)
+      :answered(_, _, :refused(:no_majority | :node_down) | :uncertain(:node_crashed)) => {}
+      :answered(_, request, outcome) if too_late.has(request.ticket) => {
+        is_create = request.goal is :change(:create(_))
+        expect outcome == :refused(if is_create { :retired } else { :objection(:missing) })
+      }
+      else => {}
     }
   }
 }
