@@ -3,9 +3,6 @@
 ## Open questions
 - **May a quote be withdrawn after the customer has accepted it?** The spec doesn't say. It's
   refused, since erasing it would destroy the terms that the acceptance froze.
-- **May a quote read as "withdrawn" again after it's erased?** It can, briefly, if a round that was
-  under way writes its marker back. Its terms never return. The alternative is a further phase of
-  erasure, in which every node first stops its own rounds for that quote.
 - **May an edit be uncertain when nothing has failed?** It can be, if it races a withdrawal and the
   quote is erased before its node learns its fate, or if many branches keep editing one quote. With
   20 edits each at once, none of 9 branches' were, 2% of 25's and 40% of 100's. The alternatives are
@@ -17,7 +14,8 @@
 3. Once a customer has accepted, the panel count and the price never change.
 4. If I'm told that my edit was refused, it hasn't landed and it never will.
 5. If I'm told that my edit was accepted, it landed exactly once, and later edits build on it.
-6. An erased quote never returns, whatever old messages or requests turn up.
+6. An erased quote never returns, even as withdrawn. Once I'm told that it's erased, no new request
+   finds it or creates it again, whatever crashes or old messages follow.
 7. Nothing is erased unless it was withdrawn, and every node has taken the marker.
 8. Erasing one quote never stops me from creating another. A create is refused for its number only
    if that very quote was withdrawn and marked on every node.
@@ -32,8 +30,8 @@
 - A node gives up on a request after 12 retries, some 4 to 7 seconds after it begins to serve it.
 - A request to a node that's down is refused. A crash makes all of a node's open requests uncertain.
 - An edit that was sent out is uncertain if its quote is erased before the node learns its fate.
-- A withdrawn quote reads as withdrawn until it's erased, and then as missing. A late round may write
-  its marker again, which is then erased again.
+- A withdrawn quote reads as withdrawn until it's erased, and then as missing. A request that's made
+  before the run says that it's erased may find it either way.
 - If the node that's erasing a quote goes down or is cut off, another takes over in 8 to 16 seconds.
 - A run logs a quote as erased once, when its last copy goes.
 - Erasure waits for as long as any node is out of reach. The end of a run waits 60 simulated seconds

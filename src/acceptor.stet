@@ -163,12 +163,15 @@ fn Acceptor.prepare(edit self, number: Number, ballot: Ballot) -> Answer {
   :promised(promise)
 }
 
+// All that can follow an erasure is the marker again. The node votes for it, so that the others can
+// finish erasing it, but doesn't keep it.
 fn Acceptor.write(edit self, proposal: Proposal) -> Answer {
   proved require @record.orders.has(:write(proposal))
 
   promised = @promised(proposal.number)
   if proposal.ballot < promised { return :outranked(promised) }
-  @registers[proposal.number] = Register { promised: proposal.ballot, vote: proposal }
+  vote: Proposal? = if @is_retired(proposal.number) { none } else { proposal }
+  @registers[proposal.number] = Register { promised: proposal.ballot, vote }
   spec votes = @record.votes.with_key((proposal.number, proposal.ballot))
   @record = proof_only(Record { ..@record, votes })
   :voted

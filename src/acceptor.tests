@@ -46,6 +46,12 @@ test "old messages can't revive an erased quote, or its marker" {
   expect acceptor.numbers().is_empty()
 }
 
+test "a later round's marker gets a vote, but isn't kept" {
+  var acceptor = after_erasure()
+  expect acceptor.answer(:write(marker(7, 30))) == :voted
+  expect acceptor.answer(:prepare(7, 40)) == promise(none, is_retired: true)
+}
+
 test "asking after an erased quote is a promise, but leaves no register once it's tidied" {
   var acceptor = after_erasure()
   expect acceptor.answer(:prepare(7, 30)) == promise(none, is_retired: true)

@@ -60,7 +60,7 @@ pub type Simulation {
   queue: Heap<Scheduled> = Heap(),
   scheduled_count: Int = 0,
   last_ticket: Ticket = 0,
-  // A quote is logged as erased when its last copy goes, and not again if a marker comes back.
+  // A quote is logged as erased when its last copy goes, and not again if an order is repeated.
   erased: Set<Number> = Set(),
 }
   claim every node: NodeId {
