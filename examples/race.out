@@ -16,14 +16,14 @@
   3164 ms  design restarts
   3487 ms  quote 8 is erased
   6164 ms  #8 south: create 8 panels 6 price 5400.00
-  6168 ms  #8 refused: the number belongs to an erased quote
-  6168 ms  #9 north: create 9 panels 20 price 15000.00
-  6188 ms  #9 accepted: revision 1, 20 panels for 15000.00
-  6188 ms  #10 north: revise 9 price 14500.00
-  6198 ms  the network splits off north
- 11949 ms  #10 uncertain: the edit was sent out, but no majority confirmed it in time
- 11949 ms  #11 south: show 9
- 11961 ms  #11 shown: revision 1, 20 panels for 15000.00
+  6164 ms  #8 refused: the number belongs to an erased quote
+  6164 ms  #9 north: create 9 panels 20 price 15000.00
+  6183 ms  #9 accepted: revision 1, 20 panels for 15000.00
+  6183 ms  #10 north: revise 9 price 14500.00
+  6193 ms  the network splits off north
+ 11538 ms  #10 uncertain: the edit was sent out, but no majority confirmed it in time
+ 11538 ms  #11 south: show 9
+ 11566 ms  #11 shown: revision 1, 20 panels for 15000.00
 
 Edits: 6 accepted, 3 refused, 1 uncertain
 Quote 7 on north, south, design: revision 3, 14 panels for 11200.00, frozen

@@ -177,6 +177,11 @@ fn attempt_edit(job: Job, ballot: Ballot, edited: Quote, earlier_stamps: [Ballot
   }
 }
 
+// What to report to a new request about a quote that has been erased.
+pub fn Goal.too_late(self) -> Outcome {
+  :refused(if self is :change(:create(_)) { :retired } else { :objection(:missing) })
+}
+
 // What to report when a job runs out of time.
 pub fn Job.timed_out(self) -> Outcome {
   // It's only a refusal if the edit was never sent out.

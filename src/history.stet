@@ -15,6 +15,8 @@ pub spec data History {
   cases: SpecMap<Ticket, Case>,
   // The node's highest ballot just before each ticket's job began.
   floors: SpecMap<Ticket, Ballot>,
+  // The quotes for which it has refused a request with no round, since they were erased.
+  turned_away: SpecSet<Number>,
 }
 
 // What a ticket's job set out to do, if it has begun.
@@ -85,8 +87,14 @@ pub spec fn History.has_made(self, ticket: Ticket, attempt: Attempt) -> Bool {
   any past in @rounds.keys() { past.job.ticket == ticket and past.attempt() == attempt }
 }
 
-// Either the job ran out of time, or a round that knew all of its attempts gave this outcome.
+pub spec fn History.has_turned_away(self, job: Job, outcome: Outcome) -> Bool {
+  @turned_away.has(job.number) and job.attempts.is_empty() and outcome == job.goal.too_late()
+}
+
+// The job was turned away or ran out of time, or a round that knew all of its attempts gave this
+// outcome.
 pub spec fn History.explains(self, job: Job, outcome: Outcome) -> Bool {
+  if @has_turned_away(job, outcome) { return true }
   match outcome {
     :refused(:no_majority) => job.attempts.is_empty()
     :uncertain(:no_majority) => not job.attempts.is_empty()

@@ -25,6 +25,9 @@ pub type Node { pub readonly acceptor: Acceptor, pub readonly proposer: Proposer
       @agenda.inbox.served.has(ticket) and @asked(ticket) == Request { ticket, number, goal }
     }
   }
+  claim every number in @proposer.history.turned_away.keys() {
+    @acceptor.record.erasures.has(number)
+  }
 
 // The request that the node was given with this ticket, if any.
 pub spec fn Node.asked(self, ticket: Ticket) -> Request? { @agenda.inbox.asked.get(ticket) }
@@ -148,8 +151,21 @@ fn Node.serve_next(edit self, number: Number, edit output: Output) {
   claim @vouches_for(output) and @is_later_alone(old self)
 
   if @proposer.is_serving(number) { return }
+  if @acceptor.is_retired(number) { return @turn_away(number, edit output) }
   request = @agenda.next_request(number) else return
   @start(number, request.goal, request.ticket, edit output)
+}
+
+// A node that has erased a quote begins no job for it. Its rounds would keep putting off the sweep
+// of a node that still holds the marker.
+fn Node.turn_away(edit self, number: Number, edit output: Output) {
+  proved require @vouches_for(output) and @acceptor.is_retired(number)
+  claim @vouches_for(output) and @is_later_alone(old self)
+
+  while @agenda.next_request(number) is some(request) {
+    outcome = @proposer.turn_away(number, request.goal, request.ticket)
+    output.reports.push(:answered(request.ticket, outcome))
+  }
 }
 
 fn Node.start(edit self, number: Number, goal: Goal, ticket: Ticket?, edit output: Output) {

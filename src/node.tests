@@ -103,6 +103,23 @@ test "a read of an erased quote leaves no register, even after a crash" {
   expect node.acceptor.numbers().is_empty()
 }
 
+test "a node that has erased a quote answers for it alone, after any request that had begun" {
+  var node = Node(0, 3)
+  forget = Envelope { from: 1, to: 0, message: :order(:forget(7, 4)) }
+  var output = node.run([asking(1, :show), asking(2, create), :message(forget), asking(3, :show)])
+  while output.reports.is_empty() or output.reports == [:forgot(7)] {
+    output = node.ring(output.timers)
+  }
+
+  expect output.reports == [
+    :answered(1, :refused(:no_majority)),
+    :answered(2, :refused(:retired)),
+    :answered(3, :refused(:objection(:missing))),
+  ]
+
+  expect node.handle(asking(4, create)) == Output { reports: [:answered(4, :refused(:retired))] }
+}
+
 test "a node leaves a marker to the node that wrote it, for longer than that one's task can last" {
   var node = Node(0, 3)
   marker = Proposal { number: 7, ballot: 4, quote: Quote { revision: 2, status: :withdrawn } }

@@ -13,7 +13,13 @@ pub type Proposer {
   pub readonly highest_ballot: Ballot = 0,
   rounds: Map<Number, Round> = Map(),
   pub readonly history: ProofOnly<History> = proof_only(
-    History { replies: SpecSet(), rounds: SpecSet(), cases: SpecMap(), floors: SpecMap() }
+    History {
+      replies: SpecSet(),
+      rounds: SpecSet(),
+      cases: SpecMap(),
+      floors: SpecMap(),
+      turned_away: SpecSet(),
+    }
   ),
 } where id < node_count
   claim every number, running in @rounds {
@@ -121,6 +127,21 @@ pub fn Proposer.start(edit self, number: Number, goal: Goal, ticket: Ticket?) {
 
   @history = proof_only(History { ..@history.with_case(job, none), floors })
   @begin_round(job)
+}
+
+// Answers a request about a quote that this node has erased, which needs no round.
+pub fn Proposer.turn_away(edit self, number: Number, goal: Goal, ticket: Ticket) -> Outcome {
+  proved require not @history.cases.has(ticket)
+
+  outcome = goal.too_late()
+  @history = proof_only(
+    History {
+      ..@history.with_case(Job { node: @id, number, goal, ticket }, outcome),
+      floors: @history.floors.with_entry(ticket, @highest_ballot),
+      turned_away: @history.turned_away.with_key(number),
+    }
+  )
+  outcome
 }
 
 // A retry skips this many of the node's ballots. The very next one would often be out of date by

@@ -229,3 +229,18 @@ test "once every node is back, an erasure ends and all fall quiet" (seed: Int, o
   simulation.perform(:wait(120_000))
   expect simulation.is_empty() and simulation.queue.peek() is none
 }
+
+test "reads at the other nodes don't stop the last one from erasing its marker" (seed: Int) {
+  var simulation = run([], seed)
+  simulation.perform(:ask(0, 7, :change(:withdraw)))
+
+  // Node 2 misses the order to forget, and node 0 crashes before it can send another.
+  while not simulation.cluster.nodes[0].acceptor.is_retired(7) { simulation.perform(:wait(1)) }
+  for action in [Action.split([2]), :restart(0), :wait(20), :heal] { simulation.perform(action) }
+  expect simulation.cluster.nodes[2].acceptor.vote(7) is not none
+  for _ in 0..20 {
+    for action in [Action.ask(0, 7, :show), :wait(1000)] { simulation.perform(action) }
+  }
+
+  expect simulation.log.count(entry => entry.event == :erased(7)) == 1
+}
