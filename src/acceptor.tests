@@ -52,10 +52,9 @@ test "a later round's marker gets a vote, but isn't kept" {
   expect acceptor.answer(:prepare(7, 40)) == promise(none, is_retired: true)
 }
 
-test "asking after an erased quote is a promise, but leaves no register once it's tidied" {
+test "asking after an erased quote is a promise, but leaves no register" {
   var acceptor = after_erasure()
   expect acceptor.answer(:prepare(7, 30)) == promise(none, is_retired: true)
-  acceptor.tidy(7, 30)
   expect acceptor.answer(:write(marker(7, 29))) == :outranked(30)
   expect acceptor.numbers().is_empty()
 }
