@@ -49,8 +49,8 @@ pub type Acceptor {
 }
   // A number is retired if that very quote was forgotten, and not otherwise.
   claim every number: Number { @is_retired(number) == @record.erasures.has(number) }
-  // It never again holds a quote that it has forgotten, even as a marker.
-  claim every number: Number { not @record.erasures.has(number) or @vote(number) is none }
+  // A quote that it has forgotten never has a register again, for a marker or even a promise.
+  claim every number: Number { not (@record.erasures.has(number) and @registers.has(number)) }
   // No promise, vote or erasure is ever above what the node now promises.
   claim every pledge in @record.pledges.keys() { pledge.ballot <= @promised(pledge.number) }
   claim every vote in @record.votes.keys() { vote.1 <= @promised(vote.0) }
