@@ -32,6 +32,7 @@
 - An edit that was sent out is uncertain if its quote is erased before the node learns its fate.
 - A withdrawn quote reads as withdrawn until it's erased, and then as missing. A request that's made
   before the run says that it's erased may find it either way.
+- A node keeps an erased quote's number and cutoff, and nothing else. Asking about it takes no room.
 - A node that has erased a quote answers new requests about it by itself, even if it's cut off.
 - If the node that's erasing a quote goes down or is cut off, another takes over in 8 to 16 seconds.
 - A run logs a quote as erased once, when its last copy goes.

@@ -50,7 +50,9 @@ pub type Acceptor {
   // A number is retired if that very quote was forgotten, and not otherwise.
   claim every number: Number { @is_retired(number) == @record.erasures.has(number) }
   // A quote that it has forgotten never has a register again, for a marker or even a promise.
-  claim every number: Number { not (@record.erasures.has(number) and @registers.has(number)) }
+  claim every number: Number {
+    not (@record.erasures.has(number) and @registers.has(number))
+  }
   // No promise, vote or erasure is ever above what the node now promises.
   claim every pledge in @record.pledges.keys() { pledge.ballot <= @promised(pledge.number) }
   claim every vote in @record.votes.keys() { vote.1 <= @promised(vote.0) }
@@ -134,18 +136,6 @@ pub fn Acceptor.answer(edit self, order: Order) -> Answer {
   }
 }
 
-// The register holds only a promise that the cutoff could keep, as after a read of an erased quote.
-pub fn Acceptor.is_spare(self, number: Number) -> Bool {
-  @is_retired(number) and @registers.has(number) and @vote(number) is none
-}
-
-// Drops a spare register, unless a round after `ballot` has used it.
-pub fn Acceptor.tidy(edit self, number: Number, ballot: Ballot) {
-  if not @is_spare(number) or @promised(number) != ballot { return }
-  @cutoffs[number] = ballot
-  _ = @registers.swap_remove(number)
-}
-
 // A repeated order gets the same promise, until the node has voted in that round.
 fn Acceptor.prepare(edit self, number: Number, ballot: Ballot) -> Answer {
   proved require @record.orders.has(:prepare(number, ballot))
@@ -156,25 +146,39 @@ fn Acceptor.prepare(edit self, number: Number, ballot: Ballot) -> Answer {
     return :outranked(promised)
   }
 
-  @registers[number] = Register { promised: ballot, vote: last_vote }
+  @store(number, Register { promised: ballot, vote: last_vote })
   promise = Promise { last_vote, is_retired: @is_retired(number) }
   spec pledges = @record.pledges.with_key(Pledge { number, ballot, promise })
   @record = proof_only(Record { ..@record, pledges })
   :promised(promise)
 }
 
-// All that can follow an erasure is the marker again. The node votes for it, so that the others can
-// finish erasing it, but doesn't keep it.
 fn Acceptor.write(edit self, proposal: Proposal) -> Answer {
   proved require @record.orders.has(:write(proposal))
 
   promised = @promised(proposal.number)
   if proposal.ballot < promised { return :outranked(promised) }
-  vote: Proposal? = if @is_retired(proposal.number) { none } else { proposal }
-  @registers[proposal.number] = Register { promised: proposal.ballot, vote }
+  @store(proposal.number, Register { promised: proposal.ballot, vote: proposal })
   spec votes = @record.votes.with_key((proposal.number, proposal.ballot))
   @record = proof_only(Record { ..@record, votes })
   :voted
+}
+
+// For an erased quote, this only raises the cutoff. All that a later round can write is the marker,
+// so the node votes for it, which lets the others finish erasing it, but doesn't keep it.
+fn Acceptor.store(edit self, number: Number, register: Register) {
+  proved require register.promised >= @promised(number)
+  proved require register.vote == @vote(number)
+    or (register.vote is some(vote)
+      and vote.number == number
+      and vote.ballot == register.promised
+      and @record.orders.has(:write(vote)))
+
+  if @is_retired(number) {
+    @cutoffs[number] = register.promised
+  } else {
+    @registers[number] = register
+  }
 }
 
 // Every node has voted for the marker in `ballot`. The cutoff shuts out that round and all before

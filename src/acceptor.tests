@@ -50,6 +50,7 @@ test "a later round's marker gets a vote, but isn't kept" {
   var acceptor = after_erasure()
   expect acceptor.answer(:write(marker(7, 30))) == :voted
   expect acceptor.answer(:prepare(7, 40)) == promise(none, is_retired: true)
+  expect acceptor.numbers().is_empty()
 }
 
 test "asking after an erased quote is a promise, but leaves no register" {
@@ -57,16 +58,6 @@ test "asking after an erased quote is a promise, but leaves no register" {
   expect acceptor.answer(:prepare(7, 30)) == promise(none, is_retired: true)
   expect acceptor.answer(:write(marker(7, 29))) == :outranked(30)
   expect acceptor.numbers().is_empty()
-}
-
-test "tidying keeps a vote, a newer promise and a number that isn't retired" {
-  var acceptor = after_erasure()
-  for order in [Order.write(live(3, 30)), :prepare(4, 31), :prepare(8, 30)] {
-    _ = acceptor.answer(order)
-    acceptor.tidy(order.subject().0, 30)
-  }
-
-  expect acceptor.numbers() == [3, 4, 8]
 }
 
 test "erasing keeps a promise that was made after the marker" {

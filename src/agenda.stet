@@ -5,9 +5,9 @@ import ./quote { Number }
 
 pub data Request { ticket: Ticket, number: Number, goal: Goal }
 
-// A retry names its task, so that it does nothing once that has ended. The others name the latest
-// ballot for their quote, so that they do nothing if there has been a round since.
-pub type Alarm = retry(Number, task_id: Int) | sweep(Number, Ballot) | tidy(Number, Ballot)
+// A retry names its task, so that it does nothing once that has ended. A sweep names the latest
+// ballot for its quote, so that it does nothing if there has been a round since.
+pub type Alarm = retry(Number, task_id: Int) | sweep(Number, Ballot)
 
 // The alarm should ring after a random time between `min_ms` and twice that. The randomness is what
 // stops two nodes from outranking each other forever.
@@ -24,8 +24,6 @@ const max_retries = 12
 // can last, since a sweep needs every node's vote, and each new sweep would outrank it.
 const own_sweep_ms = 50
 const backup_sweep_ms = 8000
-
-const tidy_ms = 1000
 
 // Every request that was queued, and those that were taken from a queue. Only proofs keep it.
 pub spec data Inbox { asked: SpecMap<Ticket, Request>, served: SpecSet<Ticket> }
@@ -100,10 +98,6 @@ pub fn Agenda.retry(edit self, number: Number, task_id: Int) -> Retry {
 
 fn retry_timer(number: Number, task: Task) -> Timer {
   Timer { min_ms: retry_step_ms * (task.retries + 1), alarm: :retry(number, task.id) }
-}
-
-pub fn tidy_timer(number: Number, ballot: Ballot) -> Timer {
-  Timer { min_ms: tidy_ms, alarm: :tidy(number, ballot) }
 }
 
 pub fn sweep_timer(number: Number, ballot: Ballot, is_own: Bool) -> Timer {

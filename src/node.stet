@@ -1,7 +1,7 @@
 // The rules that each node follows. A node has no clock and no network of its own: it's given one
 // input at a time, and returns what to send, what to report and when to wake it.
 import ./acceptor { Acceptor }
-import ./agenda { Agenda, Alarm, Request, Timer, sweep_timer, tidy_timer }
+import ./agenda { Agenda, Alarm, Request, Timer, sweep_timer }
 import ./decision { Goal, Outcome, Ticket }
 import ./proposer { Ending, Proposer }
 import ./protocol { Ballot, Envelope, Message, NodeId, Order, Reply }
@@ -125,7 +125,6 @@ pub fn Node.handle(edit self, input: Input) -> Output {
     }
     :alarm(:retry(number, task_id)) => @retry(number, task_id, edit output)
     :alarm(:sweep(number, ballot)) => @sweep(number, ballot, edit output)
-    :alarm(:tidy(number, ballot)) => @acceptor.tidy(number, ballot)
     :restart => @restart(edit output)
   }
 
@@ -254,15 +253,11 @@ fn Node.holds_marker(self, number: Number) -> Bool {
 }
 
 // A node keeps trying to erase a quote for as long as it holds the marker. So the marker is the
-// only record that's needed, and any node can finish an erasure that another one began. A spare
-// register is watched in the same way, until it's tidied.
+// only record that's needed, and any node can finish an erasure that another one began.
 fn Node.watch(self, number: Number, edit output: Output) {
+  if not @holds_marker(number) { return }
   latest = @acceptor.promised(number)
-  if @holds_marker(number) {
-    output.timers.push(sweep_timer(number, latest, @proposer.is_own(latest)))
-  } else if @acceptor.is_spare(number) {
-    output.timers.push(tidy_timer(number, latest))
-  }
+  output.timers.push(sweep_timer(number, latest, @proposer.is_own(latest)))
 }
 
 fn Node.sweep(edit self, number: Number, ballot: Ballot, edit output: Output) {

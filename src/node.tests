@@ -97,9 +97,8 @@ test "a request doesn't wait for a sweep" {
 test "a read of an erased quote leaves no register, even after a crash" {
   var node = Node(0, 1)
   _ = node.ring(node.run([asking(1, create), asking(2, :change(:withdraw))]).timers)
-  var output = node.run([asking(3, :show)])
-  if each(true, false) { output = node.run([:restart]) }
-  _ = node.ring(output.timers)
+  _ = node.run([asking(3, :show)])
+  if each(true, false) { _ = node.run([:restart]) }
   expect node.acceptor.numbers().is_empty()
 }
 
