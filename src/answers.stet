@@ -12,7 +12,7 @@ import ./protocol { NodeId, Proposal }
 import ./quote { Number, Quote, Revision, is_result_of }
 import ./round { Round }
 import ./safety
-import ./safety { has_shown }
+import ./safety { has_forgotten, has_shown }
 
 pub spec fn is_for(round: Round, node: NodeId, request: Request) -> Bool {
   round.job.node == node and round.job.ticket == request.ticket
@@ -36,7 +36,20 @@ pub spec fn has_landed(cluster: Cluster, node: NodeId, request: Request, revisio
   }
 }
 
-// The round that gave the node its answer, unless the job ran out of time.
+// The node refused the request with no round, since it had erased the quote.
+pub spec fn was_turned_away(
+  cluster: Cluster,
+  node: NodeId,
+  request: Request,
+  outcome: Outcome,
+) -> Bool {
+  has_forgotten(cluster, node, request.number)
+    and outcome == request.goal.too_late()
+    and cluster.nodes[node].proposer.history.cases.get(request.ticket) is some(case)
+    and case.job.attempts.is_empty()
+}
+
+// The round that gave the node its answer, unless the job was turned away or ran out of time.
 pub spec fn last_round(
   cluster: Cluster,
   node: NodeId,
@@ -58,6 +71,7 @@ pub proof fn serves_its_request(cluster: Cluster, round: Round, node: NodeId, re
 pub proof fn has_a_last_round(cluster: Cluster, node: NodeId, request: Request, outcome: Outcome) {
   require cluster.has_answered(node, request, outcome)
   require outcome is not :refused(:no_majority) | :uncertain(:no_majority)
+  require not was_turned_away(cluster, node, request, outcome)
   claim last_round(cluster, node, request, outcome) is some(last)
     and has_run(cluster, last)
     and is_for(last, node, request)
@@ -81,6 +95,7 @@ proof fn refusal_knows_attempt(
   require cluster.may_tell(node, request, :refused(refusal))
   require has_run(cluster, made), is_for(made, node, request), made.attempt() == attempt
   claim cluster.has_answered(node, request, :refused(refusal)) and refusal is not :no_majority
+  claim not was_turned_away(cluster, node, request, :refused(refusal))
   claim if last_round(cluster, node, request, :refused(refusal)) is some(last) {
     last.job.attempts.has(attempt)
   }

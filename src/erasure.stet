@@ -1,7 +1,7 @@
 // What clients are told about a quote that has been withdrawn, and perhaps erased.
 import ./agenda { Request }
 import ./answers
-import ./answers { has_landed, is_for, last_round }
+import ./answers { has_landed, is_for, last_round, was_turned_away }
 import ./cluster { Cluster }
 import ./consensus
 import ./consensus { has_run, is_chosen, is_unanimous_marker }
@@ -147,6 +147,7 @@ proof fn finds_it_gone(
   // The edit was never sent out, so there's nothing to be uncertain about.
   prove case.job.attempts.is_empty()
   if outcome is :refused(:no_majority) | :uncertain(:no_majority) { return }
+  if was_turned_away(after, node, request, outcome) { return }
   answers.has_a_last_round(after, node, request, outcome)
   last = last_round(after, node, request, outcome) else return
   freshness.round_is_fresh(before, after, node, request, last, marker)

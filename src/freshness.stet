@@ -3,7 +3,7 @@
 import ./acceptor { Pledge, Record }
 import ./agenda { Request }
 import ./answers
-import ./answers { is_for, last_round }
+import ./answers { is_for, last_round, was_turned_away }
 import ./cluster { Cluster, is_genuine, is_later, stays_genuine }
 import ./consensus
 import ./consensus { has_run, has_seen, has_voted, is_chosen, is_unanimous_marker }
@@ -181,6 +181,7 @@ pub proof fn answers_are_fresh(
   }
 
   if outcome is :refused(:no_majority | :node_down) | :uncertain(_) { return }
+  if was_turned_away(after, node, request, outcome) { return }
   answers.has_a_last_round(after, node, request, outcome)
   last = last_round(after, node, request, outcome) else return
   round_is_fresh(before, after, node, request, last, stored)

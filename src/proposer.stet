@@ -180,6 +180,7 @@ pub fn Proposer.hear(edit self, reply: Reply) -> Progress {
   claim @extends(old self)
   claim @history.replies == (old @history).replies.with_key(reply)
   claim every ticket: Ticket { @history.subject(ticket) == (old @history).subject(ticket) }
+  claim identical(@history.turned_away, (old @history).turned_away)
   claim if result is :finished(ending) and ending.ticket is some(ticket) {
     @history.has_ended(ticket, ending.outcome)
   }
@@ -195,6 +196,7 @@ fn Proposer.pass_on(edit self, reply: Reply) -> Bool {
   claim @extends(old self)
   claim @history.replies == (old @history).replies.with_key(reply)
   claim every ticket: Ticket { @history.subject(ticket) == (old @history).subject(ticket) }
+  claim identical(@history.turned_away, (old @history).turned_away)
 
   @history = proof_only(History { ..@history, replies: @history.replies.with_key(reply) })
   edit running = @rounds.get(reply.number) else return false
@@ -230,6 +232,7 @@ pub fn Proposer.give_up(edit self, number: Number) -> Ending {
       and last.job.attempts.is_empty())
   claim @extends(old self)
   claim every ticket: Ticket { @history.subject(ticket) == (old @history).subject(ticket) }
+  claim identical(@history.turned_away, (old @history).turned_away)
   claim identical(@history.replies, (old @history).replies)
   claim if result.ticket is some(ticket) { @history.has_ended(ticket, result.outcome) }
 
