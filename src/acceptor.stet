@@ -75,6 +75,10 @@ pub type Acceptor {
   claim every pledge in @record.pledges.keys() {
     @record.orders.has(:prepare(pledge.number, pledge.ballot))
   }
+  // A promise only calls a number retired once that quote has been forgotten.
+  claim every pledge in @record.pledges.keys() {
+    not pledge.promise.is_retired or @record.erasures.has(pledge.number)
+  }
   // A promise reports a real vote, and hides none that's cast in an earlier round, even afterward.
   claim every pledge in @record.pledges.keys() {
     if pledge.promise.last_vote is some(last) {

@@ -91,6 +91,39 @@ pub proof fn withdrawn_was_asked(cluster: Cluster, number: Number) {
   }
 }
 
+proof fn retired_was_forgotten(cluster: Cluster, node: NodeId, request: Request) {
+  require cluster.may_tell(node, request, :refused(:retired))
+  claim request.goal is :change(:create(_))
+  claim any eraser: NodeId { has_forgotten(cluster, eraser, request.number) }
+
+  if was_turned_away(cluster, node, request, :refused(:retired)) { return }
+  answers.has_a_last_round(cluster, node, request, :refused(:retired))
+  last = last_round(cluster, node, request, :refused(:retired)) else return
+  eraser =
+    last.promises.find_where(each => each is some(promise) and promise.is_retired) else return
+  promise = last.promises[eraser] else return
+  consensus.promise_is_real(cluster, last, eraser, promise)
+  prove has_forgotten(cluster, eraser, request.number)
+}
+
+// A create is refused for its number only if that very quote was withdrawn, and marked on every
+// node. So erasing one quote never retires another's number.
+pub proof fn only_erased_is_retired(cluster: Cluster, node: NodeId, request: Request) {
+  require cluster.may_tell(node, request, :refused(:retired))
+  claim request.goal is :change(:create(_)) and has_a_withdrawal(cluster, request.number)
+  claim any marker: Proposal {
+    is_unanimous_marker(cluster, marker) and marker.number == request.number
+  }
+
+  retired_was_forgotten(cluster, node, request)
+  eraser = range_list(0, cluster.nodes.size)
+      .first_where(each => has_forgotten(cluster, each, request.number))
+    else return
+  safety.erased_never_returns(cluster, eraser, request.number, eraser)
+  erased_is_withdrawn(cluster, eraser, request.number)
+  withdrawn_was_asked(cluster, request.number)
+}
+
 proof fn makes_no_attempt(
   before: Cluster,
   after: Cluster,

@@ -37,7 +37,7 @@ pub type Round {
     @job.attempts.has(attempt)
   }
 
-// `found` has the newest vote in these promises, and is retired if any of them is.
+// `found` has the newest vote in these promises, and is retired just if any of them is.
 pub spec fn sums_up(found: Promise, promises: [Promise?]) -> Bool {
   (every node in 0..promises.size {
     if promises[node] is some(promise) { covers(found, promise) }
@@ -45,6 +45,8 @@ pub spec fn sums_up(found: Promise, promises: [Promise?]) -> Bool {
     and (found.last_vote is none or any node in 0..promises.size {
       promises[node] is some(promise) and promise.last_vote == found.last_vote
     })
+    and (not found.is_retired
+      or any node in 0..promises.size { promises[node] is some(promise) and promise.is_retired })
 }
 
 pub spec fn covers(found: Promise, promise: Promise) -> Bool {
