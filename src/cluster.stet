@@ -76,8 +76,9 @@ pub spec fn Cluster.may_tell(self, node: NodeId, request: Request, outcome: Outc
     or outcome is :uncertain(:node_crashed)
 }
 
+// Every node has forgotten the quote.
 pub spec fn Cluster.has_erased(self, number: Number) -> Bool {
-  any node in 0..@nodes.size { @nodes[node].stands_by(:forgot(number)) }
+  @nodes.size > 0 and every node in 0..@nodes.size { @nodes[node].stands_by(:forgot(number)) }
 }
 
 // What the nodes stand by, they always will.
@@ -102,8 +103,8 @@ pub fn Cluster.new(node_count: Size) -> Cluster {
   Cluster { nodes: List.filled_by(node_count, id => Node(id, node_count)) }
 }
 
-pub fn Cluster.has_copy(self, number: Number) -> Bool {
-  @nodes.any(node => node.acceptor.vote(number) is not none)
+pub fn Cluster.is_retired_everywhere(self, number: Number) -> Bool {
+  @nodes.all(node => node.acceptor.is_retired(number))
 }
 
 pub fn Cluster.envelope(self, id: MessageId) -> Envelope {

@@ -11,6 +11,7 @@ import ./freshness { is_made_between }
 import ./lineage
 import ./protocol { NodeId, Proposal }
 import ./quote { Number, Quote, Revision }
+import ./round { Round }
 import ./safety
 import ./safety { has_forgotten }
 
@@ -208,4 +209,56 @@ pub proof fn stays_gone(
   } by {
     finds_it_gone(before, after, node, request, outcome, marker)
   }
+}
+
+// Once a run has said that a quote is erased, no node has a register for it, so none can list it.
+pub proof fn erased_is_held_nowhere(cluster: Cluster, number: Number, node: NodeId) {
+  require cluster.has_erased(number), node < cluster.nodes.size
+  claim cluster.nodes[node].acceptor.vote(number) is none
+  claim not cluster.nodes[node].acceptor.numbers().has(number)
+}
+
+proof fn finds_it_erased(
+  before: Cluster,
+  after: Cluster,
+  node: NodeId,
+  request: Request,
+  round: Round,
+) {
+  require before.has_erased(round.job.number), is_made_between(before, after, node, request)
+  require has_run(after, round), is_for(round, node, request), round.decision is not none
+  claim round.found.says_erased()
+
+  prove every from in 0..round.promises.size {
+    if round.promises[from] is some(promise) { promise.says_erased() }
+  } by {
+    if round.promises[from] is some(promise) {
+      freshness.promise_is_new(before, after, node, request, round, from, promise)
+    }
+  }
+}
+
+// Once a run has said that a quote is erased, no new request finds it or creates it again.
+pub proof fn stays_erased(
+  before: Cluster,
+  after: Cluster,
+  node: NodeId,
+  request: Request,
+  outcome: Outcome,
+) {
+  require before.has_erased(request.number), is_made_between(before, after, node, request)
+  require after.may_tell(node, request, outcome)
+  claim match outcome {
+    :refused(:retired) => request.goal is :change(:create(_))
+    :refused(:objection(:missing)) => request.goal is not :change(:create(_))
+    else => outcome is :refused(:no_majority | :node_down) | :uncertain(:node_crashed)
+  }
+
+  erased_is_withdrawn(before, node, request.number)
+  stays_gone(before, after, node, request, outcome)
+  if outcome is :refused(:no_majority | :node_down) | :uncertain(_) { return }
+  if was_turned_away(after, node, request, outcome) { return }
+  answers.has_a_last_round(after, node, request, outcome)
+  last = last_round(after, node, request, outcome) else return
+  finds_it_erased(before, after, node, request, last)
 }

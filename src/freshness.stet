@@ -1,6 +1,6 @@
 // What a request is told about all that happened before it was made. Each rule compares the cluster
 // at two times: `before` the request reaches its node, and any time `after` that.
-import ./acceptor { Pledge, Record }
+import ./acceptor { Pledge }
 import ./agenda { Request }
 import ./answers
 import ./answers { is_for, last_round, was_turned_away }
@@ -8,7 +8,7 @@ import ./cluster { Cluster, is_genuine, is_later, stays_genuine }
 import ./consensus
 import ./consensus { has_run, has_seen, has_voted, is_chosen, is_unanimous_marker }
 import ./decision { Outcome }
-import ./protocol { Ballot, NodeId, Proposal }
+import ./protocol { NodeId, Promise, Proposal }
 import ./quote { Quote, may_become }
 import ./round { Round }
 import ./safety { has_forgotten }
@@ -53,10 +53,33 @@ proof fn has_a_new_ballot(
   prove before.nodes[node].proposer.highest_ballot < round.ballot
 }
 
-proof fn promises_respect_votes(after: Record, before: Record, pledge: Pledge, voted: Ballot) {
-  require after.extends(before), after.pledges.has(pledge), not before.pledges.has(pledge)
-  require before.votes.has((pledge.number, voted))
-  claim voted <= pledge.ballot
+// So each promise that the round counts was made since, and respects all that its node had done.
+pub proof fn promise_is_new(
+  before: Cluster,
+  after: Cluster,
+  node: NodeId,
+  request: Request,
+  round: Round,
+  from: NodeId,
+  promise: Promise,
+) {
+  require is_made_between(before, after, node, request),
+    has_run(after, round),
+    is_for(round, node, request)
+  require from < round.promises.size, round.promises[from] == promise
+  claim from < before.nodes.size and before.nodes[from].acceptor.record.permits(Pledge {
+    number: round.job.number,
+    ballot: round.ballot,
+    promise,
+  })
+
+  has_a_new_ballot(before, after, node, request, round)
+  consensus.promise_is_real(after, round, from, promise)
+  pledge = Pledge { number: round.job.number, ballot: round.ballot, promise }
+  prove not is_genuine(before.nodes, :order(:prepare(pledge.number, pledge.ballot)))
+  prove not before.nodes[from].has_heard(:order(:prepare(pledge.number, pledge.ballot)))
+  prove not before.nodes[from].acceptor.record.pledges.has(pledge)
+  prove after.nodes[from].acceptor.record.extends(before.nodes[from].acceptor.record)
 }
 
 // Some node that had voted for the chosen value has since made the round a promise.
@@ -89,17 +112,7 @@ proof fn outranks_chosen(
     each => has_voted(before, each, chosen) and round.promises[each] is not none
   ) else return
   promise = round.promises[voter] else return
-  consensus.promise_is_real(after, round, voter, promise)
-  pledge = Pledge { number: chosen.number, ballot: round.ballot, promise }
-  prove not is_genuine(before.nodes, :order(:prepare(chosen.number, round.ballot)))
-  prove not before.nodes[voter].has_heard(:order(:prepare(chosen.number, round.ballot)))
-  prove not before.nodes[voter].acceptor.record.pledges.has(pledge)
-  promises_respect_votes(
-    after.nodes[voter].acceptor.record,
-    before.nodes[voter].acceptor.record,
-    pledge,
-    chosen.ballot,
-  )
+  promise_is_new(before, after, node, request, round, voter, promise)
 }
 
 // The round found this quote or what became of it, unless that has been erased.

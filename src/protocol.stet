@@ -38,8 +38,10 @@ pub fn Order.subject(self) -> (Number, Ballot) {
   }
 }
 
-// If the number is retired, then having no vote may mean that the quote was erased.
+// A number is retired once its quote has been erased.
 pub data Promise { last_vote: Proposal?, is_retired: Bool }
+
+pub spec fn Promise.says_erased(self) -> Bool { @last_vote is none and @is_retired }
 
 pub type Answer = promised(Promise) | voted | forgot | outranked(Ballot)
 

@@ -209,7 +209,7 @@ fn Simulation.step(edit self, step: Step) {
           @hosts[node].unanswered.swap_remove(ticket) else panic("a request is answered once")
         @record(:answered(node, request, outcome))
       }
-      :forgot(number) => if not @erased.has(number) and not @cluster.has_copy(number) {
+      :forgot(number) => if not @erased.has(number) and @cluster.is_retired_everywhere(number) {
         @erased.add(number)
         @record(:erased(number))
       }
