@@ -20,6 +20,16 @@ awk 'BEGIN {
 grep -qx 'Edits: 40000 accepted, 0 refused, 0 uncertain' out
 grep -qx 'No node holds any quote.' out
 
+# 20,000 even numbers are erased. Then the odd ones between them are free, and the even ones aren't.
+awk 'BEGIN {
+  print "nodes a b c"
+  for (i = 2; i <= 40000; i += 2) print "a: create " i " panels 1 price 1\na: withdraw " i
+  print "wait\nwait 3000"
+  for (i = 40000; i >= 1; i--) print "b: create " i " panels 1 price 1"
+}' | "$PROGRAM" run - > out
+grep -qx 'Edits: 60000 accepted, 20000 refused, 0 uncertain' out
+[ "$(grep -c '^Quote [0-9]*[13579] on' out)" = 20000 ]
+
 # Every request of a long and stormy run is answered.
 "$PROGRAM" random --nodes 5 --requests 100000 --loss 10 --echo 10 --outages 5 > out
 [ "$(grep -cE '#[0-9]+ (accepted|refused|uncertain|shown):' out)" = 100000 ]
