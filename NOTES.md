@@ -1,12 +1,7 @@
 # Notes
 
 ## Open questions
-- **May a quote be withdrawn after the customer has accepted it?** The spec doesn't say. It's
-  refused, since erasing it would destroy the terms that the acceptance froze.
-- **May an edit be uncertain when nothing has failed?** It can be, if it races a withdrawal and the
-  quote is erased before its node learns its fate, or if many branches keep editing one quote. With
-  20 edits each at once, none of 9 branches' were, 2% of 25's and 40% of 100's. The alternatives are
-  to keep markers for longer, and to retry for longer.
+None.
 
 ## Rules that must always hold
 1. Every branch sees the same quote: one revision never has two different sets of terms.
@@ -23,13 +18,15 @@
 ## Other rules
 - Every edit that lands makes the next revision, including an acceptance and a withdrawal.
 - A second acceptance is refused, like any other edit of a frozen quote.
+- An accepted quote can't be withdrawn.
 - Quote numbers and panel counts start at 1. A price is 0 or more, with up to two decimal places.
 - Only an erased quote's own number is retired, for good. Other numbers may be used in any order.
 - Asking about a number that nobody has used leaves a promise for it on each node, which is kept.
 - A node serves its requests for one quote in order, one at a time.
 - A node gives up on a request after 12 retries, some 4 to 7 seconds after it begins to serve it.
 - A request to a node that's down is refused. A crash makes all of a node's open requests uncertain.
-- An edit that was sent out is uncertain if its quote is erased before the node learns its fate.
+- An edit that was sent out may be uncertain with nothing failing: if its quote is erased before the
+  node learns its fate, or if it has very many rivals.
 - A withdrawn quote reads as withdrawn until it's erased, and then as missing. A request that's made
   before the run says that it's erased may find it either way.
 - A node keeps an erased quote's number and cutoff, and nothing else. Asking about it takes no room.

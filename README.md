@@ -53,7 +53,8 @@ has already carried its edit forward.
 
 A withdrawal replaces the quote with a marker. Once every node has the marker, each drops it, and
 keeps just the quote's number, which can never be created again, and a cutoff, below which it ignores
-that quote's old rounds.
+that quote's old rounds. It stores nothing of that quote again, and refuses new requests about it
+without a round.
 
 In src/, start with quote.stet for the edits, node.stet for a node's rules, and answers.stet for the
 guarantees. [NOTES.md](NOTES.md) has what was decided where the spec is silent.
@@ -90,10 +91,17 @@ it there. That's defined by what each round found, and not by the stamps (lineag
 - Once a withdrawal has landed, a new request about that quote is never accepted and never shown any
   terms, before erasure or after it. Unless its node crashes, an edit is refused, and a read is
   refused or shown "withdrawn".
+- Once a run logs a quote as erased, no node holds it again, even as a marker. A new create is refused
+  for its number, and any other new request is told that there's no such quote, unless its node is
+  down, crashes or reaches no majority.
+- A create is refused for its number only if a client withdrew that very quote, and every node voted
+  for its marker.
+- No order about one quote changes what a node has promised, stored or retired for another. A quote
+  that a node has erased never gets a register there again, even if it's asked about (acceptor.stet).
 
 The proofs begin at a parsed request, and stop at the entries of the run's log. A node that never
-answered, always ran out of time or called every new number retired would satisfy them. So would a
-run that blamed a crash, or a node that's down, when there was none.
+answered, or always ran out of time, would satisfy them. So would a run that blamed a crash, or a node
+that's down, when there was none.
 
 ## What's only tested
 
@@ -103,10 +111,9 @@ run that blamed a crash, or a node that's down, when there was none.
   other quotes doesn't make a request run out of time. With many more rivals, some do (NOTES.md).
 - That erasures finish, with up to 25 nodes and 20% of messages lost, and that each is logged.
 - That a node serves a quote's requests in order, and when it gives up.
-- That an erased quote takes no room, apart from a second or two after it's asked about, and that
-  numbers above the highest erased one stay free.
+- That a create of an unused number is accepted, whichever other numbers have been erased.
 - The simulated network's delays, losses, echoes, crashes and splits.
-- Reading scripts and options, and printing the log and its totals.
+- Reading scripts and options, and printing the log, its totals and each node's quotes.
 
 ## What's checked as it runs
 

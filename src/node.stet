@@ -25,6 +25,7 @@ pub type Node { pub readonly acceptor: Acceptor, pub readonly proposer: Proposer
       @agenda.inbox.served.has(ticket) and @asked(ticket) == Request { ticket, number, goal }
     }
   }
+  // It only refuses a request with no round if it has erased that quote itself.
   claim every number in @proposer.history.turned_away.keys() {
     @acceptor.record.erasures.has(number)
   }
