@@ -91,17 +91,17 @@ it there. That's defined by what each round found, and not by the stamps (lineag
 - Once a withdrawal has landed, a new request about that quote is never accepted and never shown any
   terms, before erasure or after it. Unless its node crashes, an edit is refused, and a read is
   refused or shown "withdrawn".
-- Once a run logs a quote as erased, no node holds it again, even as a marker. A new create is refused
-  for its number, and any other new request is told that there's no such quote, unless its node is
-  down, crashes or reaches no majority.
+- Once a run logs a quote as erased, no node holds it again, even as a marker. A new create is
+  refused for its number, and any other new request is told that there's no such quote, unless its
+  node is down, crashes or reaches no majority.
 - A create is refused for its number only if a client withdrew that very quote, and every node voted
   for its marker.
 - No order about one quote changes what a node has promised, stored or retired for another. A quote
   that a node has erased never gets a register there again, even if it's asked about (acceptor.stet).
 
 The proofs begin at a parsed request, and stop at the entries of the run's log. A node that never
-answered, or always ran out of time, would satisfy them. So would a run that blamed a crash, or a node
-that's down, when there was none.
+answered, or always ran out of time, would satisfy them. So would a run that blamed a crash, or a
+node that's down, when there was none.
 
 ## What's only tested
 

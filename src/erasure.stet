@@ -121,7 +121,6 @@ pub proof fn only_erased_is_retired(cluster: Cluster, node: NodeId, request: Req
       .first_where(each => has_forgotten(cluster, each, request.number))
     else return
   safety.erased_never_returns(cluster, eraser, request.number, eraser)
-  erased_is_withdrawn(cluster, eraser, request.number)
   withdrawn_was_asked(cluster, request.number)
 }
 

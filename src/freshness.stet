@@ -77,7 +77,6 @@ pub proof fn promise_is_new(
   consensus.promise_is_real(after, round, from, promise)
   pledge = Pledge { number: round.job.number, ballot: round.ballot, promise }
   prove not is_genuine(before.nodes, :order(:prepare(pledge.number, pledge.ballot)))
-  prove not before.nodes[from].has_heard(:order(:prepare(pledge.number, pledge.ballot)))
   prove not before.nodes[from].acceptor.record.pledges.has(pledge)
   prove after.nodes[from].acceptor.record.extends(before.nodes[from].acceptor.record)
 }
