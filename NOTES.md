@@ -14,17 +14,23 @@ None.
 7. Nothing is erased unless it was withdrawn, and every node has taken the marker.
 8. Erasing one quote never stops me from creating another. A create is refused for its number only
    if that very quote was withdrawn and marked on every node.
+9. At most one edit ever lands on a quote under one reference, whoever sends it, and however often.
+10. If I'm told that my edit has already landed, that very edit made the revision that I'm told.
+11. If my edit with a reference is refused, or a check says "not landed", then no sending of it that
+    was answered before I asked has landed, or ever will.
 
 ## Other rules
 - Every edit that lands makes the next revision, including an acceptance and a withdrawal.
-- A second acceptance is refused, like any other edit of a frozen quote.
+- A second acceptance is refused, like any other edit of a frozen quote, unless it's the first one
+  sent again under its reference.
 - An accepted quote can't be withdrawn.
 - Quote numbers and panel counts start at 1. A price is 0 or more, with up to two decimal places.
 - Only an erased quote's own number is retired, for good. Other numbers may be used in any order.
 - Asking about a number that nobody has used leaves a promise for it on each node, which is kept.
 - A node serves its requests for one quote in order, one at a time.
 - A node gives up on a request after 12 retries, some 4 to 7 seconds after it begins to serve it.
-- A request to a node that's down is refused. A crash makes all of a node's open requests uncertain.
+- A request to a node that's down is refused, or uncertain if it has a reference. A crash makes all
+  of a node's open requests uncertain.
 - An edit that was sent out may be uncertain with nothing failing: if its quote is erased before the
   node learns its fate, or if it has very many rivals.
 - A withdrawn quote reads as withdrawn until it's erased, and then as missing. A request that's made
@@ -37,4 +43,15 @@ None.
   for it, and lists any markers that are left.
 - A new split replaces the one before it. Restarting a node that's up crashes it first.
 - A message between nodes takes 1 to 10 ms. One that a node sends to itself is never lost.
-- The totals at the end of a run count edits, and not reads.
+- The totals at the end of a run count each sending of an edit by its own answer, and no show or
+  check. "Already landed" counts as accepted.
+- A reference is 1 to 32 ASCII letters, digits or hyphens, and case matters. It belongs to one quote,
+  which remembers each whose edit landed. A sending that doesn't land uses up nothing.
+- Two sendings are the same edit if they have the same verb and values, including `revision`.
+- Once an edit has landed under a reference, another sending of it has "already landed", and a
+  different edit is refused. Both come before any objection.
+- A withdrawal drops all of a quote's references but its own, and erasure drops that too.
+- A request with a reference is uncertain, and not refused, if its node is down, no majority agrees,
+  or the quote is withdrawn, missing or erased. That's so even for a first sending.
+- With `random --resend`, each edit has its own reference. While it's uncertain it's sent again, at
+  any node, up to three more times. Those come on top of `--requests`, and none is left unsent.
