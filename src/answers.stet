@@ -209,7 +209,7 @@ pub proof fn edit_is_as_asked(
   require is_proposed(cluster, value), has_edit(cluster, value, revision, node, request)
   require cluster.asked(node, request.ticket) == request
   claim value.number == request.number and 1 <= revision <= value.quote.revision
-  claim request.goal is :change(asked)
+  claim request.goal is :change(asked, _)
     and quote_at(cluster, value, revision) is some(quote)
     and quote.revision == revision
     and is_result_of(quote, asked, quote_at(cluster, value, revision - 1))
@@ -354,7 +354,7 @@ pub proof fn acceptance_is_exact(
   revision: Revision,
   quote: Quote,
 ) {
-  require request.goal == :change(:accept(named)),
+  require request.goal is :change(:accept(shown), _) and shown == named,
     cluster.may_tell(node, request, :accepted(revision, quote))
   claim revision == named + 1 and quote.revision == revision and quote.status is :frozen(_)
   claim every seen: Quote {

@@ -1,22 +1,39 @@
 // What a round writes back, and what it may then report, given what a majority told it.
 import ./protocol { Ballot, NodeId, Promise, Proposal, follows }
 import ./quote { Edit, Number, Objection, Quote, Revision, is_fair, is_result_of }
+import ./receipts { Receipt, Receipts, Reference }
 
-pub type Goal = change(Edit) | show | erase
+pub type Goal = change(Edit, Reference?) | show | erase
+
+pub fn Goal.reference(self) -> Reference? {
+  match self {
+    :change(_, reference) => reference
+    :show | :erase => none
+  }
+}
 
 // Tells a client's request from all others.
 pub type Ticket = Size
 
-pub type Refusal = objection(Objection) | retired | no_majority | node_down
+pub type Refusal = objection(Objection) | reference_taken | retired | no_majority | node_down
 
 pub type Doubt = no_majority | no_trace | node_crashed
 
 pub type Outcome =
   | accepted(Revision, Quote)  // the revision that the edit made, and the quote as it now stands
+  | already_landed(Revision, Quote)  // the same, but another sending of the edit made it
   | shown(Quote)
   | refused(Refusal)
   | uncertain(Doubt)
   | erased
+
+// The quote that an answer gives, if any.
+pub fn Outcome.quote(self) -> Quote? {
+  match self {
+    :accepted(_, quote) | :already_landed(_, quote) | :shown(quote) => quote
+    :refused(_) | :uncertain(_) | :erased => none
+  }
+}
 
 // A round in which the edit was applied and sent out. From then on it may land, even if that round
 // fails, since another node can find it and carry it forward.
@@ -48,11 +65,18 @@ pub spec fn builds_on(proposal: Proposal, found: Promise) -> Bool {
 pub spec fn is_justified(outcome: Outcome, job: Job, proposal: Proposal?) -> Bool {
   match outcome {
     :accepted(_, quote) | :shown(quote) => proposal is some(stored) and stored.quote == quote
-    :refused(_) => every attempt in job.attempts {
-      proposal is some(stored) and stored.stamp_of(job.node) < attempt.ballot < stored.ballot
-    }
+    :already_landed(_, quote) =>
+      proposal is some(stored) and stored.quote == quote and shuts_out(proposal, job)
+    :refused(_) => shuts_out(proposal, job)
     :uncertain(_) => true
     :erased => proposal is some(stored) and stored.quote.is_marker()
+  }
+}
+
+// The proposal is later than each of the job's attempts, and has none of them.
+pub spec fn shuts_out(proposal: Proposal?, job: Job) -> Bool {
+  every attempt in job.attempts {
+    proposal is some(stored) and stored.stamp_of(job.node) < attempt.ballot < stored.ballot
   }
 }
 
@@ -64,9 +88,10 @@ pub spec fn is_faithful(decided: Decision, job: Job, ballot: Ballot, found: Prom
   proposal = decided.proposal else return false
   attempt == Attempt { ballot, revision: proposal.quote.revision }
     and decided.outcome == :accepted(attempt.revision, proposal.quote)
-    and job.goal is :change(request)
+    and job.goal is :change(request, _)
     and is_result_of(proposal.quote, request, found.last_vote?.quote)
     and adds_stamp(proposal, job.node, found)
+    and adds_receipt(proposal, job.goal, found)
     and is_still_needed(job, ballot, found)
 }
 
@@ -75,12 +100,29 @@ pub spec fn is_unchanged(proposal: Proposal?, found: Promise) -> Bool {
   found.last_vote is some(newest)
     and written.quote == newest.quote
     and written.stamps == newest.stamps
+    and written.receipts == newest.receipts
 }
 
 // The proposal has this node's new stamp, and keeps all the others.
 pub spec fn adds_stamp(proposal: Proposal, editor: NodeId, found: Promise) -> Bool {
   proposal.stamp_of(editor) == proposal.ballot and every node: NodeId {
     node == editor or proposal.stamp_of(node) == (found.last_vote?.stamp_of(node) else 0)
+  }
+}
+
+// The goal's reference was free, and now has a receipt for this edit. The proposal keeps all the
+// other receipts, unless it's a marker.
+pub spec fn adds_receipt(proposal: Proposal, goal: Goal, found: Promise) -> Bool {
+  :change(made_by, own) = goal else return false
+  every reference: Reference {
+    if reference == own {
+      found.receipt(reference) is none
+        and proposal.receipts.get(reference)
+          == Receipt { reference, made_by, revision: proposal.quote.revision }
+    } else {
+      proposal.receipts.get(reference)
+        == if proposal.quote.is_marker() { none } else { found.receipt(reference) }
+    }
   }
 }
 
@@ -95,17 +137,23 @@ pub spec fn is_still_needed(job: Job, ballot: Ballot, found: Promise) -> Bool {
 // Whether a round that makes no edit may end this way, given what it found.
 pub spec fn fits(outcome: Outcome, job: Job, found: Promise) -> Bool {
   match outcome {
-    :accepted(revision, _) => job.goal is :change(_)
+    :accepted(revision, _) => job.goal is :change(_, _)
       and found.last_vote is some(newest)
       and job.attempts.has(Attempt { ballot: newest.stamp_of(job.node), revision })
-    :shown(_) => job.goal is not :change(_)
-    :refused(:objection(objection)) => if job.goal is :change(request) {
+    :already_landed(revision, _) => job.goal is :change(made_by, some(reference))
+      and found.receipt(reference) == Receipt { reference, made_by, revision }
+    :shown(_) => job.goal is not :change(_, _)
+    :refused(:objection(objection)) => if job.goal is :change(request, _) {
       is_fair(objection, request, found.last_vote?.quote)
+        and (job.goal.reference() is not some(reference) or found.receipt(reference) is none)
     } else {
       objection is :missing and found.last_vote is none
     }
+    :refused(:reference_taken) => job.goal is :change(request, some(reference))
+      and found.receipt(reference) is some(receipt)
+      and receipt.made_by != request
     :refused(:retired) =>
-      job.goal is :change(:create(_)) and found.last_vote is none and found.is_retired
+      job.goal is :change(:create(_), _) and found.last_vote is none and found.is_retired
     :refused(:no_majority | :node_down) => false
     :uncertain(doubt) => doubt is :no_trace and not job.attempts.is_empty()
     :erased => job.goal is :erase
@@ -125,7 +173,7 @@ pub fn decide(job: Job, ballot: Ballot, found: Promise) -> Decision {
 
   newest = found.last_vote else return decide_on_nothing(job, ballot, found.is_retired)
   unchanged = Proposal { ..newest, number: job.number, ballot }
-  :change(request) = job.goal else {
+  :change(request, reference) = job.goal else {
     // A node may hold a marker that lost its race. Writing the live quote back replaces that.
     is_erasable = job.goal is :erase and newest.quote.is_marker()
     outcome: Outcome = if is_erasable { :erased } else { :shown(newest.quote) }
@@ -142,8 +190,18 @@ pub fn decide(job: Job, ballot: Ballot, found: Promise) -> Decision {
     return Decision { proposal: none, outcome: :uncertain(:no_trace) }
   }
 
+  if reference is some(named) and newest.receipts.get(named) is some(receipt) {
+    outcome: Outcome = if receipt.made_by == request {
+      :already_landed(receipt.revision, newest.quote)
+    } else {
+      :refused(:reference_taken)
+    }
+
+    return Decision { proposal: unchanged, outcome }
+  }
+
   match quote.apply(newest.quote, request) {
-    :allowed(edited) => attempt_edit(job, ballot, edited, newest.stamps)
+    :allowed(edited) => attempt_edit(job, ballot, edited, newest.stamps, newest.receipts)
     :denied(objection) => Decision { proposal: unchanged, outcome: :refused(:objection(objection)) }
   }
 }
@@ -151,11 +209,11 @@ pub fn decide(job: Job, ballot: Ballot, found: Promise) -> Decision {
 fn decide_on_nothing(job: Job, ballot: Ballot, is_retired: Bool) -> Decision {
   refusal: Refusal = match job.goal {
     :show | :erase => :objection(:missing)
-    :change(request) => match quote.apply(none, request) {
+    :change(request, _) => match quote.apply(none, request) {
       :allowed(created) => if is_retired {
         :retired
       } else {
-        return attempt_edit(job, ballot, created, [])
+        return attempt_edit(job, ballot, created, [], Receipts())
       }
       :denied(objection) => :objection(objection)
     }
@@ -166,12 +224,25 @@ fn decide_on_nothing(job: Job, ballot: Ballot, is_retired: Bool) -> Decision {
   Decision { proposal: none, outcome }
 }
 
-fn attempt_edit(job: Job, ballot: Ballot, edited: Quote, earlier_stamps: [Ballot]) -> Decision {
+fn attempt_edit(
+  job: Job,
+  ballot: Ballot,
+  edited: Quote,
+  earlier_stamps: [Ballot],
+  earlier_receipts: Receipts,
+) -> Decision {
   var stamps = copy earlier_stamps
   stamps.grow_to(job.node + 1, 0)
   stamps[job.node] = ballot
+
+  // A receipt holds its edit's terms, and a marker mustn't.
+  var receipts = if edited.is_marker() { Receipts() } else { earlier_receipts }
+  if job.goal is :change(made_by, some(reference)) {
+    receipts = receipts.adding(Receipt { reference, made_by, revision: edited.revision })
+  }
+
   Decision {
-    proposal: Proposal { number: job.number, ballot, quote: edited, stamps },
+    proposal: Proposal { number: job.number, ballot, quote: edited, stamps, receipts },
     outcome: :accepted(edited.revision, edited),
     attempt: Attempt { ballot, revision: edited.revision },
   }
@@ -179,7 +250,7 @@ fn attempt_edit(job: Job, ballot: Ballot, edited: Quote, earlier_stamps: [Ballot
 
 // What to report to a new request about a quote that has been erased.
 pub fn Goal.too_late(self) -> Outcome {
-  :refused(if self is :change(:create(_)) { :retired } else { :objection(:missing) })
+  :refused(if self is :change(:create(_), _) { :retired } else { :objection(:missing) })
 }
 
 // What to report when a job runs out of time.

@@ -36,7 +36,7 @@ pub proof fn erased_is_withdrawn(cluster: Cluster, node: NodeId, number: Number)
 
 // It's also so once a withdrawal has landed, as one has if its client is told that it was accepted.
 pub proof fn landed_is_withdrawn(cluster: Cluster, node: NodeId, request: Request, revision: Int) {
-  require cluster.asked(node, request.ticket) == request, request.goal is :change(:withdraw)
+  require cluster.asked(node, request.ticket) == request, request.goal is :change(:withdraw, _)
   require has_landed(cluster, node, request, revision)
   claim is_withdrawn(cluster, request.number)
 
@@ -59,7 +59,7 @@ pub spec fn has_a_withdrawal(cluster: Cluster, number: Number) -> Bool {
     any request: Request {
       cluster.asked(node, request.ticket) == request
         and request.number == number
-        and request.goal is :change(:withdraw)
+        and request.goal is :change(:withdraw, _)
         and any revision: Int { has_landed(cluster, node, request, revision) }
     }
   }
@@ -94,7 +94,7 @@ pub proof fn withdrawn_was_asked(cluster: Cluster, number: Number) {
 
 proof fn retired_was_forgotten(cluster: Cluster, node: NodeId, request: Request) {
   require cluster.may_tell(node, request, :refused(:retired))
-  claim request.goal is :change(:create(_))
+  claim request.goal is :change(:create(_), _)
   claim any eraser: NodeId { has_forgotten(cluster, eraser, request.number) }
 
   if was_turned_away(cluster, node, request, :refused(:retired)) { return }
@@ -111,7 +111,7 @@ proof fn retired_was_forgotten(cluster: Cluster, node: NodeId, request: Request)
 // node. So erasing one quote never retires another's number.
 pub proof fn only_erased_is_retired(cluster: Cluster, node: NodeId, request: Request) {
   require cluster.may_tell(node, request, :refused(:retired))
-  claim request.goal is :change(:create(_)) and has_a_withdrawal(cluster, request.number)
+  claim request.goal is :change(:create(_), _) and has_a_withdrawal(cluster, request.number)
   claim any marker: Proposal {
     is_unanimous_marker(cluster, marker) and marker.number == request.number
   }
@@ -149,11 +149,13 @@ proof fn makes_no_attempt(
 // All that can be said of a quote that's gone. No edit is accepted, and no terms are shown.
 pub spec fn says_it_is_gone(outcome: Outcome, goal: Goal) -> Bool {
   match outcome {
-    :shown(quote) => goal is not :change(_) and quote.status is :withdrawn
+    :shown(quote) => goal is not :change(_, _) and quote.status is :withdrawn
     :refused(:objection(objection)) => objection is :withdrawn | :missing
     :refused(:retired | :no_majority | :node_down) => true
     :erased => goal is :erase
     :uncertain(doubt) => doubt is :node_crashed
+    :already_landed(_, quote) => goal is :change(:withdraw, some(_)) and quote.status is :withdrawn
+    :refused(:reference_taken) => goal is :change(_, some(_))
     :accepted(_, _) => false
   }
 }
@@ -248,8 +250,8 @@ pub proof fn stays_erased(
   require before.has_erased(request.number), is_made_between(before, after, node, request)
   require after.may_tell(node, request, outcome)
   claim match outcome {
-    :refused(:retired) => request.goal is :change(:create(_))
-    :refused(:objection(:missing)) => request.goal is not :change(:create(_))
+    :refused(:retired) => request.goal is :change(:create(_), _)
+    :refused(:objection(:missing)) => request.goal is not :change(:create(_), _)
     else => outcome is :refused(:no_majority | :node_down) | :uncertain(:node_crashed)
   }
 

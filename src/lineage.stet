@@ -81,7 +81,7 @@ pub proof fn is_made_of_its_edits(cluster: Cluster, value: Proposal, revision: I
   decreases value.ballot
   claim quote_at(cluster, value, value.quote.revision) == value.quote
   claim if maker(cluster, value, revision) is some(made) {
-    made.job.goal is :change(request)
+    made.job.goal is :change(request, _)
       and quote_at(cluster, value, revision) is some(quote)
       and is_result_of(quote, request, quote_at(cluster, value, revision - 1))
   }

@@ -188,3 +188,58 @@ test "no read brings an erased quote back, whenever it begins" with scenarios {
     for wait_ms in 0..200 by 2 { check_reads_around_erasure(seed, wait_ms) }
   })
 }
+
+test "a reference of 33 characters is a mistake in the script" with scenarios {
+  longest = "x".repeat(32)
+  input = "nodes solo\nsolo: create 7 panels 12 price 9800 ref {longest}\n"
+    + "solo: withdraw 7 ref {longest}x\n"
+  with_tool(() => {
+    result = run_command("run -", input: input)
+    expect result.exit_code == 1 and result.stdout == "" and result.stderr.contains("line 3")
+  })
+}
+
+const created_as_c = "north: create 7 panels 12 price 9800 ref c\nwait\n"
+
+test "a price that's sent again after a crash never undoes a rival's" with scenarios {
+  set_time_limit(120s)
+  landed = [
+    "accepted: revision 3, 12 panels for 9500.00",
+    "accepted: already landed as revision 2, since followed by revision 3, 12 panels for 9500.00",
+  ]
+
+  lost = [
+    "accepted: revision 2, 12 panels for 9500.00",
+    "accepted: revision 3, 12 panels for 9000.00",
+  ]
+  var landings = 0
+  with_tool(() => {
+    for seed in 1..=20 {
+      for wait_ms in 0..20 {
+        lines = created_as_c
+          + "north: revise 7 price 9000 ref a\nwait {wait_ms}\ncrash north\nwait 100\n"
+          + asking("design", "revise 7 price 9500")
+          + asking("south", "revise 7 price 9000 ref a")
+        output = output_of(lines, "run - --seed {seed}")
+        answers = answers_in(output)[2..].join("\n")
+        if answers == landed.join("\n") { landings += 1 } else { expect answers == lost.join("\n") }
+        expect not output.contains("revision 4")
+      }
+    }
+  })
+
+  expect 0 < landings < 400
+}
+
+test "an edit that every branch sends at once lands once" with scenarios {
+  set_time_limit(120s)
+  var lines = copy created_as_c
+  for node in ["north", "south", "design"] { lines += "{node}: revise 7 panels 14 ref a\n" }
+  again = "accepted: already landed as revision 2, 14 panels for 9800.00"
+  with_tool(() => {
+    for seed in 1..=100 {
+      expect answers_in(output_of(lines, "run - --seed {seed}"))[1..].sorted()
+        == [again, again, "accepted: revision 2, 14 panels for 9800.00"]
+    }
+  })
+}

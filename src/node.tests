@@ -1,7 +1,7 @@
 import ./protocol { Proposal }
 import ./quote { Change, Quote, Terms }
 
-const create = Goal.change(:create(Terms { panels: 12, price: 9800 }))
+const create = Goal.change(:create(Terms { panels: 12, price: 9800 }), none)
 
 fn asking(ticket: Ticket, goal: Goal) -> Input { :request(Request { ticket, number: 7, goal }) }
 
@@ -27,8 +27,8 @@ fn Node.ring(edit self, timers: [Timer]) -> Output {
 
 test "requests for one quote take turns" {
   var node = Node(0, 1)
-  resize = Goal.change(:revise(Change { panels: 14 }))
-  output = node.run([asking(1, create), asking(2, resize), asking(3, :change(:accept(1)))])
+  resize = Goal.change(:revise(Change { panels: 14 }), none)
+  output = node.run([asking(1, create), asking(2, resize), asking(3, :change(:accept(1), none))])
   expect output.reports is [
     :answered(1, :accepted(1, _)),
     :answered(2, :accepted(2, _)),
@@ -70,7 +70,7 @@ test "a timer that's left from one request does nothing to the next" {
 
 test "a marker is erased by a timer, even after a crash" {
   var node = Node(0, 1)
-  var output = node.run([asking(1, create), asking(2, :change(:withdraw))])
+  var output = node.run([asking(1, create), asking(2, :change(:withdraw, none))])
   if each(true, false) { output = node.run([:restart]) }
   expect node.holds_marker(7)
   expect node.ring(output.timers).reports == [:forgot(7)]
@@ -81,14 +81,14 @@ fn Node.sweep_alarm(self) -> Input { :alarm(:sweep(7, @acceptor.promised(7))) }
 
 test "a sweep doesn't replace a request that's being served" {
   var node = Node(0, 1)
-  _ = node.run([asking(1, create), asking(2, :change(:withdraw))])
+  _ = node.run([asking(1, create), asking(2, :change(:withdraw, none))])
   expect node.run([asking(3, :show), node.sweep_alarm()]).reports
     == [:answered(3, :shown(Quote { revision: 2, status: :withdrawn }))]
 }
 
 test "a request doesn't wait for a sweep" {
   var node = Node(0, 1)
-  _ = node.run([asking(1, create), asking(2, :change(:withdraw))])
+  _ = node.run([asking(1, create), asking(2, :change(:withdraw, none))])
   _ = node.handle(node.sweep_alarm())
   expect node.run([asking(3, :show)]).reports
     == [:answered(3, :shown(Quote { revision: 2, status: :withdrawn }))]
@@ -96,7 +96,7 @@ test "a request doesn't wait for a sweep" {
 
 test "a read of an erased quote leaves no register, even after a crash" {
   var node = Node(0, 1)
-  _ = node.ring(node.run([asking(1, create), asking(2, :change(:withdraw))]).timers)
+  _ = node.ring(node.run([asking(1, create), asking(2, :change(:withdraw, none))]).timers)
   _ = node.run([asking(3, :show)])
   if each(true, false) { _ = node.run([:restart]) }
   expect node.acceptor.numbers().is_empty()

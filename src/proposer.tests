@@ -2,8 +2,8 @@ import ./acceptor { Acceptor }
 import ./quote { Change, Quote, Terms }
 
 const terms = Terms { panels: 12, price: 9800 }
-const reprice = Goal.change(:revise(Change { price: 9500 }))
-const resize = Goal.change(:revise(Change { panels: 14 }))
+const reprice = Goal.change(:revise(Change { price: 9500 }), none)
+const resize = Goal.change(:revise(Change { panels: 14 }), none)
 
 // Three acceptors, with every message about quote 7 carried by hand.
 type Bench { acceptors: List<Acceptor> }
@@ -34,7 +34,7 @@ fn Bench.complete(edit self, edit proposer: Proposer, nodes: [NodeId]) -> Outcom
 
 fn bench_with_quote() -> Bench {
   var bench = Bench { acceptors: List.filled(3, Acceptor()) }, creator = Proposer(0, 3)
-  creator.start(7, :change(:create(terms)), ticket: 1)
+  creator.start(7, :change(:create(terms), none), ticket: 1)
   expect bench.complete(edit creator, [0, 1]) is :accepted(1, _)
   bench
 }
@@ -72,7 +72,7 @@ test "a half-written edit that a rival builds on is accepted once" {
 }
 
 test "a half-written acceptance that a rival overtakes is refused" {
-  var bench = bench_with_quote(), first = bench.half_write(:change(:accept(1)))
+  var bench = bench_with_quote(), first = bench.half_write(:change(:accept(1), none))
   var rival = Proposer(2, 3)
   rival.start(7, resize, ticket: 1)
   expect bench.complete(edit rival, [0, 2]) is :accepted(2, _)
@@ -91,7 +91,7 @@ fn bench_with_marker() -> Bench {
   var bench = bench_with_quote(), proposer = Proposer(1, 3)
   proposer.start(7, :show, ticket: 1)
   expect bench.complete(edit proposer, [1, 2]) is :shown(_)
-  proposer.start(7, :change(:withdraw), ticket: 2)
+  proposer.start(7, :change(:withdraw, none), ticket: 2)
   expect bench.complete(edit proposer, [0, 1]) is :accepted(2, _)
   bench
 }
@@ -113,14 +113,14 @@ test "a request to create an erased quote is refused" {
   var bench = bench_with_marker(), proposer = Proposer(0, 3)
   proposer.start(7, :erase, none)
   expect bench.complete(edit proposer, [0, 1, 2]) == :erased
-  proposer.start(7, :change(:create(terms)), ticket: 1)
+  proposer.start(7, :change(:create(terms), none), ticket: 1)
   expect bench.complete(edit proposer, [1, 2]) == :refused(:retired)
 }
 
 test "a marker that lost its race erases nothing" {
-  var bench = bench_with_quote(), first = bench.half_write(:change(:withdraw))
+  var bench = bench_with_quote(), first = bench.half_write(:change(:withdraw, none))
   var rival = Proposer(2, 3)
-  rival.start(7, :change(:accept(1)), ticket: 1)
+  rival.start(7, :change(:accept(1), none), ticket: 1)
   expect bench.complete(edit rival, [0, 2]) is :accepted(2, _)
   first.crash()
   first.start(7, :erase, none)

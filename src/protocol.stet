@@ -1,5 +1,6 @@
 // The messages that nodes exchange, and the ballots that put their rounds in order.
 import ./quote { Number, Quote, may_become }
+import ./receipts { Receipt, Receipts, Reference }
 
 // Nodes are numbered from 0.
 pub type NodeId = Size
@@ -15,6 +16,7 @@ pub data Proposal {
   // For each node, the ballot in which it last changed this quote. A node that has to retry reads
   // its own stamp to learn whether its edit is already part of the value.
   stamps: List<Ballot> = [],
+  receipts: Receipts = Receipts(),
 } where every stamp in stamps { stamp <= ballot }
 
 pub fn Proposal.stamp_of(self, node: NodeId) -> Ballot { @stamps.get(node) else 0 }
@@ -42,6 +44,10 @@ pub fn Order.subject(self) -> (Number, Ballot) {
 pub data Promise { last_vote: Proposal?, is_retired: Bool }
 
 pub spec fn Promise.says_erased(self) -> Bool { @last_vote is none and @is_retired }
+
+pub spec fn Promise.receipt(self, reference: Reference) -> Receipt? {
+  (try @last_vote).receipts.get(reference)
+}
 
 pub type Answer = promised(Promise) | voted | forgot | outranked(Ballot)
 

@@ -47,7 +47,7 @@ test "replies to other rounds don't count" {
 }
 
 test "an edit may land from the moment that it's sent out" {
-  var round = round_for(:change(:withdraw), node_count: 1)
+  var round = round_for(:change(:withdraw, none), node_count: 1)
   expect round.job.timed_out() == :refused(:no_majority)
   expect round.told(0, promise(stored(20, 2)))
   expect round.job.timed_out() == :uncertain(:no_majority)

@@ -1,7 +1,8 @@
 // Reads a script of requests and faults. README.md has the format.
 import ./decision { Goal }
 import ./protocol { NodeId }
-import ./quote { Change, Money, Number, Panels, Price, Revision, Terms }
+import ./quote { Change, Edit, Money, Number, Panels, Price, Revision, Terms }
+import ./receipts { Reference }
 import ./simulation { Action }
 
 pub data Script { names: List<Text>, actions: List<Action> }
@@ -20,6 +21,7 @@ pub table Mistake | message: Str {
   extra_words     | "expected nothing after the quote's number"
   bad_count       | "a quote's number, a revision or a panel count is a whole number from 1 up"
   bad_price       | "a price is an amount from 0 up, with at most two decimal places"
+  bad_reference   | "expected `ref REFERENCE` once, with 1 to 32 ASCII letters, digits or hyphens"
   bad_wait        | "a wait is a whole number of milliseconds, from 0 to 4294967295"
 }
 
@@ -85,23 +87,46 @@ fn find_node(name: Str, names: [Text]) -> NodeId {
 }
 
 fn parse_goal(verb: Str, details: [Str]) -> Goal {
+  if verb == "show" {
+    return if details.is_empty() { :show } else { fail Mistake.extra_words }
+  }
+
+  (reference, rest) = cut_reference(details)
+  :change(parse_edit(verb, rest), reference)
+}
+
+// Separates `ref REFERENCE` from the other labeled values.
+fn cut_reference(details: [Str]) -> (Reference?, List<Str>) {
+  var reference: Reference? = none, rest = List<Str>()
+  for pair in details.chunks(2) {
+    match pair {
+      ["ref", name] if reference is none =>
+        reference = Reference.of(name) else fail Mistake.bad_reference
+      ["ref", ..] => fail Mistake.bad_reference
+      else => rest.extend(pair)
+    }
+  }
+
+  (reference, rest)
+}
+
+fn parse_edit(verb: Str, details: [Str]) -> Edit {
   match verb {
     "create" => {
       Change { panels: some(panels), price: some(price), only_at: none } =
         parse_details(details, :bad_create) else fail Mistake.bad_create
-      :change(:create(Terms { panels, price }))
+      :create(Terms { panels, price })
     }
     "revise" => {
       change = parse_details(details, :bad_revise)
       if change.panels is none and change.price is none { fail Mistake.bad_revise }
-      :change(:revise(change))
+      :revise(change)
     }
     "accept" => {
       ["revision", shown] = details else fail Mistake.bad_accept
-      :change(:accept(parse_count(shown)))
+      :accept(parse_count(shown))
     }
-    "withdraw" => if details.is_empty() { :change(:withdraw) } else { fail Mistake.extra_words }
-    "show" => if details.is_empty() { :show } else { fail Mistake.extra_words }
+    "withdraw" => if details.is_empty() { :withdraw } else { fail Mistake.extra_words }
     else => fail Mistake.unknown_request
   }
 }

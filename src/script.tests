@@ -24,12 +24,12 @@ test "every kind of line is read" {
 
   expect script.names == ["north", "south"]
   expect script.actions == [
-    :ask(0, 7, :change(:create(Terms { panels: 12, price: 9800.50 }))),
+    :ask(0, 7, :change(:create(Terms { panels: 12, price: 9800.50 }), none)),
     :wait_for_answers,
-    :ask(1, 7, :change(:revise(Change { panels: 14 }))),
-    :ask(0, 7, :change(:revise(Change { price: 0, only_at: 1 }))),
-    :ask(1, 7, :change(:accept(2))),
-    :ask(0, 7, :change(:withdraw)),
+    :ask(1, 7, :change(:revise(Change { panels: 14 }), none)),
+    :ask(0, 7, :change(:revise(Change { price: 0, only_at: 1 }), none)),
+    :ask(1, 7, :change(:accept(2), none)),
+    :ask(0, 7, :change(:withdraw, none)),
     :ask(0, 7, :show),
     :wait(25),
     :crash(1),
@@ -66,6 +66,14 @@ test mistake_in {
   "north: revise 7 price 1.005"                  => :bad_price
   "north: revise 7 price 99999999999999999999"   => :bad_price
   "north: accept 7"                              => :bad_accept
+  "north: accept 7 ref a"                        => :bad_accept
+  "north: revise 7 ref a"                        => :bad_revise
+  "north: revise 7 price ref a 1"                => :bad_price
+  "north: show 7 ref a"                          => :extra_words
+  "north: withdraw 7 ref a b"                    => :extra_words
+  "north: withdraw 7 ref"                        => :bad_reference
+  "north: withdraw 7 ref a ref a"                => :bad_reference
+  "north: withdraw 7 ref a_b"                    => :bad_reference
   "wait -1"                                      => :bad_wait
   "wait 4294967296"                              => :bad_wait
 }
@@ -87,4 +95,21 @@ test "a script means the same however an editor saves it" {
   line_end = each("\n", "\r\n")
   saved = "{each("", "\u{feff}")}{lines.join(line_end)}{each("", line_end)}"
   expect parse(saved.replace(" ", each(" ", "\t"))) == parse(lines.join("\n"))
+}
+
+test "an edit may carry a reference, anywhere among its labeled values" {
+  script = parse("""
+    nodes north
+    north: create 7 ref c panels 12 price 9800
+    north: revise 7 panels 14 ref price revision 1
+    north: accept 7 ref ref revision 2
+    north: withdraw 7 ref W-1
+    """)
+
+  expect script.actions == [
+    :ask(0, 7, :change(:create(Terms { panels: 12, price: 9800 }), "c")),
+    :ask(0, 7, :change(:revise(Change { panels: 14, only_at: 1 }), "price")),
+    :ask(0, 7, :change(:accept(2), "ref")),
+    :ask(0, 7, :change(:withdraw, "W-1")),
+  ]
 }

@@ -1,7 +1,7 @@
 import ./quote { Change, Quote, Terms }
 
-const create = Goal.change(:create(Terms { panels: 12, price: 9800 }))
-const resize = Goal.change(:revise(Change { panels: 14 }))
+const create = Goal.change(:create(Terms { panels: 12, price: 9800 }), none)
+const resize = Goal.change(:revise(Change { panels: 14 }), none)
 
 // Three nodes, which begin with quote 7 at revision 1.
 fn run(actions: [Action], seed: Int, faults: Faults = Faults {}) -> Simulation {
@@ -33,7 +33,7 @@ test "on a sound network, every competing edit lands exactly once" (seed: Int) {
 }
 
 test "an acceptance that races a revision gets its own terms or nothing" (seed: Int) {
-  outcomes = run([:ask(0, 7, :change(:accept(1))), :ask(1, 7, resize)], seed).outcomes()
+  outcomes = run([:ask(0, 7, :change(:accept(1), none)), :ask(1, 7, resize)], seed).outcomes()
   if outcomes[0] is :accepted(_, quote) {
     expect quote.status == :frozen(Terms { panels: 12, price: 9800 })
     expect outcomes[1] == :refused(:objection(:frozen))
@@ -53,7 +53,7 @@ test "a crash leaves a request uncertain, and a node that's down refuses" (seed:
 }
 
 test "erasure waits for a node that's down, and ends when it's back" (seed: Int) {
-  withdrawal: List<Action> = [:crash(2), :ask(0, 7, :change(:withdraw)), :wait(20_000)]
+  withdrawal: List<Action> = [:crash(2), :ask(0, 7, :change(:withdraw, none)), :wait(20_000)]
   expect run(withdrawal, seed).cluster.nodes[0].acceptor.vote(7) is some(vote)
     and vote.quote.is_marker()
   finished = run(withdrawal + [Action.restart(0), :restart(2)], seed)
@@ -62,7 +62,7 @@ test "erasure waits for a node that's down, and ends when it's back" (seed: Int)
 
 test "an erased quote stays erased when every message comes again" (seed: Int) {
   actions: List<Action> = [
-    :ask(1, 7, :change(:withdraw)),
+    :ask(1, 7, :change(:withdraw, none)),
     :wait(8000),
     :ask(2, 7, create),
     :ask(0, 7, :show),
@@ -130,7 +130,7 @@ test "looking up an erased quote doesn't hold up the edit of a live one" {
     :ask(0, 8, create),
     :wait(100),
     :restart(2),
-    :ask(0, 8, :change(:withdraw)),
+    :ask(0, 8, :change(:withdraw, none)),
     :wait(5000),
     :crash(1),
     :ask(0, 7, resize),
@@ -153,7 +153,10 @@ fn with_retired_numbers(seed: Int) -> Simulation {
   for number in 1..=200 { simulation.perform(:ask(0, number, create)) }
   for number in erased { simulation.perform(:ask(0, number, create)) }
   for action in [Action.wait(100), :restart(2)] { simulation.perform(action) }
-  for number in erased { simulation.perform(:ask(0, number, :change(:withdraw))) }
+  for number in erased {
+    simulation.perform(:ask(0, number, :change(:withdraw, none)))
+  }
+
   simulation.settle()
   simulation.perform(:crash(1))
   simulation
@@ -186,7 +189,7 @@ test "work on other quotes never makes a request run out of time" (seed: Int, sp
 
 test "an erasure is logged even if a read interrupts the node that began it" {
   for ms in 50..200 {
-    finished = run([:ask(0, 7, :change(:withdraw)), :wait(u32(ms)), :ask(0, 7, :show)], 1)
+    finished = run([:ask(0, 7, :change(:withdraw, none)), :wait(u32(ms)), :ask(0, 7, :show)], 1)
     expect finished.is_empty() and finished.log.count(entry => entry.event == :erased(7)) == 1
   }
 }
@@ -197,7 +200,7 @@ test "25 nodes finish an erasure on a network that loses a fifth of its messages
     :ask(0, 7, create),
     :wait_for_answers,
     :crash(24),
-    :ask(0, 7, :change(:withdraw)),
+    :ask(0, 7, :change(:withdraw, none)),
     :wait(10_000),
     :restart(24),
     :wait(120_000),
@@ -218,7 +221,7 @@ test "once every node is back, an erasure ends and all fall quiet" (seed: Int, o
     :crash(1),
     :ask(0, 7, create),
     :wait_for_answers,
-    :ask(0, 7, :change(:withdraw)),
+    :ask(0, 7, :change(:withdraw, none)),
     :wait_for_answers,
   ]
 
@@ -232,7 +235,7 @@ test "once every node is back, an erasure ends and all fall quiet" (seed: Int, o
 
 test "reads at the other nodes don't stop the last one from erasing its marker" (seed: Int) {
   var simulation = run([], seed)
-  simulation.perform(:ask(0, 7, :change(:withdraw)))
+  simulation.perform(:ask(0, 7, :change(:withdraw, none)))
 
   // Node 2 misses the order to forget, and node 0 crashes before it can send another.
   while not simulation.cluster.nodes[0].acceptor.is_retired(7) { simulation.perform(:wait(1)) }

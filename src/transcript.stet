@@ -1,7 +1,7 @@
 // Puts a run into words.
 import ./decision { Doubt, Goal, Outcome, Refusal }
 import ./node { Node }
-import ./quote { Number, Quote, Terms }
+import ./quote { Number, Quote, Revision, Terms }
 import ./simulation { Entry, Event, Simulation }
 
 // `names` has each node's name.
@@ -30,17 +30,22 @@ fn describe_event(event: Event, names: [Text]) -> Text {
 
 // In the words that a script would use.
 fn describe_request(number: Number, goal: Goal) -> Text {
+  words = describe_goal(number, goal)
+  if goal.reference() is some(reference) { "{words} ref {reference}" } else { words }
+}
+
+fn describe_goal(number: Number, goal: Goal) -> Text {
   match goal {
-    :change(:create(terms)) => "create {number} panels {terms.panels} price {terms.price}"
-    :change(:revise(change)) => {
+    :change(:create(terms), _) => "create {number} panels {terms.panels} price {terms.price}"
+    :change(:revise(change), _) => {
       var text = "revise {number}"
       if change.panels is some(panels) { text.add(" panels {panels}") }
       if change.price is some(price) { text.add(" price {price}") }
       if change.only_at is some(revision) { text.add(" revision {revision}") }
       text
     }
-    :change(:accept(revision)) => "accept {number} revision {revision}"
-    :change(:withdraw) => "withdraw {number}"
+    :change(:accept(revision), _) => "accept {number} revision {revision}"
+    :change(:withdraw, _) => "withdraw {number}"
     :show => "show {number}"
     :erase => "erase {number}"
   }
@@ -48,13 +53,18 @@ fn describe_request(number: Number, goal: Goal) -> Text {
 
 fn describe_outcome(outcome: Outcome) -> Text {
   match outcome {
-    :accepted(made, quote) if made == quote.revision => "accepted: {describe_quote(quote)}"
-    :accepted(made, quote) => "accepted: revision {made}, since followed by {describe_quote(quote)}"
+    :accepted(made, quote) => "accepted: {describe_landing(made, quote)}"
+    :already_landed(made, quote) => "accepted: already landed as {describe_landing(made, quote)}"
     :shown(quote) => "shown: {describe_quote(quote)}"
     :refused(refusal) => "refused: {describe_refusal(refusal)}"
     :uncertain(doubt) => "uncertain: {describe_doubt(doubt)}"
     :erased => "erased"
   }
+}
+
+fn describe_landing(made: Revision, quote: Quote) -> Text {
+  if made == quote.revision { return describe_quote(quote) }
+  "revision {made}, since followed by {describe_quote(quote)}"
 }
 
 fn describe_refusal(refusal: Refusal) -> Text {
@@ -64,6 +74,7 @@ fn describe_refusal(refusal: Refusal) -> Text {
     :objection(:stale(revision)) => "the quote is at revision {revision}"
     :objection(:frozen) => "the customer has accepted the quote"
     :objection(:withdrawn) => "the quote has been withdrawn"
+    :reference_taken => "the reference belongs to another edit"
     :retired => "the number belongs to an erased quote"
     :no_majority => "no majority agreed in time, and the request changed nothing"
     :node_down => "the node is down"
@@ -94,9 +105,9 @@ fn count_edits(log: [Entry]) -> Text {
   var accepted = 0, refused = 0, uncertain = 0
   for entry in log {
     :answered(_, request, outcome) = entry.event else continue
-    if request.goal is not :change(_) { continue }
+    if request.goal is not :change(_, _) { continue }
     match outcome {
-      :accepted(_, _) => accepted += 1
+      :accepted(_, _) | :already_landed(_, _) => accepted += 1
       :refused(_) => refused += 1
       :uncertain(_) => uncertain += 1
       :shown(_) | :erased => panic("an edit is accepted, refused or uncertain")

@@ -26,7 +26,7 @@ test "a refusal and a doubt are never worded as each other" (refusal: Refusal, d
 
 test "a request is printed as a script would make it" (number: Number, goal: Goal) {
   // No script can ask for these.
-  if goal is :erase | :change(:revise(Change { panels: none, price: none, .. })) { return }
+  if goal is :erase | :change(:revise(Change { panels: none, price: none, .. }), _) { return }
   text = "nodes north\nnorth: {describe_request(number, goal)}"
   expect script.parse(text).actions == [:ask(0, number, goal)]
 }
@@ -37,7 +37,7 @@ fn answered(goal: Goal, outcome: Outcome) -> Entry {
 
 test "the totals count edits, and no read however it ends" {
   endings = [Outcome.refused(:node_down), :refused(:no_majority), :uncertain(:node_crashed)]
-  edits = endings.map(outcome => answered(:change(:withdraw), outcome))
+  edits = endings.map(outcome => answered(:change(:withdraw, none), outcome))
   reads = endings.map(outcome => answered(:show, outcome))
   expect count_edits(edits + reads + [answered(:show, :shown(third))])
     == "Edits: 0 accepted, 2 refused, 1 uncertain"

@@ -84,18 +84,18 @@ fn Clients.request(edit self) -> Action {
 }
 
 fn Clients.creation(edit self) -> Goal {
-  :change(:create(Terms { panels: @panels(), price: @price() }))
+  :change(:create(Terms { panels: @panels(), price: @price() }), none)
 }
 
 // A customer can only accept a revision that was shown at their branch.
 fn Clients.work_on(edit self, node: NodeId, number: Number) -> Goal {
   shown = copy @shown.get((node, number))
   match @rng.below(10) {
-    0..=2 => :change(:revise(Change { price: @price() }))
-    3..=4 => :change(:revise(Change { panels: @panels() }))
-    5 => :change(:revise(Change { panels: @panels(), price: @price(), only_at: shown }))
-    6..=7 => if shown is some(revision) { :change(:accept(revision)) } else { :show }
-    8 => :change(:withdraw)
+    0..=2 => :change(:revise(Change { price: @price() }), none)
+    3..=4 => :change(:revise(Change { panels: @panels() }), none)
+    5 => :change(:revise(Change { panels: @panels(), price: @price(), only_at: shown }), none)
+    6..=7 => if shown is some(revision) { :change(:accept(revision), none) } else { :show }
+    8 => :change(:withdraw, none)
     else => :show
   }
 }

@@ -75,12 +75,12 @@ fn Desk.after(self, fact: Fact) -> Desk? {
 // An edit that's refused for want of a node or a majority gives no fact, so it had better not land.
 fn facts_of(goal: Goal, outcome: Outcome) -> List<Fact> {
   match (goal, outcome) {
-    (:change(request), :accepted(made, quote)) => [:landed(request, made), :saw(quote)]
-    (:change(request), :uncertain(_)) => [:landed(request, none)]
+    (:change(request, _), :accepted(made, quote)) => [:landed(request, made), :saw(quote)]
+    (:change(request, _), :uncertain(_)) => [:landed(request, none)]
     (:show, :shown(quote)) => [:saw(quote)]
-    (:change(:create(_)), :refused(:retired)) => [:was_withdrawn]
+    (:change(:create(_), _), :refused(:retired)) => [:was_withdrawn]
     (_, :refused(:objection(:missing))) => [:no_live_quote]
-    (:change(request), :refused(:objection(objection))) => [:objected(request, objection)]
+    (:change(request, _), :refused(:objection(objection))) => [:objected(request, objection)]
     (_, :refused(:no_majority | :node_down)) | (:show, :uncertain(:node_crashed)) => []
     else => panic("{goal} can't end as {outcome}")
   }
@@ -209,7 +209,7 @@ fn check_erased_stay_gone(log: [Entry]) {
       :asked(_, request) if erased.has(request.number) => too_late.add(request.ticket)
       :answered(_, _, :refused(:no_majority | :node_down) | :uncertain(:node_crashed)) => {}
       :answered(_, request, outcome) if too_late.has(request.ticket) => {
-        is_create = request.goal is :change(:create(_))
+        is_create = request.goal is :change(:create(_), _)
         expect outcome == :refused(if is_create { :retired } else { :objection(:missing) })
       }
       else => {}
