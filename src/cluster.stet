@@ -72,7 +72,7 @@ pub spec fn Cluster.has_answered(self, node: NodeId, request: Request, outcome: 
 // A client is told the node's own answer, unless the node never had the request, or crashed.
 pub spec fn Cluster.may_tell(self, node: NodeId, request: Request, outcome: Outcome) -> Bool {
   @has_answered(node, request, outcome)
-    or (outcome is :refused(:node_down) and @asked(node, request.ticket) is none)
+    or (outcome == request.goal.refusing(:node_down) and @asked(node, request.ticket) is none)
     or outcome is :uncertain(:node_crashed)
 }
 

@@ -17,7 +17,11 @@ pub type Ticket = Size
 
 pub type Refusal = objection(Objection) | reference_taken | retired | no_majority | node_down
 
-pub type Doubt = no_majority | no_trace | node_crashed
+pub type Doubt =
+  | no_majority
+  | no_trace
+  | node_crashed
+  | earlier_sending(Refusal)  // this sending changed nothing, but another may have landed
 
 pub type Outcome =
   | accepted(Revision, Quote)  // the revision that the edit made, and the quote as it now stands
@@ -33,6 +37,25 @@ pub fn Outcome.quote(self) -> Quote? {
     :accepted(_, quote) | :already_landed(_, quote) | :shown(quote) => quote
     :refused(_) | :uncertain(_) | :erased => none
   }
+}
+
+// Why this very request changed nothing, if the answer says so.
+pub fn Outcome.refusal(self) -> Refusal? {
+  if self is :refused(refusal) | :uncertain(:earlier_sending(refusal)) { refusal } else { none }
+}
+
+// Whether a refusal comes from a quote that would still have an earlier sending's receipt.
+fn speaks_for_earlier(refusal: Refusal) -> Bool {
+  match refusal {
+    :objection(:exists | :stale(_) | :frozen) | :reference_taken => true
+    :objection(:missing | :withdrawn) | :retired | :no_majority | :node_down => false
+  }
+}
+
+// A request with a reference is only told "refused" if that goes for its earlier sendings too.
+pub fn Goal.refusing(self, refusal: Refusal) -> Outcome {
+  if @reference() is none or speaks_for_earlier(refusal) { return :refused(refusal) }
+  :uncertain(:earlier_sending(refusal))
 }
 
 // A round in which the edit was applied and sent out. From then on it may land, even if that round
@@ -67,7 +90,7 @@ pub spec fn is_justified(outcome: Outcome, job: Job, proposal: Proposal?) -> Boo
     :accepted(_, quote) | :shown(quote) => proposal is some(stored) and stored.quote == quote
     :already_landed(_, quote) =>
       proposal is some(stored) and stored.quote == quote and shuts_out(proposal, job)
-    :refused(_) => shuts_out(proposal, job)
+    :refused(_) | :uncertain(:earlier_sending(_)) => shuts_out(proposal, job)
     :uncertain(_) => true
     :erased => proposal is some(stored) and stored.quote.is_marker()
   }
@@ -143,20 +166,28 @@ pub spec fn fits(outcome: Outcome, job: Job, found: Promise) -> Bool {
     :already_landed(revision, _) => job.goal is :change(made_by, some(reference))
       and found.receipt(reference) == Receipt { reference, made_by, revision }
     :shown(_) => job.goal is not :change(_, _)
-    :refused(:objection(objection)) => if job.goal is :change(request, _) {
+    :refused(refusal) | :uncertain(:earlier_sending(refusal)) =>
+      outcome == job.goal.refusing(refusal) and is_reason(refusal, job.goal, found)
+    :uncertain(doubt) => doubt is :no_trace and not job.attempts.is_empty()
+    :erased => job.goal is :erase
+  }
+}
+
+// Whether a refusal is true of what a round found. A reference's receipt comes before any
+// objection.
+pub spec fn is_reason(refusal: Refusal, goal: Goal, found: Promise) -> Bool {
+  match refusal {
+    :objection(objection) => if goal is :change(request, reference) {
       is_fair(objection, request, found.last_vote?.quote)
-        and (job.goal.reference() is not some(reference) or found.receipt(reference) is none)
+        and (reference is not some(named) or found.receipt(named) is none)
     } else {
       objection is :missing and found.last_vote is none
     }
-    :refused(:reference_taken) => job.goal is :change(request, some(reference))
+    :reference_taken => goal is :change(request, some(reference))
       and found.receipt(reference) is some(receipt)
       and receipt.made_by != request
-    :refused(:retired) =>
-      job.goal is :change(:create(_), _) and found.last_vote is none and found.is_retired
-    :refused(:no_majority | :node_down) => false
-    :uncertain(doubt) => doubt is :no_trace and not job.attempts.is_empty()
-    :erased => job.goal is :erase
+    :retired => goal is :change(:create(_), _) and found.last_vote is none and found.is_retired
+    :no_majority | :node_down => false
   }
 }
 
@@ -194,7 +225,7 @@ pub fn decide(job: Job, ballot: Ballot, found: Promise) -> Decision {
     outcome: Outcome = if receipt.made_by == request {
       :already_landed(receipt.revision, newest.quote)
     } else {
-      :refused(:reference_taken)
+      job.goal.refusing(:reference_taken)
     }
 
     return Decision { proposal: unchanged, outcome }
@@ -202,7 +233,10 @@ pub fn decide(job: Job, ballot: Ballot, found: Promise) -> Decision {
 
   match quote.apply(newest.quote, request) {
     :allowed(edited) => attempt_edit(job, ballot, edited, newest.stamps, newest.receipts)
-    :denied(objection) => Decision { proposal: unchanged, outcome: :refused(:objection(objection)) }
+    :denied(objection) => Decision {
+      proposal: unchanged,
+      outcome: job.goal.refusing(:objection(objection)),
+    }
   }
 }
 
@@ -220,7 +254,12 @@ fn decide_on_nothing(job: Job, ballot: Ballot, is_retired: Bool) -> Decision {
   }
 
   // An earlier attempt may have landed, and then been erased along with its stamp.
-  outcome: Outcome = if job.attempts.is_empty() { :refused(refusal) } else { :uncertain(:no_trace) }
+  outcome: Outcome = if job.attempts.is_empty() {
+    job.goal.refusing(refusal)
+  } else {
+    :uncertain(:no_trace)
+  }
+
   Decision { proposal: none, outcome }
 }
 
@@ -250,13 +289,13 @@ fn attempt_edit(
 
 // What to report to a new request about a quote that has been erased.
 pub fn Goal.too_late(self) -> Outcome {
-  :refused(if self is :change(:create(_), _) { :retired } else { :objection(:missing) })
+  @refusing(if self is :change(:create(_), _) { :retired } else { :objection(:missing) })
 }
 
 // What to report when a job runs out of time.
 pub fn Job.timed_out(self) -> Outcome {
   // It's only a refusal if the edit was never sent out.
-  claim result is :uncertain(_) or (result is :refused(_) and @attempts.is_empty())
+  claim if result.refusal() is none { result is :uncertain(_) } else { @attempts.is_empty() }
 
-  if @attempts.is_empty() { :refused(:no_majority) } else { :uncertain(:no_majority) }
+  if @attempts.is_empty() { @goal.refusing(:no_majority) } else { :uncertain(:no_majority) }
 }

@@ -94,3 +94,20 @@ test "a marker keeps no receipt but its own" {
   expect after_edit(:change(:withdraw, "w"), revised).receipts
     == Receipts().adding(Receipt { reference: "w", made_by: :withdraw, revision: 5 })
 }
+
+test "with a reference, five refusals become doubts and the rest stay" (request: Edit) {
+  doubtful =
+    each(Refusal.node_down, :no_majority, :objection(:withdrawn), :objection(:missing), :retired)
+
+  expect Goal.change(request, none).refusing(doubtful) == :refused(doubtful)
+  expect Goal.change(request, "a").refusing(doubtful) == :uncertain(:earlier_sending(doubtful))
+  for sure in [Refusal.objection(:exists), :objection(:stale(2)), :objection(:frozen)] {
+    expect Goal.change(request, "a").refusing(sure) == :refused(sure)
+  }
+}
+
+test "an edit that was sent out keeps its own doubt, even with a reference" {
+  job = job_for(:change(:withdraw, "w"), [Attempt { ballot: 22, revision: 3 }])
+  expect job.timed_out() == :uncertain(:no_majority)
+  expect decide(job, 40, finding(none, is_retired: true)).outcome == :uncertain(:no_trace)
+}

@@ -96,7 +96,8 @@ pub spec fn History.has_turned_away(self, job: Job, outcome: Outcome) -> Bool {
 pub spec fn History.explains(self, job: Job, outcome: Outcome) -> Bool {
   if @has_turned_away(job, outcome) { return true }
   match outcome {
-    :refused(:no_majority) => job.attempts.is_empty()
+    :refused(:no_majority) | :uncertain(:earlier_sending(:no_majority)) =>
+      job.attempts.is_empty() and outcome == job.goal.refusing(:no_majority)
     :uncertain(:no_majority) => not job.attempts.is_empty()
     else => any past in @rounds.keys() { past.job == job and past.may_report(outcome) }
   }

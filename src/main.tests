@@ -243,3 +243,32 @@ test "an edit that every branch sends at once lands once" with scenarios {
     }
   })
 }
+
+fn cannot_tell(reason: Str) -> Text { "uncertain: {reason}; an earlier sending may have landed" }
+
+test "an edit with a reference isn't refused by a node that can't tell" with scenarios {
+  again = "revise 7 price 9000 ref a"
+  lines = created_as_c
+    + asking("north", again)
+    + "split design\n"
+    + asking("design", again)
+    + "crash design\n"
+    + asking("design", again)
+    + asking("north", "withdraw 7")
+    + asking("south", again)
+    + "heal\nrestart design\nwait 30000\n"
+    + asking("south", again)
+    + asking("south", "create 7 panels 12 price 9800 ref c")
+    + asking("south", "withdraw 8 ref w")
+  with_tool(() => {
+    expect answers_in(output_of(lines))[2..] == [
+      cannot_tell("no majority agreed in time, and the request changed nothing"),
+      cannot_tell("the node is down"),
+      "accepted: revision 3, withdrawn",
+      cannot_tell("the quote has been withdrawn"),
+      cannot_tell("there's no such quote"),
+      cannot_tell("the number belongs to an erased quote"),
+      cannot_tell("there's no such quote"),
+    ]
+  })
+}

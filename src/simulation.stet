@@ -140,7 +140,7 @@ fn Simulation.ask(edit self, node: NodeId, number: Number, goal: Goal) {
   request = Request { ticket: @last_ticket, number, goal }
   @record(:asked(node, request))
   if not @hosts[node].is_up {
-    return @record(:answered(node, request, :refused(:node_down)))
+    return @record(:answered(node, request, goal.refusing(:node_down)))
   }
 
   @hosts[node].unanswered[request.ticket] = request

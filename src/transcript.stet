@@ -81,10 +81,13 @@ fn describe_refusal(refusal: Refusal) -> Text {
   }
 }
 
-table describe_doubt(doubt: Doubt) -> Str {
-  :no_majority  => "the edit was sent out, but no majority confirmed it in time"
-  :no_trace     => "the edit was sent out, but the quote no longer shows whether it landed"
-  :node_crashed => "the node crashed before it answered"
+fn describe_doubt(doubt: Doubt) -> Text {
+  match doubt {
+    :no_majority => "the edit was sent out, but no majority confirmed it in time"
+    :no_trace => "the edit was sent out, but the quote no longer shows whether it landed"
+    :node_crashed => "the node crashed before it answered"
+    :earlier_sending(refusal) => "{describe_refusal(refusal)}; an earlier sending may have landed"
+  }
 }
 
 fn describe_quote(quote: Quote) -> Text {
