@@ -3,11 +3,12 @@ import ./protocol { Ballot, NodeId, Promise, Proposal, follows }
 import ./quote { Edit, Number, Objection, Quote, Revision, is_fair, is_result_of }
 import ./receipts { Receipt, Receipts, Reference }
 
-pub type Goal = change(Edit, Reference?) | show | erase
+pub type Goal = change(Edit, Reference?) | show | check(Reference) | erase
 
 pub fn Goal.reference(self) -> Reference? {
   match self {
     :change(_, reference) => reference
+    :check(reference) => reference
     :show | :erase => none
   }
 }
@@ -27,6 +28,7 @@ pub type Outcome =
   | accepted(Revision, Quote)  // the revision that the edit made, and the quote as it now stands
   | already_landed(Revision, Quote)  // the same, but another sending of the edit made it
   | shown(Quote)
+  | checked(Revision?, Quote)  // the revision that was made under the reference, if any was
   | refused(Refusal)
   | uncertain(Doubt)
   | erased
@@ -34,7 +36,7 @@ pub type Outcome =
 // The quote that an answer gives, if any.
 pub fn Outcome.quote(self) -> Quote? {
   match self {
-    :accepted(_, quote) | :already_landed(_, quote) | :shown(quote) => quote
+    :accepted(_, quote) | :already_landed(_, quote) | :shown(quote) | :checked(_, quote) => quote
     :refused(_) | :uncertain(_) | :erased => none
   }
 }
@@ -87,7 +89,8 @@ pub spec fn builds_on(proposal: Proposal, found: Promise) -> Bool {
 // Whether an outcome is true of a job, once the proposal has been stored.
 pub spec fn is_justified(outcome: Outcome, job: Job, proposal: Proposal?) -> Bool {
   match outcome {
-    :accepted(_, quote) | :shown(quote) => proposal is some(stored) and stored.quote == quote
+    :accepted(_, quote) | :shown(quote) | :checked(_, quote) =>
+      proposal is some(stored) and stored.quote == quote
     :already_landed(_, quote) =>
       proposal is some(stored) and stored.quote == quote and shuts_out(proposal, job)
     :refused(_) | :uncertain(:earlier_sending(_)) => shuts_out(proposal, job)
@@ -165,7 +168,10 @@ pub spec fn fits(outcome: Outcome, job: Job, found: Promise) -> Bool {
       and job.attempts.has(Attempt { ballot: newest.stamp_of(job.node), revision })
     :already_landed(revision, _) => job.goal is :change(made_by, some(reference))
       and found.receipt(reference) == Receipt { reference, made_by, revision }
-    :shown(_) => job.goal is not :change(_, _)
+    :shown(_) => job.goal is :show | :erase
+    :checked(made, quote) => job.goal is :check(reference)
+      and made == found.receipt(reference)?.revision
+      and (made is not none or not quote.is_marker())
     :refused(refusal) | :uncertain(:earlier_sending(refusal)) =>
       outcome == job.goal.refusing(refusal) and is_reason(refusal, job.goal, found)
     :uncertain(doubt) => doubt is :no_trace and not job.attempts.is_empty()
@@ -180,8 +186,13 @@ pub spec fn is_reason(refusal: Refusal, goal: Goal, found: Promise) -> Bool {
     :objection(objection) => if goal is :change(request, reference) {
       is_fair(objection, request, found.last_vote?.quote)
         and (reference is not some(named) or found.receipt(named) is none)
+    } else if found.last_vote is some(newest) {
+      objection is :withdrawn
+        and newest.quote.is_marker()
+        and goal is :check(reference)
+        and found.receipt(reference) is none
     } else {
-      objection is :missing and found.last_vote is none
+      objection is :missing
     }
     :reference_taken => goal is :change(request, some(reference))
       and found.receipt(reference) is some(receipt)
@@ -204,12 +215,8 @@ pub fn decide(job: Job, ballot: Ballot, found: Promise) -> Decision {
 
   newest = found.last_vote else return decide_on_nothing(job, ballot, found.is_retired)
   unchanged = Proposal { ..newest, number: job.number, ballot }
-  :change(request, reference) = job.goal else {
-    // A node may hold a marker that lost its race. Writing the live quote back replaces that.
-    is_erasable = job.goal is :erase and newest.quote.is_marker()
-    outcome: Outcome = if is_erasable { :erased } else { :shown(newest.quote) }
-    return Decision { proposal: unchanged, outcome }
-  }
+  :change(request, reference) = job.goal
+    else return Decision { proposal: unchanged, outcome: look_at(newest, job.goal) }
 
   stamp = newest.stamp_of(job.node)
   if job.attempts.first_where(attempt => attempt.ballot == stamp) is some(landed) {
@@ -240,9 +247,22 @@ pub fn decide(job: Job, ballot: Ballot, found: Promise) -> Decision {
   }
 }
 
+// How a job that makes no edit ends.
+fn look_at(newest: Proposal, goal: Goal) -> Outcome {
+  is_marker = newest.quote.is_marker()
+  if goal is :check(reference) {
+    made = newest.receipts.get(reference)?.revision
+    if made is none and is_marker { return goal.refusing(:objection(:withdrawn)) }
+    return :checked(made, newest.quote)
+  }
+
+  // A node may hold a marker that lost its race. Writing the live quote back replaces that.
+  if goal is :erase and is_marker { :erased } else { :shown(newest.quote) }
+}
+
 fn decide_on_nothing(job: Job, ballot: Ballot, is_retired: Bool) -> Decision {
   refusal: Refusal = match job.goal {
-    :show | :erase => :objection(:missing)
+    :show | :check(_) | :erase => :objection(:missing)
     :change(request, _) => match quote.apply(none, request) {
       :allowed(created) => if is_retired {
         :retired

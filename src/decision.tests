@@ -111,3 +111,8 @@ test "an edit that was sent out keeps its own doubt, even with a reference" {
   expect job.timed_out() == :uncertain(:no_majority)
   expect decide(job, 40, finding(none, is_retired: true)).outcome == :uncertain(:no_trace)
 }
+
+test "a check writes back what it found, so that what hasn't landed can't land later" {
+  expect decide(job_for(:check("a")), 40, finding(stored(30, 3, [30])))
+    == Decision { proposal: stored(40, 3, [30]), outcome: :checked(none, open_at(3)) }
+}

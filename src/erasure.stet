@@ -155,6 +155,7 @@ pub spec fn says_it_is_gone(outcome: Outcome, goal: Goal) -> Bool {
     :erased => goal is :erase
     :uncertain(doubt) => doubt is :node_crashed
     :already_landed(_, quote) => goal is :change(:withdraw, some(_)) and quote.status is :withdrawn
+    :checked(made, quote) => goal is :check(_) and made is not none and quote.status is :withdrawn
     :refused(:reference_taken) => goal is :change(_, some(_))
     :accepted(_, _) => false
   }

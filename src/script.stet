@@ -18,6 +18,7 @@ pub table Mistake | message: Str {
   bad_create      | "expected `create NUMBER panels COUNT price AMOUNT`"
   bad_revise      | "expected `revise NUMBER [panels COUNT] [price AMOUNT] [revision REVISION]`, with panels or a price"
   bad_accept      | "expected `accept NUMBER revision REVISION`"
+  bad_check       | "expected `check NUMBER ref REFERENCE`"
   extra_words     | "expected nothing after the quote's number"
   bad_count       | "a quote's number, a revision or a panel count is a whole number from 1 up"
   bad_price       | "a price is an amount from 0 up, with at most two decimal places"
@@ -66,6 +67,7 @@ fn parse_names(words: [Str]) -> List<Text> {
 fn parse_action(words: [Str], names: [Text]) -> Action {
   if words[0].strip_suffix(":") is some(name) {
     node = find_node(name, names)
+    if words is [_, "check"] { fail Mistake.bad_check }
     [_, verb, number, ..] = words else fail Mistake.unknown_request
     goal = parse_goal(verb, words[3..])
     return :ask(node, parse_count(number), goal)
@@ -92,6 +94,11 @@ fn parse_goal(verb: Str, details: [Str]) -> Goal {
   }
 
   (reference, rest) = cut_reference(details)
+  if verb == "check" {
+    if not rest.is_empty() { fail Mistake.bad_check }
+    return :check(reference else fail Mistake.bad_check)
+  }
+
   :change(parse_edit(verb, rest), reference)
 }
 

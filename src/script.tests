@@ -15,6 +15,7 @@ test "every kind of line is read" {
     south: accept 7 revision 2
     north: withdraw 7
     north: show 7
+    south: check 7 ref a
     wait 25
     crash south
     restart south
@@ -31,6 +32,7 @@ test "every kind of line is read" {
     :ask(1, 7, :change(:accept(2), none)),
     :ask(0, 7, :change(:withdraw, none)),
     :ask(0, 7, :show),
+    :ask(1, 7, :check("a")),
     :wait(25),
     :crash(1),
     :restart(1),
@@ -74,6 +76,10 @@ test mistake_in {
   "north: withdraw 7 ref"                        => :bad_reference
   "north: withdraw 7 ref a ref a"                => :bad_reference
   "north: withdraw 7 ref a_b"                    => :bad_reference
+  "north: check"                                 => :bad_check
+  "north: check 7"                               => :bad_check
+  "north: check 7 ref a revision 2"              => :bad_check
+  "north: check 7 ref é"                         => :bad_reference
   "wait -1"                                      => :bad_wait
   "wait 4294967296"                              => :bad_wait
 }

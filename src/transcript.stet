@@ -47,6 +47,7 @@ fn describe_goal(number: Number, goal: Goal) -> Text {
     :change(:accept(revision), _) => "accept {number} revision {revision}"
     :change(:withdraw, _) => "withdraw {number}"
     :show => "show {number}"
+    :check(_) => "check {number}"
     :erase => "erase {number}"
   }
 }
@@ -56,6 +57,8 @@ fn describe_outcome(outcome: Outcome) -> Text {
     :accepted(made, quote) => "accepted: {describe_landing(made, quote)}"
     :already_landed(made, quote) => "accepted: already landed as {describe_landing(made, quote)}"
     :shown(quote) => "shown: {describe_quote(quote)}"
+    :checked(some(made), quote) => "shown: landed as {describe_landing(made, quote)}"
+    :checked(none, quote) => "shown: not landed; the quote is at {describe_quote(quote)}"
     :refused(refusal) => "refused: {describe_refusal(refusal)}"
     :uncertain(doubt) => "uncertain: {describe_doubt(doubt)}"
     :erased => "erased"
@@ -113,7 +116,7 @@ fn count_edits(log: [Entry]) -> Text {
       :accepted(_, _) | :already_landed(_, _) => accepted += 1
       :refused(_) => refused += 1
       :uncertain(_) => uncertain += 1
-      :shown(_) | :erased => panic("an edit is accepted, refused or uncertain")
+      :shown(_) | :checked(_, _) | :erased => panic("an edit is accepted, refused or uncertain")
     }
   }
 
