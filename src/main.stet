@@ -24,6 +24,7 @@ data RandomOptions {
   nodes: NodeCount = 3,  // how many nodes there are
   requests: Size = 30,   // how many requests are made
   outages: Percent = 0,  // the percentage of requests that follow a crash or a split
+  resend: Bool,          // give each edit a reference, and send it again while it's uncertain
 }
 
 Options is cli.Cli { command as "COMMAND" }
@@ -37,7 +38,13 @@ fn run_script(file: cli.FileOrDash, faults: Faults, seed: Int) -> Text {
 }
 
 fn run_random(options: RandomOptions, faults: Faults, seed: Int) -> Text {
-  plan = Workload { nodes: options.nodes, requests: options.requests, outages: options.outages }
+  plan = Workload {
+    nodes: options.nodes,
+    requests: options.requests,
+    outages: options.outages,
+    resend: options.resend,
+  }
+
   var run = workload.play(plan, faults, seed)
   run.settle()
   transcript(run, List.filled_by(plan.nodes, id => if id == 0 { "design" } else { "branch{id}" }))

@@ -526,3 +526,14 @@ test "a withdrawal keeps its own reference alone, until the quote is erased" wit
     expect after.ends_with("Edits: 3 accepted, 2 refused, 2 uncertain\nNo node holds any quote.\n")
   })
 }
+
+test "a random run uses references only with --resend, and then settles some doubts"
+    with scenarios {
+  command = "random --requests 200 --loss 20 --outages 20"
+  with_tool(() => {
+    expect not run_command(command).stdout.contains(" ref ")
+    result = run_command("{command} --resend")
+    expect result.exit_code == 0 and result == run_command("{command} --resend")
+    expect result.stdout.contains("accepted: already landed as ")
+  })
+}
