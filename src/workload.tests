@@ -1,11 +1,24 @@
 // Checks random runs against one plain quote on one desk. The model is written from the spec's
 // words, and sees only what the clients were told.
-import ./agenda { Request }
-import ./quote { Edit, Objection, Quote }
+import ./decision { Refusal }
+import ./quote { Objection, Quote }
 
 type Stage = absent | open | frozen | withdrawn
 
-data Desk { stage: Stage = :absent, revision: Int = 0, panels: Int = 0, cents: Int = 0 }
+// An edit that landed under a reference, and the revision that it made.
+data Memo { reference: Reference, request: Edit, made: Int }
+
+data Desk {
+  stage: Stage = :absent,
+  revision: Int = 0,
+  panels: Int = 0,
+  cents: Int = 0,
+  memos: List<Memo> = [],
+}
+
+fn Desk.memo(self, reference: Reference?) -> Memo? {
+  @memos.first_where(memo => memo.reference == reference)
+}
 
 fn Desk.objection(self, request: Edit) -> Objection? {
   match @stage {
@@ -21,7 +34,7 @@ fn Desk.objection(self, request: Edit) -> Objection? {
   }
 }
 
-fn Desk.edited(self, request: Edit) -> Desk {
+fn Desk.edited(self, request: Edit, reference: Reference?) -> Desk {
   var next = Desk { ..self, revision: @revision + 1 }
   match request {
     :create(terms) =>
@@ -31,7 +44,11 @@ fn Desk.edited(self, request: Edit) -> Desk {
       if change.price is some(price) { next.cents = price.units }
     }
     :accept(_) => next.stage = :frozen
-    :withdraw => next.stage = :withdrawn
+    :withdraw => (next.stage, next.memos) = (:withdrawn, [])
+  }
+
+  if reference is some(own) {
+    next.memos.push(Memo { reference: own, request, made: next.revision })
   }
 
   next
@@ -48,9 +65,12 @@ fn Desk.shows(self, quote: Quote) -> Bool {
 // What a client was told, which has to be true at some moment from `from` to `to` in the log. An
 // uncertain edit has no `to`, since it may land at any later time or never.
 type Fact =
-  | landed(Edit, revision: Int?)
+  | landed(Edit, Reference?, revision: Int?)
+  | remembered(Memo)
+  | taken(Edit, Reference)
+  | checked(Reference, made: Int?)
   | saw(Quote)
-  | objected(Edit, Objection)
+  | objected(Edit, Reference?, Objection)
   | no_live_quote
   | was_withdrawn
 
@@ -58,13 +78,17 @@ data Told { fact: Fact, from: Int, to: Int? }
 
 fn Desk.after(self, fact: Fact) -> Desk? {
   is_true = match fact {
-    :landed(request, revision) => {
-      if @objection(request) is not none { return none }
+    :landed(request, reference, revision) => {
+      if @memo(reference) is not none or @objection(request) is not none { return none }
       if revision is some(made) and made != @revision + 1 { return none }
-      return @edited(request)
+      return @edited(request, reference)
     }
+    :remembered(memo) => @memos.has(memo)
+    :taken(request, reference) => @memo(reference) is some(memo) and memo.request != request
+    :checked(reference, made) => @memo(reference)?.made == made
     :saw(quote) => @shows(quote)
-    :objected(request, objection) => @objection(request) == objection
+    :objected(request, reference, objection) =>
+      @memo(reference) is none and @objection(request) == objection
     :no_live_quote => @stage is :absent | :withdrawn
     :was_withdrawn => @stage is :withdrawn
   }
@@ -75,14 +99,42 @@ fn Desk.after(self, fact: Fact) -> Desk? {
 // An edit that's refused for want of a node or a majority gives no fact, so it had better not land.
 fn facts_of(goal: Goal, outcome: Outcome) -> List<Fact> {
   match (goal, outcome) {
-    (:change(request, _), :accepted(made, quote)) => [:landed(request, made), :saw(quote)]
-    (:change(request, _), :uncertain(_)) => [:landed(request, none)]
+    (:change(request, reference), :accepted(made, quote)) => [
+      :landed(request, reference, made),
+      :saw(quote),
+    ]
+    (:change(request, some(reference)), :already_landed(made, quote)) => [
+      :remembered(Memo { reference, request, made }),
+      :saw(quote),
+    ]
+    (:change(request, some(reference)), :refused(:reference_taken)) => [:taken(request, reference)]
+    (:change(request, reference), :refused(:objection(objection)))
+      if objection is :exists | :stale(_) | :frozen => [:objected(request, reference, objection)]
     (:show, :shown(quote)) => [:saw(quote)]
-    (:change(:create(_), _), :refused(:retired)) => [:was_withdrawn]
-    (_, :refused(:objection(:missing))) => [:no_live_quote]
-    (:change(request, _), :refused(:objection(objection))) => [:objected(request, objection)]
-    (_, :refused(:no_majority | :node_down)) | (:show, :uncertain(:node_crashed)) => []
+    (:check(reference), :checked(made, quote)) if made is not none or not quote.is_marker() => [
+      :checked(reference, made),
+      :saw(quote),
+    ]
+    (_, :refused(refusal)) if goal.reference() is none => facts_of_refusal(goal, refusal)
+    (_, :uncertain(:earlier_sending(refusal))) if goal.reference() is not none =>
+      facts_of_refusal(goal, refusal)
+    (:change(request, reference), :uncertain(_)) => [:landed(request, reference, none)]
+    (:show | :check(_), :uncertain(:node_crashed)) => []
     else => panic("{goal} can't end as {outcome}")
+  }
+}
+
+// These are the refusals that can't speak for an earlier sending.
+fn facts_of_refusal(goal: Goal, refusal: Refusal) -> List<Fact> {
+  match (goal, refusal) {
+    (:change(:create(_), _), :retired) => [:was_withdrawn]
+    (_, :objection(:missing)) => [:no_live_quote]
+    (:change(request, reference), :objection(:withdrawn)) => [
+      :objected(request, reference, :withdrawn),
+    ]
+    (:check(reference), :objection(:withdrawn)) => [:was_withdrawn, :checked(reference, none)]
+    (_, :no_majority | :node_down) => []
+    else => panic("{goal} can't be refused as {refusal}")
   }
 }
 
@@ -94,7 +146,7 @@ fn told_about(number: Number, log: [Entry]) -> List<Told> {
     if request.number != number { continue }
     from = log.find_where(each => each.event == :asked(node, request)) else panic("it was asked")
     for fact in facts_of(request.goal, outcome) {
-      told.push(Told { fact, from, to: if outcome is :uncertain(_) { none } else { at } })
+      told.push(Told { fact, from, to: if fact is :landed(_, _, none) { none } else { at } })
     }
   }
 
@@ -104,8 +156,8 @@ fn told_about(number: Number, log: [Entry]) -> List<Told> {
 // The revision that the desk has to be at for a fact to be placed, if the fact says.
 fn revision_needed(fact: Fact) -> Int? {
   match fact {
-    :landed(_, made) => (try made) - 1
-    :saw(Quote { revision, .. }) | :objected(_, :stale(revision)) => revision
+    :landed(_, _, made) => (try made) - 1
+    :saw(Quote { revision, .. }) | :objected(_, _, :stale(revision)) => revision
     else => none
   }
 }
@@ -117,11 +169,15 @@ fn has_order(desk: Desk, left: [Told], edit tried: Set<(Desk, List<Told>)>) -> B
   if needed is some(revision) and revision < desk.revision { return false }
   if tried.has((desk, copy left)) { return false }
   tried.add((desk, copy left))
+
+  // These two refusals name no revision, but may rest on an uncertain one.
+  may_have_gap =
+    needed is not none or left.any(each => each.fact is :taken(_, _) | :objected(_, _, :frozen))
   for at, told in left {
     if told.from > deadline { continue }
 
     // Trying every choice of uncertain revisions takes too long, so only fill gaps with them.
-    if told.fact is :landed(:revise(_), none) and needed is none { continue }
+    if told.fact is :landed(:revise(_), _, none) and not may_have_gap { continue }
     next = desk.after(told.fact) else continue
     if has_order(next, left[..at] + left[at + 1..], edit tried) { return true }
 
@@ -139,14 +195,30 @@ fn is_explained(told: [Told]) -> Bool {
 
 test "the model notices a refused edit that landed, a stale read and a revival" {
   terms = Terms { panels: 12, price: 9800 }
-  created = Told { fact: :landed(:create(terms), 1), from: 0, to: 1 }
-  withdrawn = Told { fact: :landed(:withdraw, 2), from: 2, to: 3 }
+  created = Told { fact: :landed(:create(terms), none, 1), from: 0, to: 1 }
+  withdrawn = Told { fact: :landed(:withdraw, none, 2), from: 2, to: 3 }
   first = Told { fact: :saw(Quote { revision: 1, status: :open(terms) }), from: 4, to: 5 }
   expect is_explained([created, first])
   expect is_explained([created, Told { ..withdrawn, to: none }, first])
   expect not is_explained([first])
   expect not is_explained([created, withdrawn, first])
   expect not is_explained([created, withdrawn, Told { ..created, from: 4, to: 5 }])
+}
+
+test "the model notices an edit that landed twice, and a reference that was forgotten" {
+  terms = Terms { panels: 12, price: 9800 }
+  resize = Edit.revise(Change { panels: 14 })
+  created = Told { fact: :landed(:create(terms), "c", 1), from: 0, to: 1 }
+  resized = Told { fact: :landed(resize, "a", 2), from: 2, to: 3 }
+  expect is_explained([created, resized, Told { fact: :checked("a", 2), from: 4, to: 5 }])
+  wrong = each(
+    Fact.landed(resize, "a", 3),
+    :checked("a", none),
+    :taken(resize, "a"),
+    :remembered(Memo { reference: "c", request: resize, made: 1 }),
+  )
+
+  expect not is_explained([created, resized, Told { fact: wrong, from: 4, to: 5 }])
 }
 
 type Weather = calm | lossy | stormy
@@ -157,30 +229,47 @@ test "all that clients are told could have happened at one desk" (seed: Int, nod
   check_run(seed, nodes, each(Weather.all))
 }
 
+test "so could all that they're told when they send edits again" (seed: Int, nodes: FewNodes) {
+  set_time_limit(120s)
+  check_run(seed, nodes, each(Weather.all), resend: true)
+}
+
 test "a run with many uncertain edits is checked in good time" {
   check_run(34818, each(2..=5), :stormy)
 }
 
-fn check_run(seed: Int, nodes: FewNodes, weather: Weather) {
+fn check_run(seed: Int, nodes: FewNodes, weather: Weather, resend: Bool = false) {
   (faults, outages) = match weather {
     :calm => (Faults {}, 0)
     :lossy => (Faults { loss: 30, echo: 50 }, 0)
     :stormy => (Faults { loss: 15, echo: 30 }, 25)
   }
 
-  var run = play(Workload { nodes, requests: 60, outages }, faults, seed)
+  var run = play(Workload { nodes, requests: 60, outages, resend }, faults, seed)
   run.settle()
+  sendings = run.log.filter_map(entry => request_asked(entry))
+  expect resend or sendings.size == 60
 
   // Reading each quote at every node brings out any edit that's still waiting to land.
-  numbers = Set.of(run.log.filter_map(entry => number_asked(entry))).keys()
+  numbers = Set.of(sendings.map(request => request.number)).keys()
   for node in 0..nodes {
     for number in numbers { run.perform(:ask(node, number, :show)) }
     run.perform(:wait_for_answers)
   }
 
+  // So does checking each reference.
+  named =
+    Set.of(sendings.filter_map(request => (request.number, try request.goal.reference()))).keys()
+  for at, (number, reference) in named {
+    run.perform(:ask(at % nodes, number, :check(reference)))
+    run.perform(:wait_for_answers)
+  }
+
   run.settle()
   for number in numbers { expect is_explained(told_about(number, run.log)) }
-  expect run.log.count(entry => entry.event is :answered(_, _, _)) == 60 + nodes * numbers.size
+  expect run.log.count(entry => entry.event is :answered(_, _, _))
+    == sendings.size + nodes * numbers.size + named.size
+  check_refused_stay_out(run.log)
 
   // A quote that anyone was told is withdrawn is logged as erased, once.
   for entry in run.log {
@@ -207,18 +296,35 @@ fn check_erased_stay_gone(log: [Entry]) {
     match entry.event {
       :erased(number) => erased.add(number)
       :asked(_, request) if erased.has(request.number) => too_late.add(request.ticket)
-      :answered(_, _, :refused(:no_majority | :node_down) | :uncertain(:node_crashed)) => {}
+      :answered(_, _, :uncertain(:node_crashed)) => {}
+      :answered(_, _, outcome) if outcome.refusal() is :no_majority | :node_down => {}
       :answered(_, request, outcome) if too_late.has(request.ticket) => {
         is_create = request.goal is :change(:create(_), _)
-        expect outcome == :refused(if is_create { :retired } else { :objection(:missing) })
+        refusal: Refusal = if is_create { :retired } else { :objection(:missing) }
+        expect outcome
+          == if request.goal.reference() is none {
+            :refused(refusal)
+          } else {
+            :uncertain(:earlier_sending(refusal))
+          }
       }
       else => {}
     }
   }
 }
 
-fn number_asked(entry: Entry) -> Number? {
-  if entry.event is :asked(_, Request { number, .. }) { number } else { none }
+// An edit isn't sent again once it's refused, so no check may find that it landed.
+fn check_refused_stay_out(log: [Entry]) {
+  var refused = Set<Reference?>()
+  for entry in log {
+    :answered(_, request, outcome) = entry.event else continue
+    if outcome is :refused(_) { refused.add(request.goal.reference()) }
+    if outcome is :checked(some(_), _) { expect not refused.has(request.goal.reference()) }
+  }
+}
+
+fn request_asked(entry: Entry) -> Request? {
+  if entry.event is :asked(_, request) { request } else { none }
 }
 
 // Each reference's answers, in order. All of its sendings are one edit, and none overlaps another.
@@ -261,4 +367,34 @@ test "an uncertain edit is sent up to three more times, and no other is" (
 
   shows = run.log.count(entry => entry.event is :asked(_, Request { goal: :show, .. }))
   expect answers.size + shows == 60
+}
+
+data Sending { node: u8, verb: u8, value: Bool, name: Bool, pause_ms: u8, crashes: Bool }
+
+// `--resend` never has two sendings open at once, or two edits with one reference. Here, all share
+// two references.
+test "edits and checks that share references fit one desk" (seed: Int, sendings: [Sending; 12]) {
+  set_time_limit(120s)
+  var run = Simulation(3, Faults { loss: each(0, 20), echo: 30 }, seed)
+  run.perform(:ask(0, 7, :change(:create(Terms { panels: 12, price: 9800 }), "c")))
+  run.perform(:wait_for_answers)
+  for sending in sendings {
+    node = Int(sending.node) % 3
+    reference: Reference = if sending.name { "a" } else { "b" }
+    value = if sending.value { 1 } else { 2 }
+    goal: Goal = match sending.verb % 8 {
+      0..=2 => :change(:revise(Change { panels: value }), reference)
+      3 => :change(:accept(value), reference)
+      4 => :change(:withdraw, reference)
+      5 => :change(:revise(Change { price: 1 }), none)
+      else => :check(reference)
+    }
+
+    run.perform(:ask(node, 7, goal))
+    run.perform(:wait(sending.pause_ms % 32))
+    if sending.crashes { run.perform(:restart(node)) }
+  }
+
+  run.settle()
+  expect is_explained(told_about(7, run.log))
 }
