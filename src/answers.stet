@@ -5,7 +5,7 @@ import ./agenda { Request }
 import ./cluster { Cluster }
 import ./consensus
 import ./consensus { has_run, is_chosen, is_proposed }
-import ./decision { Attempt, Outcome, Refusal }
+import ./decision { Attempt, Outcome }
 import ./lineage
 import ./lineage { maker, quote_at }
 import ./protocol { NodeId, Proposal }
@@ -70,7 +70,7 @@ pub proof fn serves_its_request(cluster: Cluster, round: Round, node: NodeId, re
 
 pub proof fn has_a_last_round(cluster: Cluster, node: NodeId, request: Request, outcome: Outcome) {
   require cluster.has_answered(node, request, outcome)
-  require outcome is not :refused(:no_majority) | :uncertain(:no_majority)
+  require not outcome.is_timeout()
   require not was_turned_away(cluster, node, request, outcome)
   claim last_round(cluster, node, request, outcome) is some(last)
     and has_run(cluster, last)
@@ -88,15 +88,15 @@ proof fn refusal_knows_attempt(
   cluster: Cluster,
   node: NodeId,
   request: Request,
-  refusal: Refusal,
+  outcome: Outcome,
   made: Round,
   attempt: Attempt,
 ) {
-  require cluster.may_tell(node, request, :refused(refusal))
+  require cluster.may_tell(node, request, outcome), outcome.disowns_edit()
   require has_run(cluster, made), is_for(made, node, request), made.attempt() == attempt
-  claim cluster.has_answered(node, request, :refused(refusal)) and refusal is not :no_majority
-  claim not was_turned_away(cluster, node, request, :refused(refusal))
-  claim if last_round(cluster, node, request, :refused(refusal)) is some(last) {
+  claim cluster.has_answered(node, request, outcome) and not outcome.is_timeout()
+  claim not was_turned_away(cluster, node, request, outcome)
+  claim if last_round(cluster, node, request, outcome) is some(last) {
     last.job.attempts.has(attempt)
   }
 
@@ -108,21 +108,23 @@ proof fn refused_is_not_in(
   cluster: Cluster,
   node: NodeId,
   request: Request,
-  refusal: Refusal,
+  outcome: Outcome,
   stored: Proposal,
   revision: Int,
 ) {
-  require cluster.may_tell(node, request, :refused(refusal)), is_chosen(cluster, stored)
+  require cluster.may_tell(node, request, outcome),
+    outcome.disowns_edit(),
+    is_chosen(cluster, stored)
   claim not has_edit(cluster, stored, revision, node, request)
 
   made = maker(cluster, stored, revision) else return
   if not is_for(made, node, request) { return }
   lineage.has_a_maker(cluster, stored, revision)
   attempt = made.attempt() else return
-  refusal_knows_attempt(cluster, node, request, refusal, made, attempt)
+  refusal_knows_attempt(cluster, node, request, outcome, made, attempt)
   serves_its_request(cluster, made, node, request)
-  has_a_last_round(cluster, node, request, :refused(refusal))
-  last = last_round(cluster, node, request, :refused(refusal)) else return
+  has_a_last_round(cluster, node, request, outcome)
+  last = last_round(cluster, node, request, outcome) else return
 
   rival = last.proposal() else return
 
@@ -137,21 +139,22 @@ proof fn refused_is_not_in(
   }
 }
 
-// If I'm told that my edit was refused, for whatever reason, it hasn't landed.
+// If I'm told that my edit was refused, for whatever reason, it hasn't landed. Nor has a sending
+// that's told that another one has landed, or may have.
 pub proof fn refused_has_not_landed(
   cluster: Cluster,
   node: NodeId,
   request: Request,
-  refusal: Refusal,
+  outcome: Outcome,
   revision: Int,
 ) {
-  require cluster.may_tell(node, request, :refused(refusal))
+  require cluster.may_tell(node, request, outcome), outcome.disowns_edit()
   claim not has_landed(cluster, node, request, revision)
 
   prove every stored: Proposal {
     if is_chosen(cluster, stored) { not has_edit(cluster, stored, revision, node, request) }
   } by {
-    refused_is_not_in(cluster, node, request, refusal, stored, revision)
+    refused_is_not_in(cluster, node, request, outcome, stored, revision)
   }
 }
 
@@ -341,7 +344,7 @@ pub proof fn told_was_given(
   quote: Quote,
 ) {
   require cluster.may_tell(node, request, outcome)
-  require outcome is :accepted(_, told) | :shown(told) and told == quote
+  require outcome.quote() == quote
   claim was_given(cluster, request.number, quote)
 }
 

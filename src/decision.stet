@@ -46,6 +46,16 @@ pub fn Outcome.refusal(self) -> Refusal? {
   if self is :refused(refusal) | :uncertain(:earlier_sending(refusal)) { refusal } else { none }
 }
 
+// The answer says that this very request made no revision, whatever another sending did.
+pub spec fn Outcome.disowns_edit(self) -> Bool {
+  @refusal() is not none or self is :already_landed(_, _)
+}
+
+// The answer is that the job ran out of time.
+pub spec fn Outcome.is_timeout(self) -> Bool {
+  @refusal() is :no_majority or self is :uncertain(:no_majority)
+}
+
 // Whether a refusal comes from a quote that would still have an earlier sending's receipt.
 fn speaks_for_earlier(refusal: Refusal) -> Bool {
   match refusal {
@@ -71,7 +81,7 @@ pub data Job {
   goal: Goal,
   ticket: Ticket? = none,  // A sweep has none, since no client asked for it.
   attempts: List<Attempt> = [],
-}
+} where attempts.is_empty() or goal is :change(_, _)
 
 // All that a node does unasked is to sweep.
 pub spec fn Job.is_authorized(self) -> Bool { @ticket is not none or @goal is :erase }

@@ -92,14 +92,14 @@ pub proof fn withdrawn_was_asked(cluster: Cluster, number: Number) {
   }
 }
 
-proof fn retired_was_forgotten(cluster: Cluster, node: NodeId, request: Request) {
-  require cluster.may_tell(node, request, :refused(:retired))
+proof fn retired_was_forgotten(cluster: Cluster, node: NodeId, request: Request, outcome: Outcome) {
+  require cluster.may_tell(node, request, outcome), outcome.refusal() is :retired
   claim request.goal is :change(:create(_), _)
   claim any eraser: NodeId { has_forgotten(cluster, eraser, request.number) }
 
-  if was_turned_away(cluster, node, request, :refused(:retired)) { return }
-  answers.has_a_last_round(cluster, node, request, :refused(:retired))
-  last = last_round(cluster, node, request, :refused(:retired)) else return
+  if was_turned_away(cluster, node, request, outcome) { return }
+  answers.has_a_last_round(cluster, node, request, outcome)
+  last = last_round(cluster, node, request, outcome) else return
   eraser =
     last.promises.find_where(each => each is some(promise) and promise.is_retired) else return
   promise = last.promises[eraser] else return
@@ -109,14 +109,19 @@ proof fn retired_was_forgotten(cluster: Cluster, node: NodeId, request: Request)
 
 // A create is refused for its number only if that very quote was withdrawn, and marked on every
 // node. So erasing one quote never retires another's number.
-pub proof fn only_erased_is_retired(cluster: Cluster, node: NodeId, request: Request) {
-  require cluster.may_tell(node, request, :refused(:retired))
+pub proof fn only_erased_is_retired(
+  cluster: Cluster,
+  node: NodeId,
+  request: Request,
+  outcome: Outcome,
+) {
+  require cluster.may_tell(node, request, outcome), outcome.refusal() is :retired
   claim request.goal is :change(:create(_), _) and has_a_withdrawal(cluster, request.number)
   claim any marker: Proposal {
     is_unanimous_marker(cluster, marker) and marker.number == request.number
   }
 
-  retired_was_forgotten(cluster, node, request)
+  retired_was_forgotten(cluster, node, request, outcome)
   eraser = range_list(0, cluster.nodes.size)
       .first_where(each => has_forgotten(cluster, each, request.number))
     else return
@@ -146,17 +151,18 @@ proof fn makes_no_attempt(
   freshness.round_is_fresh(before, after, node, request, round, marker)
 }
 
-// All that can be said of a quote that's gone. No edit is accepted, and no terms are shown.
+// All that can be said of a quote that's gone. No edit lands, and no terms are shown. Only the
+// withdrawal itself may be told that it has already landed.
 pub spec fn says_it_is_gone(outcome: Outcome, goal: Goal) -> Bool {
   match outcome {
     :shown(quote) => goal is not :change(_, _) and quote.status is :withdrawn
-    :refused(:objection(objection)) => objection is :withdrawn | :missing
-    :refused(:retired | :no_majority | :node_down) => true
+    :refused(:reference_taken) => goal is :change(_, some(_))
+    :refused(refusal) | :uncertain(:earlier_sending(refusal)) => outcome == goal.refusing(refusal)
+      and refusal is :objection(:withdrawn | :missing) | :retired | :no_majority | :node_down
     :erased => goal is :erase
     :uncertain(doubt) => doubt is :node_crashed
     :already_landed(_, quote) => goal is :change(:withdraw, some(_)) and quote.status is :withdrawn
     :checked(made, quote) => goal is :check(_) and made is not none and quote.status is :withdrawn
-    :refused(:reference_taken) => goal is :change(_, some(_))
     :accepted(_, _) => false
   }
 }
@@ -182,11 +188,16 @@ proof fn finds_it_gone(
 
   // The edit was never sent out, so there's nothing to be uncertain about.
   prove case.job.attempts.is_empty()
-  if outcome is :refused(:no_majority) | :uncertain(:no_majority) { return }
+  if outcome.is_timeout() { return }
   if was_turned_away(after, node, request, outcome) { return }
   answers.has_a_last_round(after, node, request, outcome)
   last = last_round(after, node, request, outcome) else return
   freshness.round_is_fresh(before, after, node, request, last, marker)
+  found = last.found.last_vote else return
+  consensus.found_is_proposed(after, last, found)
+  if request.goal.reference() is some(reference) {
+    lineage.marker_keeps_its_own(after, found, reference)
+  }
 }
 
 // Once a quote is withdrawn, every new request about it is told so, at any node and ever after.
@@ -250,15 +261,22 @@ pub proof fn stays_erased(
 ) {
   require before.has_erased(request.number), is_made_between(before, after, node, request)
   require after.may_tell(node, request, outcome)
-  claim match outcome {
-    :refused(:retired) => request.goal is :change(:create(_), _)
-    :refused(:objection(:missing)) => request.goal is not :change(:create(_), _)
-    else => outcome is :refused(:no_majority | :node_down) | :uncertain(:node_crashed)
+  claim match outcome.refusal() {
+    :retired => request.goal is :change(:create(_), _)
+    :objection(:missing) => request.goal is not :change(:create(_), _)
+    :no_majority | :node_down => true
+    else => outcome is :uncertain(:node_crashed)
+  }
+
+  claim if request.goal.reference() is none {
+    outcome is :refused(_) | :uncertain(:node_crashed)
+  } else {
+    outcome is :uncertain(_)
   }
 
   erased_is_withdrawn(before, node, request.number)
   stays_gone(before, after, node, request, outcome)
-  if outcome is :refused(:no_majority | :node_down) | :uncertain(_) { return }
+  if outcome.is_timeout() or not after.has_answered(node, request, outcome) { return }
   if was_turned_away(after, node, request, outcome) { return }
   answers.has_a_last_round(after, node, request, outcome)
   last = last_round(after, node, request, outcome) else return

@@ -184,15 +184,15 @@ pub proof fn answers_are_fresh(
 ) {
   require is_made_between(before, after, node, request), after.may_tell(node, request, outcome)
   require is_chosen(before, stored), stored.number == request.number
-  claim if outcome is :accepted(_, quote) | :shown(quote) { may_become(stored.quote, quote) }
+  claim if outcome.quote() is some(quote) { may_become(stored.quote, quote) }
   claim if outcome is :refused(:objection(:stale(revision))) { revision >= stored.quote.revision }
 
   // A quote that had been stored is only ever missing because it has been erased.
-  claim if outcome is :refused(:objection(:missing) | :retired) {
+  claim if outcome.refusal() is :objection(:missing) | :retired {
     any eraser: NodeId { has_forgotten(after, eraser, request.number) }
   }
 
-  if outcome is :refused(:no_majority | :node_down) | :uncertain(_) { return }
+  if outcome.is_timeout() or not after.has_answered(node, request, outcome) { return }
   if was_turned_away(after, node, request, outcome) { return }
   answers.has_a_last_round(after, node, request, outcome)
   last = last_round(after, node, request, outcome) else return

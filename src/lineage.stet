@@ -8,6 +8,7 @@ import ./decision { Attempt }
 import ./proposer { owner }
 import ./protocol { NodeId, Proposal }
 import ./quote { Quote, is_result_of }
+import ./receipts { Reference }
 import ./round { Round }
 
 spec fn round_of(cluster: Cluster, value: Proposal) -> Round? {
@@ -201,4 +202,33 @@ pub proof fn no_edit_twice(cluster: Cluster, value: Proposal, first: Int, second
     // The stamp that this round found is no older than that attempt, so it didn't edit again.
     prove round.attempt() is none
   }
+}
+
+// A receipt is for the edit that really made its revision, under that reference.
+pub proof fn receipt_has_a_maker(cluster: Cluster, value: Proposal, reference: Reference) {
+  require is_proposed(cluster, value)
+  decreases value.ballot
+  claim if value.receipts.get(reference) is some(receipt) {
+    maker(cluster, value, receipt.revision) is some(made)
+      and made.job.goal == :change(receipt.made_by, reference)
+  }
+
+  round = round_of(cluster, value) else return
+  one_step_back(cluster, value, round)
+  found = round.found.last_vote else return
+  receipt_has_a_maker(cluster, found, reference)
+  receipt = found.receipts.get(reference) else return
+  has_a_maker(cluster, found, receipt.revision)
+}
+
+// A marker has no receipt but its own withdrawal's, so it holds no terms.
+pub proof fn marker_keeps_its_own(cluster: Cluster, value: Proposal, reference: Reference) {
+  require is_proposed(cluster, value), value.quote.is_marker()
+  decreases value.ballot
+  claim if value.receipts.get(reference) is some(receipt) { receipt.made_by is :withdraw }
+
+  round = round_of(cluster, value) else return
+  one_step_back(cluster, value, round)
+  found = round.found.last_vote else return
+  if round.attempt() is none { marker_keeps_its_own(cluster, found, reference) }
 }

@@ -41,6 +41,7 @@ fn path_to(reference: Reference) -> u64 { fnv.hash_64(reference.bytes) }
 
 fn find(tree: Tree, reference: Reference, path: u64) -> Receipt? {
   claim terminates
+  claim if result is some(receipt) { receipt.reference == reference }
 
   fork = try tree
   if fork.receipt.reference == reference { return fork.receipt.value }

@@ -3,7 +3,7 @@
 import ./cluster { Cluster, is_later }
 import ./consensus
 import ./consensus { has_run, is_chosen, is_proposed, is_unanimous_marker }
-import ./decision { Attempt, Outcome, Refusal }
+import ./decision { Attempt, Outcome }
 import ./protocol { NodeId, Proposal, follows }
 import ./quote { Number, Quote, may_become }
 import ./round { Round }
@@ -13,8 +13,7 @@ pub spec fn has_shown(cluster: Cluster, round: Round, quote: Quote) -> Bool {
   has_run(cluster, round)
     and round.decision is some(decided)
     and round.may_report(decided.outcome)
-    and decided.outcome is :accepted(_, given) | :shown(given)
-    and given == quote
+    and decided.outcome.quote() == quote
 }
 
 pub spec fn has_forgotten(cluster: Cluster, node: NodeId, number: Number) -> Bool {
@@ -97,12 +96,13 @@ pub proof fn answers_agree(
 pub proof fn refused_never_lands(
   cluster: Cluster,
   round: Round,
-  refusal: Refusal,
+  outcome: Outcome,
   attempt: Attempt,
   stored: Proposal,
 ) {
   require has_run(cluster, round),
-    round.may_report(:refused(refusal)),
+    round.may_report(outcome),
+    outcome.disowns_edit(),
     round.job.attempts.has(attempt)
   require is_chosen(cluster, stored), stored.number == round.job.number
   claim stored.stamp_of(round.job.node) != attempt.ballot
