@@ -216,6 +216,7 @@ pub proof fn edit_is_as_asked(
     and quote_at(cluster, value, revision) is some(quote)
     and quote.revision == revision
     and is_result_of(quote, asked, quote_at(cluster, value, revision - 1))
+  claim maker(cluster, value, revision)?.job.goal == request.goal
 
   lineage.has_a_maker(cluster, value, revision)
   lineage.is_made_of_its_edits(cluster, value, revision)

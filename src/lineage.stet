@@ -232,3 +232,41 @@ pub proof fn marker_keeps_its_own(cluster: Cluster, value: Proposal, reference: 
   found = round.found.last_vote else return
   if round.attempt() is none { marker_keeps_its_own(cluster, found, reference) }
 }
+
+// An edit keeps its receipt, until a withdrawal drops it.
+pub proof fn maker_has_a_receipt(cluster: Cluster, value: Proposal, revision: Int) {
+  require is_proposed(cluster, value)
+  decreases value.ballot
+  claim if maker(cluster, value, revision) is some(made)
+      and made.job.goal is :change(request, some(reference)) {
+    if value.receipts.get(reference) is some(receipt) {
+      receipt.made_by == request and receipt.revision == revision
+    } else {
+      value.quote.is_marker() and revision < value.quote.revision
+    }
+  }
+
+  round = round_of(cluster, value) else return
+  one_step_back(cluster, value, round)
+  found = round.found.last_vote else return
+  has_a_maker(cluster, found, revision)
+  maker_has_a_receipt(cluster, found, revision)
+}
+
+// Whichever nodes are sent a reference, no value has two edits under it.
+pub proof fn no_reference_twice(cluster: Cluster, value: Proposal, first: Int, second: Int) {
+  require is_proposed(cluster, value), first < second
+  decreases value.ballot
+  claim if maker(cluster, value, first) is some(one)
+      and maker(cluster, value, second) is some(other) {
+    one.job.goal.reference() is none or one.job.goal.reference() != other.job.goal.reference()
+  }
+
+  round = round_of(cluster, value) else return
+  one_step_back(cluster, value, round)
+  has_a_maker(cluster, value, second)
+  found = round.found.last_vote else return
+  is_made_of_its_edits(cluster, found, first)
+  maker_has_a_receipt(cluster, found, first)
+  no_reference_twice(cluster, found, first, second)
+}
