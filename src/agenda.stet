@@ -25,7 +25,7 @@ const max_retries = 12
 const own_sweep_ms = 50
 const backup_sweep_ms = 8000
 
-// Every request that was queued, and those that were taken from a queue. Only proofs keep it.
+// Every request that was queued, and those that have left their queue. Only proofs keep it.
 pub spec data Inbox { asked: SpecMap<Ticket, Request>, served: SpecSet<Ticket> }
 
 pub type Agenda {
@@ -49,7 +49,9 @@ spec fn Inbox.is_queue_for(self, number: Number, queue: [Request]) -> Bool {
 
 pub fn Agenda.new() -> Agenda { Agenda {} }
 
-pub fn Agenda.crash(edit self) { self = Agenda { inbox: @inbox } }
+pub fn Agenda.crash(edit self) {
+  self = Agenda { inbox: proof_only(Inbox { ..@inbox, served: SpecSet.of(@inbox.asked.keys()) }) }
+}
 
 pub fn Agenda.enqueue(edit self, request: Request) {
   proved require not @inbox.asked.has(request.ticket)

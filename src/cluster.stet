@@ -8,7 +8,12 @@ import ./quote { Number }
 
 pub type MessageId = Int
 
-pub type Step = ask(NodeId, Request) | deliver(MessageId) | ring(NodeId, Alarm) | restart(NodeId)
+pub type Step =
+  | ask(NodeId, Request)
+  | deliver(MessageId)
+  | ring(NodeId, Alarm)
+  | crash(NodeId)
+  | restart(NodeId)
 
 pub spec fn Step.request_with(self, node: NodeId, ticket: Ticket) -> Request? {
   if self is :ask(to, request) and to == node and request.ticket == ticket { request } else { none }
@@ -69,11 +74,21 @@ pub spec fn Cluster.has_answered(self, node: NodeId, request: Request, outcome: 
   @asked(node, request.ticket) == request and @stands_by(node, :answered(request.ticket, outcome))
 }
 
+// The node was given this request, and has since crashed.
+pub spec fn Cluster.has_dropped(self, node: NodeId, request: Request) -> Bool {
+  @asked(node, request.ticket) == request
+    and @nodes[node].proposer.history.dropped.has(request.ticket)
+}
+
+pub spec fn Cluster.has_dropped_all(self, node: NodeId) -> Bool {
+  node < @nodes.size and @nodes[node].has_dropped_all()
+}
+
 // A client is told the node's own answer, unless the node never had the request, or crashed.
 pub spec fn Cluster.may_tell(self, node: NodeId, request: Request, outcome: Outcome) -> Bool {
   @has_answered(node, request, outcome)
     or (outcome == request.goal.refusing(:node_down) and @asked(node, request.ticket) is none)
-    or outcome is :uncertain(:node_crashed)
+    or (outcome is :uncertain(:node_crashed) and @has_dropped(node, request))
 }
 
 // Every node has forgotten the quote.
@@ -87,6 +102,12 @@ pub proof fn reports_stay(after: Cluster, before: Cluster) {
   claim every node: NodeId {
     every report: Report {
       if before.stands_by(node, report) { after.stands_by(node, report) }
+    }
+  }
+
+  claim every node: NodeId {
+    every request: Request {
+      if before.has_dropped(node, request) { after.has_dropped(node, request) }
     }
   }
 
@@ -118,6 +139,7 @@ pub fn Cluster.step(edit self, step: Step) -> Effects {
   proved require if step is :ask(node, request) { @asked(node, request.ticket) is none }
   claim is_later(@nodes, old @nodes)
   claim every report in result.reports { @stands_by(result.node, report) }
+  claim if step is :crash(node) { @has_dropped_all(node) }
   claim every node: NodeId {
     every ticket: Ticket {
       @asked(node, ticket) == (step.request_with(node, ticket) else (old self).asked(node, ticket))
@@ -131,6 +153,7 @@ pub fn Cluster.step(edit self, step: Step) -> Effects {
       @give(envelope.to, :message(envelope))
     }
     :ring(node, alarm) => @give(node, :alarm(alarm))
+    :crash(node) => @give(node, :crash)
     :restart(node) => @give(node, :restart)
   }
 }
@@ -140,6 +163,7 @@ fn Cluster.give(edit self, node: NodeId, input: Input) -> Effects {
   proved require if input is :request(request) { @asked(node, request.ticket) is none }
   claim is_later(@nodes, old @nodes)
   claim every report in result.reports { @stands_by(result.node, report) }
+  claim if input is :crash { @has_dropped_all(node) }
   claim every each: NodeId {
     every ticket: Ticket {
       @asked(each, ticket)

@@ -17,6 +17,8 @@ pub spec data History {
   floors: SpecMap<Ticket, Ballot>,
   // The quotes for which it has refused a request with no round, since they were erased.
   turned_away: SpecSet<Number>,
+  // The requests that it had been given when it last crashed. No job begins or goes on for them.
+  dropped: SpecSet<Ticket>,
 }
 
 // What a ticket's job set out to do, if it has begun.
@@ -25,17 +27,25 @@ pub spec fn History.subject(self, ticket: Ticket) -> (Number, Goal)? {
   (case.job.number, case.job.goal)
 }
 
+pub spec fn History.is_new(self, ticket: Ticket) -> Bool {
+  not @cases.has(ticket) and not @dropped.has(ticket)
+}
+
 pub spec fn History.has_ended(self, ticket: Ticket, outcome: Outcome) -> Bool {
   @cases.get(ticket) is some(case) and case.outcome == outcome
 }
 
-// Nothing is forgotten, and a case that has ended never changes.
+// Nothing is forgotten, and a case that has ended or been dropped never changes.
 pub spec fn History.extends(self, earlier: History) -> Bool {
-  (every past in earlier.rounds.keys() { @rounds.has(past) }) and every ticket: Ticket {
-    if earlier.cases.get(ticket) is some(was) {
-      @cases.get(ticket) is some(now) and (was.outcome is none or now == was)
+  (every past in earlier.rounds.keys() { @rounds.has(past) })
+    and every ticket: Ticket {
+      if earlier.cases.get(ticket) is some(was) {
+        @cases.get(ticket) is some(now) and (was.outcome is none or now == was)
+      }
     }
-  }
+    and every ticket in earlier.dropped.keys() {
+      @dropped.has(ticket) and @cases.get(ticket) == earlier.cases.get(ticket)
+    }
 }
 
 // Two states of one round never have different decisions, or make them for different jobs.
@@ -62,7 +72,10 @@ pub spec fn is_latest(running: Round, past: Round) -> Bool {
 // If it's a client's job, then its case is up to date and hasn't ended.
 pub spec fn History.is_working_on(self, job: Job) -> Bool {
   ticket = job.ticket else return true
-  @cases.get(ticket) is some(case) and case.job == job and case.outcome is none
+  @cases.get(ticket) is some(case)
+    and case.job == job
+    and case.outcome is none
+    and not @dropped.has(ticket)
 }
 
 // The round's case has every attempt that the round knew of, and the round knew of all before it.

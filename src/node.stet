@@ -7,8 +7,8 @@ import ./proposer { Ending, Proposer }
 import ./protocol { Ballot, Envelope, Message, NodeId, Order, Reply }
 import ./quote { Number }
 
-// A restart also stands for the crash before it, which should cancel the node's timers.
-pub type Input = request(Request) | message(Envelope) | alarm(Alarm) | restart
+// A crash should cancel the node's timers. A restart also stands for one, if there was none.
+pub type Input = request(Request) | message(Envelope) | alarm(Alarm) | crash | restart
 
 pub spec fn Input.request_with(self, ticket: Ticket) -> Request? {
   if self is :request(request) and request.ticket == ticket { request } else { none }
@@ -25,6 +25,7 @@ pub type Node { pub readonly acceptor: Acceptor, pub readonly proposer: Proposer
       @agenda.inbox.served.has(ticket) and @asked(ticket) == Request { ticket, number, goal }
     }
   }
+  claim every ticket in @proposer.history.dropped.keys() { @agenda.inbox.served.has(ticket) }
   // It only refuses a request with no round if it has erased that quote itself.
   claim every number in @proposer.history.turned_away.keys() {
     @acceptor.record.erasures.has(number)
@@ -32,6 +33,13 @@ pub type Node { pub readonly acceptor: Acceptor, pub readonly proposer: Proposer
 
 // The request that the node was given with this ticket, if any.
 pub spec fn Node.asked(self, ticket: Ticket) -> Request? { @agenda.inbox.asked.get(ticket) }
+
+// A crash has put an end to any work on every request that the node has been given.
+pub spec fn Node.has_dropped_all(self) -> Bool {
+  every ticket: Ticket {
+    @asked(ticket) is none or @proposer.history.dropped.has(ticket)
+  }
+}
 
 // The ticket's own job ended this way, or the node has dropped its copy of the quote.
 pub spec fn Node.stands_by(self, report: Report) -> Bool {
@@ -107,6 +115,7 @@ pub fn Node.handle(edit self, input: Input) -> Output {
   proved require if input is :request(request) { @asked(request.ticket) is none }
   claim @extends(old self)
   claim @vouches_for(result)
+  claim if input is :crash { @has_dropped_all() }
   claim every ticket: Ticket {
     @asked(ticket) == (input.request_with(ticket) else (old self).asked(ticket))
   }
@@ -126,6 +135,7 @@ pub fn Node.handle(edit self, input: Input) -> Output {
     }
     :alarm(:retry(number, task_id)) => @retry(number, task_id, edit output)
     :alarm(:sweep(number, ballot)) => @sweep(number, ballot, edit output)
+    :crash => @crash()
     :restart => @restart(edit output)
   }
 
@@ -171,7 +181,7 @@ fn Node.turn_away(edit self, number: Number, edit output: Output) {
 fn Node.start(edit self, number: Number, goal: Goal, ticket: Ticket?, edit output: Output) {
   proved require not @proposer.is_serving(number)
   proved require if ticket is some(fresh) {
-    not @proposer.history.cases.has(fresh)
+    @proposer.history.is_new(fresh)
       and @agenda.inbox.served.has(fresh)
       and @asked(fresh) == Request { ticket: fresh, number, goal }
   } else {
@@ -270,11 +280,17 @@ fn Node.sweep(edit self, number: Number, ballot: Ballot, edit output: Output) {
   }
 }
 
+fn Node.crash(edit self) {
+  claim @is_later_alone(old self) and @has_dropped_all()
+
+  @agenda.crash()
+  @proposer.crash(proof_only(@agenda.inbox.served))
+}
+
 fn Node.restart(edit self, edit output: Output) {
-  proved require @vouches_for(output)
+  proved require output.sent.is_empty() and output.reports.is_empty()
   claim @vouches_for(output) and @is_later_alone(old self)
 
-  @proposer.crash()
-  @agenda.crash()
+  @crash()
   for number in @acceptor.numbers() { @watch(number, edit output) }
 }

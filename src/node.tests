@@ -133,3 +133,12 @@ test "a node leaves a marker to the node that wrote it, for longer than that one
   _ = node.ring(timers)
   expect node.proposer.is_idle(7) == has_later_round
 }
+
+test "a crash ends the request that's being served, and those that wait" {
+  var node = Node(0, 1)
+  begun = node.handle(asking(1, create))
+  _ = node.handle(asking(2, create))
+  expect node.handle(:crash) == Output {}
+  expect node.run(begun.sent.map(envelope => :message(envelope))).reports.is_empty()
+  expect node.run([asking(3, :show)]).reports == [:answered(3, :refused(:objection(:missing)))]
+}

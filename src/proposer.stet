@@ -19,6 +19,7 @@ pub type Proposer {
       cases: SpecMap(),
       floors: SpecMap(),
       turned_away: SpecSet(),
+      dropped: SpecSet(),
     }
   ),
 } where id < node_count
@@ -116,7 +117,7 @@ pub fn Proposer.is_serving(self, number: Number) -> Bool {
 // This may replace a sweep, but never a client's job, whose edit may have been sent out.
 pub fn Proposer.start(edit self, number: Number, goal: Goal, ticket: Ticket?) {
   proved require not @is_serving(number)
-  proved require if ticket is some(fresh) { not @history.cases.has(fresh) } else { goal is :erase }
+  proved require if ticket is some(fresh) { @history.is_new(fresh) } else { goal is :erase }
 
   job = Job { node: @id, number, goal, ticket }
   spec floors = if ticket is some(fresh) {
@@ -131,7 +132,7 @@ pub fn Proposer.start(edit self, number: Number, goal: Goal, ticket: Ticket?) {
 
 // Answers a request about a quote that this node has erased, which needs no round.
 pub fn Proposer.turn_away(edit self, number: Number, goal: Goal, ticket: Ticket) -> Outcome {
-  proved require not @history.cases.has(ticket)
+  proved require @history.is_new(ticket)
 
   outcome = goal.too_late()
   @history = proof_only(
@@ -181,6 +182,7 @@ pub fn Proposer.hear(edit self, reply: Reply) -> Progress {
   claim @history.replies == (old @history).replies.with_key(reply)
   claim every ticket: Ticket { @history.subject(ticket) == (old @history).subject(ticket) }
   claim identical(@history.turned_away, (old @history).turned_away)
+  claim identical(@history.dropped, (old @history).dropped)
   claim if result is :finished(ending) and ending.ticket is some(ticket) {
     @history.has_ended(ticket, ending.outcome)
   }
@@ -197,6 +199,7 @@ fn Proposer.pass_on(edit self, reply: Reply) -> Bool {
   claim @history.replies == (old @history).replies.with_key(reply)
   claim every ticket: Ticket { @history.subject(ticket) == (old @history).subject(ticket) }
   claim identical(@history.turned_away, (old @history).turned_away)
+  claim identical(@history.dropped, (old @history).dropped)
 
   @history = proof_only(History { ..@history, replies: @history.replies.with_key(reply) })
   edit running = @rounds.get(reply.number) else return false
@@ -233,6 +236,7 @@ pub fn Proposer.give_up(edit self, number: Number) -> Ending {
   claim @extends(old self)
   claim every ticket: Ticket { @history.subject(ticket) == (old @history).subject(ticket) }
   claim identical(@history.turned_away, (old @history).turned_away)
+  claim identical(@history.dropped, (old @history).dropped)
   claim identical(@history.replies, (old @history).replies)
   claim if result.ticket is some(ticket) { @history.has_ended(ticket, result.outcome) }
 
@@ -240,4 +244,8 @@ pub fn Proposer.give_up(edit self, number: Number) -> Ending {
   @end(number, running.job.timed_out())
 }
 
-pub fn Proposer.crash(edit self) { @rounds.clear() }
+// `given` has every request that the node has been given, including those that were still queued.
+pub fn Proposer.crash(edit self, given: ProofOnly<SpecSet<Ticket>>) {
+  @rounds.clear()
+  @history = proof_only(History { ..@history, dropped: @history.dropped.union(given) })
+}

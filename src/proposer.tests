@@ -57,7 +57,7 @@ test "a node's ballots are its own, and rise even after a crash" (id: u8, others
     (_, ballot) = (proposer.order_for(7, 0) else panic("the round has begun")).subject()
     expect ballot > previous and ballot % node_count == id
     previous = ballot
-    proposer.crash()
+    proposer.crash(proof_only(SpecSet()))
   }
 }
 
@@ -122,7 +122,7 @@ test "a marker that lost its race erases nothing" {
   var rival = Proposer(2, 3)
   rival.start(7, :change(:accept(1), none), ticket: 1)
   expect bench.complete(edit rival, [0, 2]) is :accepted(2, _)
-  first.crash()
+  first.crash(proof_only(SpecSet()))
   first.start(7, :erase, none)
   expect bench.complete(edit first, [0, 1]) == :shown(Quote { revision: 2, status: :frozen(terms) })
   expect bench.acceptors[1].vote(7) is some(vote) and not vote.quote.is_marker()

@@ -1,7 +1,7 @@
 // Runs a cluster on a simulated clock and an unreliable network. A seed repeats a run exactly.
 import random
 import ./agenda { Alarm, Request }
-import ./cluster { Cluster, MessageId, Step, is_later, reports_stay }
+import ./cluster { Cluster, MessageId, Step, is_later, later_in_turn, reports_stay }
 import ./decision { Goal, Outcome, Ticket }
 import ./protocol { NodeId }
 import ./quote { Number }
@@ -72,7 +72,7 @@ pub type Simulation {
     every ticket, request in host.unanswered {
       ticket == request.ticket
         and ticket <= @last_ticket
-        and (@cluster.asked(node, ticket) else request) == request
+        and @cluster.asked(node, ticket) == request
     }
   }
   // Every answer and erasure in the log is one that the nodes stand by, now and at all later times.
@@ -104,13 +104,15 @@ pub fn Simulation.perform(edit self, action: Action) {
       @run_until(end_ms)
       @now_ms = end_ms
     }
-    :wait_for_answers => while @hosts.any(host => not host.unanswered.is_empty()) { @run_next() }
+    :wait_for_answers => @run_until_answered()
     :crash(node) => @crash(node)
     :restart(node) => {
       @crash(node)
       @hosts[node].is_up = true
       @record(:restarted(node))
+      spec crashed = @cluster
       @step(:restart(node))
+      proof later_in_turn(@cluster.nodes, crashed.nodes, (old @cluster).nodes)
     }
     :split(side) => {
       for node in 0..@hosts.size { @hosts[node].is_split_off = side.has(node) }
@@ -143,7 +145,6 @@ fn Simulation.ask(edit self, node: NodeId, number: Number, goal: Goal) {
     return @record(:answered(node, request, goal.refusing(:node_down)))
   }
 
-  @hosts[node].unanswered[request.ticket] = request
   @step(:ask(node, request))
 }
 
@@ -153,6 +154,7 @@ fn Simulation.crash(edit self, node: NodeId) {
   @hosts[node].is_up = false
   @hosts[node].crashes += 1
   @record(:crashed(node))
+  @step(:crash(node))
   broken = replace(edit @hosts[node].unanswered, Map())
   for request in broken.values().sorted_by(request => request.ticket) {
     @record(:answered(node, request, :uncertain(:node_crashed)))
@@ -160,7 +162,19 @@ fn Simulation.crash(edit self, node: NodeId) {
 }
 
 fn Simulation.run_until(edit self, end_ms: Int) {
-  while @queue.peek() is some(next) and next.at_ms <= end_ms { @run_next() }
+  while @queue.peek() is some(next) and next.at_ms <= end_ms {
+    spec before = @cluster
+    @run_next()
+    proof later_in_turn(@cluster.nodes, before.nodes, (old @cluster).nodes)
+  }
+}
+
+fn Simulation.run_until_answered(edit self) {
+  while @hosts.any(host => not host.unanswered.is_empty()) {
+    spec before = @cluster
+    @run_next()
+    proof later_in_turn(@cluster.nodes, before.nodes, (old @cluster).nodes)
+  }
 }
 
 fn Simulation.run_next(edit self) {
@@ -186,15 +200,18 @@ fn Simulation.gets_through(edit self, id: MessageId) -> Bool {
 fn Simulation.step(edit self, step: Step) {
   proved require if step is :ask(to, request) {
     to < @hosts.size
-      and @hosts[to].unanswered.get(request.ticket) == request
+      and request.ticket <= @last_ticket
       and @cluster.asked(to, request.ticket) is none
       and every entry in @log {
         entry.event is not :answered(_, earlier, _) or earlier.ticket < request.ticket
       }
   }
 
+  claim if step is :crash(node) { @cluster.has_dropped_all(node) }
+
   effects = @cluster.step(step)
   proof reports_stay(@cluster, old @cluster)
+  if step is :ask(to, request) { @hosts[to].unanswered[request.ticket] = request }
   node = effects.node
   for id in effects.sent { @post(id) }
   for timer in effects.timers {
