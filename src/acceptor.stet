@@ -34,10 +34,13 @@ pub spec fn Record.extends(self, earlier: Record) -> Bool {
     and every pledge in @pledges.keys() { earlier.pledges.has(pledge) or earlier.permits(pledge) }
 }
 
-// A node promises nothing to a round that's older than one it has voted in. Once it has forgotten
-// a quote, all that it promises is that the number is retired.
+// A node promises nothing to a round that's older than one it has promised or voted in. Once it has
+// forgotten a quote, all that it promises is that the number is retired.
 pub spec fn Record.permits(self, pledge: Pledge) -> Bool {
   every vote in @votes.keys() { vote.0 != pledge.number or vote.1 <= pledge.ballot }
+    and (every past in @pledges.keys() {
+      past.number != pledge.number or past.ballot <= pledge.ballot
+    })
     and (not @erasures.has(pledge.number) or pledge.promise.says_erased())
 }
 

@@ -118,8 +118,8 @@ pub spec fn shuts_out(proposal: Proposal?, job: Job) -> Bool {
 
 // Whenever a round changes the quote, that's the job's edit, and it counts as an attempt.
 pub spec fn is_faithful(decided: Decision, job: Job, ballot: Ballot, found: Promise) -> Bool {
-  attempt = decided.attempt
-    else return is_unchanged(decided.proposal, found) and fits(decided.outcome, job, found)
+  attempt =
+    decided.attempt else return is_unchanged(decided, found) and fits(decided.outcome, job, found)
 
   proposal = decided.proposal else return false
   attempt == Attempt { ballot, revision: proposal.quote.revision }
@@ -131,8 +131,10 @@ pub spec fn is_faithful(decided: Decision, job: Job, ballot: Ballot, found: Prom
     and is_still_needed(job, ballot, found)
 }
 
-pub spec fn is_unchanged(proposal: Proposal?, found: Promise) -> Bool {
-  written = proposal else return true
+// Whatever was found is written back as it is, unless the answer doesn't rest on it.
+pub spec fn is_unchanged(decided: Decision, found: Promise) -> Bool {
+  written =
+    decided.proposal else return found.last_vote is none or decided.outcome is :uncertain(:no_trace)
   found.last_vote is some(newest)
     and written.quote == newest.quote
     and written.stamps == newest.stamps

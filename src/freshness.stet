@@ -114,6 +114,45 @@ proof fn outranks_chosen(
   promise_is_new(before, after, node, request, round, voter, promise)
 }
 
+// Likewise, some node that had promised the earlier round has since promised this one.
+pub proof fn outranks_decided(
+  before: Cluster,
+  after: Cluster,
+  node: NodeId,
+  request: Request,
+  round: Round,
+  earlier: Round,
+) {
+  require is_made_between(before, after, node, request),
+    has_run(after, round),
+    is_for(round, node, request)
+  require round.decision is not none, earlier.job.number == round.job.number
+  require has_run(before, earlier), earlier.decision is not none
+  claim earlier.ballot < round.ballot
+
+  has_a_new_ballot(before, after, node, request, round)
+  prove before.nodes[earlier.job.node].proposer.owns(earlier)
+  prove earlier.ballot != round.ballot
+  nodes = range_list(0, before.nodes.size)
+  prove round.promises.size == before.nodes.size and earlier.promises.size == before.nodes.size
+  prove nodes.count(each => round.promises[each] is not none)
+    == round.promises.count(each => each is not none)
+  prove nodes.count(each => earlier.promises[each] is not none)
+    == earlier.promises.count(each => each is not none)
+  counts_overlap(
+    nodes,
+    each => earlier.promises[each] is not none,
+    each => round.promises[each] is not none,
+  )
+  shared = nodes.first_where(
+    each => earlier.promises[each] is not none and round.promises[each] is not none
+  ) else return
+  first = earlier.promises[shared] else return
+  second = round.promises[shared] else return
+  consensus.promise_is_real(before, earlier, shared, first)
+  promise_is_new(before, after, node, request, round, shared, second)
+}
+
 // The round found this quote or what became of it, unless that has been erased.
 pub spec fn is_up_to_date(cluster: Cluster, round: Round, quote: Quote) -> Bool {
   if round.found.last_vote is some(newest) { return may_become(quote, newest.quote) }

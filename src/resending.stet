@@ -2,14 +2,17 @@
 // it. Each sending is a request of its own, with its own ticket.
 import ./agenda { Request }
 import ./answers
-import ./answers { basis, has_edit, has_landed, last_round }
-import ./cluster { Cluster }
-import ./consensus { is_chosen }
-import ./decision { Outcome }
+import ./answers { basis, has_edit, has_landed, is_for, last_round }
+import ./cluster { Cluster, is_later }
+import ./consensus { has_run, is_chosen }
+import ./decision { Attempt, Outcome }
+import ./freshness
+import ./freshness { is_made_between }
 import ./lineage
 import ./lineage { maker }
 import ./protocol { NodeId, Proposal }
 import ./quote { Revision }
+import ./round { Round }
 import ./safety
 
 // At most one edit ever lands on a quote under one reference, whoever sends it.
@@ -100,4 +103,148 @@ pub proof fn landed_as_told(
   ticket = made.job.ticket else return
   sending = cluster.asked(made.job.node, ticket) else return
   answers.serves_its_request(cluster, made, made.job.node, sending)
+}
+
+// The request had its answer at the earlier time. It's in the run's log, so it still stands later.
+pub spec fn was_answered(
+  before: Cluster,
+  after: Cluster,
+  node: NodeId,
+  request: Request,
+  outcome: Outcome,
+) -> Bool {
+  before.may_tell(node, request, outcome) and after.may_tell(node, request, outcome)
+}
+
+// A request that has been answered, even by a crash, is never sent out again.
+proof fn makes_no_new_attempt(
+  before: Cluster,
+  after: Cluster,
+  node: NodeId,
+  request: Request,
+  outcome: Outcome,
+  made: Round,
+  attempt: Attempt,
+) {
+  require is_later(after.nodes, before.nodes), was_answered(before, after, node, request, outcome)
+  require outcome.refusal() is none
+  require has_run(after, made), is_for(made, node, request), made.attempt() == attempt
+  claim before.asked(node, request.ticket) == request
+  claim before.nodes[node].proposer.history.has_made(request.ticket, attempt)
+
+  was = before.nodes[node].proposer.history
+  now = after.nodes[node].proposer.history
+  prove now.has_filed(made) and made.job.attempts.has(attempt)
+  prove after.nodes[node].extends(before.nodes[node])
+  prove now.extends(was)
+  prove now.cases.get(request.ticket) == was.cases.get(request.ticket)
+}
+
+// The answer is "refused", or a check's "not landed".
+pub spec fn says_not_landed(outcome: Outcome) -> Bool { outcome is :refused(_) | :checked(none, _) }
+
+// Such an answer rests on a stored value that doesn't have the edit, from any sending.
+proof fn basis_lacks_it(
+  cluster: Cluster,
+  node: NodeId,
+  request: Request,
+  outcome: Outcome,
+  sending: Request,
+  revision: Int,
+) {
+  require cluster.may_tell(node, request, outcome),
+    says_not_landed(outcome),
+    is_sending_of(sending, request)
+  claim last_round(cluster, node, request, outcome) is some(last)
+    and has_run(cluster, last)
+    and is_for(last, node, request)
+    and last.proposal() is some(stored)
+    and is_chosen(cluster, stored)
+    and stored.number == request.number
+    and stored.ballot == last.ballot
+    and maker(cluster, stored, revision)?.job.goal != sending.goal
+
+  answers.has_a_last_round(cluster, node, request, outcome)
+  last = last_round(cluster, node, request, outcome) else return
+  stored = last.proposal() else return
+  safety.confirmed_is_chosen(cluster, last, stored)
+  lineage.maker_has_a_receipt(cluster, stored, revision)
+}
+
+proof fn earlier_is_not_in(
+  before: Cluster,
+  after: Cluster,
+  node: NodeId,
+  request: Request,
+  outcome: Outcome,
+  sender: NodeId,
+  sending: Request,
+  its_outcome: Outcome,
+  stored: Proposal,
+  revision: Int,
+) {
+  require is_made_between(before, after, node, request),
+    after.may_tell(node, request, outcome),
+    says_not_landed(outcome)
+  require is_sending_of(sending, request), was_answered(before, after, sender, sending, its_outcome)
+  require its_outcome.refusal() is none, is_chosen(after, stored)
+  claim not has_edit(after, stored, revision, sender, sending)
+
+  made = maker(after, stored, revision) else return
+  if not is_for(made, sender, sending) { return }
+  lineage.has_a_maker(after, stored, revision)
+  attempt = made.attempt() else return
+  makes_no_new_attempt(before, after, sender, sending, its_outcome, made, attempt)
+  answers.serves_its_request(after, made, sender, sending)
+  earlier = before.nodes[sender].proposer.history.rounds.keys()
+      .first_where(past => past.job.ticket == sending.ticket and past.attempt() == attempt)
+    else return
+  prove has_run(before, earlier)
+    and is_for(earlier, sender, sending)
+    and earlier.ballot == made.ballot
+  answers.serves_its_request(before, earlier, sender, sending)
+
+  // The answer's round stored a rival value, which is later than the attempt and doesn't have it.
+  basis_lacks_it(after, node, request, outcome, sending, revision)
+  last = last_round(after, node, request, outcome) else return
+  rival = last.proposal() else return
+  freshness.outranks_decided(before, after, node, request, last, earlier)
+  if rival.ballot <= stored.ballot {
+    lineage.edits_last(after, rival, stored, revision)
+  } else {
+    lineage.edits_last(after, stored, rival, revision)
+  }
+}
+
+// If my edit with a reference is refused, or a check says "not landed", then no sending of it that
+// was answered before I asked has landed. `after` is any later time, so it never will.
+pub proof fn earlier_never_lands(
+  before: Cluster,
+  after: Cluster,
+  node: NodeId,
+  request: Request,
+  outcome: Outcome,
+  sender: NodeId,
+  sending: Request,
+  its_outcome: Outcome,
+  revision: Int,
+) {
+  require is_made_between(before, after, node, request),
+    after.may_tell(node, request, outcome),
+    says_not_landed(outcome)
+  require is_sending_of(sending, request), was_answered(before, after, sender, sending, its_outcome)
+  claim not has_landed(after, sender, sending, revision)
+
+  if its_outcome.refusal() is not none {
+    answers.refused_has_not_landed(after, sender, sending, its_outcome, revision)
+    return
+  }
+
+  prove every stored: Proposal {
+    if is_chosen(after, stored) { not has_edit(after, stored, revision, sender, sending) }
+  } by {
+    earlier_is_not_in(
+      before, after, node, request, outcome, sender, sending, its_outcome, stored, revision,
+    )
+  }
 }
