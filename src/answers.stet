@@ -349,6 +349,49 @@ pub proof fn told_was_given(
   claim was_given(cluster, request.number, quote)
 }
 
+// The quote is the next after revision `named`, and freezes the terms that anyone was given for it.
+pub spec fn freezes(cluster: Cluster, number: Number, named: Revision, quote: Quote) -> Bool {
+  :frozen(agreed) = quote.status else return false
+  quote.revision == named + 1 and every seen: Quote {
+    if was_given(cluster, number, seen) and seen.revision == named { seen.status == :open(agreed) }
+  }
+}
+
+// That's so of any value that a client is given, if it has an acceptance of that revision.
+pub proof fn given_acceptance_freezes(
+  cluster: Cluster,
+  stored: Proposal,
+  revision: Revision,
+  node: NodeId,
+  request: Request,
+  named: Revision,
+) {
+  require is_proposed(cluster, stored), has_edit(cluster, stored, revision, node, request)
+  require cluster.asked(node, request.ticket) == request,
+    was_given(cluster, request.number, stored.quote)
+  require request.goal is :change(:accept(shown), _) and shown == named
+  claim revision == named + 1 and freezes(cluster, request.number, named, stored.quote)
+
+  edit_is_as_asked(cluster, stored, revision, node, request)
+  lineage.has_a_maker(cluster, stored, revision + 1)
+  lineage.is_made_of_its_edits(cluster, stored, revision + 1)
+  prove every last: Round {
+    every seen: Quote {
+      every round: Round {
+        if last.job.number == request.number
+            and has_shown(cluster, last, stored.quote)
+            and round.job.number == request.number
+            and has_shown(cluster, round, seen)
+            and seen.revision == named {
+          stored.quote.status is :frozen(agreed) and seen.status == :open(agreed)
+        }
+      }
+    }
+  } by {
+    safety.answers_agree(cluster, round, seen, last, stored.quote)
+  }
+}
+
 // A customer whose acceptance succeeds gets the terms that anyone was given for the revision named.
 pub proof fn acceptance_is_exact(
   cluster: Cluster,
@@ -360,29 +403,10 @@ pub proof fn acceptance_is_exact(
 ) {
   require request.goal is :change(:accept(shown), _) and shown == named,
     cluster.may_tell(node, request, :accepted(revision, quote))
-  claim revision == named + 1 and quote.revision == revision and quote.status is :frozen(_)
-  claim every seen: Quote {
-    if was_given(cluster, request.number, seen) and seen.revision == named {
-      quote.status is :frozen(agreed) and seen.status == :open(agreed)
-    }
-  }
+  claim revision == named + 1 and freezes(cluster, request.number, named, quote)
 
   accepted_has_landed(cluster, node, request, revision, quote)
+  told_was_given(cluster, node, request, :accepted(revision, quote), quote)
   stored = basis(cluster, node, request, :accepted(revision, quote)) else return
-  edit_is_as_asked(cluster, stored, revision, node, request)
-  lineage.has_a_maker(cluster, stored, revision + 1)
-  lineage.is_made_of_its_edits(cluster, stored, revision + 1)
-  has_a_last_round(cluster, node, request, :accepted(revision, quote))
-  last = last_round(cluster, node, request, :accepted(revision, quote)) else return
-  prove every seen: Quote {
-    every round: Round {
-      if round.job.number == request.number
-          and has_shown(cluster, round, seen)
-          and seen.revision == named {
-        quote.status is :frozen(agreed) and seen.status == :open(agreed)
-      }
-    }
-  } by {
-    safety.answers_agree(cluster, round, seen, last, quote)
-  }
+  given_acceptance_freezes(cluster, stored, revision, node, request, named)
 }

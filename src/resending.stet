@@ -2,7 +2,7 @@
 // it. Each sending is a request of its own, with its own ticket.
 import ./agenda { Request }
 import ./answers
-import ./answers { basis, has_edit, has_landed, is_for, last_round }
+import ./answers { basis, freezes, has_edit, has_landed, is_for, last_round }
 import ./cluster { Cluster, is_later }
 import ./consensus { has_run, is_chosen }
 import ./decision { Attempt, Outcome }
@@ -11,7 +11,7 @@ import ./freshness { is_made_between }
 import ./lineage
 import ./lineage { maker }
 import ./protocol { NodeId, Proposal }
-import ./quote { Revision }
+import ./quote { Quote, Revision }
 import ./round { Round }
 import ./safety
 
@@ -103,6 +103,29 @@ pub proof fn landed_as_told(
   ticket = made.job.ticket else return
   sending = cluster.asked(made.job.node, ticket) else return
   answers.serves_its_request(cluster, made, made.job.node, sending)
+}
+
+// So an acceptance that has already landed is as exact as one that's accepted the first time.
+pub proof fn resent_acceptance_is_exact(
+  cluster: Cluster,
+  node: NodeId,
+  request: Request,
+  named: Revision,
+  revision: Revision,
+  quote: Quote,
+) {
+  require request.goal is :change(:accept(shown), _) and shown == named
+  require cluster.may_tell(node, request, :already_landed(revision, quote))
+  claim revision == named + 1 and freezes(cluster, request.number, named, quote)
+
+  outcome = Outcome.already_landed(revision, quote)
+  landed_as_told(cluster, node, request, outcome, revision)
+  answers.told_was_given(cluster, node, request, outcome, quote)
+  stored = basis(cluster, node, request, outcome) else return
+  made = maker(cluster, stored, revision) else return
+  ticket = made.job.ticket else return
+  sending = cluster.asked(made.job.node, ticket) else return
+  answers.given_acceptance_freezes(cluster, stored, revision, made.job.node, sending, named)
 }
 
 // The request had its answer at the earlier time. It's in the run's log, so it still stands later.
