@@ -10,6 +10,16 @@ awk 'BEGIN {
 grep -qx 'Edits: 30001 accepted, 0 refused, 0 uncertain' out
 grep -qx 'Quote 1 on a, b, c: revision 30001, 2 panels for 3.00' out
 
+# Three branches each send the same 30,000 edits at once. The quote remembers every reference.
+awk 'BEGIN {
+  print "nodes a b c\na: create 1 panels 1 price 1 ref c\nwait"
+  for (i = 0; i < 90000; i++) print substr("abc", i % 3 + 1, 1) ": revise 1 price 3 ref r" int(i / 3)
+  print "wait\nb: check 1 ref r0"
+}' | "$PROGRAM" run - > out
+grep -qx 'Edits: 90001 accepted, 0 refused, 0 uncertain' out
+[ "$(grep -c 'accepted: already landed as' out)" = 60000 ]
+grep -q 'shown: landed as revision 2, since followed by revision 30001,' out
+
 # 20,000 quotes are created at once, and then withdrawn at once, and old messages revive none.
 awk 'BEGIN {
   print "nodes a b c"
@@ -33,6 +43,12 @@ grep -qx 'Edits: 60000 accepted, 20000 refused, 0 uncertain' out
 # Every request of a long and stormy run is answered.
 "$PROGRAM" random --nodes 5 --requests 100000 --loss 10 --echo 10 --outages 5 > out
 [ "$(grep -cE '#[0-9]+ (accepted|refused|uncertain|shown):' out)" = 100000 ]
+
+# So is every sending, when uncertain edits are sent again.
+"$PROGRAM" random --nodes 5 --requests 50000 --loss 10 --echo 10 --outages 5 --resend > out
+sendings=$(grep -cE '#[0-9]+ (design|branch[0-9]):' out)
+[ "$sendings" -gt 50000 ]
+[ "$(grep -cE '#[0-9]+ (accepted|refused|uncertain|shown):' out)" = "$sendings" ]
 
 # A large cluster answers too.
 "$PROGRAM" random --nodes 101 --requests 100 > out
