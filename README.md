@@ -6,7 +6,7 @@ node follows, a simulated network, and a command that drives them and reports ea
 
 - **accepted**: it landed.
 - **refused**: it didn't land, and never will.
-- **uncertain**: it may have landed, or may yet. Look at the quote before you try again.
+- **uncertain**: it may have landed, or may yet. Give it a reference, and you can settle that.
 
 ## Running it
 
@@ -25,8 +25,9 @@ Both print what happens, and then each node's own copy of each quote.
 
 `--loss` is the percentage of messages that are lost, and `--echo` the percentage that come again up
 to 5 seconds late. For `random`, `--outages` is the percentage of requests that follow a crash or a
-split. The same `--seed` repeats a run. The exit code is 1 for a mistake in a script, 2 for a wrong
-option or a file that can't be read, and 3 if output was lost.
+split, and `--resend` gives each edit a reference and sends it up to three more times while it's
+uncertain. The same `--seed` repeats a run. The exit code is 1 for a mistake in a script, 2 for a
+wrong option or a file that can't be read, and 3 if output was lost.
 
 ## Scripts
 
@@ -41,23 +42,50 @@ comment.
 | `north: accept 7 revision 2` | The customer accepts the revision that they were shown, which freezes it. |
 | `north: withdraw 7` | Withdraws the quote, which is then erased in the background. |
 | `north: show 7` | Reads the quote from a majority. |
+| `north: revise 7 price 9000 ref N-1` | Any edit may carry a reference of 1 to 32 ASCII letters, digits or hyphens. |
+| `north: check 7 ref N-1` | Asks whether the edit with that reference has landed. |
 | `wait`, `wait 500` | Waits for every answer, or for 500 ms. |
 | `crash north`, `restart north` | Stops a node, which keeps only what it has stored, and starts it again. |
 | `split north south`, `heal` | Cuts these nodes off from the rest, and joins them again. |
+
+## Settling an uncertain edit
+
+Give the edit a reference that no other edit of that quote has. If it's uncertain, `check` the
+reference or just send the same edit again, at any branch. It can't land twice.
+[examples/settle.quotes](examples/settle.quotes) does both:
+
+        18 ms  #2 north: revise 7 price 9000.00 ref N-1
+        36 ms  north crashes
+        36 ms  #2 uncertain: the node crashed before it answered
+        36 ms  #3 design: revise 7 price 9500.00
+        63 ms  #3 accepted: revision 3, 12 panels for 9500.00
+        63 ms  #4 south: check 7 ref N-1
+        88 ms  #4 shown: landed as revision 2, since followed by revision 3, 12 panels for 9500.00
+        88 ms  #5 south: revise 7 price 9000.00 ref N-1
+       116 ms  #5 accepted: already landed as revision 2, since followed by revision 3, 12 panels for 9500.00
+
+- If the check says "not landed", or the edit is refused, then no sending that had been answered
+  when you asked will ever land. A new one still may.
+- If it hadn't landed, sending it again makes it on the quote as it now stands. Name a `revision`,
+  or check first, if it shouldn't follow a rival's edit.
+- "An earlier sending may have landed" settles nothing. If the node is down or has no majority, ask
+  another. A withdrawal drops all of a quote's references but its own, and erasure drops that too.
+- A check can't tell while there's no such quote, so settle a create by sending it again.
 
 ## How it works
 
 A node gathers promises from a majority, applies the edit to the newest value among them, and writes
 it back. It stamps the value with its ballot, so that if it has to retry, it can tell whether a rival
-has already carried its edit forward.
+has already carried its edit forward. The value also holds a receipt for each reference: the edit
+that landed under it, and the revision that it made.
 
 A withdrawal replaces the quote with a marker. Once every node has the marker, each drops it, and
 keeps just the quote's number, which can never be created again, and a cutoff, below which it ignores
 that quote's old rounds. It stores nothing of that quote again, and refuses new requests about it
 without a round.
 
-In src/, start with quote.stet for the edits, node.stet for a node's rules, and answers.stet for the
-guarantees. [NOTES.md](NOTES.md) has what was decided where the spec is silent.
+In src/, start with quote.stet for the edits, node.stet for a node's rules, and answers.stet and
+resending.stet for the guarantees. [NOTES.md](NOTES.md) has what was decided where the spec is silent.
 
 ## What's proved
 
@@ -68,14 +96,24 @@ it there. That's defined by what each round found, and not by the stamps (lineag
 
 **Your request** (answers.stet)
 - Each answer that a run logs is how that request's own job ended, with all of its retries. The only
-  others are "refused" for a request that its node never had, and "uncertain" for a crash.
+  others are "the node is down" for a request that its node never had, and "uncertain" for one that
+  its node dropped in a crash.
 - If your edit is refused, for any reason, it hasn't landed and it never will.
 - If it's accepted, it has landed as the revision that you were told, and every later revision is
   built on it.
-- Whatever you're told, it never lands twice, and no other edit makes the same revision.
+- Whatever you're told, one sending never lands twice, and no other makes the same revision.
 - An edit that lands does just what was asked to the revision before it. What it leaves out stays,
   and if it names a revision, it applies to that one alone.
 - Every revision of a stored quote was made by a request that some client made.
+
+**References** (resending.stet)
+- At most one edit ever lands on a quote under one reference, whoever sends it, and however often.
+- If you're told that your edit has already landed, a sending with the same verb, values and
+  reference made the revision that you're told. If a check says "landed", an edit with that
+  reference did.
+- If your edit with a reference is refused, or a check says "not landed", then no sending of it that
+  was answered before you asked has landed, or ever will. That includes one that a crash cut short.
+- A marker has no receipt but a withdrawal's, so it holds no terms (lineage.stet).
 
 **The quote** (safety.stet, freshness.stet)
 - No two answers give different terms for one revision.
@@ -88,12 +126,13 @@ it there. That's defined by what each round found, and not by the stamps (lineag
 **Erasure** (safety.stet, erasure.stet)
 - No node forgets a quote until a client's withdrawal has landed, and every node has voted for the
   marker. From then on, no node ever holds more of that quote than a marker.
-- Once a withdrawal has landed, a new request about that quote is never accepted and never shown any
-  terms, before erasure or after it. Unless its node crashes, an edit is refused, and a read is
-  refused or shown "withdrawn".
+- Once a withdrawal has landed, a new request about that quote never lands and is never shown any
+  terms, before erasure or after it. Unless its node crashes, an edit with no reference is refused,
+  and a show is refused or says "withdrawn". The only edit that's told that it has already landed is
+  a withdrawal.
 - Once a run logs a quote as erased, no node holds it again, even as a marker. A new create is
   refused for its number, and any other new request is told that there's no such quote, unless its
-  node is down, crashes or reaches no majority.
+  node is down, crashes or reaches no majority. With a reference, each of those is uncertain.
 - A create is refused for its number only if a client withdrew that very quote, and every node voted
   for its marker.
 - No order about one quote changes what a node has promised, stored or retired for another. A quote
@@ -105,8 +144,11 @@ node that's down, when there was none.
 
 ## What's only tested
 
-- That requests are answered. Random runs with faults are also checked against a plain model of a
-  single desk.
+- That requests are answered. Random runs with faults, with and without references, are also checked
+  against a plain model of a single desk.
+- That a check, or an edit that's sent again, gets a definite answer while the quote is live and a
+  majority can be reached. The proofs would allow "uncertain" more often than it's given.
+- When `--resend` sends an edit again, and that a quote with many references stays fast.
 - That three branches' competing revisions are all accepted on a sound network, and that work on
   other quotes doesn't make a request run out of time. With many more rivals, some do (NOTES.md).
 - That erasures finish, with up to 25 nodes and 20% of messages lost, and that each is logged.
@@ -118,4 +160,5 @@ node that's down, when there was none.
 ## What's checked as it runs
 
 The program panics if a node answers a request twice, or if an open request has no timer left. It
-also panics if a ballot or a revision overflows, or if a stamp is later than its value's ballot.
+also panics if a ballot or a revision overflows, if a stamp is later than its value's ballot, or if
+a job that isn't an edit is recorded as sent out.

@@ -3,8 +3,10 @@
 set -e
 
 examples=$(dirname "$0")/../examples
-"$PROGRAM" run "$examples/race.quotes" > out
-diff "$examples/race.out" out
+for name in race settle; do
+  "$PROGRAM" run "$examples/$name.quotes" > out
+  diff "$examples/$name.out" out
+done
 
 code=0
 echo 'nodes a a' | "$PROGRAM" run - 2> err || code=$?
