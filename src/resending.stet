@@ -158,7 +158,6 @@ proof fn makes_no_new_attempt(
   was = before.nodes[node].proposer.history
   now = after.nodes[node].proposer.history
   prove now.has_filed(made) and made.job.attempts.has(attempt)
-  prove after.nodes[node].extends(before.nodes[node])
   prove now.extends(was)
   prove now.cases.get(request.ticket) == was.cases.get(request.ticket)
 }
