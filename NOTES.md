@@ -7,7 +7,7 @@ None.
 1. Every branch sees the same quote: one revision never has two different sets of terms.
 2. A customer only ever accepts the exact revision that they were shown.
 3. Once a customer has accepted, the panel count and the price never change.
-4. If I'm told that my edit was refused, it hasn't landed and it never will.
+4. If I'm told that my edit was refused, that sending hasn't landed and it never will.
 5. If I'm told that my edit was accepted, it landed exactly once, and later edits build on it.
 6. An erased quote never returns, even as withdrawn. Once I'm told that it's erased, no new request
    finds it or creates it again, whatever crashes or old messages follow.

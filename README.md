@@ -94,13 +94,13 @@ nodes crash. They take it that a node's stored state survives a crash, and that 
 An edit has *landed* once a majority has stored a value that was built on it, whichever node carried
 it there. That's defined by what each round found, and not by the stamps (lineage.stet).
 
-**Your request** (answers.stet)
+**Your request** (answers.stet). Each sending of an edit is a request of its own.
 - Each answer that a run logs is how that request's own job ended, with all of its retries. The only
   others are "the node is down" for a request that its node never had, and "uncertain" for one that
   its node dropped in a crash.
 - If your edit is refused, for any reason, it hasn't landed and it never will.
 - If it's accepted, it has landed as the revision that you were told, and every later revision is
-  built on it.
+  built on it. With "already landed", that's true of another sending, and this one never lands.
 - Whatever you're told, one sending never lands twice, and no other makes the same revision.
 - An edit that lands does just what was asked to the revision before it. What it leaves out stays,
   and if it names a revision, it applies to that one alone.
