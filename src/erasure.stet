@@ -212,6 +212,13 @@ pub proof fn stays_gone(
   require after.may_tell(node, request, outcome)
   claim says_it_is_gone(outcome, request.goal)
 
+  // With no reference there's no earlier sending to be in doubt about, whatever `refusing` says.
+  claim match request.goal {
+    :change(_, none) => outcome is :refused(_) | :uncertain(:node_crashed)
+    :show => outcome is :shown(_) | :refused(_) | :uncertain(:node_crashed)
+    else => true
+  }
+
   if not after.has_answered(node, request, outcome) { return }
   prove every marker: Proposal {
     if is_chosen(before, marker)
