@@ -90,7 +90,8 @@ resending.stet for the guarantees. [NOTES.md](NOTES.md) has what was decided whe
 ## What's proved
 
 These hold for any number of nodes, however messages are lost, delayed or repeated, and whenever
-nodes crash. They take it that a node's stored state survives a crash, and that no message is forged.
+nodes crash. They take it that a node's stored state survives a crash, that no message is forged,
+and that looking up a reference, which is proved to end, doesn't run out of stack.
 An edit has *landed* once a majority has stored a value that was built on it, whichever node carried
 it there. That's defined by what each round found, and not by the stamps (lineage.stet).
 
