@@ -1,7 +1,11 @@
 # Notes
 
 ## Open questions
-None.
+- The ticket for `within` says that a request whose time is up is `refused`. That would break rule 4
+  for an edit that has been sent out, and rule 11 for an edit with a reference, since a node can't
+  know of sendings at other nodes. Those two are `uncertain`, at the same moment. Is that wanted?
+- A check whose time is up is `uncertain` too, as is every other check that can't tell. No rule below
+  demands that, but "refused" could be taken as news of the edit. Should it be `refused`?
 
 ## Rules that must always hold
 1. Every branch sees the same quote: one revision never has two different sets of terms.
@@ -18,6 +22,8 @@ None.
 10. If I'm told that my edit has already landed, that very edit made the revision that I'm told.
 11. If my edit with a reference is refused, or a check says "not landed", then no sending of it that
     was answered before I asked has landed, or ever will.
+12. A request with a limit gets one answer, no later than that many milliseconds after I made it.
+13. My limit never cuts another request short.
 
 ## Other rules
 - Every edit that lands makes the next revision, including an acceptance and a withdrawal.
@@ -28,7 +34,8 @@ None.
 - Only an erased quote's own number is retired, for good. Other numbers may be used in any order.
 - Asking about a number that nobody has used leaves a promise for it on each node, which is kept.
 - A node serves its requests for one quote in order, one at a time.
-- A node gives up on a request after 12 retries, some 4 to 7 seconds after it begins to serve it.
+- A node gives up on a request after 12 retries, some 4 to 7 seconds after it begins to serve it. A
+  limit can only make that sooner.
 - A request to a node that's down is refused, or uncertain if it has a reference. A crash makes all
   of a node's open requests uncertain.
 - An edit that was sent out may be uncertain with nothing failing: if its quote is erased before the
@@ -47,11 +54,18 @@ None.
   check. "Already landed" counts as accepted.
 - A reference is 1 to 32 ASCII letters, digits or hyphens, and case matters. It belongs to one quote,
   which remembers each whose edit landed. A sending that doesn't land uses up nothing.
-- Two sendings are the same edit if they have the same verb and values, including `revision`.
+- Two sendings are the same edit if they have the same verb and values, including `revision`. A limit
+  isn't one of those.
 - Once an edit has landed under a reference, another sending of it has "already landed", and a
   different edit is refused. Both come before any objection.
 - A withdrawal drops all of a quote's references but its own, and erasure drops that too.
 - A request with a reference is uncertain, and not refused, if its node is down, no majority agrees,
-  or the quote is withdrawn, missing or erased. That's so even for a first sending.
+  its time is up, or the quote is withdrawn, missing or erased. That's so even for a first sending.
 - With `random --resend`, each edit has its own reference. While it's uncertain it's sent again, at
   any node, up to three more times. Those come on top of `--requests`, and none is left unsent.
+- A limit is written in digits alone, with no sign. It runs from when the request is made, even while
+  that waits behind others. When it's up, the node goes straight on to that quote's next request.
+- An edit that has been sent out when its time is up is uncertain, and may still land.
+- Limits that end in the same millisecond are answered in the order of their requests, and a
+  `wait MS` that ends then includes them. An ordinary answer that's ready then may come in their place.
+- A limit that isn't reached changes nothing but its request's own line in the log. `random` sets none.
