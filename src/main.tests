@@ -43,6 +43,14 @@ test "each mistake has its message and its exit code" with scenarios {
   })
 }
 
+test "the message for an unknown request lists every verb" with scenarios {
+  message = "expected create, revise, accept, withdraw, show or check, and a quote's number"
+  with_tool(() => {
+    expect run_command("run -", input: "nodes a\na: erase 1")
+      == CommandResult { exit_code: 1, stderr: "quotes: line 2: {message}\n" }
+  })
+}
+
 test "a random run answers every request, and its seed repeats it" with scenarios {
   with_tool(() => {
     command = "random --nodes 5 --requests 40 --loss 20 --echo 20 --outages 10 --seed 9"

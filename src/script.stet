@@ -14,7 +14,7 @@ pub table Mistake | message: Str {
   repeated_name   | "a node is named twice"
   unknown_node    | "there's no node with that name"
   unknown_action  | "expected `NODE: REQUEST`, `wait [MS]`, `crash NODE`, `restart NODE`, `split NODE...` or `heal`"
-  unknown_request | "expected create, revise, accept, withdraw or show, and a quote's number"
+  unknown_request | "expected create, revise, accept, withdraw, show or check, and a quote's number"
   bad_create      | "expected `create NUMBER panels COUNT price AMOUNT`"
   bad_revise      | "expected `revise NUMBER [panels COUNT] [price AMOUNT] [revision REVISION]`, with panels or a price"
   bad_accept      | "expected `accept NUMBER revision REVISION`"
