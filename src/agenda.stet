@@ -1,17 +1,18 @@
 // What a node is working on, what's waiting, and how long its timers are. A crash loses it all.
-import ./decision { Goal, Ticket }
+import ./decision { Goal, Limit, Ticket }
 import ./protocol { Ballot }
 import ./quote { Number }
 
-pub data Request { ticket: Ticket, number: Number, goal: Goal }
+pub data Request { ticket: Ticket, number: Number, goal: Goal, limit: Limit? = none }
 
 // A retry names its task, so that it does nothing once that has ended. A sweep names the latest
-// ballot for its quote, so that it does nothing if there has been a round since.
-pub type Alarm = retry(Number, task_id: Int) | sweep(Number, Ballot)
+// ballot for its quote, so that it does nothing if there has been a round since. A limit names its
+// request, so that it does nothing once that has been answered.
+pub type Alarm = retry(Number, task_id: Int) | sweep(Number, Ballot) | limit(Number, Ticket)
 
 // The alarm should ring after a random time between `min_ms` and twice that. The randomness is what
-// stops two nodes from outranking each other forever.
-pub data Timer { min_ms: Int, alarm: Alarm }
+// stops two nodes from outranking each other forever. An exact one rings after just `min_ms`.
+pub data Timer { min_ms: Int, alarm: Alarm, is_exact: Bool = false }
 
 data Task { id: Int, retries: Int = 0 }
 
@@ -30,22 +31,22 @@ pub spec data Inbox { asked: SpecMap<Ticket, Request>, served: SpecSet<Ticket> }
 
 pub type Agenda {
   tasks: Map<Number, Task> = Map(),
-  waiting: Map<Number, Deque<Request>> = Map(),
+  waiting: Map<Ticket, Request> = Map(),
+  // The order of each quote's requests. One whose time is up keeps its place and is skipped, since
+  // taking it from the middle of a long queue would be slow.
+  queues: Map<Number, Deque<Ticket>> = Map(),
   tasks_started: Int = 0,
   pub readonly inbox: ProofOnly<Inbox> = proof_only(Inbox { asked: SpecMap(), served: SpecSet() }),
 }
   claim every ticket in @inbox.served.keys() { @inbox.asked.has(ticket) }
-  claim every number, queue in @waiting { @inbox.is_queue_for(number, queue.items()) }
-
-// Each of these was asked about this quote, hasn't been served, and is only here once.
-spec fn Inbox.is_queue_for(self, number: Number, queue: [Request]) -> Bool {
-  every at in 0..queue.size {
-    queue[at].number == number
-      and @asked.get(queue[at].ticket) == queue[at]
-      and not @served.has(queue[at].ticket)
-      and every before in 0..at { queue[before].ticket != queue[at].ticket }
+  claim every ticket, request in @waiting {
+    request.ticket == ticket
+      and @inbox.asked.get(ticket) == request
+      and not @inbox.served.has(ticket)
   }
-}
+  claim every number, queue in @queues {
+    every ticket in queue.items() { @inbox.asked.get(ticket)?.number == number }
+  }
 
 pub fn Agenda.new() -> Agenda { Agenda {} }
 
@@ -57,7 +58,8 @@ pub fn Agenda.enqueue(edit self, request: Request) {
   proved require not @inbox.asked.has(request.ticket)
 
   @inbox = proof_only(Inbox { ..@inbox, asked: @inbox.asked.with_entry(request.ticket, request) })
-  @waiting.get_or_insert(request.number, Deque()).push_back(request)
+  @waiting[request.ticket] = request
+  @queues.get_or_insert(request.number, Deque()).push_back(request.ticket)
 }
 
 pub fn Agenda.next_request(edit self, number: Number) -> Request? {
@@ -72,10 +74,24 @@ pub fn Agenda.next_request(edit self, number: Number) -> Request? {
   claim identical(@inbox.asked, (old @inbox).asked)
   claim every ticket in (old @inbox).served.keys() { @inbox.served.has(ticket) }
 
-  edit queue = @waiting.get(number) else return none
-  request = try queue.pop_front()
-  @inbox = proof_only(Inbox { ..@inbox, served: @inbox.served.with_key(request.ticket) })
-  if queue.is_empty() { _ = @waiting.swap_remove(number) }
+  while @next_ticket(number) is some(ticket) {
+    if @take_waiting(ticket) is some(request) { return request }
+  }
+
+  none
+}
+
+fn Agenda.next_ticket(edit self, number: Number) -> Ticket? {
+  edit queue = @queues.get(number) else return none
+  ticket = try queue.pop_front()
+  if queue.is_empty() { _ = @queues.swap_remove(number) }
+  ticket
+}
+
+// Takes a request out of its queue, wherever it stands, if it's still there.
+pub fn Agenda.take_waiting(edit self, ticket: Ticket) -> Request? {
+  request = try @waiting.swap_remove(ticket)
+  @inbox = proof_only(Inbox { ..@inbox, served: @inbox.served.with_key(ticket) })
   request
 }
 
@@ -107,4 +123,8 @@ pub fn sweep_timer(number: Number, ballot: Ballot, is_own: Bool) -> Timer {
     min_ms: if is_own { own_sweep_ms } else { backup_sweep_ms },
     alarm: :sweep(number, ballot),
   }
+}
+
+pub fn limit_timer(request: Request) -> Timer? {
+  Timer { min_ms: try request.limit, alarm: :limit(request.number, request.ticket), is_exact: true }
 }

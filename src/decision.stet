@@ -16,10 +16,20 @@ pub fn Goal.reference(self) -> Reference? {
 // Tells a client's request from all others.
 pub type Ticket = Size
 
-pub type Refusal = objection(Objection) | reference_taken | retired | no_majority | node_down
+// How many milliseconds a client will wait for its answer.
+pub type Limit = u32 where it >= 1
+
+pub type Refusal =
+  | objection(Objection)
+  | reference_taken
+  | retired
+  | no_majority
+  | out_of_time(Limit)
+  | node_down
 
 pub type Doubt =
   | no_majority
+  | out_of_time(Limit)
   | no_trace
   | node_crashed
   | earlier_sending(Refusal)  // this sending changed nothing, but another may have landed
@@ -51,16 +61,23 @@ pub spec fn Outcome.disowns_edit(self) -> Bool {
   @refusal() is not none or self is :already_landed(_, _)
 }
 
-// The answer is that the job ran out of time.
+// The limit that the answer says was reached, if any.
+pub spec fn Outcome.limit_reached(self) -> Limit? {
+  if self is :uncertain(:out_of_time(limit)) { return limit }
+  if @refusal() is :out_of_time(limit) { limit } else { none }
+}
+
+// The answer is that the job ran out of retries, or reached its client's limit.
 pub spec fn Outcome.is_timeout(self) -> Bool {
-  @refusal() is :no_majority or self is :uncertain(:no_majority)
+  @refusal() is :no_majority or self is :uncertain(:no_majority) or @limit_reached() is not none
 }
 
 // Whether a refusal comes from a quote that would still have an earlier sending's receipt.
 fn speaks_for_earlier(refusal: Refusal) -> Bool {
   match refusal {
     :objection(:exists | :stale(_) | :frozen) | :reference_taken => true
-    :objection(:missing | :withdrawn) | :retired | :no_majority | :node_down => false
+    :objection(:missing | :withdrawn) | :retired => false
+    :no_majority | :out_of_time(_) | :node_down => false
   }
 }
 
@@ -80,6 +97,7 @@ pub data Job {
   number: Number,
   goal: Goal,
   ticket: Ticket? = none,  // A sweep has none, since no client asked for it.
+  limit: Limit? = none,
   attempts: List<Attempt> = [],
 } where attempts.is_empty() or goal is :change(_, _)
 
@@ -210,7 +228,7 @@ pub spec fn is_reason(refusal: Refusal, goal: Goal, found: Promise) -> Bool {
       and found.receipt(reference) is some(receipt)
       and receipt.made_by != request
     :retired => goal is :change(:create(_), _) and found.last_vote is none and found.is_retired
-    :no_majority | :node_down => false
+    :no_majority | :out_of_time(_) | :node_down => false
   }
 }
 
@@ -324,10 +342,21 @@ pub fn Goal.too_late(self) -> Outcome {
   @refusing(if self is :change(:create(_), _) { :retired } else { :objection(:missing) })
 }
 
+// What a job has run out of: the node's retries, or the time that its client would wait.
+pub type Timeout = retries | limit
+
 // What to report when a job runs out of time.
-pub fn Job.timed_out(self) -> Outcome {
+pub fn Job.timed_out(self, cause: Timeout) -> Outcome {
   // It's only a refusal if the edit was never sent out.
   claim if result.refusal() is none { result is :uncertain(_) } else { @attempts.is_empty() }
 
-  if @attempts.is_empty() { @goal.refusing(:no_majority) } else { :uncertain(:no_majority) }
+  (refusal, doubt) = match cause {
+    :retries => (Refusal.no_majority, Doubt.no_majority)
+    :limit => {
+      limit = @limit else panic("only a job that has a limit can reach it")
+      (Refusal.out_of_time(limit), Doubt.out_of_time(limit))
+    }
+  }
+
+  if @attempts.is_empty() { @goal.refusing(refusal) } else { :uncertain(doubt) }
 }

@@ -108,11 +108,20 @@ test "with a reference, five refusals become doubts and the rest stay" (request:
 
 test "an edit that was sent out keeps its own doubt, even with a reference" {
   job = job_for(:change(:withdraw, "w"), [Attempt { ballot: 22, revision: 3 }])
-  expect job.timed_out() == :uncertain(:no_majority)
+  expect job.timed_out(:retries) == :uncertain(:no_majority)
   expect decide(job, 40, finding(none, is_retired: true)).outcome == :uncertain(:no_trace)
 }
 
 test "a check writes back what it found, so that what hasn't landed can't land later" {
   expect decide(job_for(:check("a")), 40, finding(stored(30, 3, [30])))
     == Decision { proposal: stored(40, 3, [30]), outcome: :checked(none, open_at(3)) }
+}
+
+test "a job that reaches its limit is refused only if no sending of its edit can land" {
+  plain = Job { node: 0, number: 7, goal: :change(:withdraw, none), limit: 500 }
+  named = Job { ..plain, goal: :change(:withdraw, "w") }
+  sent_out = Job { ..each(plain, named), attempts: [Attempt { ballot: 22, revision: 3 }] }
+  expect plain.timed_out(:limit) == :refused(:out_of_time(500))
+  expect named.timed_out(:limit) == :uncertain(:earlier_sending(:out_of_time(500)))
+  expect sent_out.timed_out(:limit) == :uncertain(:out_of_time(500))
 }

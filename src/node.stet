@@ -1,8 +1,8 @@
 // The rules that each node follows. A node has no clock and no network of its own: it's given one
 // input at a time, and returns what to send, what to report and when to wake it.
 import ./acceptor { Acceptor }
-import ./agenda { Agenda, Alarm, Request, Timer, sweep_timer }
-import ./decision { Goal, Outcome, Ticket }
+import ./agenda { Agenda, Alarm, Request, Timer, limit_timer, sweep_timer }
+import ./decision { Goal, Limit, Outcome, Ticket }
 import ./proposer { Ending, Proposer }
 import ./protocol { Ballot, Envelope, Message, NodeId, Order, Reply }
 import ./quote { Number }
@@ -135,6 +135,7 @@ pub fn Node.handle(edit self, input: Input) -> Output {
     }
     :alarm(:retry(number, task_id)) => @retry(number, task_id, edit output)
     :alarm(:sweep(number, ballot)) => @sweep(number, ballot, edit output)
+    :alarm(:limit(number, ticket)) => @expire(number, ticket, edit output)
     :crash => @crash()
     :restart => @restart(edit output)
   }
@@ -150,6 +151,7 @@ fn Node.admit(edit self, request: Request, edit output: Output) {
     (old @agenda).inbox.asked.with_entry(request.ticket, request),
   )
 
+  if limit_timer(request) is some(timer) { output.timers.push(timer) }
   @agenda.enqueue(request)
   @serve_next(request.number, edit output)
 }
@@ -163,7 +165,7 @@ fn Node.serve_next(edit self, number: Number, edit output: Output) {
   if @proposer.is_serving(number) { return }
   if @acceptor.is_retired(number) { return @turn_away(number, edit output) }
   request = @agenda.next_request(number) else return
-  @start(number, request.goal, request.ticket, edit output)
+  @start(number, request.goal, request.ticket, request.limit, edit output)
 }
 
 // A node that has erased a quote begins no job for it. Its rounds would keep putting off the sweep
@@ -173,12 +175,19 @@ fn Node.turn_away(edit self, number: Number, edit output: Output) {
   claim @vouches_for(output) and @is_later_alone(old self)
 
   while @agenda.next_request(number) is some(request) {
-    outcome = @proposer.turn_away(number, request.goal, request.ticket)
+    outcome = @proposer.turn_away(number, request.goal, request.ticket, request.limit)
     output.reports.push(:answered(request.ticket, outcome))
   }
 }
 
-fn Node.start(edit self, number: Number, goal: Goal, ticket: Ticket?, edit output: Output) {
+fn Node.start(
+  edit self,
+  number: Number,
+  goal: Goal,
+  ticket: Ticket?,
+  limit: Limit?,
+  edit output: Output,
+) {
   proved require not @proposer.is_serving(number)
   proved require if ticket is some(fresh) {
     @proposer.history.is_new(fresh)
@@ -193,7 +202,7 @@ fn Node.start(edit self, number: Number, goal: Goal, ticket: Ticket?, edit outpu
 
   output.timers.push(@agenda.begin(number))
   @proposer.note_ballot(@acceptor.promised(number))
-  @proposer.start(number, goal, ticket)
+  @proposer.start(number, goal, ticket, limit)
   @send_orders(number, edit output)
 }
 
@@ -244,8 +253,22 @@ fn Node.retry(edit self, number: Number, task_id: Int, edit output: Output) {
       @proposer.retry_if_outranked(number)
       @send_orders(number, edit output)
     }
-    :give_up => @finish(number, @proposer.give_up(number), edit output)
+    :give_up => @finish(number, @proposer.give_up(number, :retries), edit output)
   }
+}
+
+// A request's time is up. It's being served, or it's waiting, or it has had its answer.
+fn Node.expire(edit self, number: Number, ticket: Ticket, edit output: Output) {
+  proved require @vouches_for(output)
+  claim @vouches_for(output) and @is_later_alone(old self)
+
+  if @proposer.client(number) == ticket {
+    return @finish(number, @proposer.give_up(number, :limit), edit output)
+  }
+
+  request = @agenda.take_waiting(ticket) else return
+  outcome = @proposer.pass_over(request.number, request.goal, ticket, request.limit)
+  output.reports.push(:answered(ticket, outcome))
 }
 
 fn Node.finish(edit self, number: Number, ending: Ending, edit output: Output) {
@@ -276,7 +299,7 @@ fn Node.sweep(edit self, number: Number, ballot: Ballot, edit output: Output) {
   claim @vouches_for(output) and @is_later_alone(old self)
 
   if @holds_marker(number) and @acceptor.promised(number) == ballot and @proposer.is_idle(number) {
-    @start(number, :erase, none, edit output)
+    @start(number, :erase, none, none, edit output)
   }
 }
 

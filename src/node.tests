@@ -142,3 +142,41 @@ test "a crash ends the request that's being served, and those that wait" {
   expect node.run(begun.sent.map(envelope => :message(envelope))).reports.is_empty()
   expect node.run([asking(3, :show)]).reports == [:answered(3, :refused(:objection(:missing)))]
 }
+
+fn asking_within(ticket: Ticket, goal: Goal, limit: Limit) -> Input {
+  :request(Request { ticket, number: 7, goal, limit })
+}
+
+fn time_up(ticket: Ticket) -> Input { :alarm(:limit(7, ticket)) }
+
+test "a limit's timer is exact, and is set even while its request waits" {
+  var node = Node(0, 3)
+  _ = node.run([asking(1, create)])
+  expect node.handle(asking_within(2, :show, 500))
+    == Output { timers: [Timer { min_ms: 500, alarm: :limit(7, 2), is_exact: true }] }
+}
+
+test "when a request's time is up, the node goes straight on to the next" {
+  var node = Node(0, 3)
+  stale = node.run([asking_within(1, create, 500), asking(2, :show)]).timers
+  output = node.handle(time_up(1))
+  expect output.reports == [:answered(1, :refused(:out_of_time(500)))]
+  expect output.sent.size == 3 and node.proposer.client(7) == 2
+  expect node.ring(stale) == Output {}
+}
+
+test "a request whose time is up while it waits is never served, and the others are" {
+  var node = Node(0, 1)
+  begun = node.handle(asking(1, create))
+  _ = node.run([asking_within(2, :change(:withdraw, none), 100), asking(3, :show)])
+  expect node.handle(time_up(2)) == Output { reports: [:answered(2, :refused(:out_of_time(100)))] }
+  expect node.run(begun.sent.map(envelope => :message(envelope))).reports
+    is [:answered(1, :accepted(1, _)), :answered(3, :shown(Quote { revision: 1, .. }))]
+}
+
+test "a limit that's left from one request does nothing to the next, or to a sweep" {
+  var node = Node(0, 1)
+  _ = node.run([asking_within(1, create, 500), asking_within(2, :change(:withdraw, none), 500)])
+  _ = node.handle(each(asking_within(3, :show, 900), node.sweep_alarm()))
+  expect node.run([time_up(1), time_up(2)]) == Output {} and not node.proposer.is_idle(7)
+}

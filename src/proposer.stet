@@ -1,6 +1,6 @@
 // The half of a node that runs rounds, at most one for each quote. It's safe whenever its methods
 // are called, so it knows nothing of time.
-import ./decision { Goal, Job, Outcome, Ticket }
+import ./decision { Goal, Job, Limit, Outcome, Ticket, Timeout }
 import ./history { History, is_latest, stays_filed, still_decides_once }
 import ./protocol { Ballot, NodeId, Order, Reply }
 import ./quote { Number }
@@ -109,17 +109,23 @@ pub fn Proposer.is_own(self, ballot: Ballot) -> Bool { ballot % @node_count == @
 
 pub fn Proposer.is_idle(self, number: Number) -> Bool { not @rounds.has(number) }
 
-// Whether a client is waiting for the job that's running for this quote.
-pub fn Proposer.is_serving(self, number: Number) -> Bool {
-  @rounds.get(number) is some(running) and running.job.ticket is not none
-}
+// The request that's waiting for the job that's running for this quote, if any.
+pub fn Proposer.client(self, number: Number) -> Ticket? { (try @rounds.get(number)).job.ticket }
+
+pub fn Proposer.is_serving(self, number: Number) -> Bool { @client(number) is not none }
 
 // This may replace a sweep, but never a client's job, whose edit may have been sent out.
-pub fn Proposer.start(edit self, number: Number, goal: Goal, ticket: Ticket?) {
+pub fn Proposer.start(
+  edit self,
+  number: Number,
+  goal: Goal,
+  ticket: Ticket?,
+  limit: Limit? = none,
+) {
   proved require not @is_serving(number)
   proved require if ticket is some(fresh) { @history.is_new(fresh) } else { goal is :erase }
 
-  job = Job { node: @id, number, goal, ticket }
+  job = Job { node: @id, number, goal, ticket, limit }
   spec floors = if ticket is some(fresh) {
     @history.floors.with_entry(fresh, @highest_ballot)
   } else {
@@ -131,17 +137,40 @@ pub fn Proposer.start(edit self, number: Number, goal: Goal, ticket: Ticket?) {
 }
 
 // Answers a request about a quote that this node has erased, which needs no round.
-pub fn Proposer.turn_away(edit self, number: Number, goal: Goal, ticket: Ticket) -> Outcome {
+pub fn Proposer.turn_away(
+  edit self,
+  number: Number,
+  goal: Goal,
+  ticket: Ticket,
+  limit: Limit?,
+) -> Outcome {
   proved require @history.is_new(ticket)
 
   outcome = goal.too_late()
   @history = proof_only(
     History {
-      ..@history.with_case(Job { node: @id, number, goal, ticket }, outcome),
+      ..@history.with_case(Job { node: @id, number, goal, ticket, limit }, outcome),
       floors: @history.floors.with_entry(ticket, @highest_ballot),
       turned_away: @history.turned_away.with_key(number),
     }
   )
+  outcome
+}
+
+// Answers a request whose time was up before its turn came.
+pub fn Proposer.pass_over(
+  edit self,
+  number: Number,
+  goal: Goal,
+  ticket: Ticket,
+  limit: Limit?,
+) -> Outcome {
+  proved require @history.is_new(ticket)
+
+  job = Job { node: @id, number, goal, ticket, limit }
+  outcome = job.timed_out(:limit)
+  spec floors = @history.floors.with_entry(ticket, @highest_ballot)
+  @history = proof_only(History { ..@history.with_case(job, outcome), floors })
   outcome
 }
 
@@ -228,7 +257,7 @@ fn Proposer.end(edit self, number: Number, outcome: Outcome) -> Ending {
   Ending { ticket: running.job.ticket, outcome }
 }
 
-pub fn Proposer.give_up(edit self, number: Number) -> Ending {
+pub fn Proposer.give_up(edit self, number: Number, cause: Timeout) -> Ending {
   claim result.outcome is :uncertain(_)
     or (result.outcome is :refused(_)
       and (old @rounds).get(number) is some(last)
@@ -241,7 +270,7 @@ pub fn Proposer.give_up(edit self, number: Number) -> Ending {
   claim if result.ticket is some(ticket) { @history.has_ended(ticket, result.outcome) }
 
   running = @rounds.get(number) else panic("only a job that's running is given up")
-  @end(number, running.job.timed_out())
+  @end(number, running.job.timed_out(cause))
 }
 
 // `given` has every request that the node has been given, including those that were still queued.

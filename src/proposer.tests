@@ -81,7 +81,7 @@ test "a half-written acceptance that a rival overtakes is refused" {
 
 test "a half-written edit that's given up is uncertain, and can still land" {
   var bench = bench_with_quote(), first = bench.half_write(reprice), reader = Proposer(2, 3)
-  expect first.give_up(7).outcome == :uncertain(:no_majority)
+  expect first.give_up(7, :retries).outcome == :uncertain(:no_majority)
   reader.start(7, :show, ticket: 1)
   expect bench.complete(edit reader, [1, 2]) is :shown(Quote { revision: 2, .. })
 }

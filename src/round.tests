@@ -48,9 +48,9 @@ test "replies to other rounds don't count" {
 
 test "an edit may land from the moment that it's sent out" {
   var round = round_for(:change(:withdraw, none), node_count: 1)
-  expect round.job.timed_out() == :refused(:no_majority)
+  expect round.job.timed_out(:retries) == :refused(:no_majority)
   expect round.told(0, promise(stored(20, 2)))
-  expect round.job.timed_out() == :uncertain(:no_majority)
+  expect round.job.timed_out(:retries) == :uncertain(:no_majority)
 }
 
 test "only a higher ballot outranks a round" {

@@ -80,6 +80,7 @@ fn describe_refusal(refusal: Refusal) -> Text {
     :reference_taken => "the reference belongs to another edit"
     :retired => "the number belongs to an erased quote"
     :no_majority => "no majority agreed in time, and the request changed nothing"
+    :out_of_time(limit) => "not done within {limit} ms"
     :node_down => "the node is down"
   }
 }
@@ -87,6 +88,8 @@ fn describe_refusal(refusal: Refusal) -> Text {
 fn describe_doubt(doubt: Doubt) -> Text {
   match doubt {
     :no_majority => "the edit was sent out, but no majority confirmed it in time"
+    :out_of_time(limit) =>
+      "not done within {limit} ms; the edit was sent out, and may have landed or may yet"
     :no_trace => "the edit was sent out, but the quote no longer shows whether it landed"
     :node_crashed => "the node crashed before it answered"
     :earlier_sending(refusal) => "{describe_refusal(refusal)}; an earlier sending may have landed"
