@@ -545,3 +545,183 @@ test "a random run uses references only with --resend, and then settles some dou
     expect result.stdout.contains("accepted: already landed as ")
   })
 }
+
+test "a limit is logged last, and doesn't make a sending another edit" with scenarios {
+  lines = """
+    solo: create 7 within 500 panels 12 price 9800
+    wait
+    solo: revise 7 within 1 ref a price 9000
+    wait
+    solo: revise 7 price 9000 ref a within 2000
+    wait
+    solo: check 7 within 500 ref a
+    wait
+    solo: accept 7 within 500 revision 1
+    wait
+    solo: show 7 within 4294967295
+    wait 1000
+    solo: accept 7 revision 2 within 500
+    wait
+    """
+
+  expected = """
+         0 ms  #1 solo: create 7 panels 12 price 9800.00 within 500
+         0 ms  #1 accepted: revision 1, 12 panels for 9800.00
+         0 ms  #2 solo: revise 7 price 9000.00 ref a within 1
+         0 ms  #2 accepted: revision 2, 12 panels for 9000.00
+         0 ms  #3 solo: revise 7 price 9000.00 ref a within 2000
+         0 ms  #3 accepted: already landed as revision 2, 12 panels for 9000.00
+         0 ms  #4 solo: check 7 ref a within 500
+         0 ms  #4 shown: landed as revision 2, 12 panels for 9000.00
+         0 ms  #5 solo: accept 7 revision 1 within 500
+         0 ms  #5 refused: the quote is at revision 2
+         0 ms  #6 solo: show 7 within 4294967295
+         0 ms  #6 shown: revision 2, 12 panels for 9000.00
+      1000 ms  #7 solo: accept 7 revision 2 within 500
+      1000 ms  #7 accepted: revision 3, 12 panels for 9000.00, frozen
+
+    Edits: 4 accepted, 1 refused, 0 uncertain
+    Quote 7 on solo: revision 3, 12 panels for 9000.00, frozen
+    """
+
+  check_solo(lines, expected)
+}
+
+test "a node that's cut off answers when the time is up" with scenarios {
+  lines = """
+    split north
+    north: create 7 panels 12 price 9800 within 500
+    wait
+    north: show 7 within 2000
+    wait
+    heal
+    wait 10000
+    """
+
+  expected = """
+         0 ms  the network splits off north
+         0 ms  #1 north: create 7 panels 12 price 9800.00 within 500
+       500 ms  #1 refused: not done within 500 ms
+       500 ms  #2 north: show 7 within 2000
+      2500 ms  #2 refused: not done within 2000 ms
+      2500 ms  the network heals
+
+    Edits: 0 accepted, 1 refused, 0 uncertain
+    No node holds any quote.
+    """
+
+  with_tool(() => { expect output_of(lines) == "{expected}\n" })
+}
+
+test "a limit runs while its request waits, and limits that end together keep their order"
+    with scenarios {
+  lines = """
+    crash south
+    crash design
+    north: create 7 panels 12 price 9800 within 900
+    north: revise 7 price 9000 within 300
+    wait 100
+    north: show 7 within 800
+    north: show 8 within 50
+    wait 200
+    north: withdraw 7 within 1000
+    """
+
+  expected = """
+         0 ms  south crashes
+         0 ms  design crashes
+         0 ms  #1 north: create 7 panels 12 price 9800.00 within 900
+         0 ms  #2 north: revise 7 price 9000.00 within 300
+       100 ms  #3 north: show 7 within 800
+       100 ms  #4 north: show 8 within 50
+       150 ms  #4 refused: not done within 50 ms
+       300 ms  #2 refused: not done within 300 ms
+       300 ms  #5 north: withdraw 7 within 1000
+       900 ms  #1 refused: not done within 900 ms
+       900 ms  #3 refused: not done within 800 ms
+      1300 ms  #5 refused: not done within 1000 ms
+
+    Edits: 0 accepted, 3 refused, 0 uncertain
+    No node holds any quote.
+    """
+
+  with_tool(() => { expect output_of(lines) == "{expected}\n" })
+}
+
+test "a crash answers a request that has a limit, and the limit does nothing after it"
+    with scenarios {
+  lines = """
+    split north
+    north: create 7 panels 12 price 9800 within 500
+    wait 200
+    crash north
+    north: show 7 within 500
+    restart north
+    north: show 7 within 1000
+    wait
+    """
+
+  expected = """
+         0 ms  the network splits off north
+         0 ms  #1 north: create 7 panels 12 price 9800.00 within 500
+       200 ms  north crashes
+       200 ms  #1 uncertain: the node crashed before it answered
+       200 ms  #2 north: show 7 within 500
+       200 ms  #2 refused: the node is down
+       200 ms  north restarts
+       200 ms  #3 north: show 7 within 1000
+      1200 ms  #3 refused: not done within 1000 ms
+
+    Edits: 0 accepted, 0 refused, 1 uncertain
+    No node holds any quote.
+    """
+
+  with_tool(() => { expect output_of(lines) == "{expected}\n" })
+}
+
+test "a limit of 0 is a mistake in the script" with scenarios {
+  with_tool(() => {
+    result =
+      run_command("run -", input: "nodes solo\nsolo: show 7 within 1\nsolo: show 7 within 0\n")
+    expect result.exit_code == 1 and result.stdout == "" and result.stderr.contains("line 3")
+  })
+}
+
+// The time and the words of a request's line in the log, and then of each answer to it.
+fn lines_about(ticket: Int, output: Str) -> List<(Int, Text)> {
+  output.lines().filter_map(line => {
+    words = line.words().list()
+    [time, "ms", label, ..] = words else return none
+    if label == "#{ticket}" { (try time.to_int(), words[3..].join(" ")) } else { none }
+  })
+}
+
+const north_cut_off = "north: create 7 panels 12 price 9800\nwait\nsplit north\n"
+
+test "a request whose time is up leaves the one ahead of it alone, and never lands" with scenarios {
+  lines = "{north_cut_off}north: revise 7 price 9000\nnorth: revise 7 panels 14 within 100\n"
+    + "wait 200\nheal\nwait\nwait 10000\nsouth: show 7\n"
+  with_tool(() => {
+    for seed in 1..=20 {
+      output = output_of(lines, "run - --seed {seed}")
+      expect lines_about(3, output) is [(asked_ms, _), (answered_ms, _)]
+        and answered_ms == asked_ms + 100
+      expect answers_in(output)[1..] == [
+        "refused: not done within 100 ms",
+        "accepted: revision 2, 12 panels for 9000.00",
+        "shown: revision 2, 12 panels for 9000.00",
+      ]
+    }
+  })
+}
+
+test "a long limit doesn't make a node try for longer" with scenarios {
+  lines = "{north_cut_off}north: revise 7 price 9000"
+  with_tool(() => {
+    for seed in 1..=20 {
+      answer = lines_about(2, output_of("{lines} within 60000", "run - --seed {seed}"))[1]
+      expect answer.1 == "refused: no majority agreed in time, and the request changed nothing"
+      expect answer == lines_about(2, output_of(lines, "run - --seed {seed}"))[1]
+    }
+  })
+}

@@ -1,5 +1,5 @@
 // Reads a script of requests and faults. README.md has the format.
-import ./decision { Goal }
+import ./decision { Goal, Limit }
 import ./protocol { NodeId }
 import ./quote { Change, Edit, Money, Number, Panels, Price, Revision, Terms }
 import ./receipts { Reference }
@@ -23,6 +23,7 @@ pub table Mistake | message: Str {
   bad_count       | "a quote's number, a revision or a panel count is a whole number from 1 up"
   bad_price       | "a price is an amount from 0 up, with at most two decimal places"
   bad_reference   | "expected `ref REFERENCE` once, with 1 to 32 ASCII letters, digits or hyphens"
+  bad_limit       | "expected `within MS` once, with a whole number of milliseconds from 1 to 4294967295"
   bad_wait        | "a wait is a whole number of milliseconds, from 0 to 4294967295"
 }
 
@@ -69,8 +70,9 @@ fn parse_action(words: [Str], names: [Text]) -> Action {
     node = find_node(name, names)
     if words is [_, "check"] { fail Mistake.bad_check }
     [_, verb, number, ..] = words else fail Mistake.unknown_request
-    goal = parse_goal(verb, words[3..])
-    return :ask(node, parse_count(number), goal)
+    (limit, details) = cut_limit(words[3..])
+    goal = parse_goal(verb, details)
+    return :ask(node, parse_count(number), goal, limit)
   }
 
   match words {
@@ -86,6 +88,20 @@ fn parse_action(words: [Str], names: [Text]) -> Action {
 
 fn find_node(name: Str, names: [Text]) -> NodeId {
   names.find_where(each => each == name) else fail Mistake.unknown_node
+}
+
+// Separates `within MS` from the other labeled values.
+fn cut_limit(details: [Str]) -> (Limit?, List<Str>) {
+  var limit: Limit? = none, rest = List<Str>()
+  for pair in details.chunks(2) {
+    match pair {
+      ["within", ms] if limit is none => limit = parse_limit(ms)
+      ["within", ..] => fail Mistake.bad_limit
+      else => rest.extend(pair)
+    }
+  }
+
+  (limit, rest)
 }
 
 fn parse_goal(verb: Str, details: [Str]) -> Goal {
@@ -157,6 +173,10 @@ fn parse_count(word: Str) -> Int {
   claim if succeeds { result >= 1 }
 
   if word.to_int() is some(count) and count >= 1 { count } else { fail Mistake.bad_count }
+}
+
+fn parse_limit(word: Str) -> Limit {
+  Limit.of(word.parse_digits(10) else fail Mistake.bad_limit) else fail Mistake.bad_limit
 }
 
 fn parse_price(word: Str) -> Price {

@@ -25,14 +25,14 @@ test "every kind of line is read" {
 
   expect script.names == ["north", "south"]
   expect script.actions == [
-    :ask(0, 7, :change(:create(Terms { panels: 12, price: 9800.50 }), none)),
+    :ask(0, 7, :change(:create(Terms { panels: 12, price: 9800.50 }), none), none),
     :wait_for_answers,
-    :ask(1, 7, :change(:revise(Change { panels: 14 }), none)),
-    :ask(0, 7, :change(:revise(Change { price: 0, only_at: 1 }), none)),
-    :ask(1, 7, :change(:accept(2), none)),
-    :ask(0, 7, :change(:withdraw, none)),
-    :ask(0, 7, :show),
-    :ask(1, 7, :check("a")),
+    :ask(1, 7, :change(:revise(Change { panels: 14 }), none), none),
+    :ask(0, 7, :change(:revise(Change { price: 0, only_at: 1 }), none), none),
+    :ask(1, 7, :change(:accept(2), none), none),
+    :ask(0, 7, :change(:withdraw, none), none),
+    :ask(0, 7, :show, none),
+    :ask(1, 7, :check("a"), none),
     :wait(25),
     :crash(1),
     :restart(1),
@@ -80,19 +80,32 @@ test mistake_in {
   "north: check 7"                               => :bad_check
   "north: check 7 ref a revision 2"              => :bad_check
   "north: check 7 ref é"                         => :bad_reference
+  "north: show 7 within"                         => :bad_limit
+  "north: show 7 within 0"                       => :bad_limit
+  "north: show 7 within -1"                      => :bad_limit
+  "north: show 7 within +1"                      => :bad_limit
+  "north: show 7 within 1.5"                     => :bad_limit
+  "north: show 7 within 5ms"                     => :bad_limit
+  "north: show 7 within 4294967296"              => :bad_limit
+  "north: show 7 within 99999999999999999999"    => :bad_limit
+  "north: show 7 within 5 within 5"              => :bad_limit
+  "north: show 7 within 5 ms"                    => :extra_words
+  "north: revise 7 within 5"                     => :bad_revise
+  "north: revise 7 price within 5 1"             => :bad_price
+  "north: check 7 within 5"                      => :bad_check
   "wait -1"                                      => :bad_wait
   "wait 4294967296"                              => :bad_wait
 }
 
 test "lines are UTF-8, and may end with CR LF" {
   expect parse("nodes Malmö\r\nMalmö: show 7\r\n")
-    == Script { names: ["Malmö"], actions: [:ask(0, 7, :show)] }
+    == Script { names: ["Malmö"], actions: [:ask(0, 7, :show, none)] }
   expect parse(concat(["nodes a\n", [0xff]])) fails BadLine { line_number: 2, mistake: :not_utf8 }
 }
 
 test "a script may begin with a byte-order mark" {
   expect parse("\u{feff}nodes a\na: show 7")
-    == Script { names: ["a"], actions: [:ask(0, 7, :show)] }
+    == Script { names: ["a"], actions: [:ask(0, 7, :show, none)] }
 }
 
 test "a script means the same however an editor saves it" {
@@ -113,9 +126,24 @@ test "an edit may carry a reference, anywhere among its labeled values" {
     """)
 
   expect script.actions == [
-    :ask(0, 7, :change(:create(Terms { panels: 12, price: 9800 }), "c")),
-    :ask(0, 7, :change(:revise(Change { panels: 14, only_at: 1 }), "price")),
-    :ask(0, 7, :change(:accept(2), "ref")),
-    :ask(0, 7, :change(:withdraw, "W-1")),
+    :ask(0, 7, :change(:create(Terms { panels: 12, price: 9800 }), "c"), none),
+    :ask(0, 7, :change(:revise(Change { panels: 14, only_at: 1 }), "price"), none),
+    :ask(0, 7, :change(:accept(2), "ref"), none),
+    :ask(0, 7, :change(:withdraw, "W-1"), none),
+  ]
+}
+
+test "any request may carry a limit, anywhere among its labeled values" {
+  script = parse("""
+    nodes north
+    north: revise 7 panels 14 within 1 ref within
+    north: accept 7 within 0500 revision 2
+    north: check 7 ref a within 4294967295
+    """)
+
+  expect script.actions == [
+    :ask(0, 7, :change(:revise(Change { panels: 14 }), "within"), 1),
+    :ask(0, 7, :change(:accept(2), none), 500),
+    :ask(0, 7, :check("a"), 4294967295),
   ]
 }

@@ -2,7 +2,7 @@
 import random
 import ./agenda { Alarm, Request }
 import ./cluster { Cluster, MessageId, Step, is_later, later_in_turn, reports_stay }
-import ./decision { Goal, Outcome, Ticket }
+import ./decision { Goal, Limit, Outcome, Ticket }
 import ./protocol { NodeId }
 import ./quote { Number }
 
@@ -18,7 +18,7 @@ const max_echo_ms = 5000
 const max_settling_ms = 60_000
 
 pub type Action =
-  | ask(NodeId, Number, Goal)
+  | ask(NodeId, Number, Goal, Limit?)
   | wait(u32)  // in milliseconds
   | wait_for_answers
   | crash(NodeId)
@@ -98,7 +98,7 @@ pub fn Simulation.new(node_count: Size, faults: Faults, seed: Int) -> Simulation
 
 pub fn Simulation.perform(edit self, action: Action) {
   match action {
-    :ask(node, number, goal) => @ask(node, number, goal)
+    :ask(node, number, goal, limit) => @ask(node, number, goal, limit)
     :wait(ms) => {
       end_ms = @now_ms + ms
       @run_until(end_ms)
@@ -137,9 +137,9 @@ fn Simulation.record(edit self, event: Event) {
   @log.push(Entry { at_ms: @now_ms, event })
 }
 
-fn Simulation.ask(edit self, node: NodeId, number: Number, goal: Goal) {
+fn Simulation.ask(edit self, node: NodeId, number: Number, goal: Goal, limit: Limit?) {
   @last_ticket += 1
-  request = Request { ticket: @last_ticket, number, goal }
+  request = Request { ticket: @last_ticket, number, goal, limit }
   @record(:asked(node, request))
   if not @hosts[node].is_up {
     return @record(:answered(node, request, goal.refusing(:node_down)))
@@ -215,7 +215,8 @@ fn Simulation.step(edit self, step: Step) {
   node = effects.node
   for id in effects.sent { @post(id) }
   for timer in effects.timers {
-    delay_ms = timer.min_ms + @rng.below(timer.min_ms + 1)
+    // An exact timer draws no number, so a limit that isn't reached leaves the run as it was.
+    delay_ms = timer.min_ms + if timer.is_exact { 0 } else { @rng.below(timer.min_ms + 1) }
     @schedule(delay_ms, :alarm(node, timer.alarm, @hosts[node].crashes))
   }
 

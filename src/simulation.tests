@@ -6,7 +6,7 @@ const resize = Goal.change(:revise(Change { panels: 14 }), none)
 // Three nodes, which begin with quote 7 at revision 1.
 fn run(actions: [Action], seed: Int, faults: Faults = Faults {}) -> Simulation {
   var simulation = Simulation(3, faults, seed)
-  for action in [Action.ask(0, 7, create), :wait_for_answers] { simulation.perform(action) }
+  for action in [Action.ask(0, 7, create, none), :wait_for_answers] { simulation.perform(action) }
   for action in actions { simulation.perform(action) }
   simulation.settle()
   simulation
@@ -27,13 +27,14 @@ fn Simulation.is_empty(self) -> Bool {
 }
 
 test "on a sound network, every competing edit lands exactly once" (seed: Int) {
-  outcomes = run(List.filled_by(12, at => Action.ask(at % 3, 7, resize)), seed).outcomes()
+  outcomes = run(List.filled_by(12, at => Action.ask(at % 3, 7, resize, none)), seed).outcomes()
   revisions = outcomes.map(outcome => if outcome is :accepted(made, _) { Int(made) } else { 0 })
   expect revisions.sorted() == List.filled_by(12, at => at + 2)
 }
 
 test "an acceptance that races a revision gets its own terms or nothing" (seed: Int) {
-  outcomes = run([:ask(0, 7, :change(:accept(1), none)), :ask(1, 7, resize)], seed).outcomes()
+  outcomes =
+    run([:ask(0, 7, :change(:accept(1), none), none), :ask(1, 7, resize, none)], seed).outcomes()
   if outcomes[0] is :accepted(_, quote) {
     expect quote.status == :frozen(Terms { panels: 12, price: 9800 })
     expect outcomes[1] == :refused(:objection(:frozen))
@@ -43,17 +44,17 @@ test "an acceptance that races a revision gets its own terms or nothing" (seed: 
 }
 
 test "only the larger side of a split can edit" (seed: Int) {
-  expect run([:split([0]), :ask(0, 7, resize), :ask(1, 7, resize)], seed).outcomes()
+  expect run([:split([0]), :ask(0, 7, resize, none), :ask(1, 7, resize, none)], seed).outcomes()
     is [:refused(:no_majority), :accepted(2, _)]
 }
 
 test "a crash leaves a request uncertain, and a node that's down refuses" (seed: Int) {
-  expect run([:ask(0, 7, resize), :crash(0), :ask(0, 7, resize)], seed).outcomes()
+  expect run([:ask(0, 7, resize, none), :crash(0), :ask(0, 7, resize, none)], seed).outcomes()
     == [:uncertain(:node_crashed), :refused(:node_down)]
 }
 
 test "erasure waits for a node that's down, and ends when it's back" (seed: Int) {
-  withdrawal: List<Action> = [:crash(2), :ask(0, 7, :change(:withdraw, none)), :wait(20_000)]
+  withdrawal: List<Action> = [:crash(2), :ask(0, 7, :change(:withdraw, none), none), :wait(20_000)]
   expect run(withdrawal, seed).cluster.nodes[0].acceptor.vote(7) is some(vote)
     and vote.quote.is_marker()
   finished = run(withdrawal + [Action.restart(0), :restart(2)], seed)
@@ -62,10 +63,10 @@ test "erasure waits for a node that's down, and ends when it's back" (seed: Int)
 
 test "an erased quote stays erased when every message comes again" (seed: Int) {
   actions: List<Action> = [
-    :ask(1, 7, :change(:withdraw, none)),
+    :ask(1, 7, :change(:withdraw, none), none),
     :wait(8000),
-    :ask(2, 7, create),
-    :ask(0, 7, :show),
+    :ask(2, 7, create, none),
+    :ask(0, 7, :show, none),
   ]
 
   finished = run(actions, seed, Faults { echo: 100 })
@@ -90,7 +91,7 @@ fn Simulation.arrivals_at(self, node: NodeId) -> List<Int> {
 test "a message takes 1 to 10 ms, and its echo up to 5 s more" (seed: Int) {
   has_echo = each(false, true)
   var simulation = Simulation(50, Faults { echo: if has_echo { 100 } else { 0 } }, seed)
-  simulation.perform(:ask(0, 7, :show))
+  simulation.perform(:ask(0, 7, :show, none))
   expect simulation.arrivals_at(0) == [0]
   times = List.filled_by(49, other => simulation.arrivals_at(other + 1))
   for due in times {
@@ -104,7 +105,7 @@ test "a message takes 1 to 10 ms, and its echo up to 5 s more" (seed: Int) {
 test "an echo reaches a node that missed the first copy" (seed: Int) {
   // Node 1 is down when the first copy of the order comes, and node 0 before it can send another.
   var simulation = Simulation(2, Faults { echo: 100 }, seed)
-  for action in [Action.crash(1), :ask(0, 7, :show), :crash(0)] { simulation.perform(action) }
+  for action in [Action.crash(1), :ask(0, 7, :show, none), :crash(0)] { simulation.perform(action) }
   due = simulation.arrivals_at(1)
   simulation.perform(:wait(u32(due[0])))
   simulation.perform(:restart(1))
@@ -115,7 +116,7 @@ test "an echo reaches a node that missed the first copy" (seed: Int) {
 
 test "a node's messages to itself are never lost" (seed: Int) {
   var simulation = Simulation(1, Faults { loss: 100 }, seed)
-  for goal in [create, resize] { simulation.perform(:ask(0, 7, goal)) }
+  for goal in [create, resize] { simulation.perform(:ask(0, 7, goal, none)) }
   simulation.settle()
   expect simulation.outcomes() is [:accepted(2, _)]
 }
@@ -126,19 +127,19 @@ test "looking up an erased quote doesn't hold up the edit of a live one" {
   // Node 2 misses quote 7, and is needed for a majority once node 1 is down.
   before: List<Action> = [
     :crash(2),
-    :ask(0, 7, create),
-    :ask(0, 8, create),
+    :ask(0, 7, create, none),
+    :ask(0, 8, create, none),
     :wait(100),
     :restart(2),
-    :ask(0, 8, :change(:withdraw, none)),
+    :ask(0, 8, :change(:withdraw, none), none),
     :wait(5000),
     :crash(1),
-    :ask(0, 7, resize),
+    :ask(0, 7, resize, none),
   ]
 
   for action in before { simulation.perform(action) }
   for _ in 0..800 {
-    for action in [Action.ask(2, 8, :show), :wait(10)] { simulation.perform(action) }
+    for action in [Action.ask(2, 8, :show, none), :wait(10)] { simulation.perform(action) }
   }
 
   expect simulation.outcomes()[2] is :accepted(2, _)
@@ -150,11 +151,11 @@ fn with_retired_numbers(seed: Int) -> Simulation {
   var simulation = Simulation(3, Faults {}, seed)
   simulation.perform(:crash(2))
   erased: List<Number> = List.filled_by(200, at => 201 + at) + [4000]
-  for number in 1..=200 { simulation.perform(:ask(0, number, create)) }
-  for number in erased { simulation.perform(:ask(0, number, create)) }
+  for number in 1..=200 { simulation.perform(:ask(0, number, create, none)) }
+  for number in erased { simulation.perform(:ask(0, number, create, none)) }
   for action in [Action.wait(100), :restart(2)] { simulation.perform(action) }
   for number in erased {
-    simulation.perform(:ask(0, number, :change(:withdraw, none)))
+    simulation.perform(:ask(0, number, :change(:withdraw, none), none))
   }
 
   simulation.settle()
@@ -171,8 +172,8 @@ test "work on other quotes never makes a request run out of time" (seed: Int, sp
 
   // Node 2 keeps busy with live, erased or unused numbers. Now and then, node 0 edits quote 1.
   for turn in 0..2000 {
-    simulation.perform(:ask(2, first + turn % count, goal))
-    if turn % 500 == 499 { simulation.perform(:ask(0, 1, resize)) }
+    simulation.perform(:ask(2, first + turn % count, goal, none))
+    if turn % 500 == 499 { simulation.perform(:ask(0, 1, resize, none)) }
     simulation.perform(:wait(5))
   }
 
@@ -189,7 +190,8 @@ test "work on other quotes never makes a request run out of time" (seed: Int, sp
 
 test "an erasure is logged even if a read interrupts the node that began it" {
   for ms in 50..200 {
-    finished = run([:ask(0, 7, :change(:withdraw, none)), :wait(u32(ms)), :ask(0, 7, :show)], 1)
+    finished =
+      run([:ask(0, 7, :change(:withdraw, none), none), :wait(u32(ms)), :ask(0, 7, :show, none)], 1)
     expect finished.is_empty() and finished.log.count(entry => entry.event == :erased(7)) == 1
   }
 }
@@ -197,10 +199,10 @@ test "an erasure is logged even if a read interrupts the node that began it" {
 test "25 nodes finish an erasure on a network that loses a fifth of its messages" {
   var simulation = Simulation(25, Faults { loss: 20 }, 1)
   actions: List<Action> = [
-    :ask(0, 7, create),
+    :ask(0, 7, create, none),
     :wait_for_answers,
     :crash(24),
-    :ask(0, 7, :change(:withdraw, none)),
+    :ask(0, 7, :change(:withdraw, none), none),
     :wait(10_000),
     :restart(24),
     :wait(120_000),
@@ -219,9 +221,9 @@ test "once every node is back, an erasure ends and all fall quiet" (seed: Int, o
   var simulation = Simulation(outage.nodes, Faults { loss: outage.loss }, seed)
   var actions: List<Action> = [
     :crash(1),
-    :ask(0, 7, create),
+    :ask(0, 7, create, none),
     :wait_for_answers,
-    :ask(0, 7, :change(:withdraw, none)),
+    :ask(0, 7, :change(:withdraw, none), none),
     :wait_for_answers,
   ]
 
@@ -235,14 +237,14 @@ test "once every node is back, an erasure ends and all fall quiet" (seed: Int, o
 
 test "reads at the other nodes don't stop the last one from erasing its marker" (seed: Int) {
   var simulation = run([], seed)
-  simulation.perform(:ask(0, 7, :change(:withdraw, none)))
+  simulation.perform(:ask(0, 7, :change(:withdraw, none), none))
 
   // Node 2 misses the order to forget, and node 0 crashes before it can send another.
   while not simulation.cluster.nodes[0].acceptor.is_retired(7) { simulation.perform(:wait(1)) }
   for action in [Action.split([2]), :restart(0), :wait(20), :heal] { simulation.perform(action) }
   expect simulation.cluster.nodes[2].acceptor.vote(7) is not none
   for _ in 0..20 {
-    for action in [Action.ask(0, 7, :show), :wait(1000)] { simulation.perform(action) }
+    for action in [Action.ask(0, 7, :show, none), :wait(1000)] { simulation.perform(action) }
   }
 
   expect simulation.log.count(entry => entry.event == :erased(7)) == 1

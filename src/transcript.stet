@@ -1,4 +1,5 @@
 // Puts a run into words.
+import ./agenda { Request }
 import ./decision { Doubt, Goal, Outcome, Refusal }
 import ./node { Node }
 import ./quote { Number, Quote, Revision, Terms }
@@ -17,8 +18,7 @@ pub fn transcript(run: Simulation, names: [Text]) -> Text {
 
 fn describe_event(event: Event, names: [Text]) -> Text {
   match event {
-    :asked(node, request) =>
-      "#{request.ticket} {names[node]}: {describe_request(request.number, request.goal)}"
+    :asked(node, request) => "#{request.ticket} {names[node]}: {describe_request(request)}"
     :answered(_, request, outcome) => "#{request.ticket} {describe_outcome(outcome)}"
     :erased(number) => "quote {number} is erased"
     :crashed(node) => "{names[node]} crashes"
@@ -29,9 +29,11 @@ fn describe_event(event: Event, names: [Text]) -> Text {
 }
 
 // In the words that a script would use.
-fn describe_request(number: Number, goal: Goal) -> Text {
-  words = describe_goal(number, goal)
-  if goal.reference() is some(reference) { "{words} ref {reference}" } else { words }
+fn describe_request(request: Request) -> Text {
+  var words = describe_goal(request.number, request.goal)
+  if request.goal.reference() is some(reference) { words.add(" ref {reference}") }
+  if request.limit is some(limit) { words.add(" within {limit}") }
+  words
 }
 
 fn describe_goal(number: Number, goal: Goal) -> Text {

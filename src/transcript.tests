@@ -1,4 +1,3 @@
-import ./agenda { Request }
 import ./quote { Change }
 import ./script
 
@@ -24,11 +23,13 @@ test "a refusal and a doubt are never worded as each other" (refusal: Refusal, d
   expect describe_outcome(:uncertain(doubt)).starts_with("uncertain: ")
 }
 
-test "a request is printed as a script would make it" (number: Number, goal: Goal) {
+test "a request is printed as a script would make it" (request: Request) {
+  Request { number, goal, limit, .. } = request
+
   // No script can ask for these.
   if goal is :erase | :change(:revise(Change { panels: none, price: none, .. }), _) { return }
-  text = "nodes north\nnorth: {describe_request(number, goal)}"
-  expect script.parse(text).actions == [:ask(0, number, goal)]
+  text = "nodes north\nnorth: {describe_request(request)}"
+  expect script.parse(text).actions == [:ask(0, number, goal, limit)]
 }
 
 fn answered(goal: Goal, outcome: Outcome) -> Entry {

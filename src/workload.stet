@@ -83,7 +83,7 @@ fn Clients.repair(edit self, edit run: Simulation) {
 
 fn Clients.resend(edit self, edit run: Simulation) {
   for request in replace(edit @unsettled, []) {
-    run.perform(:ask(@rng.below(@node_count), request.number, request.goal))
+    run.perform(:ask(@rng.below(@node_count), request.number, request.goal, none))
   }
 }
 
@@ -103,11 +103,11 @@ fn Clients.request(edit self) -> Action {
   // Now and then someone comes back to an earlier quote, which may be frozen or erased by now.
   if @chance(10) {
     number = @rng.between(1, @last_number)
-    return :ask(node, number, if @chance(50) { @creation() } else { @work_on(node, number) })
+    return :ask(node, number, if @chance(50) { @creation() } else { @work_on(node, number) }, none)
   }
 
   number = @in_play[@rng.below(@in_play.size)]
-  :ask(node, number, if @created.has(number) { @work_on(node, number) } else { @creation() })
+  :ask(node, number, if @created.has(number) { @work_on(node, number) } else { @creation() }, none)
 }
 
 fn Clients.creation(edit self) -> Goal {

@@ -253,7 +253,7 @@ fn check_run(seed: Int, nodes: FewNodes, weather: Weather, resend: Bool = false)
   // Reading each quote at every node brings out any edit that's still waiting to land.
   numbers = Set.of(sendings.map(request => request.number)).keys()
   for node in 0..nodes {
-    for number in numbers { run.perform(:ask(node, number, :show)) }
+    for number in numbers { run.perform(:ask(node, number, :show, none)) }
     run.perform(:wait_for_answers)
   }
 
@@ -261,7 +261,7 @@ fn check_run(seed: Int, nodes: FewNodes, weather: Weather, resend: Bool = false)
   named =
     Set.of(sendings.filter_map(request => (request.number, try request.goal.reference()))).keys()
   for at, (number, reference) in named {
-    run.perform(:ask(at % nodes, number, :check(reference)))
+    run.perform(:ask(at % nodes, number, :check(reference), none))
     run.perform(:wait_for_answers)
   }
 
@@ -376,7 +376,7 @@ data Sending { node: u8, verb: u8, value: Bool, name: Bool, pause_ms: u8, crashe
 test "edits and checks that share references fit one desk" (seed: Int, sendings: [Sending; 12]) {
   set_time_limit(120s)
   var run = Simulation(3, Faults { loss: each(0, 20), echo: 30 }, seed)
-  run.perform(:ask(0, 7, :change(:create(Terms { panels: 12, price: 9800 }), "c")))
+  run.perform(:ask(0, 7, :change(:create(Terms { panels: 12, price: 9800 }), "c"), none))
   run.perform(:wait_for_answers)
   for sending in sendings {
     node = Int(sending.node) % 3
@@ -390,7 +390,7 @@ test "edits and checks that share references fit one desk" (seed: Int, sendings:
       else => :check(reference)
     }
 
-    run.perform(:ask(node, 7, goal))
+    run.perform(:ask(node, 7, goal, none))
     run.perform(:wait(sending.pause_ms % 32))
     if sending.crashes { run.perform(:restart(node)) }
   }
