@@ -725,3 +725,43 @@ test "a long limit doesn't make a node try for longer" with scenarios {
     }
   })
 }
+
+test "an edit whose time is up is only refused if it never lands" with scenarios {
+  set_time_limit(120s)
+  var endings = Set<(Text, Bool)>()
+  with_tool(() => {
+    for seed in 1..=20 {
+      for limit in 1..=30 {
+        lines = creating("north", 7)
+          + asking("north", "revise 7 price 9000 within {limit}")
+          + "wait 100\nsouth: show 7\n"
+        answers = answers_in(output_of(lines, "run - --seed {seed}"))
+        endings.add((answers[1].replace(" {limit} ms", " N ms"), answers[2].contains("9000.00")))
+      }
+    }
+  })
+
+  expect endings.keys().sorted() == [
+    ("accepted: revision 2, 12 panels for 9000.00", true),
+    ("refused: not done within N ms", false),
+    (
+      "uncertain: not done within N ms; the edit was sent out, and may have landed or may yet",
+      true,
+    ),
+  ]
+}
+
+test "a request with a reference isn't refused when its time is up, even in a queue"
+    with scenarios {
+  again = "revise 7 price 9000 ref a"
+  lines = created_as_c
+    + asking("south", again)
+    + "split north\nnorth: {again} within 300\nnorth: {again} within 100\n"
+    + "north: check 7 ref a within 200\n"
+  with_tool(() => {
+    output = output_of(lines)
+    expect answers_in(output)[2..]
+      == [100, 200, 300].map(ms => cannot_tell("not done within {ms} ms"))
+    expect output.contains("Edits: 2 accepted, 0 refused, 2 uncertain\n")
+  })
+}

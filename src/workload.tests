@@ -1,6 +1,6 @@
 // Checks random runs against one plain quote on one desk. The model is written from the spec's
 // words, and sees only what the clients were told.
-import ./decision { Refusal }
+import ./decision { Limit, Refusal }
 import ./quote { Objection, Quote }
 
 type Stage = absent | open | frozen | withdrawn
@@ -96,7 +96,8 @@ fn Desk.after(self, fact: Fact) -> Desk? {
   if is_true { self } else { none }
 }
 
-// An edit that's refused for want of a node or a majority gives no fact, so it had better not land.
+// An edit that's refused for want of a node, a majority or time gives no fact, so it had better not
+// land.
 fn facts_of(goal: Goal, outcome: Outcome) -> List<Fact> {
   match (goal, outcome) {
     (:change(request, reference), :accepted(made, quote)) => [
@@ -133,7 +134,7 @@ fn facts_of_refusal(goal: Goal, refusal: Refusal) -> List<Fact> {
       :objected(request, reference, :withdrawn),
     ]
     (:check(reference), :objection(:withdrawn)) => [:was_withdrawn, :checked(reference, none)]
-    (_, :no_majority | :node_down) => []
+    (_, :no_majority | :out_of_time(_) | :node_down) => []
     else => panic("{goal} can't be refused as {refusal}")
   }
 }
@@ -375,10 +376,26 @@ data Sending { node: u8, verb: u8, value: Bool, name: Bool, pause_ms: u8, crashe
 // two references.
 test "edits and checks that share references fit one desk" (seed: Int, sendings: [Sending; 12]) {
   set_time_limit(120s)
+  check_sendings(seed, sendings, [none; 12])
+}
+
+// A round takes some 20 ms, so these end in each of its phases, and in the queue.
+type ShortLimit = Limit where it <= 60
+
+test "so do those that have limits" (
+  seed: Int,
+  sendings: [Sending; 12],
+  limits: [ShortLimit?; 12],
+) {
+  set_time_limit(120s)
+  check_sendings(seed, sendings, limits)
+}
+
+fn check_sendings(seed: Int, sendings: [Sending; 12], limits: [ShortLimit?; 12]) {
   var run = Simulation(3, Faults { loss: each(0, 20), echo: 30 }, seed)
   run.perform(:ask(0, 7, :change(:create(Terms { panels: 12, price: 9800 }), "c"), none))
   run.perform(:wait_for_answers)
-  for sending in sendings {
+  for at, sending in sendings {
     node = Int(sending.node) % 3
     reference: Reference = if sending.name { "a" } else { "b" }
     value = if sending.value { 1 } else { 2 }
@@ -390,11 +407,17 @@ test "edits and checks that share references fit one desk" (seed: Int, sendings:
       else => :check(reference)
     }
 
-    run.perform(:ask(node, 7, goal, none))
+    run.perform(:ask(node, 7, goal, limits[at]))
     run.perform(:wait(sending.pause_ms % 32))
     if sending.crashes { run.perform(:restart(node)) }
   }
 
   run.settle()
+
+  // Reading at every node brings out any edit that's still waiting to land.
+  for node in 0..3 {
+    for action in [Action.ask(node, 7, :show, none), :wait_for_answers] { run.perform(action) }
+  }
+
   expect is_explained(told_about(7, run.log))
 }
