@@ -31,22 +31,32 @@ pub spec data Inbox { asked: SpecMap<Ticket, Request>, served: SpecSet<Ticket> }
 
 pub type Agenda {
   tasks: Map<Number, Task> = Map(),
-  waiting: Map<Ticket, Request> = Map(),
-  // The order of each quote's requests. One whose time is up keeps its place and is skipped, since
-  // taking it from the middle of a long queue would be slow.
-  queues: Map<Number, Deque<Ticket>> = Map(),
+  waiting: Map<Number, Deque<Request>> = Map(),
+  // The waiting requests that have a limit. One whose time is up leaves this, and is skipped when
+  // its turn comes, since taking it from the middle of a long queue would be slow.
+  timed: Map<Ticket, Request> = Map(),
   tasks_started: Int = 0,
   pub readonly inbox: ProofOnly<Inbox> = proof_only(Inbox { asked: SpecMap(), served: SpecSet() }),
 }
   claim every ticket in @inbox.served.keys() { @inbox.asked.has(ticket) }
-  claim every ticket, request in @waiting {
+  claim every number, queue in @waiting { @inbox.is_queue_for(number, queue.items()) }
+  claim every ticket, request in @timed {
     request.ticket == ticket
+      and request.limit is not none
       and @inbox.asked.get(ticket) == request
       and not @inbox.served.has(ticket)
   }
-  claim every number, queue in @queues {
-    every ticket in queue.items() { @inbox.asked.get(ticket)?.number == number }
+
+// Each of these was asked about this quote, and is only here once. If it has no limit, it hasn't
+// been served.
+spec fn Inbox.is_queue_for(self, number: Number, queue: [Request]) -> Bool {
+  every at in 0..queue.size {
+    queue[at].number == number
+      and @asked.get(queue[at].ticket) == queue[at]
+      and (queue[at].limit is not none or not @served.has(queue[at].ticket))
+      and every before in 0..at { queue[before].ticket != queue[at].ticket }
   }
+}
 
 pub fn Agenda.new() -> Agenda { Agenda {} }
 
@@ -58,8 +68,8 @@ pub fn Agenda.enqueue(edit self, request: Request) {
   proved require not @inbox.asked.has(request.ticket)
 
   @inbox = proof_only(Inbox { ..@inbox, asked: @inbox.asked.with_entry(request.ticket, request) })
-  @waiting[request.ticket] = request
-  @queues.get_or_insert(request.number, Deque()).push_back(request.ticket)
+  @waiting.get_or_insert(request.number, Deque()).push_back(request)
+  if request.limit is not none { @timed[request.ticket] = request }
 }
 
 pub fn Agenda.next_request(edit self, number: Number) -> Request? {
@@ -74,23 +84,20 @@ pub fn Agenda.next_request(edit self, number: Number) -> Request? {
   claim identical(@inbox.asked, (old @inbox).asked)
   claim every ticket in (old @inbox).served.keys() { @inbox.served.has(ticket) }
 
-  while @next_ticket(number) is some(ticket) {
-    if @take_waiting(ticket) is some(request) { return request }
+  loop {
+    edit queue = @waiting.get(number) else return none
+    request = try queue.pop_front()
+    if queue.is_empty() { _ = @waiting.swap_remove(number) }
+    if request.limit is none or @timed.swap_remove(request.ticket) is not none {
+      @inbox = proof_only(Inbox { ..@inbox, served: @inbox.served.with_key(request.ticket) })
+      return request
+    }
   }
-
-  none
 }
 
-fn Agenda.next_ticket(edit self, number: Number) -> Ticket? {
-  edit queue = @queues.get(number) else return none
-  ticket = try queue.pop_front()
-  if queue.is_empty() { _ = @queues.swap_remove(number) }
-  ticket
-}
-
-// Takes a request out of its queue, wherever it stands, if it's still there.
-pub fn Agenda.take_waiting(edit self, ticket: Ticket) -> Request? {
-  request = try @waiting.swap_remove(ticket)
+// Takes a request that has a limit out of its turn, if it's still waiting.
+pub fn Agenda.take_timed(edit self, ticket: Ticket) -> Request? {
+  request = try @timed.swap_remove(ticket)
   @inbox = proof_only(Inbox { ..@inbox, served: @inbox.served.with_key(ticket) })
   request
 }

@@ -266,7 +266,7 @@ fn Node.expire(edit self, number: Number, ticket: Ticket, edit output: Output) {
     return @finish(number, @proposer.give_up(number, :limit), edit output)
   }
 
-  request = @agenda.take_waiting(ticket) else return
+  request = @agenda.take_timed(ticket) else return
   outcome = @proposer.pass_over(request.number, request.goal, ticket, request.limit)
   output.reports.push(:answered(ticket, outcome))
 }

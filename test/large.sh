@@ -40,6 +40,17 @@ awk 'BEGIN {
 grep -qx 'Edits: 60000 accepted, 20000 refused, 0 uncertain' out
 [ "$(grep -c '^Quote [0-9]*[13579] on' out)" = 20000 ]
 
+# A node that's cut off has 200,000 requests in one queue, whose limits end in no order. Each is
+# answered on time, and the edit that's behind them all lands once the network heals.
+awk 'BEGIN {
+  print "nodes a b c\nsplit a\na: create 1 panels 1 price 1"
+  for (i = 0; i < 200000; i++) print "a: withdraw 1 within " 1 + i * 7919 % 2000
+  print "a: revise 1 price 2 within 4294967295\nwait 2000\nheal"
+}' | "$PROGRAM" run - > out
+[ "$(grep -cE '^ *([0-9]+) ms  #[0-9]+ refused: not done within \1 ms$' out)" = 200000 ]
+grep -qx 'Edits: 2 accepted, 200000 refused, 0 uncertain' out
+grep -qx 'Quote 1 on a, b, c: revision 2, 1 panel for 2.00' out
+
 # Every request of a long and stormy run is answered.
 "$PROGRAM" random --nodes 5 --requests 100000 --loss 10 --echo 10 --outages 5 > out
 [ "$(grep -cE '#[0-9]+ (accepted|refused|uncertain|shown):' out)" = 100000 ]
