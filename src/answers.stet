@@ -64,8 +64,12 @@ pub spec fn last_round(
 // All of a ticket's rounds work on the request that was made with it.
 pub proof fn serves_its_request(cluster: Cluster, round: Round, node: NodeId, request: Request) {
   require has_run(cluster, round), is_for(round, node, request)
-  claim cluster.asked(node, request.ticket)
-    == Request { ticket: request.ticket, number: round.job.number, goal: round.job.goal }
+  claim cluster.asked(node, request.ticket) == Request {
+    ticket: request.ticket,
+    number: round.job.number,
+    goal: round.job.goal,
+    limit: round.job.limit,
+  }
 }
 
 pub proof fn has_a_last_round(cluster: Cluster, node: NodeId, request: Request, outcome: Outcome) {

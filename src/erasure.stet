@@ -5,7 +5,7 @@ import ./answers { has_landed, is_for, last_round, was_turned_away }
 import ./cluster { Cluster }
 import ./consensus
 import ./consensus { has_run, is_chosen, is_unanimous_marker }
-import ./decision { Attempt, Goal, Outcome }
+import ./decision { Attempt, Outcome }
 import ./freshness
 import ./freshness { is_made_between }
 import ./lineage
@@ -153,12 +153,14 @@ proof fn makes_no_attempt(
 
 // All that can be said of a quote that's gone. No edit lands, and no terms are shown. Only the
 // withdrawal itself may be told that it has already landed.
-pub spec fn says_it_is_gone(outcome: Outcome, goal: Goal) -> Bool {
+pub spec fn says_it_is_gone(outcome: Outcome, request: Request) -> Bool {
+  goal = request.goal
   match outcome {
     :shown(quote) => goal is not :change(_, _) and quote.status is :withdrawn
     :refused(:reference_taken) => goal is :change(_, some(_))
     :refused(refusal) | :uncertain(:earlier_sending(refusal)) => outcome == goal.refusing(refusal)
-      and refusal is :objection(:withdrawn | :missing) | :retired | :no_majority | :node_down
+      and (refusal is :objection(:withdrawn | :missing) | :retired | :no_majority | :node_down
+        or (refusal is :out_of_time(limit) and request.limit == limit))
     :erased => goal is :erase
     :uncertain(doubt) => doubt is :node_crashed
     :already_landed(_, quote) => goal is :change(:withdraw, some(_)) and quote.status is :withdrawn
@@ -179,7 +181,7 @@ proof fn finds_it_gone(
   require is_chosen(before, marker),
     marker.number == request.number,
     marker.quote.status is :withdrawn
-  claim says_it_is_gone(outcome, request.goal)
+  claim says_it_is_gone(outcome, request)
 
   case = after.nodes[node].proposer.history.cases.get(request.ticket) else return
   if case.job.attempts.first() is some(attempt) {
@@ -210,7 +212,7 @@ pub proof fn stays_gone(
 ) {
   require is_withdrawn(before, request.number), is_made_between(before, after, node, request)
   require after.may_tell(node, request, outcome)
-  claim says_it_is_gone(outcome, request.goal)
+  claim says_it_is_gone(outcome, request)
 
   // With no reference there's no earlier sending to be in doubt about, whatever `refusing` says.
   claim match request.goal {
@@ -224,7 +226,7 @@ pub proof fn stays_gone(
     if is_chosen(before, marker)
         and marker.number == request.number
         and marker.quote.status is :withdrawn {
-      says_it_is_gone(outcome, request.goal)
+      says_it_is_gone(outcome, request)
     }
   } by {
     finds_it_gone(before, after, node, request, outcome, marker)
@@ -272,6 +274,7 @@ pub proof fn stays_erased(
     :retired => request.goal is :change(:create(_), _)
     :objection(:missing) => request.goal is not :change(:create(_), _)
     :no_majority | :node_down => true
+    :out_of_time(limit) => request.limit == limit
     else => outcome is :uncertain(:node_crashed)
   }
 

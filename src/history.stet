@@ -1,6 +1,6 @@
 // What a proposer has done, which only proofs keep. It follows each client's request from its first
 // round to its answer, across any number of retries.
-import ./decision { Attempt, Goal, Job, Outcome, Ticket }
+import ./decision { Attempt, Goal, Job, Limit, Outcome, Ticket }
 import ./protocol { Ballot, Order, Reply }
 import ./quote { Number }
 import ./round { Round }
@@ -22,9 +22,9 @@ pub spec data History {
 }
 
 // What a ticket's job set out to do, if it has begun.
-pub spec fn History.subject(self, ticket: Ticket) -> (Number, Goal)? {
+pub spec fn History.subject(self, ticket: Ticket) -> (Number, Goal, Limit?)? {
   case = try @cases.get(ticket)
-  (case.job.number, case.job.goal)
+  (case.job.number, case.job.goal, case.job.limit)
 }
 
 pub spec fn History.is_new(self, ticket: Ticket) -> Bool {
@@ -84,6 +84,7 @@ pub spec fn History.has_filed(self, round: Round) -> Bool {
   case = @cases.get(ticket) else return false
   case.job.number == round.job.number
     and case.job.goal == round.job.goal
+    and case.job.limit == round.job.limit
     and (every attempt in round.job.attempts { case.job.attempts.has(attempt) })
     and every attempt in case.job.attempts {
       attempt.ballot >= round.ballot or round.job.attempts.has(attempt)
@@ -112,6 +113,11 @@ pub spec fn History.explains(self, job: Job, outcome: Outcome) -> Bool {
     :refused(:no_majority) | :uncertain(:earlier_sending(:no_majority)) =>
       job.attempts.is_empty() and outcome == job.goal.refusing(:no_majority)
     :uncertain(:no_majority) => not job.attempts.is_empty()
+    :refused(:out_of_time(limit)) | :uncertain(:earlier_sending(:out_of_time(limit))) => job.limit
+        == limit
+      and job.attempts.is_empty()
+      and outcome == job.goal.refusing(:out_of_time(limit))
+    :uncertain(:out_of_time(limit)) => job.limit == limit and not job.attempts.is_empty()
     else => any past in @rounds.keys() { past.job == job and past.may_report(outcome) }
   }
 }

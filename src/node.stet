@@ -21,8 +21,8 @@ pub data Output { sent: List<Envelope> = [], timers: List<Timer> = [], reports: 
 pub type Node { pub readonly acceptor: Acceptor, pub readonly proposer: Proposer, agenda: Agenda }
   // Each ticket's job is for the request that was made with that ticket.
   claim every ticket: Ticket {
-    if @proposer.history.subject(ticket) is some((number, goal)) {
-      @agenda.inbox.served.has(ticket) and @asked(ticket) == Request { ticket, number, goal }
+    if @proposer.history.subject(ticket) is some((number, goal, limit)) {
+      @agenda.inbox.served.has(ticket) and @asked(ticket) == Request { ticket, number, goal, limit }
     }
   }
   claim every ticket in @proposer.history.dropped.keys() { @agenda.inbox.served.has(ticket) }
@@ -192,7 +192,7 @@ fn Node.start(
   proved require if ticket is some(fresh) {
     @proposer.history.is_new(fresh)
       and @agenda.inbox.served.has(fresh)
-      and @asked(fresh) == Request { ticket: fresh, number, goal }
+      and @asked(fresh) == Request { ticket: fresh, number, goal, limit }
   } else {
     goal is :erase
   }
