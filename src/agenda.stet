@@ -46,6 +46,9 @@ pub type Agenda {
       and @inbox.asked.get(ticket) == request
       and not @inbox.served.has(ticket)
   }
+  claim every ticket: Ticket {
+    @inbox.asked.get(ticket)?.limit is none or @inbox.served.has(ticket) or @timed.has(ticket)
+  }
 
 // Each of these was asked about this quote, and is only here once. If it has no limit, it hasn't
 // been served.
@@ -82,7 +85,9 @@ pub fn Agenda.next_request(edit self, number: Number) -> Request? {
   }
 
   claim identical(@inbox.asked, (old @inbox).asked)
-  claim every ticket in (old @inbox).served.keys() { @inbox.served.has(ticket) }
+  claim every ticket: Ticket {
+    @inbox.served.has(ticket) == ((old @inbox).served.has(ticket) or result?.ticket == ticket)
+  }
 
   loop {
     edit queue = @waiting.get(number) else return none

@@ -18,6 +18,16 @@ pub type Report = answered(Ticket, Outcome) | forgot(Number)
 
 pub data Output { sent: List<Envelope> = [], timers: List<Timer> = [], reports: List<Report> = [] }
 
+pub spec fn Output.answers(self, ticket: Ticket) -> Bool {
+  any report in @reports { report is :answered(answered, _) and answered == ticket }
+}
+
+pub spec fn Output.has_timer_for(self, request: Request, ms: Int) -> Bool {
+  any timer in @timers {
+    timer.is_exact and timer.min_ms == ms and timer.alarm == :limit(request.number, request.ticket)
+  }
+}
+
 pub type Node { pub readonly acceptor: Acceptor, pub readonly proposer: Proposer, agenda: Agenda }
   // Each ticket's job is for the request that was made with that ticket.
   claim every ticket: Ticket {
@@ -33,6 +43,23 @@ pub type Node { pub readonly acceptor: Acceptor, pub readonly proposer: Proposer
 
 // The request that the node was given with this ticket, if any.
 pub spec fn Node.asked(self, ticket: Ticket) -> Request? { @agenda.inbox.asked.get(ticket) }
+
+// The request is waiting, or is being served.
+pub spec fn Node.is_open(self, ticket: Ticket) -> Bool {
+  request = @asked(ticket) else return false
+  not @agenda.inbox.served.has(ticket) or @proposer.client(request.number) == ticket
+}
+
+spec fn Node.accounts_for(self, output: Output, ticket: Ticket) -> Bool {
+  @is_open(ticket) or output.answers(ticket)
+}
+
+// No request has been dropped without an answer since the earlier time.
+spec fn Node.loses_none(self, output: Output, earlier: Node, earlier_output: Output) -> Bool {
+  every ticket: Ticket {
+    if earlier.accounts_for(earlier_output, ticket) { @accounts_for(output, ticket) }
+  }
+}
 
 // A crash has put an end to any work on every request that the node has been given.
 pub spec fn Node.has_dropped_all(self) -> Bool {
@@ -126,6 +153,27 @@ pub fn Node.handle(edit self, input: Input) -> Output {
     }
   }
 
+  // A request stays open until it's answered, or its node crashes.
+  claim every ticket: Ticket {
+    if (old self).is_open(ticket) or input.request_with(ticket) is not none {
+      @is_open(ticket) or result.answers(ticket) or input is :crash | :restart
+    }
+  }
+
+  // A limit's timer is set as the request is made. If that's still open when it rings, it's
+  // answered.
+  claim if input is :request(request) and request.limit is some(limit) {
+    result.has_timer_for(request, limit)
+  }
+
+  claim if input is :alarm(:limit(number, ticket))
+      and (old self).is_open(ticket)
+      and @asked(ticket) is some(request)
+      and request.number == number
+      and request.limit is not none {
+    result.answers(ticket)
+  }
+
   var output = Output {}
   match input {
     :request(request) => @admit(request, edit output)
@@ -150,6 +198,9 @@ fn Node.admit(edit self, request: Request, edit output: Output) {
     @agenda.inbox.asked,
     (old @agenda).inbox.asked.with_entry(request.ticket, request),
   )
+  claim @loses_none(output, old self, old output)
+  claim @accounts_for(output, request.ticket)
+  claim if request.limit is some(limit) { output.has_timer_for(request, limit) }
 
   if limit_timer(request) is some(timer) { output.timers.push(timer) }
   @agenda.enqueue(request)
@@ -161,6 +212,8 @@ fn Node.admit(edit self, request: Request, edit output: Output) {
 fn Node.serve_next(edit self, number: Number, edit output: Output) {
   proved require @vouches_for(output)
   claim @vouches_for(output) and @is_later_alone(old self)
+  claim @loses_none(output, old self, old output)
+  claim (old output).timers.is_prefix_of(output.timers)
 
   if @proposer.is_serving(number) { return }
   if @acceptor.is_retired(number) { return @turn_away(number, edit output) }
@@ -173,6 +226,8 @@ fn Node.serve_next(edit self, number: Number, edit output: Output) {
 fn Node.turn_away(edit self, number: Number, edit output: Output) {
   proved require @vouches_for(output) and @acceptor.is_retired(number)
   claim @vouches_for(output) and @is_later_alone(old self)
+  claim @loses_none(output, old self, old output)
+  claim identical(output.timers, (old output).timers)
 
   while @agenda.next_request(number) is some(request) {
     outcome = @proposer.turn_away(number, request.goal, request.ticket, request.limit)
@@ -197,6 +252,10 @@ fn Node.start(
     goal is :erase
   }
 
+  claim @loses_none(output, old self, old output)
+  claim if ticket is some(fresh) { @is_open(fresh) }
+  claim (old output).timers.is_prefix_of(output.timers)
+
   proved require @vouches_for(output)
   claim @vouches_for(output) and @is_later_alone(old self)
 
@@ -209,6 +268,8 @@ fn Node.start(
 fn Node.send_orders(self, number: Number, edit output: Output) {
   proved require @vouches_for(output)
   claim @vouches_for(output)
+  claim identical(output.reports, (old output).reports)
+    and identical(output.timers, (old output).timers)
 
   for to in 0..@proposer.node_count {
     order = @proposer.order_for(number, to) else continue
@@ -219,6 +280,7 @@ fn Node.send_orders(self, number: Number, edit output: Output) {
 fn Node.obey(edit self, sender: NodeId, order: Order, edit output: Output) {
   proved require output.sent.is_empty() and output.reports.is_empty()
   claim @vouches_for(output) and @is_later_by(:order(order), old self)
+  claim @loses_none(output, old self, old output)
 
   (number, ballot) = order.subject()
   reply = Reply { from: @proposer.id, number, ballot, answer: @acceptor.answer(order) }
@@ -233,6 +295,7 @@ fn Node.obey(edit self, sender: NodeId, order: Order, edit output: Output) {
 fn Node.hear(edit self, reply: Reply, edit output: Output) {
   proved require @vouches_for(output)
   claim @vouches_for(output) and @is_later_by(:reply(reply), old self)
+  claim @loses_none(output, old self, old output)
 
   match @proposer.hear(reply) {
     :unchanged => {}
@@ -244,6 +307,7 @@ fn Node.hear(edit self, reply: Reply, edit output: Output) {
 fn Node.retry(edit self, number: Number, task_id: Int, edit output: Output) {
   proved require @vouches_for(output)
   claim @vouches_for(output) and @is_later_alone(old self)
+  claim @loses_none(output, old self, old output)
 
   match @agenda.retry(number, task_id) {
     :too_late => {}
@@ -261,6 +325,13 @@ fn Node.retry(edit self, number: Number, task_id: Int, edit output: Output) {
 fn Node.expire(edit self, number: Number, ticket: Ticket, edit output: Output) {
   proved require @vouches_for(output)
   claim @vouches_for(output) and @is_later_alone(old self)
+  claim @loses_none(output, old self, old output)
+  claim if (old self).is_open(ticket)
+      and @asked(ticket) is some(request)
+      and request.number == number
+      and request.limit is not none {
+    output.answers(ticket)
+  }
 
   if @proposer.client(number) == ticket {
     return @finish(number, @proposer.give_up(number, :limit), edit output)
@@ -275,6 +346,8 @@ fn Node.finish(edit self, number: Number, ending: Ending, edit output: Output) {
   proved require if ending.ticket is some(ticket) { @stands_by(:answered(ticket, ending.outcome)) }
   proved require @vouches_for(output)
   claim @vouches_for(output) and @is_later_alone(old self)
+  claim @loses_none(output, old self, old output)
+  claim if ending.ticket is some(ticket) { output.answers(ticket) }
 
   @agenda.end(number)
   if ending.ticket is some(ticket) { output.reports.push(:answered(ticket, ending.outcome)) }
@@ -297,6 +370,7 @@ fn Node.watch(self, number: Number, edit output: Output) {
 fn Node.sweep(edit self, number: Number, ballot: Ballot, edit output: Output) {
   proved require @vouches_for(output)
   claim @vouches_for(output) and @is_later_alone(old self)
+  claim @loses_none(output, old self, old output)
 
   if @holds_marker(number) and @acceptor.promised(number) == ballot and @proposer.is_idle(number) {
     @start(number, :erase, none, none, edit output)

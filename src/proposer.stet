@@ -114,6 +114,15 @@ pub fn Proposer.client(self, number: Number) -> Ticket? { (try @rounds.get(numbe
 
 pub fn Proposer.is_serving(self, number: Number) -> Bool { @client(number) is not none }
 
+// It still serves each client that it did, except for this one.
+pub spec fn Proposer.has_let_go(self, ticket: Ticket?, earlier: Proposer) -> Bool {
+  every number: Number {
+    earlier.client(number) is none
+      or earlier.client(number) == ticket
+      or @client(number) == earlier.client(number)
+  }
+}
+
 // This may replace a sweep, but never a client's job, whose edit may have been sent out.
 pub fn Proposer.start(
   edit self,
@@ -216,6 +225,12 @@ pub fn Proposer.hear(edit self, reply: Reply) -> Progress {
     @history.has_ended(ticket, ending.outcome)
   }
 
+  claim if result is :finished(ending) {
+    @has_let_go(ending.ticket, old self)
+  } else {
+    @has_let_go(none, old self)
+  }
+
   if reply.answer is :outranked(ballot) { @note_ballot(ballot) }
   if not @pass_on(reply) { return :unchanged }
   :finished(outcome) = @rounds[reply.number].phase() else return :advanced
@@ -229,6 +244,7 @@ fn Proposer.pass_on(edit self, reply: Reply) -> Bool {
   claim every ticket: Ticket { @history.subject(ticket) == (old @history).subject(ticket) }
   claim identical(@history.turned_away, (old @history).turned_away)
   claim identical(@history.dropped, (old @history).dropped)
+  claim @has_let_go(none, old self)
 
   @history = proof_only(History { ..@history, replies: @history.replies.with_key(reply) })
   edit running = @rounds.get(reply.number) else return false
@@ -251,6 +267,7 @@ fn Proposer.end(edit self, number: Number, outcome: Outcome) -> Ending {
   claim (old @rounds).get(number) is some(last)
     and result == Ending { ticket: last.job.ticket, outcome }
     and identical(@history, (old @history).with_case(last.job, outcome))
+  claim @has_let_go(result.ticket, old self)
 
   running = @rounds.swap_remove(number) else panic("only a job that's running can end")
   @history = proof_only(@history.with_case(running.job, outcome))
@@ -268,6 +285,7 @@ pub fn Proposer.give_up(edit self, number: Number, cause: Timeout) -> Ending {
   claim identical(@history.dropped, (old @history).dropped)
   claim identical(@history.replies, (old @history).replies)
   claim if result.ticket is some(ticket) { @history.has_ended(ticket, result.outcome) }
+  claim result.ticket == (old self).client(number) and @has_let_go(result.ticket, old self)
 
   running = @rounds.get(number) else panic("only a job that's running is given up")
   @end(number, running.job.timed_out(cause))
