@@ -87,6 +87,12 @@ pub proof fn has_a_last_round(cluster: Cluster, node: NodeId, request: Request, 
   serves_its_request(cluster, last, node, request)
 }
 
+// I'm only told that my time is up if I set a limit, and then it's my own that I'm told.
+pub proof fn limit_is_my_own(cluster: Cluster, node: NodeId, request: Request, outcome: Outcome) {
+  require cluster.may_tell(node, request, outcome)
+  claim outcome.limit_reached() is none or outcome.limit_reached() == request.limit
+}
+
 // A refusal allows for every attempt that any of the ticket's rounds made.
 proof fn refusal_knows_attempt(
   cluster: Cluster,

@@ -16,10 +16,18 @@ pub spec fn Input.request_with(self, ticket: Ticket) -> Request? {
 
 pub type Report = answered(Ticket, Outcome) | forgot(Number)
 
+pub spec fn Report.is_for(self, ticket: Ticket) -> Bool {
+  self is :answered(answered, _) and answered == ticket
+}
+
+pub spec fn Report.blames_limit(self) -> Bool {
+  self is :answered(_, outcome) and outcome.limit_reached() is not none
+}
+
 pub data Output { sent: List<Envelope> = [], timers: List<Timer> = [], reports: List<Report> = [] }
 
 pub spec fn Output.answers(self, ticket: Ticket) -> Bool {
-  any report in @reports { report is :answered(answered, _) and answered == ticket }
+  any report in @reports { report.is_for(ticket) }
 }
 
 pub spec fn Output.has_timer_for(self, request: Request, ms: Int) -> Bool {
@@ -74,6 +82,13 @@ pub spec fn Node.stands_by(self, report: Report) -> Bool {
     :answered(ticket, outcome) => @proposer.history.has_ended(ticket, outcome)
     :forgot(number) => @acceptor.record.erasures.has(number)
   }
+}
+
+// It's the answer that any request gets, in its turn, once the node has erased its quote.
+pub spec fn Node.is_too_late(self, report: Report) -> Bool {
+  :answered(ticket, outcome) = report else return false
+  request = @asked(ticket) else return false
+  @acceptor.record.erasures.has(request.number) and outcome == request.goal.too_late()
 }
 
 // The node has done what this message says.
@@ -174,6 +189,15 @@ pub fn Node.handle(edit self, input: Input) -> Output {
     result.answers(ticket)
   }
 
+  // A limit ends no request but its own, and nothing else tells a request that its time is up.
+  claim every report in result.reports {
+    if input is :alarm(:limit(_, ticket)) {
+      report.is_for(ticket) or (@is_too_late(report) and not report.blames_limit())
+    } else {
+      not report.blames_limit()
+    }
+  }
+
   var output = Output {}
   match input {
     :request(request) => @admit(request, edit output)
@@ -201,6 +225,7 @@ fn Node.admit(edit self, request: Request, edit output: Output) {
   claim @loses_none(output, old self, old output)
   claim @accounts_for(output, request.ticket)
   claim if request.limit is some(limit) { output.has_timer_for(request, limit) }
+  claim every report in output.reports { (old output).reports.has(report) or @is_too_late(report) }
 
   if limit_timer(request) is some(timer) { output.timers.push(timer) }
   @agenda.enqueue(request)
@@ -214,6 +239,7 @@ fn Node.serve_next(edit self, number: Number, edit output: Output) {
   claim @vouches_for(output) and @is_later_alone(old self)
   claim @loses_none(output, old self, old output)
   claim (old output).timers.is_prefix_of(output.timers)
+  claim every report in output.reports { (old output).reports.has(report) or @is_too_late(report) }
 
   if @proposer.is_serving(number) { return }
   if @acceptor.is_retired(number) { return @turn_away(number, edit output) }
@@ -228,6 +254,7 @@ fn Node.turn_away(edit self, number: Number, edit output: Output) {
   claim @vouches_for(output) and @is_later_alone(old self)
   claim @loses_none(output, old self, old output)
   claim identical(output.timers, (old output).timers)
+  claim every report in output.reports { (old output).reports.has(report) or @is_too_late(report) }
 
   while @agenda.next_request(number) is some(request) {
     outcome = @proposer.turn_away(number, request.goal, request.ticket, request.limit)
@@ -251,6 +278,8 @@ fn Node.start(
   } else {
     goal is :erase
   }
+
+  claim identical(output.reports, (old output).reports)
 
   claim @loses_none(output, old self, old output)
   claim if ticket is some(fresh) { @is_open(fresh) }
@@ -281,6 +310,7 @@ fn Node.obey(edit self, sender: NodeId, order: Order, edit output: Output) {
   proved require output.sent.is_empty() and output.reports.is_empty()
   claim @vouches_for(output) and @is_later_by(:order(order), old self)
   claim @loses_none(output, old self, old output)
+  claim every report in output.reports { report is :forgot(_) }
 
   (number, ballot) = order.subject()
   reply = Reply { from: @proposer.id, number, ballot, answer: @acceptor.answer(order) }
@@ -296,6 +326,9 @@ fn Node.hear(edit self, reply: Reply, edit output: Output) {
   proved require @vouches_for(output)
   claim @vouches_for(output) and @is_later_by(:reply(reply), old self)
   claim @loses_none(output, old self, old output)
+  claim every report in output.reports {
+    (old output).reports.has(report) or not report.blames_limit()
+  }
 
   match @proposer.hear(reply) {
     :unchanged => {}
@@ -308,6 +341,9 @@ fn Node.retry(edit self, number: Number, task_id: Int, edit output: Output) {
   proved require @vouches_for(output)
   claim @vouches_for(output) and @is_later_alone(old self)
   claim @loses_none(output, old self, old output)
+  claim every report in output.reports {
+    (old output).reports.has(report) or not report.blames_limit()
+  }
 
   match @agenda.retry(number, task_id) {
     :too_late => {}
@@ -333,6 +369,10 @@ fn Node.expire(edit self, number: Number, ticket: Ticket, edit output: Output) {
     output.answers(ticket)
   }
 
+  claim every report in output.reports {
+    (old output).reports.has(report) or @is_too_late(report) or report.is_for(ticket)
+  }
+
   if @proposer.client(number) == ticket {
     return @finish(number, @proposer.give_up(number, :limit), edit output)
   }
@@ -348,6 +388,11 @@ fn Node.finish(edit self, number: Number, ending: Ending, edit output: Output) {
   claim @vouches_for(output) and @is_later_alone(old self)
   claim @loses_none(output, old self, old output)
   claim if ending.ticket is some(ticket) { output.answers(ticket) }
+  claim every report in output.reports {
+    (old output).reports.has(report)
+      or @is_too_late(report)
+      or (ending.ticket is some(ticket) and report == :answered(ticket, ending.outcome))
+  }
 
   @agenda.end(number)
   if ending.ticket is some(ticket) { output.reports.push(:answered(ticket, ending.outcome)) }
@@ -371,6 +416,7 @@ fn Node.sweep(edit self, number: Number, ballot: Ballot, edit output: Output) {
   proved require @vouches_for(output)
   claim @vouches_for(output) and @is_later_alone(old self)
   claim @loses_none(output, old self, old output)
+  claim identical(output.reports, (old output).reports)
 
   if @holds_marker(number) and @acceptor.promised(number) == ballot and @proposer.is_idle(number) {
     @start(number, :erase, none, none, edit output)
@@ -387,6 +433,7 @@ fn Node.crash(edit self) {
 fn Node.restart(edit self, edit output: Output) {
   proved require output.sent.is_empty() and output.reports.is_empty()
   claim @vouches_for(output) and @is_later_alone(old self)
+  claim output.reports.is_empty()
 
   @crash()
   for number in @acceptor.numbers() { @watch(number, edit output) }

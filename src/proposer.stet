@@ -226,7 +226,7 @@ pub fn Proposer.hear(edit self, reply: Reply) -> Progress {
   }
 
   claim if result is :finished(ending) {
-    @has_let_go(ending.ticket, old self)
+    @has_let_go(ending.ticket, old self) and ending.outcome.limit_reached() is none
   } else {
     @has_let_go(none, old self)
   }
@@ -286,6 +286,7 @@ pub fn Proposer.give_up(edit self, number: Number, cause: Timeout) -> Ending {
   claim identical(@history.replies, (old @history).replies)
   claim if result.ticket is some(ticket) { @history.has_ended(ticket, result.outcome) }
   claim result.ticket == (old self).client(number) and @has_let_go(result.ticket, old self)
+  claim cause is :limit or result.outcome.limit_reached() is none
 
   running = @rounds.get(number) else panic("only a job that's running is given up")
   @end(number, running.job.timed_out(cause))
