@@ -6,6 +6,9 @@
   know of sendings at other nodes. Those two are `uncertain`, at the same moment. Is that wanted?
 - A check whose time is up is `uncertain` too, as is every other check that can't tell. No rule below
   demands that, but "refused" could be taken as news of the edit. Should it be `refused`?
+- Rule 13 is taken to mean that my limit never ends another request or takes away its retries. But a
+  node goes straight on, so a flood of tiny limits (300 or more a second on one quote, for seconds)
+  starts rounds so fast that a rival at another node may use up all 12. Should a node hold back?
 
 ## Rules that must always hold
 1. Every branch sees the same quote: one revision never has two different sets of terms.

@@ -44,9 +44,30 @@ comment.
 | `north: show 7` | Reads the quote from a majority. |
 | `north: revise 7 price 9000 ref N-1` | Any edit may carry a reference of 1 to 32 ASCII letters, digits or hyphens. |
 | `north: check 7 ref N-1` | Asks whether the edit with that reference has landed. |
+| `north: show 7 within 500` | Any request may say how long it will wait, from 1 to 4294967295 ms. |
 | `wait`, `wait 500` | Waits for every answer, or for 500 ms. |
 | `crash north`, `restart north` | Stops a node, which keeps only what it has stored, and starts it again. |
 | `split north south`, `heal` | Cuts these nodes off from the rest, and joins them again. |
+
+## When a customer is waiting
+
+A branch that's cut off takes some 6 seconds to give up on each request. With `within`, you have an
+answer by the time that you name, even if your request is still waiting behind others.
+[examples/waiting.quotes](examples/waiting.quotes) prints:
+
+        18 ms  the network splits off north
+        18 ms  #2 north: revise 7 price 9000.00 within 500
+        18 ms  #3 north: show 7 within 200
+       218 ms  #3 refused: not done within 200 ms
+       518 ms  #2 refused: not done within 500 ms
+       518 ms  #4 south: revise 7 price 9500.00 within 15
+       533 ms  #4 uncertain: not done within 15 ms; the edit was sent out, and may have landed or may yet
+       533 ms  #5 design: show 7 within 500
+       560 ms  #5 shown: revision 2, 12 panels for 9500.00
+
+A request whose time is up is refused, with two exceptions, since "refused" has to mean that the edit
+never lands. An edit that has been sent out is uncertain. So is any request with a reference, because
+an earlier sending may have landed. A limit never makes a node try for longer.
 
 ## Settling an uncertain edit
 
@@ -69,7 +90,8 @@ reference or just send the same edit again, at any branch. It can't land twice.
 - If it hadn't landed, sending it again makes it on the quote as it now stands. Name a `revision`,
   or check first, if it shouldn't follow a rival's edit.
 - "An earlier sending may have landed" settles nothing. If the node is down or has no majority, ask
-  another. A withdrawal drops all of a quote's references but its own, and erasure drops that too.
+  another, and if your time was up, allow more. A withdrawal drops all of a quote's references but its
+  own, and erasure drops that too.
 - A check can't tell while there's no such quote, so settle a create by sending it again.
 
 ## How it works
@@ -116,6 +138,13 @@ it there. That's defined by what each round found, and not by the stamps (lineag
   was answered before you asked has landed, or ever will. That includes one that a crash cut short.
 - A marker has no receipt but a withdrawal's, so it holds no terms (lineage.stet).
 
+**Limits** (node.stet, answers.stet). The rules above hold with limits too.
+- As a node takes a request with a limit, it sets a timer for just that long. If the request has no
+  answer when that rings, the node answers it there and then. Ringing it on time is only tested.
+- That timer drops no other request, and answers none, except those that were waiting behind it for
+  a quote that the node has erased. They get the answer that they'd have had in their turn.
+- You're only told that your time is up when your own timer rings, and you're told your own limit.
+
 **The quote** (safety.stet, freshness.stet)
 - No two answers give different terms for one revision.
 - An acceptance freezes the terms that anyone was given for the revision that it names. No later
@@ -133,7 +162,8 @@ it there. That's defined by what each round found, and not by the stamps (lineag
   a withdrawal.
 - Once a run logs a quote as erased, no node holds it again, even as a marker. A new create is
   refused for its number, and any other new request is told that there's no such quote, unless its
-  node is down, crashes or reaches no majority. With a reference, each of those is uncertain.
+  node is down, crashes or reaches no majority, or its own time is up. With a reference, each of
+  those is uncertain.
 - A create is refused for its number only if a client withdrew that very quote, and every node voted
   for its marker.
 - No order about one quote changes what a node has promised, stored or retired for another. A quote
@@ -149,6 +179,9 @@ node that's down, when there was none.
   against a plain model of a single desk.
 - That a check, or an edit that's sent again, gets a definite answer while the quote is live and a
   majority can be reached. The proofs would allow "uncertain" more often than it's given.
+- That a request with a limit is answered by then on the run's clock, that limits which end together
+  keep their order, and that one which isn't reached changes nothing else.
+- That the node goes straight on to the next request, and that others get all of their retries.
 - When `--resend` sends an edit again, and that a quote with many references stays fast.
 - That three branches' competing revisions are all accepted on a sound network, and that work on
   other quotes doesn't make a request run out of time. With many more rivals, some do (NOTES.md).
@@ -161,5 +194,5 @@ node that's down, when there was none.
 ## What's checked as it runs
 
 The program panics if a node answers a request twice, or if an open request has no timer left. It
-also panics if a ballot or a revision overflows, if a stamp is later than its value's ballot, or if
-a job that isn't an edit is recorded as sent out.
+also panics if a ballot or a revision overflows, if a stamp is later than its value's ballot, if a
+job that isn't an edit is recorded as sent out, or if one with no limit is said to have reached it.
