@@ -4,8 +4,8 @@
 - The ticket for `within` says that a request whose time is up is `refused`. That would break rule 4
   for an edit that has been sent out, and rule 11 for an edit with a reference, since a node can't
   know of sendings at other nodes. Those two are `uncertain`, at the same moment. Is that wanted?
-- A check whose time is up is `uncertain` too, as is every other check that can't tell. No rule below
-  demands that, but "refused" could be taken as news of the edit. Should it be `refused`?
+- A check whose time is up is `uncertain` too, as is every other check that can't tell. No rule
+  below demands that, but "refused" could be taken as news of the edit. Should it be `refused`?
 - Rule 13 is taken to mean that my limit never ends another request or takes away its retries. But a
   node goes straight on, so a flood of tiny limits (300 or more a second on one quote, for seconds)
   starts rounds so fast that a rival at another node may use up all 12. Should a node hold back?
@@ -66,9 +66,10 @@
   its time is up, or the quote is withdrawn, missing or erased. That's so even for a first sending.
 - With `random --resend`, each edit has its own reference. While it's uncertain it's sent again, at
   any node, up to three more times. Those come on top of `--requests`, and none is left unsent.
-- A limit is written in digits alone, with no sign. It runs from when the request is made, even while
-  that waits behind others. When it's up, the node goes straight on to that quote's next request.
+- A limit is written in digits alone, with no sign. It runs from when the request is made, even
+  while that waits. When it's up, the node goes straight on to that quote's next request.
 - An edit that has been sent out when its time is up is uncertain, and may still land.
 - Limits that end in the same millisecond are answered in the order of their requests, and a
-  `wait MS` that ends then includes them. An ordinary answer that's ready then may come in their place.
-- A limit that isn't reached changes nothing but its request's own line in the log. `random` sets none.
+  `wait MS` that ends then includes them. An ordinary answer that's ready then may come instead.
+- A limit that isn't reached changes nothing but its request's own line in the log.
+- `random` sets no limits.

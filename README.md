@@ -65,9 +65,9 @@ answer by the time that you name, even if your request is still waiting behind o
        533 ms  #5 design: show 7 within 500
        560 ms  #5 shown: revision 2, 12 panels for 9500.00
 
-A request whose time is up is refused, with two exceptions, since "refused" has to mean that the edit
-never lands. An edit that has been sent out is uncertain. So is any request with a reference, because
-an earlier sending may have landed. A limit never makes a node try for longer.
+A request whose time is up is refused, with two exceptions, since "refused" has to mean that the
+edit never lands. An edit that has been sent out is uncertain. So is any request with a reference,
+because an earlier sending may have landed. A limit never makes a node try for longer.
 
 ## Settling an uncertain edit
 
