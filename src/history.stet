@@ -113,10 +113,10 @@ pub spec fn History.explains(self, job: Job, outcome: Outcome) -> Bool {
     :refused(:no_majority) | :uncertain(:earlier_sending(:no_majority)) =>
       job.attempts.is_empty() and outcome == job.goal.refusing(:no_majority)
     :uncertain(:no_majority) => not job.attempts.is_empty()
-    :refused(:out_of_time(limit)) | :uncertain(:earlier_sending(:out_of_time(limit))) => job.limit
-        == limit
-      and job.attempts.is_empty()
-      and outcome == job.goal.refusing(:out_of_time(limit))
+    :refused(:out_of_time(limit)) | :uncertain(:earlier_sending(:out_of_time(limit))) => {
+      refused = job.goal.refusing(:out_of_time(limit))
+      job.limit == limit and job.attempts.is_empty() and outcome == refused
+    }
     :uncertain(:out_of_time(limit)) => job.limit == limit and not job.attempts.is_empty()
     else => any past in @rounds.keys() { past.job == job and past.may_report(outcome) }
   }

@@ -257,6 +257,8 @@ fn Node.turn_away(edit self, number: Number, edit output: Output) {
   claim every report in output.reports { (old output).reports.has(report) or @is_too_late(report) }
 
   while @agenda.next_request(number) is some(request) {
+    invariant @vouches_for(output) and @is_later_alone(old self)
+
     outcome = @proposer.turn_away(number, request.goal, request.ticket, request.limit)
     output.reports.push(:answered(request.ticket, outcome))
   }
