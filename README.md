@@ -115,12 +115,12 @@ These hold for any number of nodes, however messages are lost, delayed or repeat
 nodes crash. They take it that a node's stored state survives a crash, that no message is forged,
 and that looking up a reference, which is proved to end, doesn't run out of stack.
 An edit has *landed* once a majority has stored a value that was built on it, whichever node carried
-it there. That's defined by what each round found, and not by the stamps (lineage.stet).
+it there (lineage.stet).
 
 **Your request** (answers.stet). Each sending of an edit is a request of its own.
-- Each answer that a run logs is how that request's own job ended, with all of its retries. The only
-  others are "the node is down" for a request that its node never had, and "uncertain" for one that
-  its node dropped in a crash.
+- The answer that a run logs for you is the one that your node reached for that very request. The
+  only others are "the node is down", if it never had your request, and "uncertain", if it dropped
+  your request in a crash.
 - If your edit is refused, for any reason, it hasn't landed and it never will.
 - If it's accepted, it has landed as the revision that you were told, and every later revision is
   built on it. With "already landed", that's true of another sending, and this one never lands.
@@ -139,11 +139,13 @@ it there. That's defined by what each round found, and not by the stamps (lineag
 - A marker has no receipt but a withdrawal's, so it holds no terms (lineage.stet).
 
 **Limits** (node.stet, answers.stet). The rules above hold with limits too.
-- As a node takes a request with a limit, it sets a timer for just that long. If the request has no
-  answer when that rings, the node answers it there and then. Ringing it on time is only tested.
-- That timer drops no other request, and answers none, except those that were waiting behind it for
-  a quote that the node has erased. They get the answer that they'd have had in their turn.
-- You're only told that your time is up when your own timer rings, and you're told your own limit.
+- A node sets a timer for your limit as it takes your request. If you have no answer when that
+  rings, you get one there and then.
+- You're only told that your time is up when a timer for your own request rings, and you're told
+  your own limit. That this comes on time, neither early nor late, is only tested.
+- Your timer ends no other request that's being served. It answers no waiting one either, unless the
+  node has erased that quote, and then with the answer that it would have had anyway. That waiting
+  requests keep their place in the queue is only tested.
 
 **The quote** (safety.stet, freshness.stet)
 - No two answers give different terms for one revision.
@@ -166,12 +168,13 @@ it there. That's defined by what each round found, and not by the stamps (lineag
   those is uncertain.
 - A create is refused for its number only if a client withdrew that very quote, and every node voted
   for its marker.
-- No order about one quote changes what a node has promised, stored or retired for another. A quote
-  that a node has erased never gets a register there again, even if it's asked about (acceptor.stet).
+- Storing or erasing one quote never changes what a node holds for another. Once a node has erased
+  a quote, it never stores it again, even if it's asked about it (acceptor.stet).
 
-The proofs begin at a parsed request, and stop at the entries of the run's log. A node that never
-answered, or always ran out of time, would satisfy them. So would a run that blamed a crash, or a
-node that's down, when there was none.
+The proofs begin at the request that a node is handed, and stop at the answers and erasures in the
+run's log. They don't say that a request gets through: a node that never answered, or always ran out
+of time, would satisfy them. So would a run that blamed a crash, or a node that's down, when there
+was none.
 
 ## What's only tested
 
@@ -181,15 +184,18 @@ node that's down, when there was none.
   majority can be reached. The proofs would allow "uncertain" more often than it's given.
 - That a request with a limit is answered by then on the run's clock, that limits which end together
   keep their order, and that one which isn't reached changes nothing else.
-- That the node goes straight on to the next request, and that others get all of their retries.
+- That when a limit ends, the node goes straight on to the next request, and that others get all of
+  their retries. A flood of requests with limits can make a rival use them all up (REVIEWS.md).
 - When `--resend` sends an edit again, and that a quote with many references stays fast.
 - That three branches' competing revisions are all accepted on a sound network, and that work on
   other quotes doesn't make a request run out of time. With many more rivals, some do (NOTES.md).
 - That erasures finish, with up to 25 nodes and 20% of messages lost, and that each is logged.
+  Constant reads of a withdrawn quote can put its erasure off until they stop (REVIEWS.md).
 - That a node serves a quote's requests in order, and when it gives up.
 - That a create of an unused number is accepted, whichever other numbers have been erased.
 - The simulated network's delays, losses, echoes, crashes and splits.
-- Reading scripts and options, and printing the log, its totals and each node's quotes.
+- Reading scripts and options, handing each request to its node as it was written, and printing the
+  log, its totals and each node's quotes.
 
 ## What's checked as it runs
 
