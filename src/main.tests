@@ -765,3 +765,24 @@ test "a request with a reference isn't refused when its time is up, even in a qu
     expect output.contains("Edits: 2 accepted, 0 refused, 2 uncertain\n")
   })
 }
+
+// The script is refused for a mistake on that line, and nothing runs.
+fn check_mistake(input: Str, line_number: Int, mistake: script.Mistake) {
+  stderr = "quotes: line {line_number}: {mistake.message}\n"
+  with_tool(() => {
+    expect run_command("run -", input: input) == CommandResult { exit_code: 1, stderr }
+  })
+}
+
+test "a price of 9.800 is a mistake, and isn't frozen as 9.80" with scenarios {
+  input = "nodes north south design\nnorth: create 7 panels 12 price 9.800\nwait\n"
+    + "north: accept 7 revision 1\n"
+  check_mistake(input, 2, :bad_price)
+}
+
+test "a price has no sign or exponent, and digits on both sides of any point" with scenarios {
+  price = each("98e2", "12.000", "9.8000", "1E3", "1e-2", "9800.", ".5", "+5", "-0")
+  request = each("create 8 panels 12", "revise 7")
+  input = "nodes solo\nsolo: create 7 panels 12 price 9800\nwait\nsolo: {request} price {price}\n"
+  check_mistake(input, 4, :bad_price)
+}
