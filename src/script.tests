@@ -147,3 +147,53 @@ test "any request may carry a limit, anywhere among its labeled values" {
     :ask(0, 7, :check("a"), 4294967295),
   ]
 }
+
+// The price that a line's request has, or none if the script is refused for it on that line.
+fn price_read(word: Str) -> Price? {
+  script = parse("nodes a\na: revise 7 price {word}") catch bad {
+    expect bad == BadLine { line_number: 2, mistake: :bad_price }
+    return none
+  }
+
+  [:ask(_, _, :change(:revise(change), _), _)] = script.actions else panic("it's one revision")
+  change.price else panic("it has a price")
+}
+
+// What a person reads, a character at a time: digits, and then perhaps a point and one or two more.
+fn cents_written(word: Str) -> Int? {
+  var cents = 0, worth: Int? = none
+  for at, byte in word.bytes {
+    if byte == '.' and worth is none and 0 < at < word.size - 1 {
+      worth = 10
+      continue
+    }
+
+    digit = Int(try byte.to_digit(10))
+    match worth {
+      none => cents = cents * 10 + digit * 100
+      some(0) => return none
+      some(each) => (cents, worth) = (cents + digit * each, each / 10)
+    }
+  }
+
+  cents
+}
+
+test "every short word is read as the price that's written, or refused" {
+  var words: List<Text> = [""]
+  for _ in 1..=5 {
+    words = words.flat_map(word => "019.,eE+-٣".char_list().map(next => "{word}{next}"))
+    expect words.filter(word => price_read(word)?.units != cents_written(word)) == []
+  }
+}
+
+test "any price is read, however many zeros lead it" (price: Price, zeros: u8) {
+  expect price_read("0".repeat(zeros) + price.text()) == price
+}
+
+test price_read {
+  "92233720368547758.07" => 92233720368547758.07
+  "92233720368547758.08" => none
+  "92233720368547758.1"  => none
+  "92233720368547759"    => none
+}
