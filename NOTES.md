@@ -27,13 +27,15 @@
     was answered before I asked has landed, or ever will.
 12. A request with a limit gets one answer, no later than that many milliseconds after I made it.
 13. My limit never cuts another request short.
+14. A price is read just as I wrote it, or my script is refused with its line number and
+    nothing runs.
 
 ## Other rules
 - Every edit that lands makes the next revision, including an acceptance and a withdrawal.
 - A second acceptance is refused, like any other edit of a frozen quote, unless it's the first one
   sent again under its reference.
 - An accepted quote can't be withdrawn.
-- Quote numbers and panel counts start at 1. A price is 0 or more, with up to two decimal places.
+- Quote numbers and panel counts start at 1. A price is from 0 to 92233720368547758.07.
 - Only an erased quote's own number is retired, for good. Other numbers may be used in any order.
 - Asking about a number that nobody has used leaves a promise for it on each node, which is kept.
 - A node serves its requests for one quote in order, one at a time.

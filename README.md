@@ -34,6 +34,9 @@ wrong option or a file that can't be read, and 3 if output was lost.
 Lines happen at the same moment, and so compete, unless a `wait` comes between them. `#` begins a
 comment.
 
+A price is ASCII digits, and then, if you like, a point and one or two digits. It may have leading
+zeros, but no sign or exponent. So `9.800` is a mistake.
+
 | Line | What it does |
 |-|-|
 | `nodes north south design` | Names the nodes. It comes first. |

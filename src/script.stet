@@ -179,6 +179,17 @@ fn parse_limit(word: Str) -> Limit {
   Limit.of(word.parse_digits(10) else fail Mistake.bad_limit) else fail Mistake.bad_limit
 }
 
+fn is_digits(word: Str) -> Bool {
+  not word.is_empty() and word.bytes.all(byte => byte.is_digit())
+}
+
+// `Money.read` alone would take a sign, an exponent, or 9.800 for 9.80.
 fn parse_price(word: Str) -> Price {
+  (whole, fraction) = word.cut('.')
+  if not is_digits(whole) { fail Mistake.bad_price }
+  if fraction is some(places) and not (is_digits(places) and places.size <= 2) {
+    fail Mistake.bad_price
+  }
+
   Price.of(Money.read(word) else fail Mistake.bad_price) else fail Mistake.bad_price
 }
