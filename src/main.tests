@@ -786,3 +786,55 @@ test "a price has no sign or exponent, and digits on both sides of any point" wi
   input = "nodes solo\nsolo: create 7 panels 12 price 9800\nwait\nsolo: {request} price {price}\n"
   check_mistake(input, 4, :bad_price)
 }
+
+test "a reference with a # in it is a mistake, and isn't cut short" with scenarios {
+  input = """
+    nodes solo
+    solo: create 7 panels 12 price 9800
+    wait
+    # The reference on the next line has a # in it.
+    solo: revise 7 price 9000 ref N#1
+    """
+
+  check_mistake(input, 5, :hash_in_word)
+}
+
+test "a # inside a word or at its end is a mistake on any kind of line" with scenarios {
+  line = each("nodes a#1 b", "wait 5#00", "heal#", "solo: show 7#8", "solo: revise 7 price 98#00")
+  is_first = line.starts_with("nodes")
+  input = if is_first { "{line}\n" } else { "nodes solo\n{line}\n" }
+  check_mistake(input, if is_first { 1 } else { 2 }, :hash_in_word)
+}
+
+test "a word that begins with # begins a comment, which may hold anything" with scenarios {
+  input = """
+    #note
+    nodes solo #1 of 1
+    solo: create 7 panels 12 price 9800.5 #order N#1, at 9.800
+    wait\t# after a tab
+    solo: revise 7 price 0 ref N-1 # within 5
+    wait #
+      ## indented
+    solo: revise 7 price 009.80
+    wait
+    solo: revise 7 price 92233720368547758.07
+    """
+
+  expected = """
+         0 ms  #1 solo: create 7 panels 12 price 9800.50
+         0 ms  #1 accepted: revision 1, 12 panels for 9800.50
+         0 ms  #2 solo: revise 7 price 0.00 ref N-1
+         0 ms  #2 accepted: revision 2, 12 panels for 0.00
+         0 ms  #3 solo: revise 7 price 9.80
+         0 ms  #3 accepted: revision 3, 12 panels for 9.80
+         0 ms  #4 solo: revise 7 price 92233720368547758.07
+         0 ms  #4 accepted: revision 4, 12 panels for 92233720368547758.07
+
+    Edits: 4 accepted, 0 refused, 0 uncertain
+    Quote 7 on solo: revision 4, 12 panels for 92233720368547758.07
+    """
+
+  with_tool(() => {
+    expect run_command("run -", input: "{input}\n") == CommandResult { stdout: "{expected}\n" }
+  })
+}

@@ -9,6 +9,7 @@ pub data Script { names: List<Text>, actions: List<Action> }
 
 pub table Mistake | message: Str {
   not_utf8        | "the line isn't UTF-8"
+  hash_in_word    | "a word can't hold a `#`, and a comment needs a space before it"
   no_nodes        | "a script begins with `nodes` and their names"
   bad_name        | "a node's name can't hold a colon or a control character"
   repeated_name   | "a node is named twice"
