@@ -151,7 +151,8 @@ test "any request may carry a limit, anywhere among its labeled values" {
 // The price that a line's request has, or none if the script is refused for it on that line.
 fn price_read(word: Str) -> Price? {
   script = parse("nodes a\na: revise 7 price {word}") catch bad {
-    expect bad == BadLine { line_number: 2, mistake: :bad_price }
+    expect bad
+      == BadLine { line_number: 2, mistake: if word.has('#') { :hash_in_word } else { :bad_price } }
     return none
   }
 
@@ -196,4 +197,44 @@ test price_read {
   "92233720368547758.08" => none
   "92233720368547758.1"  => none
   "92233720368547759"    => none
+}
+
+test "a # drops the rest of a line only where it begins a word" {
+  (above, line) = each(
+    ("", "nodes a b"),
+    ("nodes a\n", " a: revise 7 price 98.50\tref N-1 within 500 "),
+    ("nodes a\n", "wait 500"),
+    ("nodes a b\n", "split a b"),
+    ("nodes a\n", "heal"),
+  )
+
+  ending = each("", "#", " N#1 # 2")
+  for at in 0..=line.size {
+    kept = above + line[..at]
+    marked = "{kept}#{line[at..]}{ending}"
+    if at == 0 or line[at - 1].is_space() {
+      expect reading_of(marked) == reading_of(kept)
+    } else {
+      expect parse(marked) fails BadLine { line_number: above.count("\n") + 1, .. }
+    }
+  }
+}
+
+fn reading_of(source: Str) -> (Script?, BadLine?) {
+  (parse(source) catch bad { return (none, bad) }, none)
+}
+
+test "a price or a reference with any one character in it is read whole, or refused" {
+  for code in 0..256 {
+    stray = Char(u8(code))
+    if stray.is_space() { continue }
+    for word in ["1{stray}", "1{stray}2"] {
+      expect price_read(word)?.units == cents_written(word)
+      match reading_of("nodes a\na: check 7 ref {word}") {
+        (some(script), _) =>
+          expect script.actions is [:ask(0, 7, :check(taken), none)] and taken == word
+        (none, bad) => expect bad?.line_number == 2
+      }
+    }
+  }
 }
