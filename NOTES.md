@@ -27,8 +27,8 @@
     was answered before I asked has landed, or ever will.
 12. A request with a limit gets one answer, no later than that many milliseconds after I made it.
 13. My limit never cuts another request short.
-14. A price is read just as I wrote it, or my script is refused with its line number and
-    nothing runs.
+14. A price or a reference is read just as I wrote it, or my script is refused with its line number
+    and nothing runs.
 
 ## Other rules
 - Every edit that lands makes the next revision, including an acceptance and a withdrawal.

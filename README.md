@@ -31,8 +31,8 @@ wrong option or a file that can't be read, and 3 if output was lost.
 
 ## Scripts
 
-Lines happen at the same moment, and so compete, unless a `wait` comes between them. `#` begins a
-comment.
+Lines happen at the same moment, and so compete, unless a `wait` comes between them. A word that
+begins with `#` begins a comment. Before that, a `#` inside a word or at its end is a mistake.
 
 A price is ASCII digits, and then, if you like, a point and one or two digits. It may have leading
 zeros, but no sign or exponent. So `9.800` is a mistake.

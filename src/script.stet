@@ -37,9 +37,10 @@ pub fn parse(source: [u8]) -> Script {
   unmarked = source.strip_prefix(byte_order_mark) else source
   for index, line in unmarked.split('\n').list() {
     text = line.utf8() else fail BadLine { line_number: index + 1, mistake: :not_utf8 }
-    words = text.cut('#').0.words().list()
+    words = words_before_comment(text)
     if words.is_empty() { continue }
     {
+      if words.any(word => word.has('#')) { fail Mistake.hash_in_word }
       if names.is_empty() {
         names = parse_names(words)
       } else {
@@ -52,6 +53,12 @@ pub fn parse(source: [u8]) -> Script {
 
   if names.is_empty() { fail BadLine { line_number: 1, mistake: :no_nodes } }
   Script { names, actions }
+}
+
+fn words_before_comment(line: Str) -> List<Str> {
+  var words = line.words().list()
+  if words.find_where(word => word.starts_with("#")) is some(at) { words.truncate(at) }
+  words
 }
 
 fn parse_names(words: [Str]) -> List<Text> {
