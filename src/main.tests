@@ -838,3 +838,38 @@ test "a word that begins with # begins a comment, which may hold anything" with 
     expect run_command("run -", input: "{input}\n") == CommandResult { stdout: "{expected}\n" }
   })
 }
+
+const warning = "Where the nodes differ, a copy may be out of date or may never have landed. Use `show` to be sure."
+
+test "the list at the end warns of an acceptance that never landed, until a show settles it"
+    with scenarios {
+  lines = creating("north", 7)
+    + "north: accept 7 revision 1\nwait 12\nsplit north\nwait\n"
+    + asking("south", "revise 7 price 9500")
+    + "heal\n"
+  totals = "\nEdits: 2 accepted, 0 refused, 1 uncertain\n"
+  with_tool(() => {
+    output = output_of(lines)
+    expect answers_in(output)[1..] == [
+      "uncertain: the edit was sent out, but no majority confirmed it in time",
+      "accepted: revision 2, 12 panels for 9500.00",
+    ]
+
+    expect output.ends_with(
+      "{totals}Quote 7 on north: revision 2, 12 panels for 9800.00, frozen\n"
+        + "Quote 7 on south, design: revision 2, 12 panels for 9500.00\n{warning}\n"
+    )
+
+    expect output_of("{lines}north: show 7\n")
+      .ends_with("{totals}Quote 7 on north, south, design: revision 2, 12 panels for 9500.00\n")
+  })
+}
+
+test "the warning comes once, however many quotes a node lacks" with scenarios {
+  with_tool(() => {
+    expect output_of("crash design\n" + creating("north", 7) + creating("north", 8)).ends_with(
+      "\nQuote 7 on north, south: revision 1, 12 panels for 9800.00\n"
+        + "Quote 8 on north, south: revision 1, 12 panels for 9800.00\n{warning}\n"
+    )
+  })
+}
