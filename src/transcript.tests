@@ -1,5 +1,7 @@
 import ./quote { Change }
 import ./script
+import ./simulation { Faults }
+import ./workload { Workload }
 
 const terms = Terms { panels: 12, price: 9800 }
 const third = Quote { revision: 3, status: :open(terms) }
@@ -42,4 +44,25 @@ test "the totals count edits, and no read however it ends" {
   reads = endings.map(outcome => answered(:show, outcome))
   expect count_edits(edits + reads + [answered(:show, :shown(third))])
     == "Edits: 0 accepted, 2 refused, 1 uncertain"
+}
+
+type FewNodes = Int where 1 <= it <= 5
+
+// These runs are stopped with work under way, so that copies are often missing, old or half
+// written.
+test "a run ends with a warning just if two nodes differ over some quote" (
+  seed: Int,
+  nodes: FewNodes,
+) {
+  plan = Workload { nodes, requests: each(0, 3, 20), outages: each(0, 25) }
+  var run = workload.play(plan, Faults { loss: each(0, 30) }, seed)
+  if each(false, true) { run.settle() }
+  acceptors = run.cluster.nodes.map(node => node.acceptor)
+  differ = acceptors.any(one => acceptors.any(other => {
+    one.numbers().any(number => one.vote(number)?.quote != other.vote(number)?.quote)
+  }))
+
+  text = transcript(run, List.filled_by(nodes, id => "n{id}"))
+  expect text.count("Where the nodes differ") == if differ { 1 } else { 0 }
+  expect text.ends_with(" Use `show` to be sure.\n") == differ
 }
