@@ -29,6 +29,7 @@
 13. My limit never cuts another request short.
 14. A price or a reference is read just as I wrote it, or my script is refused with its line number
     and nothing runs.
+15. If a run ends without the warning that nodes differ, every node holds each copy that's listed.
 
 ## Other rules
 - Every edit that lands makes the next revision, including an acceptance and a withdrawal.

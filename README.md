@@ -23,6 +23,10 @@ Both print what happens, and then each node's own copy of each quote.
         43 ms  #3 accepted: revision 2, 14 panels for 11200.00
        115 ms  #2 refused: the quote is at revision 2
 
+If any line of the list at the end doesn't name every node, one more line follows it:
+
+    Where the nodes differ, a copy may be out of date or may never have landed. Use `show` to be sure.
+
 `--loss` is the percentage of messages that are lost, and `--echo` the percentage that come again up
 to 5 seconds late. For `random`, `--outages` is the percentage of requests that follow a crash or a
 split, and `--resend` gives each edit a reference and sends it up to three more times while it's

@@ -29,3 +29,4 @@ Edits: 6 accepted, 3 refused, 1 uncertain
 Quote 7 on north, south, design: revision 3, 14 panels for 11200.00, frozen
 Quote 9 on north: revision 2, 20 panels for 14500.00
 Quote 9 on south, design: revision 1, 20 panels for 15000.00
+Where the nodes differ, a copy may be out of date or may never have landed. Use `show` to be sure.

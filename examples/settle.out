@@ -13,3 +13,4 @@
 Edits: 3 accepted, 0 refused, 1 uncertain
 Quote 7 on south, design: revision 3, 12 panels for 9500.00
 Quote 7 on north: revision 2, 12 panels for 9000.00
+Where the nodes differ, a copy may be out of date or may never have landed. Use `show` to be sure.

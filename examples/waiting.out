@@ -13,3 +13,4 @@
 Edits: 1 accepted, 1 refused, 1 uncertain
 Quote 7 on south, design: revision 2, 12 panels for 9500.00
 Quote 7 on north: revision 1, 12 panels for 9800.00
+Where the nodes differ, a copy may be out of date or may never have landed. Use `show` to be sure.

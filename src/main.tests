@@ -29,7 +29,7 @@ test "a marker that can't be erased yet is listed" with scenarios {
   input = "nodes a b c\na: create 1 panels 1 price 1\nwait 100\ncrash c\na: withdraw 1"
   holdings = "Quote 1 on a, b: revision 2, withdrawn\nQuote 1 on c: revision 1, 1 panel for 1.00\n"
   with_tool(() => {
-    expect run_command("run -", input: input).stdout.ends_with(holdings)
+    expect run_command("run -", input: input).stdout.ends_with("{holdings}{warning}\n")
   })
 }
 

@@ -128,6 +128,9 @@ fn count_edits(log: [Entry]) -> Text {
   "Edits: {accepted} accepted, {refused} refused, {uncertain} uncertain"
 }
 
+const copies_differ = "Where the nodes differ, a copy may be out of date or may never have landed. "
+  + "Use `show` to be sure.\n"
+
 // Each node's own copy, which may be behind the others or hold an edit that never landed.
 fn list_holdings(nodes: [Node], names: [Text]) -> Text {
   var holders = Map<(Number, Quote), List<Text>>()
@@ -144,5 +147,6 @@ fn list_holdings(nodes: [Node], names: [Text]) -> Text {
     text.add("Quote {number} on {holders[(number, quote)].join(", ")}: {describe_quote(quote)}\n")
   }
 
+  if holders.any((_, named) => named.size < nodes.size) { text.add(copies_differ) }
   text
 }
