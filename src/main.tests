@@ -873,3 +873,18 @@ test "the warning comes once, however many quotes a node lacks" with scenarios {
     )
   })
 }
+
+test "three branches that revise two quotes at once have every edit accepted" with scenarios {
+  var turn = ""
+  for number in 1..=2 {
+    for node in ["north", "south", "design"] { turn += "{node}: revise {number} price 9000\n" }
+  }
+
+  lines = "north: create 1 panels 12 price 9800\n" + creating("north", 2) + turn.repeat(1000)
+  with_tool(() => {
+    expect output_of(lines, "run - --seed 1295")
+        .lines()
+        .first_where(line => line.starts_with("Edits:"))
+      == "Edits: 6002 accepted, 0 refused, 0 uncertain"
+  })
+}
