@@ -45,7 +45,8 @@
 - A request to a node that's down is refused, or uncertain if it has a reference. A crash makes all
   of a node's open requests uncertain.
 - An edit that was sent out may be uncertain with nothing failing: if its quote is erased before the
-  node learns its fate, or if it has very many rivals.
+  node learns its fate, or if it loses to rivals on that quote at every retry. Work on other quotes
+  makes that no likelier.
 - A withdrawn quote reads as withdrawn until it's erased, and then as missing. A request that's made
   before the run says that it's erased may find it either way.
 - A node keeps an erased quote's number and cutoff, and nothing else. Asking about it takes no room.

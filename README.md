@@ -108,6 +108,19 @@ it back. It stamps the value with its ballot, so that if it has to retry, it can
 has already carried its edit forward. The value also holds a receipt for each reference: the edit
 that landed under it, and the revision that it made.
 
+Each quote has its own ballots, so work on one never holds up another. Rivals on the same quote take
+turns by chance, and a node gives up after 12 retries, so bad luck can leave an edit uncertain with
+no fault. These were measured on a sound network, with every branch sending all its revisions at
+once. None was refused.
+
+| Branches | Quotes | Revisions of each, per branch | Seeds | Uncertain |
+|-|-|-|-|-|
+| 3 | 100 | 300 | 1 to 100 | none of 9 million |
+| 3 | 100 | 300 | 1 to 1,000 | 1 of 90 million |
+| 3 | 2 | 1,000 | 1 to 10,000 | 9 of 60 million |
+| 3 | 1 | 1,000 | 10,001 to 50,000 | 7 of 120 million |
+| 5 | 1 | 1,000 | 1 to 200 | 15 of 1 million |
+
 A withdrawal replaces the quote with a marker. Once every node has the marker, each drops it, and
 keeps just the quote's number, which can never be created again, and a cutoff, below which it ignores
 that quote's old rounds. It stores nothing of that quote again, and refuses new requests about it
@@ -194,8 +207,10 @@ was none.
 - That when a limit ends, the node goes straight on to the next request, and that others get all of
   their retries. A flood of requests with limits can make a rival use them all up (REVIEWS.md).
 - When `--resend` sends an edit again, and that a quote with many references stays fast.
-- That three branches' competing revisions are all accepted on a sound network, and that work on
-  other quotes doesn't make a request run out of time. With many more rivals, some do (NOTES.md).
+- That three branches' competing revisions are accepted on a sound network, but for the bad luck
+  that's measured above. slow/rivals.sh repeats the first row.
+- That work on other quotes changes none of a quote's messages, timers or answers, and that a node
+  drops its own count of a quote's ballots once that's erased.
 - That erasures finish, with up to 25 nodes and 20% of messages lost, and that each is logged.
   Constant reads of a withdrawn quote can put its erasure off until they stop (REVIEWS.md).
 - That a node serves a quote's requests in order, and when it gives up.

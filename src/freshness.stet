@@ -34,7 +34,7 @@ proof fn stays_chosen(before: Cluster, after: Cluster, chosen: Proposal) {
   }
 }
 
-// No node had used the round's ballot before the request was made.
+// No node had used the round's ballot for its quote before the request was made.
 proof fn has_a_new_ballot(
   before: Cluster,
   after: Cluster,
@@ -45,12 +45,14 @@ proof fn has_a_new_ballot(
   require is_made_between(before, after, node, request),
     has_run(after, round),
     is_for(round, node, request)
-  claim every id in 0..before.nodes.size { not before.nodes[id].proposer.has_reached(round.ballot) }
+  claim every id in 0..before.nodes.size {
+    not before.nodes[id].proposer.has_reached(round.job.number, round.ballot)
+  }
 
   prove after.nodes[node].proposer.owns(round)
 
   // The job began later, so its floor is at least the node's highest ballot at that time.
-  prove before.nodes[node].proposer.highest_ballot < round.ballot
+  prove before.nodes[node].proposer.peak(round.job.number) < round.ballot
 }
 
 // So each promise that the round counts was made since, and respects all that its node had done.

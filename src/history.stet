@@ -13,8 +13,10 @@ pub spec data History {
   replies: SpecSet<Reply>,
   rounds: SpecSet<Round>,
   cases: SpecMap<Ticket, Case>,
-  // The node's highest ballot just before each ticket's job began.
-  floors: SpecMap<Ticket, Ballot>,
+  // Each ticket's quote, and the node's highest ballot for it just before that ticket's job began.
+  floors: SpecMap<Ticket, (Number, Ballot)>,
+  // The erased quotes that it keeps no ballot for, and the highest that it had reached for each.
+  forgotten: SpecMap<Number, Ballot>,
   // The quotes for which it has refused a request with no round, since they were erased.
   turned_away: SpecSet<Number>,
   // The requests that it had been given when it last crashed. No job begins or goes on for them.
@@ -93,7 +95,9 @@ pub spec fn History.has_filed(self, round: Round) -> Bool {
 
 pub spec fn History.is_above_floor(self, round: Round) -> Bool {
   ticket = round.job.ticket else return true
-  @floors.get(ticket) is some(floor) and floor < round.ballot
+  @floors.get(ticket) is some((number, floor))
+    and number == round.job.number
+    and floor < round.ballot
 }
 
 // One of this ticket's rounds made the attempt.

@@ -3,6 +3,7 @@
 import ./acceptor { Acceptor }
 import ./agenda { Agenda, Alarm, Request, Timer, limit_timer, sweep_timer }
 import ./decision { Goal, Limit, Outcome, Ticket }
+import ./history { History }
 import ./proposer { Ending, Proposer }
 import ./protocol { Ballot, Envelope, Message, NodeId, Order, Reply }
 import ./quote { Number }
@@ -48,6 +49,8 @@ pub type Node { pub readonly acceptor: Acceptor, pub readonly proposer: Proposer
   claim every number in @proposer.history.turned_away.keys() {
     @acceptor.record.erasures.has(number)
   }
+  // It keeps a quote's ballot until it has erased that quote.
+  claim every number in @proposer.history.forgotten.keys() { @acceptor.record.erasures.has(number) }
 
 // The request that the node was given with this ticket, if any.
 pub spec fn Node.asked(self, ticket: Ticket) -> Request? { @agenda.inbox.asked.get(ticket) }
@@ -272,7 +275,7 @@ fn Node.start(
   limit: Limit?,
   edit output: Output,
 ) {
-  proved require not @proposer.is_serving(number)
+  proved require not @proposer.is_serving(number) and not @acceptor.is_retired(number)
   proved require if ticket is some(fresh) {
     @proposer.history.is_new(fresh)
       and @agenda.inbox.served.has(fresh)
@@ -291,7 +294,7 @@ fn Node.start(
   claim @vouches_for(output) and @is_later_alone(old self)
 
   output.timers.push(@agenda.begin(number))
-  @proposer.note_ballot(@acceptor.promised(number))
+  @proposer.note_ballot(number, @acceptor.promised(number))
   @proposer.start(number, goal, ticket, limit)
   @send_orders(number, edit output)
 }
@@ -319,9 +322,19 @@ fn Node.obey(edit self, sender: NodeId, order: Order, edit output: Output) {
   output.sent.push(Envelope { from: @proposer.id, to: sender, message: :reply(reply) })
   if order is :forget(_, _) { output.reports.push(:forgot(number)) }
   @watch(number, edit output)
+  @tidy(number)
+}
 
-  // A busy node's ballots keep rising, and would otherwise stay ahead of a quiet node's.
-  @proposer.note_ballot(ballot)
+// Once a quote is erased, its ballot is only needed by a job that had already begun.
+fn Node.tidy(edit self, number: Number) {
+  claim @is_later_alone(old self) and @proposer.has_let_go(none, old @proposer)
+  claim identical(self, Node { ..old self, proposer: @proposer })
+  claim identical(@proposer.history, History {
+    ..(old @proposer).history,
+    forgotten: @proposer.history.forgotten,
+  })
+
+  if @acceptor.is_retired(number) and @proposer.is_idle(number) { @proposer.forget(number) }
 }
 
 fn Node.hear(edit self, reply: Reply, edit output: Output) {
@@ -351,7 +364,7 @@ fn Node.retry(edit self, number: Number, task_id: Int, edit output: Output) {
     :too_late => {}
     :again(timer) => {
       output.timers.push(timer)
-      @proposer.note_ballot(@acceptor.promised(number))
+      @proposer.note_ballot(number, @acceptor.promised(number))
       @proposer.retry_if_outranked(number)
       @send_orders(number, edit output)
     }
@@ -397,6 +410,7 @@ fn Node.finish(edit self, number: Number, ending: Ending, edit output: Output) {
   }
 
   @agenda.end(number)
+  @tidy(number)
   if ending.ticket is some(ticket) { output.reports.push(:answered(ticket, ending.outcome)) }
   @watch(number, edit output)  // A sweep's timer may have rung while the node was busy.
   @serve_next(number, edit output)
@@ -428,8 +442,14 @@ fn Node.sweep(edit self, number: Number, ballot: Ballot, edit output: Output) {
 fn Node.crash(edit self) {
   claim @is_later_alone(old self) and @has_dropped_all()
 
+  cut_short = @proposer.busy_numbers()
   @agenda.crash()
   @proposer.crash(proof_only(@agenda.inbox.served))
+  for number in cut_short {
+    invariant @is_later_alone(old self) and @has_dropped_all()
+
+    @tidy(number)
+  }
 }
 
 fn Node.restart(edit self, edit output: Output) {

@@ -9,8 +9,10 @@ import ./round { Round }
 pub type Proposer {
   pub readonly id: NodeId,
   pub readonly node_count: Size,
-  // The highest ballot used or heard of. It survives a crash, so that none is used twice.
-  pub readonly highest_ballot: Ballot = 0,
+  // The highest ballot used or heard of, for each quote that it has run a round for. They survive a
+  // crash, so that none is used twice. With one count for all quotes, a rival's other work would
+  // use up a retry's head start.
+  highest_ballots: Map<Number, Ballot> = Map(),
   rounds: Map<Number, Round> = Map(),
   pub readonly history: ProofOnly<History> = proof_only(
     History {
@@ -18,6 +20,7 @@ pub type Proposer {
       rounds: SpecSet(),
       cases: SpecMap(),
       floors: SpecMap(),
+      forgotten: SpecMap(),
       turned_away: SpecSet(),
       dropped: SpecSet(),
     }
@@ -28,6 +31,7 @@ pub type Proposer {
       and @owns(running)
       and (running.decision is none or @history.rounds.has(running))
       and @history.is_working_on(running.job)
+      and not @history.forgotten.has(number)
   }
   claim every past in @history.rounds.keys() { @owns(past) and @history.has_filed(past) }
   // One ballot never has two decisions, even if the node crashes.
@@ -53,18 +57,23 @@ pub spec fn Proposer.owns(self, round: Round) -> Bool {
   round.job.node == @id
     and round.job.is_authorized()
     and round.promises.size == @node_count
-    and @has_reached(round.ballot)
+    and @has_reached(round.job.number, round.ballot)
     and round.rests_on(@history.replies)
     and @history.is_above_floor(round)
 }
 
-// It's one of this node's ballots, and no new round will have it.
-pub spec fn Proposer.has_reached(self, ballot: Ballot) -> Bool {
-  0 < ballot <= @highest_ballot and owner(ballot, @node_count) == @id
+// The highest ballot that it has ever had for a quote, even one that it has since forgotten.
+pub spec fn Proposer.peak(self, number: Number) -> Ballot {
+  @history.forgotten.get(number) else @highest_ballot(number)
+}
+
+// It's one of this node's ballots, and no new round for this quote will have it.
+pub spec fn Proposer.has_reached(self, number: Number, ballot: Ballot) -> Bool {
+  0 < ballot <= @peak(number) and owner(ballot, @node_count) == @id
 }
 
 pub spec fn Proposer.backs(self, order: Order) -> Bool {
-  if order is :prepare(_, ballot) { return @has_reached(ballot) }
+  if order is :prepare(number, ballot) { return @has_reached(number, ballot) }
   any past in @history.rounds.keys() { past.may_send(order) }
 }
 
@@ -72,11 +81,11 @@ pub spec fn Proposer.backs(self, order: Order) -> Bool {
 pub spec fn Proposer.extends(self, earlier: Proposer) -> Bool {
   @id == earlier.id
     and @node_count == earlier.node_count
-    and @highest_ballot >= earlier.highest_ballot
+    and (every number: Number { @peak(number) >= earlier.peak(number) })
     and @history.extends(earlier.history)
     and every ticket: Ticket {
-      if @history.floors.get(ticket) is some(floor) {
-        earlier.history.floors.get(ticket) == floor or floor >= earlier.highest_ballot
+      if @history.floors.get(ticket) is some((number, floor)) {
+        earlier.history.floors.get(ticket) == (number, floor) or floor >= earlier.peak(number)
       }
     }
 }
@@ -100,14 +109,33 @@ fn ballot_after(ballot: Ballot, id: NodeId, node_count: Size) -> Ballot {
   (ballot / node_count + 1) * node_count + id
 }
 
-// Later rounds will outrank this ballot.
-pub fn Proposer.note_ballot(edit self, ballot: Ballot) {
-  @highest_ballot = max(@highest_ballot, ballot)
+fn Proposer.highest_ballot(self, number: Number) -> Ballot { @highest_ballots.get(number) else 0 }
+
+// Later rounds for this quote will outrank this ballot.
+pub fn Proposer.note_ballot(edit self, number: Number, ballot: Ballot) {
+  @highest_ballots[number] = max(@highest_ballot(number), ballot)
+}
+
+// Drops the ballot of a quote that it will never run another round for.
+pub fn Proposer.forget(edit self, number: Number) {
+  proved require @is_idle(number)
+  claim @extends(old self) and @has_let_go(none, old self)
+  claim identical(@history, History {
+    ..old @history,
+    forgotten: (old @history).forgotten.with_entry(number, (old self).peak(number)),
+  })
+
+  spec forgotten = @history.forgotten.with_entry(number, @peak(number))
+  @history = proof_only(History { ..@history, forgotten })
+  _ = @highest_ballots.swap_remove(number)
 }
 
 pub fn Proposer.is_own(self, ballot: Ballot) -> Bool { ballot % @node_count == @id }
 
 pub fn Proposer.is_idle(self, number: Number) -> Bool { not @rounds.has(number) }
+
+// The quotes that have a job running.
+pub fn Proposer.busy_numbers(self) -> List<Number> { @rounds.keys() }
 
 // The request that's waiting for the job that's running for this quote, if any.
 pub fn Proposer.client(self, number: Number) -> Ticket? { (try @rounds.get(number)).job.ticket }
@@ -131,12 +159,12 @@ pub fn Proposer.start(
   ticket: Ticket?,
   limit: Limit? = none,
 ) {
-  proved require not @is_serving(number)
+  proved require not @is_serving(number) and not @history.forgotten.has(number)
   proved require if ticket is some(fresh) { @history.is_new(fresh) } else { goal is :erase }
 
   job = Job { node: @id, number, goal, ticket, limit }
   spec floors = if ticket is some(fresh) {
-    @history.floors.with_entry(fresh, @highest_ballot)
+    @history.floors.with_entry(fresh, (number, @peak(number)))
   } else {
     @history.floors
   }
@@ -159,7 +187,7 @@ pub fn Proposer.turn_away(
   @history = proof_only(
     History {
       ..@history.with_case(Job { node: @id, number, goal, ticket, limit }, outcome),
-      floors: @history.floors.with_entry(ticket, @highest_ballot),
+      floors: @history.floors.with_entry(ticket, (number, @peak(number))),
       turned_away: @history.turned_away.with_key(number),
     }
   )
@@ -178,7 +206,7 @@ pub fn Proposer.pass_over(
 
   job = Job { node: @id, number, goal, ticket, limit }
   outcome = job.timed_out(:limit)
-  spec floors = @history.floors.with_entry(ticket, @highest_ballot)
+  spec floors = @history.floors.with_entry(ticket, (number, @peak(number)))
   @history = proof_only(History { ..@history.with_case(job, outcome), floors })
   outcome
 }
@@ -193,7 +221,7 @@ pub fn Proposer.retry_if_outranked(edit self, number: Number) {
 
   running = @rounds.get(number) else return
   if not running.needs_retry() { return }
-  @note_ballot(@highest_ballot + head_start * @node_count)
+  @note_ballot(number, @highest_ballot(number) + head_start * @node_count)
   @begin_round(running.job)
 }
 
@@ -201,11 +229,17 @@ fn Proposer.begin_round(edit self, job: Job) {
   proved require job.node == @id
     and job.is_authorized()
     and @history.is_working_on(job)
-    and (job.ticket is not some(ticket) or (@history.floors.get(ticket) else 0) <= @highest_ballot)
-    and every attempt in job.attempts { attempt.ballot <= @highest_ballot }
+    and not @history.forgotten.has(job.number)
+    and every attempt in job.attempts { attempt.ballot <= @peak(job.number) }
+  proved require if job.ticket is some(ticket) {
+    @history.floors.get(ticket) is some((number, floor))
+      and number == job.number
+      and floor <= @peak(number)
+  }
 
-  @highest_ballot = ballot_after(@highest_ballot, @id, @node_count)
-  @rounds[job.number] = Round(job, @highest_ballot, @node_count)
+  ballot = ballot_after(@highest_ballot(job.number), @id, @node_count)
+  @highest_ballots[job.number] = ballot
+  @rounds[job.number] = Round(job, ballot, @node_count)
 }
 
 // The order about this quote that a node has yet to answer, if any.
@@ -220,6 +254,7 @@ pub fn Proposer.hear(edit self, reply: Reply) -> Progress {
   claim @history.replies == (old @history).replies.with_key(reply)
   claim every ticket: Ticket { @history.subject(ticket) == (old @history).subject(ticket) }
   claim identical(@history.turned_away, (old @history).turned_away)
+  claim identical(@history.forgotten, (old @history).forgotten)
   claim identical(@history.dropped, (old @history).dropped)
   claim if result is :finished(ending) and ending.ticket is some(ticket) {
     @history.has_ended(ticket, ending.outcome)
@@ -231,7 +266,11 @@ pub fn Proposer.hear(edit self, reply: Reply) -> Progress {
     @has_let_go(none, old self)
   }
 
-  if reply.answer is :outranked(ballot) { @note_ballot(ballot) }
+  // A late reply mustn't bring back the ballot of a quote that it has forgotten.
+  if reply.answer is :outranked(ballot) and @highest_ballots.has(reply.number) {
+    @note_ballot(reply.number, ballot)
+  }
+
   if not @pass_on(reply) { return :unchanged }
   :finished(outcome) = @rounds[reply.number].phase() else return :advanced
   :finished(@end(reply.number, outcome))
@@ -243,6 +282,7 @@ fn Proposer.pass_on(edit self, reply: Reply) -> Bool {
   claim @history.replies == (old @history).replies.with_key(reply)
   claim every ticket: Ticket { @history.subject(ticket) == (old @history).subject(ticket) }
   claim identical(@history.turned_away, (old @history).turned_away)
+  claim identical(@history.forgotten, (old @history).forgotten)
   claim identical(@history.dropped, (old @history).dropped)
   claim @has_let_go(none, old self)
 
@@ -282,6 +322,7 @@ pub fn Proposer.give_up(edit self, number: Number, cause: Timeout) -> Ending {
   claim @extends(old self)
   claim every ticket: Ticket { @history.subject(ticket) == (old @history).subject(ticket) }
   claim identical(@history.turned_away, (old @history).turned_away)
+  claim identical(@history.forgotten, (old @history).forgotten)
   claim identical(@history.dropped, (old @history).dropped)
   claim identical(@history.replies, (old @history).replies)
   claim if result.ticket is some(ticket) { @history.has_ended(ticket, result.outcome) }

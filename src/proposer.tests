@@ -1,4 +1,7 @@
 import ./acceptor { Acceptor }
+import ./agenda { Request }
+import ./node { Input, Node }
+import ./protocol { Envelope, Message }
 import ./quote { Change, Quote, Terms }
 
 const terms = Terms { panels: 12, price: 9800 }
@@ -51,7 +54,7 @@ fn Bench.half_write(edit self, goal: Goal) -> Proposer {
 test "a node's ballots are its own, and rise even after a crash" (id: u8, others: u8, seen: u32) {
   node_count = Int(id) + others + 1
   var proposer = Proposer(id, node_count), previous = Int(seen)
-  proposer.note_ballot(seen)
+  proposer.note_ballot(7, seen)
   for ticket in 1..=2 {
     proposer.start(7, :show, ticket)
     (_, ballot) = (proposer.order_for(7, 0) else panic("the round has begun")).subject()
@@ -98,7 +101,7 @@ fn bench_with_marker() -> Bench {
 
 test "erasure waits for the marker to reach every node, and then leaves nothing" {
   var bench = bench_with_marker(), eraser = Proposer(0, 3)
-  eraser.note_ballot(100)
+  eraser.note_ballot(7, 100)
   eraser.start(7, :erase, none)
   expect bench.exchange(edit eraser, [0, 1]) == :advanced
   expect bench.exchange(edit eraser, [0, 1]) == :unchanged
@@ -126,4 +129,30 @@ test "a marker that lost its race erases nothing" {
   first.start(7, :erase, none)
   expect bench.complete(edit first, [0, 1]) == :shown(Quote { revision: 2, status: :frozen(terms) })
   expect bench.acceptors[1].vote(7) is some(vote) and not vote.quote.is_marker()
+}
+
+fn from_rival(message: Message) -> Input { :message(Envelope { from: 1, to: 0, message }) }
+
+test "a node keeps no ballot for an erased quote, however and whenever its last job ends" {
+  var node = Node(0, 3)
+  _ = node.handle(:request(Request { ticket: 1, number: 7, goal: :show, limit: 500 }))
+  ending = each(Input.alarm(:limit(7, 1)), :crash, :restart)
+  erasure = from_rival(:order(:forget(7, 4)))
+  (first, second) = each((ending, erasure), (erasure, ending))
+  _ = node.handle(first)
+  expect node.proposer.highest_ballots.has(7)
+  _ = node.handle(second)
+  expect node.proposer.highest_ballots.is_empty()
+
+  // Nor does a late message, or a new request, bring one back.
+  _ = node.handle(from_rival(:reply(Reply {
+    from: 1,
+    number: 7,
+    ballot: 3,
+    answer: :outranked(7),
+  })))
+
+  _ = node.handle(from_rival(:order(:prepare(7, 10))))
+  _ = node.handle(:request(Request { ticket: 2, number: 7, goal: :show }))
+  expect node.proposer.highest_ballots.is_empty()
 }
