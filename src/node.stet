@@ -201,6 +201,9 @@ pub fn Node.handle(edit self, input: Input) -> Output {
     }
   }
 
+  // A restart leaves no more to do for a node that holds many quotes than for one that holds few.
+  claim if input is :restart { result.sent.is_empty() and result.timers.size <= 2 }
+
   var output = Output {}
   match input {
     :request(request) => @admit(request, edit output)
@@ -456,6 +459,7 @@ fn Node.restart(edit self, edit output: Output) {
   proved require output.sent.is_empty() and output.reports.is_empty()
   claim @vouches_for(output) and @is_later_alone(old self)
   claim output.reports.is_empty()
+  claim output.sent.is_empty() and output.timers.size <= (old output).timers.size + 2
 
   @crash()
   for number in @acceptor.numbers() { @watch(number, edit output) }

@@ -349,3 +349,34 @@ test "a limit that isn't reached changes nothing else in a run" (seed: Int) {
 
   expect run(actions, seed, faults).log_without_limits() == plain.log
 }
+
+// Each withdrawal may be followed by a restart, in the midst of its rounds or long after.
+data Withdrawal { node: u8, pause_ms: u8, is_long: Bool, restarts: u8? }
+
+test "a node that restarts finishes erasing every quote whose marker it holds" (
+  seed: Int,
+  withdrawals: [Withdrawal; 8],
+) {
+  var simulation = Simulation(3, Faults { loss: each(0, 20), echo: 20 }, seed)
+  for number in 1..=8 { simulation.perform(:ask(0, number, create, none)) }
+  simulation.perform(:wait_for_answers)
+  if each(false, true) { simulation.perform(:split([2])) }
+  for at, next in withdrawals {
+    simulation.perform(:ask(Int(next.node) % 3, at + 1, :change(:withdraw, none), none))
+    simulation.perform(:wait(u32(next.pause_ms) * if next.is_long { 100 } else { 1 }))
+    if next.restarts is some(node) { simulation.perform(:restart(Int(node) % 3)) }
+  }
+
+  // No timer is left from before, and no request follows.
+  for action in [Action.heal, :restart(0), :restart(1), :restart(2), :wait(120_000)] {
+    simulation.perform(action)
+  }
+
+  for node in simulation.cluster.nodes {
+    for number in 1..=8 {
+      expect node.acceptor.vote(number)?.quote.status != :withdrawn
+    }
+  }
+
+  expect simulation.queue.peek() is none
+}

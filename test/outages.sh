@@ -26,11 +26,31 @@ within() {
 calm=$(ms random --requests 1000000)
 within 3 "$calm" random --requests 1000000 --outages 50
 
-awk 'BEGIN {
-  print "nodes north south design"
-  for (i = 1; i <= 40000; i++) print "north: create " i " panels 12 price 9800"
-  print "wait"
-}' > quotes
-calm=$(ms run quotes)
-{ cat quotes; yes 'restart south' | head -n 40000; } > restarts
-within 2 "$calm" run restarts
+# With these, a node is seldom up for long enough to take over an erasure, so markers pile up.
+calm=$(ms random --requests 400000)
+within 3 "$calm" random --requests 400000 --outages 100
+
+# Prints these lines for each quote from 1 to $1, with its number in place of the &.
+for_quotes() { seq "$1" | sed "s/.*/$2/"; }
+
+# Runs the script on standard input, and again with 40,000 of each outage in place of its @.
+check_outages() {
+  { echo 'nodes north south design'; cat; } > plan
+  sed '/@/d' plan > script
+  calm=$(ms run script)
+  for outage in 'restart south' 'crash north\nrestart north\nwait 1' 'split south\nheal'; do
+    awk -v outage="$outage" '/@/ { for (i = 0; i < 40000; i++) print outage; next } 1' plan > script
+    within 2 "$calm" run script
+  done
+}
+
+# That holds whatever the nodes have stored: live quotes, promises, cutoffs or markers.
+create='north: create & panels 12 price 9800'
+{ for_quotes 40000 "$create"; printf 'wait\n@\n'; } | check_outages
+{ for_quotes 40000 'north: show &'; printf 'wait\n@\n'; } | check_outages
+{ for_quotes 20000 "$create\nnorth: withdraw &"; printf 'wait\nwait 3000\n@\n'; } | check_outages
+{
+  echo 'crash design'
+  for_quotes 10000 "$create\nnorth: withdraw &"
+  printf 'wait\ncrash north\n@\nrestart north\nrestart design\n'
+} | check_outages
