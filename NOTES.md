@@ -30,6 +30,7 @@
 14. A price or a reference is read just as I wrote it, or my script is refused with its line number
     and nothing runs.
 15. If a run ends without the warning that nodes differ, every node holds each copy that's listed.
+16. A node that restarts still finishes erasing every quote whose marker it holds.
 
 ## Other rules
 - Every edit that lands makes the next revision, including an acceptance and a withdrawal.
@@ -55,6 +56,7 @@
 - A run logs a quote as erased once, when its last copy goes.
 - Erasure waits for as long as any node is out of reach. The end of a run waits 60 simulated seconds
   for it, and lists any markers that are left.
+- A crash, a restart or a split takes no longer to simulate for all that the nodes have stored.
 - A new split replaces the one before it. Restarting a node that's up crashes it first.
 - A message between nodes takes 1 to 10 ms. One that a node sends to itself is never lost.
 - The totals at the end of a run count each sending of an edit by its own answer, and no show or

@@ -190,6 +190,8 @@ it there (lineage.stet).
   for its marker.
 - Storing or erasing one quote never changes what a node holds for another. Once a node has erased
   a quote, it never stores it again, even if it's asked about it (acceptor.stet).
+- A node's index of the erasures to pick up after a restart has every marker that it holds. A restart
+  sends nothing and sets at most two timers, however many there are (node.stet).
 
 The proofs begin at the request that a node is handed, and stop at the answers and erasures in the
 run's log. They don't say that a request gets through: a node that never answered, or always ran out
@@ -213,6 +215,8 @@ was none.
   drops its own count of a quote's ballots once that's erased.
 - That erasures finish, with up to 25 nodes and 20% of messages lost, and that each is logged.
   Constant reads of a withdrawn quote can put its erasure off until they stop (REVIEWS.md).
+- That a node that restarts goes on to erase every marker in its index, and that outages don't slow
+  a run out of proportion. Markers that wait for a node do cost time, for as long as they wait.
 - That a node serves a quote's requests in order, and when it gives up.
 - That a create of an unused number is accepted, whichever other numbers have been erased.
 - The simulated network's delays, losses, echoes, crashes and splits.

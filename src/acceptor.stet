@@ -118,6 +118,10 @@ pub fn Acceptor.promised(self, number: Number) -> Ballot {
 
 pub fn Acceptor.vote(self, number: Number) -> Proposal? { (try @registers.get(number)).vote }
 
+pub fn Acceptor.holds_marker(self, number: Number) -> Bool {
+  @vote(number) is some(vote) and vote.quote.is_marker()
+}
+
 pub fn Acceptor.is_retired(self, number: Number) -> Bool { @cutoffs.has(number) }
 
 // The numbers that this node keeps a register for.

@@ -7,8 +7,14 @@ pub data Request { ticket: Ticket, number: Number, goal: Goal, limit: Limit? = n
 
 // A retry names its task, so that it does nothing once that has ended. A sweep names the latest
 // ballot for its quote, so that it does nothing if there has been a round since. A limit names its
-// request, so that it does nothing once that has been answered.
-pub type Alarm = retry(Number, task_id: Int) | sweep(Number, Ballot) | limit(Number, Ticket)
+// request, so that it does nothing once that has been answered. After a restart, one `resume`
+// stands for the sweeps of all the markers whose latest round was the node's own, and one for the
+// rest.
+pub type Alarm =
+  | retry(Number, task_id: Int)
+  | sweep(Number, Ballot)
+  | resume(is_own: Bool, change_count: Int)
+  | limit(Number, Ticket)
 
 // The alarm should ring after a random time between `min_ms` and twice that. The randomness is what
 // stops two nodes from outranking each other forever. An exact one rings after just `min_ms`.
@@ -130,11 +136,8 @@ fn retry_timer(number: Number, task: Task) -> Timer {
   Timer { min_ms: retry_step_ms * (task.retries + 1), alarm: :retry(number, task.id) }
 }
 
-pub fn sweep_timer(number: Number, ballot: Ballot, is_own: Bool) -> Timer {
-  Timer {
-    min_ms: if is_own { own_sweep_ms } else { backup_sweep_ms },
-    alarm: :sweep(number, ballot),
-  }
+pub fn sweep_timer(alarm: Alarm, is_own: Bool) -> Timer {
+  Timer { min_ms: if is_own { own_sweep_ms } else { backup_sweep_ms }, alarm }
 }
 
 pub fn limit_timer(request: Request) -> Timer? {

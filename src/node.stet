@@ -4,6 +4,7 @@ import ./acceptor { Acceptor }
 import ./agenda { Agenda, Alarm, Request, Timer, limit_timer, sweep_timer }
 import ./decision { Goal, Limit, Outcome, Ticket }
 import ./history { History }
+import ./markers { Markers }
 import ./proposer { Ending, Proposer }
 import ./protocol { Ballot, Envelope, Message, NodeId, Order, Reply }
 import ./quote { Number }
@@ -37,7 +38,12 @@ pub spec fn Output.has_timer_for(self, request: Request, ms: Int) -> Bool {
   }
 }
 
-pub type Node { pub readonly acceptor: Acceptor, pub readonly proposer: Proposer, agenda: Agenda }
+pub type Node {
+  pub readonly acceptor: Acceptor,
+  pub readonly proposer: Proposer,
+  agenda: Agenda,
+  markers: Markers,
+}
   // Each ticket's job is for the request that was made with that ticket.
   claim every ticket: Ticket {
     if @proposer.history.subject(ticket) is some((number, goal, limit)) {
@@ -51,6 +57,11 @@ pub type Node { pub readonly acceptor: Acceptor, pub readonly proposer: Proposer
   }
   // It keeps a quote's ballot until it has erased that quote.
   claim every number in @proposer.history.forgotten.keys() { @acceptor.record.erasures.has(number) }
+  // The index has just the markers that it holds, each with its latest round.
+  claim every number: Number {
+    @markers.ballot(number)
+      == if @acceptor.holds_marker(number) { @acceptor.promised(number) } else { none }
+  }
 
 // The request that the node was given with this ticket, if any.
 pub spec fn Node.asked(self, ticket: Ticket) -> Request? { @agenda.inbox.asked.get(ticket) }
@@ -153,7 +164,12 @@ pub fn Node.new(id: NodeId, node_count: Size) -> Node {
   claim every message: Message { not result.has_heard(message) }
   claim every ticket: Ticket { result.asked(ticket) is none }
 
-  Node { acceptor: Acceptor(), proposer: Proposer(id, node_count), agenda: Agenda() }
+  Node {
+    acceptor: Acceptor(),
+    proposer: Proposer(id, node_count),
+    agenda: Agenda(),
+    markers: Markers(),
+  }
 }
 
 pub fn Node.handle(edit self, input: Input) -> Output {
@@ -213,6 +229,7 @@ pub fn Node.handle(edit self, input: Input) -> Output {
     }
     :alarm(:retry(number, task_id)) => @retry(number, task_id, edit output)
     :alarm(:sweep(number, ballot)) => @sweep(number, ballot, edit output)
+    :alarm(:resume(is_own, change_count)) => @resume(is_own, change_count, edit output)
     :alarm(:limit(number, ticket)) => @expire(number, ticket, edit output)
     :crash => @crash()
     :restart => @restart(edit output)
@@ -322,6 +339,13 @@ fn Node.obey(edit self, sender: NodeId, order: Order, edit output: Output) {
 
   (number, ballot) = order.subject()
   reply = Reply { from: @proposer.id, number, ballot, answer: @acceptor.answer(order) }
+  if @acceptor.holds_marker(number) {
+    latest = @acceptor.promised(number)
+    @markers.put(number, latest, @proposer.is_own(latest))
+  } else {
+    @markers.remove(number)
+  }
+
   output.sent.push(Envelope { from: @proposer.id, to: sender, message: :reply(reply) })
   if order is :forget(_, _) { output.reports.push(:forgot(number)) }
   @watch(number, edit output)
@@ -419,16 +443,12 @@ fn Node.finish(edit self, number: Number, ending: Ending, edit output: Output) {
   @serve_next(number, edit output)
 }
 
-fn Node.holds_marker(self, number: Number) -> Bool {
-  @acceptor.vote(number) is some(vote) and vote.quote.is_marker()
-}
-
-// A node keeps trying to erase a quote for as long as it holds the marker. So the marker is the
-// only record that's needed, and any node can finish an erasure that another one began.
+// A node keeps trying to erase a quote for as long as it holds the marker. So any node can finish
+// an erasure that another one began.
 fn Node.watch(self, number: Number, edit output: Output) {
-  if not @holds_marker(number) { return }
+  if not @acceptor.holds_marker(number) { return }
   latest = @acceptor.promised(number)
-  output.timers.push(sweep_timer(number, latest, @proposer.is_own(latest)))
+  output.timers.push(sweep_timer(:sweep(number, latest), @proposer.is_own(latest)))
 }
 
 fn Node.sweep(edit self, number: Number, ballot: Ballot, edit output: Output) {
@@ -437,8 +457,25 @@ fn Node.sweep(edit self, number: Number, ballot: Ballot, edit output: Output) {
   claim @loses_none(output, old self, old output)
   claim identical(output.reports, (old output).reports)
 
-  if @holds_marker(number) and @acceptor.promised(number) == ballot and @proposer.is_idle(number) {
+  if @acceptor.holds_marker(number)
+      and @acceptor.promised(number) == ballot
+      and @proposer.is_idle(number) {
     @start(number, :erase, none, none, edit output)
+  }
+}
+
+// Sweeps the markers that the node held when it restarted. One that has had a round since then has
+// a timer of its own.
+fn Node.resume(edit self, is_own: Bool, change_count: Int, edit output: Output) {
+  proved require @vouches_for(output)
+  claim @vouches_for(output) and @is_later_alone(old self)
+  claim @loses_none(output, old self, old output)
+  claim identical(output.reports, (old output).reports)
+
+  for (number, ballot) in @markers.quiet_since(change_count, is_own) {
+    invariant @vouches_for(output) and @is_later_alone(old self)
+
+    @sweep(number, ballot, edit output)
   }
 }
 
@@ -462,5 +499,8 @@ fn Node.restart(edit self, edit output: Output) {
   claim output.sent.is_empty() and output.timers.size <= (old output).timers.size + 2
 
   @crash()
-  for number in @acceptor.numbers() { @watch(number, edit output) }
+  for is_own in [true, false] {
+    if not @markers.has_any(is_own) { continue }
+    output.timers.push(sweep_timer(:resume(is_own, @markers.change_count), is_own))
+  }
 }

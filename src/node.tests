@@ -72,7 +72,7 @@ test "a marker is erased by a timer, even after a crash" {
   var node = Node(0, 1)
   var output = node.run([asking(1, create), asking(2, :change(:withdraw, none))])
   if each(true, false) { output = node.run([:restart]) }
-  expect node.holds_marker(7)
+  expect node.acceptor.holds_marker(7)
   expect node.ring(output.timers).reports == [:forgot(7)]
   expect node.acceptor.numbers().is_empty()
 }
@@ -179,4 +179,25 @@ test "a limit that's left from one request does nothing to the next, or to a swe
   _ = node.run([asking_within(1, create, 500), asking_within(2, :change(:withdraw, none), 500)])
   _ = node.handle(each(asking_within(3, :show, 900), node.sweep_alarm()))
   expect node.run([time_up(1), time_up(2)]) == Output {} and not node.proposer.is_idle(7)
+}
+
+// A round of some node's, which writes or finds the marker of this quote.
+fn marking(number: Number, ballot: Ballot) -> Input {
+  marker = Proposal { number, ballot, quote: Quote { revision: 2, status: :withdrawn } }
+  :message(Envelope { from: ballot % 3, to: 0, message: :order(:write(marker)) })
+}
+
+test "after a restart, a node sweeps its own markers soon, and later those that have had no round" {
+  var node = Node(0, 3)
+  _ = node.run([marking(1, 3), marking(2, 3), marking(3, 4), marking(4, 3), marking(5, 4)])
+  _ = node.run([marking(4, 5), marking(6, 4)])
+  [soon, later] = node.run([:restart]).timers else panic("it has markers of both kinds")
+  expect (soon.min_ms, later.min_ms) == (50, 8000)
+
+  // Quote 5 has a new round, and quote 6 only an old round's message.
+  _ = node.run([marking(5, 5), marking(6, 2)])
+  _ = node.ring([soon])
+  expect node.proposer.busy_numbers().sorted() == [1, 2]
+  _ = node.ring([later])
+  expect node.proposer.busy_numbers().sorted() == [1, 2, 3, 4, 6]
 }

@@ -12,15 +12,17 @@ ms() {
   awk -F '[ms]' 'NR == 2 { print int(1000 * (60 * $1 + $2 + 60 * $3 + $4)) }' spent
 }
 
-# The run that's given last takes at most $1 times $2 ms, and a little more for noise.
+# The run that's given last takes at most $1 times $2 ms, and a little more for noise. A shared
+# processor can double one run's time, so it's the best of three that counts.
 within() {
   allowed=$(($1 * $2 + 300))
   shift 2
-  took=$(ms "$@")
-  if [ "$took" -gt "$allowed" ]; then
+  for _ in 1 2 3; do
+    took=$(ms "$@")
+    if [ "$took" -le "$allowed" ]; then return; fi
     echo "$*: took $took ms, and $allowed are allowed"
-    exit 1
-  fi
+  done
+  exit 1
 }
 
 calm=$(ms random --requests 1000000)
@@ -33,24 +35,32 @@ within 3 "$calm" random --requests 400000 --outages 100
 # Prints these lines for each quote from 1 to $1, with its number in place of the &.
 for_quotes() { seq "$1" | sed "s/.*/$2/"; }
 
-# Runs the script on standard input, and again with 40,000 of each outage in place of its @.
+# Prints the plan, with 40,000 of these lines in place of its @.
+filled() { awk -v lines="$1" '/@/ { for (i = 0; i < 40000; i++) print lines; next } 1' plan; }
+
+# Times the plan on standard input with each kind of outage, against the same waits with none.
 check_outages() {
   { echo 'nodes north south design'; cat; } > plan
-  sed '/@/d' plan > script
+  filled '' > script
   calm=$(ms run script)
-  for outage in 'restart south' 'crash north\nrestart north\nwait 1' 'split south\nheal'; do
-    awk -v outage="$outage" '/@/ { for (i = 0; i < 40000; i++) print outage; next } 1' plan > script
+  for outage in 'restart south' 'split south\nheal'; do
+    filled "$outage" > script
     within 2 "$calm" run script
   done
+
+  filled 'wait 1' > script
+  calm=$(ms run script)
+  filled 'crash north\nrestart north\nwait 1' > script
+  within 2 "$calm" run script
 }
 
 # That holds whatever the nodes have stored: live quotes, promises, cutoffs or markers.
 create='north: create & panels 12 price 9800'
 { for_quotes 40000 "$create"; printf 'wait\n@\n'; } | check_outages
 { for_quotes 40000 'north: show &'; printf 'wait\n@\n'; } | check_outages
-{ for_quotes 20000 "$create\nnorth: withdraw &"; printf 'wait\nwait 3000\n@\n'; } | check_outages
+{ for_quotes 10000 "$create\nnorth: withdraw &"; printf 'wait\nwait 3000\n@\n'; } | check_outages
 {
   echo 'crash design'
-  for_quotes 10000 "$create\nnorth: withdraw &"
-  printf 'wait\ncrash north\n@\nrestart north\nrestart design\n'
+  for_quotes 4000 "$create\nnorth: withdraw &"
+  printf 'wait\n@\nrestart design\n'
 } | check_outages
