@@ -1,14 +1,8 @@
 # Notes
 
 ## Open questions
-- The ticket for `within` says that a request whose time is up is `refused`. That would break rule 4
-  for an edit that has been sent out, and rule 11 for an edit with a reference, since a node can't
-  know of sendings at other nodes. Those two are `uncertain`, at the same moment. Is that wanted?
-- A check whose time is up is `uncertain` too, as is every other check that can't tell. No rule
-  below demands that, but "refused" could be taken as news of the edit. Should it be `refused`?
-- Rule 13 is taken to mean that my limit never ends another request or takes away its retries. But a
-  node goes straight on, so a flood of tiny limits (300 or more a second on one quote, for seconds)
-  starts rounds so fast that a rival at another node may use up all 12. Should a node hold back?
+- "Anything may follow within a comment" is taken to be about `#`. A line that isn't UTF-8 is still
+  a mistake, even if the bad bytes are in its comment. Should those be let through?
 
 ## Rules that must always hold
 1. Every branch sees the same quote: one revision never has two different sets of terms.
@@ -26,7 +20,7 @@
 11. If my edit with a reference is refused, or a check says "not landed", then no sending of it that
     was answered before I asked has landed, or ever will.
 12. A request with a limit gets one answer, no later than that many milliseconds after I made it.
-13. My limit never cuts another request short.
+13. My limit never cuts another request short: it never ends one, or takes away its retries.
 14. A price or a reference is read just as I wrote it, or my script is refused with its line number
     and nothing runs.
 15. If a run ends without the warning that nodes differ, every node holds each copy that's listed.
@@ -74,7 +68,11 @@
   any node, up to three more times. Those come on top of `--requests`, and none is left unsent.
 - A limit is written in digits alone, with no sign. It runs from when the request is made, even
   while that waits. When it's up, the node goes straight on to that quote's next request.
-- An edit that has been sent out when its time is up is uncertain, and may still land.
+- When its time is up, an edit that was sent out is uncertain, and may still land. So is any
+  request with a reference, including a check. Any other is refused.
+- A node needn't hold back, however many requests have limits. So a flood of them can make a rival
+  at another node use up all of its retries.
+- An uncertain withdrawal may land much later, with no new request, even if it had a limit.
 - Limits that end in the same millisecond are answered in the order of their requests, and a
   `wait MS` that ends then includes them. An ordinary answer that's ready then may come instead.
 - A limit that isn't reached changes nothing but its request's own line in the log.

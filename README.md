@@ -76,6 +76,9 @@ A request whose time is up is refused, with two exceptions, since "refused" has 
 edit never lands. An edit that has been sent out is uncertain. So is any request with a reference,
 because an earlier sending may have landed. A limit never makes a node try for longer.
 
+An uncertain withdrawal may land much later, with no new request, even if it had a limit. A node
+that holds its marker keeps trying to erase the quote, which can carry the withdrawal to the others.
+
 ## Settling an uncertain edit
 
 Give the edit a reference that no other edit of that quote has. If it's uncertain, `check` the
@@ -190,8 +193,8 @@ it there (lineage.stet).
   for its marker.
 - Storing or erasing one quote never changes what a node holds for another. Once a node has erased
   a quote, it never stores it again, even if it's asked about it (acceptor.stet).
-- A node's index of the erasures to pick up after a restart has every marker that it holds. A restart
-  sends nothing and sets at most two timers, however many there are (node.stet).
+- A node's index of the erasures to pick up after a restart has every marker that it holds. A
+  restart sends nothing and sets at most two timers, however many there are (node.stet).
 
 The proofs begin at the request that a node is handed, and stop at the answers and erasures in the
 run's log. They don't say that a request gets through: a node that never answered, or always ran out

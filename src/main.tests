@@ -888,3 +888,15 @@ test "three branches that revise two quotes at once have every edit accepted" wi
       == "Edits: 6002 accepted, 0 refused, 0 uncertain"
   })
 }
+
+test "a withdrawal whose time was up may land much later, with no new request" with scenarios {
+  lines = creating("north", 7)
+    + "north: withdraw 7 within 500\nwait 12\nsplit north\nwait 3600000\nheal\n"
+  with_tool(() => {
+    (before, some(after)) = output_of(lines).cut_text("the network heals") else panic("it's logged")
+    expect answers_in(before)[1..] == [
+      "uncertain: not done within 500 ms; the edit was sent out, and may have landed or may yet",
+    ]
+    expect after.contains("quote 7 is erased")
+  })
+}
