@@ -214,8 +214,8 @@ was none.
 - When `--resend` sends an edit again, and that a quote with many references stays fast.
 - That three branches' competing revisions are accepted on a sound network, but for the bad luck
   that's measured above. slow/rivals.sh repeats the first row.
-- That work on other quotes changes none of a quote's messages, timers or answers, and that a node
-  drops its own count of a quote's ballots once that's erased.
+- That, given the same delays and losses, work on other quotes changes none of a quote's messages or
+  answers, and that a node drops its own count of a quote's ballots once that's erased.
 - That erasures finish, with up to 25 nodes and 20% of messages lost, and that each is logged.
   Constant reads of a withdrawn quote can put its erasure off until they stop (REVIEWS.md).
 - That a node that restarts goes on to erase every marker in its index, and that outages don't slow
@@ -224,7 +224,7 @@ was none.
 - That a create of an unused number is accepted, whichever other numbers have been erased.
 - The simulated network's delays, losses, echoes, crashes and splits.
 - Reading scripts and options, handing each request to its node as it was written, and printing the
-  log, its totals and each node's quotes.
+  log, its totals, each node's quotes and the warning that they differ.
 
 ## What's checked as it runs
 
