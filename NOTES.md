@@ -1,8 +1,7 @@
 # Notes
 
 ## Open questions
-- "Anything may follow within a comment" is taken to be about `#`. A line that isn't UTF-8 is still
-  a mistake, even if the bad bytes are in its comment. Should those be let through?
+There are none.
 
 ## Rules that must always hold
 1. Every branch sees the same quote: one revision never has two different sets of terms.
@@ -27,53 +26,43 @@
 16. A node that restarts still finishes erasing every quote whose marker it holds.
 
 ## Other rules
+These are the rules that neither SPEC.md nor README.md gives.
+
+**Quotes**
+- Quote numbers and panel counts start at 1. A price is at most 92233720368547758.07.
 - Every edit that lands makes the next revision, including an acceptance and a withdrawal.
-- A second acceptance is refused, like any other edit of a frozen quote, unless it's the first one
-  sent again under its reference.
-- An accepted quote can't be withdrawn.
-- Quote numbers and panel counts start at 1. A price is from 0 to 92233720368547758.07.
-- Only an erased quote's own number is retired, for good. Other numbers may be used in any order.
+- A frozen quote refuses every new edit, including a second acceptance and a withdrawal.
+
+**Requests**
+- A node serves its requests for one quote one at a time. It gives up on each some 4 to 7 seconds
+  after it begins to serve it.
+- A request with no reference is refused by a node that's down. A crash makes all of a node's open
+  requests uncertain.
+- An edit that was sent out is uncertain if its quote is erased before the node learns its fate.
 - Asking about a number that nobody has used leaves a promise for it on each node, which is kept.
-- A node serves its requests for one quote in order, one at a time.
-- A node gives up on a request after 12 retries, some 4 to 7 seconds after it begins to serve it. A
-  limit can only make that sooner.
-- A request to a node that's down is refused, or uncertain if it has a reference. A crash makes all
-  of a node's open requests uncertain.
-- An edit that was sent out may be uncertain with nothing failing: if its quote is erased before the
-  node learns its fate, or if it loses to rivals on that quote at every retry. Work on other quotes
-  makes that no likelier.
+- A reference belongs to one quote, its case matters, and only a sending that lands uses it up. From
+  then on the same edit, with the same verb, values and `revision` but any limit, has "already
+  landed", and a different edit is refused. Both come before any objection. Even a first sending or
+  a check is uncertain, and not refused, if its node is down, no majority agrees, or the quote is
+  withdrawn, missing or erased.
+- A limit is written in digits alone, with no sign. Limits that end in the same millisecond are
+  answered in the order of their requests, and a `wait MS` that ends then includes them. An ordinary
+  answer that's ready then may come instead.
+
+**Erasure**
 - A withdrawn quote reads as withdrawn until it's erased, and then as missing. A request that's made
-  before the run says that it's erased may find it either way.
-- A node keeps an erased quote's number and cutoff, and nothing else. Asking about it takes no room.
-- A node that has erased a quote answers new requests about it by itself, even if it's cut off.
-- If the node that's erasing a quote goes down or is cut off, another takes over in 8 to 16 seconds.
+  before the run logs the erasure may find it either way.
 - A run logs a quote as erased once, when its last copy goes.
+- If the node that's erasing a quote goes down or is cut off, another takes over in 8 to 16 seconds.
 - Erasure waits for as long as any node is out of reach. The end of a run waits 60 simulated seconds
   for it, and lists any markers that are left.
-- A crash, a restart or a split takes no longer to simulate for all that the nodes have stored.
-- A new split replaces the one before it. Restarting a node that's up crashes it first.
+
+**Runs**
+- A line of a script that isn't UTF-8 is a mistake, even if the bad bytes are in its comment.
+- A new split replaces the one before it. Restarting a node that's up crashes it first. A crash, a
+  restart or a split takes no longer to simulate for all that the nodes have stored.
 - A message between nodes takes 1 to 10 ms. One that a node sends to itself is never lost.
 - The totals at the end of a run count each sending of an edit by its own answer, and no show or
   check. "Already landed" counts as accepted.
-- A reference is 1 to 32 ASCII letters, digits or hyphens, and case matters. It belongs to one quote,
-  which remembers each whose edit landed. A sending that doesn't land uses up nothing.
-- Two sendings are the same edit if they have the same verb and values, including `revision`. A limit
-  isn't one of those.
-- Once an edit has landed under a reference, another sending of it has "already landed", and a
-  different edit is refused. Both come before any objection.
-- A withdrawal drops all of a quote's references but its own, and erasure drops that too.
-- A request with a reference is uncertain, and not refused, if its node is down, no majority agrees,
-  its time is up, or the quote is withdrawn, missing or erased. That's so even for a first sending.
-- With `random --resend`, each edit has its own reference. While it's uncertain it's sent again, at
-  any node, up to three more times. Those come on top of `--requests`, and none is left unsent.
-- A limit is written in digits alone, with no sign. It runs from when the request is made, even
-  while that waits. When it's up, the node goes straight on to that quote's next request.
-- When its time is up, an edit that was sent out is uncertain, and may still land. So is any
-  request with a reference, including a check. Any other is refused.
-- A node needn't hold back, however many requests have limits. So a flood of them can make a rival
-  at another node use up all of its retries.
-- An uncertain withdrawal may land much later, with no new request, even if it had a limit.
-- Limits that end in the same millisecond are answered in the order of their requests, and a
-  `wait MS` that ends then includes them. An ordinary answer that's ready then may come instead.
-- A limit that isn't reached changes nothing but its request's own line in the log.
-- `random` sets no limits.
+- `random --resend` may send an edit again at any node. Those sendings come on top of `--requests`,
+  and none is left unsent.
