@@ -900,3 +900,211 @@ test "a withdrawal whose time was up may land much later, with no new request" w
     expect after.contains("quote 7 is erased")
   })
 }
+
+test "a lone node that restarts erases its marker, and then answers for that quote" with scenarios {
+  lines = """
+    solo: create 7 panels 12 price 9800
+    solo: withdraw 7 ref w
+    solo: show 7
+    wait
+    restart solo
+    wait 200
+    solo: create 7 panels 1 price 1
+    solo: show 7 within 5
+    solo: check 7 ref w
+    solo: create 6 panels 1 price 1
+    """
+
+  expected = """
+         0 ms  #1 solo: create 7 panels 12 price 9800.00
+         0 ms  #2 solo: withdraw 7 ref w
+         0 ms  #3 solo: show 7
+         0 ms  #1 accepted: revision 1, 12 panels for 9800.00
+         0 ms  #2 accepted: revision 2, withdrawn
+         0 ms  #3 shown: revision 2, withdrawn
+         0 ms  solo crashes
+         0 ms  solo restarts
+        94 ms  quote 7 is erased
+       200 ms  #4 solo: create 7 panels 1 price 1.00
+       200 ms  #4 refused: the number belongs to an erased quote
+       200 ms  #5 solo: show 7 within 5
+       200 ms  #5 refused: there's no such quote
+       200 ms  #6 solo: check 7 ref w
+       200 ms  #6 uncertain: there's no such quote; an earlier sending may have landed
+       200 ms  #7 solo: create 6 panels 1 price 1.00
+       200 ms  #7 accepted: revision 1, 1 panel for 1.00
+
+    Edits: 3 accepted, 1 refused, 0 uncertain
+    Quote 6 on solo: revision 1, 1 panel for 1.00
+    """
+
+  check_solo(lines, expected)
+}
+
+test "nodes that restart together erase every marker that was waiting" with scenarios {
+  lines = """
+    north: create 7 panels 12 price 9800
+    wait
+    north: create 8 panels 6 price 5400
+    wait
+    wait 100
+    crash design
+    north: withdraw 7
+    south: withdraw 8
+    wait 1000
+    crash north
+    restart south
+    restart north
+    restart design
+    """
+
+  expected = """
+         0 ms  #1 north: create 7 panels 12 price 9800.00
+        18 ms  #1 accepted: revision 1, 12 panels for 9800.00
+        18 ms  #2 north: create 8 panels 6 price 5400.00
+        42 ms  #2 accepted: revision 1, 6 panels for 5400.00
+       142 ms  design crashes
+       142 ms  #3 north: withdraw 7
+       142 ms  #4 south: withdraw 8
+       161 ms  #3 accepted: revision 2, withdrawn
+       170 ms  #4 accepted: revision 2, withdrawn
+      1142 ms  north crashes
+      1142 ms  south crashes
+      1142 ms  south restarts
+      1142 ms  north restarts
+      1142 ms  design restarts
+      1229 ms  quote 7 is erased
+      1229 ms  quote 8 is erased
+
+    Edits: 4 accepted, 0 refused, 0 uncertain
+    No node holds any quote.
+    """
+
+  with_tool(() => { expect output_of(lines) == "{expected}\n" })
+}
+
+test "the list at the end has each copy, with the newest first" with scenarios {
+  lines = """
+    north: create 7 panels 12 price 9800
+    wait
+    wait 100
+    crash design
+    north: withdraw 7
+    south: create 8 panels 1 price 0.5
+    """
+
+  expected = """
+         0 ms  #1 north: create 7 panels 12 price 9800.00
+        18 ms  #1 accepted: revision 1, 12 panels for 9800.00
+       118 ms  design crashes
+       118 ms  #2 north: withdraw 7
+       118 ms  #3 south: create 8 panels 1 price 0.50
+       137 ms  #3 accepted: revision 1, 1 panel for 0.50
+       139 ms  #2 accepted: revision 2, withdrawn
+
+    Edits: 3 accepted, 0 refused, 0 uncertain
+    Quote 7 on north, south: revision 2, withdrawn
+    Quote 7 on design: revision 1, 12 panels for 9800.00
+    Quote 8 on north, south: revision 1, 1 panel for 0.50
+    Where the nodes differ, a copy may be out of date or may never have landed. Use `show` to be sure.
+    """
+
+  with_tool(() => { expect output_of(lines) == "{expected}\n" })
+}
+
+test "a file may have a byte-order mark and CR LF line ends" with scenarios {
+  lines = """
+    nodes north south design
+    north: create 7 panels 12 price 9800
+    wait
+    south: accept 7 revision 1
+    design: revise 7 panels 14 revision 1
+    wait
+    north: show 7
+    """
+
+  expected = """
+         0 ms  #1 north: create 7 panels 12 price 9800.00
+        10 ms  #1 accepted: revision 1, 12 panels for 9800.00
+        10 ms  #2 south: accept 7 revision 1
+        10 ms  #3 design: revise 7 panels 14 revision 1
+        35 ms  #3 accepted: revision 2, 14 panels for 9800.00
+       105 ms  #2 refused: the quote is at revision 2
+       105 ms  #4 north: show 7
+       127 ms  #4 shown: revision 2, 14 panels for 9800.00
+
+    Edits: 2 accepted, 1 refused, 0 uncertain
+    Quote 7 on north, south, design: revision 2, 14 panels for 9800.00
+    """
+
+  with_tool(() => {
+    scenarios.write_file("day.quotes", "\u{feff}{lines}\n".replace("\n", "\r\n"))
+    expect run_command("run day.quotes --seed 3") == CommandResult { stdout: "{expected}\n" }
+  })
+}
+
+test "a stormy run with --resend prints the same for its seed as it always has" with scenarios {
+  command = "random --nodes 3 --requests 10 --loss 20 --echo 20 --outages 30 --resend --seed 4"
+  expected = """
+         0 ms  #1 branch1: create 1 panels 10 price 13970.00 ref e1
+        13 ms  #1 accepted: revision 1, 10 panels for 13970.00
+        44 ms  the network splits off design
+        44 ms  #2 branch1: create 2 panels 18 price 11010.00 ref e2
+        45 ms  the network heals
+        45 ms  #3 branch2: show 1
+        55 ms  #2 accepted: revision 1, 18 panels for 11010.00
+        62 ms  #3 shown: revision 1, 10 panels for 13970.00
+       102 ms  #4 branch1: accept 1 revision 1 ref e3
+       135 ms  #4 accepted: revision 2, 10 panels for 13970.00, frozen
+       144 ms  branch2 crashes
+       144 ms  #5 branch2: revise 2 panels 24 price 10730.00 ref e4
+       144 ms  #5 uncertain: the node is down; an earlier sending may have landed
+       178 ms  #6 branch1: revise 2 panels 24 price 10730.00 ref e4
+       178 ms  #7 branch2: revise 2 panels 28 price 23740.00 ref e5
+       178 ms  #7 uncertain: the node is down; an earlier sending may have landed
+       205 ms  #6 accepted: revision 2, 24 panels for 10730.00
+       233 ms  branch2 restarts
+       233 ms  #8 branch1: revise 2 panels 28 price 23740.00 ref e5
+       233 ms  #9 branch1: revise 2 price 17690.00 ref e6
+       258 ms  #8 accepted: revision 3, 28 panels for 23740.00
+       266 ms  #10 branch1: revise 2 panels 29 price 20080.00 revision 3 ref e7
+       305 ms  branch1 crashes
+       305 ms  #9 uncertain: the node crashed before it answered
+       305 ms  #10 uncertain: the node crashed before it answered
+       305 ms  #11 branch1: create 3 panels 7 price 6520.00 ref e8
+       305 ms  #11 uncertain: the node is down; an earlier sending may have landed
+       339 ms  #12 branch2: revise 2 price 17690.00 ref e6
+       339 ms  #13 branch2: revise 2 panels 29 price 20080.00 revision 3 ref e7
+       339 ms  #14 design: create 3 panels 7 price 6520.00 ref e8
+       339 ms  #15 branch1: revise 2 panels 12 ref e9
+       339 ms  #15 uncertain: the node is down; an earlier sending may have landed
+       354 ms  #14 accepted: revision 1, 7 panels for 6520.00
+       357 ms  branch1 restarts
+       422 ms  #12 accepted: already landed as revision 4, 28 panels for 17690.00
+       582 ms  #13 refused: the quote is at revision 4
+       582 ms  #16 branch1: revise 2 panels 12 ref e9
+       677 ms  #16 accepted: revision 5, 12 panels for 17690.00
+
+    Edits: 8 accepted, 1 refused, 6 uncertain
+    Quote 1 on design, branch1: revision 2, 10 panels for 13970.00, frozen
+    Quote 1 on branch2: revision 1, 10 panels for 13970.00
+    Quote 2 on design, branch1, branch2: revision 5, 12 panels for 17690.00
+    Quote 3 on design, branch2: revision 1, 7 panels for 6520.00
+    Where the nodes differ, a copy may be out of date or may never have landed. Use `show` to be sure.
+    """
+
+  with_tool(() => {
+    expect run_command(command) == CommandResult { stdout: "{expected}\n" }
+  })
+}
+
+test "of several mistakes, the limit's is reported, then the reference's, then a value's"
+    with scenarios {
+  (ending, mistake) = each(
+    ("ref a_b within 0", script.Mistake.bad_limit),
+    ("ref a_b within 5", :bad_reference),
+    ("ref a within 5", :bad_price),
+  )
+
+  check_mistake("nodes solo\nsolo: revise 0 price x {ending}\n", 2, mistake)
+}
