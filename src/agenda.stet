@@ -1,9 +1,7 @@
 // What a node is working on, what's waiting, and how long its timers are. A crash loses it all.
-import ./decision { Goal, Limit, Ticket }
 import ./protocol { Ballot }
 import ./quote { Number }
-
-pub data Request { ticket: Ticket, number: Number, goal: Goal, limit: Limit? = none }
+import ./request { Request, Ticket }
 
 // A retry names its task, so that it does nothing once that has ended. A sweep names the latest
 // ballot for its quote, so that it does nothing if there has been a round since. A limit names its

@@ -1,10 +1,10 @@
 // The nodes, and the messages between them. The caller decides what happens next, so it can deliver
 // a message late, many times or never. But it can't forge one.
-import ./agenda { Alarm, Request, Timer }
-import ./decision { Outcome, Ticket }
+import ./agenda { Alarm, Timer }
 import ./node { Input, Node, Report }
 import ./protocol { Envelope, Message, NodeId }
 import ./quote { Number }
+import ./request { Outcome, Request, Ticket }
 
 pub type MessageId = Int
 

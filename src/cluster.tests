@@ -1,6 +1,6 @@
 import random
-import ./decision { Goal }
 import ./quote { Change, Terms }
+import ./request { Goal }
 
 type Deed = sent(Envelope) | timer(min_ms: Int) | reported(Report)
 

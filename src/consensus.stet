@@ -7,7 +7,7 @@ import ./acceptor { Pledge }
 import ./cluster { Cluster, is_genuine }
 import ./protocol { Ballot, NodeId, Promise, Proposal, Reply, follows }
 import ./quote { Number }
-import ./round { Round, covers }
+import ./round { Round }
 
 // Some node's round was in this state at some time.
 pub spec fn has_run(cluster: Cluster, round: Round) -> Bool {

@@ -1,108 +1,9 @@
 // What a round writes back, and what it may then report, given what a majority told it.
+import ./job { Attempt, Job }
 import ./protocol { Ballot, NodeId, Promise, Proposal, follows }
-import ./quote { Edit, Number, Objection, Quote, Revision, is_fair, is_result_of }
+import ./quote { Quote, is_fair, is_result_of }
 import ./receipts { Receipt, Receipts, Reference }
-
-pub type Goal = change(Edit, Reference?) | show | check(Reference) | erase
-
-pub fn Goal.reference(self) -> Reference? {
-  match self {
-    :change(_, reference) => reference
-    :check(reference) => reference
-    :show | :erase => none
-  }
-}
-
-// Tells a client's request from all others.
-pub type Ticket = Size
-
-// How many milliseconds a client will wait for its answer.
-pub type Limit = u32 where it >= 1
-
-pub type Refusal =
-  | objection(Objection)
-  | reference_taken
-  | retired
-  | no_majority
-  | out_of_time(Limit)
-  | node_down
-
-pub type Doubt =
-  | no_majority
-  | out_of_time(Limit)
-  | no_trace
-  | node_crashed
-  | earlier_sending(Refusal)  // this sending changed nothing, but another may have landed
-
-pub type Outcome =
-  | accepted(Revision, Quote)  // the revision that the edit made, and the quote as it now stands
-  | already_landed(Revision, Quote)  // the same, but another sending of the edit made it
-  | shown(Quote)
-  | checked(Revision?, Quote)  // the revision that was made under the reference, if any was
-  | refused(Refusal)
-  | uncertain(Doubt)
-  | erased
-
-// The quote that an answer gives, if any.
-pub fn Outcome.quote(self) -> Quote? {
-  match self {
-    :accepted(_, quote) | :already_landed(_, quote) | :shown(quote) | :checked(_, quote) => quote
-    :refused(_) | :uncertain(_) | :erased => none
-  }
-}
-
-// Why this very request changed nothing, if the answer says so.
-pub fn Outcome.refusal(self) -> Refusal? {
-  if self is :refused(refusal) | :uncertain(:earlier_sending(refusal)) { refusal } else { none }
-}
-
-// The answer says that this very request made no revision, whatever another sending did.
-pub spec fn Outcome.disowns_edit(self) -> Bool {
-  @refusal() is not none or self is :already_landed(_, _)
-}
-
-// The limit that the answer says was reached, if any.
-pub spec fn Outcome.limit_reached(self) -> Limit? {
-  if self is :uncertain(:out_of_time(limit)) { return limit }
-  if @refusal() is :out_of_time(limit) { limit } else { none }
-}
-
-// The answer is that the job ran out of retries, or reached its client's limit.
-pub spec fn Outcome.is_timeout(self) -> Bool {
-  @refusal() is :no_majority or self is :uncertain(:no_majority) or @limit_reached() is not none
-}
-
-// Whether a refusal comes from a quote that would still have an earlier sending's receipt.
-fn speaks_for_earlier(refusal: Refusal) -> Bool {
-  match refusal {
-    :objection(:exists | :stale(_) | :frozen) | :reference_taken => true
-    :objection(:missing | :withdrawn) | :retired => false
-    :no_majority | :out_of_time(_) | :node_down => false
-  }
-}
-
-// A request with a reference is only told "refused" if that goes for its earlier sendings too.
-pub fn Goal.refusing(self, refusal: Refusal) -> Outcome {
-  if @reference() is none or speaks_for_earlier(refusal) { return :refused(refusal) }
-  :uncertain(:earlier_sending(refusal))
-}
-
-// A round in which the edit was applied and sent out. From then on it may land, even if that round
-// fails, since another node can find it and carry it forward.
-pub data Attempt { ballot: Ballot, revision: Revision }
-
-// A request, as it's carried from one round to the next.
-pub data Job {
-  node: NodeId,
-  number: Number,
-  goal: Goal,
-  ticket: Ticket? = none,  // A sweep has none, since no client asked for it.
-  limit: Limit? = none,
-  attempts: List<Attempt> = [],
-} where attempts.is_empty() or goal is :change(_, _)
-
-// All that a node does unasked is to sweep.
-pub spec fn Job.is_authorized(self) -> Bool { @ticket is not none or @goal is :erase }
+import ./request { Goal, Outcome, Refusal }
 
 // The outcome only holds once the proposal, if there is one, has been stored by a majority. That
 // goes for a refusal too, since the value that it rests on might otherwise still be replaced.
@@ -335,28 +236,4 @@ fn attempt_edit(
     outcome: :accepted(edited.revision, edited),
     attempt: Attempt { ballot, revision: edited.revision },
   }
-}
-
-// What to report to a new request about a quote that has been erased.
-pub fn Goal.too_late(self) -> Outcome {
-  @refusing(if self is :change(:create(_), _) { :retired } else { :objection(:missing) })
-}
-
-// What a job has run out of: the node's retries, or the time that its client would wait.
-pub type Timeout = retries | limit
-
-// What to report when a job runs out of time.
-pub fn Job.timed_out(self, cause: Timeout) -> Outcome {
-  // It's only a refusal if the edit was never sent out.
-  claim if result.refusal() is none { result is :uncertain(_) } else { @attempts.is_empty() }
-
-  (refusal, doubt) = match cause {
-    :retries => (Refusal.no_majority, Doubt.no_majority)
-    :limit => {
-      limit = @limit else panic("only a job that has a limit can reach it")
-      (Refusal.out_of_time(limit), Doubt.out_of_time(limit))
-    }
-  }
-
-  if @attempts.is_empty() { @goal.refusing(refusal) } else { :uncertain(doubt) }
 }

@@ -1,4 +1,4 @@
-import ./quote { Change, Terms }
+import ./quote { Change, Edit, Revision, Terms }
 
 const terms = Terms { panels: 12, price: 9800 }
 const reprice = Goal.change(:revise(Change { price: 9500 }), none)
@@ -95,17 +95,6 @@ test "a marker keeps no receipt but its own" {
     == Receipts().adding(Receipt { reference: "w", made_by: :withdraw, revision: 5 })
 }
 
-test "with a reference, five refusals become doubts and the rest stay" (request: Edit) {
-  doubtful =
-    each(Refusal.node_down, :no_majority, :objection(:withdrawn), :objection(:missing), :retired)
-
-  expect Goal.change(request, none).refusing(doubtful) == :refused(doubtful)
-  expect Goal.change(request, "a").refusing(doubtful) == :uncertain(:earlier_sending(doubtful))
-  for sure in [Refusal.objection(:exists), :objection(:stale(2)), :objection(:frozen)] {
-    expect Goal.change(request, "a").refusing(sure) == :refused(sure)
-  }
-}
-
 test "an edit that was sent out keeps its own doubt, even with a reference" {
   job = job_for(:change(:withdraw, "w"), [Attempt { ballot: 22, revision: 3 }])
   expect job.timed_out(:retries) == :uncertain(:no_majority)
@@ -115,13 +104,4 @@ test "an edit that was sent out keeps its own doubt, even with a reference" {
 test "a check writes back what it found, so that what hasn't landed can't land later" {
   expect decide(job_for(:check("a")), 40, finding(stored(30, 3, [30])))
     == Decision { proposal: stored(40, 3, [30]), outcome: :checked(none, open_at(3)) }
-}
-
-test "a job that reaches its limit is refused only if no sending of its edit can land" {
-  plain = Job { node: 0, number: 7, goal: :change(:withdraw, none), limit: 500 }
-  named = Job { ..plain, goal: :change(:withdraw, "w") }
-  sent_out = Job { ..each(plain, named), attempts: [Attempt { ballot: 22, revision: 3 }] }
-  expect plain.timed_out(:limit) == :refused(:out_of_time(500))
-  expect named.timed_out(:limit) == :uncertain(:earlier_sending(:out_of_time(500)))
-  expect sent_out.timed_out(:limit) == :uncertain(:out_of_time(500))
 }

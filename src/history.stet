@@ -1,8 +1,9 @@
 // What a proposer has done, which only proofs keep. It follows each client's request from its first
 // round to its answer, across any number of retries.
-import ./decision { Attempt, Goal, Job, Limit, Outcome, Ticket }
-import ./protocol { Ballot, Order, Reply }
+import ./job { Attempt, Job }
+import ./protocol { Ballot, Reply }
 import ./quote { Number }
+import ./request { Goal, Limit, Outcome, Ticket }
 import ./round { Round }
 
 // A client's job as it last stood, and how it ended. One that was lost in a crash has no outcome.

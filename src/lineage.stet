@@ -2,9 +2,8 @@
 // back leads to the round that made each revision. No stamps are involved in that, so this is what
 // shows that a stamp tells the truth.
 import ./cluster { Cluster }
-import ./consensus
 import ./consensus { has_run, has_seen, is_chosen, is_proposed, is_unanimous_marker }
-import ./decision { Attempt }
+import ./job { Attempt }
 import ./proposer { owner }
 import ./protocol { NodeId, Proposal }
 import ./quote { Quote, is_result_of }

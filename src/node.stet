@@ -1,13 +1,13 @@
 // The rules that each node follows. A node has no clock and no network of its own: it's given one
 // input at a time, and returns what to send, what to report and when to wake it.
 import ./acceptor { Acceptor }
-import ./agenda { Agenda, Alarm, Request, Timer, limit_timer, sweep_timer }
-import ./decision { Goal, Limit, Outcome, Ticket }
+import ./agenda { Agenda, Alarm, Timer, limit_timer, sweep_timer }
 import ./history { History }
 import ./markers { Markers }
 import ./proposer { Ending, Proposer }
 import ./protocol { Ballot, Envelope, Message, NodeId, Order, Reply }
 import ./quote { Number }
+import ./request { Goal, Limit, Outcome, Request, Ticket }
 
 // A crash should cancel the node's timers. A restart also stands for one, if there was none.
 pub type Input = request(Request) | message(Envelope) | alarm(Alarm) | crash | restart

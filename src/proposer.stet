@@ -1,9 +1,10 @@
 // The half of a node that runs rounds, at most one for each quote. It's safe whenever its methods
 // are called, so it knows nothing of time.
-import ./decision { Goal, Job, Limit, Outcome, Ticket, Timeout }
 import ./history { History, is_latest, stays_filed, still_decides_once }
+import ./job { Job, Timeout }
 import ./protocol { Ballot, NodeId, Order, Reply }
 import ./quote { Number }
+import ./request { Goal, Limit, Outcome, Ticket }
 import ./round { Round }
 
 pub type Proposer {

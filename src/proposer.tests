@@ -1,8 +1,8 @@
 import ./acceptor { Acceptor }
-import ./agenda { Request }
 import ./node { Input, Node }
 import ./protocol { Envelope, Message }
 import ./quote { Change, Quote, Terms }
+import ./request { Request }
 
 const terms = Terms { panels: 12, price: 9800 }
 const reprice = Goal.change(:revise(Change { price: 9500 }), none)

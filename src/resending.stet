@@ -1,17 +1,14 @@
 // What a client can rely on when it gives an edit a reference, and then sends it again or checks
 // it. Each sending is a request of its own, with its own ticket.
-import ./agenda { Request }
-import ./answers
 import ./answers { basis, freezes, has_edit, has_landed, is_for, last_round }
 import ./cluster { Cluster, is_later }
 import ./consensus { has_run, is_chosen }
-import ./decision { Attempt, Outcome }
-import ./freshness
 import ./freshness { is_made_between }
-import ./lineage
+import ./job { Attempt }
 import ./lineage { maker }
 import ./protocol { NodeId, Proposal }
 import ./quote { Quote, Revision }
+import ./request { Outcome, Request }
 import ./round { Round }
 import ./safety
 

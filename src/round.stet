@@ -3,8 +3,10 @@
 // A round that erases needs a vote for the marker from every node, and then has them all forget it.
 // With only a majority, a node that missed the marker would still hold the quote, and that would be
 // the newest value once the others had forgotten theirs.
-import ./decision { Attempt, Decision, Job, Outcome, builds_on, decide, is_faithful, is_justified }
+import ./decision { Decision, builds_on, decide, is_faithful, is_justified }
+import ./job { Attempt, Job }
 import ./protocol { Ballot, NodeId, Order, Promise, Proposal, Reply }
+import ./request { Outcome }
 
 // Each list has an item for each node, so a repeated reply can't count twice.
 pub type Round {

@@ -1,6 +1,6 @@
-import ./decision { Goal }
 import ./protocol { Answer }
 import ./quote { Quote, Revision, Terms }
+import ./request { Goal }
 
 fn stored(ballot: Ballot, revision: Revision) -> Proposal {
   terms = Terms { panels: 12, price: 9800 }

@@ -1,11 +1,11 @@
 // What users can rely on. Each rule holds for any cluster, whatever its size and whatever order of
 // requests, deliveries, timers and crashes led to it.
 import ./cluster { Cluster, is_later }
-import ./consensus
 import ./consensus { has_run, is_chosen, is_proposed, is_unanimous_marker }
-import ./decision { Attempt, Outcome }
-import ./protocol { NodeId, Proposal, follows }
+import ./job { Attempt }
+import ./protocol { NodeId, Proposal }
 import ./quote { Number, Quote, may_become }
+import ./request { Outcome }
 import ./round { Round }
 
 // The round finished, and gave this as the quote in its answer to a read or an edit.

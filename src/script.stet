@@ -1,8 +1,8 @@
 // Reads a script of requests and faults. README.md has the format.
-import ./decision { Goal, Limit }
 import ./protocol { NodeId }
-import ./quote { Change, Edit, Money, Number, Panels, Price, Revision, Terms }
+import ./quote { Change, Edit, Money, Price, Terms }
 import ./receipts { Reference }
+import ./request { Goal, Limit }
 import ./simulation { Action }
 
 pub data Script { names: List<Text>, actions: List<Action> }

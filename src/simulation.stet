@@ -1,10 +1,10 @@
 // Runs a cluster on a simulated clock and an unreliable network. A seed repeats a run exactly.
 import random
-import ./agenda { Alarm, Request }
+import ./agenda { Alarm }
 import ./cluster { Cluster, MessageId, Step, is_later, later_in_turn, reports_stay }
-import ./decision { Goal, Limit, Outcome, Ticket }
 import ./protocol { NodeId }
 import ./quote { Number }
+import ./request { Goal, Limit, Outcome, Request, Ticket }
 
 pub type Percent = Int where 0 <= it <= 100
 

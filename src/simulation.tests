@@ -1,4 +1,4 @@
-import ./quote { Change, Quote, Terms }
+import ./quote { Change, Terms }
 
 const create = Goal.change(:create(Terms { panels: 12, price: 9800 }), none)
 const resize = Goal.change(:revise(Change { panels: 14 }), none)

@@ -1,8 +1,7 @@
 // Puts a run into words.
-import ./agenda { Request }
-import ./decision { Doubt, Goal, Outcome, Refusal }
 import ./node { Node }
 import ./quote { Number, Quote, Revision, Terms }
+import ./request { Doubt, Goal, Outcome, Refusal, Request }
 import ./simulation { Entry, Event, Simulation }
 
 // `names` has each node's name.

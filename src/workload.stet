@@ -1,10 +1,9 @@
 // Makes up a busy day: branches compete over a few quotes at a time, while nodes and links fail.
 import random
-import ./agenda { Request }
-import ./decision { Goal, Outcome }
 import ./protocol { NodeId }
 import ./quote { Change, Edit, Money, Number, Panels, Price, Revision, Terms }
 import ./receipts { Reference }
+import ./request { Goal, Outcome, Request }
 import ./simulation { Action, Entry, Faults, Percent, Simulation }
 
 pub type NodeCount = Int where 1 <= it <= 1 << 56  // The most that a Size can be.

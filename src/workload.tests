@@ -1,7 +1,7 @@
 // Checks random runs against one plain quote on one desk. The model is written from the spec's
 // words, and sees only what the clients were told.
-import ./decision { Limit, Refusal }
 import ./quote { Objection, Quote }
+import ./request { Limit, Refusal }
 
 type Stage = absent | open | frozen | withdrawn
 
