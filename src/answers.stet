@@ -12,7 +12,7 @@ import ./round { Round }
 import ./safety { has_forgotten, has_shown }
 
 pub spec fn is_for(round: Round, node: NodeId, request: Request) -> Bool {
-  round.job.node == node and round.job.ticket == request.ticket
+  round.job.node == node and round.job.ticket() == request.ticket
 }
 
 // This request's edit made that revision, on the way to the value.
@@ -61,12 +61,7 @@ pub spec fn last_round(
 // All of a ticket's rounds work on the request that was made with it.
 pub proof fn serves_its_request(cluster: Cluster, round: Round, node: NodeId, request: Request) {
   require has_run(cluster, round), is_for(round, node, request)
-  claim cluster.asked(node, request.ticket) == Request {
-    ticket: request.ticket,
-    number: round.job.number,
-    goal: round.job.goal,
-    limit: round.job.limit,
-  }
+  claim round.job.work is :request(served) and cluster.asked(node, request.ticket) == served
 }
 
 pub proof fn has_a_last_round(cluster: Cluster, node: NodeId, request: Request, outcome: Outcome) {
@@ -76,8 +71,8 @@ pub proof fn has_a_last_round(cluster: Cluster, node: NodeId, request: Request, 
   claim last_round(cluster, node, request, outcome) is some(last)
     and has_run(cluster, last)
     and is_for(last, node, request)
-    and last.job.number == request.number
-    and last.job.goal == request.goal
+    and last.job.number() == request.number
+    and last.job.goal() == request.goal
     and last.may_report(outcome)
 
   last = last_round(cluster, node, request, outcome) else return
@@ -223,7 +218,7 @@ pub proof fn edit_is_as_asked(
     and quote_at(cluster, value, revision) is some(quote)
     and quote.revision == revision
     and is_result_of(quote, asked, quote_at(cluster, value, revision - 1))
-  claim maker(cluster, value, revision)?.job.goal == request.goal
+  claim maker(cluster, value, revision)?.job.goal() == request.goal
 
   lineage.has_a_maker(cluster, value, revision)
   lineage.is_made_of_its_edits(cluster, value, revision)
@@ -235,7 +230,7 @@ pub proof fn edit_is_as_asked(
 pub proof fn every_revision_was_asked(cluster: Cluster, stored: Proposal, revision: Int) {
   require is_chosen(cluster, stored), 1 <= revision <= stored.quote.revision
   claim maker(cluster, stored, revision) is some(made)
-    and made.job.ticket is some(ticket)
+    and made.job.ticket() is some(ticket)
     and cluster.asked(made.job.node, ticket) is some(request)
     and request.ticket == ticket
     and has_edit(cluster, stored, revision, made.job.node, request)
@@ -266,7 +261,7 @@ proof fn stamp_tells_the_truth(
 
   history = cluster.nodes[node].proposer.history
   sender = history.rounds.keys()
-      .first_where(past => past.job.ticket == request.ticket and past.attempt() == attempt)
+      .first_where(past => past.job.ticket() == request.ticket and past.attempt() == attempt)
     else return
   prove has_run(cluster, sender)
     and is_for(sender, node, request)
@@ -339,7 +334,7 @@ pub proof fn later_edits_build_on_it(
 // Some client was given this as the quote, in the answer to a read or an edit.
 pub spec fn was_given(cluster: Cluster, number: Number, quote: Quote) -> Bool {
   any round: Round {
-    round.job.number == number and has_shown(cluster, round, quote)
+    round.job.number() == number and has_shown(cluster, round, quote)
   }
 }
 
@@ -385,9 +380,9 @@ pub proof fn given_acceptance_freezes(
   prove every last: Round {
     every seen: Quote {
       every round: Round {
-        if last.job.number == request.number
+        if last.job.number() == request.number
             and has_shown(cluster, last, stored.quote)
-            and round.job.number == request.number
+            and round.job.number() == request.number
             and has_shown(cluster, round, seen)
             and seen.revision == named {
           stored.quote.status is :frozen(agreed) and seen.status == :open(agreed)

@@ -74,14 +74,14 @@ pub proof fn votes_are_real(cluster: Cluster, round: Round, proposal: Proposal) 
 pub proof fn promise_is_real(cluster: Cluster, round: Round, node: NodeId, promise: Promise) {
   require has_run(cluster, round), node < round.promises.size, round.promises[node] == promise
   claim node < cluster.nodes.size and cluster.nodes[node].acceptor.record.pledges.has(Pledge {
-    number: round.job.number,
+    number: round.job.number(),
     ballot: round.ballot,
     promise,
   })
 
   reply = Reply {
     from: node,
-    number: round.job.number,
+    number: round.job.number(),
     ballot: round.ballot,
     answer: :promised(promise),
   }
@@ -92,13 +92,13 @@ pub proof fn promise_is_real(cluster: Cluster, round: Round, node: NodeId, promi
 pub proof fn found_is_proposed(cluster: Cluster, round: Round, newest: Proposal) {
   require has_run(cluster, round), round.found.last_vote == newest
   claim is_proposed(cluster, newest)
-    and newest.number == round.job.number
+    and newest.number == round.job.number()
     and newest.ballot < round.ballot
 
   prove every node in 0..round.promises.size {
     if round.promises[node] is some(promise) and promise.last_vote == newest {
       is_proposed(cluster, newest)
-        and newest.number == round.job.number
+        and newest.number == round.job.number()
         and newest.ballot < round.ballot
     }
   } by {
@@ -157,7 +157,7 @@ pub spec fn has_seen(round: Round, vote: Proposal) -> Bool {
 pub proof fn promise_reveals_vote(cluster: Cluster, round: Round, node: NodeId, vote: Proposal) {
   require has_run(cluster, round), node < round.promises.size, round.promises[node] is not none
   require has_voted(cluster, node, vote),
-    vote.number == round.job.number,
+    vote.number == round.job.number(),
     vote.ballot < round.ballot
   claim has_seen(round, vote)
     or (round.found.is_retired
@@ -170,7 +170,7 @@ pub proof fn promise_reveals_vote(cluster: Cluster, round: Round, node: NodeId, 
 proof fn finds_the_marker(cluster: Cluster, round: Round, marker: Proposal) {
   require has_run(cluster, round), round.found.last_vote is not none
   require is_unanimous_marker(cluster, marker),
-    marker.number == round.job.number,
+    marker.number == round.job.number(),
     marker.ballot < round.ballot
   claim has_seen(round, marker)
 
@@ -187,7 +187,7 @@ proof fn finds_the_marker(cluster: Cluster, round: Round, marker: Proposal) {
 pub proof fn sees_chosen_or_marker(cluster: Cluster, chosen: Proposal, round: Round) {
   require is_chosen(cluster, chosen), has_run(cluster, round), round.decision is not none
   require round.proposal() is not none or round.found.last_vote is not none
-  require chosen.number == round.job.number, chosen.ballot < round.ballot
+  require chosen.number == round.job.number(), chosen.ballot < round.ballot
   claim has_seen(round, chosen) or any marker: Proposal {
     is_unanimous_marker(cluster, marker)
       and marker.number == chosen.number

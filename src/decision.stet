@@ -24,7 +24,6 @@ pub spec fn is_justified(outcome: Outcome, job: Job, proposal: Proposal?) -> Boo
       proposal is some(stored) and stored.quote == quote and shuts_out(proposal, job)
     :refused(_) | :uncertain(:earlier_sending(_)) => shuts_out(proposal, job)
     :uncertain(_) => true
-    :erased => proposal is some(stored) and stored.quote.is_marker()
   }
 }
 
@@ -43,10 +42,10 @@ pub spec fn is_faithful(decided: Decision, job: Job, ballot: Ballot, found: Prom
   proposal = decided.proposal else return false
   attempt == Attempt { ballot, revision: proposal.quote.revision }
     and decided.outcome == :accepted(attempt.revision, proposal.quote)
-    and job.goal is :change(request, _)
+    and job.goal() is :change(request, _)
     and is_result_of(proposal.quote, request, found.last_vote?.quote)
     and adds_stamp(proposal, job.node, found)
-    and adds_receipt(proposal, job.goal, found)
+    and adds_receipt(proposal, job.goal(), found)
     and is_still_needed(job, ballot, found)
 }
 
@@ -94,19 +93,18 @@ pub spec fn is_still_needed(job: Job, ballot: Ballot, found: Promise) -> Bool {
 // Whether a round that makes no edit may end this way, given what it found.
 pub spec fn fits(outcome: Outcome, job: Job, found: Promise) -> Bool {
   match outcome {
-    :accepted(revision, _) => job.goal is :change(_, _)
+    :accepted(revision, _) => job.goal() is :change(_, _)
       and found.last_vote is some(newest)
       and job.attempts.has(Attempt { ballot: newest.stamp_of(job.node), revision })
-    :already_landed(revision, _) => job.goal is :change(made_by, some(reference))
+    :already_landed(revision, _) => job.goal() is :change(made_by, some(reference))
       and found.receipt(reference) == Receipt { reference, made_by, revision }
-    :shown(_) => job.goal is :show | :erase
-    :checked(made, quote) => job.goal is :check(reference)
+    :shown(_) => job.goal() is :show
+    :checked(made, quote) => job.goal() is :check(reference)
       and made == found.receipt(reference)?.revision
       and (made is not none or not quote.is_marker())
     :refused(refusal) | :uncertain(:earlier_sending(refusal)) =>
-      outcome == job.goal.refusing(refusal) and is_reason(refusal, job.goal, found)
+      outcome == job.goal().refusing(refusal) and is_reason(refusal, job.goal(), found)
     :uncertain(doubt) => doubt is :no_trace and not job.attempts.is_empty()
-    :erased => job.goal is :erase
   }
 }
 
@@ -135,7 +133,7 @@ pub spec fn is_reason(refusal: Refusal, goal: Goal, found: Promise) -> Bool {
 
 pub fn decide(job: Job, ballot: Ballot, found: Promise) -> Decision {
   claim if result.proposal is some(proposal) {
-    proposal.number == job.number and proposal.ballot == ballot and builds_on(proposal, found)
+    proposal.number == job.number() and proposal.ballot == ballot and builds_on(proposal, found)
   }
 
   claim if every attempt in job.attempts { attempt.ballot < ballot } {
@@ -145,9 +143,9 @@ pub fn decide(job: Job, ballot: Ballot, found: Promise) -> Decision {
   claim is_faithful(result, job, ballot, found)
 
   newest = found.last_vote else return decide_on_nothing(job, ballot, found.is_retired)
-  unchanged = Proposal { ..newest, number: job.number, ballot }
-  :change(request, reference) = job.goal
-    else return Decision { proposal: unchanged, outcome: look_at(newest, job.goal) }
+  unchanged = Proposal { ..newest, number: job.number(), ballot }
+  :change(request, reference) = job.goal()
+    else return Decision { proposal: unchanged, outcome: look_at(newest, job.goal()) }
 
   stamp = newest.stamp_of(job.node)
   if job.attempts.first_where(attempt => attempt.ballot == stamp) is some(landed) {
@@ -163,7 +161,7 @@ pub fn decide(job: Job, ballot: Ballot, found: Promise) -> Decision {
     outcome: Outcome = if receipt.made_by == request {
       :already_landed(receipt.revision, newest.quote)
     } else {
-      job.goal.refusing(:reference_taken)
+      job.goal().refusing(:reference_taken)
     }
 
     return Decision { proposal: unchanged, outcome }
@@ -173,27 +171,22 @@ pub fn decide(job: Job, ballot: Ballot, found: Promise) -> Decision {
     :allowed(edited) => attempt_edit(job, ballot, edited, newest.stamps, newest.receipts)
     :denied(objection) => Decision {
       proposal: unchanged,
-      outcome: job.goal.refusing(:objection(objection)),
+      outcome: job.goal().refusing(:objection(objection)),
     }
   }
 }
 
 // How a job that makes no edit ends.
 fn look_at(newest: Proposal, goal: Goal) -> Outcome {
-  is_marker = newest.quote.is_marker()
-  if goal is :check(reference) {
-    made = newest.receipts.get(reference)?.revision
-    if made is none and is_marker { return goal.refusing(:objection(:withdrawn)) }
-    return :checked(made, newest.quote)
-  }
-
-  // A node may hold a marker that lost its race. Writing the live quote back replaces that.
-  if goal is :erase and is_marker { :erased } else { :shown(newest.quote) }
+  :check(reference) = goal else return :shown(newest.quote)
+  made = newest.receipts.get(reference)?.revision
+  if made is none and newest.quote.is_marker() { return goal.refusing(:objection(:withdrawn)) }
+  :checked(made, newest.quote)
 }
 
 fn decide_on_nothing(job: Job, ballot: Ballot, is_retired: Bool) -> Decision {
-  refusal: Refusal = match job.goal {
-    :show | :check(_) | :erase => :objection(:missing)
+  refusal: Refusal = match job.goal() {
+    :show | :check(_) => :objection(:missing)
     :change(request, _) => match quote.apply(none, request) {
       :allowed(created) => if is_retired {
         :retired
@@ -206,7 +199,7 @@ fn decide_on_nothing(job: Job, ballot: Ballot, is_retired: Bool) -> Decision {
 
   // An earlier attempt may have landed, and then been erased along with its stamp.
   outcome: Outcome = if job.attempts.is_empty() {
-    job.goal.refusing(refusal)
+    job.goal().refusing(refusal)
   } else {
     :uncertain(:no_trace)
   }
@@ -227,12 +220,12 @@ fn attempt_edit(
 
   // A receipt holds its edit's terms, and a marker mustn't.
   var receipts = if edited.is_marker() { Receipts() } else { earlier_receipts }
-  if job.goal is :change(made_by, some(reference)) {
+  if job.goal() is :change(made_by, some(reference)) {
     receipts = receipts.adding(Receipt { reference, made_by, revision: edited.revision })
   }
 
   Decision {
-    proposal: Proposal { number: job.number, ballot, quote: edited, stamps, receipts },
+    proposal: Proposal { number: job.number(), ballot, quote: edited, stamps, receipts },
     outcome: :accepted(edited.revision, edited),
     attempt: Attempt { ballot, revision: edited.revision },
   }

@@ -1,4 +1,5 @@
 import ./quote { Change, Edit, Revision, Terms }
+import ./samples { work_for }
 
 const terms = Terms { panels: 12, price: 9800 }
 const reprice = Goal.change(:revise(Change { price: 9500 }), none)
@@ -6,7 +7,7 @@ const reprice = Goal.change(:revise(Change { price: 9500 }), none)
 fn open_at(revision: Revision) -> Quote { Quote { revision, status: :open(terms) } }
 
 fn job_for(goal: Goal, attempts: [Attempt] = []) -> Job {
-  Job { node: 1, number: 7, goal, attempts: copy attempts }
+  Job { node: 1, work: work_for(goal), attempts: copy attempts }
 }
 
 fn stored(ballot: Ballot, revision: Revision, stamps: [Ballot]) -> Proposal {
@@ -66,7 +67,7 @@ test "a quote that no one has is missing" {
 
 // What node 0 writes for this goal.
 fn after_edit(goal: Goal, earlier: Proposal = stored(20, 3, [])) -> Proposal {
-  job = Job { node: 0, number: 7, goal }
+  job = Job { node: 0, work: work_for(goal) }
   decide(job, earlier.ballot + 10, finding(earlier)).proposal else panic("an edit is written")
 }
 
@@ -84,7 +85,7 @@ test "a reference that has landed comes before any objection, and is written bac
 test "a retry that finds its own receipt is answered as the sending that made it" {
   goal = Goal.change(:accept(3), "yes")
   landed = after_edit(goal)
-  retry = Job { node: 0, number: 7, goal, attempts: [Attempt { ballot: 30, revision: 4 }] }
+  retry = Job { node: 0, work: work_for(goal), attempts: [Attempt { ballot: 30, revision: 4 }] }
   expect decide(retry, 42, finding(landed)).outcome == :accepted(4, landed.quote)
 }
 

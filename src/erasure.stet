@@ -69,7 +69,7 @@ proof fn marker_was_asked(cluster: Cluster, marker: Proposal) {
   answers.every_revision_was_asked(cluster, marker, revision)
   lineage.is_made_of_its_edits(cluster, marker, revision)
   made = lineage.maker(cluster, marker, revision) else return
-  ticket = made.job.ticket else return
+  ticket = made.job.ticket() else return
   request = cluster.asked(made.job.node, ticket) else return
   answers.edit_is_as_asked(cluster, marker, revision, made.job.node, request)
 }
@@ -142,7 +142,7 @@ proof fn makes_no_attempt(
 
   history = after.nodes[node].proposer.history
   round = history.rounds.keys()
-      .first_where(past => past.job.ticket == request.ticket and past.attempt() == attempt)
+      .first_where(past => past.job.ticket() == request.ticket and past.attempt() == attempt)
     else return
   freshness.round_is_fresh(before, after, node, request, round, marker)
 }
@@ -157,7 +157,6 @@ pub spec fn says_it_is_gone(outcome: Outcome, request: Request) -> Bool {
     :refused(refusal) | :uncertain(:earlier_sending(refusal)) => outcome == goal.refusing(refusal)
       and (refusal is :objection(:withdrawn | :missing) | :retired | :no_majority | :node_down
         or (refusal is :out_of_time(limit) and request.limit == limit))
-    :erased => goal is :erase
     :uncertain(doubt) => doubt is :node_crashed
     :already_landed(_, quote) => goal is :change(:withdraw, some(_)) and quote.status is :withdrawn
     :checked(made, quote) => goal is :check(_) and made is not none and quote.status is :withdrawn
@@ -243,7 +242,7 @@ proof fn finds_it_erased(
   request: Request,
   round: Round,
 ) {
-  require before.has_erased(round.job.number), is_made_between(before, after, node, request)
+  require before.has_erased(round.job.number()), is_made_between(before, after, node, request)
   require has_run(after, round), is_for(round, node, request), round.decision is not none
   claim round.found.says_erased()
 

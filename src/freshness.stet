@@ -43,13 +43,13 @@ proof fn has_a_new_ballot(
     has_run(after, round),
     is_for(round, node, request)
   claim every id in 0..before.nodes.size {
-    not before.nodes[id].proposer.has_reached(round.job.number, round.ballot)
+    not before.nodes[id].proposer.has_reached(round.job.number(), round.ballot)
   }
 
   prove after.nodes[node].proposer.owns(round)
 
   // The job began later, so its floor is at least the node's highest ballot at that time.
-  prove before.nodes[node].proposer.peak(round.job.number) < round.ballot
+  prove before.nodes[node].proposer.peak(round.job.number()) < round.ballot
 }
 
 // So each promise that the round counts was made since, and respects all that its node had done.
@@ -67,14 +67,14 @@ pub proof fn promise_is_new(
     is_for(round, node, request)
   require from < round.promises.size, round.promises[from] == promise
   claim from < before.nodes.size and before.nodes[from].acceptor.record.permits(Pledge {
-    number: round.job.number,
+    number: round.job.number(),
     ballot: round.ballot,
     promise,
   })
 
   has_a_new_ballot(before, after, node, request, round)
   consensus.promise_is_real(after, round, from, promise)
-  pledge = Pledge { number: round.job.number, ballot: round.ballot, promise }
+  pledge = Pledge { number: round.job.number(), ballot: round.ballot, promise }
   prove not is_genuine(before.nodes, :order(:prepare(pledge.number, pledge.ballot)))
   prove not before.nodes[from].acceptor.record.pledges.has(pledge)
   prove after.nodes[from].acceptor.record.extends(before.nodes[from].acceptor.record)
@@ -92,7 +92,7 @@ proof fn outranks_chosen(
   require is_made_between(before, after, node, request),
     has_run(after, round),
     is_for(round, node, request)
-  require round.decision is not none, is_chosen(before, chosen), chosen.number == round.job.number
+  require round.decision is not none, is_chosen(before, chosen), chosen.number == round.job.number()
   claim chosen.ballot < round.ballot
 
   has_a_new_ballot(before, after, node, request, round)
@@ -125,7 +125,7 @@ pub proof fn outranks_decided(
   require is_made_between(before, after, node, request),
     has_run(after, round),
     is_for(round, node, request)
-  require round.decision is not none, earlier.job.number == round.job.number
+  require round.decision is not none, earlier.job.number() == round.job.number()
   require has_run(before, earlier), earlier.decision is not none
   claim earlier.ballot < round.ballot
 
@@ -155,12 +155,12 @@ pub proof fn outranks_decided(
 // The round found this quote or what became of it, unless that has been erased.
 pub spec fn is_up_to_date(cluster: Cluster, round: Round, quote: Quote) -> Bool {
   if round.found.last_vote is some(newest) { return may_become(quote, newest.quote) }
-  round.found.is_retired and any node: NodeId { has_forgotten(cluster, node, round.job.number) }
+  round.found.is_retired and any node: NodeId { has_forgotten(cluster, node, round.job.number()) }
 }
 
 proof fn finds_chosen(cluster: Cluster, chosen: Proposal, round: Round) {
   require is_chosen(cluster, chosen), has_run(cluster, round), round.decision is not none
-  require chosen.number == round.job.number, chosen.ballot < round.ballot
+  require chosen.number == round.job.number(), chosen.ballot < round.ballot
   claim is_up_to_date(cluster, round, chosen.quote)
 
   newest = round.found.last_vote else {
@@ -169,7 +169,7 @@ proof fn finds_chosen(cluster: Cluster, chosen: Proposal, round: Round) {
         .first_where(each => has_voted(cluster, each, chosen) and round.promises[each] is not none)
       else return
     consensus.promise_reveals_vote(cluster, round, voter, chosen)
-    prove has_forgotten(cluster, voter, round.job.number)
+    prove has_forgotten(cluster, voter, round.job.number())
     return
   }
 
@@ -203,7 +203,7 @@ pub proof fn round_is_fresh(
   require is_made_between(before, after, node, request),
     has_run(after, round),
     is_for(round, node, request)
-  require round.decision is not none, is_chosen(before, chosen), chosen.number == round.job.number
+  require round.decision is not none, is_chosen(before, chosen), chosen.number == round.job.number()
   claim is_up_to_date(after, round, chosen.quote)
 
   outranks_chosen(before, after, node, request, round, chosen)

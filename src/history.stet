@@ -3,7 +3,7 @@
 import ./job { Attempt, Job }
 import ./protocol { Ballot, Reply }
 import ./quote { Number }
-import ./request { Goal, Limit, Outcome, Ticket }
+import ./request { Outcome, Request, Ticket }
 import ./round { Round }
 
 // A client's job as it last stood, and how it ended. One that was lost in a crash has no outcome.
@@ -24,10 +24,10 @@ pub spec data History {
   dropped: SpecSet<Ticket>,
 }
 
-// What a ticket's job set out to do, if it has begun.
-pub spec fn History.subject(self, ticket: Ticket) -> (Number, Goal, Limit?)? {
-  case = try @cases.get(ticket)
-  (case.job.number, case.job.goal, case.job.limit)
+// The request that a ticket's job is for, if it has begun.
+pub spec fn History.request(self, ticket: Ticket) -> Request? {
+  :request(request) = (try @cases.get(ticket)).job.work else return none
+  request
 }
 
 pub spec fn History.is_new(self, ticket: Ticket) -> Bool {
@@ -55,7 +55,7 @@ pub spec fn History.extends(self, earlier: History) -> Bool {
 pub spec fn History.decides_once(self) -> Bool {
   every one in @rounds.keys() {
     every other in @rounds.keys() {
-      if one.job.number == other.job.number and one.ballot == other.ballot {
+      if one.job.number() == other.job.number() and one.ballot == other.ballot {
         one.decision is none or other.decision is none or agree(one, other)
       }
     }
@@ -74,7 +74,7 @@ pub spec fn is_latest(running: Round, past: Round) -> Bool {
 
 // If it's a client's job, then its case is up to date and hasn't ended.
 pub spec fn History.is_working_on(self, job: Job) -> Bool {
-  ticket = job.ticket else return true
+  ticket = job.ticket() else return true
   @cases.get(ticket) is some(case)
     and case.job == job
     and case.outcome is none
@@ -83,11 +83,9 @@ pub spec fn History.is_working_on(self, job: Job) -> Bool {
 
 // The round's case has every attempt that the round knew of, and the round knew of all before it.
 pub spec fn History.has_filed(self, round: Round) -> Bool {
-  ticket = round.job.ticket else return true
+  ticket = round.job.ticket() else return true
   case = @cases.get(ticket) else return false
-  case.job.number == round.job.number
-    and case.job.goal == round.job.goal
-    and case.job.limit == round.job.limit
+  case.job.work == round.job.work
     and (every attempt in round.job.attempts { case.job.attempts.has(attempt) })
     and every attempt in case.job.attempts {
       attempt.ballot >= round.ballot or round.job.attempts.has(attempt)
@@ -95,19 +93,19 @@ pub spec fn History.has_filed(self, round: Round) -> Bool {
 }
 
 pub spec fn History.is_above_floor(self, round: Round) -> Bool {
-  ticket = round.job.ticket else return true
+  ticket = round.job.ticket() else return true
   @floors.get(ticket) is some((number, floor))
-    and number == round.job.number
+    and number == round.job.number()
     and floor < round.ballot
 }
 
 // One of this ticket's rounds made the attempt.
 pub spec fn History.has_made(self, ticket: Ticket, attempt: Attempt) -> Bool {
-  any past in @rounds.keys() { past.job.ticket == ticket and past.attempt() == attempt }
+  any past in @rounds.keys() { past.job.ticket() == ticket and past.attempt() == attempt }
 }
 
 pub spec fn History.has_turned_away(self, job: Job, outcome: Outcome) -> Bool {
-  @turned_away.has(job.number) and job.attempts.is_empty() and outcome == job.goal.too_late()
+  @turned_away.has(job.number()) and job.attempts.is_empty() and outcome == job.goal().too_late()
 }
 
 // The job was turned away or ran out of time, or a round that knew all of its attempts gave this
@@ -116,13 +114,13 @@ pub spec fn History.explains(self, job: Job, outcome: Outcome) -> Bool {
   if @has_turned_away(job, outcome) { return true }
   match outcome {
     :refused(:no_majority) | :uncertain(:earlier_sending(:no_majority)) =>
-      job.attempts.is_empty() and outcome == job.goal.refusing(:no_majority)
+      job.attempts.is_empty() and outcome == job.goal().refusing(:no_majority)
     :uncertain(:no_majority) => not job.attempts.is_empty()
     :refused(:out_of_time(limit)) | :uncertain(:earlier_sending(:out_of_time(limit))) => {
-      refused = job.goal.refusing(:out_of_time(limit))
-      job.limit == limit and job.attempts.is_empty() and outcome == refused
+      refused = job.goal().refusing(:out_of_time(limit))
+      job.has_limit(limit) and job.attempts.is_empty() and outcome == refused
     }
-    :uncertain(:out_of_time(limit)) => job.limit == limit and not job.attempts.is_empty()
+    :uncertain(:out_of_time(limit)) => job.has_limit(limit) and not job.attempts.is_empty()
     else => any past in @rounds.keys() { past.job == job and past.may_report(outcome) }
   }
 }
@@ -130,7 +128,7 @@ pub spec fn History.explains(self, job: Job, outcome: Outcome) -> Bool {
 pub proof fn still_decides_once(before: History, after: History, was: Round, now: Round) {
   require before.decides_once(), now.continues(was)
   require every past in before.rounds.keys() {
-    past.job.number != was.job.number or is_latest(was, past)
+    past.job.number() != was.job.number() or is_latest(was, past)
   }
 
   require every past in after.rounds.keys() { past == now or before.rounds.has(past) }
@@ -141,12 +139,18 @@ pub proof fn still_decides_once(before: History, after: History, was: Round, now
 pub proof fn stays_filed(before: History, was: Round, now: Round, past: Round) {
   require before.is_working_on(was.job), now.continues(was)
   require past == now or before.has_filed(past)
-  require past.job.number != was.job.number or past.ballot <= was.ballot
+  require past.job.number() != was.job.number() or past.ballot <= was.ballot
   claim before.with_case(now.job, none).has_filed(past)
 }
 
 // Brings a job's case up to date. A sweep has none.
 pub spec fn History.with_case(self, job: Job, outcome: Outcome?) -> History {
-  ticket = job.ticket else return self
+  ticket = job.ticket() else return self
   History { ..self, cases: @cases.with_entry(ticket, Case { job, outcome }) }
+}
+
+// Records a job that's new, and its floor. A sweep has neither.
+pub spec fn History.with_new_case(self, job: Job, outcome: Outcome?, floor: Ballot) -> History {
+  ticket = job.ticket() else return self
+  History { ..@with_case(job, outcome), floors: @floors.with_entry(ticket, (job.number(), floor)) }
 }

@@ -38,7 +38,7 @@ pub spec fn quote_at(cluster: Cluster, value: Proposal, revision: Int) -> Quote?
 // A value is the one that its round found, or else the next revision, with a new stamp.
 proof fn one_step_back(cluster: Cluster, value: Proposal, round: Round) {
   require round_of(cluster, value) == round
-  claim round.ballot == value.ballot and round.job.number == value.number
+  claim round.ballot == value.ballot and round.job.number() == value.number
   claim if round.found.last_vote is some(found) {
     is_proposed(cluster, found) and found.number == value.number and found.ballot < value.ballot
   }
@@ -63,7 +63,7 @@ pub proof fn has_a_maker(cluster: Cluster, value: Proposal, revision: Int) {
   claim (maker(cluster, value, revision) is not none) == (1 <= revision <= value.quote.revision)
   claim if maker(cluster, value, revision) is some(made) {
     has_run(cluster, made)
-      and made.job.number == value.number
+      and made.job.number() == value.number
       and made.attempt() is some(attempt)
       and attempt.ballot == made.ballot
       and attempt.revision == revision
@@ -81,7 +81,7 @@ pub proof fn is_made_of_its_edits(cluster: Cluster, value: Proposal, revision: I
   decreases value.ballot
   claim quote_at(cluster, value, value.quote.revision) == value.quote
   claim if maker(cluster, value, revision) is some(made) {
-    made.job.goal is :change(request, _)
+    made.job.goal() is :change(request, _)
       and quote_at(cluster, value, revision) is some(quote)
       and is_result_of(quote, request, quote_at(cluster, value, revision - 1))
   }
@@ -168,7 +168,7 @@ pub proof fn edits_last(cluster: Cluster, chosen: Proposal, later: Proposal, rev
 
 proof fn retry_knows_attempt(cluster: Cluster, earlier: Round, retry: Round, attempt: Attempt) {
   require has_run(cluster, earlier), has_run(cluster, retry), earlier.job.node == retry.job.node
-  require earlier.job.ticket is not none, earlier.job.ticket == retry.job.ticket
+  require earlier.job.ticket() is not none, earlier.job.ticket() == retry.job.ticket()
   require earlier.attempt() == attempt, attempt.ballot < retry.ballot
   claim retry.job.attempts.has(attempt)
 
@@ -182,7 +182,9 @@ pub proof fn no_edit_twice(cluster: Cluster, value: Proposal, first: Int, second
   decreases value.ballot
   claim if maker(cluster, value, first) is some(one)
       and maker(cluster, value, second) is some(other) {
-    one.job.node != other.job.node or one.job.ticket is none or one.job.ticket != other.job.ticket
+    one.job.node != other.job.node
+      or one.job.ticket() is none
+      or one.job.ticket() != other.job.ticket()
   }
 
   round = round_of(cluster, value) else return
@@ -194,8 +196,8 @@ pub proof fn no_edit_twice(cluster: Cluster, value: Proposal, first: Int, second
   one = maker(cluster, found, first) else return
   attempt = one.attempt() else return
   if one.job.node == round.job.node
-      and one.job.ticket is not none
-      and one.job.ticket == round.job.ticket {
+      and one.job.ticket() is not none
+      and one.job.ticket() == round.job.ticket() {
     retry_knows_attempt(cluster, one, round, attempt)
 
     // The stamp that this round found is no older than that attempt, so it didn't edit again.
@@ -209,7 +211,7 @@ pub proof fn receipt_has_a_maker(cluster: Cluster, value: Proposal, reference: R
   decreases value.ballot
   claim if value.receipts.get(reference) is some(receipt) {
     maker(cluster, value, receipt.revision) is some(made)
-      and made.job.goal == :change(receipt.made_by, reference)
+      and made.job.goal() == :change(receipt.made_by, reference)
   }
 
   round = round_of(cluster, value) else return
@@ -237,7 +239,7 @@ pub proof fn maker_has_a_receipt(cluster: Cluster, value: Proposal, revision: In
   require is_proposed(cluster, value)
   decreases value.ballot
   claim if maker(cluster, value, revision) is some(made)
-      and made.job.goal is :change(request, some(reference)) {
+      and made.job.goal() is :change(request, some(reference)) {
     if value.receipts.get(reference) is some(receipt) {
       receipt.made_by == request and receipt.revision == revision
     } else {
@@ -258,7 +260,7 @@ pub proof fn no_reference_twice(cluster: Cluster, value: Proposal, first: Int, s
   decreases value.ballot
   claim if maker(cluster, value, first) is some(one)
       and maker(cluster, value, second) is some(other) {
-    one.job.goal.reference() is none or one.job.goal.reference() != other.job.goal.reference()
+    one.job.goal().reference() is none or one.job.goal().reference() != other.job.goal().reference()
   }
 
   round = round_of(cluster, value) else return

@@ -3,11 +3,12 @@
 import ./acceptor { Acceptor }
 import ./agenda { Agenda, Alarm, Timer, limit_timer, sweep_timer }
 import ./history { History }
+import ./job { Work }
 import ./markers { Markers }
 import ./proposer { Ending, Proposer }
 import ./protocol { Ballot, Envelope, Message, NodeId, Order, Reply }
 import ./quote { Number }
-import ./request { Goal, Limit, Outcome, Request, Ticket }
+import ./request { Outcome, Request, Ticket }
 
 // A crash should cancel the node's timers. A restart also stands for one, if there was none.
 pub type Input = request(Request) | message(Envelope) | alarm(Alarm) | crash | restart
@@ -46,8 +47,8 @@ pub type Node {
 }
   // Each ticket's job is for the request that was made with that ticket.
   claim every ticket: Ticket {
-    if @proposer.history.subject(ticket) is some((number, goal, limit)) {
-      @agenda.inbox.served.has(ticket) and @asked(ticket) == Request { ticket, number, goal, limit }
+    if @proposer.history.request(ticket) is some(request) {
+      @agenda.inbox.served.has(ticket) and @asked(ticket) == request
     }
   }
   claim every ticket in @proposer.history.dropped.keys() { @agenda.inbox.served.has(ticket) }
@@ -267,7 +268,7 @@ fn Node.serve_next(edit self, number: Number, edit output: Output) {
   if @proposer.is_serving(number) { return }
   if @acceptor.is_retired(number) { return @turn_away(number, edit output) }
   request = @agenda.next_request(number) else return
-  @start(number, request.goal, request.ticket, request.limit, edit output)
+  @start(:request(request), edit output)
 }
 
 // A node that has erased a quote begins no job for it. Its rounds would keep putting off the sweep
@@ -282,40 +283,29 @@ fn Node.turn_away(edit self, number: Number, edit output: Output) {
   while @agenda.next_request(number) is some(request) {
     invariant @vouches_for(output) and @is_later_alone(old self)
 
-    outcome = @proposer.turn_away(number, request.goal, request.ticket, request.limit)
-    output.reports.push(:answered(request.ticket, outcome))
+    output.reports.push(:answered(request.ticket, @proposer.dismiss(request, :erased)))
   }
 }
 
-fn Node.start(
-  edit self,
-  number: Number,
-  goal: Goal,
-  ticket: Ticket?,
-  limit: Limit?,
-  edit output: Output,
-) {
-  proved require not @proposer.is_serving(number) and not @acceptor.is_retired(number)
-  proved require if ticket is some(fresh) {
-    @proposer.history.is_new(fresh)
-      and @agenda.inbox.served.has(fresh)
-      and @asked(fresh) == Request { ticket: fresh, number, goal, limit }
-  } else {
-    goal is :erase
+fn Node.start(edit self, work: Work, edit output: Output) {
+  proved require @vouches_for(output)
+  proved require not @proposer.is_serving(work.number()) and not @acceptor.is_retired(work.number())
+  proved require if work is :request(request) {
+    @proposer.history.is_new(request.ticket)
+      and @agenda.inbox.served.has(request.ticket)
+      and @asked(request.ticket) == request
   }
 
-  claim identical(output.reports, (old output).reports)
-
+  claim @vouches_for(output) and @is_later_alone(old self)
   claim @loses_none(output, old self, old output)
-  claim if ticket is some(fresh) { @is_open(fresh) }
+  claim if work is :request(request) { @is_open(request.ticket) }
+  claim identical(output.reports, (old output).reports)
   claim (old output).timers.is_prefix_of(output.timers)
 
-  proved require @vouches_for(output)
-  claim @vouches_for(output) and @is_later_alone(old self)
-
+  number = work.number()
   output.timers.push(@agenda.begin(number))
   @proposer.note_ballot(number, @acceptor.promised(number))
-  @proposer.start(number, goal, ticket, limit)
+  @proposer.start(work)
   @send_orders(number, edit output)
 }
 
@@ -420,8 +410,7 @@ fn Node.expire(edit self, number: Number, ticket: Ticket, edit output: Output) {
   }
 
   request = @agenda.take_timed(ticket) else return
-  outcome = @proposer.pass_over(request.number, request.goal, ticket, request.limit)
-  output.reports.push(:answered(ticket, outcome))
+  output.reports.push(:answered(ticket, @proposer.dismiss(request, :out_of_time)))
 }
 
 fn Node.finish(edit self, number: Number, ending: Ending, edit output: Output) {
@@ -460,7 +449,7 @@ fn Node.sweep(edit self, number: Number, ballot: Ballot, edit output: Output) {
   if @acceptor.holds_marker(number)
       and @acceptor.promised(number) == ballot
       and @proposer.is_idle(number) {
-    @start(number, :erase, none, none, edit output)
+    @start(:sweep(number), edit output)
   }
 }
 

@@ -1,5 +1,6 @@
 import ./protocol { Proposal }
 import ./quote { Change, Quote, Terms }
+import ./request { Goal, Limit }
 
 const create = Goal.change(:create(Terms { panels: 12, price: 9800 }), none)
 

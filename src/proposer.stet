@@ -1,10 +1,10 @@
 // The half of a node that runs rounds, at most one for each quote. It's safe whenever its methods
 // are called, so it knows nothing of time.
 import ./history { History, is_latest, stays_filed, still_decides_once }
-import ./job { Job, Timeout }
+import ./job { Job, Timeout, Work }
 import ./protocol { Ballot, NodeId, Order, Reply }
 import ./quote { Number }
-import ./request { Goal, Limit, Outcome, Ticket }
+import ./request { Outcome, Request, Ticket }
 import ./round { Round }
 
 pub type Proposer {
@@ -28,7 +28,7 @@ pub type Proposer {
   ),
 } where id < node_count
   claim every number, running in @rounds {
-    running.job.number == number
+    running.job.number() == number
       and @owns(running)
       and (running.decision is none or @history.rounds.has(running))
       and @history.is_working_on(running.job)
@@ -37,14 +37,14 @@ pub type Proposer {
   claim every past in @history.rounds.keys() { @owns(past) and @history.has_filed(past) }
   // One ballot never has two decisions, even if the node crashes.
   claim every past in @history.rounds.keys() {
-    if @rounds.get(past.job.number) is some(running) { is_latest(running, past) }
+    if @rounds.get(past.job.number()) is some(running) { is_latest(running, past) }
   }
   claim @history.decides_once()
   claim every ticket: Ticket { @history.floors.has(ticket) == @history.cases.has(ticket) }
   // A case's attempts and its outcome come from its own rounds.
   claim every ticket: Ticket {
     if @history.cases.get(ticket) is some(case) {
-      case.job.ticket == ticket
+      case.job.ticket() == ticket
         and every attempt in case.job.attempts { @history.has_made(ticket, attempt) }
     }
   }
@@ -56,9 +56,8 @@ pub type Proposer {
 
 pub spec fn Proposer.owns(self, round: Round) -> Bool {
   round.job.node == @id
-    and round.job.is_authorized()
     and round.promises.size == @node_count
-    and @has_reached(round.job.number, round.ballot)
+    and @has_reached(round.job.number(), round.ballot)
     and round.rests_on(@history.replies)
     and @history.is_above_floor(round)
 }
@@ -139,7 +138,7 @@ pub fn Proposer.is_idle(self, number: Number) -> Bool { not @rounds.has(number) 
 pub fn Proposer.busy_numbers(self) -> List<Number> { @rounds.keys() }
 
 // The request that's waiting for the job that's running for this quote, if any.
-pub fn Proposer.client(self, number: Number) -> Ticket? { (try @rounds.get(number)).job.ticket }
+pub fn Proposer.client(self, number: Number) -> Ticket? { (try @rounds.get(number)).job.ticket() }
 
 pub fn Proposer.is_serving(self, number: Number) -> Bool { @client(number) is not none }
 
@@ -153,62 +152,33 @@ pub spec fn Proposer.has_let_go(self, ticket: Ticket?, earlier: Proposer) -> Boo
 }
 
 // This may replace a sweep, but never a client's job, whose edit may have been sent out.
-pub fn Proposer.start(
-  edit self,
-  number: Number,
-  goal: Goal,
-  ticket: Ticket?,
-  limit: Limit? = none,
-) {
-  proved require not @is_serving(number) and not @history.forgotten.has(number)
-  proved require if ticket is some(fresh) { @history.is_new(fresh) } else { goal is :erase }
+pub fn Proposer.start(edit self, work: Work) {
+  proved require not @is_serving(work.number()) and not @history.forgotten.has(work.number())
+  proved require if work is :request(request) { @history.is_new(request.ticket) }
 
-  job = Job { node: @id, number, goal, ticket, limit }
-  spec floors = if ticket is some(fresh) {
-    @history.floors.with_entry(fresh, (number, @peak(number)))
-  } else {
-    @history.floors
-  }
-
-  @history = proof_only(History { ..@history.with_case(job, none), floors })
+  job = Job { node: @id, work }
+  @history = proof_only(@history.with_new_case(job, none, @peak(job.number())))
   @begin_round(job)
 }
 
-// Answers a request about a quote that this node has erased, which needs no round.
-pub fn Proposer.turn_away(
-  edit self,
-  number: Number,
-  goal: Goal,
-  ticket: Ticket,
-  limit: Limit?,
-) -> Outcome {
-  proved require @history.is_new(ticket)
+// Why a request needs no round: this node has erased its quote, or its time was up before its turn.
+pub type Dismissal = erased | out_of_time
 
-  outcome = goal.too_late()
-  @history = proof_only(
-    History {
-      ..@history.with_case(Job { node: @id, number, goal, ticket, limit }, outcome),
-      floors: @history.floors.with_entry(ticket, (number, @peak(number))),
-      turned_away: @history.turned_away.with_key(number),
+// Answers a request with no round.
+pub fn Proposer.dismiss(edit self, request: Request, cause: Dismissal) -> Outcome {
+  proved require @history.is_new(request.ticket)
+
+  job = Job { node: @id, work: :request(request) }
+  outcome = match cause {
+    :erased => {
+      spec turned_away = @history.turned_away.with_key(request.number)
+      @history = proof_only(History { ..@history, turned_away })
+      request.goal.too_late()
     }
-  )
-  outcome
-}
+    :out_of_time => job.timed_out(:limit)
+  }
 
-// Answers a request whose time was up before its turn came.
-pub fn Proposer.pass_over(
-  edit self,
-  number: Number,
-  goal: Goal,
-  ticket: Ticket,
-  limit: Limit?,
-) -> Outcome {
-  proved require @history.is_new(ticket)
-
-  job = Job { node: @id, number, goal, ticket, limit }
-  outcome = job.timed_out(:limit)
-  spec floors = @history.floors.with_entry(ticket, (number, @peak(number)))
-  @history = proof_only(History { ..@history.with_case(job, outcome), floors })
+  @history = proof_only(@history.with_new_case(job, outcome, @peak(request.number)))
   outcome
 }
 
@@ -228,19 +198,18 @@ pub fn Proposer.retry_if_outranked(edit self, number: Number) {
 
 fn Proposer.begin_round(edit self, job: Job) {
   proved require job.node == @id
-    and job.is_authorized()
     and @history.is_working_on(job)
-    and not @history.forgotten.has(job.number)
-    and every attempt in job.attempts { attempt.ballot <= @peak(job.number) }
-  proved require if job.ticket is some(ticket) {
+    and not @history.forgotten.has(job.number())
+    and every attempt in job.attempts { attempt.ballot <= @peak(job.number()) }
+  proved require if job.ticket() is some(ticket) {
     @history.floors.get(ticket) is some((number, floor))
-      and number == job.number
+      and number == job.number()
       and floor <= @peak(number)
   }
 
-  ballot = ballot_after(@highest_ballot(job.number), @id, @node_count)
-  @highest_ballots[job.number] = ballot
-  @rounds[job.number] = Round(job, ballot, @node_count)
+  ballot = ballot_after(@highest_ballot(job.number()), @id, @node_count)
+  @highest_ballots[job.number()] = ballot
+  @rounds[job.number()] = Round(job, ballot, @node_count)
 }
 
 // The order about this quote that a node has yet to answer, if any.
@@ -253,7 +222,7 @@ pub fn Proposer.order_for(self, number: Number, node: NodeId) -> Order? {
 pub fn Proposer.hear(edit self, reply: Reply) -> Progress {
   claim @extends(old self)
   claim @history.replies == (old @history).replies.with_key(reply)
-  claim every ticket: Ticket { @history.subject(ticket) == (old @history).subject(ticket) }
+  claim every ticket: Ticket { @history.request(ticket) == (old @history).request(ticket) }
   claim identical(@history.turned_away, (old @history).turned_away)
   claim identical(@history.forgotten, (old @history).forgotten)
   claim identical(@history.dropped, (old @history).dropped)
@@ -281,7 +250,7 @@ pub fn Proposer.hear(edit self, reply: Reply) -> Progress {
 fn Proposer.pass_on(edit self, reply: Reply) -> Bool {
   claim @extends(old self)
   claim @history.replies == (old @history).replies.with_key(reply)
-  claim every ticket: Ticket { @history.subject(ticket) == (old @history).subject(ticket) }
+  claim every ticket: Ticket { @history.request(ticket) == (old @history).request(ticket) }
   claim identical(@history.turned_away, (old @history).turned_away)
   claim identical(@history.forgotten, (old @history).forgotten)
   claim identical(@history.dropped, (old @history).dropped)
@@ -306,13 +275,13 @@ fn Proposer.end(edit self, number: Number, outcome: Outcome) -> Ending {
   proved require @rounds.get(number) is some(last) and @history.explains(last.job, outcome)
   claim @extends(old self)
   claim (old @rounds).get(number) is some(last)
-    and result == Ending { ticket: last.job.ticket, outcome }
+    and result == Ending { ticket: last.job.ticket(), outcome }
     and identical(@history, (old @history).with_case(last.job, outcome))
   claim @has_let_go(result.ticket, old self)
 
   running = @rounds.swap_remove(number) else panic("only a job that's running can end")
   @history = proof_only(@history.with_case(running.job, outcome))
-  Ending { ticket: running.job.ticket, outcome }
+  Ending { ticket: running.job.ticket(), outcome }
 }
 
 pub fn Proposer.give_up(edit self, number: Number, cause: Timeout) -> Ending {
@@ -321,7 +290,7 @@ pub fn Proposer.give_up(edit self, number: Number, cause: Timeout) -> Ending {
       and (old @rounds).get(number) is some(last)
       and last.job.attempts.is_empty())
   claim @extends(old self)
-  claim every ticket: Ticket { @history.subject(ticket) == (old @history).subject(ticket) }
+  claim every ticket: Ticket { @history.request(ticket) == (old @history).request(ticket) }
   claim identical(@history.turned_away, (old @history).turned_away)
   claim identical(@history.forgotten, (old @history).forgotten)
   claim identical(@history.dropped, (old @history).dropped)

@@ -2,9 +2,11 @@ import ./acceptor { Acceptor }
 import ./node { Input, Node }
 import ./protocol { Envelope, Message }
 import ./quote { Change, Quote, Terms }
-import ./request { Request }
+import ./request { Goal }
+import ./samples { work_for }
 
 const terms = Terms { panels: 12, price: 9800 }
+const withdrawn = Quote { revision: 2, status: :withdrawn }
 const reprice = Goal.change(:revise(Change { price: 9500 }), none)
 const resize = Goal.change(:revise(Change { panels: 14 }), none)
 
@@ -37,7 +39,7 @@ fn Bench.complete(edit self, edit proposer: Proposer, nodes: [NodeId]) -> Outcom
 
 fn bench_with_quote() -> Bench {
   var bench = Bench { acceptors: List.filled(3, Acceptor()) }, creator = Proposer(0, 3)
-  creator.start(7, :change(:create(terms), none), ticket: 1)
+  creator.start(work_for(:change(:create(terms), none)))
   expect bench.complete(edit creator, [0, 1]) is :accepted(1, _)
   bench
 }
@@ -45,7 +47,7 @@ fn bench_with_quote() -> Bench {
 // Node 1's edit reaches only its own acceptor.
 fn Bench.half_write(edit self, goal: Goal) -> Proposer {
   var proposer = Proposer(1, 3)
-  proposer.start(7, goal, ticket: 1)
+  proposer.start(work_for(goal))
   expect @exchange(edit proposer, [0, 1]) == :advanced
   expect @exchange(edit proposer, [1]) == :unchanged
   proposer
@@ -56,7 +58,7 @@ test "a node's ballots are its own, and rise even after a crash" (id: u8, others
   var proposer = Proposer(id, node_count), previous = Int(seen)
   proposer.note_ballot(7, seen)
   for ticket in 1..=2 {
-    proposer.start(7, :show, ticket)
+    proposer.start(work_for(:show, ticket))
     (_, ballot) = (proposer.order_for(7, 0) else panic("the round has begun")).subject()
     expect ballot > previous and ballot % node_count == id
     previous = ballot
@@ -67,7 +69,7 @@ test "a node's ballots are its own, and rise even after a crash" (id: u8, others
 test "a half-written edit that a rival builds on is accepted once" {
   var bench = bench_with_quote(), first = bench.half_write(reprice), rival = Proposer(2, 3)
   both = Quote { revision: 3, status: :open(Terms { panels: 14, price: 9500 }) }
-  rival.start(7, resize, ticket: 1)
+  rival.start(work_for(resize))
 
   // The rival reaches every node, so the first round can't finish and has to be tried again.
   expect bench.complete(edit rival, [0, 1, 2]) == :accepted(3, both)
@@ -77,7 +79,7 @@ test "a half-written edit that a rival builds on is accepted once" {
 test "a half-written acceptance that a rival overtakes is refused" {
   var bench = bench_with_quote(), first = bench.half_write(:change(:accept(1), none))
   var rival = Proposer(2, 3)
-  rival.start(7, resize, ticket: 1)
+  rival.start(work_for(resize))
   expect bench.complete(edit rival, [0, 2]) is :accepted(2, _)
   expect bench.complete(edit first, [0, 2]) == :refused(:objection(:stale(2)))
 }
@@ -85,16 +87,16 @@ test "a half-written acceptance that a rival overtakes is refused" {
 test "a half-written edit that's given up is uncertain, and can still land" {
   var bench = bench_with_quote(), first = bench.half_write(reprice), reader = Proposer(2, 3)
   expect first.give_up(7, :retries).outcome == :uncertain(:no_majority)
-  reader.start(7, :show, ticket: 1)
+  reader.start(work_for(:show))
   expect bench.complete(edit reader, [1, 2]) is :shown(Quote { revision: 2, .. })
 }
 
 // Node 2 has the live quote, and missed its withdrawal.
 fn bench_with_marker() -> Bench {
   var bench = bench_with_quote(), proposer = Proposer(1, 3)
-  proposer.start(7, :show, ticket: 1)
+  proposer.start(work_for(:show))
   expect bench.complete(edit proposer, [1, 2]) is :shown(_)
-  proposer.start(7, :change(:withdraw, none), ticket: 2)
+  proposer.start(work_for(:change(:withdraw, none), ticket: 2))
   expect bench.complete(edit proposer, [0, 1]) is :accepted(2, _)
   bench
 }
@@ -102,31 +104,33 @@ fn bench_with_marker() -> Bench {
 test "erasure waits for the marker to reach every node, and then leaves nothing" {
   var bench = bench_with_marker(), eraser = Proposer(0, 3)
   eraser.note_ballot(7, 100)
-  eraser.start(7, :erase, none)
+  eraser.start(:sweep(7))
   expect bench.exchange(edit eraser, [0, 1]) == :advanced
   expect bench.exchange(edit eraser, [0, 1]) == :unchanged
   expect eraser.order_for(7, 0) is none and eraser.order_for(7, 2) is some(:write(_))
   expect bench.exchange(edit eraser, [2]) == :advanced
   expect bench.exchange(edit eraser, [0, 1]) == :unchanged
-  expect bench.exchange(edit eraser, [2]) == :finished(Ending { ticket: none, outcome: :erased })
+  expect bench.exchange(edit eraser, [2])
+    == :finished(Ending { ticket: none, outcome: :shown(withdrawn) })
   expect bench.acceptors.all(acceptor => acceptor.numbers().is_empty())
 }
 
 test "a request to create an erased quote is refused" {
   var bench = bench_with_marker(), proposer = Proposer(0, 3)
-  proposer.start(7, :erase, none)
-  expect bench.complete(edit proposer, [0, 1, 2]) == :erased
-  proposer.start(7, :change(:create(terms), none), ticket: 1)
+  proposer.start(:sweep(7))
+  expect bench.complete(edit proposer, [0, 1, 2]) == :shown(withdrawn)
+  expect bench.acceptors.all(acceptor => acceptor.is_retired(7))
+  proposer.start(work_for(:change(:create(terms), none)))
   expect bench.complete(edit proposer, [1, 2]) == :refused(:retired)
 }
 
 test "a marker that lost its race erases nothing" {
   var bench = bench_with_quote(), first = bench.half_write(:change(:withdraw, none))
   var rival = Proposer(2, 3)
-  rival.start(7, :change(:accept(1), none), ticket: 1)
+  rival.start(work_for(:change(:accept(1), none)))
   expect bench.complete(edit rival, [0, 2]) is :accepted(2, _)
   first.crash(proof_only(SpecSet()))
-  first.start(7, :erase, none)
+  first.start(:sweep(7))
   expect bench.complete(edit first, [0, 1]) == :shown(Quote { revision: 2, status: :frozen(terms) })
   expect bench.acceptors[1].vote(7) is some(vote) and not vote.quote.is_marker()
 }

@@ -8,7 +8,7 @@ pub type Ticket = Size
 // How many milliseconds a client will wait for its answer.
 pub type Limit = u32 where it >= 1
 
-pub type Goal = change(Edit, Reference?) | show | check(Reference) | erase
+pub type Goal = change(Edit, Reference?) | show | check(Reference)
 
 pub data Request { ticket: Ticket, number: Number, goal: Goal, limit: Limit? = none }
 
@@ -16,7 +16,7 @@ pub fn Goal.reference(self) -> Reference? {
   match self {
     :change(_, reference) => reference
     :check(reference) => reference
-    :show | :erase => none
+    :show => none
   }
 }
 
@@ -42,13 +42,12 @@ pub type Outcome =
   | checked(Revision?, Quote)  // the revision that was made under the reference, if any was
   | refused(Refusal)
   | uncertain(Doubt)
-  | erased
 
 // The quote that an answer gives, if any.
 pub fn Outcome.quote(self) -> Quote? {
   match self {
     :accepted(_, quote) | :already_landed(_, quote) | :shown(quote) | :checked(_, quote) => quote
-    :refused(_) | :uncertain(_) | :erased => none
+    :refused(_) | :uncertain(_) => none
   }
 }
 

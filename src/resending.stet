@@ -82,7 +82,7 @@ pub proof fn landed_as_told(
     and is_chosen(cluster, stored)
     and stored.quote == outcome.quote()
     and maker(cluster, stored, revision) is some(made)
-    and made.job.ticket is some(ticket)
+    and made.job.ticket() is some(ticket)
     and cluster.asked(made.job.node, ticket) is some(sending)
     and sending.ticket == ticket
     and is_sending_of(sending, request)
@@ -97,7 +97,7 @@ pub proof fn landed_as_told(
   lineage.has_a_maker(cluster, stored, revision)
   answers.every_revision_was_asked(cluster, stored, revision)
   made = maker(cluster, stored, revision) else return
-  ticket = made.job.ticket else return
+  ticket = made.job.ticket() else return
   sending = cluster.asked(made.job.node, ticket) else return
   answers.serves_its_request(cluster, made, made.job.node, sending)
 }
@@ -120,7 +120,7 @@ pub proof fn resent_acceptance_is_exact(
   answers.told_was_given(cluster, node, request, outcome, quote)
   stored = basis(cluster, node, request, outcome) else return
   made = maker(cluster, stored, revision) else return
-  ticket = made.job.ticket else return
+  ticket = made.job.ticket() else return
   sending = cluster.asked(made.job.node, ticket) else return
   answers.given_acceptance_freezes(cluster, stored, revision, made.job.node, sending, named)
 }
@@ -181,7 +181,7 @@ proof fn basis_lacks_it(
     and is_chosen(cluster, stored)
     and stored.number == request.number
     and stored.ballot == last.ballot
-    and maker(cluster, stored, revision)?.job.goal != sending.goal
+    and maker(cluster, stored, revision)?.job.goal() != sending.goal
 
   answers.has_a_last_round(cluster, node, request, outcome)
   last = last_round(cluster, node, request, outcome) else return
@@ -216,7 +216,7 @@ proof fn earlier_is_not_in(
   makes_no_new_attempt(before, after, sender, sending, its_outcome, made, attempt)
   answers.serves_its_request(after, made, sender, sending)
   earlier = before.nodes[sender].proposer.history.rounds.keys()
-      .first_where(past => past.job.ticket == sending.ticket and past.attempt() == attempt)
+      .first_where(past => past.job.ticket() == sending.ticket and past.attempt() == attempt)
     else return
   prove has_run(before, earlier)
     and is_for(earlier, sender, sending)

@@ -31,7 +31,7 @@ pub type Round {
       and is_justified(decided.outcome, @job, decided.proposal)
   }
   claim if @proposal() is some(proposal) {
-    proposal.number == @job.number and proposal.ballot == @ballot and builds_on(proposal, @found)
+    proposal.number == @job.number() and proposal.ballot == @ballot and builds_on(proposal, @found)
   }
   claim if @decision is some(decided) { is_faithful(decided, @job, @ballot, @found) }
   // An edit that's sent out is never left out of the job's attempts.
@@ -79,7 +79,7 @@ pub spec fn Round.may_send(self, order: Order) -> Bool {
     :prepare(_, ballot) => ballot == @ballot
     :write(proposal) => @proposal() == proposal
     :forget(number, ballot) =>
-      number == @job.number and ballot == @ballot and @is_marked_everywhere()
+      number == @job.number() and ballot == @ballot and @is_marked_everywhere()
   }
 }
 
@@ -87,7 +87,7 @@ pub spec fn Round.may_report(self, outcome: Outcome) -> Bool {
   @decision is some(decided)
     and decided.outcome == outcome
     and (decided.proposal is none or @is_confirmed())
-    and (outcome is not :erased or @is_marked_everywhere())
+    and (not @is_erasing() or @is_marked_everywhere())
 }
 
 // It's the same round at a later time. Its job only gains the attempt that the round itself makes.
@@ -105,12 +105,17 @@ pub spec fn Round.continues(self, earlier: Round) -> Bool {
 pub spec fn Round.rests_on(self, replies: SpecSet<Reply>) -> Bool {
   (every from in 0..@promises.size {
     if @promises[from] is some(promise) {
-      replies.has(Reply { from, number: @job.number, ballot: @ballot, answer: :promised(promise) })
+      replies.has(Reply {
+        from,
+        number: @job.number(),
+        ballot: @ballot,
+        answer: :promised(promise),
+      })
     }
   })
     and every from in 0..@votes.size {
       if @votes[from] {
-        replies.has(Reply { from, number: @job.number, ballot: @ballot, answer: :voted })
+        replies.has(Reply { from, number: @job.number(), ballot: @ballot, answer: :voted })
       }
     }
 }
@@ -134,12 +139,20 @@ pub fn Round.new(job: Job, ballot: Ballot, node_count: Size) -> Round {
 
 fn is_majority(count: Size, node_count: Size) -> Bool { 2 * count > node_count }
 
+// It's a sweep, and it found a marker. One that finds a live quote just writes that back, which
+// replaces a marker that lost its race.
+fn Round.is_erasing(self) -> Bool {
+  @job.work is :sweep(_)
+    and @decision is some(Decision { proposal: some(found), .. })
+    and found.quote.is_marker()
+}
+
 pub fn Round.phase(self) -> Phase {
   claim if result is :finished(outcome) { @may_report(outcome) }
 
   decided = @decision else return :preparing
   proposal = decided.proposal else return :finished(decided.outcome)
-  if decided.outcome is :erased {
+  if @is_erasing() {
     if @votes.has(false) { return :writing(proposal) }
     if @forgotten.has(false) { return :forgetting }
   } else if not is_majority(@votes.count(voted => voted), @votes.size) {
@@ -154,9 +167,9 @@ pub fn Round.order_for(self, node: NodeId) -> Order? {
   claim if result is some(order) { @may_send(order) }
 
   match @phase() {
-    :preparing => if @promises[node] is none { :prepare(@job.number, @ballot) } else { none }
+    :preparing => if @promises[node] is none { :prepare(@job.number(), @ballot) } else { none }
     :writing(proposal) => if @votes[node] { none } else { :write(proposal) }
-    :forgetting => if @forgotten[node] { none } else { :forget(@job.number, @ballot) }
+    :forgetting => if @forgotten[node] { none } else { :forget(@job.number(), @ballot) }
     :finished(_) => none
   }
 }
@@ -171,15 +184,15 @@ pub fn Round.hear(edit self, reply: Reply) -> Bool {
     @promises[from] == (old @promises)[from]
       or (@promises[from] is some(promise)
         and reply
-          == Reply { from, number: @job.number, ballot: @ballot, answer: :promised(promise) })
+          == Reply { from, number: @job.number(), ballot: @ballot, answer: :promised(promise) })
   }
 
   claim every from in 0..@votes.size {
     @votes[from] == (old @votes)[from]
-      or reply == Reply { from, number: @job.number, ballot: @ballot, answer: :voted }
+      or reply == Reply { from, number: @job.number(), ballot: @ballot, answer: :voted }
   }
 
-  if reply.number != @job.number or reply.ballot != @ballot { return false }
+  if reply.number != @job.number() or reply.ballot != @ballot { return false }
   before = @phase()
   match reply.answer {
     :promised(promise) => if before is :preparing { @count_promise(reply.from, promise) }

@@ -1,6 +1,7 @@
 import ./protocol { Answer }
 import ./quote { Quote, Revision, Terms }
 import ./request { Goal }
+import ./samples { work_for }
 
 fn stored(ballot: Ballot, revision: Revision) -> Proposal {
   terms = Terms { panels: 12, price: 9800 }
@@ -8,7 +9,7 @@ fn stored(ballot: Ballot, revision: Revision) -> Proposal {
 }
 
 fn round_for(goal: Goal, node_count: Size = 3) -> Round {
-  Round(Job { node: 0, number: 7, goal }, 30, node_count)
+  Round(Job { node: 0, work: work_for(goal) }, 30, node_count)
 }
 
 fn Round.told(edit self, from: NodeId, answer: Answer) -> Bool {

@@ -49,7 +49,7 @@ pub proof fn confirmed_is_chosen(cluster: Cluster, round: Round, proposal: Propo
 pub proof fn answers_last(cluster: Cluster, round: Round, quote: Quote, later: Proposal) {
   require has_shown(cluster, round, quote)
   require is_proposed(cluster, later),
-    later.number == round.job.number,
+    later.number == round.job.number(),
     later.ballot >= round.ballot
   claim may_become(quote, later.quote)
 
@@ -66,7 +66,7 @@ pub proof fn answers_agree(
   other: Quote,
 ) {
   require has_shown(cluster, round, one), has_shown(cluster, other_round, other)
-  require round.job.number == other_round.job.number
+  require round.job.number() == other_round.job.number()
 
   // One revision never has two different sets of terms.
   claim if one.revision == other.revision { one == other }
@@ -104,7 +104,7 @@ pub proof fn refused_never_lands(
     round.may_report(outcome),
     outcome.disowns_edit(),
     round.job.attempts.has(attempt)
-  require is_chosen(cluster, stored), stored.number == round.job.number
+  require is_chosen(cluster, stored), stored.number == round.job.number()
   claim stored.stamp_of(round.job.node) != attempt.ballot
 
   rival = round.proposal() else return
@@ -142,14 +142,14 @@ pub proof fn erased_never_returns(cluster: Cluster, eraser: NodeId, number: Numb
 // A quote that a customer has accepted is never erased.
 pub proof fn frozen_is_never_erased(cluster: Cluster, round: Round, quote: Quote, node: NodeId) {
   require has_shown(cluster, round, quote), quote.status is :frozen(_)
-  claim not has_forgotten(cluster, node, round.job.number)
+  claim not has_forgotten(cluster, node, round.job.number())
 
-  if not has_forgotten(cluster, node, round.job.number) { return }
-  erased_never_returns(cluster, node, round.job.number, node)
+  if not has_forgotten(cluster, node, round.job.number()) { return }
+  erased_never_returns(cluster, node, round.job.number(), node)
   frozen = round.proposal() else return
   confirmed_is_chosen(cluster, round, frozen)
   prove every marker: Proposal {
-    if is_unanimous_marker(cluster, marker) { marker.number != round.job.number }
+    if is_unanimous_marker(cluster, marker) { marker.number != round.job.number() }
   } by {
     if marker.number == frozen.number {
       if frozen.ballot <= marker.ballot {

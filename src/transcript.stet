@@ -49,7 +49,6 @@ fn describe_goal(number: Number, goal: Goal) -> Text {
     :change(:withdraw, _) => "withdraw {number}"
     :show => "show {number}"
     :check(_) => "check {number}"
-    :erase => "erase {number}"
   }
 }
 
@@ -62,7 +61,6 @@ fn describe_outcome(outcome: Outcome) -> Text {
     :checked(none, quote) => "shown: not landed; the quote is at {describe_quote(quote)}"
     :refused(refusal) => "refused: {describe_refusal(refusal)}"
     :uncertain(doubt) => "uncertain: {describe_doubt(doubt)}"
-    :erased => "erased"
   }
 }
 
@@ -120,7 +118,7 @@ fn count_edits(log: [Entry]) -> Text {
       :accepted(_, _) | :already_landed(_, _) => accepted += 1
       :refused(_) => refused += 1
       :uncertain(_) => uncertain += 1
-      :shown(_) | :checked(_, _) | :erased => panic("an edit is accepted, refused or uncertain")
+      :shown(_) | :checked(_, _) => panic("an edit is accepted, refused or uncertain")
     }
   }
 

@@ -28,8 +28,8 @@ test "a refusal and a doubt are never worded as each other" (refusal: Refusal, d
 test "a request is printed as a script would make it" (request: Request) {
   Request { number, goal, limit, .. } = request
 
-  // No script can ask for these.
-  if goal is :erase | :change(:revise(Change { panels: none, price: none, .. }), _) { return }
+  // No script can ask for this.
+  if goal is :change(:revise(Change { panels: none, price: none, .. }), _) { return }
   text = "nodes north\nnorth: {describe_request(request)}"
   expect script.parse(text).actions == [:ask(0, number, goal, limit)]
 }
