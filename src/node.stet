@@ -73,17 +73,6 @@ pub spec fn Node.is_open(self, ticket: Ticket) -> Bool {
   not @agenda.inbox.served.has(ticket) or @proposer.client(request.number) == ticket
 }
 
-spec fn Node.accounts_for(self, output: Output, ticket: Ticket) -> Bool {
-  @is_open(ticket) or output.answers(ticket)
-}
-
-// No request has been dropped without an answer since the earlier time.
-spec fn Node.loses_none(self, output: Output, earlier: Node, earlier_output: Output) -> Bool {
-  every ticket: Ticket {
-    if earlier.accounts_for(earlier_output, ticket) { @accounts_for(output, ticket) }
-  }
-}
-
 // A crash has put an end to any work on every request that the node has been given.
 pub spec fn Node.has_dropped_all(self) -> Bool {
   every ticket: Ticket {
@@ -130,27 +119,6 @@ pub spec fn Node.extends(self, earlier: Node) -> Bool {
     and @acceptor.record.extends(earlier.acceptor.record)
     and every ticket: Ticket {
       earlier.asked(ticket) is none or @asked(ticket) == earlier.asked(ticket)
-    }
-}
-
-// It's the same node at a later time, and it has been given no request or message since.
-spec fn Node.is_later_alone(self, earlier: Node) -> Bool {
-  @extends(earlier)
-    and identical(@agenda.inbox.asked, earlier.agenda.inbox.asked)
-    and @has_same_messages(earlier)
-}
-
-spec fn Node.has_same_messages(self, earlier: Node) -> Bool {
-  identical(@acceptor.record, earlier.acceptor.record)
-    and identical(@proposer.history.replies, earlier.proposer.history.replies)
-}
-
-// It's the same node at a later time, and it has been given just this message since.
-spec fn Node.is_later_by(self, message: Message, earlier: Node) -> Bool {
-  @extends(earlier)
-    and identical(@agenda.inbox.asked, earlier.agenda.inbox.asked)
-    and every each: Message {
-      not @has_heard(each) or earlier.has_heard(each) or each == message
     }
 }
 
@@ -239,17 +207,69 @@ pub fn Node.handle(edit self, input: Input) -> Output {
   output
 }
 
+// `handle` is proved from the claims of the helpers below. A caller keeps only what a helper
+// claims, so each that adds to the output claims `stays_sound`, and then whatever is special to it.
+spec fn Node.stays_sound(self, output: Output, earlier: Node, earlier_output: Output) -> Bool {
+  @stays_sound_given(:nothing, output, earlier, earlier_output)
+}
+
+spec fn Node.stays_sound_given(
+  self,
+  given: Given,
+  output: Output,
+  earlier: Node,
+  earlier_output: Output,
+) -> Bool {
+  // Its past stands, and it has made up no request or message.
+  @is_later_by(given, earlier)
+    // It has sent and reported only what it really did.
+    and (not earlier.vouches_for(earlier_output) or @vouches_for(output))
+    // It has dropped no request without an answer.
+    and every ticket: Ticket {
+      if earlier.accounts_for(earlier_output, ticket) { @accounts_for(output, ticket) }
+    }
+}
+
+type Given = nothing | request(Request) | message(Message)
+
+// It's the same node at a later time, and this is all that it has been given since.
+spec fn Node.is_later_by(self, given: Given, earlier: Node) -> Bool {
+  asked = earlier.agenda.inbox.asked
+  @extends(earlier)
+    and identical(
+      @agenda.inbox.asked,
+      if given is :request(request) { asked.with_entry(request.ticket, request) } else { asked },
+    )
+    and if given is :message(message) {
+      every each: Message {
+        not @has_heard(each) or earlier.has_heard(each) or each == message
+      }
+    } else {
+      identical(@acceptor.record, earlier.acceptor.record)
+        and identical(@proposer.history.replies, earlier.proposer.history.replies)
+    }
+}
+
+spec fn Node.accounts_for(self, output: Output, ticket: Ticket) -> Bool {
+  @is_open(ticket) or output.answers(ticket)
+}
+
+// Any new report is the answer to a request about a quote that the node has erased.
+spec fn Node.only_turns_away(self, output: Output, earlier: Output) -> Bool {
+  every report in output.reports { earlier.reports.has(report) or @is_too_late(report) }
+}
+
+// No new report tells a request that its time is up.
+spec fn Output.blames_no_limit(self, earlier: Output) -> Bool {
+  every report in @reports { earlier.reports.has(report) or not report.blames_limit() }
+}
+
 fn Node.admit(edit self, request: Request, edit output: Output) {
-  proved require @vouches_for(output) and @asked(request.ticket) is none
-  claim @vouches_for(output) and @extends(old self) and @has_same_messages(old self)
-  claim identical(
-    @agenda.inbox.asked,
-    (old @agenda).inbox.asked.with_entry(request.ticket, request),
-  )
-  claim @loses_none(output, old self, old output)
+  proved require @asked(request.ticket) is none
+  claim @stays_sound_given(:request(request), output, old self, old output)
   claim @accounts_for(output, request.ticket)
   claim if request.limit is some(limit) { output.has_timer_for(request, limit) }
-  claim every report in output.reports { (old output).reports.has(report) or @is_too_late(report) }
+  claim @only_turns_away(output, old output)
 
   if limit_timer(request) is some(timer) { output.timers.push(timer) }
   @agenda.enqueue(request)
@@ -259,11 +279,9 @@ fn Node.admit(edit self, request: Request, edit output: Output) {
 // A node serves one request for a quote at a time, since it has just one stamp on it. A sweep
 // doesn't hold a request up, because it can wait for as long as any node is down.
 fn Node.serve_next(edit self, number: Number, edit output: Output) {
-  proved require @vouches_for(output)
-  claim @vouches_for(output) and @is_later_alone(old self)
-  claim @loses_none(output, old self, old output)
+  claim @stays_sound(output, old self, old output)
   claim (old output).timers.is_prefix_of(output.timers)
-  claim every report in output.reports { (old output).reports.has(report) or @is_too_late(report) }
+  claim @only_turns_away(output, old output)
 
   if @proposer.is_serving(number) { return }
   if @acceptor.is_retired(number) { return @turn_away(number, edit output) }
@@ -274,21 +292,19 @@ fn Node.serve_next(edit self, number: Number, edit output: Output) {
 // A node that has erased a quote begins no job for it. Its rounds would keep putting off the sweep
 // of a node that still holds the marker.
 fn Node.turn_away(edit self, number: Number, edit output: Output) {
-  proved require @vouches_for(output) and @acceptor.is_retired(number)
-  claim @vouches_for(output) and @is_later_alone(old self)
-  claim @loses_none(output, old self, old output)
+  proved require @acceptor.is_retired(number)
+  claim @stays_sound(output, old self, old output)
   claim identical(output.timers, (old output).timers)
-  claim every report in output.reports { (old output).reports.has(report) or @is_too_late(report) }
+  claim @only_turns_away(output, old output)
 
   while @agenda.next_request(number) is some(request) {
-    invariant @vouches_for(output) and @is_later_alone(old self)
+    invariant @stays_sound(output, old self, old output)
 
     output.reports.push(:answered(request.ticket, @proposer.dismiss(request, :erased)))
   }
 }
 
 fn Node.start(edit self, work: Work, edit output: Output) {
-  proved require @vouches_for(output)
   proved require not @proposer.is_serving(work.number()) and not @acceptor.is_retired(work.number())
   proved require if work is :request(request) {
     @proposer.history.is_new(request.ticket)
@@ -296,8 +312,7 @@ fn Node.start(edit self, work: Work, edit output: Output) {
       and @asked(request.ticket) == request
   }
 
-  claim @vouches_for(output) and @is_later_alone(old self)
-  claim @loses_none(output, old self, old output)
+  claim @stays_sound(output, old self, old output)
   claim if work is :request(request) { @is_open(request.ticket) }
   claim identical(output.reports, (old output).reports)
   claim (old output).timers.is_prefix_of(output.timers)
@@ -310,8 +325,7 @@ fn Node.start(edit self, work: Work, edit output: Output) {
 }
 
 fn Node.send_orders(self, number: Number, edit output: Output) {
-  proved require @vouches_for(output)
-  claim @vouches_for(output)
+  claim if @vouches_for(old output) { @vouches_for(output) }
   claim identical(output.reports, (old output).reports)
     and identical(output.timers, (old output).timers)
 
@@ -323,8 +337,7 @@ fn Node.send_orders(self, number: Number, edit output: Output) {
 
 fn Node.obey(edit self, sender: NodeId, order: Order, edit output: Output) {
   proved require output.sent.is_empty() and output.reports.is_empty()
-  claim @vouches_for(output) and @is_later_by(:order(order), old self)
-  claim @loses_none(output, old self, old output)
+  claim @stays_sound_given(:message(:order(order)), output, old self, old output)
   claim every report in output.reports { report is :forgot(_) }
 
   (number, ballot) = order.subject()
@@ -344,7 +357,7 @@ fn Node.obey(edit self, sender: NodeId, order: Order, edit output: Output) {
 
 // Once a quote is erased, its ballot is only needed by a job that had already begun.
 fn Node.tidy(edit self, number: Number) {
-  claim @is_later_alone(old self) and @proposer.has_let_go(none, old @proposer)
+  claim @is_later_by(:nothing, old self) and @proposer.has_let_go(none, old @proposer)
   claim identical(self, Node { ..old self, proposer: @proposer })
   claim identical(@proposer.history, History {
     ..(old @proposer).history,
@@ -355,12 +368,8 @@ fn Node.tidy(edit self, number: Number) {
 }
 
 fn Node.hear(edit self, reply: Reply, edit output: Output) {
-  proved require @vouches_for(output)
-  claim @vouches_for(output) and @is_later_by(:reply(reply), old self)
-  claim @loses_none(output, old self, old output)
-  claim every report in output.reports {
-    (old output).reports.has(report) or not report.blames_limit()
-  }
+  claim @stays_sound_given(:message(:reply(reply)), output, old self, old output)
+  claim output.blames_no_limit(old output)
 
   match @proposer.hear(reply) {
     :unchanged => {}
@@ -370,12 +379,8 @@ fn Node.hear(edit self, reply: Reply, edit output: Output) {
 }
 
 fn Node.retry(edit self, number: Number, task_id: Int, edit output: Output) {
-  proved require @vouches_for(output)
-  claim @vouches_for(output) and @is_later_alone(old self)
-  claim @loses_none(output, old self, old output)
-  claim every report in output.reports {
-    (old output).reports.has(report) or not report.blames_limit()
-  }
+  claim @stays_sound(output, old self, old output)
+  claim output.blames_no_limit(old output)
 
   match @agenda.retry(number, task_id) {
     :too_late => {}
@@ -391,9 +396,7 @@ fn Node.retry(edit self, number: Number, task_id: Int, edit output: Output) {
 
 // A request's time is up. It's being served, or it's waiting, or it has had its answer.
 fn Node.expire(edit self, number: Number, ticket: Ticket, edit output: Output) {
-  proved require @vouches_for(output)
-  claim @vouches_for(output) and @is_later_alone(old self)
-  claim @loses_none(output, old self, old output)
+  claim @stays_sound(output, old self, old output)
   claim if (old self).is_open(ticket)
       and @asked(ticket) is some(request)
       and request.number == number
@@ -415,9 +418,7 @@ fn Node.expire(edit self, number: Number, ticket: Ticket, edit output: Output) {
 
 fn Node.finish(edit self, number: Number, ending: Ending, edit output: Output) {
   proved require if ending.ticket is some(ticket) { @stands_by(:answered(ticket, ending.outcome)) }
-  proved require @vouches_for(output)
-  claim @vouches_for(output) and @is_later_alone(old self)
-  claim @loses_none(output, old self, old output)
+  claim @stays_sound(output, old self, old output)
   claim if ending.ticket is some(ticket) { output.answers(ticket) }
   claim every report in output.reports {
     (old output).reports.has(report)
@@ -441,9 +442,7 @@ fn Node.watch(self, number: Number, edit output: Output) {
 }
 
 fn Node.sweep(edit self, number: Number, ballot: Ballot, edit output: Output) {
-  proved require @vouches_for(output)
-  claim @vouches_for(output) and @is_later_alone(old self)
-  claim @loses_none(output, old self, old output)
+  claim @stays_sound(output, old self, old output)
   claim identical(output.reports, (old output).reports)
 
   if @acceptor.holds_marker(number)
@@ -456,26 +455,24 @@ fn Node.sweep(edit self, number: Number, ballot: Ballot, edit output: Output) {
 // Sweeps the markers that the node held when it restarted. One that has had a round since then has
 // a timer of its own.
 fn Node.resume(edit self, is_own: Bool, change_count: Int, edit output: Output) {
-  proved require @vouches_for(output)
-  claim @vouches_for(output) and @is_later_alone(old self)
-  claim @loses_none(output, old self, old output)
+  claim @stays_sound(output, old self, old output)
   claim identical(output.reports, (old output).reports)
 
   for (number, ballot) in @markers.quiet_since(change_count, is_own) {
-    invariant @vouches_for(output) and @is_later_alone(old self)
+    invariant @stays_sound(output, old self, old output)
 
     @sweep(number, ballot, edit output)
   }
 }
 
 fn Node.crash(edit self) {
-  claim @is_later_alone(old self) and @has_dropped_all()
+  claim @is_later_by(:nothing, old self) and @has_dropped_all()
 
   cut_short = @proposer.busy_numbers()
   @agenda.crash()
   @proposer.crash(proof_only(@agenda.inbox.served))
   for number in cut_short {
-    invariant @is_later_alone(old self) and @has_dropped_all()
+    invariant @is_later_by(:nothing, old self) and @has_dropped_all()
 
     @tidy(number)
   }
@@ -483,7 +480,7 @@ fn Node.crash(edit self) {
 
 fn Node.restart(edit self, edit output: Output) {
   proved require output.sent.is_empty() and output.reports.is_empty()
-  claim @vouches_for(output) and @is_later_alone(old self)
+  claim @is_later_by(:nothing, old self)
   claim output.reports.is_empty()
   claim output.sent.is_empty() and output.timers.size <= (old output).timers.size + 2
 

@@ -90,6 +90,16 @@ pub spec fn Proposer.extends(self, earlier: Proposer) -> Bool {
     }
 }
 
+// It's the same proposer at a later time, and has only worked on jobs that it already had. A node's
+// own claims read these parts of the history, so a method that leaves them alone has to say so.
+pub spec fn Proposer.only_moves_jobs_on(self, earlier: Proposer) -> Bool {
+  @extends(earlier)
+    and (every ticket: Ticket { @history.request(ticket) == earlier.history.request(ticket) })
+    and identical(@history.turned_away, earlier.history.turned_away)
+    and identical(@history.forgotten, earlier.history.forgotten)
+    and identical(@history.dropped, earlier.history.dropped)
+}
+
 // How a job ended, and whose it was.
 pub data Ending { ticket: Ticket?, outcome: Outcome }
 
@@ -220,12 +230,8 @@ pub fn Proposer.order_for(self, number: Number, node: NodeId) -> Order? {
 }
 
 pub fn Proposer.hear(edit self, reply: Reply) -> Progress {
-  claim @extends(old self)
+  claim @only_moves_jobs_on(old self)
   claim @history.replies == (old @history).replies.with_key(reply)
-  claim every ticket: Ticket { @history.request(ticket) == (old @history).request(ticket) }
-  claim identical(@history.turned_away, (old @history).turned_away)
-  claim identical(@history.forgotten, (old @history).forgotten)
-  claim identical(@history.dropped, (old @history).dropped)
   claim if result is :finished(ending) and ending.ticket is some(ticket) {
     @history.has_ended(ticket, ending.outcome)
   }
@@ -248,12 +254,8 @@ pub fn Proposer.hear(edit self, reply: Reply) -> Progress {
 
 // Gives a reply to its quote's round, and returns whether that began the next phase.
 fn Proposer.pass_on(edit self, reply: Reply) -> Bool {
-  claim @extends(old self)
+  claim @only_moves_jobs_on(old self)
   claim @history.replies == (old @history).replies.with_key(reply)
-  claim every ticket: Ticket { @history.request(ticket) == (old @history).request(ticket) }
-  claim identical(@history.turned_away, (old @history).turned_away)
-  claim identical(@history.forgotten, (old @history).forgotten)
-  claim identical(@history.dropped, (old @history).dropped)
   claim @has_let_go(none, old self)
 
   @history = proof_only(History { ..@history, replies: @history.replies.with_key(reply) })
@@ -285,15 +287,11 @@ fn Proposer.end(edit self, number: Number, outcome: Outcome) -> Ending {
 }
 
 pub fn Proposer.give_up(edit self, number: Number, cause: Timeout) -> Ending {
+  claim @only_moves_jobs_on(old self)
   claim result.outcome is :uncertain(_)
     or (result.outcome is :refused(_)
       and (old @rounds).get(number) is some(last)
       and last.job.attempts.is_empty())
-  claim @extends(old self)
-  claim every ticket: Ticket { @history.request(ticket) == (old @history).request(ticket) }
-  claim identical(@history.turned_away, (old @history).turned_away)
-  claim identical(@history.forgotten, (old @history).forgotten)
-  claim identical(@history.dropped, (old @history).dropped)
   claim identical(@history.replies, (old @history).replies)
   claim if result.ticket is some(ticket) { @history.has_ended(ticket, result.outcome) }
   claim result.ticket == (old self).client(number) and @has_let_go(result.ticket, old self)
