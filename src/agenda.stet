@@ -1,18 +1,16 @@
 // What a node is working on, what's waiting, and how long its timers are. A crash loses it all.
+import ./markers { Backlog, Duty }
 import ./protocol { Ballot }
 import ./quote { Number }
 import ./request { Request, Ticket }
 
-// A retry names its task, so that it does nothing once that has ended. A sweep names the latest
-// ballot for its quote, so that it does nothing if there has been a round since. A limit names its
-// request, so that it does nothing once that has been answered. After a restart, one `resume`
-// stands for the sweeps of all the markers whose latest round was the node's own, and one for the
-// rest.
+// A retry names its task, so that it does nothing once that has ended. A limit names its request,
+// so that it does nothing once that has been answered. markers.stet explains the other two.
 pub type Alarm =
   | retry(Number, task_id: Int)
-  | sweep(Number, Ballot)
-  | resume(is_own: Bool, change_count: Int)
   | limit(Number, Ticket)
+  | sweep(Number, Ballot)
+  | sweep_backlog(Backlog)
 
 // The alarm should ring after a random time between `min_ms` and twice that. The randomness is what
 // stops two nodes from outranking each other forever. An exact one rings after just `min_ms`.
@@ -24,11 +22,6 @@ pub type Retry = too_late | again(Timer) | give_up
 
 const retry_step_ms = 40
 const max_retries = 12
-
-// The node that ran a marker's latest round erases it soon. The others wait for longer than a task
-// can last, since a sweep needs every node's vote, and each new sweep would outrank it.
-const own_sweep_ms = 50
-const backup_sweep_ms = 8000
 
 // Every request that was queued, and those that have left their queue. Only proofs keep it.
 pub spec data Inbox { asked: SpecMap<Ticket, Request>, served: SpecSet<Ticket> }
@@ -134,8 +127,12 @@ fn retry_timer(number: Number, task: Task) -> Timer {
   Timer { min_ms: retry_step_ms * (task.retries + 1), alarm: :retry(number, task.id) }
 }
 
-pub fn sweep_timer(alarm: Alarm, is_own: Bool) -> Timer {
-  Timer { min_ms: if is_own { own_sweep_ms } else { backup_sweep_ms }, alarm }
+pub fn sweep_timer(number: Number, ballot: Ballot, duty: Duty) -> Timer {
+  Timer { min_ms: duty.wait_ms, alarm: :sweep(number, ballot) }
+}
+
+pub fn backlog_timer(backlog: Backlog) -> Timer {
+  Timer { min_ms: backlog.duty.wait_ms, alarm: :sweep_backlog(backlog) }
 }
 
 pub fn limit_timer(request: Request) -> Timer? {

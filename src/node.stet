@@ -1,10 +1,10 @@
 // The rules that each node follows. A node has no clock and no network of its own: it's given one
 // input at a time, and returns what to send, what to report and when to wake it.
 import ./acceptor { Acceptor }
-import ./agenda { Agenda, Alarm, Timer, limit_timer, sweep_timer }
+import ./agenda { Agenda, Alarm, Timer, backlog_timer, limit_timer, sweep_timer }
 import ./history { History }
 import ./job { Work }
-import ./markers { Markers }
+import ./markers { Backlog, Duty, Markers }
 import ./proposer { Ending, Proposer }
 import ./protocol { Ballot, Envelope, Message, NodeId, Order, Reply }
 import ./quote { Number }
@@ -198,7 +198,7 @@ pub fn Node.handle(edit self, input: Input) -> Output {
     }
     :alarm(:retry(number, task_id)) => @retry(number, task_id, edit output)
     :alarm(:sweep(number, ballot)) => @sweep(number, ballot, edit output)
-    :alarm(:resume(is_own, change_count)) => @resume(is_own, change_count, edit output)
+    :alarm(:sweep_backlog(backlog)) => @sweep_backlog(backlog, edit output)
     :alarm(:limit(number, ticket)) => @expire(number, ticket, edit output)
     :crash => @crash()
     :restart => @restart(edit output)
@@ -248,6 +248,11 @@ spec fn Node.is_later_by(self, given: Given, earlier: Node) -> Bool {
       identical(@acceptor.record, earlier.acceptor.record)
         and identical(@proposer.history.replies, earlier.proposer.history.replies)
     }
+}
+
+proof fn extends_in_turn(third: Node, second: Node, first: Node) {
+  require third.extends(second), second.extends(first)
+  claim third.extends(first)
 }
 
 spec fn Node.accounts_for(self, output: Output, ticket: Ticket) -> Bool {
@@ -300,7 +305,9 @@ fn Node.turn_away(edit self, number: Number, edit output: Output) {
   while @agenda.next_request(number) is some(request) {
     invariant @stays_sound(output, old self, old output)
 
+    spec before = self
     output.reports.push(:answered(request.ticket, @proposer.dismiss(request, :erased)))
+    proof extends_in_turn(self, before, old self)
   }
 }
 
@@ -342,17 +349,18 @@ fn Node.obey(edit self, sender: NodeId, order: Order, edit output: Output) {
 
   (number, ballot) = order.subject()
   reply = Reply { from: @proposer.id, number, ballot, answer: @acceptor.answer(order) }
-  if @acceptor.holds_marker(number) {
-    latest = @acceptor.promised(number)
-    @markers.put(number, latest, @proposer.is_own(latest))
-  } else {
-    @markers.remove(number)
-  }
-
+  update_index(edit @markers, number, @acceptor, @proposer)
   output.sent.push(Envelope { from: @proposer.id, to: sender, message: :reply(reply) })
   if order is :forget(_, _) { output.reports.push(:forgot(number)) }
-  @watch(number, edit output)
+  @set_sweep_timer(number, edit output)
   @tidy(number)
+}
+
+// Brings the index of markers up to date with what the acceptor now holds for this quote.
+fn update_index(edit markers: Markers, number: Number, acceptor: Acceptor, proposer: Proposer) {
+  if not acceptor.holds_marker(number) { return markers.remove(number) }
+  latest = acceptor.promised(number)
+  markers.note_round(number, latest, if proposer.is_own(latest) { :own } else { :backup })
 }
 
 // Once a quote is erased, its ballot is only needed by a job that had already begun.
@@ -429,39 +437,35 @@ fn Node.finish(edit self, number: Number, ending: Ending, edit output: Output) {
   @agenda.end(number)
   @tidy(number)
   if ending.ticket is some(ticket) { output.reports.push(:answered(ticket, ending.outcome)) }
-  @watch(number, edit output)  // A sweep's timer may have rung while the node was busy.
+  @set_sweep_timer(number, edit output)  // A sweep's timer may have rung while the node was busy.
   @serve_next(number, edit output)
 }
 
-// A node keeps trying to erase a quote for as long as it holds the marker. So any node can finish
-// an erasure that another one began.
-fn Node.watch(self, number: Number, edit output: Output) {
-  if not @acceptor.holds_marker(number) { return }
-  latest = @acceptor.promised(number)
-  output.timers.push(sweep_timer(:sweep(number, latest), @proposer.is_own(latest)))
+// markers.stet says when a marker is swept.
+fn Node.set_sweep_timer(self, number: Number, edit output: Output) {
+  (ballot, duty) = @markers.latest_round(number) else return
+  output.timers.push(sweep_timer(number, ballot, duty))
 }
 
 fn Node.sweep(edit self, number: Number, ballot: Ballot, edit output: Output) {
   claim @stays_sound(output, old self, old output)
   claim identical(output.reports, (old output).reports)
 
-  if @acceptor.holds_marker(number)
-      and @acceptor.promised(number) == ballot
-      and @proposer.is_idle(number) {
+  if @markers.ballot(number) == ballot and @proposer.is_idle(number) {
     @start(:sweep(number), edit output)
   }
 }
 
-// Sweeps the markers that the node held when it restarted. One that has had a round since then has
-// a timer of its own.
-fn Node.resume(edit self, is_own: Bool, change_count: Int, edit output: Output) {
+fn Node.sweep_backlog(edit self, backlog: Backlog, edit output: Output) {
   claim @stays_sound(output, old self, old output)
   claim identical(output.reports, (old output).reports)
 
-  for (number, ballot) in @markers.quiet_since(change_count, is_own) {
+  for (number, ballot) in @markers.left_in(backlog) {
     invariant @stays_sound(output, old self, old output)
 
+    spec before = self
     @sweep(number, ballot, edit output)
+    proof extends_in_turn(self, before, old self)
   }
 }
 
@@ -485,8 +489,7 @@ fn Node.restart(edit self, edit output: Output) {
   claim output.sent.is_empty() and output.timers.size <= (old output).timers.size + 2
 
   @crash()
-  for is_own in [true, false] {
-    if not @markers.has_any(is_own) { continue }
-    output.timers.push(sweep_timer(:resume(is_own, @markers.change_count), is_own))
+  for duty in Duty.all {
+    if @markers.backlog(duty) is some(backlog) { output.timers.push(backlog_timer(backlog)) }
   }
 }
