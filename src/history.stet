@@ -17,7 +17,7 @@ pub spec data History {
   // Each ticket's quote, and the node's highest ballot for it just before that ticket's job began.
   floors: SpecMap<Ticket, (Number, Ballot)>,
   // The erased quotes that it keeps no ballot for, and the highest that it had reached for each.
-  forgotten: SpecMap<Number, Ballot>,
+  discarded_ballots: SpecMap<Number, Ballot>,
   // The quotes for which it has refused a request with no round, since they were erased.
   turned_away: SpecSet<Number>,
   // The requests that it had been given when it last crashed. No job begins or goes on for them.
@@ -38,7 +38,7 @@ pub spec fn History.has_ended(self, ticket: Ticket, outcome: Outcome) -> Bool {
   @cases.get(ticket) is some(case) and case.outcome == outcome
 }
 
-// Nothing is forgotten, and a case that has ended or been dropped never changes.
+// Nothing is lost, and a case that has ended or been dropped never changes.
 pub spec fn History.extends(self, earlier: History) -> Bool {
   (every past in earlier.rounds.keys() { @rounds.has(past) })
     and every ticket: Ticket {

@@ -57,7 +57,9 @@ pub type Node {
     @acceptor.record.erasures.has(number)
   }
   // It keeps a quote's ballot until it has erased that quote.
-  claim every number in @proposer.history.forgotten.keys() { @acceptor.record.erasures.has(number) }
+  claim every number in @proposer.history.discarded_ballots.keys() {
+    @acceptor.record.erasures.has(number)
+  }
   // The index has just the markers that it holds, each with its latest round.
   claim every number: Number {
     @markers.ballot(number)
@@ -353,7 +355,7 @@ fn Node.obey(edit self, sender: NodeId, order: Order, edit output: Output) {
   output.sent.push(Envelope { from: @proposer.id, to: sender, message: :reply(reply) })
   if order is :forget(_, _) { output.reports.push(:forgot(number)) }
   @set_sweep_timer(number, edit output)
-  @tidy(number)
+  @discard_ballot_if_erased(number)
 }
 
 // Brings the index of markers up to date with what the acceptor now holds for this quote.
@@ -364,15 +366,15 @@ fn update_index(edit markers: Markers, number: Number, acceptor: Acceptor, propo
 }
 
 // Once a quote is erased, its ballot is only needed by a job that had already begun.
-fn Node.tidy(edit self, number: Number) {
-  claim @is_later_by(:nothing, old self) and @proposer.has_let_go(none, old @proposer)
+fn Node.discard_ballot_if_erased(edit self, number: Number) {
+  claim @is_later_by(:nothing, old self) and @proposer.keeps_clients(old @proposer)
   claim identical(self, Node { ..old self, proposer: @proposer })
   claim identical(@proposer.history, History {
     ..(old @proposer).history,
-    forgotten: @proposer.history.forgotten,
+    discarded_ballots: @proposer.history.discarded_ballots,
   })
 
-  if @acceptor.is_retired(number) and @proposer.is_idle(number) { @proposer.forget(number) }
+  if @acceptor.is_retired(number) and @proposer.is_idle(number) { @proposer.discard_ballot(number) }
 }
 
 fn Node.hear(edit self, reply: Reply, edit output: Output) {
@@ -435,7 +437,7 @@ fn Node.finish(edit self, number: Number, ending: Ending, edit output: Output) {
   }
 
   @agenda.end(number)
-  @tidy(number)
+  @discard_ballot_if_erased(number)
   if ending.ticket is some(ticket) { output.reports.push(:answered(ticket, ending.outcome)) }
   @set_sweep_timer(number, edit output)  // A sweep's timer may have rung while the node was busy.
   @serve_next(number, edit output)
@@ -478,7 +480,7 @@ fn Node.crash(edit self) {
   for number in cut_short {
     invariant @is_later_by(:nothing, old self) and @has_dropped_all()
 
-    @tidy(number)
+    @discard_ballot_if_erased(number)
   }
 }
 

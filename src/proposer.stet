@@ -21,7 +21,7 @@ pub type Proposer {
       rounds: SpecSet(),
       cases: SpecMap(),
       floors: SpecMap(),
-      forgotten: SpecMap(),
+      discarded_ballots: SpecMap(),
       turned_away: SpecSet(),
       dropped: SpecSet(),
     }
@@ -32,7 +32,7 @@ pub type Proposer {
       and @owns(running)
       and (running.decision is none or @history.rounds.has(running))
       and @history.is_working_on(running.job)
-      and not @history.forgotten.has(number)
+      and not @history.discarded_ballots.has(number)
   }
   claim every past in @history.rounds.keys() { @owns(past) and @history.has_filed(past) }
   // One ballot never has two decisions, even if the node crashes.
@@ -62,9 +62,9 @@ pub spec fn Proposer.owns(self, round: Round) -> Bool {
     and @history.is_above_floor(round)
 }
 
-// The highest ballot that it has ever had for a quote, even one that it has since forgotten.
+// The highest ballot that it has ever had for a quote, even one that it has since discarded.
 pub spec fn Proposer.peak(self, number: Number) -> Ballot {
-  @history.forgotten.get(number) else @highest_ballot(number)
+  @history.discarded_ballots.get(number) else @highest_ballot(number)
 }
 
 // It's one of this node's ballots, and no new round for this quote will have it.
@@ -96,7 +96,7 @@ pub spec fn Proposer.only_moves_jobs_on(self, earlier: Proposer) -> Bool {
   @extends(earlier)
     and (every ticket: Ticket { @history.request(ticket) == earlier.history.request(ticket) })
     and identical(@history.turned_away, earlier.history.turned_away)
-    and identical(@history.forgotten, earlier.history.forgotten)
+    and identical(@history.discarded_ballots, earlier.history.discarded_ballots)
     and identical(@history.dropped, earlier.history.dropped)
 }
 
@@ -126,17 +126,17 @@ pub fn Proposer.note_ballot(edit self, number: Number, ballot: Ballot) {
   @highest_ballots[number] = max(@highest_ballot(number), ballot)
 }
 
-// Drops the ballot of a quote that it will never run another round for.
-pub fn Proposer.forget(edit self, number: Number) {
+// This is only for a quote that it will never run another round for.
+pub fn Proposer.discard_ballot(edit self, number: Number) {
   proved require @is_idle(number)
-  claim @extends(old self) and @has_let_go(none, old self)
+  claim @extends(old self) and @keeps_clients(old self)
   claim identical(@history, History {
     ..old @history,
-    forgotten: (old @history).forgotten.with_entry(number, (old self).peak(number)),
+    discarded_ballots: (old @history).discarded_ballots.with_entry(number, (old self).peak(number)),
   })
 
-  spec forgotten = @history.forgotten.with_entry(number, @peak(number))
-  @history = proof_only(History { ..@history, forgotten })
+  spec discarded_ballots = @history.discarded_ballots.with_entry(number, @peak(number))
+  @history = proof_only(History { ..@history, discarded_ballots })
   _ = @highest_ballots.swap_remove(number)
 }
 
@@ -152,18 +152,26 @@ pub fn Proposer.client(self, number: Number) -> Ticket? { (try @rounds.get(numbe
 
 pub fn Proposer.is_serving(self, number: Number) -> Bool { @client(number) is not none }
 
-// It still serves each client that it did, except for this one.
-pub spec fn Proposer.has_let_go(self, ticket: Ticket?, earlier: Proposer) -> Bool {
+// It still serves each client that it did.
+pub spec fn Proposer.keeps_clients(self, earlier: Proposer) -> Bool {
+  every number: Number {
+    earlier.client(number) is none or @client(number) == earlier.client(number)
+  }
+}
+
+// The same, except for the client whose job had this ending.
+pub spec fn Proposer.keeps_clients_except(self, ending: Ending, earlier: Proposer) -> Bool {
   every number: Number {
     earlier.client(number) is none
-      or earlier.client(number) == ticket
+      or earlier.client(number) == ending.ticket
       or @client(number) == earlier.client(number)
   }
 }
 
 // This may replace a sweep, but never a client's job, whose edit may have been sent out.
 pub fn Proposer.start(edit self, work: Work) {
-  proved require not @is_serving(work.number()) and not @history.forgotten.has(work.number())
+  proved require not @is_serving(work.number())
+    and not @history.discarded_ballots.has(work.number())
   proved require if work is :request(request) { @history.is_new(request.ticket) }
 
   job = Job { node: @id, work }
@@ -209,7 +217,7 @@ pub fn Proposer.retry_if_outranked(edit self, number: Number) {
 fn Proposer.begin_round(edit self, job: Job) {
   proved require job.node == @id
     and @history.is_working_on(job)
-    and not @history.forgotten.has(job.number())
+    and not @history.discarded_ballots.has(job.number())
     and every attempt in job.attempts { attempt.ballot <= @peak(job.number()) }
   proved require if job.ticket() is some(ticket) {
     @history.floors.get(ticket) is some((number, floor))
@@ -237,12 +245,12 @@ pub fn Proposer.hear(edit self, reply: Reply) -> Progress {
   }
 
   claim if result is :finished(ending) {
-    @has_let_go(ending.ticket, old self) and ending.outcome.limit_reached() is none
+    @keeps_clients_except(ending, old self) and ending.outcome.limit_reached() is none
   } else {
-    @has_let_go(none, old self)
+    @keeps_clients(old self)
   }
 
-  // A late reply mustn't bring back the ballot of a quote that it has forgotten.
+  // A late reply mustn't bring back a ballot that it has discarded.
   if reply.answer is :outranked(ballot) and @highest_ballots.has(reply.number) {
     @note_ballot(reply.number, ballot)
   }
@@ -256,7 +264,7 @@ pub fn Proposer.hear(edit self, reply: Reply) -> Progress {
 fn Proposer.pass_on(edit self, reply: Reply) -> Bool {
   claim @only_moves_jobs_on(old self)
   claim @history.replies == (old @history).replies.with_key(reply)
-  claim @has_let_go(none, old self)
+  claim @keeps_clients(old self)
 
   @history = proof_only(History { ..@history, replies: @history.replies.with_key(reply) })
   edit running = @rounds.get(reply.number) else return false
@@ -279,7 +287,7 @@ fn Proposer.end(edit self, number: Number, outcome: Outcome) -> Ending {
   claim (old @rounds).get(number) is some(last)
     and result == Ending { ticket: last.job.ticket(), outcome }
     and identical(@history, (old @history).with_case(last.job, outcome))
-  claim @has_let_go(result.ticket, old self)
+  claim @keeps_clients_except(result, old self)
 
   running = @rounds.swap_remove(number) else panic("only a job that's running can end")
   @history = proof_only(@history.with_case(running.job, outcome))
@@ -294,7 +302,7 @@ pub fn Proposer.give_up(edit self, number: Number, cause: Timeout) -> Ending {
       and last.job.attempts.is_empty())
   claim identical(@history.replies, (old @history).replies)
   claim if result.ticket is some(ticket) { @history.has_ended(ticket, result.outcome) }
-  claim result.ticket == (old self).client(number) and @has_let_go(result.ticket, old self)
+  claim result.ticket == (old self).client(number) and @keeps_clients_except(result, old self)
   claim cause is :limit or result.outcome.limit_reached() is none
 
   running = @rounds.get(number) else panic("only a job that's running is given up")

@@ -31,6 +31,7 @@ pub spec fn follows(earlier: Proposal, later: Proposal) -> Bool {
     }
 }
 
+// To forget a quote is to erase this node's copy of it, for good.
 pub type Order = prepare(Number, Ballot) | write(Proposal) | forget(Number, Ballot)
 
 pub fn Order.subject(self) -> (Number, Ballot) {

@@ -18,9 +18,9 @@ pub type Round {
   pub readonly found: Promise = Promise { last_vote: none, is_retired: false },
   pub readonly decision: Decision? = none,
   pub readonly votes: List<Bool>,
-  forgotten: List<Bool>,
+  has_forgotten: List<Bool>,
 }
-  claim @votes.size == @promises.size and @forgotten.size == @promises.size
+  claim @votes.size == @promises.size and @has_forgotten.size == @promises.size
   claim every attempt in @job.attempts {
     attempt.ballot < @ballot or (attempt.ballot == @ballot and @decision is not none)
   }
@@ -133,7 +133,7 @@ pub fn Round.new(job: Job, ballot: Ballot, node_count: Size) -> Round {
     ballot,
     promises: List.filled(node_count, none),
     votes: List.filled(node_count, false),
-    forgotten: List.filled(node_count, false),
+    has_forgotten: List.filled(node_count, false),
   }
 }
 
@@ -154,7 +154,7 @@ pub fn Round.phase(self) -> Phase {
   proposal = decided.proposal else return :finished(decided.outcome)
   if @is_erasing() {
     if @votes.has(false) { return :writing(proposal) }
-    if @forgotten.has(false) { return :forgetting }
+    if @has_forgotten.has(false) { return :forgetting }
   } else if not is_majority(@votes.count(voted => voted), @votes.size) {
     return :writing(proposal)
   }
@@ -169,7 +169,7 @@ pub fn Round.order_for(self, node: NodeId) -> Order? {
   match @phase() {
     :preparing => if @promises[node] is none { :prepare(@job.number(), @ballot) } else { none }
     :writing(proposal) => if @votes[node] { none } else { :write(proposal) }
-    :forgetting => if @forgotten[node] { none } else { :forget(@job.number(), @ballot) }
+    :forgetting => if @has_forgotten[node] { none } else { :forget(@job.number(), @ballot) }
     :finished(_) => none
   }
 }
@@ -197,7 +197,7 @@ pub fn Round.hear(edit self, reply: Reply) -> Bool {
   match reply.answer {
     :promised(promise) => if before is :preparing { @count_promise(reply.from, promise) }
     :voted => if before is :writing(_) { @votes[reply.from] = true }
-    :forgot => if before is :forgetting { @forgotten[reply.from] = true }
+    :forgot => if before is :forgetting { @has_forgotten[reply.from] = true }
     :outranked(promised) => if promised > @ballot { @is_outranked = true }
   }
 
