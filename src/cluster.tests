@@ -1,6 +1,7 @@
 import random
-import ./quote { Change, Terms }
+import ./quote { Change }
 import ./request { Goal }
+import ./tests/samples { create, withdraw }
 
 type Deed = sent(Envelope) | timer(min_ms: Int) | reported(Report)
 
@@ -22,9 +23,9 @@ fn Driver.new(number: Number, seed: Int) -> Driver {
 fn Driver.request(edit self) -> Request {
   @request_count += 1
   goal: Goal = match @rng.below(10) {
-    0..=2 => :change(:create(Terms { panels: 12, price: 9800 }), none)
+    0..=2 => create
     3..=7 => :change(:revise(Change { panels: @request_count }), none)
-    8 => :change(:withdraw, none)
+    8 => withdraw
     else => :show
   }
 

@@ -1,21 +1,8 @@
-import ./quote { Change, Edit, Revision, Terms }
-import ./samples { work_for }
-
-const terms = Terms { panels: 12, price: 9800 }
-const reprice = Goal.change(:revise(Change { price: 9500 }), none)
-
-fn open_at(revision: Revision) -> Quote { Quote { revision, status: :open(terms) } }
+import ./quote { Change, Edit, Terms }
+import ./tests/samples { create, finding, open_at, reprice, stored, terms, withdraw, work_for }
 
 fn job_for(goal: Goal, attempts: [Attempt] = []) -> Job {
   Job { node: 1, work: work_for(goal), attempts: copy attempts }
-}
-
-fn stored(ballot: Ballot, revision: Revision, stamps: [Ballot]) -> Proposal {
-  Proposal { number: 7, ballot, quote: open_at(revision), stamps: copy stamps }
-}
-
-fn finding(last_vote: Proposal?, is_retired: Bool = false) -> Promise {
-  Promise { last_vote, is_retired }
 }
 
 test "an edit applies to the newest value, and is stamped" {
@@ -48,13 +35,13 @@ test "an attempt that lost its race is refused once the winner is written back" 
 }
 
 test "an attempt whose stamp is gone is uncertain" {
-  job = job_for(each(reprice, :change(:create(terms), none)), [Attempt { ballot: 22, revision: 3 }])
+  job = job_for(each(reprice, create), [Attempt { ballot: 22, revision: 3 }])
   found = each(finding(none, is_retired: true), finding(stored(30, 5, [30, 25])))
   expect decide(job, 40, found) == Decision { proposal: none, outcome: :uncertain(:no_trace) }
 }
 
 test "a retired number can't be created" {
-  job = job_for(:change(:create(terms), none))
+  job = job_for(create)
   expect decide(job, 40, finding(none)).outcome == :accepted(1, open_at(1))
   expect decide(job, 40, finding(none, is_retired: true))
     == Decision { proposal: none, outcome: :refused(:retired) }
@@ -91,7 +78,7 @@ test "a retry that finds its own receipt is answered as the sending that made it
 
 test "a marker keeps no receipt but its own" {
   revised = after_edit(:change(:revise(Change { price: 9500 }), "a"))
-  expect after_edit(:change(:withdraw, none), revised).receipts == Receipts()
+  expect after_edit(withdraw, revised).receipts == Receipts()
   expect after_edit(:change(:withdraw, "w"), revised).receipts
     == Receipts().adding(Receipt { reference: "w", made_by: :withdraw, revision: 5 })
 }

@@ -1,7 +1,7 @@
-import ./samples { work_for }
+import ./tests/samples { withdraw, work_for }
 
 test "a job that reaches its limit is refused only if no sending of its edit can land" {
-  plain = Job { node: 0, work: work_for(:change(:withdraw, none), limit: 500) }
+  plain = Job { node: 0, work: work_for(withdraw, limit: 500) }
   named = Job { node: 0, work: work_for(:change(:withdraw, "w"), limit: 500) }
   sent_out = Job { ..each(plain, named), attempts: [Attempt { ballot: 22, revision: 3 }] }
   expect plain.timed_out(:limit) == :refused(:out_of_time(500))

@@ -1,10 +1,10 @@
-import ./protocol { Proposal }
-import ./quote { Change, Quote, Terms }
+import ./quote { Quote }
 import ./request { Goal, Limit }
+import ./tests/samples { create, marker, request_for, resize, withdraw, withdrawn }
 
-const create = Goal.change(:create(Terms { panels: 12, price: 9800 }), none)
-
-fn asking(ticket: Ticket, goal: Goal) -> Input { :request(Request { ticket, number: 7, goal }) }
+fn asking(ticket: Ticket, goal: Goal, limit: Limit? = none) -> Input {
+  :request(request_for(goal, ticket, limit))
+}
 
 // Handles the inputs, and then each message that node 0 sends to itself. The rest are lost.
 fn Node.run(edit self, inputs: [Input]) -> Output {
@@ -28,7 +28,6 @@ fn Node.ring(edit self, timers: [Timer]) -> Output {
 
 test "requests for one quote take turns" {
   var node = Node(0, 1)
-  resize = Goal.change(:revise(Change { panels: 14 }), none)
   output = node.run([asking(1, create), asking(2, resize), asking(3, :change(:accept(1), none))])
   expect output.reports is [
     :answered(1, :accepted(1, _)),
@@ -71,7 +70,7 @@ test "a timer that's left from one request does nothing to the next" {
 
 test "a marker is erased by a timer, even after a crash" {
   var node = Node(0, 1)
-  var output = node.run([asking(1, create), asking(2, :change(:withdraw, none))])
+  var output = node.run([asking(1, create), asking(2, withdraw)])
   if each(true, false) { output = node.run([:restart]) }
   expect node.acceptor.holds_marker(7)
   expect node.ring(output.timers).reports == [:forgot(7)]
@@ -82,22 +81,21 @@ fn Node.sweep_alarm(self) -> Input { :alarm(:sweep(7, @acceptor.promised(7))) }
 
 test "a sweep doesn't replace a request that's being served" {
   var node = Node(0, 1)
-  _ = node.run([asking(1, create), asking(2, :change(:withdraw, none))])
+  _ = node.run([asking(1, create), asking(2, withdraw)])
   expect node.run([asking(3, :show), node.sweep_alarm()]).reports
-    == [:answered(3, :shown(Quote { revision: 2, status: :withdrawn }))]
+    == [:answered(3, :shown(withdrawn))]
 }
 
 test "a request doesn't wait for a sweep" {
   var node = Node(0, 1)
-  _ = node.run([asking(1, create), asking(2, :change(:withdraw, none))])
+  _ = node.run([asking(1, create), asking(2, withdraw)])
   _ = node.handle(node.sweep_alarm())
-  expect node.run([asking(3, :show)]).reports
-    == [:answered(3, :shown(Quote { revision: 2, status: :withdrawn }))]
+  expect node.run([asking(3, :show)]).reports == [:answered(3, :shown(withdrawn))]
 }
 
 test "a read of an erased quote leaves no register, even after a crash" {
   var node = Node(0, 1)
-  _ = node.ring(node.run([asking(1, create), asking(2, :change(:withdraw, none))]).timers)
+  _ = node.ring(node.run([asking(1, create), asking(2, withdraw)]).timers)
   _ = node.run([asking(3, :show)])
   if each(true, false) { _ = node.run([:restart]) }
   expect node.acceptor.numbers().is_empty()
@@ -122,8 +120,8 @@ test "a node that has erased a quote answers for it alone, after any request tha
 
 test "a node leaves a marker to the node that wrote it, for longer than that one's task can last" {
   var node = Node(0, 3)
-  marker = Proposal { number: 7, ballot: 4, quote: Quote { revision: 2, status: :withdrawn } }
-  timers = node.run([:message(Envelope { from: 1, to: 0, message: :order(:write(marker)) })]).timers
+  timers =
+    node.run([:message(Envelope { from: 1, to: 0, message: :order(:write(marker(4))) })]).timers
   expect timers is [timer] and timer.min_ms > 2 * 3640
 
   has_later_round = each(false, true)
@@ -144,22 +142,18 @@ test "a crash ends the request that's being served, and those that wait" {
   expect node.run([asking(3, :show)]).reports == [:answered(3, :refused(:objection(:missing)))]
 }
 
-fn asking_within(ticket: Ticket, goal: Goal, limit: Limit) -> Input {
-  :request(Request { ticket, number: 7, goal, limit })
-}
-
 fn time_up(ticket: Ticket) -> Input { :alarm(:limit(7, ticket)) }
 
 test "a limit's timer is exact, and is set even while its request waits" {
   var node = Node(0, 3)
   _ = node.run([asking(1, create)])
-  expect node.handle(asking_within(2, :show, 500))
+  expect node.handle(asking(2, :show, 500))
     == Output { timers: [Timer { min_ms: 500, alarm: :limit(7, 2), is_exact: true }] }
 }
 
 test "when a request's time is up, the node goes straight on to the next" {
   var node = Node(0, 3)
-  stale = node.run([asking_within(1, create, 500), asking(2, :show)]).timers
+  stale = node.run([asking(1, create, 500), asking(2, :show)]).timers
   output = node.handle(time_up(1))
   expect output.reports == [:answered(1, :refused(:out_of_time(500)))]
   expect output.sent.size == 3 and node.proposer.client(7) == 2
@@ -169,7 +163,7 @@ test "when a request's time is up, the node goes straight on to the next" {
 test "a request whose time is up while it waits is never served, and the others are" {
   var node = Node(0, 1)
   begun = node.handle(asking(1, create))
-  _ = node.run([asking_within(2, :change(:withdraw, none), 100), asking(3, :show)])
+  _ = node.run([asking(2, withdraw, 100), asking(3, :show)])
   expect node.handle(time_up(2)) == Output { reports: [:answered(2, :refused(:out_of_time(100)))] }
   expect node.run(begun.sent.map(envelope => :message(envelope))).reports
     is [:answered(1, :accepted(1, _)), :answered(3, :shown(Quote { revision: 1, .. }))]
@@ -177,15 +171,14 @@ test "a request whose time is up while it waits is never served, and the others 
 
 test "a limit that's left from one request does nothing to the next, or to a sweep" {
   var node = Node(0, 1)
-  _ = node.run([asking_within(1, create, 500), asking_within(2, :change(:withdraw, none), 500)])
-  _ = node.handle(each(asking_within(3, :show, 900), node.sweep_alarm()))
+  _ = node.run([asking(1, create, 500), asking(2, withdraw, 500)])
+  _ = node.handle(each(asking(3, :show, 900), node.sweep_alarm()))
   expect node.run([time_up(1), time_up(2)]) == Output {} and not node.proposer.is_idle(7)
 }
 
 // A round of some node's, which writes or finds the marker of this quote.
 fn marking(number: Number, ballot: Ballot) -> Input {
-  marker = Proposal { number, ballot, quote: Quote { revision: 2, status: :withdrawn } }
-  :message(Envelope { from: ballot % 3, to: 0, message: :order(:write(marker)) })
+  :message(Envelope { from: ballot % 3, to: 0, message: :order(:write(marker(ballot, number))) })
 }
 
 test "after a restart, a node sweeps its own markers soon, and later those that have had no round" {

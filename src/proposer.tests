@@ -1,14 +1,11 @@
 import ./acceptor { Acceptor }
 import ./node { Input, Node }
 import ./protocol { Envelope, Message }
-import ./quote { Change, Quote, Terms }
+import ./quote { Quote, Terms }
 import ./request { Goal }
-import ./samples { work_for }
-
-const terms = Terms { panels: 12, price: 9800 }
-const withdrawn = Quote { revision: 2, status: :withdrawn }
-const reprice = Goal.change(:revise(Change { price: 9500 }), none)
-const resize = Goal.change(:revise(Change { panels: 14 }), none)
+import ./tests/samples {
+  create, reprice, request_for, resize, terms, withdraw, withdrawn, work_for,
+}
 
 // Three acceptors, with every message about quote 7 carried by hand.
 type Bench { acceptors: List<Acceptor> }
@@ -39,7 +36,7 @@ fn Bench.complete(edit self, edit proposer: Proposer, nodes: [NodeId]) -> Outcom
 
 fn bench_with_quote() -> Bench {
   var bench = Bench { acceptors: List.filled(3, Acceptor()) }, creator = Proposer(0, 3)
-  creator.start(work_for(:change(:create(terms), none)))
+  creator.start(work_for(create))
   expect bench.complete(edit creator, [0, 1]) is :accepted(1, _)
   bench
 }
@@ -96,7 +93,7 @@ fn bench_with_marker() -> Bench {
   var bench = bench_with_quote(), proposer = Proposer(1, 3)
   proposer.start(work_for(:show))
   expect bench.complete(edit proposer, [1, 2]) is :shown(_)
-  proposer.start(work_for(:change(:withdraw, none), ticket: 2))
+  proposer.start(work_for(withdraw, ticket: 2))
   expect bench.complete(edit proposer, [0, 1]) is :accepted(2, _)
   bench
 }
@@ -120,12 +117,12 @@ test "a request to create an erased quote is refused" {
   proposer.start(:sweep(7))
   expect bench.complete(edit proposer, [0, 1, 2]) == :shown(withdrawn)
   expect bench.acceptors.all(acceptor => acceptor.is_retired(7))
-  proposer.start(work_for(:change(:create(terms), none)))
+  proposer.start(work_for(create))
   expect bench.complete(edit proposer, [1, 2]) == :refused(:retired)
 }
 
 test "a marker that lost its race erases nothing" {
-  var bench = bench_with_quote(), first = bench.half_write(:change(:withdraw, none))
+  var bench = bench_with_quote(), first = bench.half_write(withdraw)
   var rival = Proposer(2, 3)
   rival.start(work_for(:change(:accept(1), none)))
   expect bench.complete(edit rival, [0, 2]) is :accepted(2, _)
@@ -139,7 +136,7 @@ fn from_rival(message: Message) -> Input { :message(Envelope { from: 1, to: 0, m
 
 test "a node keeps no ballot for an erased quote, however and whenever its last job ends" {
   var node = Node(0, 3)
-  _ = node.handle(:request(Request { ticket: 1, number: 7, goal: :show, limit: 500 }))
+  _ = node.handle(:request(request_for(:show, limit: 500)))
   ending = each(Input.alarm(:limit(7, 1)), :crash, :restart)
   erasure = from_rival(:order(:forget(7, 4)))
   (first, second) = each((ending, erasure), (erasure, ending))
@@ -157,6 +154,6 @@ test "a node keeps no ballot for an erased quote, however and whenever its last 
   })))
 
   _ = node.handle(from_rival(:order(:prepare(7, 10))))
-  _ = node.handle(:request(Request { ticket: 2, number: 7, goal: :show }))
+  _ = node.handle(:request(request_for(:show, ticket: 2)))
   expect node.proposer.highest_ballots.is_empty()
 }

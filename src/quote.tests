@@ -1,10 +1,11 @@
-const terms = Terms { panels: 12, price: 9800 }
-const third = Quote { revision: 3, status: :open(terms) }
+import ./tests/samples { open_at, terms }
+
+const third = open_at(3)
 
 fn fourth(status: Status) -> Ruling { :allowed(Quote { revision: 4, status }) }
 
 test "a quote is created once" {
-  expect apply(none, :create(terms)) == :allowed(Quote { revision: 1, status: :open(terms) })
+  expect apply(none, :create(terms)) == :allowed(open_at(1))
   expect apply(third, :create(terms)) == :denied(:exists)
   expect apply(none, each(Edit.withdraw, :accept(1), :revise(Change { panels: 1 })))
     == :denied(:missing)

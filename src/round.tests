@@ -1,12 +1,6 @@
 import ./protocol { Answer }
-import ./quote { Quote, Revision, Terms }
 import ./request { Goal }
-import ./samples { work_for }
-
-fn stored(ballot: Ballot, revision: Revision) -> Proposal {
-  terms = Terms { panels: 12, price: 9800 }
-  Proposal { number: 7, ballot, quote: Quote { revision, status: :open(terms) } }
-}
+import ./tests/samples { promise, stored, withdraw, work_for }
 
 fn round_for(goal: Goal, node_count: Size = 3) -> Round {
   Round(Job { node: 0, work: work_for(goal) }, 30, node_count)
@@ -15,8 +9,6 @@ fn round_for(goal: Goal, node_count: Size = 3) -> Round {
 fn Round.told(edit self, from: NodeId, answer: Answer) -> Bool {
   @hear(Reply { from, number: 7, ballot: 30, answer })
 }
-
-fn promise(last_vote: Proposal?) -> Answer { :promised(Promise { last_vote, is_retired: false }) }
 
 test "a round writes back the newest value that a majority has" {
   var round = round_for(:show)
@@ -48,7 +40,7 @@ test "replies to other rounds don't count" {
 }
 
 test "an edit may land from the moment that it's sent out" {
-  var round = round_for(:change(:withdraw, none), node_count: 1)
+  var round = round_for(withdraw, node_count: 1)
   expect round.job.timed_out(:retries) == :refused(:no_majority)
   expect round.told(0, promise(stored(20, 2)))
   expect round.job.timed_out(:retries) == :uncertain(:no_majority)

@@ -1,7 +1,4 @@
-import ./quote { Change, Terms }
-
-const create = Goal.change(:create(Terms { panels: 12, price: 9800 }), none)
-const resize = Goal.change(:revise(Change { panels: 14 }), none)
+import ./tests/samples { create, resize, terms, withdraw }
 
 // Three nodes, which begin with quote 7 at revision 1.
 fn run(actions: [Action], seed: Int, faults: Faults = Faults {}) -> Simulation {
@@ -36,7 +33,7 @@ test "an acceptance that races a revision gets its own terms or nothing" (seed: 
   outcomes =
     run([:ask(0, 7, :change(:accept(1), none), none), :ask(1, 7, resize, none)], seed).outcomes()
   if outcomes[0] is :accepted(_, quote) {
-    expect quote.status == :frozen(Terms { panels: 12, price: 9800 })
+    expect quote.status == :frozen(terms)
     expect outcomes[1] == :refused(:objection(:frozen))
   } else {
     expect outcomes is [:refused(:objection(:stale(2))), :accepted(2, _)]
@@ -54,7 +51,7 @@ test "a crash leaves a request uncertain, and a node that's down refuses" (seed:
 }
 
 test "erasure waits for a node that's down, and ends when it's back" (seed: Int) {
-  withdrawal: List<Action> = [:crash(2), :ask(0, 7, :change(:withdraw, none), none), :wait(20_000)]
+  withdrawal: List<Action> = [:crash(2), :ask(0, 7, withdraw, none), :wait(20_000)]
   expect run(withdrawal, seed).cluster.nodes[0].acceptor.vote(7) is some(vote)
     and vote.quote.is_marker()
   finished = run(withdrawal + [Action.restart(0), :restart(2)], seed)
@@ -63,7 +60,7 @@ test "erasure waits for a node that's down, and ends when it's back" (seed: Int)
 
 test "an erased quote stays erased when every message comes again" (seed: Int) {
   actions: List<Action> = [
-    :ask(1, 7, :change(:withdraw, none), none),
+    :ask(1, 7, withdraw, none),
     :wait(8000),
     :ask(2, 7, create, none),
     :ask(0, 7, :show, none),
@@ -131,7 +128,7 @@ test "looking up an erased quote doesn't hold up the edit of a live one" {
     :ask(0, 8, create, none),
     :wait(100),
     :restart(2),
-    :ask(0, 8, :change(:withdraw, none), none),
+    :ask(0, 8, withdraw, none),
     :wait(5000),
     :crash(1),
     :ask(0, 7, resize, none),
@@ -154,9 +151,7 @@ fn with_retired_numbers(seed: Int) -> Simulation {
   for number in 1..=200 { simulation.perform(:ask(0, number, create, none)) }
   for number in erased { simulation.perform(:ask(0, number, create, none)) }
   for action in [Action.wait(100), :restart(2)] { simulation.perform(action) }
-  for number in erased {
-    simulation.perform(:ask(0, number, :change(:withdraw, none), none))
-  }
+  for number in erased { simulation.perform(:ask(0, number, withdraw, none)) }
 
   simulation.settle()
   simulation.perform(:crash(1))
@@ -190,8 +185,7 @@ test "work on other quotes never makes a request run out of time" (seed: Int, sp
 
 test "an erasure is logged even if a read interrupts the node that began it" {
   for ms in 50..200 {
-    finished =
-      run([:ask(0, 7, :change(:withdraw, none), none), :wait(u32(ms)), :ask(0, 7, :show, none)], 1)
+    finished = run([:ask(0, 7, withdraw, none), :wait(u32(ms)), :ask(0, 7, :show, none)], 1)
     expect finished.is_empty() and finished.log.count(entry => entry.event == :erased(7)) == 1
   }
 }
@@ -202,7 +196,7 @@ test "25 nodes finish an erasure on a network that loses a fifth of its messages
     :ask(0, 7, create, none),
     :wait_for_answers,
     :crash(24),
-    :ask(0, 7, :change(:withdraw, none), none),
+    :ask(0, 7, withdraw, none),
     :wait(10_000),
     :restart(24),
     :wait(120_000),
@@ -223,7 +217,7 @@ test "once every node is back, an erasure ends and all fall quiet" (seed: Int, o
     :crash(1),
     :ask(0, 7, create, none),
     :wait_for_answers,
-    :ask(0, 7, :change(:withdraw, none), none),
+    :ask(0, 7, withdraw, none),
     :wait_for_answers,
   ]
 
@@ -237,7 +231,7 @@ test "once every node is back, an erasure ends and all fall quiet" (seed: Int, o
 
 test "reads at the other nodes don't stop the last one from erasing its marker" (seed: Int) {
   var simulation = run([], seed)
-  simulation.perform(:ask(0, 7, :change(:withdraw, none), none))
+  simulation.perform(:ask(0, 7, withdraw, none))
 
   // Node 2 misses the order to forget, and node 0 crashes before it can send another.
   while not simulation.cluster.nodes[0].acceptor.is_retired(7) { simulation.perform(:wait(1)) }
@@ -257,7 +251,7 @@ fn busy_day(seed: Int) -> List<Action> {
   goals = [create, resize, resize, resize, :show, :check("a"), :change(:accept(5), "a")]
   for _ in 0..60 {
     (node, number) = (rng.below(3), rng.between(7, 8))
-    goal = if rng.below(40) == 0 { :change(:withdraw, none) } else { goals[rng.below(goals.size)] }
+    goal = if rng.below(40) == 0 { withdraw } else { goals[rng.below(goals.size)] }
     actions.push(:ask(node, number, goal, Limit.of(5 * rng.between(-5, 15))))
     actions.push(match rng.below(20) {
       0 => :crash(node)
@@ -362,7 +356,7 @@ test "a node that restarts finishes erasing every quote whose marker it holds" (
   simulation.perform(:wait_for_answers)
   if each(false, true) { simulation.perform(:split([2])) }
   for at, next in withdrawals {
-    simulation.perform(:ask(Int(next.node) % 3, at + 1, :change(:withdraw, none), none))
+    simulation.perform(:ask(Int(next.node) % 3, at + 1, withdraw, none))
     simulation.perform(:wait(u32(next.pause_ms) * if next.is_long { 100 } else { 1 }))
     if next.restarts is some(node) { simulation.perform(:restart(Int(node) % 3)) }
   }

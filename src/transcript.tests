@@ -1,10 +1,10 @@
 import ./quote { Change }
 import ./script
 import ./simulation { Faults }
+import ./tests/samples { FewNodes, open_at, request_for, withdraw }
 import ./workload { Workload }
 
-const terms = Terms { panels: 12, price: 9800 }
-const third = Quote { revision: 3, status: :open(terms) }
+const third = open_at(3)
 
 test describe_outcome {
   :accepted(3, third)              => "accepted: revision 3, 12 panels for 9800.00"
@@ -35,18 +35,16 @@ test "a request is printed as a script would make it" (request: Request) {
 }
 
 fn answered(goal: Goal, outcome: Outcome) -> Entry {
-  Entry { at_ms: 0, event: :answered(0, Request { ticket: 1, number: 7, goal }, outcome) }
+  Entry { at_ms: 0, event: :answered(0, request_for(goal), outcome) }
 }
 
 test "the totals count edits, and no read however it ends" {
   endings = [Outcome.refused(:node_down), :refused(:no_majority), :uncertain(:node_crashed)]
-  edits = endings.map(outcome => answered(:change(:withdraw, none), outcome))
+  edits = endings.map(outcome => answered(withdraw, outcome))
   reads = endings.map(outcome => answered(:show, outcome))
   expect count_edits(edits + reads + [answered(:show, :shown(third))])
     == "Edits: 0 accepted, 2 refused, 1 uncertain"
 }
-
-type FewNodes = Int where 1 <= it <= 5
 
 // These runs are stopped with work under way, so that copies are often missing, old or half
 // written.

@@ -2,6 +2,7 @@
 // words, and sees only what the clients were told.
 import ./quote { Objection, Quote }
 import ./request { Limit, Refusal }
+import ./tests/samples { FewNodes, open_at, terms }
 
 type Stage = absent | open | frozen | withdrawn
 
@@ -37,8 +38,8 @@ fn Desk.objection(self, request: Edit) -> Objection? {
 fn Desk.edited(self, request: Edit, reference: Reference?) -> Desk {
   var next = Desk { ..self, revision: @revision + 1 }
   match request {
-    :create(terms) =>
-      (next.stage, next.panels, next.cents) = (:open, terms.panels, terms.price.units)
+    :create(asked) =>
+      (next.stage, next.panels, next.cents) = (:open, asked.panels, asked.price.units)
     :revise(change) => {
       if change.panels is some(panels) { next.panels = panels }
       if change.price is some(price) { next.cents = price.units }
@@ -56,8 +57,8 @@ fn Desk.edited(self, request: Edit, reference: Reference?) -> Desk {
 
 fn Desk.shows(self, quote: Quote) -> Bool {
   quote.revision == @revision and match quote.status {
-    :open(terms) => @stage is :open and (terms.panels, terms.price.units) == (@panels, @cents)
-    :frozen(terms) => @stage is :frozen and (terms.panels, terms.price.units) == (@panels, @cents)
+    :open(shown) => @stage is :open and (shown.panels, shown.price.units) == (@panels, @cents)
+    :frozen(shown) => @stage is :frozen and (shown.panels, shown.price.units) == (@panels, @cents)
     :withdrawn => @stage is :withdrawn
   }
 }
@@ -195,10 +196,9 @@ fn is_explained(told: [Told]) -> Bool {
 }
 
 test "the model notices a refused edit that landed, a stale read and a revival" {
-  terms = Terms { panels: 12, price: 9800 }
   created = Told { fact: :landed(:create(terms), none, 1), from: 0, to: 1 }
   withdrawn = Told { fact: :landed(:withdraw, none, 2), from: 2, to: 3 }
-  first = Told { fact: :saw(Quote { revision: 1, status: :open(terms) }), from: 4, to: 5 }
+  first = Told { fact: :saw(open_at(1)), from: 4, to: 5 }
   expect is_explained([created, first])
   expect is_explained([created, Told { ..withdrawn, to: none }, first])
   expect not is_explained([first])
@@ -207,7 +207,6 @@ test "the model notices a refused edit that landed, a stale read and a revival" 
 }
 
 test "the model notices an edit that landed twice, and a reference that was forgotten" {
-  terms = Terms { panels: 12, price: 9800 }
   resize = Edit.revise(Change { panels: 14 })
   created = Told { fact: :landed(:create(terms), "c", 1), from: 0, to: 1 }
   resized = Told { fact: :landed(resize, "a", 2), from: 2, to: 3 }
@@ -223,7 +222,6 @@ test "the model notices an edit that landed twice, and a reference that was forg
 }
 
 type Weather = calm | lossy | stormy
-type FewNodes = Int where 1 <= it <= 5
 
 test "all that clients are told could have happened at one desk" (seed: Int, nodes: FewNodes) {
   set_time_limit(120s)
@@ -393,7 +391,7 @@ test "so do those that have limits" (
 
 fn check_sendings(seed: Int, sendings: [Sending; 12], limits: [ShortLimit?; 12]) {
   var run = Simulation(3, Faults { loss: each(0, 20), echo: 30 }, seed)
-  run.perform(:ask(0, 7, :change(:create(Terms { panels: 12, price: 9800 }), "c"), none))
+  run.perform(:ask(0, 7, :change(:create(terms), "c"), none))
   run.perform(:wait_for_answers)
   for at, sending in sendings {
     node = Int(sending.node) % 3
