@@ -1,8 +1,8 @@
 // Values that the tests of several modules use. They're about quote 7, unless they say otherwise.
-import /src/job { Work }
-import /src/protocol { Answer, Ballot, Promise, Proposal }
-import /src/quote { Change, Number, Quote, Revision, Terms }
-import /src/request { Goal, Limit, Request, Ticket }
+import ../job { Work }
+import ../protocol { Answer, Ballot, Promise, Proposal }
+import ../quote { Change, Number, Quote, Revision, Terms }
+import ../request { Goal, Limit, Request, Ticket }
 
 pub const terms = Terms { panels: 12, price: 9800 }
 pub const withdrawn = Quote { revision: 2, status: :withdrawn }
