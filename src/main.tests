@@ -1,41 +1,43 @@
 // These tests run the real main on a simulated machine.
 import server/scenarios { CommandResult, run_command }
+import ./tests/command {
+  answers_in, asking, cannot_tell, check_mistake, check_output, created, created_as_c, creating,
+  lines_about, missing, output_of, result_of, retired, totals_in,
+}
 
 const race_script: Str = embed "../examples/race.quotes"
 const race_output: Str = embed "../examples/race.out"
 
-fn with_tool(scene: fn()) {
+pub fn with_tool(scene: fn()) {
   scenarios.run(main, autostart: false, files: [("race", race_script)], scene)
 }
 
 test "the example prints its transcript, from a file or standard input" with scenarios {
   with_tool(() => {
     expect run_command("run race") == CommandResult { stdout: race_output }
-    expect run_command("run -", input: race_script) == CommandResult { stdout: race_output }
+    expect result_of(race_script) == CommandResult { stdout: race_output }
     expect run_command("run race --seed 2").stdout != race_output
   })
 }
 
 test "a network that loses everything changes nothing" with scenarios {
   with_tool(() => {
-    result = run_command("run - --loss 100", input: "nodes a b\na: create 1 panels 1 price 1")
-    expect result.stdout.ends_with(
-      "Edits: 0 accepted, 1 refused, 0 uncertain\nNo node holds any quote.\n"
-    )
+    expect output_of("a: create 1 panels 1 price 1", "--loss 100", nodes: "a b")
+      .ends_with("Edits: 0 accepted, 1 refused, 0 uncertain\nNo node holds any quote.\n")
   })
 }
 
 test "a marker that can't be erased yet is listed" with scenarios {
-  input = "nodes a b c\na: create 1 panels 1 price 1\nwait 100\ncrash c\na: withdraw 1"
+  lines = "a: create 1 panels 1 price 1\nwait 100\ncrash c\na: withdraw 1"
   holdings = "Quote 1 on a, b: revision 2, withdrawn\nQuote 1 on c: revision 1, 1 panel for 1.00\n"
   with_tool(() => {
-    expect run_command("run -", input: input).stdout.ends_with("{holdings}{warning}\n")
+    expect output_of(lines, nodes: "a b c").ends_with("{holdings}{warning}\n")
   })
 }
 
 test "each mistake has its message and its exit code" with scenarios {
   with_tool(() => {
-    expect run_command("run -", input: "nodes a\nb: show 1")
+    expect result_of("nodes a\nb: show 1")
       == CommandResult { exit_code: 1, stderr: "quotes: line 2: there's no node with that name\n" }
     expect run_command("run x")
       == CommandResult { exit_code: 2, stderr: "quotes: \"x\": no such file or folder\n" }
@@ -46,7 +48,7 @@ test "each mistake has its message and its exit code" with scenarios {
 test "the message for an unknown request lists every verb" with scenarios {
   message = "expected create, revise, accept, withdraw, show or check, and a quote's number"
   with_tool(() => {
-    expect run_command("run -", input: "nodes a\na: erase 1")
+    expect result_of("nodes a\na: erase 1")
       == CommandResult { exit_code: 1, stderr: "quotes: line 2: {message}\n" }
   })
 }
@@ -62,32 +64,8 @@ test "a random run answers every request, and its seed repeats it" with scenario
   })
 }
 
-const created = "accepted: revision 1, 12 panels for 9800.00"
-const retired = "refused: the number belongs to an erased quote"
-const missing = "refused: there's no such quote"
-
-fn asking(node: Str, request: Str) -> Text { "{node}: {request}\nwait\n" }
-
-fn creating(node: Str, number: Int) -> Text { asking(node, "create {number} panels 12 price 9800") }
-
 fn erasing(number: Int) -> Text {
   creating("north", number) + asking("north", "withdraw {number}") + "wait 3000\n"
-}
-
-// What three branches print for a script.
-fn output_of(lines: Str, command: Str = "run -") -> Text {
-  result = run_command(command, input: "nodes north south design\n{lines}")
-  expect result.exit_code == 0
-  result.stdout
-}
-
-// In the order that they were printed, without their times and tickets.
-fn answers_in(output: Str) -> List<Text> {
-  output.lines().filter_map(line => {
-    words = line.words().list()
-    [_, "ms", _, "accepted:" | "refused:" | "uncertain:" | "shown:", ..] = words else return none
-    words[3..].join(" ")
-  })
 }
 
 test "erasing a mistyped number leaves the right one free" with scenarios {
@@ -122,8 +100,8 @@ test "an erased number, and no other, is still retired after every node crashes"
   }
 
   with_tool(() => {
-    for command in ["run -", "run - --echo 90"] {
-      expect answers_in(output_of(lines, command))[2..]
+    for options in ["", "--echo 90"] {
+      expect answers_in(output_of(lines, options))[2..]
         == [retired, created, missing, missing, missing, missing]
     }
   })
@@ -141,8 +119,7 @@ test "branches that number their own quotes don't block each other" with scenari
 
   with_tool(() => {
     output = output_of(lines)
-    expect output.lines().first_where(line => line.starts_with("Edits:"))
-      == "Edits: 360 accepted, 0 refused, 0 uncertain"
+    expect totals_in(output) == "Edits: 360 accepted, 0 refused, 0 uncertain"
     expect output.count(" is erased\n") == 60 and output.count("\nQuote ") == 240
   })
 }
@@ -177,7 +154,7 @@ fn check_reads_around_erasure(seed: Int, wait_ms: Int) {
     + asking("south", "show 7")
     + "wait 500\n"
     + asking("design", "show 7")
-  output = output_of(lines, "run - --seed {seed}")
+  output = output_of(lines, "--seed {seed}")
   expect output.count("quote 7 is erased") == 1 and output.ends_with("\nNo node holds any quote.\n")
   (before, some(after)) = output.cut_text("quote 7 is erased") else panic("it's logged")
   for ticket in 3..=7 {
@@ -201,13 +178,8 @@ test "a reference of 33 characters is a mistake in the script" with scenarios {
   longest = "x".repeat(32)
   input = "nodes solo\nsolo: create 7 panels 12 price 9800 ref {longest}\n"
     + "solo: withdraw 7 ref {longest}x\n"
-  with_tool(() => {
-    result = run_command("run -", input: input)
-    expect result.exit_code == 1 and result.stdout == "" and result.stderr.contains("line 3")
-  })
+  check_mistake(input, 3, :bad_reference)
 }
-
-const created_as_c = "north: create 7 panels 12 price 9800 ref c\nwait\n"
 
 test "a price that's sent again after a crash never undoes a rival's" with scenarios {
   set_time_limit(120s)
@@ -228,7 +200,7 @@ test "a price that's sent again after a crash never undoes a rival's" with scena
           + "north: revise 7 price 9000 ref a\nwait {wait_ms}\ncrash north\nwait 100\n"
           + asking("design", "revise 7 price 9500")
           + asking("south", "revise 7 price 9000 ref a")
-        output = output_of(lines, "run - --seed {seed}")
+        output = output_of(lines, "--seed {seed}")
         answers = answers_in(output)[2..].join("\n")
         if answers == landed.join("\n") { landings += 1 } else { expect answers == lost.join("\n") }
         expect not output.contains("revision 4")
@@ -257,7 +229,7 @@ test "an edit that every branch sends at once lands once, and is never forgotten
   again = "accepted: already landed as revision 2, 14 panels for 9800.00"
   with_tool(() => {
     for seed in 1..=100 {
-      answers = answers_in(output_of(lines, "run - --seed {seed}"))
+      answers = answers_in(output_of(lines, "--seed {seed}"))
       expect answers[1..4].sorted() == [again, again, "accepted: revision 2, 14 panels for 9800.00"]
       expect answers[1004..] == [
         "accepted: already landed as revision 2, since followed by revision 1002, 14 panels for 1000.00",
@@ -266,8 +238,6 @@ test "an edit that every branch sends at once lands once, and is never forgotten
     }
   })
 }
-
-fn cannot_tell(reason: Str) -> Text { "uncertain: {reason}; an earlier sending may have landed" }
 
 test "an edit with a reference isn't refused by a node that can't tell" with scenarios {
   again = "revise 7 price 9000 ref a"
@@ -293,14 +263,6 @@ test "an edit with a reference isn't refused by a node that can't tell" with sce
       cannot_tell("the number belongs to an erased quote"),
       cannot_tell("there's no such quote"),
     ]
-  })
-}
-
-// `lines` is a script for one node, in which every time is 0 ms.
-fn check_solo(lines: Str, expected: Str) {
-  with_tool(() => {
-    expect run_command("run -", input: "nodes solo\n{lines}\n")
-      == CommandResult { stdout: "{expected}\n" }
   })
 }
 
@@ -359,7 +321,7 @@ test "an edit that's sent again has already landed, and keeps its reference" wit
     Quote 8 on solo: revision 1, 6 panels for 5400.00
     """
 
-  check_solo(lines, expected)
+  check_output(lines, expected, nodes: "solo")
 }
 
 test "a refused sending uses up nothing, and a frozen quote remembers its references"
@@ -413,7 +375,7 @@ test "a refused sending uses up nothing, and a frozen quote remembers its refere
     Quote 7 on solo: revision 3, 14 panels for 9800.00, frozen
     """
 
-  check_solo(lines, expected)
+  check_output(lines, expected, nodes: "solo")
 }
 
 test "a check can't tell while there's no quote or no node, and can after a restart"
@@ -470,7 +432,7 @@ test "a check can't tell while there's no quote or no node, and can after a rest
     Quote 7 on solo: revision 2, 12 panels for 9000.00
     """
 
-  check_solo(lines, expected)
+  check_output(lines, expected, nodes: "solo")
 }
 
 test "a check settles an acceptance that a crash left uncertain" with scenarios {
@@ -487,7 +449,7 @@ test "a check settles an acceptance that a crash left uncertain" with scenarios 
           + "restart north\ncrash south\n"
           + asking("north", "check 7 ref yes")
           + asking("design", "accept 7 revision 1 ref yes")
-        answers = answers_in(output_of(lines, "run - --seed {seed}"))[2..]
+        answers = answers_in(output_of(lines, "--seed {seed}"))[2..]
         if answers[0] == "shown: landed as {frozen}" {
           landings += 1
           expect answers == [answers[0], answers[0], "accepted: already landed as {frozen}"]
@@ -584,7 +546,7 @@ test "a limit is logged last, and doesn't make a sending another edit" with scen
     Quote 7 on solo: revision 3, 12 panels for 9000.00, frozen
     """
 
-  check_solo(lines, expected)
+  check_output(lines, expected, nodes: "solo")
 }
 
 test "a node that's cut off answers when the time is up" with scenarios {
@@ -610,7 +572,7 @@ test "a node that's cut off answers when the time is up" with scenarios {
     No node holds any quote.
     """
 
-  with_tool(() => { expect output_of(lines) == "{expected}\n" })
+  check_output(lines, expected)
 }
 
 test "a limit runs while its request waits, and limits that end together keep their order"
@@ -645,7 +607,7 @@ test "a limit runs while its request waits, and limits that end together keep th
     No node holds any quote.
     """
 
-  with_tool(() => { expect output_of(lines) == "{expected}\n" })
+  check_output(lines, expected)
 }
 
 test "a crash answers a request that has a limit, and the limit does nothing after it"
@@ -676,24 +638,11 @@ test "a crash answers a request that has a limit, and the limit does nothing aft
     No node holds any quote.
     """
 
-  with_tool(() => { expect output_of(lines) == "{expected}\n" })
+  check_output(lines, expected)
 }
 
 test "a limit of 0 is a mistake in the script" with scenarios {
-  with_tool(() => {
-    result =
-      run_command("run -", input: "nodes solo\nsolo: show 7 within 1\nsolo: show 7 within 0\n")
-    expect result.exit_code == 1 and result.stdout == "" and result.stderr.contains("line 3")
-  })
-}
-
-// The time and the words of a request's line in the log, and then of each answer to it.
-fn lines_about(ticket: Int, output: Str) -> List<(Int, Text)> {
-  output.lines().filter_map(line => {
-    words = line.words().list()
-    [time, "ms", label, ..] = words else return none
-    if label == "#{ticket}" { (try time.to_int(), words[3..].join(" ")) } else { none }
-  })
+  check_mistake("nodes solo\nsolo: show 7 within 1\nsolo: show 7 within 0\n", 3, :bad_limit)
 }
 
 const north_cut_off = "north: create 7 panels 12 price 9800\nwait\nsplit north\n"
@@ -703,9 +652,8 @@ test "a request whose time is up leaves the one ahead of it alone, and never lan
     + "wait 200\nheal\nwait\nwait 10000\nsouth: show 7\n"
   with_tool(() => {
     for seed in 1..=20 {
-      output = output_of(lines, "run - --seed {seed}")
-      expect lines_about(3, output) is [(asked_ms, _), (answered_ms, _)]
-        and answered_ms == asked_ms + 100
+      output = output_of(lines, "--seed {seed}")
+      expect lines_about(3, output) is [asked, answer] and answer.at_ms == asked.at_ms + 100
       expect answers_in(output)[1..] == [
         "refused: not done within 100 ms",
         "accepted: revision 2, 12 panels for 9000.00",
@@ -719,9 +667,9 @@ test "a long limit doesn't make a node try for longer" with scenarios {
   lines = "{north_cut_off}north: revise 7 price 9000"
   with_tool(() => {
     for seed in 1..=20 {
-      answer = lines_about(2, output_of("{lines} within 60000", "run - --seed {seed}"))[1]
-      expect answer.1 == "refused: no majority agreed in time, and the request changed nothing"
-      expect answer == lines_about(2, output_of(lines, "run - --seed {seed}"))[1]
+      answer = lines_about(2, output_of("{lines} within 60000", "--seed {seed}"))[1]
+      expect answer.words == "refused: no majority agreed in time, and the request changed nothing"
+      expect answer == lines_about(2, output_of(lines, "--seed {seed}"))[1]
     }
   })
 }
@@ -735,7 +683,7 @@ test "an edit whose time is up is only refused if it never lands" with scenarios
         lines = creating("north", 7)
           + asking("north", "revise 7 price 9000 within {limit}")
           + "wait 100\nsouth: show 7\n"
-        answers = answers_in(output_of(lines, "run - --seed {seed}"))
+        answers = answers_in(output_of(lines, "--seed {seed}"))
         endings.add((answers[1].replace(" {limit} ms", " N ms"), answers[2].contains("9000.00")))
       }
     }
@@ -763,14 +711,6 @@ test "a request with a reference isn't refused when its time is up, even in a qu
     expect answers_in(output)[2..]
       == [100, 200, 300].map(ms => cannot_tell("not done within {ms} ms"))
     expect output.contains("Edits: 2 accepted, 0 refused, 2 uncertain\n")
-  })
-}
-
-// The script is refused for a mistake on that line, and nothing runs.
-fn check_mistake(input: Str, line_number: Int, mistake: script.Mistake) {
-  stderr = "quotes: line {line_number}: {mistake.message}\n"
-  with_tool(() => {
-    expect run_command("run -", input: input) == CommandResult { exit_code: 1, stderr }
   })
 }
 
@@ -835,7 +775,7 @@ test "a word that begins with # begins a comment, which may hold anything" with 
     """
 
   with_tool(() => {
-    expect run_command("run -", input: "{input}\n") == CommandResult { stdout: "{expected}\n" }
+    expect result_of("{input}\n") == CommandResult { stdout: "{expected}\n" }
   })
 }
 
@@ -882,9 +822,7 @@ test "three branches that revise two quotes at once have every edit accepted" wi
 
   lines = "north: create 1 panels 12 price 9800\n" + creating("north", 2) + turn.repeat(1000)
   with_tool(() => {
-    expect output_of(lines, "run - --seed 1295")
-        .lines()
-        .first_where(line => line.starts_with("Edits:"))
+    expect totals_in(output_of(lines, "--seed 1295"))
       == "Edits: 6002 accepted, 0 refused, 0 uncertain"
   })
 }
@@ -938,7 +876,7 @@ test "a lone node that restarts erases its marker, and then answers for that quo
     Quote 6 on solo: revision 1, 1 panel for 1.00
     """
 
-  check_solo(lines, expected)
+  check_output(lines, expected, nodes: "solo")
 }
 
 test "nodes that restart together erase every marker that was waiting" with scenarios {
@@ -980,7 +918,7 @@ test "nodes that restart together erase every marker that was waiting" with scen
     No node holds any quote.
     """
 
-  with_tool(() => { expect output_of(lines) == "{expected}\n" })
+  check_output(lines, expected)
 }
 
 test "the list at the end has each copy, with the newest first" with scenarios {
@@ -1009,7 +947,7 @@ test "the list at the end has each copy, with the newest first" with scenarios {
     Where the nodes differ, a copy may be out of date or may never have landed. Use `show` to be sure.
     """
 
-  with_tool(() => { expect output_of(lines) == "{expected}\n" })
+  check_output(lines, expected)
 }
 
 test "a file may have a byte-order mark and CR LF line ends" with scenarios {
