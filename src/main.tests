@@ -1,8 +1,8 @@
 // These tests run the real main on a simulated machine.
 import server/scenarios { CommandResult, run_command }
 import ./tests/command {
-  answers_in, asking, cannot_tell, check_mistake, check_output, created, created_as_c, creating,
-  lines_about, missing, output_of, result_of, retired, totals_in,
+  answers_in, asking, cannot_tell, check_mistake, check_output, created_as_c, creating, lines_about,
+  output_of, result_of, retired, totals_in,
 }
 
 const race_script: Str = embed "../examples/race.quotes"
@@ -61,116 +61,6 @@ test "a random run answers every request, and its seed repeats it" with scenario
     for ticket in 1..=40 { expect result.stdout.count("#{ticket} ") == 2 }
     expect run_command("random --nodes 0").exit_code == 2
     expect run_command("random --nodes 555555555555555555").exit_code == 2
-  })
-}
-
-fn erasing(number: Int) -> Text {
-  creating("north", number) + asking("north", "withdraw {number}") + "wait 3000\n"
-}
-
-test "erasing a mistyped number leaves the right one free" with scenarios {
-  with_tool(() => {
-    output = output_of(erasing(9001001) + creating("south", 1001) + creating("design", 9001001))
-    expect answers_in(output)[2..] == [created, retired]
-    expect output.ends_with(
-      "Edits: 3 accepted, 1 refused, 0 uncertain\n"
-        + "Quote 1001 on north, south, design: revision 1, 12 panels for 9800.00\n"
-    )
-  })
-}
-
-test "the numbers below, between and above erased ones are free" with scenarios {
-  var lines = erasing(5) + erasing(7) + asking("south", "show 6")
-  for number in 4..=8 { lines += creating("south", number) }
-  with_tool(() => {
-    expect answers_in(output_of(lines))[4..]
-      == [missing, created, retired, created, retired, created]
-  })
-}
-
-test "an erased number, and no other, is still retired after every node crashes" with scenarios {
-  var lines = erasing(7)
-  for action in ["crash", "restart"] {
-    for node in ["north", "south", "design"] { lines += "{action} {node}\n" }
-  }
-
-  lines += creating("design", 7) + creating("design", 3)
-  for request in ["show 7", "revise 7 price 1", "accept 7 revision 1", "withdraw 7"] {
-    lines += asking("design", request)
-  }
-
-  with_tool(() => {
-    for options in ["", "--echo 90"] {
-      expect answers_in(output_of(lines, options))[2..]
-        == [retired, created, missing, missing, missing, missing]
-    }
-  })
-}
-
-test "branches that number their own quotes don't block each other" with scenarios {
-  branches = [("north", 1000), ("south", 2000), ("design", 3000)]
-  var lines = ""
-  for turn in 1..=100 {
-    for (node, base) in branches { lines += creating(node, base + turn) }
-    if turn % 5 != 0 { continue }
-    for (node, base) in branches { lines += asking(node, "withdraw {base + turn}") }
-    lines += "wait 3000\n"
-  }
-
-  with_tool(() => {
-    output = output_of(lines)
-    expect totals_in(output) == "Edits: 360 accepted, 0 refused, 0 uncertain"
-    expect output.count(" is erased\n") == 60 and output.count("\nQuote ") == 240
-  })
-}
-
-test "a number isn't retired until every node has its marker" with scenarios {
-  lines = creating("north", 7)
-    + "crash design\n"
-    + asking("north", "withdraw 7")
-    + "wait 3000\n"
-    + asking("south", "show 7")
-    + creating("south", 7)
-    + "restart design\nwait 30000\n"
-    + creating("design", 7)
-    + creating("design", 6)
-  with_tool(() => {
-    (outage, some(rest)) = output_of(lines).cut_text("design restarts") else panic("it's logged")
-    expect answers_in(outage)[2..]
-      == ["shown: revision 2, withdrawn", "refused: the quote has been withdrawn"]
-    expect not outage.contains("is erased")
-    expect rest.cut_text("quote 7 is erased").1 is some(later)
-      and answers_in(later) == [retired, created]
-  })
-}
-
-// Reads race the erasure of quote 7. Each that's asked once it's logged has to find no such quote.
-fn check_reads_around_erasure(seed: Int, wait_ms: Int) {
-  lines = creating("north", 7)
-    + asking("north", "withdraw 7")
-    + "wait {wait_ms}\nsouth: show 7\n"
-    + asking("design", "show 7")
-    + asking("north", "show 7")
-    + asking("south", "show 7")
-    + "wait 500\n"
-    + asking("design", "show 7")
-  output = output_of(lines, "--seed {seed}")
-  expect output.count("quote 7 is erased") == 1 and output.ends_with("\nNo node holds any quote.\n")
-  (before, some(after)) = output.cut_text("quote 7 is erased") else panic("it's logged")
-  for ticket in 3..=7 {
-    expect before.contains("#{ticket} ") or after.contains("#{ticket} {missing}\n")
-  }
-}
-
-test "a quote isn't shown as withdrawn once the run has said that it's erased" with scenarios {
-  with_tool(() => check_reads_around_erasure(4, 78))
-}
-
-test "no read brings an erased quote back, whenever it begins" with scenarios {
-  set_time_limit(120s)
-  seed = each(1..=20)
-  with_tool(() => {
-    for wait_ms in 0..200 by 2 { check_reads_around_erasure(seed, wait_ms) }
   })
 }
 
@@ -837,88 +727,6 @@ test "a withdrawal whose time was up may land much later, with no new request" w
     ]
     expect after.contains("quote 7 is erased")
   })
-}
-
-test "a lone node that restarts erases its marker, and then answers for that quote" with scenarios {
-  lines = """
-    solo: create 7 panels 12 price 9800
-    solo: withdraw 7 ref w
-    solo: show 7
-    wait
-    restart solo
-    wait 200
-    solo: create 7 panels 1 price 1
-    solo: show 7 within 5
-    solo: check 7 ref w
-    solo: create 6 panels 1 price 1
-    """
-
-  expected = """
-         0 ms  #1 solo: create 7 panels 12 price 9800.00
-         0 ms  #2 solo: withdraw 7 ref w
-         0 ms  #3 solo: show 7
-         0 ms  #1 accepted: revision 1, 12 panels for 9800.00
-         0 ms  #2 accepted: revision 2, withdrawn
-         0 ms  #3 shown: revision 2, withdrawn
-         0 ms  solo crashes
-         0 ms  solo restarts
-        94 ms  quote 7 is erased
-       200 ms  #4 solo: create 7 panels 1 price 1.00
-       200 ms  #4 refused: the number belongs to an erased quote
-       200 ms  #5 solo: show 7 within 5
-       200 ms  #5 refused: there's no such quote
-       200 ms  #6 solo: check 7 ref w
-       200 ms  #6 uncertain: there's no such quote; an earlier sending may have landed
-       200 ms  #7 solo: create 6 panels 1 price 1.00
-       200 ms  #7 accepted: revision 1, 1 panel for 1.00
-
-    Edits: 3 accepted, 1 refused, 0 uncertain
-    Quote 6 on solo: revision 1, 1 panel for 1.00
-    """
-
-  check_output(lines, expected, nodes: "solo")
-}
-
-test "nodes that restart together erase every marker that was waiting" with scenarios {
-  lines = """
-    north: create 7 panels 12 price 9800
-    wait
-    north: create 8 panels 6 price 5400
-    wait
-    wait 100
-    crash design
-    north: withdraw 7
-    south: withdraw 8
-    wait 1000
-    crash north
-    restart south
-    restart north
-    restart design
-    """
-
-  expected = """
-         0 ms  #1 north: create 7 panels 12 price 9800.00
-        18 ms  #1 accepted: revision 1, 12 panels for 9800.00
-        18 ms  #2 north: create 8 panels 6 price 5400.00
-        42 ms  #2 accepted: revision 1, 6 panels for 5400.00
-       142 ms  design crashes
-       142 ms  #3 north: withdraw 7
-       142 ms  #4 south: withdraw 8
-       161 ms  #3 accepted: revision 2, withdrawn
-       170 ms  #4 accepted: revision 2, withdrawn
-      1142 ms  north crashes
-      1142 ms  south crashes
-      1142 ms  south restarts
-      1142 ms  north restarts
-      1142 ms  design restarts
-      1229 ms  quote 7 is erased
-      1229 ms  quote 8 is erased
-
-    Edits: 4 accepted, 0 refused, 0 uncertain
-    No node holds any quote.
-    """
-
-  check_output(lines, expected)
 }
 
 test "the list at the end has each copy, with the newest first" with scenarios {

@@ -1,7 +1,7 @@
 import ./tests/samples { create, resize, terms, withdraw }
 
 // Three nodes, which begin with quote 7 at revision 1.
-fn run(actions: [Action], seed: Int, faults: Faults = Faults {}) -> Simulation {
+pub fn run_with_quote(actions: [Action], seed: Int, faults: Faults = Faults {}) -> Simulation {
   var simulation = Simulation(3, faults, seed)
   for action in [Action.ask(0, 7, create, none), :wait_for_answers] { simulation.perform(action) }
   for action in actions { simulation.perform(action) }
@@ -10,28 +10,29 @@ fn run(actions: [Action], seed: Int, faults: Faults = Faults {}) -> Simulation {
 }
 
 // In the order that they were asked, without the first.
-fn Simulation.outcomes(self) -> List<Outcome> {
+pub fn outcomes_of(simulation: Simulation) -> List<Outcome> {
   var answers = List<(Ticket, Outcome)>()
-  for entry in @log {
+  for entry in simulation.log {
     if entry.event is :answered(_, request, outcome) { answers.push((request.ticket, outcome)) }
   }
 
   answers.sorted_by(answer => answer.0)[1..].map(answer => answer.1)
 }
 
-fn Simulation.is_empty(self) -> Bool {
-  @cluster.nodes.all(node => node.acceptor.numbers().is_empty())
-}
+// No message is on its way, and no timer is set.
+pub fn is_quiet(simulation: Simulation) -> Bool { simulation.queue.peek() is none }
 
 test "on a sound network, every competing edit lands exactly once" (seed: Int) {
-  outcomes = run(List.filled_by(12, at => Action.ask(at % 3, 7, resize, none)), seed).outcomes()
+  outcomes =
+    outcomes_of(run_with_quote(List.filled_by(12, at => Action.ask(at % 3, 7, resize, none)), seed))
   revisions = outcomes.map(outcome => if outcome is :accepted(made, _) { Int(made) } else { 0 })
   expect revisions.sorted() == List.filled_by(12, at => at + 2)
 }
 
 test "an acceptance that races a revision gets its own terms or nothing" (seed: Int) {
-  outcomes =
-    run([:ask(0, 7, :change(:accept(1), none), none), :ask(1, 7, resize, none)], seed).outcomes()
+  outcomes = outcomes_of(
+    run_with_quote([:ask(0, 7, :change(:accept(1), none), none), :ask(1, 7, resize, none)], seed)
+  )
   if outcomes[0] is :accepted(_, quote) {
     expect quote.status == :frozen(terms)
     expect outcomes[1] == :refused(:objection(:frozen))
@@ -41,35 +42,15 @@ test "an acceptance that races a revision gets its own terms or nothing" (seed: 
 }
 
 test "only the larger side of a split can edit" (seed: Int) {
-  expect run([:split([0]), :ask(0, 7, resize, none), :ask(1, 7, resize, none)], seed).outcomes()
-    is [:refused(:no_majority), :accepted(2, _)]
+  expect outcomes_of(
+    run_with_quote([:split([0]), :ask(0, 7, resize, none), :ask(1, 7, resize, none)], seed)
+  ) is [:refused(:no_majority), :accepted(2, _)]
 }
 
 test "a crash leaves a request uncertain, and a node that's down refuses" (seed: Int) {
-  expect run([:ask(0, 7, resize, none), :crash(0), :ask(0, 7, resize, none)], seed).outcomes()
-    == [:uncertain(:node_crashed), :refused(:node_down)]
-}
-
-test "erasure waits for a node that's down, and ends when it's back" (seed: Int) {
-  withdrawal: List<Action> = [:crash(2), :ask(0, 7, withdraw, none), :wait(20_000)]
-  expect run(withdrawal, seed).cluster.nodes[0].acceptor.vote(7) is some(vote)
-    and vote.quote.is_marker()
-  finished = run(withdrawal + [Action.restart(0), :restart(2)], seed)
-  expect finished.is_empty() and finished.log.count(entry => entry.event == :erased(7)) == 1
-}
-
-test "an erased quote stays erased when every message comes again" (seed: Int) {
-  actions: List<Action> = [
-    :ask(1, 7, withdraw, none),
-    :wait(8000),
-    :ask(2, 7, create, none),
-    :ask(0, 7, :show, none),
-  ]
-
-  finished = run(actions, seed, Faults { echo: 100 })
-  expect finished.outcomes()
-    is [:accepted(2, _), :refused(:retired), :refused(:objection(:missing))]
-  expect finished.is_empty()
+  expect outcomes_of(
+    run_with_quote([:ask(0, 7, resize, none), :crash(0), :ask(0, 7, resize, none)], seed)
+  ) == [:uncertain(:node_crashed), :refused(:node_down)]
 }
 
 // When each message that's on its way to a node is due.
@@ -115,7 +96,7 @@ test "a node's messages to itself are never lost" (seed: Int) {
   var simulation = Simulation(1, Faults { loss: 100 }, seed)
   for goal in [create, resize] { simulation.perform(:ask(0, 7, goal, none)) }
   simulation.settle()
-  expect simulation.outcomes() is [:accepted(2, _)]
+  expect outcomes_of(simulation) is [:accepted(2, _)]
 }
 
 test "looking up an erased quote doesn't hold up the edit of a live one" {
@@ -139,7 +120,7 @@ test "looking up an erased quote doesn't hold up the edit of a live one" {
     for action in [Action.ask(2, 8, :show, none), :wait(10)] { simulation.perform(action) }
   }
 
-  expect simulation.outcomes()[2] is :accepted(2, _)
+  expect outcomes_of(simulation)[2] is :accepted(2, _)
 }
 
 // Quotes up to 200 are live, but node 2 missed them. Some up to 4000 are erased, and node 1 is
@@ -173,7 +154,7 @@ test "work on other quotes never makes a request run out of time" (seed: Int, sp
   }
 
   simulation.settle()
-  for outcome in simulation.outcomes() {
+  for outcome in outcomes_of(simulation) {
     expect outcome is :accepted(_, _) | :refused(:objection(:missing))
   }
 
@@ -181,67 +162,6 @@ test "work on other quotes never makes a request run out of time" (seed: Int, sp
   for node in simulation.cluster.nodes {
     expect node.acceptor.numbers().all(each => each <= 200 or 400 < each < first + count)
   }
-}
-
-test "an erasure is logged even if a read interrupts the node that began it" {
-  for ms in 50..200 {
-    finished = run([:ask(0, 7, withdraw, none), :wait(u32(ms)), :ask(0, 7, :show, none)], 1)
-    expect finished.is_empty() and finished.log.count(entry => entry.event == :erased(7)) == 1
-  }
-}
-
-test "25 nodes finish an erasure on a network that loses a fifth of its messages" {
-  var simulation = Simulation(25, Faults { loss: 20 }, 1)
-  actions: List<Action> = [
-    :ask(0, 7, create, none),
-    :wait_for_answers,
-    :crash(24),
-    :ask(0, 7, withdraw, none),
-    :wait(10_000),
-    :restart(24),
-    :wait(120_000),
-  ]
-
-  for action in actions { simulation.perform(action) }
-  expect simulation.is_empty()
-}
-
-type ManyNodes = Int where 3 <= it <= 25
-type MildLoss = Int where 0 <= it <= 20
-data Outage { nodes: ManyNodes, loss: MildLoss, ms: u16, stops_withdrawer: Bool }
-
-test "once every node is back, an erasure ends and all fall quiet" (seed: Int, outage: Outage) {
-  set_time_limit(120s)
-  var simulation = Simulation(outage.nodes, Faults { loss: outage.loss }, seed)
-  var actions: List<Action> = [
-    :crash(1),
-    :ask(0, 7, create, none),
-    :wait_for_answers,
-    :ask(0, 7, withdraw, none),
-    :wait_for_answers,
-  ]
-
-  if outage.stops_withdrawer { actions.push(:crash(0)) }
-  actions.extend([Action.wait(outage.ms), :restart(1)])
-  if outage.stops_withdrawer { actions.push(:restart(0)) }
-  for action in actions { simulation.perform(action) }
-  simulation.perform(:wait(120_000))
-  expect simulation.is_empty() and simulation.queue.peek() is none
-}
-
-test "reads at the other nodes don't stop the last one from erasing its marker" (seed: Int) {
-  var simulation = run([], seed)
-  simulation.perform(:ask(0, 7, withdraw, none))
-
-  // Node 2 misses the order to forget, and node 0 crashes before it can send another.
-  while not simulation.cluster.nodes[0].acceptor.is_retired(7) { simulation.perform(:wait(1)) }
-  for action in [Action.split([2]), :restart(0), :wait(20), :heal] { simulation.perform(action) }
-  expect simulation.cluster.nodes[2].acceptor.vote(7) is not none
-  for _ in 0..20 {
-    for action in [Action.ask(0, 7, :show, none), :wait(1000)] { simulation.perform(action) }
-  }
-
-  expect simulation.log.count(entry => entry.event == :erased(7)) == 1
 }
 
 // Three nodes compete over two quotes, with crashes and splits. Each request's limit is a multiple
@@ -296,7 +216,7 @@ fn Call.limit_told(self) -> Limit? {
 }
 
 test "each request is answered once within its limit, and by no other's" (seed: Int) {
-  calls = run(busy_day(seed), seed, Faults { loss: each(0, 20), echo: 30 }).calls()
+  calls = run_with_quote(busy_day(seed), seed, Faults { loss: each(0, 20), echo: 30 }).calls()
   for call in calls {
     took_ms = call.answered_ms - call.asked_ms
     if call.request.limit is some(limit) { expect took_ms <= limit }
@@ -308,7 +228,8 @@ test "each request is answered once within its limit, and by no other's" (seed: 
 }
 
 test "limits that end together are answered in the order of their requests" (seed: Int) {
-  cut_short = run(busy_day(seed), seed).calls().filter(call => call.limit_told() is not none)
+  cut_short =
+    run_with_quote(busy_day(seed), seed).calls().filter(call => call.limit_told() is not none)
   expect cut_short.map(call => (call.answered_ms, call.request.ticket)).is_sorted()
 }
 
@@ -332,7 +253,7 @@ test "a limit that isn't reached changes nothing else in a run" (seed: Int) {
   }
 
   // Each request is now given a little more time than it took, or much more.
-  plain = run(actions, seed, faults)
+  plain = run_with_quote(actions, seed, faults)
   var calls = Deque.of(plain.calls().sorted_by(call => call.request.ticket)[1..])
   spare_ms = each(1, 50, 4_000_000_000)
   for edit action in actions {
@@ -341,36 +262,5 @@ test "a limit that isn't reached changes nothing else in a run" (seed: Int) {
     action = :ask(node, number, goal, Limit(call.answered_ms - call.asked_ms + spare_ms))
   }
 
-  expect run(actions, seed, faults).log_without_limits() == plain.log
-}
-
-// Each withdrawal may be followed by a restart, in the midst of its rounds or long after.
-data Withdrawal { node: u8, pause_ms: u8, is_long: Bool, restarts: u8? }
-
-test "a node that restarts finishes erasing every quote whose marker it holds" (
-  seed: Int,
-  withdrawals: [Withdrawal; 8],
-) {
-  var simulation = Simulation(3, Faults { loss: each(0, 20), echo: 20 }, seed)
-  for number in 1..=8 { simulation.perform(:ask(0, number, create, none)) }
-  simulation.perform(:wait_for_answers)
-  if each(false, true) { simulation.perform(:split([2])) }
-  for at, next in withdrawals {
-    simulation.perform(:ask(Int(next.node) % 3, at + 1, withdraw, none))
-    simulation.perform(:wait(u32(next.pause_ms) * if next.is_long { 100 } else { 1 }))
-    if next.restarts is some(node) { simulation.perform(:restart(Int(node) % 3)) }
-  }
-
-  // No timer is left from before, and no request follows.
-  for action in [Action.heal, :restart(0), :restart(1), :restart(2), :wait(120_000)] {
-    simulation.perform(action)
-  }
-
-  for node in simulation.cluster.nodes {
-    for number in 1..=8 {
-      expect node.acceptor.vote(number)?.quote.status != :withdrawn
-    }
-  }
-
-  expect simulation.queue.peek() is none
+  expect run_with_quote(actions, seed, faults).log_without_limits() == plain.log
 }
