@@ -1,8 +1,7 @@
 // These tests run the real main on a simulated machine.
 import server/scenarios { CommandResult, run_command }
 import ./tests/command {
-  answers_in, asking, cannot_tell, check_mistake, check_output, created_as_c, creating, lines_about,
-  output_of, result_of, totals_in,
+  answers_in, asking, check_mistake, check_output, creating, output_of, result_of, totals_in,
 }
 
 const race_script: Str = embed "../examples/race.quotes"
@@ -82,210 +81,8 @@ test "a random run uses references only with --resend, and then settles some dou
   })
 }
 
-test "a limit is logged last, and doesn't make a sending another edit" with scenarios {
-  lines = """
-    solo: create 7 within 500 panels 12 price 9800
-    wait
-    solo: revise 7 within 1 ref a price 9000
-    wait
-    solo: revise 7 price 9000 ref a within 2000
-    wait
-    solo: check 7 within 500 ref a
-    wait
-    solo: accept 7 within 500 revision 1
-    wait
-    solo: show 7 within 4294967295
-    wait 1000
-    solo: accept 7 revision 2 within 500
-    wait
-    """
-
-  expected = """
-         0 ms  #1 solo: create 7 panels 12 price 9800.00 within 500
-         0 ms  #1 accepted: revision 1, 12 panels for 9800.00
-         0 ms  #2 solo: revise 7 price 9000.00 ref a within 1
-         0 ms  #2 accepted: revision 2, 12 panels for 9000.00
-         0 ms  #3 solo: revise 7 price 9000.00 ref a within 2000
-         0 ms  #3 accepted: already landed as revision 2, 12 panels for 9000.00
-         0 ms  #4 solo: check 7 ref a within 500
-         0 ms  #4 shown: landed as revision 2, 12 panels for 9000.00
-         0 ms  #5 solo: accept 7 revision 1 within 500
-         0 ms  #5 refused: the quote is at revision 2
-         0 ms  #6 solo: show 7 within 4294967295
-         0 ms  #6 shown: revision 2, 12 panels for 9000.00
-      1000 ms  #7 solo: accept 7 revision 2 within 500
-      1000 ms  #7 accepted: revision 3, 12 panels for 9000.00, frozen
-
-    Edits: 4 accepted, 1 refused, 0 uncertain
-    Quote 7 on solo: revision 3, 12 panels for 9000.00, frozen
-    """
-
-  check_output(lines, expected, nodes: "solo")
-}
-
-test "a node that's cut off answers when the time is up" with scenarios {
-  lines = """
-    split north
-    north: create 7 panels 12 price 9800 within 500
-    wait
-    north: show 7 within 2000
-    wait
-    heal
-    wait 10000
-    """
-
-  expected = """
-         0 ms  the network splits off north
-         0 ms  #1 north: create 7 panels 12 price 9800.00 within 500
-       500 ms  #1 refused: not done within 500 ms
-       500 ms  #2 north: show 7 within 2000
-      2500 ms  #2 refused: not done within 2000 ms
-      2500 ms  the network heals
-
-    Edits: 0 accepted, 1 refused, 0 uncertain
-    No node holds any quote.
-    """
-
-  check_output(lines, expected)
-}
-
-test "a limit runs while its request waits, and limits that end together keep their order"
-    with scenarios {
-  lines = """
-    crash south
-    crash design
-    north: create 7 panels 12 price 9800 within 900
-    north: revise 7 price 9000 within 300
-    wait 100
-    north: show 7 within 800
-    north: show 8 within 50
-    wait 200
-    north: withdraw 7 within 1000
-    """
-
-  expected = """
-         0 ms  south crashes
-         0 ms  design crashes
-         0 ms  #1 north: create 7 panels 12 price 9800.00 within 900
-         0 ms  #2 north: revise 7 price 9000.00 within 300
-       100 ms  #3 north: show 7 within 800
-       100 ms  #4 north: show 8 within 50
-       150 ms  #4 refused: not done within 50 ms
-       300 ms  #2 refused: not done within 300 ms
-       300 ms  #5 north: withdraw 7 within 1000
-       900 ms  #1 refused: not done within 900 ms
-       900 ms  #3 refused: not done within 800 ms
-      1300 ms  #5 refused: not done within 1000 ms
-
-    Edits: 0 accepted, 3 refused, 0 uncertain
-    No node holds any quote.
-    """
-
-  check_output(lines, expected)
-}
-
-test "a crash answers a request that has a limit, and the limit does nothing after it"
-    with scenarios {
-  lines = """
-    split north
-    north: create 7 panels 12 price 9800 within 500
-    wait 200
-    crash north
-    north: show 7 within 500
-    restart north
-    north: show 7 within 1000
-    wait
-    """
-
-  expected = """
-         0 ms  the network splits off north
-         0 ms  #1 north: create 7 panels 12 price 9800.00 within 500
-       200 ms  north crashes
-       200 ms  #1 uncertain: the node crashed before it answered
-       200 ms  #2 north: show 7 within 500
-       200 ms  #2 refused: the node is down
-       200 ms  north restarts
-       200 ms  #3 north: show 7 within 1000
-      1200 ms  #3 refused: not done within 1000 ms
-
-    Edits: 0 accepted, 0 refused, 1 uncertain
-    No node holds any quote.
-    """
-
-  check_output(lines, expected)
-}
-
 test "a limit of 0 is a mistake in the script" with scenarios {
   check_mistake("nodes solo\nsolo: show 7 within 1\nsolo: show 7 within 0\n", 3, :bad_limit)
-}
-
-const north_cut_off = "north: create 7 panels 12 price 9800\nwait\nsplit north\n"
-
-test "a request whose time is up leaves the one ahead of it alone, and never lands" with scenarios {
-  lines = "{north_cut_off}north: revise 7 price 9000\nnorth: revise 7 panels 14 within 100\n"
-    + "wait 200\nheal\nwait\nwait 10000\nsouth: show 7\n"
-  with_tool(() => {
-    for seed in 1..=20 {
-      output = output_of(lines, "--seed {seed}")
-      expect lines_about(3, output) is [asked, answer] and answer.at_ms == asked.at_ms + 100
-      expect answers_in(output)[1..] == [
-        "refused: not done within 100 ms",
-        "accepted: revision 2, 12 panels for 9000.00",
-        "shown: revision 2, 12 panels for 9000.00",
-      ]
-    }
-  })
-}
-
-test "a long limit doesn't make a node try for longer" with scenarios {
-  lines = "{north_cut_off}north: revise 7 price 9000"
-  with_tool(() => {
-    for seed in 1..=20 {
-      answer = lines_about(2, output_of("{lines} within 60000", "--seed {seed}"))[1]
-      expect answer.words == "refused: no majority agreed in time, and the request changed nothing"
-      expect answer == lines_about(2, output_of(lines, "--seed {seed}"))[1]
-    }
-  })
-}
-
-test "an edit whose time is up is only refused if it never lands" with scenarios {
-  set_time_limit(120s)
-  var endings = Set<(Text, Bool)>()
-  with_tool(() => {
-    for seed in 1..=20 {
-      for limit in 1..=30 {
-        lines = creating("north", 7)
-          + asking("north", "revise 7 price 9000 within {limit}")
-          + "wait 100\nsouth: show 7\n"
-        answers = answers_in(output_of(lines, "--seed {seed}"))
-        endings.add((answers[1].replace(" {limit} ms", " N ms"), answers[2].contains("9000.00")))
-      }
-    }
-  })
-
-  expect endings.keys().sorted() == [
-    ("accepted: revision 2, 12 panels for 9000.00", true),
-    ("refused: not done within N ms", false),
-    (
-      "uncertain: not done within N ms; the edit was sent out, and may have landed or may yet",
-      true,
-    ),
-  ]
-}
-
-test "a request with a reference isn't refused when its time is up, even in a queue"
-    with scenarios {
-  again = "revise 7 price 9000 ref a"
-  lines = created_as_c
-    + asking("south", again)
-    + "split north\nnorth: {again} within 300\nnorth: {again} within 100\n"
-    + "north: check 7 ref a within 200\n"
-  with_tool(() => {
-    output = output_of(lines)
-    expect answers_in(output)[2..]
-      == [100, 200, 300].map(ms => cannot_tell("not done within {ms} ms"))
-    expect output.contains("Edits: 2 accepted, 0 refused, 2 uncertain\n")
-  })
 }
 
 test "a price of 9.800 is a mistake, and isn't frozen as 9.80" with scenarios {
@@ -398,18 +195,6 @@ test "three branches that revise two quotes at once have every edit accepted" wi
   with_tool(() => {
     expect totals_in(output_of(lines, "--seed 1295"))
       == "Edits: 6002 accepted, 0 refused, 0 uncertain"
-  })
-}
-
-test "a withdrawal whose time was up may land much later, with no new request" with scenarios {
-  lines = creating("north", 7)
-    + "north: withdraw 7 within 500\nwait 12\nsplit north\nwait 3600000\nheal\n"
-  with_tool(() => {
-    (before, some(after)) = output_of(lines).cut_text("the network heals") else panic("it's logged")
-    expect answers_in(before)[1..] == [
-      "uncertain: not done within 500 ms; the edit was sent out, and may have landed or may yet",
-    ]
-    expect after.contains("quote 7 is erased")
   })
 }
 

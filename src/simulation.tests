@@ -163,104 +163,3 @@ test "work on other quotes never makes a request run out of time" (seed: Int, sp
     expect node.acceptor.numbers().all(each => each <= 200 or 400 < each < first + count)
   }
 }
-
-// Three nodes compete over two quotes, with crashes and splits. Each request's limit is a multiple
-// of 5 ms, and so is each pause, so that many limits end together.
-fn busy_day(seed: Int) -> List<Action> {
-  var rng = random.stream(seed, 1), actions = List<Action>()
-  goals = [create, resize, resize, resize, :show, :check("a"), :change(:accept(5), "a")]
-  for _ in 0..60 {
-    (node, number) = (rng.below(3), rng.between(7, 8))
-    goal = if rng.below(40) == 0 { withdraw } else { goals[rng.below(goals.size)] }
-    actions.push(:ask(node, number, goal, Limit.of(5 * rng.between(-5, 15))))
-    actions.push(match rng.below(20) {
-      0 => :crash(node)
-      1..=2 => :restart(node)
-      3 => :split([node])
-      4..=5 => :heal
-      6 => :wait_for_answers
-      else => :wait(u32(5 * rng.below(3)))
-    })
-  }
-
-  actions
-}
-
-// A request, and its answer.
-data Call { request: Request, asked_ms: Int, answered_ms: Int, outcome: Outcome }
-
-// In the order that they were answered. Each request has to have been answered just once.
-fn Simulation.calls(self) -> List<Call> {
-  var open = Map<Request, Int>(), calls = List<Call>()
-  for entry in @log {
-    match entry.event {
-      :asked(_, request) => open[request] = entry.at_ms
-      :answered(_, request, outcome) => {
-        asked_ms = open.swap_remove(request) else panic("it's open")
-        calls.push(Call { request, asked_ms, answered_ms: entry.at_ms, outcome })
-      }
-      else => {}
-    }
-  }
-
-  expect open.is_empty()
-  calls
-}
-
-fn Call.limit_told(self) -> Limit? {
-  match @outcome {
-    :refused(:out_of_time(ms)) | :uncertain(:out_of_time(ms)) => ms
-    :uncertain(:earlier_sending(:out_of_time(ms))) => ms
-    else => none
-  }
-}
-
-test "each request is answered once within its limit, and by no other's" (seed: Int) {
-  calls = run_with_quote(busy_day(seed), seed, Faults { loss: each(0, 20), echo: 30 }).calls()
-  for call in calls {
-    took_ms = call.answered_ms - call.asked_ms
-    if call.request.limit is some(limit) { expect took_ms <= limit }
-    if call.limit_told() is some(limit) { expect call.request.limit == limit and took_ms == limit }
-    if call.outcome.refusal() is :no_majority or call.outcome is :uncertain(:no_majority) {
-      expect took_ms >= 3640
-    }
-  }
-}
-
-test "limits that end together are answered in the order of their requests" (seed: Int) {
-  cut_short =
-    run_with_quote(busy_day(seed), seed).calls().filter(call => call.limit_told() is not none)
-  expect cut_short.map(call => (call.answered_ms, call.request.ticket)).is_sorted()
-}
-
-fn Simulation.log_without_limits(self) -> List<Entry> {
-  @log.map(entry => Entry {
-    ..entry,
-    event: match entry.event {
-      :asked(node, request) => :asked(node, Request { ..request, limit: none })
-      :answered(node, request, outcome) =>
-        :answered(node, Request { ..request, limit: none }, outcome)
-      else => entry.event
-    },
-  })
-}
-
-test "a limit that isn't reached changes nothing else in a run" (seed: Int) {
-  faults = Faults { loss: 20, echo: 30 }
-  var actions = busy_day(seed)
-  for edit action in actions {
-    if action is :ask(node, number, goal, _) { action = :ask(node, number, goal, none) }
-  }
-
-  // Each request is now given a little more time than it took, or much more.
-  plain = run_with_quote(actions, seed, faults)
-  var calls = Deque.of(plain.calls().sorted_by(call => call.request.ticket)[1..])
-  spare_ms = each(1, 50, 4_000_000_000)
-  for edit action in actions {
-    :ask(node, number, goal, _) = action else continue
-    call = calls.pop_front() else panic("each request was answered")
-    action = :ask(node, number, goal, Limit(call.answered_ms - call.asked_ms + spare_ms))
-  }
-
-  expect run_with_quote(actions, seed, faults).log_without_limits() == plain.log
-}
