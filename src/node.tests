@@ -26,6 +26,8 @@ fn Node.ring(edit self, timers: [Timer]) -> Output {
   @run(timers.map(timer => :alarm(timer.alarm)))
 }
 
+// Serving requests.
+
 test "requests for one quote take turns" {
   var node = Node(0, 1)
   output = node.run([asking(1, create), asking(2, resize), asking(3, :change(:accept(1), none))])
@@ -67,6 +69,17 @@ test "a timer that's left from one request does nothing to the next" {
   _ = node.handle(asking(2, :show))
   expect node.ring(stale) == Output {}
 }
+
+test "a crash ends the request that's being served, and those that wait" {
+  var node = Node(0, 1)
+  begun = node.handle(asking(1, create))
+  _ = node.handle(asking(2, create))
+  expect node.handle(:crash) == Output {}
+  expect node.run(begun.sent.map(envelope => :message(envelope))).reports.is_empty()
+  expect node.run([asking(3, :show)]).reports == [:answered(3, :refused(:objection(:missing)))]
+}
+
+// Sweeps, and erased quotes.
 
 test "a marker is erased by a timer, even after a crash" {
   var node = Node(0, 1)
@@ -133,14 +146,27 @@ test "a node leaves a marker to the node that wrote it, for longer than that one
   expect node.proposer.is_idle(7) == has_later_round
 }
 
-test "a crash ends the request that's being served, and those that wait" {
-  var node = Node(0, 1)
-  begun = node.handle(asking(1, create))
-  _ = node.handle(asking(2, create))
-  expect node.handle(:crash) == Output {}
-  expect node.run(begun.sent.map(envelope => :message(envelope))).reports.is_empty()
-  expect node.run([asking(3, :show)]).reports == [:answered(3, :refused(:objection(:missing)))]
+// A round of some node's, which writes or finds the marker of this quote.
+fn marking(number: Number, ballot: Ballot) -> Input {
+  :message(Envelope { from: ballot % 3, to: 0, message: :order(:write(marker(ballot, number))) })
 }
+
+test "after a restart, a node sweeps its own markers soon, and later those that have had no round" {
+  var node = Node(0, 3)
+  _ = node.run([marking(1, 3), marking(2, 3), marking(3, 4), marking(4, 3), marking(5, 4)])
+  _ = node.run([marking(4, 5), marking(6, 4)])
+  [soon, later] = node.run([:restart]).timers else panic("it has markers of both kinds")
+  expect (soon.min_ms, later.min_ms) == (50, 8000)
+
+  // Quote 5 has a new round, and quote 6 only an old round's message.
+  _ = node.run([marking(5, 5), marking(6, 2)])
+  _ = node.ring([soon])
+  expect node.proposer.busy_numbers().sorted() == [1, 2]
+  _ = node.ring([later])
+  expect node.proposer.busy_numbers().sorted() == [1, 2, 3, 4, 6]
+}
+
+// Limits.
 
 fn time_up(ticket: Ticket) -> Input { :alarm(:limit(7, ticket)) }
 
@@ -174,24 +200,4 @@ test "a limit that's left from one request does nothing to the next, or to a swe
   _ = node.run([asking(1, create, 500), asking(2, withdraw, 500)])
   _ = node.handle(each(asking(3, :show, 900), node.sweep_alarm()))
   expect node.run([time_up(1), time_up(2)]) == Output {} and not node.proposer.is_idle(7)
-}
-
-// A round of some node's, which writes or finds the marker of this quote.
-fn marking(number: Number, ballot: Ballot) -> Input {
-  :message(Envelope { from: ballot % 3, to: 0, message: :order(:write(marker(ballot, number))) })
-}
-
-test "after a restart, a node sweeps its own markers soon, and later those that have had no round" {
-  var node = Node(0, 3)
-  _ = node.run([marking(1, 3), marking(2, 3), marking(3, 4), marking(4, 3), marking(5, 4)])
-  _ = node.run([marking(4, 5), marking(6, 4)])
-  [soon, later] = node.run([:restart]).timers else panic("it has markers of both kinds")
-  expect (soon.min_ms, later.min_ms) == (50, 8000)
-
-  // Quote 5 has a new round, and quote 6 only an old round's message.
-  _ = node.run([marking(5, 5), marking(6, 2)])
-  _ = node.ring([soon])
-  expect node.proposer.busy_numbers().sorted() == [1, 2]
-  _ = node.ring([later])
-  expect node.proposer.busy_numbers().sorted() == [1, 2, 3, 4, 6]
 }
