@@ -155,6 +155,28 @@ test mistake_in {
   "wait 4294967296"                              => :bad_wait
 }
 
+// Lines that have more than one mistake.
+test mistake_in {
+  "east: check"                        => :unknown_node
+  "north:"                             => :unknown_request
+  "north: create"                      => :unknown_request
+  "north: check 0"                     => :bad_check
+  "north: check ref a"                 => :bad_check
+  "north: check 7 price x ref a_b"     => :bad_reference
+  "north: erase 0 within 0"            => :bad_limit
+  "north: erase 0 ref a_b"             => :bad_reference
+  "north: erase 0 price x"             => :unknown_request
+  "north: show 0 ref a_b"              => :extra_words
+  "north: withdraw 0 price x"          => :extra_words
+  "north: accept 7 revision 0 price 1" => :bad_accept
+  "north: create 7 revision 0"         => :bad_count
+  "north: revise 7 price x panels 0"   => :bad_price
+  "north: revise 7 panels 0 price x"   => :bad_count
+  "north: revise 7 color red price x"  => :bad_revise
+  "north: revise 7 price x color red"  => :bad_price
+  "north: revise 7 price 1 price x"    => :bad_revise
+}
+
 test "the message for an unknown request lists every verb" with scenarios {
   message = "expected create, revise, accept, withdraw, show or check, and a quote's number"
   with_tool(() => {
