@@ -75,12 +75,7 @@ fn parse_names(words: [Str]) -> List<Text> {
 
 fn parse_action(words: [Str], names: [Text]) -> Action {
   if words[0].strip_suffix(":") is some(name) {
-    node = find_node(name, names)
-    if words is [_, "check"] { fail Mistake.bad_check }
-    [_, verb, number, ..] = words else fail Mistake.unknown_request
-    (limit, details) = cut_limit(words[3..])
-    goal = parse_goal(verb, details)
-    return :ask(node, parse_count(number), goal, limit)
+    return parse_request(find_node(name, names), words[1..])
   }
 
   match words {
@@ -98,83 +93,80 @@ fn find_node(name: Str, names: [Text]) -> NodeId {
   names.find_where(each => each == name) else fail Mistake.unknown_node
 }
 
-// Separates `within MS` from the other labeled values.
-fn cut_limit(details: [Str]) -> (Limit?, List<Str>) {
-  var limit: Limit? = none, rest = List<Str>()
-  for pair in details.chunks(2) {
-    match pair {
-      ["within", ms] if limit is none => limit = parse_limit(ms)
-      ["within", ..] => fail Mistake.bad_limit
-      else => rest.extend(pair)
+// The labeled values that follow a quote's number. They come in any order, each at most once.
+data Details {
+  unread: List<Str>,
+  limit: Limit? = none,
+  reference: Reference? = none,
+  change: Change = Change {},
+}
+
+// Reads the values that are left, or only the one with this label. A label that's unknown, is
+// repeated or has no value is the given mistake.
+fn Details.read(edit self, mistake: Mistake, only: Str? = none) {
+  var at = 0
+  while at < @unread.size {
+    if only is some(label) and @unread[at] != label {
+      at += 2
+      continue
     }
-  }
 
-  (limit, rest)
-}
-
-fn parse_goal(verb: Str, details: [Str]) -> Goal {
-  if verb == "show" {
-    return if details.is_empty() { :show } else { fail Mistake.extra_words }
-  }
-
-  (reference, rest) = cut_reference(details)
-  if verb == "check" {
-    if not rest.is_empty() { fail Mistake.bad_check }
-    return :check(reference else fail Mistake.bad_check)
-  }
-
-  :change(parse_edit(verb, rest), reference)
-}
-
-// Separates `ref REFERENCE` from the other labeled values.
-fn cut_reference(details: [Str]) -> (Reference?, List<Str>) {
-  var reference: Reference? = none, rest = List<Str>()
-  for pair in details.chunks(2) {
-    match pair {
-      ["ref", name] if reference is none =>
-        reference = Reference.of(name) else fail Mistake.bad_reference
-      ["ref", ..] => fail Mistake.bad_reference
-      else => rest.extend(pair)
+    match @unread[at..] {
+      ["within", ms, ..] if @limit is none => @limit = parse_limit(ms)
+      ["ref", name, ..] if @reference is none => @reference = parse_reference(name)
+      ["panels", count, ..] if @change.panels is none => @change.panels = parse_count(count)
+      ["price", amount, ..] if @change.price is none => @change.price = parse_price(amount)
+      ["revision", shown, ..] if @change.only_at is none => @change.only_at = parse_count(shown)
+      else => fail mistake
     }
-  }
 
-  (reference, rest)
+    @unread.remove_range(at, at + 2)
+  }
 }
 
-fn parse_edit(verb: Str, details: [Str]) -> Edit {
+// `words` begins with the verb. Of several mistakes, one in the limit is reported first, then one
+// in the reference, then the first in the other values, and last one in the quote's number.
+fn parse_request(node: NodeId, words: [Str]) -> Action {
+  var details = Details { unread: copy words[min(2, words.size)..] }
+  details.read(:bad_limit, only: "within")
+  goal: Goal = match words {
+    ["show", _, ..] => if details.unread.is_empty() { :show } else { fail Mistake.extra_words }
+    ["check", ..] => {
+      details.read(:bad_reference, only: "ref")
+      if not details.unread.is_empty() { fail Mistake.bad_check }
+      :check(details.reference else fail Mistake.bad_check)
+    }
+    [verb, _, ..] => {
+      details.read(:bad_reference, only: "ref")
+      :change(parse_edit(verb, edit details), details.reference)
+    }
+    else => fail Mistake.unknown_request
+  }
+
+  :ask(node, parse_count(words[1]), goal, details.limit)
+}
+
+fn parse_edit(verb: Str, edit details: Details) -> Edit {
   match verb {
     "create" => {
+      details.read(:bad_create)
       Change { panels: some(panels), price: some(price), only_at: none } =
-        parse_details(details, :bad_create) else fail Mistake.bad_create
+        details.change else fail Mistake.bad_create
       :create(Terms { panels, price })
     }
     "revise" => {
-      change = parse_details(details, :bad_revise)
+      details.read(:bad_revise)
+      change = details.change
       if change.panels is none and change.price is none { fail Mistake.bad_revise }
       :revise(change)
     }
     "accept" => {
-      ["revision", shown] = details else fail Mistake.bad_accept
+      ["revision", shown] = details.unread else fail Mistake.bad_accept
       :accept(parse_count(shown))
     }
-    "withdraw" => if details.is_empty() { :withdraw } else { fail Mistake.extra_words }
+    "withdraw" => if details.unread.is_empty() { :withdraw } else { fail Mistake.extra_words }
     else => fail Mistake.unknown_request
   }
-}
-
-// Reads labeled values, in any order, each at most once.
-fn parse_details(words: [Str], otherwise: Mistake) -> Change {
-  var change = Change {}
-  for pair in words.chunks(2) {
-    match pair {
-      ["panels", count] if change.panels is none => change.panels = parse_count(count)
-      ["price", amount] if change.price is none => change.price = parse_price(amount)
-      ["revision", shown] if change.only_at is none => change.only_at = parse_count(shown)
-      else => fail otherwise
-    }
-  }
-
-  change
 }
 
 fn parse_count(word: Str) -> Int {
@@ -186,6 +178,8 @@ fn parse_count(word: Str) -> Int {
 fn parse_limit(word: Str) -> Limit {
   Limit.of(word.parse_digits(10) else fail Mistake.bad_limit) else fail Mistake.bad_limit
 }
+
+fn parse_reference(word: Str) -> Reference { Reference.of(word) else fail Mistake.bad_reference }
 
 fn is_digits(word: Str) -> Bool {
   not word.is_empty() and word.bytes.all(byte => byte.is_digit())
