@@ -102,8 +102,8 @@ data Details {
 }
 
 // Reads the values that are left, or only the one with this label. A label that's unknown, is
-// repeated or has no value is the given mistake.
-fn Details.read(edit self, mistake: Mistake, only: Str? = none) {
+// repeated or has no value is the given mistake. It's inline for the sake of long scripts.
+inline fn Details.read(edit self, mistake: Mistake, only: Str? = none) {
   var at = 0
   while at < @unread.size {
     if only is some(label) and @unread[at] != label {
