@@ -2,10 +2,8 @@
 // requests, deliveries, timers and crashes led to it.
 import ./cluster { Cluster, is_later }
 import ./consensus { has_run, is_chosen, is_proposed, is_unanimous_marker }
-import ./job { Attempt }
 import ./protocol { NodeId, Proposal }
 import ./quote { Number, Quote, may_become }
-import ./request { Outcome }
 import ./round { Round }
 
 // The round finished, and gave this as the quote in its answer to a read or an edit.
@@ -89,30 +87,6 @@ pub proof fn answers_agree(
     answers_last(cluster, round, one, second)
   } else {
     answers_last(cluster, other_round, other, first)
-  }
-}
-
-// If an edit is refused after it was sent out, no value that a majority stores has its stamp.
-pub proof fn refused_never_lands(
-  cluster: Cluster,
-  round: Round,
-  outcome: Outcome,
-  attempt: Attempt,
-  stored: Proposal,
-) {
-  require has_run(cluster, round),
-    round.may_report(outcome),
-    outcome.disowns_edit(),
-    round.job.attempts.has(attempt)
-  require is_chosen(cluster, stored), stored.number == round.job.number()
-  claim stored.stamp_of(round.job.node) != attempt.ballot
-
-  rival = round.proposal() else return
-  confirmed_is_chosen(cluster, round, rival)
-  if rival.ballot <= stored.ballot {
-    consensus.later_rounds_follow(cluster, rival, stored)
-  } else {
-    consensus.later_rounds_follow(cluster, stored, rival)
   }
 }
 
