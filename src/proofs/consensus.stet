@@ -3,11 +3,11 @@
 // This is the usual argument for Paxos, with one more case. A node that voted for the value may
 // since have erased it, and so report no vote. But then every node voted for a marker, so the round
 // either finds that marker or finds the number retired.
-import ./acceptor { Pledge }
-import ./cluster { Cluster, is_genuine }
-import ./protocol { Ballot, NodeId, Promise, Proposal, Reply, follows }
-import ./quote { Number }
-import ./round { Round }
+import ../acceptor { Pledge }
+import ../cluster { Cluster, is_genuine }
+import ../protocol { Ballot, NodeId, Promise, Proposal, Reply, follows }
+import ../quote { Number }
+import ../round { Round }
 
 // Some node's round was in this state at some time.
 pub spec fn has_run(cluster: Cluster, round: Round) -> Bool {

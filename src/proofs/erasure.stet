@@ -1,14 +1,14 @@
 // What clients are told about a quote that has been withdrawn, and perhaps erased.
+import ../cluster { Cluster }
+import ../job { Attempt }
+import ../protocol { NodeId, Proposal }
+import ../quote { Number }
+import ../request { Outcome, Request }
+import ../round { Round }
 import ./answers { has_landed, is_for, last_round, was_turned_away }
-import ./cluster { Cluster }
 import ./consensus { has_run, is_chosen, is_unanimous_marker }
 import ./freshness { is_made_between }
-import ./job { Attempt }
 import ./lineage
-import ./protocol { NodeId, Proposal }
-import ./quote { Number }
-import ./request { Outcome, Request }
-import ./round { Round }
 import ./safety { has_forgotten }
 
 // A majority has stored the quote's marker.

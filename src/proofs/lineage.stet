@@ -1,14 +1,14 @@
 // Which edits a value is made of. Each round builds on the value that it found, so following those
 // back leads to the round that made each revision. No stamps are involved in that, so this is what
 // shows that a stamp tells the truth.
-import ./cluster { Cluster }
+import ../cluster { Cluster }
+import ../job { Attempt }
+import ../proposer { owner }
+import ../protocol { NodeId, Proposal }
+import ../quote { Quote, is_result_of }
+import ../receipts { Reference }
+import ../round { Round }
 import ./consensus { has_run, has_seen, is_chosen, is_proposed, is_unanimous_marker }
-import ./job { Attempt }
-import ./proposer { owner }
-import ./protocol { NodeId, Proposal }
-import ./quote { Quote, is_result_of }
-import ./receipts { Reference }
-import ./round { Round }
 
 spec fn round_of(cluster: Cluster, value: Proposal) -> Round? {
   opaque

@@ -1,10 +1,10 @@
 // What users can rely on. Each rule holds for any cluster, whatever its size and whatever order of
 // requests, deliveries, timers and crashes led to it.
-import ./cluster { Cluster, is_later }
+import ../cluster { Cluster, is_later }
+import ../protocol { NodeId, Proposal }
+import ../quote { Number, Quote, may_become }
+import ../round { Round }
 import ./consensus { has_run, is_chosen, is_proposed, is_unanimous_marker }
-import ./protocol { NodeId, Proposal }
-import ./quote { Number, Quote, may_become }
-import ./round { Round }
 
 // The round finished, and gave this as the quote in its answer to a read or an edit.
 pub spec fn has_shown(cluster: Cluster, round: Round, quote: Quote) -> Bool {

@@ -1,13 +1,13 @@
 // What a request is told about all that happened before it was made. Each rule compares the cluster
 // at two times: `before` the request reaches its node, and any time `after` that.
-import ./acceptor { Pledge }
+import ../acceptor { Pledge }
+import ../cluster { Cluster, is_genuine, is_later, stays_genuine }
+import ../protocol { NodeId, Promise, Proposal }
+import ../quote { Quote, may_become }
+import ../request { Outcome, Request }
+import ../round { Round }
 import ./answers { is_for, last_round, was_turned_away }
-import ./cluster { Cluster, is_genuine, is_later, stays_genuine }
 import ./consensus { has_run, has_seen, has_voted, is_chosen, is_unanimous_marker }
-import ./protocol { NodeId, Promise, Proposal }
-import ./quote { Quote, may_become }
-import ./request { Outcome, Request }
-import ./round { Round }
 import ./safety { has_forgotten }
 
 pub spec fn is_made_between(

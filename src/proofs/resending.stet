@@ -1,15 +1,15 @@
 // What a client can rely on when it gives an edit a reference, and then sends it again or checks
 // it. Each sending is a request of its own, with its own ticket.
+import ../cluster { Cluster, is_later }
+import ../job { Attempt }
+import ../protocol { NodeId, Proposal }
+import ../quote { Quote, Revision }
+import ../request { Outcome, Request }
+import ../round { Round }
 import ./answers { basis, freezes, has_edit, has_landed, is_for, last_round }
-import ./cluster { Cluster, is_later }
 import ./consensus { has_run, is_chosen }
 import ./freshness { is_made_between }
-import ./job { Attempt }
 import ./lineage { maker }
-import ./protocol { NodeId, Proposal }
-import ./quote { Quote, Revision }
-import ./request { Outcome, Request }
-import ./round { Round }
 import ./safety
 
 // At most one edit ever lands on a quote under one reference, whoever sends it.

@@ -1,14 +1,14 @@
 // What a client can rely on, given what it was told about its own request. `Cluster.may_tell` holds
 // of every answer in a run's log. An answer stays there, so each rule also holds at all later
 // times.
-import ./cluster { Cluster }
+import ../cluster { Cluster }
+import ../job { Attempt }
+import ../protocol { NodeId, Proposal }
+import ../quote { Number, Quote, Revision, is_result_of }
+import ../request { Outcome, Request }
+import ../round { Round }
 import ./consensus { has_run, is_chosen, is_proposed }
-import ./job { Attempt }
 import ./lineage { maker, quote_at }
-import ./protocol { NodeId, Proposal }
-import ./quote { Number, Quote, Revision, is_result_of }
-import ./request { Outcome, Request }
-import ./round { Round }
 import ./safety { has_forgotten, has_shown }
 
 pub spec fn is_for(round: Round, node: NodeId, request: Request) -> Bool {
