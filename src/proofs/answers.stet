@@ -4,34 +4,15 @@
 import ../cluster { Cluster }
 import ../job { Attempt }
 import ../protocol { NodeId, Proposal }
-import ../quote { Number, Quote, Revision, is_result_of }
+import ../quote { Quote, Revision, is_result_of }
 import ../request { Outcome, Request }
 import ../round { Round }
-import ./consensus { has_run, is_chosen, is_proposed }
-import ./lineage { maker, quote_at }
-import ./safety { has_forgotten, has_shown }
-
-pub spec fn is_for(round: Round, node: NodeId, request: Request) -> Bool {
-  round.job.node == node and round.job.ticket() == request.ticket
+import ./glossary {
+  basis, freezes, has_edit, has_forgotten, has_landed, has_run, has_shown, is_chosen, is_for,
+  is_proposed, last_round, maker, quote_at, was_given,
 }
-
-// This request's edit made that revision, on the way to the value.
-pub spec fn has_edit(
-  cluster: Cluster,
-  value: Proposal,
-  revision: Int,
-  node: NodeId,
-  request: Request,
-) -> Bool {
-  maker(cluster, value, revision) is some(made) and is_for(made, node, request)
-}
-
-// A majority has stored a value that has the edit, whichever round carried it there.
-pub spec fn has_landed(cluster: Cluster, node: NodeId, request: Request, revision: Int) -> Bool {
-  any stored: Proposal {
-    is_chosen(cluster, stored) and has_edit(cluster, stored, revision, node, request)
-  }
-}
+import ./lineage
+import ./safety
 
 // The node refused the request with no round, since it had erased the quote.
 pub spec fn was_turned_away(
@@ -44,18 +25,6 @@ pub spec fn was_turned_away(
     and outcome == request.goal.too_late()
     and cluster.nodes[node].proposer.history.cases.get(request.ticket) is some(case)
     and case.job.attempts.is_empty()
-}
-
-// The round that gave the node its answer, unless the job was turned away or ran out of time.
-pub spec fn last_round(
-  cluster: Cluster,
-  node: NodeId,
-  request: Request,
-  outcome: Outcome,
-) -> Round? {
-  history = (try cluster.nodes.get(node)).proposer.history
-  case = try history.cases.get(request.ticket)
-  history.rounds.keys().first_where(round => round.job == case.job and round.may_report(outcome))
 }
 
 // All of a ticket's rounds work on the request that was made with it.
@@ -240,11 +209,6 @@ pub proof fn every_revision_was_asked(cluster: Cluster, stored: Proposal, revisi
   prove cluster.nodes[made.job.node].proposer.owns(made)
 }
 
-// The value that a majority stored before the node gave this answer.
-pub spec fn basis(cluster: Cluster, node: NodeId, request: Request, outcome: Outcome) -> Proposal? {
-  (try last_round(cluster, node, request, outcome)).proposal()
-}
-
 // A retry that finds one of its attempts' stamps has found that attempt's edit.
 proof fn stamp_tells_the_truth(
   cluster: Cluster,
@@ -331,13 +295,6 @@ pub proof fn later_edits_build_on_it(
   }
 }
 
-// Some client was given this as the quote, in the answer to a read or an edit.
-pub spec fn was_given(cluster: Cluster, number: Number, quote: Quote) -> Bool {
-  any round: Round {
-    round.job.number() == number and has_shown(cluster, round, quote)
-  }
-}
-
 // So the rules in safety.stet hold of every quote that a client sees.
 pub proof fn told_was_given(
   cluster: Cluster,
@@ -349,14 +306,6 @@ pub proof fn told_was_given(
   require cluster.may_tell(node, request, outcome)
   require outcome.quote() == quote
   claim was_given(cluster, request.number, quote)
-}
-
-// The quote is the next after revision `named`, and freezes the terms that anyone was given for it.
-pub spec fn freezes(cluster: Cluster, number: Number, named: Revision, quote: Quote) -> Bool {
-  :frozen(agreed) = quote.status else return false
-  quote.revision == named + 1 and every seen: Quote {
-    if was_given(cluster, number, seen) and seen.revision == named { seen.status == :open(agreed) }
-  }
 }
 
 // That's so of any value that a client is given, if it has an acceptance of that revision.

@@ -8,34 +8,7 @@ import ../cluster { Cluster, is_genuine }
 import ../protocol { Ballot, NodeId, Promise, Proposal, Reply, follows }
 import ../quote { Number }
 import ../round { Round }
-
-// Some node's round was in this state at some time.
-pub spec fn has_run(cluster: Cluster, round: Round) -> Bool {
-  round.job.node < cluster.nodes.size
-    and cluster.nodes[round.job.node].proposer.history.rounds.has(round)
-}
-
-pub spec fn is_proposed(cluster: Cluster, proposal: Proposal) -> Bool {
-  is_genuine(cluster.nodes, :order(:write(proposal)))
-}
-
-pub spec fn has_voted(cluster: Cluster, node: Int, proposal: Proposal) -> Bool {
-  0 <= node < cluster.nodes.size
-    and cluster.nodes[node].acceptor.record.votes.has((proposal.number, proposal.ballot))
-}
-
-// A majority has voted for it, whether or not anyone has heard so.
-pub spec fn is_chosen(cluster: Cluster, proposal: Proposal) -> Bool {
-  is_proposed(cluster, proposal)
-    and 2 * range_list(0, cluster.nodes.size).count(node => has_voted(cluster, node, proposal))
-      > cluster.nodes.size
-}
-
-pub spec fn is_unanimous_marker(cluster: Cluster, proposal: Proposal) -> Bool {
-  is_proposed(cluster, proposal)
-    and proposal.quote.is_marker()
-    and every node in 0..cluster.nodes.size { has_voted(cluster, node, proposal) }
-}
+import ./glossary { has_run, has_voted, is_chosen, is_proposed, is_unanimous_marker }
 
 proof fn follows_in_turn(first: Proposal, second: Proposal, third: Proposal) {
   require follows(first, second), follows(second, third)

@@ -5,18 +5,15 @@ import ../protocol { NodeId, Proposal }
 import ../quote { Number }
 import ../request { Outcome, Request }
 import ../round { Round }
-import ./answers { has_landed, is_for, last_round, was_turned_away }
-import ./consensus { has_run, is_chosen, is_unanimous_marker }
-import ./freshness { is_made_between }
-import ./lineage
-import ./safety { has_forgotten }
-
-// A majority has stored the quote's marker.
-pub spec fn is_withdrawn(cluster: Cluster, number: Number) -> Bool {
-  any marker: Proposal {
-    is_chosen(cluster, marker) and marker.number == number and marker.quote.status is :withdrawn
-  }
+import ./answers { was_turned_away }
+import ./consensus
+import ./freshness
+import ./glossary {
+  has_a_withdrawal, has_edit, has_forgotten, has_landed, has_run, is_chosen, is_for,
+  is_made_between, is_unanimous_marker, is_withdrawn, last_round, maker, says_it_is_gone,
 }
+import ./lineage
+import ./safety
 
 // That's so before any node forgets the quote, or a run says that it's erased.
 pub proof fn erased_is_withdrawn(cluster: Cluster, node: NodeId, number: Number) {
@@ -37,7 +34,7 @@ pub proof fn landed_is_withdrawn(cluster: Cluster, node: NodeId, request: Reques
   claim is_withdrawn(cluster, request.number)
 
   prove every stored: Proposal {
-    if is_chosen(cluster, stored) and answers.has_edit(cluster, stored, revision, node, request) {
+    if is_chosen(cluster, stored) and has_edit(cluster, stored, revision, node, request) {
       stored.number == request.number and stored.quote.status is :withdrawn
     }
   } by {
@@ -49,18 +46,6 @@ pub proof fn landed_is_withdrawn(cluster: Cluster, node: NodeId, request: Reques
   }
 }
 
-// A client asked to withdraw the quote, and that landed.
-pub spec fn has_a_withdrawal(cluster: Cluster, number: Number) -> Bool {
-  any node: NodeId {
-    any request: Request {
-      cluster.asked(node, request.ticket) == request
-        and request.number == number
-        and request.goal is :change(:withdraw, _)
-        and any revision: Int { has_landed(cluster, node, request, revision) }
-    }
-  }
-}
-
 proof fn marker_was_asked(cluster: Cluster, marker: Proposal) {
   require is_chosen(cluster, marker), marker.quote.status is :withdrawn
   claim has_a_withdrawal(cluster, marker.number)
@@ -68,7 +53,7 @@ proof fn marker_was_asked(cluster: Cluster, marker: Proposal) {
   revision = marker.quote.revision
   answers.every_revision_was_asked(cluster, marker, revision)
   lineage.is_made_of_its_edits(cluster, marker, revision)
-  made = lineage.maker(cluster, marker, revision) else return
+  made = maker(cluster, marker, revision) else return
   ticket = made.job.ticket() else return
   request = cluster.asked(made.job.node, ticket) else return
   answers.edit_is_as_asked(cluster, marker, revision, made.job.node, request)
@@ -145,23 +130,6 @@ proof fn makes_no_attempt(
       .first_where(past => past.job.ticket() == request.ticket and past.attempt() == attempt)
     else return
   freshness.round_is_fresh(before, after, node, request, round, marker)
-}
-
-// All that can be said of a quote that's gone. No edit lands, and no terms are shown. Only the
-// withdrawal itself may be told that it has already landed.
-pub spec fn says_it_is_gone(outcome: Outcome, request: Request) -> Bool {
-  goal = request.goal
-  match outcome {
-    :shown(quote) => goal is not :change(_, _) and quote.status is :withdrawn
-    :refused(:reference_taken) => goal is :change(_, some(_))
-    :refused(refusal) | :uncertain(:earlier_sending(refusal)) => outcome == goal.refusing(refusal)
-      and (refusal is :objection(:withdrawn | :missing) | :retired | :no_majority | :node_down
-        or (refusal is :out_of_time(limit) and request.limit == limit))
-    :uncertain(doubt) => doubt is :node_crashed
-    :already_landed(_, quote) => goal is :change(:withdraw, some(_)) and quote.status is :withdrawn
-    :checked(made, quote) => goal is :check(_) and made is not none and quote.status is :withdrawn
-    :accepted(_, _) => false
-  }
 }
 
 proof fn finds_it_gone(

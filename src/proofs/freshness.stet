@@ -6,17 +6,11 @@ import ../protocol { NodeId, Promise, Proposal }
 import ../quote { Quote, may_become }
 import ../request { Outcome, Request }
 import ../round { Round }
-import ./answers { is_for, last_round, was_turned_away }
-import ./consensus { has_run, has_seen, has_voted, is_chosen, is_unanimous_marker }
-import ./safety { has_forgotten }
-
-pub spec fn is_made_between(
-  before: Cluster,
-  after: Cluster,
-  node: NodeId,
-  request: Request,
-) -> Bool {
-  is_later(after.nodes, before.nodes) and before.asked(node, request.ticket) is none
+import ./answers { was_turned_away }
+import ./consensus { has_seen }
+import ./glossary {
+  has_forgotten, has_run, has_voted, is_chosen, is_for, is_made_between, is_unanimous_marker,
+  last_round,
 }
 
 proof fn stays_chosen(before: Cluster, after: Cluster, chosen: Proposal) {

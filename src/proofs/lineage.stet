@@ -3,36 +3,13 @@
 // shows that a stamp tells the truth.
 import ../cluster { Cluster }
 import ../job { Attempt }
-import ../proposer { owner }
 import ../protocol { NodeId, Proposal }
-import ../quote { Quote, is_result_of }
+import ../quote { is_result_of }
 import ../receipts { Reference }
 import ../round { Round }
-import ./consensus { has_run, has_seen, is_chosen, is_proposed, is_unanimous_marker }
-
-spec fn round_of(cluster: Cluster, value: Proposal) -> Round? {
-  opaque
-
-  claim if result is some(round) { has_run(cluster, round) and round.proposal() == value }
-  claim if is_proposed(cluster, value) { result is not none }
-
-  node = try cluster.nodes.get(owner(value.ballot, cluster.nodes.size))
-  node.proposer.history.rounds.keys().first_where(round => round.proposal() == value)
-}
-
-// The round whose edit made this revision, among those that the value was built on.
-pub spec fn maker(cluster: Cluster, value: Proposal, revision: Int) -> Round? {
-  decreases value.ballot
-
-  round = try round_of(cluster, value)
-  if round.attempt() is not none and value.quote.revision == revision { return round }
-  found = try round.found.last_vote
-  if found.ballot < value.ballot { maker(cluster, found, revision) } else { none }
-}
-
-// The quote as it was at this revision, on the way to the value.
-pub spec fn quote_at(cluster: Cluster, value: Proposal, revision: Int) -> Quote? {
-  (try (try maker(cluster, value, revision)).proposal()).quote
+import ./consensus { has_seen }
+import ./glossary {
+  has_run, is_chosen, is_proposed, is_unanimous_marker, maker, quote_at, round_of,
 }
 
 // A value is the one that its round found, or else the next revision, with a new stamp.

@@ -6,10 +6,13 @@ import ../protocol { NodeId, Proposal }
 import ../quote { Quote, Revision }
 import ../request { Outcome, Request }
 import ../round { Round }
-import ./answers { basis, freezes, has_edit, has_landed, is_for, last_round }
-import ./consensus { has_run, is_chosen }
-import ./freshness { is_made_between }
-import ./lineage { maker }
+import ./answers
+import ./freshness
+import ./glossary {
+  basis, freezes, has_edit, has_landed, has_run, is_chosen, is_for, is_made_between, is_sending_of,
+  last_round, maker, says_not_landed, was_answered,
+}
+import ./lineage
 import ./safety
 
 // At most one edit ever lands on a quote under one reference, whoever sends it.
@@ -59,13 +62,6 @@ pub proof fn one_edit_per_reference(
   }
 
   answers.lands_once(cluster, node, request, revision, other_node, other, other_revision)
-}
-
-// `sending` is the edit that `request` asks about: the very same one, or one that it checks.
-pub spec fn is_sending_of(sending: Request, request: Request) -> Bool {
-  :change(_, some(reference)) = sending.goal else return false
-  sending.number == request.number
-    and (request.goal == sending.goal or request.goal == :check(reference))
 }
 
 // If I'm told that my edit has already landed, a sending of that very edit made that revision.
@@ -125,17 +121,6 @@ pub proof fn resent_acceptance_is_exact(
   answers.given_acceptance_freezes(cluster, stored, revision, made.job.node, sending, named)
 }
 
-// The request had its answer at the earlier time. It's in the run's log, so it still stands later.
-pub spec fn was_answered(
-  before: Cluster,
-  after: Cluster,
-  node: NodeId,
-  request: Request,
-  outcome: Outcome,
-) -> Bool {
-  before.may_tell(node, request, outcome) and after.may_tell(node, request, outcome)
-}
-
 // A request that has been answered, even by a crash, is never sent out again.
 proof fn makes_no_new_attempt(
   before: Cluster,
@@ -158,9 +143,6 @@ proof fn makes_no_new_attempt(
   prove now.extends(was)
   prove now.cases.get(request.ticket) == was.cases.get(request.ticket)
 }
-
-// The answer is "refused", or a check's "not landed".
-pub spec fn says_not_landed(outcome: Outcome) -> Bool { outcome is :refused(_) | :checked(none, _) }
 
 // Such an answer rests on a stored value that doesn't have the edit, from any sending.
 proof fn basis_lacks_it(

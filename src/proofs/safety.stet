@@ -4,18 +4,9 @@ import ../cluster { Cluster, is_later }
 import ../protocol { NodeId, Proposal }
 import ../quote { Number, Quote, may_become }
 import ../round { Round }
-import ./consensus { has_run, is_chosen, is_proposed, is_unanimous_marker }
-
-// The round finished, and gave this as the quote in its answer to a read or an edit.
-pub spec fn has_shown(cluster: Cluster, round: Round, quote: Quote) -> Bool {
-  has_run(cluster, round)
-    and round.decision is some(decided)
-    and round.may_report(decided.outcome)
-    and decided.outcome.quote() == quote
-}
-
-pub spec fn has_forgotten(cluster: Cluster, node: NodeId, number: Number) -> Bool {
-  node < cluster.nodes.size and cluster.nodes[node].acceptor.record.erasures.has(number)
+import ./consensus
+import ./glossary {
+  has_forgotten, has_run, has_shown, has_voted, is_chosen, is_proposed, is_unanimous_marker,
 }
 
 // What has happened stays true after every step, so the rules below also hold at all later times.
@@ -39,7 +30,7 @@ pub proof fn confirmed_is_chosen(cluster: Cluster, round: Round, proposal: Propo
   consensus.votes_are_real(cluster, round, proposal)
   nodes = range_list(0, cluster.nodes.size)
   prove nodes.count(node => round.votes[node])
-    <= nodes.count(node => consensus.has_voted(cluster, node, proposal))
+    <= nodes.count(node => has_voted(cluster, node, proposal))
 }
 
 // A quote that was shown, or whose edit was accepted, is never lost: every later round builds on
@@ -108,7 +99,7 @@ pub proof fn erased_never_returns(cluster: Cluster, eraser: NodeId, number: Numb
   prove every marker: Proposal {
     if is_unanimous_marker(cluster, marker) and marker.number == number { held.quote.is_marker() }
   } by {
-    prove consensus.has_voted(cluster, node, marker)
+    prove has_voted(cluster, node, marker)
     consensus.later_rounds_follow(cluster, marker, held)
   }
 }
