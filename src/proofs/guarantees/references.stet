@@ -1,19 +1,20 @@
 // What a client can rely on when it gives an edit a reference, and then sends it again or checks
 // it. Each sending is a request of its own, with its own ticket.
-import ../cluster { Cluster, is_later }
-import ../job { Attempt }
-import ../protocol { NodeId, Proposal }
-import ../quote { Quote, Revision }
-import ../request { Outcome, Request }
-import ../round { Round }
-import ./answers
-import ./freshness
-import ./glossary {
-  basis, freezes, has_edit, has_landed, has_run, is_chosen, is_for, is_made_between, is_sending_of,
-  last_round, maker, says_not_landed, was_answered,
+import ../../cluster { Cluster }
+import ../../protocol { NodeId, Proposal }
+import ../../quote { Quote, Revision }
+import ../../receipts { Reference }
+import ../../request { Outcome, Request }
+import ../glossary {
+  basis, freezes, has_edit, has_landed, is_chosen, is_made_between, is_proposed, is_sending_of,
+  last_round, maker, round_of, says_not_landed, was_answered,
 }
-import ./lineage
-import ./safety
+import ../steps/consensus
+import ../steps/lineage
+import ../steps/resending
+import ../steps/serving
+import ./answers
+import ./revisions
 
 // At most one edit ever lands on a quote under one reference, whoever sends it.
 pub proof fn one_edit_per_reference(
@@ -84,10 +85,10 @@ pub proof fn landed_as_told(
     and is_sending_of(sending, request)
     and has_landed(cluster, made.job.node, sending, revision)
 
-  answers.has_a_last_round(cluster, node, request, outcome)
+  serving.has_a_last_round(cluster, node, request, outcome)
   last = last_round(cluster, node, request, outcome) else return
   stored = last.proposal() else return
-  safety.confirmed_is_chosen(cluster, last, stored)
+  consensus.confirmed_is_chosen(cluster, last, stored)
   reference = request.goal.reference() else return
   lineage.receipt_has_a_maker(cluster, stored, reference)
   lineage.has_a_maker(cluster, stored, revision)
@@ -95,7 +96,7 @@ pub proof fn landed_as_told(
   made = maker(cluster, stored, revision) else return
   ticket = made.job.ticket() else return
   sending = cluster.asked(made.job.node, ticket) else return
-  answers.serves_its_request(cluster, made, made.job.node, sending)
+  serving.serves_its_request(cluster, made, made.job.node, sending)
 }
 
 // So an acceptance that has already landed is as exact as one that's accepted the first time.
@@ -113,108 +114,12 @@ pub proof fn resent_acceptance_is_exact(
 
   outcome = Outcome.already_landed(revision, quote)
   landed_as_told(cluster, node, request, outcome, revision)
-  answers.told_was_given(cluster, node, request, outcome, quote)
+  revisions.told_was_given(cluster, node, request, outcome, quote)
   stored = basis(cluster, node, request, outcome) else return
   made = maker(cluster, stored, revision) else return
   ticket = made.job.ticket() else return
   sending = cluster.asked(made.job.node, ticket) else return
-  answers.given_acceptance_freezes(cluster, stored, revision, made.job.node, sending, named)
-}
-
-// A request that has been answered, even by a crash, is never sent out again.
-proof fn makes_no_new_attempt(
-  before: Cluster,
-  after: Cluster,
-  node: NodeId,
-  request: Request,
-  outcome: Outcome,
-  made: Round,
-  attempt: Attempt,
-) {
-  require is_later(after.nodes, before.nodes), was_answered(before, after, node, request, outcome)
-  require outcome.refusal() is none
-  require has_run(after, made), is_for(made, node, request), made.attempt() == attempt
-  claim before.asked(node, request.ticket) == request
-  claim before.nodes[node].proposer.history.has_made(request.ticket, attempt)
-
-  was = before.nodes[node].proposer.history
-  now = after.nodes[node].proposer.history
-  prove now.has_filed(made) and made.job.attempts.has(attempt)
-  prove now.extends(was)
-  prove now.cases.get(request.ticket) == was.cases.get(request.ticket)
-}
-
-// Such an answer rests on a stored value that doesn't have the edit, from any sending.
-proof fn basis_lacks_it(
-  cluster: Cluster,
-  node: NodeId,
-  request: Request,
-  outcome: Outcome,
-  sending: Request,
-  revision: Int,
-) {
-  require cluster.may_tell(node, request, outcome),
-    says_not_landed(outcome),
-    is_sending_of(sending, request)
-  claim last_round(cluster, node, request, outcome) is some(last)
-    and has_run(cluster, last)
-    and is_for(last, node, request)
-    and last.proposal() is some(stored)
-    and is_chosen(cluster, stored)
-    and stored.number == request.number
-    and stored.ballot == last.ballot
-    and maker(cluster, stored, revision)?.job.goal() != sending.goal
-
-  answers.has_a_last_round(cluster, node, request, outcome)
-  last = last_round(cluster, node, request, outcome) else return
-  stored = last.proposal() else return
-  safety.confirmed_is_chosen(cluster, last, stored)
-  lineage.maker_has_a_receipt(cluster, stored, revision)
-}
-
-proof fn earlier_is_not_in(
-  before: Cluster,
-  after: Cluster,
-  node: NodeId,
-  request: Request,
-  outcome: Outcome,
-  sender: NodeId,
-  sending: Request,
-  its_outcome: Outcome,
-  stored: Proposal,
-  revision: Int,
-) {
-  require is_made_between(before, after, node, request),
-    after.may_tell(node, request, outcome),
-    says_not_landed(outcome)
-  require is_sending_of(sending, request), was_answered(before, after, sender, sending, its_outcome)
-  require its_outcome.refusal() is none, is_chosen(after, stored)
-  claim not has_edit(after, stored, revision, sender, sending)
-
-  made = maker(after, stored, revision) else return
-  if not is_for(made, sender, sending) { return }
-  lineage.has_a_maker(after, stored, revision)
-  attempt = made.attempt() else return
-  makes_no_new_attempt(before, after, sender, sending, its_outcome, made, attempt)
-  answers.serves_its_request(after, made, sender, sending)
-  earlier = before.nodes[sender].proposer.history.rounds.keys()
-      .first_where(past => past.job.ticket() == sending.ticket and past.attempt() == attempt)
-    else return
-  prove has_run(before, earlier)
-    and is_for(earlier, sender, sending)
-    and earlier.ballot == made.ballot
-  answers.serves_its_request(before, earlier, sender, sending)
-
-  // The answer's round stored a rival value, which is later than the attempt and doesn't have it.
-  basis_lacks_it(after, node, request, outcome, sending, revision)
-  last = last_round(after, node, request, outcome) else return
-  rival = last.proposal() else return
-  freshness.outranks_decided(before, after, node, request, last, earlier)
-  if rival.ballot <= stored.ballot {
-    lineage.edits_last(after, rival, stored, revision)
-  } else {
-    lineage.edits_last(after, stored, rival, revision)
-  }
+  revisions.given_acceptance_freezes(cluster, stored, revision, made.job.node, sending, named)
 }
 
 // If my edit with a reference is refused, or a check says "not landed", then no sending of it that
@@ -244,8 +149,20 @@ pub proof fn earlier_never_lands(
   prove every stored: Proposal {
     if is_chosen(after, stored) { not has_edit(after, stored, revision, sender, sending) }
   } by {
-    earlier_is_not_in(
+    resending.earlier_is_not_in(
       before, after, node, request, outcome, sender, sending, its_outcome, stored, revision,
     )
   }
+}
+
+// A marker has no receipt but its own withdrawal's, so it holds no terms.
+pub proof fn marker_keeps_its_own(cluster: Cluster, value: Proposal, reference: Reference) {
+  require is_proposed(cluster, value), value.quote.is_marker()
+  decreases value.ballot
+  claim if value.receipts.get(reference) is some(receipt) { receipt.made_by is :withdraw }
+
+  round = round_of(cluster, value) else return
+  lineage.one_step_back(cluster, value, round)
+  found = round.found.last_vote else return
+  if round.attempt() is none { marker_keeps_its_own(cluster, found, reference) }
 }

@@ -3,12 +3,12 @@
 // This is the usual argument for Paxos, with one more case. A node that voted for the value may
 // since have erased it, and so report no vote. But then every node voted for a marker, so the round
 // either finds that marker or finds the number retired.
-import ../acceptor { Pledge }
-import ../cluster { Cluster, is_genuine }
-import ../protocol { Ballot, NodeId, Promise, Proposal, Reply, follows }
-import ../quote { Number }
-import ../round { Round }
-import ./glossary { has_run, has_voted, is_chosen, is_proposed, is_unanimous_marker }
+import ../../acceptor { Pledge }
+import ../../cluster { Cluster, is_genuine }
+import ../../protocol { Ballot, NodeId, Promise, Proposal, Reply, follows }
+import ../../quote { Number }
+import ../../round { Round }
+import ../glossary { has_run, has_voted, is_chosen, is_proposed, is_unanimous_marker }
 
 proof fn follows_in_turn(first: Proposal, second: Proposal, third: Proposal) {
   require follows(first, second), follows(second, third)
@@ -42,6 +42,16 @@ pub proof fn votes_are_real(cluster: Cluster, round: Round, proposal: Proposal) 
     prove cluster.nodes[round.job.node].has_heard(:reply(reply))
     prove is_genuine(cluster.nodes, :reply(reply))
   }
+}
+
+pub proof fn confirmed_is_chosen(cluster: Cluster, round: Round, proposal: Proposal) {
+  require has_run(cluster, round), round.proposal() == proposal, round.is_confirmed()
+  claim is_chosen(cluster, proposal)
+
+  votes_are_real(cluster, round, proposal)
+  nodes = range_list(0, cluster.nodes.size)
+  prove nodes.count(node => round.votes[node])
+    <= nodes.count(node => has_voted(cluster, node, proposal))
 }
 
 pub proof fn promise_is_real(cluster: Cluster, round: Round, node: NodeId, promise: Promise) {

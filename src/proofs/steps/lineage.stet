@@ -1,19 +1,19 @@
 // Which edits a value is made of. Each round builds on the value that it found, so following those
 // back leads to the round that made each revision. No stamps are involved in that, so this is what
 // shows that a stamp tells the truth.
-import ../cluster { Cluster }
-import ../job { Attempt }
-import ../protocol { NodeId, Proposal }
-import ../quote { is_result_of }
-import ../receipts { Reference }
-import ../round { Round }
-import ./consensus { has_seen }
-import ./glossary {
+import ../../cluster { Cluster }
+import ../../job { Attempt }
+import ../../protocol { NodeId, Proposal }
+import ../../quote { is_result_of }
+import ../../receipts { Reference }
+import ../../round { Round }
+import ../glossary {
   has_run, is_chosen, is_proposed, is_unanimous_marker, maker, quote_at, round_of,
 }
+import ./consensus { has_seen }
 
 // A value is the one that its round found, or else the next revision, with a new stamp.
-proof fn one_step_back(cluster: Cluster, value: Proposal, round: Round) {
+pub proof fn one_step_back(cluster: Cluster, value: Proposal, round: Round) {
   require round_of(cluster, value) == round
   claim round.ballot == value.ballot and round.job.number() == value.number
   claim if round.found.last_vote is some(found) {
@@ -197,18 +197,6 @@ pub proof fn receipt_has_a_maker(cluster: Cluster, value: Proposal, reference: R
   receipt_has_a_maker(cluster, found, reference)
   receipt = found.receipts.get(reference) else return
   has_a_maker(cluster, found, receipt.revision)
-}
-
-// A marker has no receipt but its own withdrawal's, so it holds no terms.
-pub proof fn marker_keeps_its_own(cluster: Cluster, value: Proposal, reference: Reference) {
-  require is_proposed(cluster, value), value.quote.is_marker()
-  decreases value.ballot
-  claim if value.receipts.get(reference) is some(receipt) { receipt.made_by is :withdraw }
-
-  round = round_of(cluster, value) else return
-  one_step_back(cluster, value, round)
-  found = round.found.last_vote else return
-  if round.attempt() is none { marker_keeps_its_own(cluster, found, reference) }
 }
 
 // An edit keeps its receipt, until a withdrawal drops it.

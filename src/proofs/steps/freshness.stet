@@ -1,17 +1,15 @@
-// What a request is told about all that happened before it was made. Each rule compares the cluster
-// at two times: `before` the request reaches its node, and any time `after` that.
-import ../acceptor { Pledge }
-import ../cluster { Cluster, is_genuine, is_later, stays_genuine }
-import ../protocol { NodeId, Promise, Proposal }
-import ../quote { Quote, may_become }
-import ../request { Outcome, Request }
-import ../round { Round }
-import ./answers { was_turned_away }
-import ./consensus { has_seen }
-import ./glossary {
+// A request's rounds find all that happened before it was made. Each step compares the cluster at
+// two times: `before` the request reaches its node, and any time `after` that.
+import ../../acceptor { Pledge }
+import ../../cluster { Cluster, is_genuine, is_later, stays_genuine }
+import ../../protocol { NodeId, Promise, Proposal }
+import ../../quote { Quote, may_become }
+import ../../request { Request }
+import ../../round { Round }
+import ../glossary {
   has_forgotten, has_run, has_voted, is_chosen, is_for, is_made_between, is_unanimous_marker,
-  last_round,
 }
+import ./consensus { has_seen }
 
 proof fn stays_chosen(before: Cluster, after: Cluster, chosen: Proposal) {
   require is_later(after.nodes, before.nodes), is_chosen(before, chosen)
@@ -203,30 +201,4 @@ pub proof fn round_is_fresh(
   outranks_chosen(before, after, node, request, round, chosen)
   stays_chosen(before, after, chosen)
   finds_chosen(after, chosen, round)
-}
-
-// An answer is never older than what a majority had stored when the request was made.
-pub proof fn answers_are_fresh(
-  before: Cluster,
-  after: Cluster,
-  node: NodeId,
-  request: Request,
-  outcome: Outcome,
-  stored: Proposal,
-) {
-  require is_made_between(before, after, node, request), after.may_tell(node, request, outcome)
-  require is_chosen(before, stored), stored.number == request.number
-  claim if outcome.quote() is some(quote) { may_become(stored.quote, quote) }
-  claim if outcome is :refused(:objection(:stale(revision))) { revision >= stored.quote.revision }
-
-  // A quote that had been stored is only ever missing because it has been erased.
-  claim if outcome.refusal() is :objection(:missing) | :retired {
-    any eraser: NodeId { has_forgotten(after, eraser, request.number) }
-  }
-
-  if outcome.is_timeout() or not after.has_answered(node, request, outcome) { return }
-  if was_turned_away(after, node, request, outcome) { return }
-  answers.has_a_last_round(after, node, request, outcome)
-  last = last_round(after, node, request, outcome) else return
-  round_is_fresh(before, after, node, request, last, stored)
 }
