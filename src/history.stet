@@ -136,11 +136,12 @@ pub proof fn still_decides_once(before: History, after: History, was: Round, now
 }
 
 // A round that moves on keeps its own place in its case, and that of every round before it.
-pub proof fn stays_filed(before: History, was: Round, now: Round, past: Round) {
+pub proof fn stays_filed(before: History, after: History, was: Round, now: Round, past: Round) {
   require before.is_working_on(was.job), now.continues(was)
   require past == now or before.has_filed(past)
   require past.job.number() != was.job.number() or past.ballot <= was.ballot
-  claim before.with_case(now.job, none).has_filed(past)
+  require identical(after.cases, before.with_case(now.job, none).cases)
+  claim after.has_filed(past)
 }
 
 // Brings a job's case up to date. A sweep has none.

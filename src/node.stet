@@ -381,7 +381,9 @@ fn Node.hear(edit self, reply: Reply, edit output: Output) {
   claim @stays_sound_given(:message(:reply(reply)), output, old self, old output)
   claim output.blames_no_limit(old output)
 
-  match @proposer.hear(reply) {
+  progress = @proposer.hear(reply)
+  prove if (old self).vouches_for(output) { @vouches_for(output) }
+  match progress {
     :unchanged => {}
     :advanced => @send_orders(reply.number, edit output)
     :finished(ending) => @finish(reply.number, ending, edit output)

@@ -271,10 +271,11 @@ fn Proposer.pass_on(edit self, reply: Reply) -> Bool {
   spec was = running
   spec before = @history
   has_advanced = running.hear(reply)
+  prove running.job.work == was.job.work
   @history = proof_only(History { ..@history, rounds: @history.rounds.with_key(running) })
   @history = proof_only(@history.with_case(running.job, none))
   prove every past in @history.rounds.keys() { @history.has_filed(past) } by {
-    stays_filed(before, was, running, past)
+    stays_filed(before, @history, was, running, past)
   }
 
   proof still_decides_once(before, @history, was, running)
