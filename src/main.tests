@@ -6,6 +6,8 @@ import ./tests/command { result_of }
 
 const race_script: Str = embed "../examples/race.quotes"
 const race_output: Str = embed "../examples/race.out"
+const first_script: Str = embed "../examples/first.quotes"
+const readme: Str = embed "../README.md"
 
 pub fn with_tool(scene: fn()) {
   scenarios.run(main, autostart: false, files: [("race", race_script)], scene)
@@ -16,6 +18,18 @@ test "the example prints its transcript, from a file or standard input" with sce
     expect run_command("run race") == CommandResult { stdout: race_output }
     expect result_of(race_script) == CommandResult { stdout: race_output }
     expect run_command("run race --seed 2").stdout != race_output
+  })
+}
+
+fn as_code_block(text: Str) -> Text {
+  lines = text.lines().map(line => if line.is_empty() { "" } else { "    {line}" })
+  "\n\n{lines.join("\n")}\n\n"
+}
+
+test "README.md shows the first example, and all that it prints" with scenarios {
+  expect readme.contains(as_code_block(first_script))
+  with_tool(() => {
+    expect readme.contains(as_code_block(result_of(first_script).stdout))
   })
 }
 

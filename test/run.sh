@@ -3,7 +3,7 @@
 set -e
 
 examples=$(dirname "$0")/../examples
-for name in race settle waiting; do
+for name in first race settle waiting; do
   "$PROGRAM" run "$examples/$name.quotes" > out
   diff "$examples/$name.out" out
 done
