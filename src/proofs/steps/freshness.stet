@@ -91,8 +91,12 @@ proof fn outranks_chosen(
   prove chosen.ballot != round.ballot
   nodes = range_list(0, before.nodes.size)
   prove round.promises.size == before.nodes.size
+
+  // A majority has promised the round.
   prove nodes.count(each => round.promises[each] is not none)
     == round.promises.count(each => each is not none)
+
+  // A majority had voted for the value too, so some node has done both.
   counts_overlap(
     nodes,
     each => has_voted(before, each, chosen),
