@@ -232,7 +232,7 @@ spec fn Node.stays_sound_given(
     }
 }
 
-type Given = nothing | request(Request) | message(Message)
+spec type Given = nothing | request(Request) | message(Message)
 
 // It's the same node at a later time, and this is all that it has been given since.
 spec fn Node.is_later_by(self, given: Given, earlier: Node) -> Bool {
